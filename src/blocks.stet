@@ -1,0 +1,126 @@
+// Splits Markdown into paragraphs and headings, and leaves out its blocks of code. It follows
+// CommonMark's quotes and lists, since they decide what an indented line is and where a fence ends.
+
+import ./line { Fence, Line, code_indent }
+import ./span { Span, line_at }
+
+pub type Kind = paragraph | heading(u8)
+pub data Block { kind: Kind, span: Span }
+
+// A list item holds how far its lines are indented.
+type Container = quote | item(Int)
+
+type Reader {
+  blocks: List<Block> = [],
+  containers: List<Container> = [],  // The outermost is first.
+  quotes: List<Size> = [],           // The positions of the quotes among the containers.
+  fence: Fence? = none,
+  paragraph: Span? = none,
+}
+
+// Returns the blocks of `text[start..]`, in order.
+pub fn read(text: [u8], start: Size) -> List<Block> {
+  var reader = Reader {}, at = start
+  while at < text.size {
+    (span, next) = line_at(text, at)
+    reader.add_line(Line(span.of(text)), span)
+    at = next
+  }
+
+  reader.end_paragraph()
+  reader.blocks
+}
+
+fn Reader.add_line(edit self, take line: Line, span: Span) {
+  var depth = @continued_depth(edit line)
+  if @fence is some(fence) and depth == @containers.size {
+    if line.closes(fence) { @fence = none }
+    return
+  }
+
+  @fence = none
+  if depth == @containers.size and @paragraph is some(title) and line.underline_level() is some(n) {
+    @blocks.push(Block { kind: :heading(n), span: title })
+    @paragraph = none
+    return
+  }
+
+  depth = @open_containers(edit line, depth)
+  if @paragraph is some(above) and continues_paragraph(line) {
+    @paragraph = Span { start: above.start, end: span.end }
+    return
+  }
+
+  @close_to(depth)
+  if line.is_blank() or line.indent() >= code_indent or line.is_rule() { return }
+  if line.opening_fence() is some(fence) {
+    @fence = fence
+  } else if line.heading() is some((level, start, end)) {
+    @blocks.push(Block { kind: :heading(level), span: span.part(start, end) })
+  } else {
+    @paragraph = span.part(line.at, span.size())
+  }
+}
+
+// Each row of a table stands alone, so that stray backticks in two rows don't quote what's between.
+fn continues_paragraph(line: Line) -> Bool {
+  not line.is_blank()
+    and not line.is_rule()
+    and line.opening_fence() is none
+    and line.heading() is none
+    and not (line.rest().starts_with("|") and line.indent() < code_indent)
+}
+
+// Reads the marks by which a line stays in the open containers, and returns how many it stays in.
+fn Reader.continued_depth(self, edit line: Line) -> Size {
+  for depth, container in @containers {
+    // A blank line stays in each list item up to the next quote. Looking that quote up keeps many
+    // blank lines under a deep list from taking quadratic time.
+    if line.is_blank() {
+      return @quotes.get(@quotes.partition_point(quote => quote < depth)) else @containers.size
+    }
+
+    stays = match container {
+      :quote => line.take_quote_mark()
+      :item(width) => line.take_indent(width)
+    }
+
+    if not stays { return depth }
+  }
+
+  @containers.size
+}
+
+// Opens the quotes and list items that a line starts, and returns how many containers it's now in.
+fn Reader.open_containers(edit self, edit line: Line, continued: Size) -> Size {
+  var depth = continued, previous_mark: u8? = none
+  loop {
+    // If `- - x` isn't a rule then nor is `- x`, so a long row of bullets is only searched once.
+    mark = line.rest().first()
+    if mark != previous_mark and line.is_rule() { return depth }
+    previous_mark = mark
+
+    is_in_paragraph = @paragraph is not none and depth == @containers.size
+    container: Container = if line.take_quote_mark() {
+      :quote
+    } else {
+      :item(line.take_list_mark(is_in_paragraph) else return depth)
+    }
+
+    @close_to(depth)
+    if container is :quote { @quotes.push(depth) }
+    @containers.push(container)
+    depth = @containers.size
+  }
+}
+
+// Ends the open paragraph, and all but the outermost `depth` containers.
+fn Reader.close_to(edit self, depth: Size) {
+  @end_paragraph()
+  @containers.truncate(depth)
+  @quotes.truncate(@quotes.partition_point(quote => quote < depth))
+}
+
+fn Reader.end_paragraph(edit self) {
+  if @paragraph.take() is some(span) { @blocks.push(Block { kind: :paragraph, span }) }
+}

@@ -1,0 +1,61 @@
+// Shows a paragraph as its text, and a heading with its level in front.
+fn outline(text: Str) -> List<Text> {
+  read(text, 0).map(block => match block.kind {
+    :paragraph => block.span.of(text).utf8_lossy()
+    :heading(level) => "h{level} {block.span.of(text).utf8_lossy()}"
+  })
+}
+
+test "blank lines and rules end a paragraph, with any kind of line break" {
+  expect outline("a\nb\n\nc\n***\nd") == ["a\nb", "c", "d"]
+  expect outline("a\r\nb\r\n\r\nc\r\rd") == ["a\r\nb", "c", "d"]
+  expect outline("- - -\n* * *") == []
+}
+
+test "headings are marked by hashes or underlined" {
+  expect outline("# One\n### Three ##\n## C#\n#") == ["h1 One", "h3 Three", "h2 C#", "h1 "]
+  expect outline("One\n===\nTwo\n-") == ["h1 One", "h2 Two"]
+  expect outline("> # Quoted\n- ## Listed") == ["h1 Quoted", "h2 Listed"]
+  expect outline("#tag\n\n####### seven") == ["#tag", "####### seven"]
+  expect outline("- item\n---") == ["item"]
+}
+
+test "a fence hides its lines until one that's at least as long" {
+  expect outline("a\n```js\n# no\n```\nb") == ["a", "b"]
+  expect outline("````\n```\nno\n~~~~\n```` no\n    ````\n`````\nb") == ["b"]
+  expect outline("~~~\nnever closed") == []
+  expect outline("```a``` b") == ["```a``` b"]
+}
+
+test "a fence ends with the quote or the list item that it's in" {
+  expect outline("> ```\n> no\nyes") == ["yes"]
+  expect outline("> ```\n\n> yes") == ["yes"]
+  expect outline("- ```\n  no\n\n  no\n- yes") == ["yes"]
+  expect outline("1. a\n\t- b\n\t  ```\n\t  no\n\t  ```\n\t  c") == ["a", "b", "c"]
+  expect outline("```\n> ```\nno") == []
+}
+
+test "an indented line is code unless a list or a paragraph explains it" {
+  expect outline("a\n\n    no\n\tno\nb") == ["a", "b"]
+  expect outline("a\n    b") == ["a\n    b"]
+  expect outline("- a\n\t- b\n\t\t- c\n\n    d") == ["a", "b", "c", "d"]
+  expect outline("- a\n\n      no") == ["a"]
+  expect outline("-     no\n\n>     no") == []
+}
+
+test "a paragraph goes on without its quote's mark, and past a number that isn't 1" {
+  expect outline("> a\nb") == ["a\nb"]
+  expect outline("in\n1984. it\n1. one\n2. two") == ["in\n1984. it", "one", "two"]
+}
+
+test "each row of a table is a block" {
+  expect outline("| a |\n|---|\n| b |") == ["| a |", "|---|", "| b |"]
+}
+
+test "blocks are in order and inside any text" (text: List<u8>) {
+  var end = 0
+  for block in read(text, 0) {
+    expect end <= block.span.start and block.span.end <= text.size
+    end = block.span.end
+  }
+}

@@ -1,0 +1,28 @@
+// A range of a note's bytes, from `start` up to but not including `end`.
+pub data Span { start: Size, end: Size } where start <= end
+
+pub fn Span.size(self) -> Size { @end - @start }
+
+// Returns the part of this span between two positions that count from its start.
+pub fn Span.part(self, start: Size, end: Size) -> Span {
+  if not start <= end <= @size() { panic("a part was found in the span's own bytes") }
+  Span { start: @start + start, end: @start + end }
+}
+
+pub fn Span.of(self, text: [u8]) -> [u8] {
+  text.slice(@start, @end) else panic("a span is only used on the text that it was found in")
+}
+
+const line_break = ascii_set("\r\n")
+
+// Returns the line that begins at `start`, without its LF, CR or CR LF, and where the next begins.
+pub fn line_at(text: [u8], start: Size) -> (Span, Size) {
+  require start < text.size
+  claim result.0.start == start and result.0.end <= result.1 and start < result.1 <= text.size
+
+  end = start + text[start..].find_in_or_end(line_break)
+  if end == text.size { return (Span { start, end }, end) }
+
+  is_pair = text[end] == '\r' and text.get(end + 1) == '\n'
+  (Span { start, end }, if is_pair { end + 2 } else { end + 1 })
+}
