@@ -13,6 +13,18 @@ pub fn Span.of(self, text: [u8]) -> [u8] {
   text.slice(@start, @end) else panic("a span is only used on the text that it was found in")
 }
 
+// Returns what's before the first `mark`, and what's after it if there is one.
+pub fn Span.cut(self, text: [u8], mark: u8) -> (Span, Span?) {
+  at = @of(text).find(mark) else return (self, none)
+  (@part(0, at), @part(at + 1, @size()))
+}
+
+// Returns the span without the blanks at its ends.
+pub fn Span.trim(self, text: [u8]) -> Span {
+  kept = @of(text).trim_end()
+  @part(kept.size - kept.trim_start().size, kept.size)
+}
+
 const line_break = ascii_set("\r\n")
 
 // Returns the line that begins at `start`, without its LF, CR or CR LF, and where the next begins.

@@ -1,0 +1,142 @@
+// Finds the double-bracket links in a paragraph, and passes over the code that's quoted in it.
+
+import ./line { run_size }
+import ./span { Span }
+
+// A link such as `[[name#heading|label]]`. Each part's span leaves out the blanks around it. The
+// name is empty in a link to a heading of the same note.
+pub data Link { span: Span, name: Span, heading: Span?, label: Span? }
+
+// What has been found in a note so far. Its prose is the text that's neither a link nor code.
+pub data Found { links: List<Link> = [], prose: List<Span> = [] }
+
+const special = ascii_set("[`\\")
+const link_stop = ascii_set("[]\r\n")
+const name_end = ascii_set("#|")
+const not_in_name = ascii_set("[]`#|\r\n")
+
+// Returns true if a link that had this for its name would be read back as it was written.
+pub fn can_be_name(name: [u8]) -> Bool {
+  not name.is_empty() and name.find_in(not_in_name) is none and not name.ends_with("\\")
+}
+
+// Reads `block` from left to right, so a link or a piece of code hides whatever starts inside it.
+pub fn Found.scan(edit self, note: [u8], block: Span) {
+  text = block.of(note)
+  last_runs = last_backtick_runs(text)
+  var at = 0, prose_start = 0
+  while at < text.size {
+    at += text[at..].find_in_or_end(special)
+    if at == text.size { break }
+
+    var end: Int? = none
+    if text[at] == '`' {
+      end = code_end(text, at, last_runs)
+    } else if link_at(note, block.part(at, text.size)) is some(link) {
+      @links.push(link)
+      end = at + link.span.size()
+    }
+
+    if end is some(after) {
+      @add_prose(block.part(prose_start, at))
+      (at, prose_start) = (after, after)
+    } else {
+      at += literal_size(text[at..])
+    }
+  }
+
+  @add_prose(block.part(prose_start, text.size))
+}
+
+fn Found.add_prose(edit self, span: Span) {
+  if span.size() > 0 { @prose.push(span) }
+}
+
+// Returns the size of an escape, a row of backticks or a bracket that turned out to be plain text.
+fn literal_size(text: [u8]) -> Size {
+  claim if not text.is_empty() { 1 <= result <= text.size }
+
+  match text {
+    ['\\', escaped, ..] if special.has(escaped) => 2
+    ['`', ..] => run_size(text, '`')
+    else => 1
+  }
+}
+
+// Returns where the last row of backticks of each size starts. With that, a row that's never closed
+// costs no search, so a paragraph that's full of them doesn't take quadratic time.
+fn last_backtick_runs(text: [u8]) -> Map<Size, Size> {
+  var runs = Map<Size, Size>(), at = text.find_or_end('`')
+  while at < text.size {
+    size = run_size(text[at..], '`')
+    runs[size] = at
+    at += size
+    at += text[at..].find_or_end('`')
+  }
+
+  runs
+}
+
+// Returns the end of the code that opens at `start`, which is closed by as many backticks.
+fn code_end(text: [u8], start: Size, last_runs: Map<Size, Size>) -> Size? {
+  require start < text.size
+  claim if result is some(end) { start <= end <= text.size }
+
+  opening = run_size(text[start..], '`')
+  if (try last_runs.get(opening)) <= start { return none }
+
+  var at = start + opening
+  while at < text.size {
+    at += text[at..].find_or_end('`')
+    size = run_size(text[at..], '`')
+    at += size
+    if size == opening { return at }
+  }
+
+  none
+}
+
+// Reads the link at the start of `within`, if there's one.
+fn link_at(note: [u8], within: Span) -> Link? {
+  claim if result is some(link) { link.span.size() <= within.size() }
+
+  text = within.of(note)
+  close = try closing_brackets(text)
+  inside = within.part(2, close)
+  name_size = inside.of(note).find_in_or_end(name_end)
+  if inside.of(note)[..name_size].find_in(not_in_name) is not none { return none }
+
+  (target, label) = inside.cut(note, '|')
+
+  // In a table the bar is written `\|`, so that it doesn't end the cell.
+  is_escaped = label is not none and target.of(note).ends_with("\\")
+  (name, heading) = target.part(0, target.size() - Int(is_escaped)).cut(note, '#')
+  if name.trim(note).size() == 0 and heading is none { return none }
+
+  Link {
+    span: within.part(0, close + 2),
+    name: name.trim(note),
+    heading: heading.map(span => span.trim(note)),
+    label: label.map(span => span.trim(note)),
+  }
+}
+
+// Returns where the `]]` is, if `text` starts with `[[` and no other `[[` or line break comes
+// first.
+fn closing_brackets(text: [u8]) -> Size? {
+  claim if result is some(close) { 2 <= close <= text.size - 2 }
+
+  if not text.starts_with("[[") { return none }
+  var at = 2
+  while at < text.size {
+    at += text[at..].find_in_or_end(link_stop)
+    match text[at..] {
+      [']', ']', ..] => return at
+      ['[', '[', ..] => return none
+      ['[' | ']', ..] => at += 1
+      else => return none
+    }
+  }
+
+  none
+}
