@@ -1,0 +1,69 @@
+// Says which paths are allowed, how a path can be written in a link, and which names are the same.
+
+import unicode
+
+const extension = ".md"
+
+// A path leads from the top folder to a file or a folder, and can only be written one way.
+pub fn is_path(path: Str) -> Bool {
+  path.split('/').all(part => part != "" and part != "." and part != "..")
+}
+
+// Returns a path's folder with its last slash, which is empty for the top folder.
+pub fn folder_of(path: Str) -> Str { path.trim_suffix(file_name(path)) }
+
+pub fn file_name(path: Str) -> Str { path.cut_last('/').1 else path }
+
+pub fn without_extension(name: Str) -> Str {
+  if not name.last_bytes(extension.size).equals_no_case_ascii(extension) { return name }
+  stem = name.first_bytes(name.size - extension.size)
+  if stem.is_blank() or stem.ends_with("/") { name } else { stem }
+}
+
+// Two names are the same if they differ only in case, in how an accent is encoded, in blanks at
+// their ends, or in a final `.md`.
+pub fn key(name: Str) -> Text { unicode.name_key(without_extension(unicode.trim(name))) }
+
+// Two headings are the same if they differ only in case, in how an accent is encoded, or in blanks.
+pub fn heading_key(title: Str) -> Text { unicode.name_key(title.words().list().join(" ")) }
+
+// A short name is looked for in every folder, and the others say which folder they start from.
+pub type Form = short | from_top | relative
+
+pub fn form_of(name: Str) -> Form {
+  trimmed = unicode.trim(name)
+  if trimmed.starts_with("/") { return :from_top }
+  if trimmed.starts_with("./") or trimmed.starts_with("../") { :relative } else { :short }
+}
+
+// Returns the key of a name that's written in a note in `folder`. If the name leads out of the top
+// folder, the key is one that no note has.
+pub fn key_in(folder: Str, name: Str) -> Text {
+  if form_of(name) is not :relative { return key(name) }
+
+  var parts = folder.split('/').filter(part => part != "")
+  for part in unicode.trim(name).split('/') {
+    if part == ".." { _ = parts.pop() else return "../" } else if part != "." { parts.push(part) }
+  }
+
+  key("/" + parts.join("/"))
+}
+
+// Returns the ways to name a path from any folder, shortest first: `c.md`, `b/c.md`, `/b/c.md`.
+pub fn spellings(path: Str) -> List<Text> {
+  var all = List<Text>(), ending = ""
+  for part in reverse path.split('/').list() {
+    ending = if ending.is_empty() { part } else { "{part}/{ending}" }
+    if form_of(ending) is :short { all.push(ending) }
+  }
+
+  all.push("/{path}")
+  all
+}
+
+// Returns how many folders one passes, going up and then down, to get from one folder to another.
+// Each has its last slash.
+pub fn steps(from: [u8], to: [u8]) -> Size {
+  shared = from.common_prefix(to).size
+  from[shared..].count(byte => byte == '/') + to[shared..].count(byte => byte == '/')
+}
