@@ -1,8 +1,8 @@
 // Shows a paragraph as its text, and a heading with its level in front.
 fn outline(text: Str) -> List<Text> {
   read(text, 0).map(block => match block.kind {
-    :paragraph => block.span.of(text).utf8_lossy()
-    :heading(level) => "h{level} {block.span.of(text).utf8_lossy()}"
+    :paragraph => block.span.text_in(text)
+    :heading(level) => "h{level} {block.span.text_in(text)}"
   })
 }
 

@@ -28,8 +28,7 @@ test "a byte order mark is passed over" {
 
 test "the lines of other entries are kept" {
   text = "---\nup: x\naliases:\n  - a\nsee:\n  - y\n---\n"
-  expect read(text).other_lines.map(line => line.of(text).utf8_lossy())
-    == ["up: x", "see:", "  - y"]
+  expect read(text).other_lines.map(line => line.text_in(text)) == ["up: x", "see:", "  - y"]
 }
 
 test "any bytes can be the aliases" (value: List<u8>, is_list: Bool) {

@@ -4,7 +4,7 @@ fn scan_all(text: [u8]) -> Found {
   found
 }
 
-fn shown(span: Span?, text: Str) -> Text { span.map(it => it.of(text).utf8_lossy()) else "-" }
+fn shown(span: Span?, text: Str) -> Text { span.map(it => it.text_in(text)) else "-" }
 fn names(text: Str) -> List<Text> { scan_all(text).links.map(link => shown(link.name, text)) }
 
 // Shows the first link's name, heading and label.

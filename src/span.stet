@@ -13,6 +13,9 @@ pub fn Span.of(self, text: [u8]) -> [u8] {
   text.slice(@start, @end) else panic("a span is only used on the text that it was found in")
 }
 
+// Returns the span's bytes as text, with U+FFFD for any that aren't UTF-8.
+pub fn Span.text_in(self, text: [u8]) -> Text { @of(text).utf8_lossy() }
+
 // Returns what's before the first `mark`, and what's after it if there is one.
 pub fn Span.cut(self, text: [u8], mark: u8) -> (Span, Span?) {
   at = @of(text).find(mark) else return (self, none)

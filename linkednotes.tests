@@ -1,0 +1,76 @@
+fn index_of(files: [(Str, Str)]) -> Index {
+  var index = Index()
+  for (path, text) in files { index.put(path, text) }
+  index
+}
+
+fn place(path: Str, line: Size, start: Size, end: Size) -> Place {
+  Place { path, line, span: Span { start, end } }
+}
+
+const sample = """
+  ---
+  aliases: [Start]
+  up: "[[Top]]"
+  ---
+  # Home
+  See [[Plan#Next steps|the plan]], not `[[Code]]`.
+  ```
+  # [[Fenced]]
+  ```
+  More
+  ----
+  """
+
+test "a note's links, headings and aliases are read, and its code isn't" {
+  var index = index_of([("work/Plan.md", "text\n## Next  Steps")])
+  index.put("Home.md", sample)
+  expect index.aliases("Home.md") == ["Start"]
+  expect index.headings("Home.md") == [
+    Heading { level: 1, title: "Home", place: place("Home.md", 5, 41, 45) },
+    Heading { level: 2, title: "More", place: place("Home.md", 10, 117, 121) },
+  ]
+
+  links = index.links("Home.md")
+  expect links.map(link => link.name) == ["Top", "Plan"]
+  expect links[1] == Link {
+    place: place("Home.md", 6, 50, 78),
+    name: "Plan",
+    heading: "Next steps",
+    label: "the plan",
+    destination: :heading(place("work/Plan.md", 2, 8, 19)),
+  }
+}
+
+test "a name leads to a note, a heading, several notes or nothing" {
+  index = index_of([("a/n.md", "# H\n# h"), ("b/n.md", "")])
+  expect index.resolve("a/new.md", " N ") == :note("a/n.md")
+  expect index.resolve("a/new.md", "n#h") == :heading(place("a/n.md", 1, 2, 3))
+  expect index.resolve("a/n.md", "#h") == :heading(place("a/n.md", 1, 2, 3))
+  expect index.resolve("b/new.md", "n#h") == :missing_heading("b/n.md")
+  expect index.resolve("b/new.md", each("n#", "n#^id")) == :note("b/n.md")
+  expect index.resolve("new.md", "n#h") == :ambiguous(["a/n.md", "b/n.md"])
+  expect index.resolve("new.md", each("m", "#h", "")) == :missing_note
+}
+
+test "a note that's replaced or removed takes its names with it" {
+  var index = index_of([("a.md", "---\nalias: x\n---")])
+  index.put("a.md", "---\nalias: y\n---")
+  expect index.resolve("n.md", "x") == :missing_note and index.resolve("n.md", "y") == :note("a.md")
+  expect index.remove("a.md") and not index.remove("a.md")
+  expect index.resolve("n.md", each("a", "y")) == :missing_note
+}
+
+test "bad paths and unknown notes are refused" {
+  var index = Index()
+  expect index.put(each("", "/a.md", "a/../b.md"), "") fails :bad_path
+  expect index.put([0xff], "") fails :bad_path
+  expect index.links("a.md") fails :no_such_note
+  expect explain(:no_such_note) == "there's no such note"
+}
+
+test "a note that isn't UTF-8 still has its links" {
+  var index = Index()
+  index.put("a.md", concat(["caf", [0xe9], " [[a]]"]))
+  expect index.links("a.md").map(link => link.place) == [place("a.md", 1, 5, 10)]
+}

@@ -1,0 +1,93 @@
+// One note, and what was read from it.
+
+import ./blocks
+import ./catalog { Address, Catalog, Reach }
+import ./front_matter
+import ./inlines
+import ./names
+import ./span { Span, line_at }
+
+// A piece of a note. Its first line is counted from 1.
+pub data Place { path: Text, line: Size, span: Span }
+
+// A heading's level is from 1 to 6, and its place leaves out its marks.
+pub data Heading { level: u8, title: Text, place: Place }
+
+// The key is that of the link's name. A link such as `[[#heading]]` has none.
+pub data KeyedLink { parts: inlines.Link, key: Text? }
+
+pub type Note {
+  pub readonly address: Address,
+  pub readonly text: List<u8>,
+  pub readonly aliases: List<Text>,
+  pub readonly links: List<KeyedLink>,
+  pub readonly prose: List<Span>,
+  titles: List<(u8, Span)>,
+  first_titles: Map<Text, Span>,  // By heading key.
+  line_starts: List<Size>,
+}
+
+// Any bytes are a note, since one that was left out would keep its old links through a rename.
+pub fn Note.new(path: Str, take text: List<u8>) -> Note {
+  claim result.address.path == path
+
+  front = front_matter.read(text)
+  var found = inlines.Found {}, titles = List<(u8, Span)>(), first_titles = Map<Text, Span>()
+  for line in front.other_lines { found.scan(text, line) }
+  found.prose.clear()
+
+  for block in blocks.read(text, front.body_start) {
+    found.scan(text, block.span)
+    if block.kind is :heading(level) {
+      titles.push((level, block.span))
+      _ = first_titles.get_or_insert(names.heading_key(block.span.text_in(text)), block.span)
+    }
+  }
+
+  Note {
+    address: Address(path),
+    aliases: front.aliases,
+    links: found.links.map(parts => KeyedLink {
+      parts,
+      key: key_of(parts.name.text_in(text), path),
+    }),
+    prose: found.prose,
+    titles,
+    first_titles,
+    line_starts: line_starts(text),
+    text,
+  }
+}
+
+// Returns the key of a name that's written in the note at `path`.
+pub fn key_of(name: Str, path: Str) -> Text? {
+  if name.is_empty() { none } else { names.key_in(names.folder_of(path), name) }
+}
+
+// Returns where a link leads from the note at `from`.
+pub fn reach(catalog: Catalog, from: Address, link_key: Text?) -> Reach {
+  if link_key is some(key) { catalog.reach(from, key) } else { :one(from.path) }
+}
+
+fn line_starts(text: [u8]) -> List<Size> {
+  var starts = List<Size>(), at = 0
+  while at < text.size {
+    starts.push(at)
+    at = line_at(text, at).1
+  }
+
+  starts
+}
+
+pub fn Note.place(self, span: Span) -> Place {
+  line = @line_starts.partition_point(start => start <= span.start)
+  Place { path: @address.path, line, span }
+}
+
+pub fn Note.headings(self) -> List<Heading> {
+  @titles.map(((level, span)) => Heading { level, title: span.text_in(@text), place: @place(span) })
+}
+
+pub fn Note.find_heading(self, title: Str) -> Place? {
+  @place(try @first_titles.get(names.heading_key(title)))
+}
