@@ -6,7 +6,7 @@
 
 pub module
 
-import ./src/catalog { Address, Catalog, Reach }
+import ./src/catalog { Address, Catalog, Reach, keys_of }
 import ./src/names
 import ./src/note as notes { KeyedLink, Note }
 import ./src/problem
@@ -25,10 +25,24 @@ pub type Destination =
   | missing_note
   | ambiguous(List<Text>)
 
+fn Destination.is_broken(self) -> Bool {
+  match self {
+    :note(_) | :heading(_) => false
+    :missing_heading(_) | :missing_note | :ambiguous(_) => true
+  }
+}
+
 // A link such as `[[name#heading|label]]`. Its place includes its brackets.
 pub data Link { place: Place, name: Text, heading: Text?, label: Text?, destination: Destination }
 
-pub type Index { notes: Map<Text, Note> = Map(), catalog: Catalog = Catalog() }
+pub type Index {
+  notes: Map<Text, Note> = Map(),
+  catalog: Catalog = Catalog(),
+
+  // The notes that have a link with each key. Where a link leads isn't kept, since any note that
+  // comes or goes could change that.
+  linkers: Map<Text, Set<Text>> = Map(),
+}
 
 export fn Index.new() -> Index { Index {} }
 
@@ -40,6 +54,10 @@ export fn Index.put(edit self, path: [u8], text: [u8]) fails Problem {
   note = Note(checked_path(path), text)
   _ = @remove(path)
   @catalog.add(note.address.path, note.aliases)
+  for link in note.links {
+    if link.key is some(key) { @linkers.get_or_insert(key, Set()).add(note.address.path) }
+  }
+
   @notes[note.address.path] = note
 }
 
@@ -47,6 +65,12 @@ export fn Index.put(edit self, path: [u8], text: [u8]) fails Problem {
 export fn Index.remove(edit self, path: [u8]) -> Bool {
   note = @notes.swap_remove(path.utf8() else return false) else return false
   @catalog.remove(note.address.path, note.aliases)
+  for key in Set.of(note.links.filter_map(link => link.key)) {
+    edit paths = @linkers.get(key) else panic("`put` lists a note under each key of its links")
+    paths.swap_remove(note.address.path)
+    if paths.is_empty() { @linkers.swap_remove(key) }
+  }
+
   true
 }
 
@@ -69,6 +93,45 @@ export fn Index.resolve(self, from: [u8], target: [u8]) -> Destination fails Pro
   @destination(notes.reach(@catalog, Address(path), key), heading.map(it => it.trim().utf8_lossy()))
 }
 
+// Returns the links in other notes that reach this one, by path and then position. That includes a
+// link whose heading is missing, but not one that's ambiguous.
+export fn Index.backlinks(self, path: [u8]) -> List<Link> fails Problem {
+  target = @note(path)
+  keys = keys_of(target.address.path, target.aliases)
+  var sources = Set<Text>()
+  for key in keys {
+    if @linkers.get(key) is some(paths) { sources.add_all(paths) }
+  }
+
+  sources.swap_remove(target.address.path)
+  var found = List<Link>()
+  for source in sources.into_list().sorted() {
+    note = @listed_note(source)
+    for link in note.links {
+      key = link.key else continue
+      if keys.has(key) and @catalog.reach(note.address, key) == :one(target.address.path) {
+        found.push(@describe(note, link))
+      }
+    }
+  }
+
+  found
+}
+
+// Returns the links that are ambiguous, or whose note or heading is missing, by path and then
+// position.
+export fn Index.broken_links(self) -> List<Link> {
+  var found = List<Link>()
+  for _, note in @notes {
+    for link in note.links {
+      if @follow(note, link).is_broken() { found.push(@describe(note, link)) }
+    }
+  }
+
+  found.sort_by(link => link.place.path[..])
+  found
+}
+
 // Returns a sentence that says what went wrong.
 export fn explain(refusal: Problem) -> Text { "{refusal}" }
 
@@ -82,15 +145,23 @@ fn Index.note(self, path: [u8]) -> read Note {
   @notes.get(checked_path(path)) else fail Problem.no_such_note
 }
 
+fn Index.listed_note(self, path: Str) -> read Note {
+  @notes.get(path) else panic("the catalog and `linkers` only list notes that are in the index")
+}
+
 fn Index.describe(self, note: Note, link: KeyedLink) -> Link {
-  heading = link.parts.heading.map(it => it.text_in(note.text))
   Link {
     place: note.place(link.parts.span),
     name: link.parts.name.text_in(note.text),
+    heading: link.parts.heading.map(it => it.text_in(note.text)),
     label: link.parts.label.map(it => it.text_in(note.text)),
-    destination: @destination(notes.reach(@catalog, note.address, link.key), heading),
-    heading,
+    destination: @follow(note, link),
   }
+}
+
+fn Index.follow(self, note: Note, link: KeyedLink) -> Destination {
+  heading = link.parts.heading.map(it => it.text_in(note.text))
+  @destination(notes.reach(@catalog, note.address, link.key), heading)
 }
 
 fn Index.destination(self, take reach: Reach, heading: Text?) -> Destination {
@@ -107,6 +178,5 @@ fn Index.destination(self, take reach: Reach, heading: Text?) -> Destination {
   title = heading else return :note(path)
   if title.is_empty() or title.starts_with("^") { return :note(path) }
 
-  note = @notes.get(path) else panic("the catalog only lists notes that are in the index")
-  if note.find_heading(title) is some(place) { :heading(place) } else { :missing_heading(path) }
+  :heading(@listed_note(path).find_heading(title) else return :missing_heading(path))
 }

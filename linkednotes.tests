@@ -74,3 +74,44 @@ test "a note that isn't UTF-8 still has its links" {
   index.put("a.md", concat(["caf", [0xe9], " [[a]]"]))
   expect index.links("a.md").map(link => link.place) == [place("a.md", 1, 5, 10)]
 }
+
+fn listed(links: [Link]) -> List<Text> { links.map(link => "{link.place.path}: {link.name}") }
+
+test "backlinks are the links that reach a note, by any of its names" {
+  index = index_of([
+    ("z.md", "[[Plan]] [[work/Plan]] [[Goals#gone]]"),
+    ("home/Plan.md", "[[Plan]] [[../work/Plan]]"),
+    ("work/Plan.md", "---\nalias: Goals\n---\n[[Plan]] [[#Top]]"),
+    ("work/log.md", "[[plan.md]] `[[Plan]]`"),
+  ])
+
+  expect listed(index.backlinks("work/Plan.md"))
+    == ["home/Plan.md: ../work/Plan", "work/log.md: plan.md", "z.md: work/Plan", "z.md: Goals"]
+  expect index.backlinks("home/Plan.md") == []
+}
+
+test "a nearer note takes a backlink, and gives it back when it goes" {
+  var index = index_of([("a/x.md", "[[n]] [[n]]"), ("n.md", ""), ("a/n.md", "")])
+  expect index.backlinks("n.md") == [] and index.backlinks("a/n.md").size == 2
+  _ = index.remove("a/n.md")
+  expect index.backlinks("n.md").size == 2
+  index.put("a/x.md", "")
+  expect index.backlinks("n.md") == [] and index.linkers.is_empty()
+}
+
+test "a link is broken if its note or heading is missing, or it's ambiguous" {
+  index = index_of([
+    ("z.md", "[[n]] [[a/n#H]] [[a/n#I]] [[#H]] ![[cat.png]]"),
+    ("b/n.md", "[[n]] [[m]]"),
+    ("a/n.md", "# H"),
+    ("cat.png", ""),
+  ])
+
+  expect listed(index.broken_links()) == ["b/n.md: m", "z.md: n", "z.md: a/n", "z.md: "]
+  expect index.broken_links().map(link => link.destination) == [
+    :missing_note,
+    :ambiguous(["a/n.md", "b/n.md"]),
+    :missing_heading("a/n.md"),
+    :missing_heading("z.md"),
+  ]
+}
