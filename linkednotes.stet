@@ -7,6 +7,7 @@
 pub module
 
 import ./src/catalog { Address, Catalog, Reach, keys_of }
+import ./src/edits
 import ./src/names
 import ./src/note as notes { KeyedLink, Note }
 import ./src/problem
@@ -15,6 +16,7 @@ import ./src/span
 pub type Span = span.Span
 pub type Place = notes.Place
 pub type Heading = notes.Heading
+pub type Edit = edits.Edit
 pub type Problem = problem.Problem
 
 // Where a link leads. The texts are the paths of notes.
@@ -130,6 +132,12 @@ export fn Index.broken_links(self) -> List<Link> {
 
   found.sort_by(link => link.place.path[..])
   found
+}
+
+// Returns a note's text with its edits made. It fails if an edit doesn't find the bytes that it
+// expects, as when the file has changed since it was put in the index.
+export fn apply_edits(text: [u8], changes: [Edit]) -> List<u8> fails Problem {
+  edits.apply(text, changes)
 }
 
 // Returns a sentence that says what went wrong.

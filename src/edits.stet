@@ -1,0 +1,52 @@
+// Changes to the text of one note.
+
+import ./problem { Problem }
+import ./span { Span }
+
+// Replaces the bytes of `span`, which are `old_text`, with `new_text`.
+pub data Edit { span: Span, old_text: List<u8>, new_text: Text }
+
+// Returns true if the edits are in order, don't overlap, and find the bytes that they expect.
+spec fn fit(edits: [Edit], text: [u8]) -> Bool {
+  every i in 0..edits.size {
+    fits(edits[i], text) and end_of(edits[..i]) <= edits[i].span.start
+  }
+}
+
+spec fn fits(change: Edit, text: [u8]) -> Bool {
+  change.span.end <= text.size and text[change.span.start..change.span.end] == change.old_text
+}
+
+spec fn end_of(edits: [Edit]) -> Int {
+  if edits.last() is some(last) { last.span.end } else { 0 }
+}
+
+// The edited text up to the end of the last edit: what's between the edits, and their new texts.
+spec fn edited_part(text: [u8], edits: [Edit]) -> [u8] {
+  last = edits.last() else return []
+  before = edits[..edits.size - 1]
+  edited_part(text, before)
+    + (text.slice(end_of(before), last.span.start) else [])
+    + last.new_text.bytes
+}
+
+// Returns the text with the edits made, or fails if it isn't the text that they were made for.
+pub fn apply(text: [u8], edits: [Edit]) -> List<u8> fails Problem {
+  claim succeeds == fit(edits, text)
+  claim if succeeds { result == edited_part(text, edits) + text[end_of(edits)..] }
+
+  var edited = List<u8>(), at = 0
+  for i, change in edits {
+    invariant at == end_of(edits[..i]) and at <= text.size and fit(edits[..i], text)
+    invariant edited == edited_part(text, edits[..i])
+
+    Span { start, end } = change.span
+    if start < at or end > text.size or text[start..end] != change.old_text { fail :stale_edits }
+    edited.extend(text[at..start])
+    edited.extend(change.new_text)
+    at = end
+  }
+
+  edited.extend(text[at..])
+  edited
+}
