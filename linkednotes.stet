@@ -12,6 +12,7 @@ import ./src/names
 import ./src/note as notes { KeyedLink, Note }
 import ./src/problem
 import ./src/span
+import ./src/spelling
 
 pub type Span = span.Span
 pub type Place = notes.Place
@@ -93,6 +94,13 @@ export fn Index.resolve(self, from: [u8], target: [u8]) -> Destination fails Pro
   key = notes.key_of(name.trim().utf8_lossy(), path)
   if key is none and not @notes.has(path) { return :missing_note }
   @destination(notes.reach(@catalog, Address(path), key), heading.map(it => it.trim().utf8_lossy()))
+}
+
+// Returns the shortest name by which a new link in `from` would reach the note at `to`.
+export fn Index.name_for(self, from: [u8], to: [u8]) -> Text fails Problem {
+  target = @note(to).address.path
+  spelling.name_for(@catalog, Address(checked_path(from)), target, "")
+    else fail Problem.unlinkable(target)
 }
 
 // Returns the links in other notes that reach this one, by path and then position. That includes a

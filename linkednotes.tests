@@ -115,3 +115,9 @@ test "a link is broken if its note or heading is missing, or it's ambiguous" {
     :missing_heading("z.md"),
   ]
 }
+
+test "a new link is given the shortest name that works" {
+  index = index_of([("a/n.md", ""), ("b/n.md", ""), ("C#.md", "")])
+  expect index.name_for("a/x.md", "a/n.md") == "n" and index.name_for("a/x.md", "b/n.md") == "b/n"
+  expect index.name_for("a/x.md", "C#.md") fails :unlinkable("C#.md")
+}

@@ -17,7 +17,10 @@ const not_in_name = ascii_set("[]`#|\r\n")
 
 // Returns true if a link that had this for its name would be read back as it was written.
 pub fn can_be_name(name: [u8]) -> Bool {
-  not name.is_empty() and name.find_in(not_in_name) is none and not name.ends_with("\\")
+  not name.is_empty()
+    and name.trim() == name
+    and name.find_in(not_in_name) is none
+    and not name.ends_with("\\")
 }
 
 // Reads `block` from left to right, so a link or a piece of code hides whatever starts inside it.

@@ -52,7 +52,7 @@ test "prose is what's left between links and code" {
 }
 
 test "a name that can be written is read back" (name: List<u8>, has_label: Bool) {
-  if name.trim() != name or not can_be_name(name) { return }
+  if not can_be_name(name) { return }
   text = concat(["[[", name, if has_label { "|x]]" } else { "]]" }])
   expect scan_all(text).links.map(link => link.name) == [Span { start: 2, end: 2 + name.size }]
 }

@@ -1,0 +1,46 @@
+// Chooses the name that a link should have, to reach a given note.
+
+import ./catalog { Address, Catalog }
+import ./inlines
+import ./names
+import ./note { key_of, reach }
+
+// Returns the shortest name that leads from one note to another, and is in the style of `written`
+// if it can be. Returns none if no link can say the target's path, or another path differs only in
+// case.
+pub fn name_for(catalog: Catalog, from: Address, target: Str, written: Str) -> Text? {
+  claim if result is some(name) {
+    inlines.can_be_name(name) and reach(catalog, from, key_of(name, from.path)) == :one(target)
+  }
+
+  for name in candidates(from.path, target, written) {
+    if inlines.can_be_name(name) and reach(catalog, from, key_of(name, from.path)) == :one(target) {
+      return name
+    }
+  }
+
+  none
+}
+
+fn candidates(from: Str, target: Str, written: Str) -> List<Text> {
+  full = names.spellings(target) + [relative_name(from, target)]
+  var all = full.map(name => copy names.without_extension(name)) + full
+  all.sort_by(
+    name => (
+      names.form_of(name) != names.form_of(written),
+      has_extension(name) != has_extension(written),
+      name.count("/") < written.count("/"),
+    )
+  )
+
+  all
+}
+
+fn has_extension(name: Str) -> Bool { names.without_extension(name) != name }
+
+// Returns a name such as `./b.md` or `../a/b.md`.
+fn relative_name(from: Str, target: Str) -> Text {
+  shared = names.folder_of(from.common_prefix(target))
+  ups = from.trim_prefix(shared).count("/")
+  "{if ups == 0 { "./" } else { "../".repeat(ups) }}{target.trim_prefix(shared)}"
+}
