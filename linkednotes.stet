@@ -11,6 +11,7 @@ import ./src/edits
 import ./src/names
 import ./src/note as notes { KeyedLink, Note }
 import ./src/problem
+import ./src/rename
 import ./src/span
 import ./src/spelling
 
@@ -18,6 +19,9 @@ pub type Span = span.Span
 pub type Place = notes.Place
 pub type Heading = notes.Heading
 pub type Edit = edits.Edit
+pub type Move = rename.Move
+pub type NoteEdits = rename.NoteEdits
+pub type Plan = rename.Plan
 pub type Problem = problem.Problem
 
 // Where a link leads. The texts are the paths of notes.
@@ -140,6 +144,13 @@ export fn Index.broken_links(self) -> List<Link> {
 
   found.sort_by(link => link.place.path[..])
   found
+}
+
+// Returns what has to be done to rename or move a note, so that every link that works now reaches
+// the same note afterward. The index doesn't change: make the edits and the move in your own files,
+// then remove the old path and put the notes that changed.
+export fn Index.plan_rename(self, from: [u8], to: [u8]) -> Plan fails Problem {
+  rename.plan(@notes, @catalog, [Move { from: @note(from).address.path, to: checked_path(to) }])
 }
 
 // Returns a note's text with its edits made. It fails if an edit doesn't find the bytes that it

@@ -1,13 +1,22 @@
 // Why a call was refused. A call that's refused changes nothing.
-pub type Problem = bad_path | no_such_note | unlinkable(Text) | stale_edits
+pub type Problem =
+  | bad_path
+  | no_such_note
+  | taken(Text)
+  | unlinkable(Text)
+  | stale_edits
+  | failed_check
 
 Problem is Shown {
   fn text(self) -> Text {
     match self {
       :bad_path => "a path has to be UTF-8, with no part that's empty, `.` or `..`"
       :no_such_note => "there's no such note"
+      :taken(path) => "{path} is already there"
       :unlinkable(path) => "no link could name {path}"
       :stale_edits => "the text isn't the one that these edits were made for"
+      :failed_check =>
+        "the edits would have changed where a link leads, which is a bug in the index"
     }
   }
 }

@@ -1,0 +1,34 @@
+import linkednotes { Index, Plan, apply_edits }
+
+// The caller's own files: each note's text, by its path.
+pub type Files = Map<Text, Text>
+
+pub fn files_of(pairs: [(Str, Str)]) -> Files {
+  var files = Files()
+  for (path, text) in pairs { files[path] = text }
+  files
+}
+
+pub fn index_of(files: Files) -> Index {
+  var index = Index()
+  for path, text in files { index.put(path, text) }
+  index
+}
+
+// Does what a caller does with a plan, to both its files and the index.
+pub fn carry_out(plan: Plan, edit files: Files, edit index: Index) {
+  for note in plan.notes {
+    text = files.get(note.path) else panic("the plan edits a note that isn't there")
+    edited = apply_edits(text, note.edits).into_text() else panic("an edit split a character")
+    index.put(note.path, edited)
+    files[note.path] = edited
+  }
+
+  for move in plan.moves {
+    text = files.swap_remove(move.from) else panic("the plan moves a note that isn't there")
+    if files.has(move.to) { panic("the plan overwrites a note") }
+    _ = index.remove(move.from)
+    index.put(move.to, text)
+    files[move.to] = text
+  }
+}

@@ -1,0 +1,82 @@
+import linkednotes { Edit, Move, NoteEdits, Plan, Span }
+import ./helpers { Files, carry_out, files_of, index_of }
+
+fn renamed(pairs: [(Str, Str)], from: Str, to: Str) -> Files {
+  var files = files_of(pairs), index = index_of(files)
+  carry_out(index.plan_rename(from, to), edit files, edit index)
+  files
+}
+
+test "a plan says which bytes to replace, under the paths from before the move" {
+  index = index_of(files_of([("old.md", "é [[old]]"), ("a.md", "[[a]]")]))
+  change = Edit { span: Span { start: 5, end: 8 }, old_text: "old".bytes, new_text: "new" }
+  expect index.plan_rename("old.md", "new.md") == Plan {
+    moves: [Move { from: "old.md", to: "new.md" }],
+    notes: [NoteEdits { path: "old.md", edits: [change] }],
+    newly_working: [],
+  }
+}
+
+test "only the name in a link changes, and not its heading, its label, code or prose" {
+  before = "Old: ![[ old #Old| Old ]] `[[Old]]`\r\n| [[Old.md\\|x]] |\n```\n[[Old]]\n```"
+  after = "Old: ![[ New #Old| Old ]] `[[Old]]`\r\n| [[New.md\\|x]] |\n```\n[[Old]]\n```"
+  expect renamed([("a.md", before), ("Old.md", "# Old")], "Old.md", "New.md")
+    == files_of([("a.md", after), ("New.md", "# Old")])
+}
+
+test "a link that the new name would capture, or tie with, keeps its note" {
+  to = each("work/Plan.md", "work/sub/Plan.md")
+  files = [("Plan.md", ""), ("work/log.md", "[[Plan]] [[Draft]]"), ("work/Draft.md", "")]
+  draft = if to == "work/Plan.md" { "Plan" } else { "sub/Plan" }
+  expect renamed(files, "work/Draft.md", to).get("work/log.md") == "[[/Plan]] [[{draft}]]"
+}
+
+test "a link by an alias is left alone, unless the new name would capture it" {
+  files = [("code/JavaScript.md", "---\nalias: JS\n---"), ("a.md", "[[JS]]"), ("b.md", "")]
+  expect renamed(files, "code/JavaScript.md", "code/ES.md").get("a.md") == "[[JS]]"
+  expect renamed(files, "b.md", "JS.md").get("a.md") == "[[JavaScript]]"
+}
+
+test "the aliases of a moved note don't capture links either" {
+  files = [("x/y/Jane.md", "---\nalias: JS\n---"), ("code/JS.md", ""), ("a.md", "[[JS]]")]
+  expect renamed(files, "x/y/Jane.md", "Jane.md").get("a.md") == "[[code/JS]]"
+}
+
+test "a moved note's own links keep their notes" {
+  files = [
+    ("a/x.md", "[[n]] [[./n]] [[m]] [[#H]] [[x]]"),
+    ("a/n.md", ""),
+    ("b/n.md", ""),
+    ("m.md", ""),
+  ]
+  expect renamed(files, "a/x.md", "b/x.md").get("b/x.md") == "[[a/n]] [[../a/n]] [[m]] [[#H]] [[x]]"
+}
+
+test "a link in front matter is edited" {
+  files = [("a.md", "---\nup: \"[[b]]\"\n---"), ("b.md", "")]
+  expect renamed(files, "b.md", "c.md").get("a.md") == "---\nup: \"[[c]]\"\n---"
+}
+
+test "missing and ambiguous links aren't edited, and are listed if they start to work" {
+  index = index_of(files_of([("x.md", "[[n]]\n[[new]]\n[[gone]]"), ("a/n.md", ""), ("b/n.md", "")]))
+  plan = index.plan_rename("a/n.md", "a/new.md")
+  expect plan.notes == [] and plan.newly_working.map(place => place.line) == [1, 2]
+}
+
+test "a change of case needs no edits, and no change needs no move" {
+  index = index_of(files_of([("a.md", "[[b]]"), ("b.md", "")]))
+  expect index.plan_rename("b.md", "B.md").notes == []
+  expect index.plan_rename("b.md", "b.md") == Plan { moves: [], notes: [], newly_working: [] }
+}
+
+test "a rename is refused if it would overwrite a note or strand a link" {
+  index = index_of(files_of([("a.md", "[[b]]"), ("b.md", "")]))
+  expect index.plan_rename("b.md", each("a.md", "A.md", "a")) fails :taken("a.md")
+  expect index.plan_rename("b.md", "../b.md") fails :bad_path
+  expect index.plan_rename("c.md", "d.md") fails :no_such_note
+
+  // Such a name is fine for a note that nothing links to.
+  to = each("C#.md", "x|y.md", "x]].md", "`x.md", "x\ny.md")
+  expect index.plan_rename("b.md", to) fails :unlinkable(to)
+  expect index.plan_rename("a.md", to) succeeds
+}
