@@ -153,6 +153,20 @@ export fn Index.plan_rename(self, from: [u8], to: [u8]) -> Plan fails Problem {
   rename.plan(@notes, @catalog, [Move { from: @note(from).address.path, to: checked_path(to) }])
 }
 
+// Does the same for all the notes in a folder and its subfolders. Neither path ends in a slash.
+export fn Index.plan_folder_rename(self, from: [u8], to: [u8]) -> Plan fails Problem {
+  (old_folder, new_folder) = ("{checked_path(from)}/", "{checked_path(to)}/")
+  var moves = List<Move>()
+  for path, _ in @notes {
+    if path.strip_prefix(old_folder) is some(rest) {
+      moves.push(Move { from: path, to: new_folder + rest })
+    }
+  }
+
+  if moves.is_empty() { fail :no_such_note }
+  rename.plan(@notes, @catalog, moves)
+}
+
 // Returns a note's text with its edits made. It fails if an edit doesn't find the bytes that it
 // expects, as when the file has changed since it was put in the index.
 export fn apply_edits(text: [u8], changes: [Edit]) -> List<u8> fails Problem {

@@ -80,3 +80,32 @@ test "a rename is refused if it would overwrite a note or strand a link" {
   expect index.plan_rename("b.md", to) fails :unlinkable(to)
   expect index.plan_rename("a.md", to) succeeds
 }
+
+test "a folder's notes move together, so the links among them mostly stay as they are" {
+  var files = files_of([
+    ("a/x.md", "[[n]] [[./sub/y]] [[/a/n]] [[../n]]"),
+    ("a/n.md", ""),
+    ("a/sub/y.md", ""),
+    ("ab/z.md", "[[a/n]] [[y]]"),
+    ("n.md", ""),
+  ])
+
+  var index = index_of(files)
+  carry_out(index.plan_folder_rename("a", "old/b"), edit files, edit index)
+  expect files == files_of([
+    ("old/b/x.md", "[[n]] [[./sub/y]] [[/old/b/n]] [[../../n]]"),
+    ("old/b/n.md", ""),
+    ("old/b/sub/y.md", ""),
+    ("ab/z.md", "[[b/n]] [[y]]"),
+    ("n.md", ""),
+  ])
+}
+
+test "folders can be merged, unless a note would land on another, even one that's moving too" {
+  index = index_of(files_of([("a/n.md", ""), ("a/b/n.md", ""), ("c/m.md", "")]))
+  expect index.plan_folder_rename("a", "c").moves.map(move => move.to) == ["c/b/n.md", "c/n.md"]
+  expect index.plan_folder_rename("a/b", "a") fails :taken("a/n.md")
+  expect index.plan_folder_rename("a", "a/b") fails :taken("a/b/n.md")
+  expect index.plan_folder_rename(each("d", "a/n.md"), "e") fails :no_such_note
+  expect index.plan_folder_rename("a/", "e") fails :bad_path
+}
