@@ -8,6 +8,7 @@ pub module
 
 import ./src/catalog { Address, Catalog, Reach, keys_of }
 import ./src/edits
+import ./src/mentions { Titles }
 import ./src/names
 import ./src/note as notes { KeyedLink, Note }
 import ./src/problem
@@ -143,6 +144,25 @@ export fn Index.broken_links(self) -> List<Link> {
   }
 
   found.sort_by(link => link.place.path[..])
+  found
+}
+
+// Returns where this note's name or one of its aliases appears in other notes, as whole words in
+// any case, outside links, code and front matter. They're in order of path and then position.
+export fn Index.unlinked_mentions(self, path: [u8]) -> List<Place> fails Problem {
+  target = @note(path)
+  name: Text = names.without_extension(names.file_name(target.address.path))
+  titles = Titles(target.aliases + [name])
+
+  var found = List<Place>()
+  for source, note in @notes {
+    if source == target.address.path { continue }
+    for prose in note.prose {
+      for mention in titles.find(note.text, prose) { found.push(note.place(mention)) }
+    }
+  }
+
+  found.sort_by(place => place.path[..])
   found
 }
 

@@ -121,3 +121,14 @@ test "a new link is given the shortest name that works" {
   expect index.name_for("a/x.md", "a/n.md") == "n" and index.name_for("a/x.md", "b/n.md") == "b/n"
   expect index.name_for("a/x.md", "C#.md") fails :unlinkable("C#.md")
 }
+
+test "a mention is a name or an alias in the prose or headings of another note" {
+  index = index_of([
+    ("z.md", "---\ntopic: plan\n---\n# Goals\n[[Plan]] [[x|plan]] `plan` plan\n\n    plan"),
+    ("work/Plan.md", "---\nalias: Goals\n---\nThis plan"),
+    ("a.md", "A plan."),
+  ])
+
+  expect index.unlinked_mentions("work/Plan.md")
+    == [place("a.md", 1, 2, 6), place("z.md", 4, 22, 27), place("z.md", 5, 55, 59)]
+}
