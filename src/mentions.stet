@@ -1,5 +1,6 @@
 // Finds where a note's titles appear in prose without being linked.
 
+import unicode
 import ./span { Span }
 import ./words
 
@@ -10,7 +11,8 @@ const address_end = ascii_set(")[")
 pub type Titles { keys: List<List<Text>> }
 
 pub fn Titles.new(titles: [Text]) -> Titles {
-  var keys = titles.map(title => token_keys(title.trim())).filter(title => not title.is_empty())
+  var keys =
+    titles.map(title => token_keys(unicode.trim(title))).filter(title => not title.is_empty())
   keys.sort_by(title => -title.size)
   Titles { keys }
 }

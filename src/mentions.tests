@@ -21,7 +21,8 @@ test marked {
   "Cafe", "cafe\u{301} “cafe”"            => "cafe\u{301} “<cafe>”"
   "План", "план планы"                    => "<план> планы"
   "東京;Git", "明日は東京でgitを"         => "明日は<東京>で<git>を"
-  "; ", "a b"                             => "a b"
+  "a\u{b}b", "a\u{b}b"                    => "<a\u{b}b>"
+  "; ;\u{a0}", "a b"                      => "a b"
 }
 
 test "a title in a web link isn't a mention" {
@@ -32,8 +33,9 @@ test "a title in a web link isn't a mention" {
 }
 
 test "a title is found in itself, whatever follows" (title: Text, after: List<u8>) {
-  if title.is_blank() or title.has('[') or title.contains("://") { return }
-  text = concat([title.trim(), " .", after])
+  trimmed = unicode.trim(title)
+  if trimmed.is_empty() or title.has('[') or title.contains("://") { return }
+  text = concat([trimmed, " .", after])
   found = Titles([title]).find(text, Span { start: 0, end: text.size })
-  expect found.first() == Span { start: 0, end: title.trim().size }
+  expect found.first() == Span { start: 0, end: trimmed.size }
 }

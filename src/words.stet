@@ -47,7 +47,10 @@ pub fn token_at(text: [u8], start: Size) -> [u8] {
 
 // Tokens have the same key if they differ only in case or in how an accent is encoded, or are
 // blank.
-pub fn key(token: [u8]) -> Text { unicode.name_key(token.utf8_lossy()) }
+pub fn key(token: [u8]) -> Text {
+  text = token.utf8_lossy()
+  if token.is_ascii() { text.trim().lower_ascii() } else { unicode.name_key(text) }
+}
 
 pub fn has_key(token: [u8], wanted: Str) -> Bool {
   if token.is_ascii() { token.trim().equals_no_case_ascii(wanted) } else { key(token) == wanted }
