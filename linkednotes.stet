@@ -6,6 +6,9 @@
 
 pub module
 
+// A panic would take the caller's editor down with it.
+must only panic explicitly
+
 import ./src/catalog { Address, Catalog, Reach, keys_of }
 import ./src/edits
 import ./src/mentions { Titles }
@@ -57,6 +60,7 @@ export fn Index.new() -> Index { Index {} }
 // Adds a note, or replaces the one at that path. For a file that isn't a note, such as a picture,
 // pass no text, and links can then reach it.
 export fn Index.put(edit self, path: [u8], text: [u8]) fails Problem {
+  claim terminates
   claim if fails { identical(self, old self) }
 
   note = Note(checked_path(path), text)
@@ -150,6 +154,8 @@ export fn Index.broken_links(self) -> List<Link> {
 // Returns where this note's name or one of its aliases appears in other notes, as whole words in
 // any case, outside links, code and front matter. They're in order of path and then position.
 export fn Index.unlinked_mentions(self, path: [u8]) -> List<Place> fails Problem {
+  claim terminates
+
   target = @note(path)
   name: Text = names.without_extension(names.file_name(target.address.path))
   titles = Titles(target.aliases + [name])

@@ -47,7 +47,7 @@ fn Reader.add_line(edit self, take line: Line, span: Span) {
 
   depth = @open_containers(edit line, depth)
   if @paragraph is some(above) and continues_paragraph(line) {
-    @paragraph = Span { start: above.start, end: span.end }
+    @paragraph = above.through(span)
     return
   }
 

@@ -62,6 +62,9 @@ fn fenced_lines(text: [u8], start: Size) -> (List<Span>, Size)? {
 fn strings_in(value: [u8]) -> List<Text> {
   var strings = List<Text>(), is_bracketed = false, at = value.skip(0, white_space)
   while at < value.size {
+    decreases value.size - at
+    invariant at >= value.size or not white_space.has(value[at])
+
     match value[at..] {
       ['#', ..] => at += value[at..].find_in_or_end(line_break)
       ['[', ..] if strings.is_empty() and not is_bracketed => (is_bracketed, at) = (true, at + 1)
@@ -85,6 +88,7 @@ fn strings_in(value: [u8]) -> List<Text> {
 // runs up to a comment or a byte of `ends`.
 fn string_at(text: [u8], ends: AsciiSet) -> (Text, Size) {
   claim result.1 <= text.size
+  claim if text.first() is some(first) and first != ' ' and not ends.has(first) { result.1 > 0 }
 
   if text.first() is some(quote) and quote is '"' | '\'' { return quoted_string(text, quote) }
   string = text[..text.find_in_or_end(ends)].cut_bytes(" #").0
@@ -92,7 +96,7 @@ fn string_at(text: [u8], ends: AsciiSet) -> (Text, Size) {
 }
 
 fn quoted_string(text: [u8], quote: u8) -> (Text, Size) {
-  claim result.1 <= text.size
+  claim min(1, text.size) <= result.1 <= text.size
 
   var string = List<u8>(), at = 1
   while at < text.size {

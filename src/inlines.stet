@@ -6,6 +6,7 @@ import ./span { Span }
 // A link such as `[[name#heading|label]]`. Each part's span leaves out the blanks around it. The
 // name is empty in a link to a heading of the same note.
 pub data Link { span: Span, name: Span, heading: Span?, label: Span? }
+  where span.start + 2 <= name.start and name.end <= span.end - 2
 
 // What has been found in a note so far. Its prose is the text that's neither a link nor code.
 pub data Found { links: List<Link> = [], prose: List<Span> = [] }

@@ -33,6 +33,8 @@ pub fn Titles.find(self, note: [u8], prose: Span) -> List<Span> {
   text = prose.of(note)
   var found = List<Span>(), at = 0
   while at < text.size {
+    decreases text.size - at
+
     rest = text[at..]
     token = words.token_at(rest, 0)
     if web_link_size(rest, token.size) is some(size) {
@@ -50,7 +52,7 @@ pub fn Titles.find(self, note: [u8], prose: Span) -> List<Span> {
 
 // Returns the size of the title that `text` starts with, given its first token.
 fn Titles.match_size(self, text: [u8], first: [u8]) -> Size? {
-  claim if result is some(size) { size <= text.size }
+  claim if result is some(size) { 1 <= size <= text.size }
 
   for title in @keys {
     if title.first() is some(key)
@@ -64,7 +66,7 @@ fn Titles.match_size(self, text: [u8], first: [u8]) -> Size? {
 }
 
 fn size_of(title: [Text], text: [u8]) -> Size? {
-  claim if result is some(size) { size <= text.size }
+  claim if result is some(size) { title.size <= size <= text.size }
 
   var at = 0
   for key in title {
@@ -81,7 +83,7 @@ fn size_of(title: [Text], text: [u8]) -> Size? {
 // in one is already part of a link, and turning it into another would spoil that.
 fn web_link_size(text: [u8], token_size: Size) -> Size? {
   require 1 <= token_size <= text.size
-  claim if result is some(size) { size <= text.size }
+  claim if result is some(size) { 1 <= size <= text.size }
 
   if text[0].is_letter() and text[token_size..].starts_with("://") {
     return text.find_in_or_end(words.blank)

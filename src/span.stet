@@ -9,6 +9,12 @@ pub fn Span.part(self, start: Size, end: Size) -> Span {
   Span { start: @start + start, end: @start + end }
 }
 
+// Returns the span from the start of this one to the end of a later one.
+pub fn Span.through(self, later: Span) -> Span {
+  if later.end < @start { panic("a note is read from front to back") }
+  Span { start: @start, end: later.end }
+}
+
 pub fn Span.of(self, text: [u8]) -> [u8] {
   text.slice(@start, @end) else panic("a span is only used on the text that it was found in")
 }
