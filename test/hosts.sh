@@ -10,3 +10,6 @@ compile() {
 
 compile test
 dist/test
+
+compile notes
+sh hosts/c/notes_test.sh dist/notes

@@ -1,0 +1,226 @@
+// A small caller, which keeps the files as a notes program would, and asks the library about them.
+#define _XOPEN_SOURCE 700
+#include <errno.h>
+#include <ftw.h>
+#include <stdio.h>
+#include <stdlib.h>
+#include <strings.h>
+#include <sys/stat.h>
+#include <unistd.h>
+
+#include "text.h"
+
+static const char usage[] =
+    "usage: notes FOLDER links|backlinks|mentions NOTE\n"
+    "       notes FOLDER broken\n"
+    "       notes FOLDER rename FROM TO [--write]\n";
+
+static linkednotes_Index notes;
+
+static _Noreturn void die(const char *what) {
+  fprintf(stderr, "notes: %s: %s\n", what, strerror(errno));
+  exit(1);
+}
+
+static _Noreturn void refuse(const char *what, const linkednotes_Problem *problem) {
+  linkednotes_Text why = linkednotes_explain(problem);
+  fprintf(stderr, "notes: %s: %.*s\n", what, SHOW(why));
+  exit(1);
+}
+
+static void *need(void *memory) {
+  if (!memory) die("memory");
+  return memory;
+}
+
+static char *string_of(linkednotes_Text text) { return need(strndup(text.data, text.size)); }
+
+static linkednotes_Bytes read_file(const char *path) {
+  struct stat info;
+  FILE *file = fopen(path, "rb");
+  if (!file || fstat(fileno(file), &info)) die(path);
+  uint8_t *data = need(malloc(info.st_size + 1));
+  size_t size = fread(data, 1, info.st_size, file);
+  if (ferror(file) || fclose(file)) die(path);
+  return (linkednotes_Bytes){data, size};
+}
+
+// Puts one file in the index, unless it's hidden. Only a .md file is read for links.
+static int load(const char *found, const struct stat *info, int kind, struct FTW *where) {
+  (void)where;
+  if (strstr(found, "/.")) return 0;
+  if (kind == FTW_DNR || kind == FTW_NS) die(found);
+  if (!S_ISREG(info->st_mode)) return 0;
+
+  const char *path = found + strlen("./"), *extension = strrchr(path, '.');
+  linkednotes_Bytes text = {NULL, 0};
+  if (extension && !strcasecmp(extension, ".md")) text = read_file(path);
+  linkednotes_NothingOrProblem put = linkednotes_Index_put(&notes, bytes(path), text);
+  if (put.kind == linkednotes_NothingOrProblem_failed) refuse(path, &put.failed);
+  free((void *)text.data);
+  return 0;
+}
+
+static void print_place(const linkednotes_Place *place) {
+  printf("%.*s:%lld: ", SHOW(place->path), (long long)place->line);
+}
+
+static void print_destination(const linkednotes_Destination *to) {
+  switch (to->kind) {
+    case linkednotes_Destination_note:
+      printf("-> %.*s", SHOW(to->note));
+      break;
+    case linkednotes_Destination_heading:
+      printf("-> %.*s:%lld", SHOW(to->heading.path), (long long)to->heading.line);
+      break;
+    case linkednotes_Destination_missing_heading:
+      printf("has no such heading in %.*s", SHOW(to->missing_heading));
+      break;
+    case linkednotes_Destination_missing_note:
+      printf("has no note");
+      break;
+    case linkednotes_Destination_ambiguous:
+      for (size_t i = 0; i < to->ambiguous.size; i++) {
+        printf("%s %.*s", i ? " or" : "is ambiguous:", SHOW(to->ambiguous.data[i]));
+      }
+  }
+}
+
+static void print_links(linkednotes_LinkList links) {
+  for (const linkednotes_Link *link = links.data; link != links.data + links.size; link++) {
+    print_place(&link->place);
+    printf("[[%.*s", SHOW(link->name));
+    if (link->heading.is_some) printf("#%.*s", SHOW(link->heading.value));
+    printf("]] ");
+    print_destination(&link->destination);
+    putchar('\n');
+  }
+  linkednotes_drop_LinkList(&links);
+}
+
+static void print_links_of(const char *path, linkednotes_LinkListOrProblem links) {
+  if (links.kind == linkednotes_LinkListOrProblem_failed) refuse(path, &links.failed);
+  print_links(links.ok);
+}
+
+static void print_mentions(const char *path) {
+  linkednotes_PlaceListOrProblem found = linkednotes_Index_unlinked_mentions(&notes, bytes(path));
+  if (found.kind == linkednotes_PlaceListOrProblem_failed) refuse(path, &found.failed);
+  for (const linkednotes_Place *place = found.ok.data; place != found.ok.data + found.ok.size; place++) {
+    print_place(place);
+    printf("bytes %lld to %lld\n", (long long)place->span.start, (long long)place->span.end);
+  }
+  linkednotes_drop_PlaceList(&found.ok);
+}
+
+static void print_plan(const linkednotes_Plan *plan) {
+  for (const linkednotes_NoteEdits *note = plan->notes.data; note != plan->notes.data + plan->notes.size; note++) {
+    for (const linkednotes_Edit *edit = note->edits.data; edit != note->edits.data + note->edits.size; edit++) {
+      printf("edit %.*s at byte %lld: %.*s -> %.*s\n", SHOW(note->path), (long long)edit->span.start,
+             SHOW(edit->old_text), SHOW(edit->new_text));
+    }
+  }
+  for (size_t i = 0; i < plan->moves.size; i++) {
+    printf("move %.*s -> %.*s\n", SHOW(plan->moves.data[i].from), SHOW(plan->moves.data[i].to));
+  }
+  for (size_t i = 0; i < plan->newly_working.size; i++) {
+    print_place(&plan->newly_working.data[i]);
+    puts("a link that was broken will reach a note");
+  }
+}
+
+// Makes the folders that a note is going to, and stops if something's in its way.
+static void make_room(const linkednotes_Move *move) {
+  char *from = string_of(move->from), *to = string_of(move->to);
+  for (char *slash = strchr(to, '/'); slash; slash = strchr(slash + 1, '/')) {
+    *slash = 0;
+    if (mkdir(to, 0777) && errno != EEXIST) die(to);
+    *slash = '/';
+  }
+
+  // On a disk that ignores case, what's there may be the note itself.
+  struct stat source, other;
+  if (lstat(from, &source)) die(from);
+  if (lstat(to, &other)) {
+    if (errno != ENOENT) die(to);
+  } else if (other.st_ino != source.st_ino) {
+    errno = EEXIST;
+    die(to);
+  }
+  free(from);
+  free(to);
+}
+
+// Writes the edited note to a hidden file and renames that, so that no note is left half written.
+static void edit_file(const linkednotes_NoteEdits *note) {
+  char *path = string_of(note->path), draft[] = ".notes-XXXXXX";
+  linkednotes_Bytes text = read_file(path);
+  linkednotes_U8ListOrProblem edited = linkednotes_apply_edits(text, edits_of(note));
+  if (edited.kind == linkednotes_U8ListOrProblem_failed) refuse(path, &edited.failed);
+
+  struct stat info;
+  int file = mkstemp(draft);
+  if (file < 0 || stat(path, &info) || fchmod(file, info.st_mode) ||
+      write(file, edited.ok.data, edited.ok.size) != (ssize_t)edited.ok.size || fsync(file) ||
+      close(file) || rename(draft, path)) {
+    die(path);
+  }
+  linkednotes_drop_U8List(&edited.ok);
+  free((void *)text.data);
+  free(path);
+}
+
+static void carry_out(const linkednotes_Plan *plan) {
+  for (size_t i = 0; i < plan->moves.size; i++) make_room(&plan->moves.data[i]);
+  for (size_t i = 0; i < plan->notes.size; i++) edit_file(&plan->notes.data[i]);
+  for (size_t i = 0; i < plan->moves.size; i++) {
+    char *from = string_of(plan->moves.data[i].from), *to = string_of(plan->moves.data[i].to);
+    if (rename(from, to)) die(from);
+    free(from);
+    free(to);
+  }
+}
+
+static void rename_notes(const char *from, const char *to, bool is_for_real) {
+  struct stat info;
+  linkednotes_PlanOrProblem plan = !stat(from, &info) && S_ISDIR(info.st_mode)
+      ? linkednotes_Index_plan_folder_rename(&notes, bytes(from), bytes(to))
+      : linkednotes_Index_plan_rename(&notes, bytes(from), bytes(to));
+  if (plan.kind == linkednotes_PlanOrProblem_failed) refuse(from, &plan.failed);
+
+  // The files come first, so that a closed pipe can't stop the program between two of them.
+  if (is_for_real) carry_out(&plan.ok);
+  print_plan(&plan.ok);
+  linkednotes_drop_Plan(&plan.ok);
+}
+
+// Returns false if the words aren't a command.
+static bool run(int count, char **words) {
+  const char *command = words[0], *path = words[1];
+  bool has_write = count == 4 && !strcmp(words[3], "--write");
+  if (count == 1 && !strcmp(command, "broken")) {
+    print_links(linkednotes_Index_broken_links(&notes));
+  } else if (count == 2 && !strcmp(command, "links")) {
+    print_links_of(path, linkednotes_Index_links(&notes, bytes(path)));
+  } else if (count == 2 && !strcmp(command, "backlinks")) {
+    print_links_of(path, linkednotes_Index_backlinks(&notes, bytes(path)));
+  } else if (count == 2 && !strcmp(command, "mentions")) {
+    print_mentions(path);
+  } else if ((count == 3 || has_write) && !strcmp(command, "rename")) {
+    rename_notes(path, words[2], has_write);
+  } else {
+    return false;
+  }
+  return true;
+}
+
+int main(int count, char **words) {
+  if (count < 3) return fputs(usage, stderr), 2;
+
+  linkednotes_Index_new(&notes);
+  if (chdir(words[1]) || nftw(".", load, 32, FTW_PHYS)) die(words[1]);
+  bool is_known = run(count - 2, words + 2);
+  linkednotes_drop_Index(&notes);
+  if (!is_known) return fputs(usage, stderr), 2;
+  if (fflush(stdout)) die("output");
+}

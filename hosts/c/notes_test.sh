@@ -1,0 +1,72 @@
+#!/bin/sh
+# Runs the small caller, whose path is the argument, on a copy of the sample notes.
+set -eu
+
+notes=$1
+sample=$(dirname "$0")/sample
+work=$(mktemp -d)
+trap 'rm -r "$work"' EXIT
+cp -R "$sample" "$work/notes"
+
+# Runs a command, and compares its exit code and all that it prints with standard input.
+check() {
+  wanted=$1
+  shift
+  code=0
+  "$notes" "$work/notes" "$@" >"$work/printed" 2>&1 || code=$?
+  diff -u - "$work/printed"
+  [ "$code" = "$wanted" ]
+}
+
+check 0 links work/Log.md <<END
+work/Log.md:1: [[Plan#Goals]] -> Plan.md:6
+work/Log.md:1: [[Draft]] -> work/Draft.md
+END
+
+check 0 backlinks Plan.md <<END
+work/Draft.md:1: [[Roadmap]] -> Plan.md
+work/Log.md:1: [[Plan#Goals]] -> Plan.md:6
+END
+
+check 0 broken <<END
+Inbox.md:1: [[Draft]] is ambiguous: home/Draft.md or work/Draft.md
+Plan.md:7: [[Garden]] has no note
+END
+
+check 0 mentions Plan.md <<END
+work/Log.md:1: bytes 36 to 43
+END
+
+cat >"$work/plan" <<END
+edit Plan.md at byte 57: work/Draft -> work/Plan
+edit work/Log.md at byte 6: Plan -> /Plan
+edit work/Log.md at byte 55: Draft -> Plan
+move work/Draft.md -> work/Plan.md
+Inbox.md:1: a link that was broken will reach a note
+END
+
+# Neither a preview nor a refusal changes a file.
+check 0 rename work/Draft.md work/Plan.md <"$work/plan"
+check 1 rename work/Draft.md work/log.md --write <<END
+notes: work/Draft.md: work/Log.md is already there
+END
+check 1 rename work/Draft.md home --write <<END
+notes: home: File exists
+END
+diff -r "$sample" "$work/notes"
+
+check 0 rename work/Draft.md work/Plan.md --write <"$work/plan"
+sed 's/\[\[Plan#/[[\/Plan#/; s/the \[\[Draft/the [[Plan/' "$sample/work/Log.md" | cmp - "$work/notes/work/Log.md"
+
+check 0 rename work old/job --write <<END
+edit Plan.md at byte 57: work/Plan -> job/Plan
+move work/Log.md -> old/job/Log.md
+move work/Plan.md -> old/job/Plan.md
+END
+
+check 0 links old/job/Log.md <<END
+old/job/Log.md:1: [[/Plan#Goals]] -> Plan.md:6
+old/job/Log.md:1: [[Plan]] -> old/job/Plan.md
+END
+
+echo "The small caller passed."

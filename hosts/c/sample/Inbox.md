@@ -1,0 +1,1 @@
+Which [[Draft]] was it?
