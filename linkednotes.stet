@@ -9,7 +9,7 @@ pub module
 // A panic would take the caller's editor down with it.
 must only panic explicitly
 
-import ./src/catalog { Address, Catalog, Reach, keys_of }
+import ./src/catalog { Address, Catalog, keys_of }
 import ./src/edits
 import ./src/mentions { Titles }
 import ./src/names
@@ -102,7 +102,7 @@ export fn Index.resolve(self, from: [u8], target: [u8]) -> Destination fails Pro
   (name, heading) = target.cut('#')
   key = notes.key_of(name.trim().utf8_lossy(), path)
   if key is none and not @notes.has(path) { return :missing_note }
-  @destination(notes.reach(@catalog, Address(path), key), heading.map(it => it.trim().utf8_lossy()))
+  @destination(Address(path), key, heading.map(it => it.trim().utf8_lossy()))
 }
 
 // Returns the shortest name by which a new link in `from` would reach the note at `to`.
@@ -228,16 +228,18 @@ fn Index.describe(self, note: Note, link: KeyedLink) -> Link {
 
 fn Index.follow(self, note: Note, link: KeyedLink) -> Destination {
   heading = link.parts.heading.map(it => it.text_in(note.text))
-  @destination(notes.reach(@catalog, note.address, link.key), heading)
+  @destination(note.address, link.key, heading)
 }
 
-fn Index.destination(self, take reach: Reach, heading: Text?) -> Destination {
-  claim (result is :ambiguous(_)) == (reach is :tied(_))
+fn Index.destination(self, from: Address, key: Text?, heading: Text?) -> Destination {
+  spec reach = notes.reach(@catalog, from, key)
+  claim (result is :ambiguous(_)) == (reach is :tied)
   claim (result is :missing_note) == (reach is :nothing)
+  claim if result is :note(path) | :missing_heading(path) { reach == :one(path) }
 
-  path = match reach {
+  path = match notes.reach(@catalog, from, key) {
     :nothing => return :missing_note
-    :tied(paths) => return :ambiguous(paths)
+    :tied => return :ambiguous(@catalog.nearest_paths(from, key else panic("only a name can tie")))
     :one(only) => only
   }
 

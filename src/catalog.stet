@@ -3,21 +3,25 @@
 import unicode
 import ./names
 
-// The notes that a name leads to.
-pub type Reach = nothing | one(Text) | tied(List<Text>)
+// Where a name leads: to no note, to the one at a path, or to several that are equally near.
+pub type Reach = nothing | one(Text) | tied
 
 // A note's path, with its folder in the form that distances are measured in.
-pub type Address { pub readonly path: Text, folder_key: Text }
+pub type Address { depth: Int, folder_key: Text, pub readonly path: Text }
+
+// `levels` relies on the order of the fields.
+Address is Ordered
 
 pub fn Address.new(path: Str) -> Address {
   claim result.path == path
 
-  Address { path, folder_key: unicode.name_key("/{names.folder_of(path)}") }
+  Address { depth: path.count("/"), folder_key: unicode.name_key("/{names.folder_of(path)}"), path }
 }
 
 fn Address.steps_to(self, other: Address) -> Size { names.steps(@folder_key, other.folder_key) }
 
-// A note is listed under each way to write its path, so that any name takes one lookup.
+// A note is listed under each way to write its path, so that any name takes one lookup. Each
+// list is sorted.
 pub type Catalog { holders: Map<Text, List<Address>> = Map() }
 
 pub fn Catalog.new() -> Catalog { Catalog {} }
@@ -35,23 +39,74 @@ pub fn keys_of(path: Str, aliases: [Text]) -> Set<Text> {
 // Adds a note that isn't there.
 pub fn Catalog.add(edit self, path: Str, aliases: [Text]) {
   address = Address(path)
-  for key in keys_of(path, aliases) { @holders.get_or_insert(key, []).push(address) }
+  for key in keys_of(path, aliases) {
+    edit holders = @holders.get_or_insert(key, [])
+    holders.insert(holders.partition_point(holder => holder < address), address)
+  }
 }
 
 // Removes a note, given the aliases that it was added with.
 pub fn Catalog.remove(edit self, path: Str, aliases: [Text]) {
+  address = Address(path)
   for key in keys_of(path, aliases) {
     edit holders = @holders.get(key) else panic("a note is removed as it was added")
-    holders.retain(holder => holder.path != path)
+    at = holders.partition_point(holder => holder < address)
+    if at == holders.size or holders[at] != address { panic("a note is removed as it was added") }
+    _ = holders.remove(at)
     if holders.is_empty() { @holders.swap_remove(key) }
   }
 }
 
+// Up to this many notes with one name are all measured.
+const few = 16
+
 // Returns where a name leads when it's written in the note at `from`, given the name's key.
 pub fn Catalog.reach(self, from: Address, key: Str) -> Reach {
-  claim result == if @holders.get(key) is some(holders) { nearest(holders, from) } else { :nothing }
+  claim if not @holders.has(key) { result is :nothing }
+  claim if @holders.get(key) is some(all) and all.size <= few { result == nearest(all, from) }
 
-  nearest(@holders.get(key) else return :nothing, from)
+  holders = @holders.get(key) else return :nothing
+  if holders.size <= few { nearest(holders, from) } else { nearest(shortlist(holders, from), from) }
+}
+
+// Returns the paths of all the nearest notes with a name, in order.
+pub fn Catalog.nearest_paths(self, from: Address, key: Str) -> List<Text> {
+  holders = @holders.get(key) else return []
+  least = shortlist(holders, from).map(holder => from.steps_to(holder)).min() else return []
+  var paths = List<Text>()
+  for (before, after) in levels(holders, from) {
+    start = before.partition_point(holder => from.steps_to(holder) > least)
+    end = after.partition_point(holder => from.steps_to(holder) <= least)
+    for holder in before[start..] { paths.push(holder.path) }
+    for holder in after[..end] { paths.push(holder.path) }
+  }
+
+  paths.sorted()
+}
+
+// Returns a few of the sorted holders that have the same nearest note as all of them, or a tie too.
+fn shortlist(holders: [Address], from: Address) -> List<Address> {
+  var found = List<Address>()
+  for (before, after) in levels(holders, from) {
+    found.extend(before.last_items(2))
+    found.extend(after.first_items(2))
+  }
+
+  found
+}
+
+// Groups sorted holders by depth, and cuts each group where the folder of `from` would be. At one
+// depth, a folder is nearer the more it shares with that one, so the nearest are beside the cut.
+fn levels(holders: [Address], from: Address) -> List<([Address], [Address])> {
+  var found = List<([Address], [Address])>(), rest = holders
+  while rest.first() is some(first) {
+    level = rest[..rest.partition_point(holder => holder.depth <= first.depth)]
+    cut = level.partition_point(holder => holder.folder_key < from.folder_key)
+    found.push((level[..cut], level[cut..]))
+    rest = rest[level.size..]
+  }
+
+  found
 }
 
 spec fn is_nearest(holder: Address, holders: [Address], from: Address) -> Bool {
@@ -71,7 +126,7 @@ fn nearest(holders: [Address], from: Address) -> Reach {
   }
 
   // A tie is only reported if two notes are the nearest.
-  claim if result is :tied(_) {
+  claim if result is :tied {
     any i in 0..holders.size {
       any j in 0..i {
         is_nearest(holders[i], holders, from) and is_nearest(holders[j], holders, from)
@@ -99,10 +154,5 @@ fn nearest(holders: [Address], from: Address) -> Reach {
     }
   }
 
-  if rival is none { return :one(holders[best].path) }
-  :tied(paths_at(holders, from, least))
-}
-
-fn paths_at(holders: [Address], from: Address, steps: Size) -> List<Text> {
-  holders.filter(holder => from.steps_to(holder) == steps).map(holder => holder.path).sorted()
+  if rival is none { :one(holders[best].path) } else { :tied }
 }

@@ -1,3 +1,5 @@
+import random
+
 fn catalog_of(paths: [Str]) -> Catalog {
   var catalog = Catalog()
   for path in paths { catalog.add(path, []) }
@@ -6,6 +8,11 @@ fn catalog_of(paths: [Str]) -> Catalog {
 
 fn Catalog.find(self, from: Str, name: Str) -> Reach {
   @reach(Address(from), names.key_in(names.folder_of(from), name))
+}
+
+fn Catalog.tie(self, from: Str, name: Str) -> List<Text> {
+  expect @find(from, name) == :tied
+  @nearest_paths(Address(from), names.key(name))
 }
 
 test "a short name goes to the nearest note" {
@@ -19,11 +26,11 @@ test "a short name goes to the nearest note" {
 
 test "equally near notes are a tie, which leaves out the farther ones" {
   catalog = catalog_of(["home/garden/Plan.md", "work/Plan.md", "Plan.md"])
-  expect catalog.find("home/x.md", "Plan") == :tied(["Plan.md", "home/garden/Plan.md"])
+  expect catalog.tie("home/x.md", "Plan") == ["Plan.md", "home/garden/Plan.md"]
 }
 
 test "notes whose paths differ only in case are a tie" {
-  expect catalog_of(["A/b.md", "a/B.md"]).find("a/x.md", "/a/B") == :tied(["A/b.md", "a/B.md"])
+  expect catalog_of(["A/b.md", "a/B.md"]).tie("a/x.md", "/a/B") == ["A/b.md", "a/B.md"]
 }
 
 test "folders in a name narrow it down" {
@@ -41,7 +48,7 @@ test "an alias is a name like any other" {
   expect catalog.find("code/x.md", "JS") == :one("code/JavaScript.md")
   expect catalog.find("x.md", "JavaScript") == :one("code/JavaScript.md")
   expect catalog.find("x.md", "es/6") == :one("code/JavaScript.md")
-  expect catalog.find("x.md", "JS") == :tied(["JS.md", "Jane.md"])
+  expect catalog.tie("x.md", "JS") == ["JS.md", "Jane.md"]
   expect catalog.find("code/x.md", "/JS") == :one("JS.md")
 }
 
@@ -50,4 +57,33 @@ test "a note that's removed leaves nothing behind" {
   catalog.add("b/n.md", ["m"])
   catalog.remove("b/n.md", ["m"])
   expect catalog == catalog_of(["a/n.md"])
+}
+
+// Some of these start with others, and a space sorts before a slash while a letter sorts after it.
+const folders = ["a/", "A/", "a b/", "ab/", "b/"]
+
+fn any_path(edit rng: random.Rng) -> Text {
+  List.filled_by(rng.below(6), _ => copy folders[rng.below(folders.size)]).join("") + "n.md"
+}
+
+test "among many notes with one name, the shortlist gives the same answer as all" (seed: u32) {
+  var rng = random.new(seed), catalog = Catalog(), paths = Set<Text>()
+  while paths.size <= 2 * few {
+    path = any_path(edit rng)
+    if paths.add(path) {
+      catalog.add(path, [])
+    } else {
+      paths.swap_remove(path)
+      catalog.remove(path, [])
+    }
+  }
+
+  all = paths.map(path => Address(path))
+  for _ in 0..30 {
+    from = Address(any_path(edit rng))
+    expect catalog.reach(from, "n") == nearest(all, from)
+
+    best = all.filter(one => all.all(other => from.steps_to(one) <= from.steps_to(other)))
+    expect catalog.nearest_paths(from, "n") == best.map(one => one.path).sorted()
+  }
 }

@@ -56,11 +56,8 @@ fn Change.new(notes: Map<Text, Note>, before: Catalog, moves: [Move]) -> Change 
 
 // Returns another note that a move would land on. Case is ignored, as many disks ignore it.
 fn occupant(before: Catalog, move: Move) -> Text? {
-  match before.reach(Address(move.to), names.key("/{move.to}")) {
-    :nothing => none
-    :one(path) => if path == move.from { none } else { path }
-    :tied(paths) => copy paths.first_where(path => path != move.from)
-  }
+  paths = before.nearest_paths(Address(move.to), names.key("/{move.to}"))
+  copy paths.first_where(path => path != move.from)
 }
 
 fn Change.new_path(self, path: Str) -> Str { @new_paths.get(path) else path }

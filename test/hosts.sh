@@ -13,3 +13,7 @@ dist/test
 
 compile notes
 sh hosts/c/notes_test.sh dist/notes
+
+# This takes about 20 seconds, and would take many minutes if a step became quadratic.
+compile scale
+timeout 300 dist/scale

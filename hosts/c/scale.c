@@ -1,0 +1,130 @@
+// Runs the library on a large collection and on notes that are made to be slow, checks the answers,
+// and prints how long each took.
+#undef NDEBUG
+#include <assert.h>
+#include <stdio.h>
+#include <stdlib.h>
+#include <time.h>
+
+#include "text.h"
+
+enum { folder_count = 5000, notes_per_folder = 10, note_count = folder_count * notes_per_folder };
+enum { hostile_size = 2 << 20 };
+
+static void lap(const char *what) {
+  static clock_t last;
+  printf("%8.1f ms  %s\n", (clock() - last) * 1000.0 / CLOCKS_PER_SEC, what);
+  last = clock();
+}
+
+static void put(linkednotes_Index *index, const char *path, const char *text) {
+  assert(linkednotes_Index_put(index, bytes(path), bytes(text)).kind == linkednotes_NothingOrProblem_ok);
+}
+
+// Each note is about 2 KB. It links to Home, to its own folder's Index, and to eight other notes.
+static void fill(linkednotes_Index *index, const char *sentence) {
+  char path[100], text[8000];
+  put(index, "Home.md", "");
+  for (int n = 0; n < note_count; n++) {
+    int folder = n / notes_per_folder, size = sprintf(text, "# Top\n[[Home]] [[Index]] home\n");
+    for (int link = 1; link <= 8; link++) {
+      size += sprintf(text + size, "\n- %s `code` %s [[Note %d#Top]] %s\n", sentence, sentence,
+                      (n + link * 997) % note_count, sentence);
+    }
+    sprintf(path, "area %d/project %d/Note %d.md", folder % 50, folder, n);
+    put(index, path, text);
+    sprintf(path, "area %d/project %d/Index.md", folder % 50, folder);
+    if (n % notes_per_folder == 0) put(index, path, "");
+  }
+}
+
+static void expect_backlinks(const linkednotes_Index *index, const char *path, size_t count) {
+  linkednotes_LinkListOrProblem links = linkednotes_Index_backlinks(index, bytes(path));
+  assert(links.kind == linkednotes_LinkListOrProblem_ok && links.ok.size == count);
+  linkednotes_drop_LinkList(&links.ok);
+}
+
+static void expect_mentions(const linkednotes_Index *index, const char *path, size_t count) {
+  linkednotes_PlaceListOrProblem places = linkednotes_Index_unlinked_mentions(index, bytes(path));
+  assert(places.kind == linkednotes_PlaceListOrProblem_ok && places.ok.size == count);
+  linkednotes_drop_PlaceList(&places.ok);
+}
+
+static void expect_plan(linkednotes_PlanOrProblem plan, size_t moves, size_t edited_notes) {
+  assert(plan.kind == linkednotes_PlanOrProblem_ok);
+  assert(plan.ok.moves.size == moves && plan.ok.notes.size == edited_notes);
+  linkednotes_drop_Plan(&plan.ok);
+}
+
+static void try_collection(const char *sentence) {
+  const char *note = "area 0/project 0/Note 0.md";
+  linkednotes_Index index;
+  linkednotes_Index_new(&index);
+  fill(&index, sentence);
+  lap("put 55,000 notes, with 500,000 links");
+
+  expect_backlinks(&index, note, 8);
+  lap("backlinks of a note");
+  expect_backlinks(&index, "area 0/project 0/Index.md", notes_per_folder);
+  lap("backlinks of one of 5,000 notes called Index");
+  expect_mentions(&index, note, 0);
+  lap("mentions of a note");
+  expect_mentions(&index, "Home.md", note_count);
+  lap("mentions of a note that all the others mention");
+
+  linkednotes_LinkList broken = linkednotes_Index_broken_links(&index);
+  assert(broken.size == 0);
+  linkednotes_drop_LinkList(&broken);
+  lap("broken links");
+
+  expect_plan(linkednotes_Index_plan_rename(&index, bytes(note), bytes("New.md")), 1, 9);
+  lap("rename a note");
+  expect_plan(linkednotes_Index_plan_rename(&index, bytes("Home.md"), bytes("Start.md")), 1, note_count);
+  lap("rename a note that all the others link to");
+  expect_plan(linkednotes_Index_plan_folder_rename(&index, bytes("area 1"), bytes("old/area")), 1100, 0);
+  lap("rename a folder of 1,100 notes");
+  linkednotes_drop_Index(&index);
+  lap("free the index");
+}
+
+// A note that's a start, then a megabyte of one piece, then a megabyte of another, then a link.
+static const char *hostile[][3] = {
+    {"", "[", "]"},         {"", "[[a|", "]"},    {"", "[[x]]", "[[#x]]"}, {"", "\\`` ", "a"},
+    {"", "> ", "\n"},       {"", "- ", "x\n\n"},  {"> ", "1. ", "\n>"},    {"", "+ ", "x\n"},
+    {"", "# a\n", "a\n=\n"}, {"", "[a](", "a://"}, {"a", "\xcc\x81\xcc\xa3", "\xff"},
+    {"---\naliases: [", "a,", "b #\n"},           {"---\naliases: [", "'a'", "\"b\""},
+};
+
+static void try_hostile_note(const char *const pieces[3]) {
+  char *text = malloc(hostile_size + 100), *end = stpcpy(text, pieces[0]);
+  while (end < text + hostile_size / 2) end = stpcpy(end, pieces[1]);
+  while (end < text + hostile_size) end = stpcpy(end, pieces[2]);
+  strcpy(end, "\n---\n\n[[Home]] home");
+
+  linkednotes_Index index;
+  linkednotes_Index_new(&index);
+  put(&index, "Home.md", "");
+  put(&index, "x.md", text);
+  expect_backlinks(&index, "Home.md", 1);
+  expect_mentions(&index, "Home.md", 1);
+  expect_mentions(&index, "x.md", 0);
+  expect_plan(linkednotes_Index_plan_rename(&index, bytes("Home.md"), bytes("Start.md")), 1, 1);
+  linkednotes_drop_Index(&index);
+  free(text);
+}
+
+int main(void) {
+  setvbuf(stdout, NULL, _IOLBF, 0);
+  puts("In English:");
+  try_collection("Nothing much happened here today, but the quick brown fox is back again.");
+  puts("In Russian:");
+  try_collection("Ничего не случилось, но лиса снова здесь.");
+
+  puts("Notes of 2 MB:");
+  for (size_t i = 0; i < sizeof hostile / sizeof *hostile; i++) {
+    char name[30];
+    try_hostile_note(hostile[i]);
+    sprintf(name, "hostile note %zu", i + 1);
+    lap(name);
+  }
+}
