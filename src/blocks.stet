@@ -16,6 +16,7 @@ type Reader {
   quotes: List<Size> = [],           // The positions of the quotes among the containers.
   fence: Fence? = none,
   paragraph: Span? = none,
+  is_after_bare_bullet: Bool = false,
 }
 
 // Returns the blocks of `text[start..]`, in order.
@@ -33,6 +34,11 @@ pub fn read(text: [u8], start: Size) -> List<Block> {
 
 fn Reader.add_line(edit self, take line: Line, span: Span) {
   var depth = @continued_depth(edit line)
+
+  // A list item that's still empty ends at a blank line.
+  if @is_after_bare_bullet and line.is_blank() and depth == @containers.size > 0 { depth -= 1 }
+  @is_after_bare_bullet = false
+
   if @fence is some(fence) and depth == @containers.size {
     if line.closes(fence) { @fence = none }
     return
@@ -109,6 +115,7 @@ fn Reader.open_containers(edit self, edit line: Line, continued: Size) -> Size {
 
     @close_to(depth)
     if container is :quote { @quotes.push(depth) }
+    @is_after_bare_bullet = container is :item(_) and line.is_blank()
     @containers.push(container)
     depth = @containers.size
   }

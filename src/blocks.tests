@@ -43,6 +43,11 @@ test "an indented line is code unless a list or a paragraph explains it" {
   expect outline("-     no\n\n>     no") == []
 }
 
+test "an empty list item only takes in the very next line" {
+  expect outline("-\n    a") == ["a"]
+  expect outline("-\n\n    no") == []
+}
+
 test "a paragraph goes on without its quote's mark, and past a number that isn't 1" {
   expect outline("> a\nb") == ["a\nb"]
   expect outline("in\n1984. it\n1. one\n2. two") == ["in\n1984. it", "one", "two"]
