@@ -176,11 +176,15 @@ export fn Index.unlinked_mentions(self, path: [u8]) -> List<Place> fails Problem
 // the same note afterward. The index doesn't change: make the edits and the move in your own files,
 // then remove the old path and put the notes that changed.
 export fn Index.plan_rename(self, from: [u8], to: [u8]) -> Plan fails Problem {
+  claim if succeeds { rename.only_edits_links(result.notes, @notes) }
+
   rename.plan(@notes, @catalog, [Move { from: @note(from).address.path, to: checked_path(to) }])
 }
 
 // Does the same for all the notes in a folder and its subfolders. Neither path ends in a slash.
 export fn Index.plan_folder_rename(self, from: [u8], to: [u8]) -> Plan fails Problem {
+  claim if succeeds { rename.only_edits_links(result.notes, @notes) }
+
   (old_folder, new_folder) = ("{checked_path(from)}/", "{checked_path(to)}/")
   var moves = List<Move>()
   for path, _ in @notes {

@@ -25,14 +25,31 @@ pub data Plan {
 // Which notes answer to each name before and after the moves.
 type Change { before: read Catalog, after: Catalog, new_paths: Map<Text, Text> }
 
+spec fn are_in_links(changes: [Edit], note: Note) -> Bool {
+  every change in changes {
+    any link in note.links { change.span == link.parts.name }
+  }
+}
+
+// Each edit replaces the name in one of its note's links, which is always inside the brackets.
+pub spec fn only_edits_links(edited: [NoteEdits], notes: Map<Text, Note>) -> Bool {
+  every one in edited {
+    notes.get(one.path) is some(note) and are_in_links(one.edits, note)
+  }
+}
+
 // Plans the moves of some of `notes`, which are the ones that `before` lists.
 pub fn plan(notes: Map<Text, Note>, before: Catalog, take moves: List<Move>) -> Plan fails Problem {
+  claim if succeeds { only_edits_links(result.notes, notes) }
+
   moves.retain(move => move.from != move.to)
   moves.sort_by(move => move.from[..])
   change = Change(notes, before, moves)
 
   var edited = List<NoteEdits>(), newly_working = List<Place>()
   for path, note in notes {
+    invariant only_edits_links(edited, notes)
+
     note_edits = change.edits_for(note, edit newly_working)
     if not note_edits.is_empty() { edited.push(NoteEdits { path, edits: note_edits }) }
   }
@@ -63,12 +80,7 @@ fn occupant(before: Catalog, move: Move) -> Text? {
 fn Change.new_path(self, path: Str) -> Str { @new_paths.get(path) else path }
 
 fn Change.edits_for(self, note: Note, edit newly_working: List<Place>) -> List<Edit> fails Problem {
-  // Only the names in links are edited.
-  claim if succeeds {
-    every change in result {
-      any link in note.links { change.span == link.parts.name }
-    }
-  }
+  claim if succeeds { are_in_links(result, note) }
 
   is_moved = @new_paths.has(note.address.path)
   address = if is_moved { Address(@new_path(note.address.path)) } else { note.address }
