@@ -22,3 +22,25 @@ SPEC.md is silent on these. Each has the answer that the library gives today.
 4. What I quote as code is never taken for a link, a heading or a mention.
 5. The answers depend only on my notes as they are now, and not on the order in which I saved them.
 6. Nothing that's in a note, or in a file's name, crashes my editor.
+
+## Other rules
+- Names, folders and headings are compared without regard to case or to how an accent is encoded. So
+  two paths that differ only in case are always a tie.
+- A link is on one line, and its name has no `[`, `]`, `#`, `|` or backtick. A note can have those in
+  its path, but a rename is refused as `unlinkable` if a link would have to spell them.
+- `\[[` isn't a link. In a table, `[[name\|label]]` is one.
+- A link whose heading is missing is listed as broken, but is still a backlink, and a rename keeps it.
+- A heading is matched as it's written, with any marks in it. Of two with one title, the first wins.
+- `[[name#^id]]` reaches the note, and the id isn't checked.
+- Markdown's `[label](address)` links aren't indexed or edited. HTML is plain text, even `<code>`.
+- Links in front matter count, except under `aliases:` or `alias:`. A new name isn't escaped for the
+  YAML quotes around it. An alias that starts with `/`, `./` or `../` names nothing.
+- A note's links to itself aren't backlinks, and its own text has no mentions of it.
+- A mention isn't in a web address or a `[label](address)`. In scripts that have no spaces, such as
+  Japanese, it can start at any letter. It's reported even where a nearer note has the same name.
+- A rename only edits a link that would go astray. The new name is the shortest that works, and keeps
+  the old one's `.md`, its leading `/` or `./`, and as many folders, where it can.
+- A rename is refused as `taken` if a note would land on another's path, whatever its case and with or
+  without `.md`, even if that one is moving too. A rename into an existing folder merges the two.
+- The small caller skips hidden files and symbolic links. Its `--write` replaces each note whole, but
+  if it's stopped partway it leaves some notes edited and others not.
