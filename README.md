@@ -93,8 +93,9 @@ finer rules.
   shortcut for more, keeping those lists, counting the folders between two notes and listing the tied
   notes are only tested.
 - Reading a note and searching for mentions always end.
-- No index is out of range and no sum overflows. A few checks that the library's own tables and
-  positions agree remain, and would abort the program if they failed, as running out of memory does.
+- In the library's own code, no index is out of range and no position overflows. It still checks at
+  run time that its tables and positions agree, and would abort the program if they didn't, as it
+  does if memory runs out.
 
 **Checked on every call:** a rename looks up each link that worked as if the moves were made, and
 gives it a new name if it would go astray. It then reads each edited note again, and is refused unless
@@ -106,5 +107,5 @@ Headings, aliases, mentions and the callers in C are tested by examples.
 
 ## Speed
 hosts/c/scale.c uses 55,000 notes, with 100 MB of text and 500,000 links. On one core, putting them
-all takes about 1 s, a note's backlinks from under 1 ms to 80 ms, all the broken links 0.7 s, and a
+all takes about 1 s, an ordinary note's backlinks under 1 ms, all the broken links 0.7 s, and a
 rename's plan 0.8 to 1.5 s. Mentions search all the prose, in 0.6 s for English and 2 s for Russian.

@@ -38,6 +38,8 @@ pub fn apply(text: [u8], edits: [Edit]) -> List<u8> fails Problem {
   var edited = List<u8>(), at = 0
   for i, change in edits {
     invariant at == end_of(edits[..i]) and at <= text.size and fit(edits[..i], text)
+
+    // All that's been written is the edits so far, and the untouched bytes between them.
     invariant edited == edited_part(text, edits[..i])
 
     Span { start, end } = change.span

@@ -63,7 +63,6 @@ fn strings_in(value: [u8]) -> List<Text> {
   var strings = List<Text>(), is_bracketed = false, at = value.skip(0, white_space)
   while at < value.size {
     decreases value.size - at
-    invariant at >= value.size or not white_space.has(value[at])
 
     match value[at..] {
       ['#', ..] => at += value[at..].find_in_or_end(line_break)

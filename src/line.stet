@@ -35,8 +35,6 @@ fn Line.advance(edit self, size: Size) {
 
   var at = @at + size, column = @column + size
   while at < @text.size and blank.has(@text[at]) {
-    invariant @column + size <= column <= 4 * at
-
     column += if @text[at] == '\t' { 4 - column % 4 } else { 1 }
     at += 1
   }
