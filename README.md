@@ -109,3 +109,4 @@ Headings, aliases, mentions and the callers in C are tested by examples.
 hosts/c/scale.c uses 55,000 notes, with 100 MB of text and 500,000 links. On one core, putting them
 all takes about 1 s, an ordinary note's backlinks under 1 ms, all the broken links 0.7 s, and a
 rename's plan 0.8 to 1.5 s. Mentions search all the prose, in 0.6 s for English and 2 s for Russian.
+Memory peaks at about 480 MB, which includes a copy of each note.
