@@ -1,51 +1,50 @@
 // Runs the index beside a slow model that's written from the rules, and shares none of its code.
-// There are few names and folders, so that they often clash.
 
-import linkednotes { Destination, Index, Plan }
+import linkednotes { Destination, Index, Place, Plan, Span }
 import random
 import ./helpers { Files, carry_out, index_of }
+import ./samples { any_files, any_path, any_text, folders, pick }
 
-const folders = ["", "a/", "b/", "a/b/", "a/c/", "b/a/", "a/b/a/"]
-const stems = ["n", "N", "m", "k"]
-const starts = ["", "", "", "", "/", "./", "../", "../../"]
+// A link as it's written. Its name starts `column` bytes into its line.
+data Written { line: Size, column: Size, name: Text, heading: Text }
 
-fn pick(edit rng: random.Rng, choices: [Str]) -> Text { choices[rng.below(choices.size)] }
-fn any_path(edit rng: random.Rng) -> Text { "{pick(edit rng, folders)}{pick(edit rng, stems)}.md" }
+const name_end = ascii_set("#|\\]")
+const heading_end = ascii_set("|\\]")
 
-fn any_name(edit rng: random.Rng) -> Text {
-  folder = if rng.below(3) == 0 { pick(edit rng, folders) } else { "" }
-  "{pick(edit rng, starts)}{folder}{pick(edit rng, stems)}{pick(edit rng, ["", "", ".md"])}"
-}
-
-// A note has an alias, and then lines that each have a link, and the same link as code.
-fn any_text(edit rng: random.Rng) -> Text {
-  var text = "---\nalias: {pick(edit rng, ["", "", "m", "k", "b/n"])}\n---"
-  for _ in 0..rng.below(5) {
-    name = any_name(edit rng)
-    text.add("\n> {name} [[{name}|é]] `[[{name}]]`")
+// In a sample, only the first brackets on a line are a link.
+fn links_in(text: Str) -> List<Written> {
+  var links = List<Written>()
+  for i, line in text.lines() {
+    inside = line.cut_text("[[").1 else continue
+    rest = inside.trim_start()
+    links.push(Written {
+      line: i + 1,
+      column: line.size - rest.size,
+      name: rest[..rest.find_in_or_end(name_end)].trim_end(),
+      heading: inside[..inside.find_in_or_end(heading_end)].cut('#').1 else "",
+    })
   }
 
-  text
+  links
 }
 
-fn between(text: Str, open: Str, close: Str) -> Str {
-  (text.cut_text(open).1 else panic("each generated note has this")).cut_text(close).0
+fn without_names(text: Str) -> Text {
+  var lines = text.split('\n').map(line => copy line)
+  for link in links_in(text) {
+    line = lines[link.line - 1]
+    lines[link.line - 1] = line[..link.column] + line[link.column + link.name.size..]
+  }
+
+  lines.join("\n")
 }
 
-fn names_in(text: Str) -> List<Text> {
-  text.lines()[3..].map(line => copy between(line, "[[", "|"))
-}
-
-fn without_names(text: Str) -> List<Text> {
-  text.lines().map(line => if line.has('|') {
-    line.replace("[[{between(line, "[[", "|")}|", "")
-  } else {
-    line
-  })
+// This knows just the letters that the samples have.
+fn folded(text: Str) -> Text {
+  text.lower_ascii().replace("É", "é").replace("e\u{301}", "é").replace("Я", "я")
 }
 
 fn parts_of(path: Str) -> List<Text> {
-  path.lower_ascii().trim_suffix(".md").split('/').map(part => copy part)
+  folded(path).trim_suffix(".md").split('/').map(part => copy part)
 }
 
 fn folders_of(path: Str) -> List<Text> {
@@ -68,7 +67,7 @@ fn distance(from: Str, to: Str) -> Int {
 fn answers_to(path: Str, text: Str, name: Str, from: Str) -> Bool {
   wanted = parts_of(name)
   if wanted[0] is not "" | "." | ".." {
-    alias = between(text, "alias: ", "\n")
+    alias = text.lines()[1].trim_prefix("alias: ")
     return parts_of(path).last_items(wanted.size) == wanted or parts_of(alias) == wanted
   }
 
@@ -81,13 +80,42 @@ fn answers_to(path: Str, text: Str, name: Str, from: Str) -> Bool {
   place == parts_of(path)
 }
 
-fn leads_to(files: Files, from: Str, name: Str) -> Destination {
+fn nearest_notes(files: Files, from: Str, name: Str) -> List<Text> {
+  if name.is_empty() { return [from] }
   all = files.filter((path, text) => answers_to(path, text, name, from)).keys()
-  nearest = all.filter(path => all.all(other => distance(from, path) <= distance(from, other)))
-  match nearest {
-    [] => :missing_note
-    [only] => :note(only)
-    else => :ambiguous(nearest.sorted())
+  least = all.map(path => distance(from, path)).min()
+  all.filter(path => distance(from, path) == least).sorted()
+}
+
+fn find_heading(path: Str, text: Str, wanted: Str) -> Place? {
+  var at = 0
+  for i, line in text.split('\n').list() {
+    if line.trim_end().strip_prefix("# ") is some(title)
+        and folded(title).words().list() == folded(wanted).words().list() {
+      return Place { path, line: i + 1, span: Span { start: at + 2, end: at + 2 + title.size } }
+    }
+
+    at += line.size + 1
+  }
+
+  none
+}
+
+fn leads_to(files: Files, from: Str, link: Written) -> Destination {
+  nearest = nearest_notes(files, from, link.name)
+  if nearest.size > 1 { return :ambiguous(nearest) }
+  path = nearest.first() else return :missing_note
+  if link.heading is "" | "^id" { return :note(path) }
+
+  text = files.get(path) else panic("it's a key")
+  :heading(find_heading(path, text, link.heading) else return :missing_heading(path))
+}
+
+fn note_of(destination: Destination) -> Text? {
+  match destination {
+    :note(path) | :missing_heading(path) => path
+    :heading(place) => place.path
+    :missing_note | :ambiguous(_) => none
   }
 }
 
@@ -95,8 +123,8 @@ fn leads_to(files: Files, from: Str, name: Str) -> Destination {
 fn all_links(files: Files) -> List<(Text, Size, Destination)> {
   var links = List<(Text, Size, Destination)>()
   for path in files.keys().sorted() {
-    for i, name in names_in(files.get(path) else panic("it's a key")) {
-      links.push((path, i + 4, leads_to(files, path, name)))
+    for link in links_in(files.get(path) else panic("it's a key")) {
+      links.push((path, link.line, leads_to(files, path, link)))
     }
   }
 
@@ -106,13 +134,15 @@ fn all_links(files: Files) -> List<(Text, Size, Destination)> {
 fn expect_same_answers(index: Index, files: Files) {
   links = all_links(files)
   expect index.broken_links().map(link => (link.place.path, link.place.line, link.destination))
-    == links.filter(link => link.2 is not :note(_))
+    == links.filter(link => link.2 is not :note(_) | :heading(_))
 
-  for path, _ in files {
-    expect index.links(path).map(link => link.destination)
-      == links.filter(link => link.0 == path).map(link => link.2)
+  for path, text in files {
+    destinations = links.filter(link => link.0 == path).map(link => link.2)
+    expect index.links(path).map(link => link.destination) == destinations
+    expect links_in(text).map(link => index.resolve(path, "{link.name}#{link.heading}"))
+      == destinations
     expect index.backlinks(path).map(link => (link.place.path, link.place.line, link.destination))
-      == links.filter(link => link.0 != path and link.2 == :note(path))
+      == links.filter(link => link.0 != path and note_of(link.2) == path)
   }
 }
 
@@ -127,15 +157,15 @@ fn expect_safe(plan: Plan, before: Files, after: Files) {
     new_text = after.get(moved(plan, path)) else panic("a note was lost")
     expect without_names(new_text) == without_names(old_text)
 
-    for i, name in names_in(old_text) {
-      new_name = names_in(new_text)[i]
-      unedited = leads_to(after, moved(plan, path), name)
-      if leads_to(before, path, name) is :note(target) {
-        expect leads_to(after, moved(plan, path), new_name) == :note(moved(plan, target))
-        expect (new_name == name) == (unedited == :note(moved(plan, target)))
+    for i, link in links_in(old_text) {
+      new_name = links_in(new_text)[i].name
+      unedited = nearest_notes(after, moved(plan, path), link.name)
+      if nearest_notes(before, path, link.name) is [target] {
+        expect nearest_notes(after, moved(plan, path), new_name) == [moved(plan, target)]
+        expect (new_name == link.name) == (unedited == [moved(plan, target)])
       } else {
-        expect new_name == name
-        if unedited is :note(_) { newly_working.push((path, i + 4)) }
+        expect new_name == link.name
+        if unedited.size == 1 { newly_working.push((path, link.line)) }
       }
     }
   }
@@ -186,10 +216,7 @@ type Steps = List<Step> where it.size <= 12
 
 test "the index agrees with the model, and each rename is safe" (seed: u32, steps: Steps) {
   set_time_limit(120s)
-  var rng = random.new(seed), files = Files()
-  for _ in 0..8 { files[any_path(edit rng)] = any_text(edit rng) }
-
-  var index = index_of(files)
+  var rng = random.new(seed), files = any_files(edit rng), index = index_of(files)
   for step in steps + [:rename] {
     paths = files.keys()
     existing = rng.choice(paths) else return
@@ -210,6 +237,19 @@ test "the index agrees with the model, and each rename is safe" (seed: u32, step
 
     expect_same_answers(index, files)
   }
+}
+
+test "they also agree where a crowd of notes have one name" (seed: u32) {
+  set_time_limit(120s)
+  var rng = random.new(seed), files = any_files(edit rng)
+  while files.count((path, _) => path.ends_with("n.md")) < 24 {
+    files["{pick(edit rng, folders)}{pick(edit rng, folders[1..])}n.md"] = "---\nalias: \n---"
+  }
+
+  var index = index_of(files)
+  expect_same_answers(index, files)
+  try_rename(edit files, edit index, files.keys()[0], any_path(edit rng), is_folder: false)
+  expect_same_answers(index, files)
 }
 
 const marks = [
@@ -264,6 +304,6 @@ test "a rename is safe among stray marks, in the text and in the new name" (seed
   expect after.map(link => (link.heading, link.label))
     == before.map(link => (link.heading, link.label))
   for i, link in before {
-    if link.destination == :note("n.md") { expect after[i].destination == :note(to) }
+    if note_of(link.destination) == "n.md" { expect note_of(after[i].destination) == to }
   }
 }
