@@ -46,16 +46,15 @@ pub fn plan(notes: Map<Text, Note>, before: Catalog, take moves: List<Move>) -> 
   moves.sort_by(move => move.from[..])
   change = Change(notes, before, moves)
 
+  // The map's order is that of saving, which mustn't decide the plan's order or a refusal's reason.
   var edited = List<NoteEdits>(), newly_working = List<Place>()
-  for path, note in notes {
+  for path in notes.keys().sorted() {
     invariant only_edits_links(edited, notes)
 
-    note_edits = change.edits_for(note, edit newly_working)
+    note_edits = change.edits_for(notes[path], edit newly_working)
     if not note_edits.is_empty() { edited.push(NoteEdits { path, edits: note_edits }) }
   }
 
-  edited.sort_by(each_note => each_note.path[..])
-  newly_working.sort_by(place => place.path[..])
   Plan { moves, notes: edited, newly_working }
 }
 
