@@ -1,4 +1,4 @@
-import linkednotes { Index, Plan, apply_edits }
+import linkednotes { Destination, Index, Plan, apply_edits }
 
 // The caller's own files: each note's text, by its path.
 pub type Files = Map<Text, Text>
@@ -13,6 +13,14 @@ pub fn index_of(files: Files) -> Index {
   var index = Index()
   for path, text in files { index.put(path, text) }
   index
+}
+
+pub fn note_of(destination: Destination) -> Text? {
+  match destination {
+    :note(path) | :missing_heading(path) => path
+    :heading(place) => place.path
+    :missing_note | :ambiguous(_) => none
+  }
 }
 
 // Does what a caller does with a plan, to both its files and the index.

@@ -2,7 +2,7 @@
 
 import linkednotes { Destination, Index, Place, Plan, Span }
 import random
-import ./helpers { Files, carry_out, index_of }
+import ./helpers { Files, carry_out, index_of, note_of }
 import ./samples { any_files, any_path, any_text, folders, pick }
 
 // A link as it's written. Its name starts `column` bytes into its line.
@@ -109,14 +109,6 @@ fn leads_to(files: Files, from: Str, link: Written) -> Destination {
 
   text = files.get(path) else panic("it's a key")
   :heading(find_heading(path, text, link.heading) else return :missing_heading(path))
-}
-
-fn note_of(destination: Destination) -> Text? {
-  match destination {
-    :note(path) | :missing_heading(path) => path
-    :heading(place) => place.path
-    :missing_note | :ambiguous(_) => none
-  }
 }
 
 // Returns each link's note, line and destination, in order.
