@@ -14,6 +14,11 @@ dist/test
 compile notes
 sh hosts/c/notes_test.sh dist/notes
 
+# Helgrind reports a race even in a run whose answers it didn't spoil.
+compile threads
+dist/threads
+if command -v valgrind >/dev/null; then valgrind -q --tool=helgrind --error-exitcode=1 dist/threads; fi
+
 # This takes about 20 seconds, and would take many minutes if a step became quadratic.
 compile scale
 timeout 300 dist/scale
