@@ -27,6 +27,11 @@ test "a fence hides its lines until one that's at least as long" {
   expect outline("```a``` b") == ["```a``` b"]
 }
 
+test "a fence is only closed by its own kind of mark" {
+  expect outline("```\n~~~\nno\n```\na") == ["a"]
+  expect outline("~~~\n```\nno\n~~~\na") == ["a"]
+}
+
 test "a fence ends with the quote or the list item that it's in" {
   expect outline("> ```\n> no\nyes") == ["yes"]
   expect outline("> ```\n\n> yes") == ["yes"]
