@@ -29,6 +29,9 @@ SPEC.md is silent on these. Each has the answer that the library gives today.
 - A link is on one line, and its name has no `[`, `]`, `#`, `|` or backtick. A note can have those in
   its path, but a rename is refused as `unlinkable` if a link would have to spell them.
 - `\[[` isn't a link. In a table, `[[name\|label]]` is one.
+- A table starts where a line with a `|` has a divider such as `|---|` under it. Each row is read by
+  itself, even an indented one, so code can't run from one row into the next. It can hold a `|`.
+- A line is read from left to right, so a backtick in a link's heading or label opens no code.
 - A link whose heading is missing is listed as broken, but is still a backlink, and a rename keeps it.
 - A heading is matched as it's written, with any marks in it. Of two with one title, the first wins.
 - `[[name#^id]]` reaches the note, and the id isn't checked.

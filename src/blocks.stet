@@ -10,12 +10,20 @@ pub data Block { kind: Kind, span: Span }
 // A list item holds how far its lines are indented.
 type Container = quote | item(Int)
 
+// If a paragraph's last line has a bar, it may turn out to be the top row of a table.
+type Paragraph { above: Span? = none, last_line: Span, has_bar: Bool }
+
+fn Paragraph.span(self) -> Span {
+  if @above is some(above) { above.through(@last_line) } else { @last_line }
+}
+
 type Reader {
   blocks: List<Block> = [],
   containers: List<Container> = [],  // The outermost is first.
   quotes: List<Size> = [],           // The positions of the quotes among the containers.
   fence: Fence? = none,
-  paragraph: Span? = none,
+  paragraph: Paragraph? = none,
+  is_in_table: Bool = false,
   is_after_bare_bullet: Bool = false,
 }
 
@@ -46,14 +54,19 @@ fn Reader.add_line(edit self, take line: Line, span: Span) {
 
   @fence = none
   if depth == @containers.size and @paragraph is some(title) and line.underline_level() is some(n) {
-    @blocks.push(Block { kind: :heading(n), span: title })
+    @blocks.push(Block { kind: :heading(n), span: title.span() })
     @paragraph = none
     return
   }
 
   depth = @open_containers(edit line, depth)
-  if @paragraph is some(above) and continues_paragraph(line) {
-    @paragraph = above.through(span)
+  rest = span.part(line.at, span.size())
+  if depth == @containers.size and continues_paragraph(line) and @add_table_row(line, rest) {
+    return
+  }
+
+  if @paragraph is some(open) and continues_paragraph(line) {
+    @paragraph = Paragraph { above: open.span(), last_line: rest, has_bar: line.rest().has('|') }
     return
   }
 
@@ -64,17 +77,28 @@ fn Reader.add_line(edit self, take line: Line, span: Span) {
   } else if line.heading() is some((level, start, end)) {
     @blocks.push(Block { kind: :heading(level), span: span.part(start, end) })
   } else {
-    @paragraph = span.part(line.at, span.size())
+    @paragraph = Paragraph { last_line: rest, has_bar: line.rest().has('|') }
   }
 }
 
-// Each row of a table stands alone, so that stray backticks in two rows don't quote what's between.
 fn continues_paragraph(line: Line) -> Bool {
   not line.is_blank()
     and not line.is_rule()
     and line.opening_fence() is none
     and line.heading() is none
-    and not (line.rest().starts_with("|") and line.indent() < code_indent)
+}
+
+// Each row of a table stands alone, so that stray backticks in two rows don't quote what's between.
+// Returns false if the line neither is in a table nor makes one of the line above.
+fn Reader.add_table_row(edit self, line: Line, row: Span) -> Bool {
+  if line.is_table_divider() and @paragraph is some(open) and open.has_bar {
+    if open.above is some(span) { @blocks.push(Block { kind: :paragraph, span }) }
+    @blocks.push(Block { kind: :paragraph, span: open.last_line })
+    (@paragraph, @is_in_table) = (none, true)
+  }
+
+  if @is_in_table { @blocks.push(Block { kind: :paragraph, span: row }) }
+  @is_in_table
 }
 
 // Reads the marks by which a line stays in the open containers, and returns how many it stays in.
@@ -121,13 +145,14 @@ fn Reader.open_containers(edit self, edit line: Line, continued: Size) -> Size {
   }
 }
 
-// Ends the open paragraph, and all but the outermost `depth` containers.
+// Ends the open paragraph or table, and all but the outermost `depth` containers.
 fn Reader.close_to(edit self, depth: Size) {
   @end_paragraph()
+  @is_in_table = false
   @containers.truncate(depth)
   @quotes.truncate(@quotes.partition_point(quote => quote < depth))
 }
 
 fn Reader.end_paragraph(edit self) {
-  if @paragraph.take() is some(span) { @blocks.push(Block { kind: :paragraph, span }) }
+  if @paragraph.take() is some(open) { @blocks.push(Block { kind: :paragraph, span: open.span() }) }
 }

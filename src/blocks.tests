@@ -60,6 +60,14 @@ test "a paragraph goes on without its quote's mark, and past a number that isn't
 
 test "each row of a table is a block" {
   expect outline("| a |\n|---|\n| b |") == ["| a |", "|---|", "| b |"]
+  expect outline("a\nb\nc | d\n:-|--\ne | f\ng") == ["a\nb", "c | d", ":-|--", "e | f", "g"]
+  expect outline("a\n|-|\nb") == ["a\n|-|\nb"]
+  expect outline("| a |\n|-|\n    | b |\n\n    no") == ["| a |", "|-|", "| b |"]
+  expect outline("> | a |\n> |-|\nb\nc") == ["| a |", "|-|", "b\nc"]
+}
+
+test "a bar makes no table without a divider, so code can go on to a line that starts with one" {
+  expect outline("`cat x\n| grep [[y]]`") == ["`cat x\n| grep [[y]]`"]
 }
 
 test "blocks are in order and inside any text" (text: List<u8>) {

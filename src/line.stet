@@ -3,6 +3,7 @@
 const blank = ascii_set(" \t")
 const digit = ascii_set("0123456789")
 const hash = ascii_set("#")
+const divider_mark = ascii_set("|-: \t")
 
 // A line that's indented this far is code, or more of the paragraph above.
 pub const code_indent = 4
@@ -115,6 +116,15 @@ pub fn Line.is_rule(self) -> Bool {
     and @indent() < code_indent
     and @rest().all(byte => byte == mark or blank.has(byte))
     and @rest().count(byte => byte == mark) >= 3
+}
+
+// Returns true for the line under a table's top row, such as `|---|:-:|`.
+pub fn Line.is_table_divider(self) -> Bool {
+  rest = @rest()
+  @indent() < code_indent
+    and rest.skip(0, divider_mark) == rest.size
+    and rest.has('|')
+    and rest.has('-')
 }
 
 // Returns the level of the heading that this line would make of a paragraph above it.

@@ -15,7 +15,8 @@ const margins = [
 ]
 
 const whole_lines = ["", "", "", "```", "````", "``` ", "~~~", "~~~~", "---", "===", "***", "- - -"]
-const line_starts = ["", "", "", "", "# ", "###### ", "####### ", "#", "```", "~~~"]
+
+const line_starts = ["", "", "", "", "# ", "###### ", "####### ", "#", "```", "~~~", "| "]
 const separators = [" ", " ", " ", " `", "` ", " `` ", " ``` ", " \\`", " \\\\` ", " # "]
 
 // Whether a fence is open or not, this is neither prose nor a heading, and ends all that's open.
@@ -26,14 +27,31 @@ data Reading { words: List<Text> = [], headings: List<(Int, List<Text>)> = [] }
 
 fn pick(edit rng: random.Rng, choices: [Str]) -> Text { choices[rng.below(choices.size)] }
 
-fn any_line(edit rng: random.Rng, number: Int) -> Text {
-  var line = List.filled_by(max(rng.below(5) - 1, 0), _ => pick(edit rng, margins)).join("")
-  if line.cut('\t').1 is some(rest) and rest.has('>') { line = "" }
-  if rng.below(2) == 0 { return line + pick(edit rng, whole_lines) }
+fn any_margin(edit rng: random.Rng) -> Text {
+  margin = List.filled_by(max(rng.below(5) - 1, 0), _ => pick(edit rng, margins)).join("")
+  if margin.cut('\t').1 is some(rest) and rest.has('>') { "" } else { margin }
+}
 
-  line.add(pick(edit rng, line_starts))
-  line.add("[[w{2 * number}]]{pick(edit rng, separators)}")
-  line + "w{2 * number + 1}{pick(edit rng, separators)}"
+fn link(edit rng: random.Rng, number: Int) -> Text {
+  "[[w{2 * number}]]{pick(edit rng, separators)}"
+}
+
+fn word(edit rng: random.Rng, number: Int) -> Text {
+  "w{2 * number + 1}{pick(edit rng, separators)}"
+}
+
+// A table is always whole, with a blank line after it, since readers differ on ragged ones.
+fn any_table(edit rng: random.Rng, number: Int) -> Text {
+  rows = ["| {link(edit rng, number)} |", "|-|", "| {word(edit rng, number)} |"]
+  margin = pick(edit rng, ["", "> ", "  "])
+  rows.map(row => "{margin}{row}\n").join("")
+}
+
+fn any_line(edit rng: random.Rng, number: Int) -> Text {
+  if rng.below(20) == 0 { return any_table(edit rng, number) }
+  margin = any_margin(edit rng)
+  if rng.below(2) == 0 { return margin + pick(edit rng, whole_lines) }
+  margin + pick(edit rng, line_starts) + link(edit rng, number) + word(edit rng, number)
 }
 
 // The first line is blank, so that a rule can't start front matter.
