@@ -9,6 +9,9 @@ pub module
 // A panic would take the caller's editor down with it.
 must only panic explicitly
 
+// So would a call that never came back.
+must terminate
+
 import ./src/catalog { Address, Catalog, keys_of }
 import ./src/edits
 import ./src/mentions { Titles }
@@ -221,6 +224,8 @@ fn Index.listed_note(self, path: Str) -> read Note {
 }
 
 fn Index.describe(self, note: Note, link: KeyedLink) -> Link {
+  require link.parts.span.end <= note.text.size
+
   Link {
     place: note.place(link.parts.span),
     name: link.parts.name.text_in(note.text),
@@ -231,6 +236,8 @@ fn Index.describe(self, note: Note, link: KeyedLink) -> Link {
 }
 
 fn Index.follow(self, note: Note, link: KeyedLink) -> Destination {
+  require link.parts.span.end <= note.text.size
+
   heading = link.parts.heading.map(it => it.text_in(note.text))
   @destination(note.address, link.key, heading)
 }

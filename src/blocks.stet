@@ -12,6 +12,7 @@ type Container = quote | item(Int)
 
 // If a paragraph's last line has a bar, it may turn out to be the top row of a table.
 type Paragraph { above: Span? = none, last_line: Span, has_bar: Bool }
+  where (above?.end else 0) <= last_line.start
 
 fn Paragraph.span(self) -> Span {
   if @above is some(above) { above.through(@last_line) } else { @last_line }
@@ -27,10 +28,19 @@ type Reader {
   is_after_bare_bullet: Bool = false,
 }
 
+// Returns true if all that has been read ends by `end`.
+spec fn Reader.is_before(self, end: Int) -> Bool {
+  (every block in @blocks { block.span.end <= end }) and (@paragraph?.last_line.end else 0) <= end
+}
+
 // Returns the blocks of `text[start..]`, in order.
 pub fn read(text: [u8], start: Size) -> List<Block> {
+  claim every block in result { block.span.end <= text.size }
+
   var reader = Reader {}, at = start
   while at < text.size {
+    invariant reader.is_before(min(at, text.size))
+
     (span, next) = line_at(text, at)
     reader.add_line(Line(span.of(text)), span)
     at = next
@@ -41,6 +51,10 @@ pub fn read(text: [u8], start: Size) -> List<Block> {
 }
 
 fn Reader.add_line(edit self, take line: Line, span: Span) {
+  require line.size() == span.size()
+  proved require @is_before(span.start)
+  claim @is_before(span.end)
+
   var depth = @continued_depth(edit line)
 
   // A list item that's still empty ends at a blank line.

@@ -14,6 +14,8 @@ const item_end = ascii_set(",]\r\n")
 const white_space = ascii_set(" \t\r\n")
 
 pub fn read(text: [u8]) -> FrontMatter {
+  claim every line in result.other_lines { line.end <= text.size }
+
   start = if text.starts_with(byte_order_mark) { byte_order_mark.size } else { 0 }
   (lines, body_start) = fenced_lines(text, start) else return FrontMatter { body_start: start }
 
@@ -40,6 +42,10 @@ pub fn read(text: [u8]) -> FrontMatter {
 
 // Returns the lines between the fences, and where the text after them starts.
 fn fenced_lines(text: [u8], start: Size) -> (List<Span>, Size)? {
+  claim if result is some((lines, _)) {
+    every line in lines { line.end <= text.size }
+  }
+
   var lines = List<Span>(), at = start
   while at < text.size {
     (span, next) = line_at(text, at)

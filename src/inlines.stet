@@ -6,10 +6,26 @@ import ./span { Span }
 // A link such as `[[name#heading|label]]`. Each part's span leaves out the blanks around it. The
 // name is empty in a link to a heading of the same note.
 pub data Link { span: Span, name: Span, heading: Span?, label: Span? }
-  where span.start + 2 <= name.start and name.end <= span.end - 2
+  where span.start + 2 <= name.start
+    and name.end <= span.end - 2
+    and (heading?.end else 0) <= span.end
+    and (label?.end else 0) <= span.end
+
+// Returns true if the link's span is in `note`, and starts and ends with its brackets.
+pub spec fn Link.is_in(self, note: [u8]) -> Bool {
+  @span.end <= note.size
+    and note[@span.start] == '['
+    and note[@span.start + 1] == '['
+    and note[@span.end - 2] == ']'
+    and note[@span.end - 1] == ']'
+}
 
 // What has been found in a note so far. Its prose is the text that's neither a link nor code.
 pub data Found { links: List<Link> = [], prose: List<Span> = [] }
+
+pub spec fn Found.is_in(self, note: [u8]) -> Bool {
+  (every link in @links { link.is_in(note) }) and every span in @prose { span.end <= note.size }
+}
 
 const special = ascii_set("[`\\")
 const link_stop = ascii_set("[]\r\n")
@@ -26,10 +42,16 @@ pub fn can_be_name(name: [u8]) -> Bool {
 
 // Reads `block` from left to right, so a link or a piece of code hides whatever starts inside it.
 pub fn Found.scan(edit self, note: [u8], block: Span) {
+  require block.end <= note.size
+  claim if (old self).is_in(note) { @is_in(note) }
+
   text = block.of(note)
   last_runs = last_backtick_runs(text)
   var at = 0, prose_start = 0
   while at < text.size {
+    invariant 0 <= prose_start <= at <= text.size
+    invariant if (old self).is_in(note) { @is_in(note) }
+
     at += text[at..].find_in_or_end(special)
     if at == text.size { break }
 
@@ -102,7 +124,8 @@ fn code_end(text: [u8], start: Size, last_runs: Map<Size, Size>) -> Size? {
 
 // Reads the link at the start of `within`, if there's one.
 fn link_at(note: [u8], within: Span) -> Link? {
-  claim if result is some(link) { link.span.size() <= within.size() }
+  require within.end <= note.size
+  claim if result is some(link) { link.span.size() <= within.size() and link.is_in(note) }
 
   text = within.of(note)
   close = try closing_brackets(text)
@@ -128,7 +151,13 @@ fn link_at(note: [u8], within: Span) -> Link? {
 // Returns where the `]]` is, if `text` starts with `[[` and no other `[[` or line break comes
 // first.
 fn closing_brackets(text: [u8]) -> Size? {
-  claim if result is some(close) { 2 <= close <= text.size - 2 }
+  claim if result is some(close) {
+    2 <= close <= text.size - 2
+      and text[0] == '['
+      and text[1] == '['
+      and text[close] == ']'
+      and text[close + 1] == ']'
+  }
 
   if not text.starts_with("[[") { return none }
   var at = 2

@@ -25,6 +25,7 @@ pub fn Line.new(text: [u8]) -> Line {
   line
 }
 
+pub fn Line.size(self) -> Size { @text.size }
 pub fn Line.rest(self) -> [u8] { @text[@at..] }
 pub fn Line.is_blank(self) -> Bool { @at == @text.size }
 pub fn Line.indent(self) -> Int { @column - @margin }

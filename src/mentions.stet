@@ -30,6 +30,8 @@ fn token_keys(text: [u8]) -> List<Text> {
 
 // Returns the mentions in one piece of a note's prose, in order. They don't overlap.
 pub fn Titles.find(self, note: [u8], prose: Span) -> List<Span> {
+  require prose.end <= note.size
+
   text = prose.of(note)
   var found = List<Span>(), at = 0
   while at < text.size {

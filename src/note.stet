@@ -26,6 +26,10 @@ pub type Note {
   first_titles: Map<Text, Span>,  // By heading key.
   line_starts: List<Size>,
 }
+  // All that was found is inside the text.
+  claim every link in @links { link.parts.is_in(@text) }
+  claim every span in @prose { span.end <= @text.size }
+  claim every title in @titles { title.1.end <= @text.size }
 
 // Any bytes are a note, since one that was left out would keep its old links through a rename.
 pub fn Note.new(path: Str, take text: List<u8>) -> Note {
@@ -33,10 +37,17 @@ pub fn Note.new(path: Str, take text: List<u8>) -> Note {
 
   front = front_matter.read(text)
   var found = inlines.Found {}, titles = List<(u8, Span)>(), first_titles = Map<Text, Span>()
-  for line in front.other_lines { found.scan(text, line) }
+  for line in front.other_lines {
+    invariant found.is_in(text)
+
+    found.scan(text, line)
+  }
+
   found.prose.clear()
 
   for block in blocks.read(text, front.body_start) {
+    invariant found.is_in(text) and every title in titles { title.1.end <= text.size }
+
     found.scan(text, block.span)
     if block.kind is :heading(level) {
       titles.push((level, block.span))

@@ -5,31 +5,43 @@ pub fn Span.size(self) -> Size { @end - @start }
 
 // Returns the part of this span between two positions that count from its start.
 pub fn Span.part(self, start: Size, end: Size) -> Span {
-  if not start <= end <= @size() { panic("a part was found in the span's own bytes") }
+  require start <= end <= @size()
+
   Span { start: @start + start, end: @start + end }
 }
 
 // Returns the span from the start of this one to the end of a later one.
 pub fn Span.through(self, later: Span) -> Span {
-  if later.end < @start { panic("a note is read from front to back") }
+  require @start <= later.end
+
   Span { start: @start, end: later.end }
 }
 
 pub fn Span.of(self, text: [u8]) -> [u8] {
-  text.slice(@start, @end) else panic("a span is only used on the text that it was found in")
+  require @end <= text.size
+
+  text[@start..@end]
 }
 
 // Returns the span's bytes as text, with U+FFFD for any that aren't UTF-8.
-pub fn Span.text_in(self, text: [u8]) -> Text { @of(text).utf8_lossy() }
+pub fn Span.text_in(self, text: [u8]) -> Text {
+  require @end <= text.size
+
+  @of(text).utf8_lossy()
+}
 
 // Returns what's before the first `mark`, and what's after it if there is one.
 pub fn Span.cut(self, text: [u8], mark: u8) -> (Span, Span?) {
+  require @end <= text.size
+
   at = @of(text).find(mark) else return (self, none)
   (@part(0, at), @part(at + 1, @size()))
 }
 
 // Returns the span without the blanks at its ends.
 pub fn Span.trim(self, text: [u8]) -> Span {
+  require @end <= text.size
+
   kept = @of(text).trim_end()
   @part(kept.size - kept.trim_start().size, kept.size)
 }
