@@ -1,5 +1,7 @@
 // Knows which notes answer to each name, and picks the nearest.
 
+part proofs/catalog
+
 import unicode
 import ./names
 
@@ -8,21 +10,60 @@ pub type Reach = nothing | one(Text) | tied
 
 // A note's path, with its folder in the form that distances are measured in.
 pub type Address { depth: Int, folder_key: Text, pub readonly path: Text }
+  claim @depth == names.depth(@folder_key)
 
-// `levels` relies on the order of the fields.
+// `level_at` relies on the order of the fields.
 Address is Ordered
 
 pub fn Address.new(path: Str) -> Address {
   claim result.path == path
 
-  Address { depth: path.count("/"), folder_key: unicode.name_key("/{names.folder_of(path)}"), path }
+  folder_key = unicode.name_key("/{names.folder_of(path)}")
+  Address { depth: folder_key.bytes.count(byte => byte == '/'), folder_key, path }
 }
 
-fn Address.steps_to(self, other: Address) -> Size { names.steps(@folder_key, other.folder_key) }
+pub spec fn Address.distance_to(self, other: Address) -> Int {
+  opaque
+  names.distance(@folder_key, other.folder_key)
+}
 
-// A note is listed under each way to write its path, so that any name takes one lookup. Each
-// list is sorted.
+fn Address.steps_to(self, other: Address) -> Size {
+  claim result == @distance_to(other)
+
+  names.steps(@folder_key, other.folder_key)
+}
+
+spec fn is_ascending(holders: [Address]) -> Bool {
+  every j in 0..holders.size {
+    every i in 0..j { holders[i] < holders[j] }
+  }
+}
+
+spec fn is_nearest(holder: Address, holders: [Address], from: Address) -> Bool {
+  every other in holders { from.distance_to(holder) <= from.distance_to(other) }
+}
+
+// A note is only picked if every other one is farther away, and a tie is only reported if two notes
+// are the nearest.
+spec fn is_right(reach: Reach, holders: [Address], from: Address) -> Bool {
+  match reach {
+    :nothing => holders.is_empty()
+    :one(path) => any holder in holders {
+      holder.path == path and every other in holders {
+        other == holder or from.distance_to(holder) < from.distance_to(other)
+      }
+    }
+    :tied => any a in holders {
+      any b in holders {
+        a != b and is_nearest(a, holders, from) and is_nearest(b, holders, from)
+      }
+    }
+  }
+}
+
+// A note is listed under each way to write its path, so that any name takes one lookup.
 pub type Catalog { holders: Map<Text, List<Address>> = Map() }
+  claim every _, holders in @holders { is_ascending(holders) }
 
 pub fn Catalog.new() -> Catalog { Catalog {} }
 
@@ -36,13 +77,18 @@ pub fn keys_of(path: Str, aliases: [Text]) -> Set<Text> {
   keys
 }
 
-// Adds a note that isn't there.
+// Adds a note, under each of its keys that doesn't list it yet.
 pub fn Catalog.add(edit self, path: Str, aliases: [Text]) {
   address = Address(path)
-  for key in keys_of(path, aliases) {
-    edit holders = @holders.get_or_insert(key, [])
-    holders.insert(holders.partition_point(holder => holder < address), address)
-  }
+  for key in keys_of(path, aliases) { insert(edit @holders.get_or_insert(key, []), address) }
+}
+
+fn insert(edit holders: List<Address>, address: Address) {
+  proved require is_ascending(holders)
+  claim is_ascending(holders)
+
+  at = holders.partition_point(holder => holder < address)
+  if at == holders.size or holders[at] != address { holders.insert(at, address) }
 }
 
 // Removes a note, given the aliases that it was added with.
@@ -63,87 +109,127 @@ const few = 16
 // Returns where a name leads when it's written in the note at `from`, given the name's key.
 pub fn Catalog.reach(self, from: Address, key: Str) -> Reach {
   claim if not @holders.has(key) { result is :nothing }
-  claim if @holders.get(key) is some(all) and all.size <= few { result == nearest(all, from) }
+  claim if @holders.get(key) is some(all) { is_right(result, all, from) }
 
   holders = @holders.get(key) else return :nothing
-  if holders.size <= few { nearest(holders, from) } else { nearest(shortlist(holders, from), from) }
+  if holders.size <= few { return nearest(holders, from) }
+
+  found = shortlist(holders, from)
+  reach = nearest(found, from)
+  proof shortlist_decides(reach, found, holders, from)
+  reach
 }
 
 // Returns the paths of all the nearest notes with a name, in order.
 pub fn Catalog.nearest_paths(self, from: Address, key: Str) -> List<Text> {
+  claim result.is_sorted()
+  claim if @holders.get(key) is some(all) { are_nearest(result, all, from) } else { result == [] }
+
   holders = @holders.get(key) else return []
-  least = shortlist(holders, from).map(holder => from.steps_to(holder)).min() else return []
-  var paths = List<Text>()
-  for (before, after) in levels(holders, from) {
-    start = before.partition_point(holder => from.steps_to(holder) > least)
-    end = after.partition_point(holder => from.steps_to(holder) <= least)
-    for holder in before[start..] { paths.push(holder.path) }
-    for holder in after[..end] { paths.push(holder.path) }
+  least = least_steps(holders, from) else return []
+  var paths = List<Text>(), start = 0
+  while start < holders.size {
+    invariant 0 <= start <= holders.size
+    invariant are_at(paths, holders[..start], from, least)
+
+    (cut, end) = level_at(holders, start, from)
+    first = start + holders[start..cut].partition_point(holder => from.steps_to(holder) > least)
+    last = cut + holders[cut..end].partition_point(holder => from.steps_to(holder) <= least)
+    prove every i in start..end {
+      (first <= i < last) == (from.distance_to(holders[i]) == least)
+    }
+
+    for holder in holders[first..last] { paths.push(holder.path) }
+    start = end
   }
 
   paths.sorted()
 }
 
-// Returns a few of the sorted holders that have the same nearest note as all of them, or a tie too.
+fn least_steps(holders: [Address], from: Address) -> Size? {
+  proved require is_ascending(holders)
+  claim if result is some(least) {
+    (any holder in holders { from.distance_to(holder) == least })
+      and every holder in holders { least <= from.distance_to(holder) }
+  } else {
+    holders.is_empty()
+  }
+
+  shortlist(holders, from).map(holder => from.steps_to(holder)).min()
+}
+
+spec fn are_nearest(paths: [Text], holders: [Address], from: Address) -> Bool {
+  (every holder in holders {
+    if is_nearest(holder, holders, from) { paths.has(holder.path) }
+  })
+    and every path in paths {
+      any holder in holders { holder.path == path and is_nearest(holder, holders, from) }
+    }
+}
+
+// Returns a few of the holders that have the same nearest note as all of them, or a tie too.
 fn shortlist(holders: [Address], from: Address) -> List<Address> {
-  var found = List<Address>()
-  for (before, after) in levels(holders, from) {
-    found.extend(before.last_items(2))
-    found.extend(after.first_items(2))
+  proved require is_ascending(holders)
+  claim is_ascending(result) and is_shortlist(result, holders, from)
+
+  var found = List<Address>(), start = 0
+  while start < holders.size {
+    invariant 0 <= start <= holders.size
+    invariant is_ascending(found) and every holder in found { holders[..start].has(holder) }
+    invariant every i in 0..start { stands_in(found, holders[i], from) }
+
+    (cut, end) = level_at(holders, start, from)
+    found.extend(holders[max(start, cut - 2)..min(cut + 2, end)])
+    start = end
   }
 
   found
 }
 
-// Groups sorted holders by depth, and cuts each group where the folder of `from` would be. At one
-// depth, a folder is nearer the more it shares with that one, so the nearest are beside the cut.
-fn levels(holders: [Address], from: Address) -> List<([Address], [Address])> {
-  var found = List<([Address], [Address])>(), rest = holders
-  while rest.first() is some(first) {
-    level = rest[..rest.partition_point(holder => holder.depth <= first.depth)]
-    cut = level.partition_point(holder => holder.folder_key < from.folder_key)
-    found.push((level[..cut], level[cut..]))
-    rest = rest[level.size..]
+// Returns where the folder of `from` would be among the holders that are as deep as the one at
+// `start`, and where those end. At one depth, a folder is nearer the more it shares with that one,
+// so the nearest are beside the cut.
+fn level_at(holders: [Address], start: Size, from: Address) -> (Size, Size) {
+  require start < holders.size
+  proved require is_ascending(holders)
+  claim start <= result.0 <= result.1 <= holders.size and start < result.1
+  claim is_valley(holders, start, result.0, result.1, from)
+
+  rest = holders[start..]
+  level = rest[..rest.partition_point(holder => holder.depth <= rest[0].depth)]
+  cut = start + level.partition_point(holder => holder.folder_key < from.folder_key)
+  end = start + level.size
+  prove every i in start..end { holders[i].depth == holders[start].depth }
+  prove every i in start..cut { holders[i].folder_key < from.folder_key }
+  prove every i in cut..end { from.folder_key <= holders[i].folder_key }
+  prove every j in start..cut {
+    every i in start..j { from.distance_to(holders[j]) <= from.distance_to(holders[i]) }
+  } by {
+    names.nearer_in_order(from.folder_key, holders[j].folder_key, holders[i].folder_key)
   }
 
-  found
-}
+  prove every j in cut..end {
+    every i in cut..j { from.distance_to(holders[i]) <= from.distance_to(holders[j]) }
+  } by {
+    names.nearer_in_order(from.folder_key, holders[i].folder_key, holders[j].folder_key)
+  }
 
-spec fn is_nearest(holder: Address, holders: [Address], from: Address) -> Bool {
-  every other in holders { from.steps_to(holder) <= from.steps_to(other) }
+  (cut, end)
 }
 
 fn nearest(holders: [Address], from: Address) -> Reach {
-  claim (result is :nothing) == holders.is_empty()
-
-  // A note is only picked if every other one is farther away.
-  claim if result is :one(path) {
-    any i in 0..holders.size {
-      holders[i].path == path and every j in 0..holders.size {
-        j == i or from.steps_to(holders[i]) < from.steps_to(holders[j])
-      }
-    }
-  }
-
-  // A tie is only reported if two notes are the nearest.
-  claim if result is :tied {
-    any i in 0..holders.size {
-      any j in 0..i {
-        is_nearest(holders[i], holders, from) and is_nearest(holders[j], holders, from)
-      }
-    }
-  }
+  claim if is_ascending(holders) { is_right(result, holders, from) }
 
   if holders.is_empty() { return :nothing }
 
   var best = 0, least = from.steps_to(holders[0]), rival: Int? = none
   for i in 1..holders.size {
-    invariant 0 <= best < i and least == from.steps_to(holders[best])
-    invariant every j in 0..i { least <= from.steps_to(holders[j]) }
+    invariant 0 <= best < i and least == from.distance_to(holders[best])
+    invariant every j in 0..i { least <= from.distance_to(holders[j]) }
     invariant if rival is some(other) {
-      best < other < i and from.steps_to(holders[other]) == least
+      best < other < i and from.distance_to(holders[other]) == least
     } else {
-      every j in 0..i { j == best or least < from.steps_to(holders[j]) }
+      every j in 0..i { j == best or least < from.distance_to(holders[j]) }
     }
 
     steps = from.steps_to(holders[i])

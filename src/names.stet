@@ -1,5 +1,7 @@
 // Says which paths are allowed, how a path can be written in a link, and which names are the same.
 
+part proofs/names
+
 import unicode
 
 const extension = ".md"
@@ -61,9 +63,37 @@ pub fn spellings(path: Str) -> List<Text> {
   all
 }
 
+// How many folders lead down to this one, counting itself.
+pub spec fn depth(folder: [u8]) -> Int { folder.count(byte => byte == '/') }
+
+// How many of the folders that lead down to `from` also lead down to `to`.
+pub spec fn shared_depth(from: [u8], to: [u8]) -> Int {
+  opaque
+  range_list(0, from.size).count(i => is_shared_slash(from, to, i))
+}
+
+spec fn is_shared_slash(from: [u8], to: [u8], at: Int) -> Bool {
+  0 <= at < from.size and from[at] == '/' and start_alike(from, to, at + 1)
+}
+
+spec fn start_alike(a: [u8], b: [u8], size: Int) -> Bool {
+  size <= a.size and size <= b.size and every i in 0..size { a[i] == b[i] }
+}
+
+// The steps up to the deepest folder that holds both, and then down.
+pub spec fn distance(from: [u8], to: [u8]) -> Int {
+  depth(from) + depth(to) - 2 * shared_depth(from, to)
+}
+
 // Returns how many folders one passes, going up and then down, to get from one folder to another.
 // Each has its last slash.
 pub fn steps(from: [u8], to: [u8]) -> Size {
+  claim result == distance(from, to)
+
   shared = from.common_prefix(to).size
+  proof slashes_in_common(from, to, shared, from.size)
+  prove from[..shared] == to[..shared]
+  prove depth(from) == depth(from[..shared]) + depth(from[shared..])
+  prove depth(to) == depth(to[..shared]) + depth(to[shared..])
   from[shared..].count(byte => byte == '/') + to[shared..].count(byte => byte == '/')
 }
