@@ -7,7 +7,7 @@
 pub module
 
 // A panic would take the caller's editor down with it.
-must only panic explicitly
+must not panic
 
 // So would a call that never came back.
 must terminate
@@ -16,7 +16,7 @@ import ./src/catalog { Address, Catalog, keys_of }
 import ./src/edits
 import ./src/mentions { Titles }
 import ./src/names
-import ./src/note as notes { KeyedLink, Note }
+import ./src/note as notes { KeyedLink, Note, is_catalog_of }
 import ./src/problem
 import ./src/rename
 import ./src/span
@@ -57,6 +57,18 @@ pub type Index {
   // comes or goes could change that.
   linkers: Map<Text, Set<Text>> = Map(),
 }
+  claim is_catalog_of(@catalog, @notes)
+  claim every key: Text, path: Text {
+    is_linker(@linkers, key, path) == (@notes.get(path) is some(note) and has_link(note.links, key))
+  }
+
+spec fn is_linker(linkers: Map<Text, Set<Text>>, key: Text, path: Text) -> Bool {
+  linkers.get(key) is some(paths) and paths.has(path)
+}
+
+spec fn has_link(links: [KeyedLink], key: Text) -> Bool {
+  any link in links { link.key == key }
+}
 
 export fn Index.new() -> Index { Index {} }
 
@@ -69,24 +81,57 @@ export fn Index.put(edit self, path: [u8], text: [u8]) fails Problem {
   note = Note(checked_path(path), text)
   _ = @remove(path)
   @catalog.add(note.address.path, note.aliases)
-  for link in note.links {
-    if link.key is some(key) { @linkers.get_or_insert(key, Set()).add(note.address.path) }
-  }
-
+  add_linker(edit @linkers, note.address.path, note.links)
   @notes[note.address.path] = note
 }
 
 // Forgets a note, and returns false if it wasn't there.
 export fn Index.remove(edit self, path: [u8]) -> Bool {
-  note = @notes.swap_remove(path.utf8() else return false) else return false
-  @catalog.remove(note.address.path, note.aliases)
-  for key in Set.of(note.links.filter_map(link => link.key)) {
-    edit paths = @linkers.get(key) else panic("`put` lists a note under each key of its links")
-    paths.swap_remove(note.address.path)
-    if paths.is_empty() { @linkers.swap_remove(key) }
+  claim every other: Text {
+    identical(@notes.get(other), if other.bytes == path { none } else { (old @notes).get(other) })
   }
 
+  note = @notes.swap_remove(path.utf8() else return false) else return false
+  @catalog.remove(note.address.path, note.aliases)
+  remove_linker(edit @linkers, note.address.path, note.links)
   true
+}
+
+fn add_linker(edit linkers: Map<Text, Set<Text>>, path: Str, links: [KeyedLink]) {
+  claim every key: Text, other: Text {
+    is_linker(linkers, key, other)
+      == (is_linker(old linkers, key, other) or other == path and has_link(links, key))
+  }
+
+  for i, link in links {
+    invariant every key: Text, other: Text {
+      is_linker(linkers, key, other)
+        == (is_linker(old linkers, key, other) or other == path and has_link(links[..i], key))
+    }
+
+    if link.key is some(key) { linkers.get_or_insert(key, Set()).add(path) }
+  }
+}
+
+fn remove_linker(edit linkers: Map<Text, Set<Text>>, path: Str, links: [KeyedLink]) {
+  claim every key: Text, other: Text {
+    is_linker(linkers, key, other)
+      == (is_linker(old linkers, key, other) and not (other == path and has_link(links, key)))
+  }
+
+  for i, link in links {
+    invariant every key: Text, other: Text {
+      is_linker(linkers, key, other)
+        == (is_linker(old linkers, key, other)
+          and not (other == path and has_link(links[..i], key)))
+    }
+
+    // An earlier link with the same key may have emptied its entry.
+    key = link.key else continue
+    edit paths = linkers.get(key) else continue
+    paths.swap_remove(path)
+    if paths.is_empty() { linkers.swap_remove(key) }
+  }
 }
 
 // Returns a note's links in order, with where each leads now.
@@ -122,13 +167,17 @@ export fn Index.backlinks(self, path: [u8]) -> List<Link> fails Problem {
   keys = keys_of(target.address.path, target.aliases)
   var sources = Set<Text>()
   for key in keys {
-    if @linkers.get(key) is some(paths) { sources.add_all(paths) }
+    invariant every source in sources { @notes.has(source) }
+
+    if @linkers.get(key) is some(linkers) { sources.add_all(linkers) }
   }
 
   sources.swap_remove(target.address.path)
   var found = List<Link>()
-  for source in sources.into_list().sorted() {
-    note = @listed_note(source)
+  paths = sources.into_list().sorted()
+  prove every source in paths { @notes.has(source) }
+  for source in paths {
+    note = @notes[source]
     for link in note.links {
       key = link.key else continue
       if keys.has(key) and @catalog.reach(note.address, key) == :one(target.address.path) {
@@ -191,6 +240,13 @@ export fn Index.plan_folder_rename(self, from: [u8], to: [u8]) -> Plan fails Pro
   (old_folder, new_folder) = ("{checked_path(from)}/", "{checked_path(to)}/")
   var moves = List<Move>()
   for path, _ in @notes {
+    invariant rename.are_apart(moves)
+    invariant every move in moves {
+      not _rest.has(move.from)
+        and move.from.strip_prefix(old_folder) is some(rest)
+        and move.to == new_folder + rest
+    }
+
     if path.strip_prefix(old_folder) is some(rest) {
       moves.push(Move { from: path, to: new_folder + rest })
     }
@@ -219,12 +275,9 @@ fn Index.note(self, path: [u8]) -> read Note {
   @notes.get(checked_path(path)) else fail Problem.no_such_note
 }
 
-fn Index.listed_note(self, path: Str) -> read Note {
-  @notes.get(path) else panic("the catalog and `linkers` only list notes that are in the index")
-}
-
 fn Index.describe(self, note: Note, link: KeyedLink) -> Link {
   require link.parts.span.end <= note.text.size
+  proved require @notes.has(note.address.path)
 
   Link {
     place: note.place(link.parts.span),
@@ -237,12 +290,14 @@ fn Index.describe(self, note: Note, link: KeyedLink) -> Link {
 
 fn Index.follow(self, note: Note, link: KeyedLink) -> Destination {
   require link.parts.span.end <= note.text.size
+  proved require @notes.has(note.address.path)
 
   heading = link.parts.heading.map(it => it.text_in(note.text))
   @destination(note.address, link.key, heading)
 }
 
 fn Index.destination(self, from: Address, key: Text?, heading: Text?) -> Destination {
+  proved require key is not none or @notes.has(from.path)
   spec reach = notes.reach(@catalog, from, key)
   claim (result is :ambiguous(_)) == (reach is :tied)
   claim (result is :missing_note) == (reach is :nothing)
@@ -258,5 +313,5 @@ fn Index.destination(self, from: Address, key: Text?, heading: Text?) -> Destina
   title = heading else return :note(path)
   if title.is_empty() or title.starts_with("^") { return :note(path) }
 
-  :heading(@listed_note(path).find_heading(title) else return :missing_heading(path))
+  :heading(@notes[path].find_heading(title) else return :missing_heading(path))
 }

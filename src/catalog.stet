@@ -10,7 +10,7 @@ pub type Reach = nothing | one(Text) | tied
 
 // A note's path, with its folder in the form that distances are measured in.
 pub type Address { depth: Int, folder_key: Text, pub readonly path: Text }
-  claim @depth == names.depth(@folder_key)
+  claim known_folder_key(@path) == @folder_key and @depth == names.depth(@folder_key)
 
 // `level_at` relies on the order of the fields.
 Address is Ordered
@@ -18,9 +18,14 @@ Address is Ordered
 pub fn Address.new(path: Str) -> Address {
   claim result.path == path
 
-  folder_key = unicode.name_key("/{names.folder_of(path)}")
+  folder_key = folder_key_of(path)
   Address { depth: folder_key.bytes.count(byte => byte == '/'), folder_key, path }
 }
+
+fn folder_key_of(path: Str) -> Text { unicode.name_key("/{names.folder_of(path)}") }
+
+// To a proof this is none if memory runs out, so a claim that calls it always has a value.
+fn known_folder_key(path: Str) -> Text? { folder_key_of(path) }
 
 pub spec fn Address.distance_to(self, other: Address) -> Int {
   opaque
@@ -65,10 +70,31 @@ spec fn is_right(reach: Reach, holders: [Address], from: Address) -> Bool {
 pub type Catalog { holders: Map<Text, List<Address>> = Map() }
   claim every _, holders in @holders { is_ascending(holders) }
 
-pub fn Catalog.new() -> Catalog { Catalog {} }
+pub spec fn Catalog.lists(self, key: Str, holder: Address) -> Bool {
+  @holders.get(key) is some(all) and all.has(holder)
+}
 
-// Returns the keys of all the names that a note answers to. An alias can't pose as a full path.
+pub fn Catalog.new() -> Catalog {
+  claim every key: Text, holder: Address { not result.lists(key, holder) }
+
+  Catalog {}
+}
+
+pub fn path_key(path: Str) -> Text { names.key(names.from_top(path)) }
+
+// A note answers to its full path, the other ways to write that, and its aliases. An alias can't
+// pose as a full path.
+pub spec fn answers_to(path: Str, aliases: [Text], key: Str) -> Bool {
+  opaque
+  key == path_key(path)
+    or (any name in names.spellings(path) { names.key(name) == key })
+    or any alias in aliases { names.form_of(alias) is :short and names.key(alias) == key }
+}
+
+// Returns the keys of all the names that a note answers to.
 pub fn keys_of(path: Str, aliases: [Text]) -> Set<Text> {
+  claim every key: Text { result.has(key) == answers_to(path, aliases, key) }
+
   var keys = Set.of(names.spellings(path).map(name => names.key(name)))
   for alias in aliases {
     if names.form_of(alias) is :short { keys.put(names.key(alias)) }
@@ -79,28 +105,69 @@ pub fn keys_of(path: Str, aliases: [Text]) -> Set<Text> {
 
 // Adds a note, under each of its keys that doesn't list it yet.
 pub fn Catalog.add(edit self, path: Str, aliases: [Text]) {
+  claim every key: Text, holder: Address {
+    @lists(key, holder)
+      == ((old self).lists(key, holder) or holder.path == path and answers_to(path, aliases, key))
+  }
+
   address = Address(path)
-  for key in keys_of(path, aliases) { insert(edit @holders.get_or_insert(key, []), address) }
+  keys = keys_of(path, aliases)
+  for key in keys {
+    invariant every _, holders in @holders { is_ascending(holders) }
+    invariant every other: Text, holder: Address {
+      @lists(other, holder)
+        == ((old self).lists(other, holder)
+          or holder == address and keys.has(other) and not _rest.has(other))
+    }
+
+    insert(edit @holders.get_or_insert(key, []), address)
+  }
 }
 
 fn insert(edit holders: List<Address>, address: Address) {
   proved require is_ascending(holders)
   claim is_ascending(holders)
+  claim every other: Address {
+    holders.has(other) == (other == address or (old holders).has(other))
+  }
 
   at = holders.partition_point(holder => holder < address)
   if at == holders.size or holders[at] != address { holders.insert(at, address) }
 }
 
-// Removes a note, given the aliases that it was added with.
+// Takes a note off the lists of its keys, given the aliases that it was added with.
 pub fn Catalog.remove(edit self, path: Str, aliases: [Text]) {
+  claim every key: Text, holder: Address {
+    @lists(key, holder)
+      == ((old self).lists(key, holder)
+        and not (holder.path == path and answers_to(path, aliases, key)))
+  }
+
   address = Address(path)
-  for key in keys_of(path, aliases) {
-    edit holders = @holders.get(key) else panic("a note is removed as it was added")
-    at = holders.partition_point(holder => holder < address)
-    if at == holders.size or holders[at] != address { panic("a note is removed as it was added") }
-    _ = holders.remove(at)
+  keys = keys_of(path, aliases)
+  for key in keys {
+    invariant every _, holders in @holders { is_ascending(holders) }
+    invariant every other: Text, holder: Address {
+      @lists(other, holder)
+        == ((old self).lists(other, holder)
+          and not (holder == address and keys.has(other) and not _rest.has(other)))
+    }
+
+    edit holders = @holders.get(key) else continue
+    delete(edit holders, address)
     if holders.is_empty() { @holders.swap_remove(key) }
   }
+}
+
+fn delete(edit holders: List<Address>, address: Address) {
+  proved require is_ascending(holders)
+  claim is_ascending(holders)
+  claim every other: Address {
+    holders.has(other) == (other != address and (old holders).has(other))
+  }
+
+  at = holders.partition_point(holder => holder < address)
+  if at < holders.size and holders[at] == address { _ = holders.remove(at) }
 }
 
 // Up to this many notes with one name are all measured.
@@ -109,6 +176,10 @@ const few = 16
 // Returns where a name leads when it's written in the note at `from`, given the name's key.
 pub fn Catalog.reach(self, from: Address, key: Str) -> Reach {
   claim if not @holders.has(key) { result is :nothing }
+  claim if result is :one(path) {
+    any holder: Address { holder.path == path and @lists(key, holder) }
+  }
+
   claim if @holders.get(key) is some(all) { is_right(result, all, from) }
 
   holders = @holders.get(key) else return :nothing
@@ -123,6 +194,12 @@ pub fn Catalog.reach(self, from: Address, key: Str) -> Reach {
 // Returns the paths of all the nearest notes with a name, in order.
 pub fn Catalog.nearest_paths(self, from: Address, key: Str) -> List<Text> {
   claim result.is_sorted()
+  claim if @lists(key, from) { result.has(from.path) } by {
+    prove every other: Address { from.distance_to(from) <= from.distance_to(other) } by {
+      names.none_is_nearer_than_itself(from.folder_key, other.folder_key)
+    }
+  }
+
   claim if @holders.get(key) is some(all) { are_nearest(result, all, from) } else { result == [] }
 
   holders = @holders.get(key) else return []

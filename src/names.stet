@@ -53,15 +53,19 @@ pub fn key_in(folder: Str, name: Str) -> Text {
 
 // Returns the ways to name a path from any folder, shortest first: `c.md`, `b/c.md`, `/b/c.md`.
 pub fn spellings(path: Str) -> List<Text> {
+  claim result.has(from_top(path))
+
   var all = List<Text>(), ending = ""
   for part in reverse path.split('/').list() {
     ending = if ending.is_empty() { part } else { "{part}/{ending}" }
     if form_of(ending) is :short { all.push(ending) }
   }
 
-  all.push("/{path}")
+  all.push(from_top(path))
   all
 }
+
+pub fn from_top(path: Str) -> Text { "/{path}" }
 
 // How many folders lead down to this one, counting itself.
 pub spec fn depth(folder: [u8]) -> Int { folder.count(byte => byte == '/') }

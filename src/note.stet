@@ -1,7 +1,7 @@
 // One note, and what was read from it.
 
 import ./blocks
-import ./catalog { Address, Catalog, Reach }
+import ./catalog { Address, Catalog, Reach, answers_to }
 import ./front_matter
 import ./inlines
 import ./names
@@ -73,6 +73,15 @@ pub fn Note.new(path: Str, take text: List<u8>) -> Note {
 // Returns the key of a name that's written in the note at `path`.
 pub fn key_of(name: Str, path: Str) -> Text? {
   if name.is_empty() { none } else { names.key_in(names.folder_of(path), name) }
+}
+
+pub spec fn Note.answers_to(self, key: Str) -> Bool { answers_to(@address.path, @aliases, key) }
+
+// The catalog lists each of the notes under the keys of its names, and lists nothing else.
+pub spec fn is_catalog_of(listing: Catalog, notes: Map<Text, Note>) -> Bool {
+  (every path, note in notes { note.address.path == path }) and every key: Text, holder: Address {
+    listing.lists(key, holder) == (notes.get(holder.path) is some(note) and note.answers_to(key))
+  }
 }
 
 // Returns where a link leads from the note at `from`.

@@ -1,9 +1,8 @@
 // Works out the edits that keep every working link on its note when notes are renamed or moved.
 
-import ./catalog { Address, Catalog }
+import ./catalog { Address, Catalog, answers_to, path_key }
 import ./edits { Edit }
-import ./names
-import ./note { Note, Place, key_of, reach }
+import ./note { Note, Place, is_catalog_of, key_of, reach }
 import ./problem { Problem }
 import ./spelling
 
@@ -38,8 +37,39 @@ pub spec fn only_edits_links(edited: [NoteEdits], notes: Map<Text, Note>) -> Boo
   }
 }
 
-// Plans the moves of some of `notes`, which are the ones that `before` lists.
+// No note is moved twice, and no two land on one path.
+pub spec fn are_apart(moves: [Move]) -> Bool {
+  every i in 0..moves.size {
+    every j in 0..moves.size {
+      i == j or moves[i].from != moves[j].from and moves[i].to != moves[j].to
+    }
+  }
+}
+
+// Each move takes a note to a path where there's none.
+spec fn are_free(moves: [Move], notes: Map<Text, Note>) -> Bool {
+  every move in moves { notes.has(move.from) and not notes.has(move.to) }
+}
+
+// `after` lists the notes as they will be, with the same aliases, once the moves are made.
+spec fn is_catalog_after(after: Catalog, notes: Map<Text, Note>, moves: [Move]) -> Bool {
+  every key: Text, holder: Address {
+    after.lists(key, holder)
+      == if notes.get(holder.path) is some(note) {
+        note.answers_to(key) and every move in moves { move.from != holder.path }
+      } else {
+        any move in moves {
+          move.to == holder.path
+            and notes.get(move.from) is some(note)
+            and answers_to(move.to, note.aliases, key)
+        }
+      }
+  }
+}
+
+// Plans the moves of some of `notes`.
 pub fn plan(notes: Map<Text, Note>, before: Catalog, take moves: List<Move>) -> Plan fails Problem {
+  proved require is_catalog_of(before, notes) and are_apart(moves)
   claim if succeeds { only_edits_links(result.notes, notes) }
 
   moves.retain(move => move.from != move.to)
@@ -48,7 +78,9 @@ pub fn plan(notes: Map<Text, Note>, before: Catalog, take moves: List<Move>) -> 
 
   // The map's order is that of saving, which mustn't decide the plan's order or a refusal's reason.
   var edited = List<NoteEdits>(), newly_working = List<Place>()
-  for path in notes.keys().sorted() {
+  paths = notes.keys().sorted()
+  prove every path in paths { notes.has(path) }
+  for path in paths {
     invariant only_edits_links(edited, notes)
 
     note_edits = change.edits_for(notes[path], edit newly_working)
@@ -59,10 +91,20 @@ pub fn plan(notes: Map<Text, Note>, before: Catalog, take moves: List<Move>) -> 
 }
 
 fn Change.new(notes: Map<Text, Note>, before: Catalog, moves: [Move]) -> Change fails Problem {
+  proved require is_catalog_of(before, notes) and are_apart(moves)
+  proved require every move in moves { move.from != move.to }
+  claim if succeeds {
+    are_free(moves, notes) and is_catalog_after(result.after, notes, moves)
+  }
+
   var after = copy before
-  for move in moves {
+  for i, move in moves {
+    invariant are_free(moves[..i], notes) and is_catalog_after(after, notes, moves[..i])
+
     note = notes.get(move.from) else fail :no_such_note
     if occupant(before, move) is some(path) { fail :taken(path) }
+    prove not before.lists(path_key(move.to), Address(move.to))
+    prove not notes.has(move.to)
     after.remove(move.from, note.aliases)
     after.add(move.to, note.aliases)
   }
@@ -72,7 +114,11 @@ fn Change.new(notes: Map<Text, Note>, before: Catalog, moves: [Move]) -> Change 
 
 // Returns another note that a move would land on. Case is ignored, as many disks ignore it.
 fn occupant(before: Catalog, move: Move) -> Text? {
-  paths = before.nearest_paths(Address(move.to), names.key("/{move.to}"))
+  claim if move.from != move.to and before.lists(path_key(move.to), Address(move.to)) {
+    result is not none
+  }
+
+  paths = before.nearest_paths(Address(move.to), path_key(move.to))
   copy paths.first_where(path => path != move.from)
 }
 

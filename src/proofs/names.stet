@@ -32,3 +32,22 @@ proof fn between_starts_alike(from: [u8], near: [u8], far: [u8], size: Int) {
 
   if size > 0 { between_starts_alike(from, near, far, size - 1) }
 }
+
+pub proof fn none_is_nearer_than_itself(from: [u8], to: [u8]) {
+  claim distance(from, from) <= distance(from, to)
+
+  prove start_alike(from, from, from.size)
+
+  slashes_in_common(from, from, from.size, from.size)
+  shares_at_most(from, to, from.size)
+}
+
+proof fn shares_at_most(from: [u8], to: [u8], end: Int) {
+  require 0 <= end <= from.size
+  claim range_list(0, end).count(i => is_shared_slash(from, to, i)) <= depth(from[..end])
+  claim range_list(0, end).count(i => is_shared_slash(from, to, i))
+    <= depth(to[..min(end, to.size)])
+  decreases end
+
+  if end > 0 { shares_at_most(from, to, end - 1) }
+}
