@@ -12,7 +12,7 @@ must not panic
 // So would a call that never came back.
 must terminate
 
-import ./src/catalog { Address, Catalog, keys_of }
+import ./src/catalog { Address, Catalog, Reach, keys_of }
 import ./src/edits
 import ./src/mentions { Titles }
 import ./src/names
@@ -46,6 +46,15 @@ fn Destination.is_broken(self) -> Bool {
   }
 }
 
+spec fn reach_of(destination: Destination) -> Reach {
+  match destination {
+    :note(path) | :missing_heading(path) => :one(path)
+    :heading(place) => :one(place.path)
+    :missing_note => :nothing
+    :ambiguous(_) => :tied
+  }
+}
+
 // A link such as `[[name#heading|label]]`. Its place includes its brackets.
 pub data Link { place: Place, name: Text, heading: Text?, label: Text?, destination: Destination }
 
@@ -68,6 +77,25 @@ spec fn is_linker(linkers: Map<Text, Set<Text>>, key: Text, path: Text) -> Bool 
 
 spec fn has_link(links: [KeyedLink], key: Text) -> Bool {
   any link in links { link.key == key }
+}
+
+// The destination is in the nearest note that has the name, or else lists all that tie, in order.
+spec fn Index.is_right(self, destination: Destination, from: Address, link_key: Text?) -> Bool {
+  opaque
+  notes.leads_to(@notes, from, link_key, reach_of(destination))
+    and if destination is :ambiguous(paths) and link_key is some(key) {
+      paths.is_sorted() and every path: Text {
+        paths.has(path) == notes.is_nearest_note(@notes, from, key, path)
+      }
+    } else {
+      true
+    }
+}
+
+spec fn Index.describes(self, link: Link, note: Note, found: KeyedLink) -> Bool {
+  link.place.path == note.address.path
+    and link.place.span == found.parts.span
+    and @is_right(link.destination, note.address, found.key)
 }
 
 export fn Index.new() -> Index { Index {} }
@@ -136,6 +164,12 @@ fn remove_linker(edit linkers: Map<Text, Set<Text>>, path: Str, links: [KeyedLin
 
 // Returns a note's links in order, with where each leads now.
 export fn Index.links(self, path: [u8]) -> List<Link> fails Problem {
+  claim if @note(path) returns note {
+    succeeds
+      and result.size == note.links.size
+      and every i, link in result { @describes(link, note, note.links[i]) }
+  }
+
   note = @note(path)
   note.links.map(link => @describe(note, link))
 }
@@ -146,6 +180,12 @@ export fn Index.aliases(self, path: [u8]) -> List<Text> fails Problem { @note(pa
 // Returns where `name` or `name#heading` would lead from the note at `from`, which needn't be in
 // the index yet.
 export fn Index.resolve(self, from: [u8], target: [u8]) -> Destination fails Problem {
+  spec name_part = target.cut('#').0
+  claim if checked_path(from) returns path
+      and notes.key_of(name_part.trim().utf8_lossy(), path) is some(key) {
+    succeeds and @is_right(result, Address(path), key)
+  }
+
   path = checked_path(from)
   (name, heading) = target.cut('#')
   key = notes.key_of(name.trim().utf8_lossy(), path)
@@ -278,6 +318,7 @@ fn Index.note(self, path: [u8]) -> read Note {
 fn Index.describe(self, note: Note, link: KeyedLink) -> Link {
   require link.parts.span.end <= note.text.size
   proved require @notes.has(note.address.path)
+  claim @describes(result, note, link)
 
   Link {
     place: note.place(link.parts.span),
@@ -291,6 +332,7 @@ fn Index.describe(self, note: Note, link: KeyedLink) -> Link {
 fn Index.follow(self, note: Note, link: KeyedLink) -> Destination {
   require link.parts.span.end <= note.text.size
   proved require @notes.has(note.address.path)
+  claim @is_right(result, note.address, link.key)
 
   heading = link.parts.heading.map(it => it.text_in(note.text))
   @destination(note.address, link.key, heading)
@@ -298,14 +340,17 @@ fn Index.follow(self, note: Note, link: KeyedLink) -> Destination {
 
 fn Index.destination(self, from: Address, key: Text?, heading: Text?) -> Destination {
   proved require key is not none or @notes.has(from.path)
-  spec reach = notes.reach(@catalog, from, key)
-  claim (result is :ambiguous(_)) == (reach is :tied)
-  claim (result is :missing_note) == (reach is :nothing)
-  claim if result is :note(path) | :missing_heading(path) { reach == :one(path) }
+  claim reach_of(result) == notes.reach(@catalog, from, key)
+  claim @is_right(result, from, key)
 
   path = match notes.reach(@catalog, from, key) {
     :nothing => return :missing_note
-    :tied => return :ambiguous(@catalog.nearest_paths(from, key else panic("only a name can tie")))
+    :tied => {
+      name = key else never
+      paths = @catalog.nearest_paths(from, name)
+      proof notes.tied_notes(@catalog, @notes, from, name, paths)
+      return :ambiguous(paths)
+    }
     :one(only) => only
   }
 

@@ -44,13 +44,13 @@ spec fn is_ascending(holders: [Address]) -> Bool {
   }
 }
 
-spec fn is_nearest(holder: Address, holders: [Address], from: Address) -> Bool {
+pub spec fn is_nearest(holder: Address, holders: [Address], from: Address) -> Bool {
   every other in holders { from.distance_to(holder) <= from.distance_to(other) }
 }
 
 // A note is only picked if every other one is farther away, and a tie is only reported if two notes
 // are the nearest.
-spec fn is_right(reach: Reach, holders: [Address], from: Address) -> Bool {
+pub spec fn is_right(reach: Reach, holders: [Address], from: Address) -> Bool {
   match reach {
     :nothing => holders.is_empty()
     :one(path) => any holder in holders {
@@ -70,7 +70,11 @@ spec fn is_right(reach: Reach, holders: [Address], from: Address) -> Bool {
 pub type Catalog { holders: Map<Text, List<Address>> = Map() }
   claim every _, holders in @holders { is_ascending(holders) }
 
+pub spec fn Catalog.holders_of(self, key: Str) -> [Address] { @holders.get(key) else [] }
+
 pub spec fn Catalog.lists(self, key: Str, holder: Address) -> Bool {
+  claim result == @holders_of(key).has(holder)
+
   @holders.get(key) is some(all) and all.has(holder)
 }
 
@@ -175,12 +179,7 @@ const few = 16
 
 // Returns where a name leads when it's written in the note at `from`, given the name's key.
 pub fn Catalog.reach(self, from: Address, key: Str) -> Reach {
-  claim if not @holders.has(key) { result is :nothing }
-  claim if result is :one(path) {
-    any holder: Address { holder.path == path and @lists(key, holder) }
-  }
-
-  claim if @holders.get(key) is some(all) { is_right(result, all, from) }
+  claim is_right(result, @holders_of(key), from)
 
   holders = @holders.get(key) else return :nothing
   if holders.size <= few { return nearest(holders, from) }
@@ -200,7 +199,7 @@ pub fn Catalog.nearest_paths(self, from: Address, key: Str) -> List<Text> {
     }
   }
 
-  claim if @holders.get(key) is some(all) { are_nearest(result, all, from) } else { result == [] }
+  claim are_nearest(result, @holders_of(key), from)
 
   holders = @holders.get(key) else return []
   least = least_steps(holders, from) else return []
@@ -235,7 +234,7 @@ fn least_steps(holders: [Address], from: Address) -> Size? {
   shortlist(holders, from).map(holder => from.steps_to(holder)).min()
 }
 
-spec fn are_nearest(paths: [Text], holders: [Address], from: Address) -> Bool {
+pub spec fn are_nearest(paths: [Text], holders: [Address], from: Address) -> Bool {
   (every holder in holders {
     if is_nearest(holder, holders, from) { paths.has(holder.path) }
   })

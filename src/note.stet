@@ -1,7 +1,9 @@
 // One note, and what was read from it.
 
+part proofs/note
+
 import ./blocks
-import ./catalog { Address, Catalog, Reach, answers_to }
+import ./catalog { Address, Catalog, Reach, answers_to, are_nearest, is_nearest, is_right }
 import ./front_matter
 import ./inlines
 import ./names
@@ -84,8 +86,45 @@ pub spec fn is_catalog_of(listing: Catalog, notes: Map<Text, Note>) -> Bool {
   }
 }
 
+// The note at `path` has the name, and no note that has it is nearer.
+pub spec fn is_nearest_note(notes: Map<Text, Note>, from: Address, key: Str, path: Str) -> Bool {
+  notes.get(path) is some(note) and note.answers_to(key) and every _, other in notes {
+    if other.answers_to(key) {
+      from.distance_to(note.address) <= from.distance_to(other.address)
+    }
+  }
+}
+
+// A name goes to the nearest note that has it, and is a tie if there are two. A link that has no
+// name goes to its own note.
+pub spec fn leads_to(notes: Map<Text, Note>, from: Address, link_key: Text?, reach: Reach) -> Bool {
+  opaque
+  key = link_key else return reach == :one(from.path)
+  match reach {
+    :nothing => every _, note in notes { not note.answers_to(key) }
+    :one(path) => notes.get(path) is some(note)
+      and note.answers_to(key)
+      and every other_path, other in notes {
+        if other_path != path and other.answers_to(key) {
+          from.distance_to(note.address) < from.distance_to(other.address)
+        }
+      }
+    :tied => any a, _ in notes {
+      any b, _ in notes {
+        a != b and is_nearest_note(notes, from, key, a) and is_nearest_note(notes, from, key, b)
+      }
+    }
+  }
+}
+
 // Returns where a link leads from the note at `from`.
 pub fn reach(catalog: Catalog, from: Address, link_key: Text?) -> Reach {
+  claim every notes: Map<Text, Note> {
+    if is_catalog_of(catalog, notes) { leads_to(notes, from, link_key, result) }
+  } by {
+    if link_key is some(key) { holders_decide(catalog, notes, from, key, result) }
+  }
+
   if link_key is some(key) { catalog.reach(from, key) } else { :one(from.path) }
 }
 
@@ -109,5 +148,7 @@ pub fn Note.headings(self) -> List<Heading> {
 }
 
 pub fn Note.find_heading(self, title: Str) -> Place? {
+  claim if result is some(place) { place.path == @address.path }
+
   @place(try @first_titles.get(names.heading_key(title)))
 }

@@ -1,0 +1,59 @@
+// What the catalog says of its lists is also true of the notes that it lists.
+
+part of note
+
+// The holders are the addresses of the notes that answer to the key.
+spec fn are_holders(holders: [Address], notes: Map<Text, Note>, key: Str) -> Bool {
+  (every path, note in notes {
+    note.address.path == path and holders.has(note.address) == note.answers_to(key)
+  })
+    and every holder in holders {
+      notes.get(holder.path) is some(note) and note.address == holder
+    }
+}
+
+proof fn holders_are_listed(listing: Catalog, notes: Map<Text, Note>, key: Text) {
+  require is_catalog_of(listing, notes)
+  claim are_holders(listing.holders_of(key), notes, key)
+
+  prove every _, note in notes { listing.lists(key, note.address) == note.answers_to(key) }
+  prove every holder in listing.holders_of(key) { listing.lists(key, holder) }
+}
+
+proof fn nearest_holders(holders: [Address], notes: Map<Text, Note>, from: Address, key: Text) {
+  require are_holders(holders, notes, key)
+  claim every holder in holders {
+    is_nearest(holder, holders, from) == is_nearest_note(notes, from, key, holder.path)
+  }
+}
+
+proof fn holders_decide(
+  listing: Catalog,
+  notes: Map<Text, Note>,
+  from: Address,
+  key: Text,
+  reach: Reach,
+) {
+  claim if is_catalog_of(listing, notes) and is_right(reach, listing.holders_of(key), from) {
+    leads_to(notes, from, key, reach)
+  }
+
+  if is_catalog_of(listing, notes) {
+    holders_are_listed(listing, notes, key)
+    nearest_holders(listing.holders_of(key), notes, from, key)
+  }
+}
+
+pub proof fn tied_notes(
+  listing: Catalog,
+  notes: Map<Text, Note>,
+  from: Address,
+  key: Text,
+  paths: [Text],
+) {
+  require is_catalog_of(listing, notes), are_nearest(paths, listing.holders_of(key), from)
+  claim every path: Text { paths.has(path) == is_nearest_note(notes, from, key, path) }
+
+  holders_are_listed(listing, notes, key)
+  nearest_holders(listing.holders_of(key), notes, from, key)
+}
