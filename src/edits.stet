@@ -7,7 +7,7 @@ import ./span { Span }
 pub data Edit { span: Span, old_text: List<u8>, new_text: Text }
 
 // Returns true if the edits are in order, don't overlap, and find the bytes that they expect.
-spec fn fit(edits: [Edit], text: [u8]) -> Bool {
+pub spec fn fit(edits: [Edit], text: [u8]) -> Bool {
   every i in 0..edits.size {
     fits(edits[i], text) and end_of(edits[..i]) <= edits[i].span.start
   }
@@ -30,10 +30,15 @@ spec fn edited_part(text: [u8], edits: [Edit]) -> [u8] {
     + last.new_text.bytes
 }
 
+pub spec fn edited_text(text: [u8], edits: [Edit]) -> [u8] {
+  opaque
+  edited_part(text, edits) + (text.slice(end_of(edits), text.size) else [])
+}
+
 // Returns the text with the edits made, or fails if it isn't the text that they were made for.
 pub fn apply(text: [u8], edits: [Edit]) -> List<u8> fails Problem {
   claim succeeds == fit(edits, text)
-  claim if succeeds { result == edited_part(text, edits) + text[end_of(edits)..] }
+  claim if succeeds { result == edited_text(text, edits) }
 
   var edited = List<u8>(), at = 0
   for i, change in edits {

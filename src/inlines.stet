@@ -11,13 +11,21 @@ pub data Link { span: Span, name: Span, heading: Span?, label: Span? }
     and (heading?.end else 0) <= span.end
     and (label?.end else 0) <= span.end
 
-// Returns true if the link's span is in `note`, and starts and ends with its brackets.
+// None of these bytes could open or close a link or code, start a heading or a label, or end a
+// line.
+pub spec fn has_no_marks(name: [u8]) -> Bool {
+  every byte in name { byte is not '[' | ']' | '`' | '#' | '|' | '\r' | '\n' }
+}
+
+// The link is between double brackets in `note`, with only blanks before its name.
 pub spec fn Link.is_in(self, note: [u8]) -> Bool {
   @span.end <= note.size
     and note[@span.start] == '['
     and note[@span.start + 1] == '['
     and note[@span.end - 2] == ']'
     and note[@span.end - 1] == ']'
+    and (every i in @span.start + 2..@name.start { note[i].is_space() })
+    and has_no_marks(note[@name.start..@name.end])
 }
 
 // What has been found in a note so far. Its prose is the text that's neither a link nor code.
@@ -32,8 +40,15 @@ const link_stop = ascii_set("[]\r\n")
 const name_end = ascii_set("#|")
 const not_in_name = ascii_set("[]`#|\r\n")
 
+// A backslash at the end would escape the bar before a label.
+pub spec fn is_plain_name(name: [u8]) -> Bool {
+  has_no_marks(name) and name.last() is some(last) and last != '\\'
+}
+
 // Returns true if a link that had this for its name would be read back as it was written.
 pub fn can_be_name(name: [u8]) -> Bool {
+  claim if result { is_plain_name(name) }
+
   not name.is_empty()
     and name.trim() == name
     and name.find_in(not_in_name) is none

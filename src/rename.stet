@@ -2,6 +2,7 @@
 
 import ./catalog { Address, Catalog, answers_to, path_key }
 import ./edits { Edit }
+import ./inlines
 import ./note { Note, Place, is_catalog_of, key_of, reach }
 import ./problem { Problem }
 import ./spelling
@@ -24,17 +25,25 @@ pub data Plan {
 // Which notes answer to each name before and after the moves.
 type Change { before: read Catalog, after: Catalog, new_paths: Map<Text, Text> }
 
+// The edits can be made, and each puts a plain name in place of the name in one of the note's
+// links.
 spec fn are_in_links(changes: [Edit], note: Note) -> Bool {
-  every change in changes {
-    any link in note.links { change.span == link.parts.name }
-  }
+  edits.fit(changes, note.text) and every change in changes { is_in_link(change, note) }
 }
 
-// Each edit replaces the name in one of its note's links, which is always inside the brackets.
+spec fn is_in_link(change: Edit, note: Note) -> Bool {
+  inlines.is_plain_name(change.new_text)
+    and any link in note.links { change.span == link.parts.name }
+}
+
+// Each note is listed at most once, in order of path, and only the names in its links are edited.
 pub spec fn only_edits_links(edited: [NoteEdits], notes: Map<Text, Note>) -> Bool {
-  every one in edited {
-    notes.get(one.path) is some(note) and are_in_links(one.edits, note)
-  }
+  (every j in 0..edited.size {
+    every i in 0..j { edited[i].path < edited[j].path }
+  })
+    and every one in edited {
+      notes.get(one.path) is some(note) and are_in_links(one.edits, note)
+    }
 }
 
 // No note is moved twice, and no two land on one path.
@@ -80,8 +89,13 @@ pub fn plan(notes: Map<Text, Note>, before: Catalog, take moves: List<Move>) -> 
   var edited = List<NoteEdits>(), newly_working = List<Place>()
   paths = notes.keys().sorted()
   prove every path in paths { notes.has(path) }
-  for path in paths {
+  prove every j in 0..paths.size {
+    every i in 0..j { paths[i] < paths[j] }
+  }
+
+  for i, path in paths {
     invariant only_edits_links(edited, notes)
+    invariant every one in edited { paths[..i].has(one.path) }
 
     note_edits = change.edits_for(notes[path], edit newly_working)
     if not note_edits.is_empty() { edited.push(NoteEdits { path, edits: note_edits }) }
@@ -131,6 +145,8 @@ fn Change.edits_for(self, note: Note, edit newly_working: List<Place>) -> List<E
   address = if is_moved { Address(@new_path(note.address.path)) } else { note.address }
   var found = List<Edit>()
   for link in note.links {
+    invariant every change in found { is_in_link(change, note) }
+
     // A name such as `../a` gets another key when its own note moves.
     span = link.parts.name
     key = if is_moved { key_of(span.text_in(note.text), address.path) } else { link.key }
@@ -150,6 +166,7 @@ fn Change.edits_for(self, note: Note, edit newly_working: List<Place>) -> List<E
 fn repair(after: Catalog, from: Address, key: Text?, target: Str, written: [u8]) -> Text?
     fails Problem {
   claim if reach(after, from, key) == :one(target) { succeeds and result is none }
+  claim if succeeds and result is some(name) { inlines.is_plain_name(name) }
   claim if succeeds {
     new_key = if result is some(name) { key_of(name, from.path) } else { key }
     reach(after, from, new_key) == :one(target)
@@ -162,6 +179,8 @@ fn repair(after: Catalog, from: Address, key: Text?, target: Str, written: [u8])
 // Makes the edits and reads the note again, to see that a new name hasn't changed how the text
 // around it is read, and that each link that worked leads to the same note.
 fn Change.reads_back(self, note: Note, changes: [Edit]) -> Bool fails Problem {
+  claim if succeeds { edits.fit(changes, note.text) }
+
   edited = Note(@new_path(note.address.path), edits.apply(note.text, changes))
   if edited.aliases != note.aliases or edited.links.size != note.links.size { return false }
 

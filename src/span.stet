@@ -41,6 +41,8 @@ pub fn Span.cut(self, text: [u8], mark: u8) -> (Span, Span?) {
 // Returns the span without the blanks at its ends.
 pub fn Span.trim(self, text: [u8]) -> Span {
   require @end <= text.size
+  claim @start <= result.start and result.end <= @end
+  claim every i in @start..result.start { text[i].is_space() }
 
   kept = @of(text).trim_end()
   @part(kept.size - kept.trim_start().size, kept.size)
