@@ -105,6 +105,14 @@ export fn Index.new() -> Index { Index {} }
 export fn Index.put(edit self, path: [u8], text: [u8]) fails Problem {
   claim terminates
   claim if fails { identical(self, old self) }
+  claim succeeds == (path.utf8() is some(it) and names.is_path(it))
+  claim every other: Text {
+    if succeeds and other.bytes == path {
+      @notes.get(other) is some(note) and note.text == text
+    } else {
+      identical(@notes.get(other), (old @notes).get(other))
+    }
+  }
 
   note = Note(checked_path(path), text)
   _ = @remove(path)

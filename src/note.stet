@@ -33,12 +33,21 @@ pub type Note {
   claim every span in @prose { span.end <= @text.size }
   claim every title in @titles { title.1.end <= @text.size }
 
-// Any bytes are a note, since one that was left out would keep its old links through a rename.
-pub fn Note.new(path: Str, take text: List<u8>) -> Note {
-  claim result.address.path == path
+  // The aliases and links are those that the text and the path give.
+  claim known_outline(@text) is some(outline)
+    and outline.aliases == @aliases
+    and outline.found.links.size == @links.size
+    and every i, link in @links { link.parts == outline.found.links[i] }
+  claim every link in @links { known_link(link.parts, @text, @address.path) == link }
+
+// What a note's text says, wherever the note is.
+type Outline { aliases: List<Text>, found: inlines.Found, titles: List<(u8, Span)> }
+
+fn Outline.new(text: [u8]) -> Outline {
+  claim result.found.is_in(text) and every title in result.titles { title.1.end <= text.size }
 
   front = front_matter.read(text)
-  var found = inlines.Found {}, titles = List<(u8, Span)>(), first_titles = Map<Text, Span>()
+  var found = inlines.Found {}, titles = List<(u8, Span)>()
   for line in front.other_lines {
     invariant found.is_in(text)
 
@@ -51,25 +60,46 @@ pub fn Note.new(path: Str, take text: List<u8>) -> Note {
     invariant found.is_in(text) and every title in titles { title.1.end <= text.size }
 
     found.scan(text, block.span)
-    if block.kind is :heading(level) {
-      titles.push((level, block.span))
-      _ = first_titles.get_or_insert(names.heading_key(block.span.text_in(text)), block.span)
-    }
+    if block.kind is :heading(level) { titles.push((level, block.span)) }
+  }
+
+  Outline { aliases: front.aliases, found, titles }
+}
+
+// Any bytes are a note, since one that was left out would keep its old links through a rename.
+pub fn Note.new(path: Str, take text: List<u8>) -> Note {
+  claim result.address.path == path and result.text == old text
+
+  Outline { aliases, found, titles } = Outline(text)
+  var first_titles = Map<Text, Span>()
+  for (_, span) in titles {
+    _ = first_titles.get_or_insert(names.heading_key(span.text_in(text)), span)
   }
 
   Note {
     address: Address(path),
-    aliases: front.aliases,
-    links: found.links.map(parts => KeyedLink {
-      parts,
-      key: key_of(parts.name.text_in(text), path),
-    }),
+    aliases,
+    links: found.links.map(parts => KeyedLink(parts, text, path)),
     prose: found.prose,
     titles,
     first_titles,
     line_starts: line_starts(text),
     text,
   }
+}
+
+pub fn KeyedLink.new(parts: inlines.Link, text: [u8], path: Str) -> KeyedLink {
+  require parts.span.end <= text.size
+  claim result.parts == parts
+
+  KeyedLink { parts, key: key_of(parts.name.text_in(text), path) }
+}
+
+// To a proof these are none if memory runs out, so a claim that calls them always has a value.
+fn known_outline(text: [u8]) -> Outline? { Outline(text) }
+
+pub fn known_link(parts: inlines.Link, text: [u8], path: Str) -> KeyedLink? {
+  if parts.span.end <= text.size { KeyedLink(parts, text, path) } else { none }
 }
 
 // Returns the key of a name that's written in the note at `path`.

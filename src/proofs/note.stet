@@ -57,3 +57,9 @@ pub proof fn tied_notes(
   holders_are_listed(listing, notes, key)
   nearest_holders(listing.holders_of(key), notes, from, key)
 }
+
+pub proof fn read_alike(a: Note, b: Note) {
+  require a.text == b.text
+  claim a.aliases == b.aliases and a.links.size == b.links.size
+  claim every i, link in a.links { known_link(link.parts, a.text, b.address.path) == b.links[i] }
+}
