@@ -276,23 +276,33 @@ export fn Index.unlinked_mentions(self, path: [u8]) -> List<Place> fails Problem
 // the same note afterward. The index doesn't change: make the edits and the move in your own files,
 // then remove the old path and put the notes that changed.
 export fn Index.plan_rename(self, from: [u8], to: [u8]) -> Plan fails Problem {
-  claim if succeeds { rename.only_edits_links(result.notes, @notes) }
+  claim if succeeds { rename.is_safe(result, @notes) }
+  claim if succeeds {
+    every move: Move {
+      result.moves.has(move) == (move.from.bytes == from and move.to.bytes == to and from != to)
+    }
+  }
 
   rename.plan(@notes, @catalog, [Move { from: @note(from).address.path, to: checked_path(to) }])
 }
 
 // Does the same for all the notes in a folder and its subfolders. Neither path ends in a slash.
 export fn Index.plan_folder_rename(self, from: [u8], to: [u8]) -> Plan fails Problem {
-  claim if succeeds { rename.only_edits_links(result.notes, @notes) }
+  claim if succeeds { rename.is_safe(result, @notes) }
+  claim if succeeds {
+    every move: Move {
+      result.moves.has(move)
+        == (@notes.has(move.from) and is_in_step(move, from, to) and move.from != move.to)
+    }
+  }
 
   (old_folder, new_folder) = ("{checked_path(from)}/", "{checked_path(to)}/")
   var moves = List<Move>()
   for path, _ in @notes {
     invariant rename.are_apart(moves)
-    invariant every move in moves {
-      not _rest.has(move.from)
-        and move.from.strip_prefix(old_folder) is some(rest)
-        and move.to == new_folder + rest
+    invariant every move: Move {
+      moves.has(move)
+        == (@notes.has(move.from) and not _rest.has(move.from) and is_in_step(move, from, to))
     }
 
     if path.strip_prefix(old_folder) is some(rest) {
@@ -302,6 +312,12 @@ export fn Index.plan_folder_rename(self, from: [u8], to: [u8]) -> Plan fails Pro
 
   if moves.is_empty() { fail :no_such_note }
   rename.plan(@notes, @catalog, moves)
+}
+
+// The move takes a path in the folder `from` to the same place in the folder `to`.
+spec fn is_in_step(move: Move, from: [u8], to: [u8]) -> Bool {
+  (from + ['/']).is_prefix_of(move.from.bytes)
+    and move.to.bytes == to + move.from.bytes[from.size..]
 }
 
 // Returns a note's text with its edits made. It fails if an edit doesn't find the bytes that it

@@ -147,12 +147,28 @@ pub spec fn leads_to(notes: Map<Text, Note>, from: Address, link_key: Text?, rea
   }
 }
 
+// The same as `leads_to` one note, but by what the catalog lists.
+pub spec fn picks(listing: Catalog, from: Address, link_key: Text?, target: Str) -> Bool {
+  opaque
+  if link_key is some(key) {
+    is_right(:one(target), listing.holders_of(key), from)
+  } else {
+    target == from.path
+  }
+}
+
 // Returns where a link leads from the note at `from`.
 pub fn reach(catalog: Catalog, from: Address, link_key: Text?) -> Reach {
   claim every notes: Map<Text, Note> {
     if is_catalog_of(catalog, notes) { leads_to(notes, from, link_key, result) }
   } by {
     if link_key is some(key) { holders_decide(catalog, notes, from, key, result) }
+  }
+
+  claim every target: Text {
+    picks(catalog, from, link_key, target) == (result == :one(target))
+  } by {
+    if link_key is some(key) { one_answer(catalog.holders_of(key), from, result, target) }
   }
 
   if link_key is some(key) { catalog.reach(from, key) } else { :one(from.path) }

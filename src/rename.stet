@@ -1,9 +1,14 @@
 // Works out the edits that keep every working link on its note when notes are renamed or moved.
 
+part safe_plan, proofs/rename
+
 import ./catalog { Address, Catalog, answers_to, path_key }
 import ./edits { Edit }
 import ./inlines
-import ./note { Note, Place, is_catalog_of, key_of, reach }
+import ./note {
+  KeyedLink, Note, Place, is_catalog_of, key_of, known_link, leads_to, picks, picks_by_notes, reach,
+  read_alike,
+}
 import ./problem { Problem }
 import ./spelling
 
@@ -25,61 +30,15 @@ pub data Plan {
 // Which notes answer to each name before and after the moves.
 type Change { before: read Catalog, after: Catalog, new_paths: Map<Text, Text> }
 
-// The edits can be made, and each puts a plain name in place of the name in one of the note's
-// links.
-spec fn are_in_links(changes: [Edit], note: Note) -> Bool {
-  edits.fit(changes, note.text) and every change in changes { is_in_link(change, note) }
-}
-
-spec fn is_in_link(change: Edit, note: Note) -> Bool {
-  inlines.is_plain_name(change.new_text)
-    and any link in note.links { change.span == link.parts.name }
-}
-
-// Each note is listed at most once, in order of path, and only the names in its links are edited.
-pub spec fn only_edits_links(edited: [NoteEdits], notes: Map<Text, Note>) -> Bool {
-  (every j in 0..edited.size {
-    every i in 0..j { edited[i].path < edited[j].path }
-  })
-    and every one in edited {
-      notes.get(one.path) is some(note) and are_in_links(one.edits, note)
-    }
-}
-
-// No note is moved twice, and no two land on one path.
-pub spec fn are_apart(moves: [Move]) -> Bool {
-  every i in 0..moves.size {
-    every j in 0..moves.size {
-      i == j or moves[i].from != moves[j].from and moves[i].to != moves[j].to
-    }
-  }
-}
-
-// Each move takes a note to a path where there's none.
-spec fn are_free(moves: [Move], notes: Map<Text, Note>) -> Bool {
-  every move in moves { notes.has(move.from) and not notes.has(move.to) }
-}
-
-// `after` lists the notes as they will be, with the same aliases, once the moves are made.
-spec fn is_catalog_after(after: Catalog, notes: Map<Text, Note>, moves: [Move]) -> Bool {
-  every key: Text, holder: Address {
-    after.lists(key, holder)
-      == if notes.get(holder.path) is some(note) {
-        note.answers_to(key) and every move in moves { move.from != holder.path }
-      } else {
-        any move in moves {
-          move.to == holder.path
-            and notes.get(move.from) is some(note)
-            and answers_to(move.to, note.aliases, key)
-        }
-      }
-  }
-}
-
 // Plans the moves of some of `notes`.
 pub fn plan(notes: Map<Text, Note>, before: Catalog, take moves: List<Move>) -> Plan fails Problem {
   proved require is_catalog_of(before, notes) and are_apart(moves)
-  claim if succeeds { only_edits_links(result.notes, notes) }
+  claim if succeeds { is_safe(result, notes) }
+  claim if succeeds {
+    every move: Move {
+      result.moves.has(move) == ((old moves).has(move) and move.from != move.to)
+    }
+  }
 
   moves.retain(move => move.from != move.to)
   moves.sort_by(move => move.from[..])
@@ -96,20 +55,31 @@ pub fn plan(notes: Map<Text, Note>, before: Catalog, take moves: List<Move>) -> 
   for i, path in paths {
     invariant only_edits_links(edited, notes)
     invariant every one in edited { paths[..i].has(one.path) }
+    invariant every one in edited { change.is_enough(notes[one.path], one.edits) }
+    invariant every done in paths[..i] {
+      change.is_enough(notes[done], []) or any one in edited { one.path == done }
+    }
 
     note_edits = change.edits_for(notes[path], edit newly_working)
     if not note_edits.is_empty() { edited.push(NoteEdits { path, edits: note_edits }) }
   }
 
-  Plan { moves, notes: edited, newly_working }
+  prove change.covers(notes, edited)
+  finished = Plan { moves, notes: edited, newly_working }
+  prove every later: Map<Text, Note> {
+    if is_carried_out(finished, notes, later) { keeps_links(finished.moves, notes, later) }
+  } by {
+    links_are_kept(change, notes, finished, later)
+  }
+
+  finished
 }
 
 fn Change.new(notes: Map<Text, Note>, before: Catalog, moves: [Move]) -> Change fails Problem {
+  from before
   proved require is_catalog_of(before, notes) and are_apart(moves)
   proved require every move in moves { move.from != move.to }
-  claim if succeeds {
-    are_free(moves, notes) and is_catalog_after(result.after, notes, moves)
-  }
+  claim if succeeds { result.is_for(notes, moves) }
 
   var after = copy before
   for i, move in moves {
@@ -139,23 +109,30 @@ fn occupant(before: Catalog, move: Move) -> Text? {
 fn Change.new_path(self, path: Str) -> Str { @new_paths.get(path) else path }
 
 fn Change.edits_for(self, note: Note, edit newly_working: List<Place>) -> List<Edit> fails Problem {
-  claim if succeeds { are_in_links(result, note) }
+  claim if succeeds { are_in_links(result, note) and @is_enough(note, result) }
 
   is_moved = @new_paths.has(note.address.path)
   address = if is_moved { Address(@new_path(note.address.path)) } else { note.address }
   var found = List<Edit>()
-  for link in note.links {
+  for i, link in note.links {
     invariant every change in found { is_in_link(change, note) }
+    invariant if found.is_empty() {
+      every done in note.links[..i] { @needs_no_edit(note, done, address) }
+    }
 
     // A name such as `../a` gets another key when its own note moves.
     span = link.parts.name
-    key = if is_moved { key_of(span.text_in(note.text), address.path) } else { link.key }
+    key = if is_moved { KeyedLink(link.parts, note.text, address.path).key } else { link.key }
     if reach(@before, note.address, link.key) is :one(target) {
       new_text = repair(@after, address, key, @new_path(target), span.of(note.text)) else continue
       found.push(Edit { span, old_text: span.of(note.text), new_text })
     } else if reach(@after, address, key) is :one(_) {
       newly_working.push(note.place(link.parts.span))
     }
+  }
+
+  if found.is_empty() {
+    proof no_edits_are_enough(self, note, address)
   }
 
   if not found.is_empty() and not @reads_back(note, found) { fail :failed_check }
@@ -167,6 +144,7 @@ fn repair(after: Catalog, from: Address, key: Text?, target: Str, written: [u8])
     fails Problem {
   claim if reach(after, from, key) == :one(target) { succeeds and result is none }
   claim if succeeds and result is some(name) { inlines.is_plain_name(name) }
+  claim if succeeds and result is none { picks(after, from, key, target) }
   claim if succeeds {
     new_key = if result is some(name) { key_of(name, from.path) } else { key }
     reach(after, from, new_key) == :one(target)
@@ -180,16 +158,22 @@ fn repair(after: Catalog, from: Address, key: Text?, target: Str, written: [u8])
 // around it is read, and that each link that worked leads to the same note.
 fn Change.reads_back(self, note: Note, changes: [Edit]) -> Bool fails Problem {
   claim if succeeds { edits.fit(changes, note.text) }
+  claim if succeeds and result { @is_enough(note, changes) }
 
   edited = Note(@new_path(note.address.path), edits.apply(note.text, changes))
   if edited.aliases != note.aliases or edited.links.size != note.links.size { return false }
 
   for i, link in note.links {
+    invariant every j in 0..i {
+      @keeps_link(note, note.links[j].key, edited.address, edited.links[j].key)
+    }
+
     :one(target) = reach(@before, note.address, link.key) else continue
     if reach(@after, edited.address, edited.links[i].key) != :one(@new_path(target)) {
       return false
     }
   }
 
+  proof one_reading_decides(self, note, changes, edited)
   true
 }

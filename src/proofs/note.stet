@@ -63,3 +63,31 @@ pub proof fn read_alike(a: Note, b: Note) {
   claim a.aliases == b.aliases and a.links.size == b.links.size
   claim every i, link in a.links { known_link(link.parts, a.text, b.address.path) == b.links[i] }
 }
+
+proof fn one_answer(holders: [Address], from: Address, reach: Reach, target: Text) {
+  require is_right(reach, holders, from)
+  claim is_right(:one(target), holders, from) == (reach == :one(target))
+}
+
+proof fn notes_decide(
+  holders: [Address],
+  notes: Map<Text, Note>,
+  from: Address,
+  key: Text,
+  target: Text,
+) {
+  require are_holders(holders, notes, key)
+  claim is_right(:one(target), holders, from) == leads_to(notes, from, key, :one(target))
+}
+
+pub proof fn picks_by_notes(listing: Catalog, notes: Map<Text, Note>) {
+  require is_catalog_of(listing, notes)
+  claim every from: Address, link_key: Text?, target: Text {
+    picks(listing, from, link_key, target) == leads_to(notes, from, link_key, :one(target))
+  } by {
+    if link_key is some(key) {
+      holders_are_listed(listing, notes, key)
+      notes_decide(listing.holders_of(key), notes, from, key, target)
+    }
+  }
+}

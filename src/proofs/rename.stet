@@ -1,0 +1,150 @@
+// Why a plan is safe, given what was checked of each note against the two catalogs.
+
+part of rename
+
+// `after` lists the notes as they will be, with the same aliases, once the moves are made.
+spec fn is_catalog_after(after: Catalog, notes: Map<Text, Note>, moves: [Move]) -> Bool {
+  every key: Text, holder: Address {
+    after.lists(key, holder)
+      == if notes.get(holder.path) is some(note) {
+        note.answers_to(key) and every move in moves { move.from != holder.path }
+      } else {
+        any move in moves {
+          move.to == holder.path
+            and notes.get(move.from) is some(note)
+            and answers_to(move.to, note.aliases, key)
+        }
+      }
+  }
+}
+
+// `Change.new` made this from the notes and the moves.
+spec fn Change.is_for(self, notes: Map<Text, Note>, moves: [Move]) -> Bool {
+  is_catalog_of(@before, notes)
+    and is_catalog_after(@after, notes, moves)
+    and are_apart(moves)
+    and are_free(moves, notes)
+    and every path: Text { @new_path(path) == moved(moves, path) }
+}
+
+// A link in `note` that worked goes to the same note from `edited`.
+spec fn Change.keeps_link(self, note: Note, key: Text?, edited: Address, new_key: Text?) -> Bool {
+  every target: Text {
+    if picks(@before, note.address, key, target) {
+      picks(@after, edited, new_key, @new_path(target))
+    }
+  }
+}
+
+spec fn Change.keeps(self, note: Note, edited: Note) -> Bool {
+  edited.aliases == note.aliases
+    and edited.links.size == note.links.size
+    and every i, link in note.links {
+      @keeps_link(note, link.key, edited.address, edited.links[i].key)
+    }
+}
+
+// The note keeps its links once it's moved and given these edits.
+spec fn Change.is_enough(self, note: Note, changes: [Edit]) -> Bool {
+  opaque
+  every edited: Note {
+    if edited.address.path == @new_path(note.address.path)
+        and edited.text == edits.edited_text(note.text, changes) {
+      @keeps(note, edited)
+    }
+  }
+}
+
+proof fn one_reading_decides(change: Change, note: Note, changes: [Edit], edited: Note) {
+  require edited.address.path == change.new_path(note.address.path)
+  require edited.text == edits.edited_text(note.text, changes), change.keeps(note, edited)
+  claim change.is_enough(note, changes)
+
+  prove every other: Note {
+    if other.address.path == edited.address.path and other.text == edited.text {
+      change.keeps(note, other)
+    }
+  } by {
+    read_alike(edited, other)
+    prove other.address == edited.address
+    prove every i, link in edited.links { other.links[i].key == link.key }
+  }
+}
+
+spec fn Change.needs_no_edit(self, note: Note, link: KeyedLink, address: Address) -> Bool {
+  known_link(link.parts, note.text, address.path) is some(new_link)
+    and @keeps_link(note, link.key, address, new_link.key)
+}
+
+proof fn no_edits_are_enough(change: Change, note: Note, address: Address) {
+  require address.path == change.new_path(note.address.path)
+  require every link in note.links { change.needs_no_edit(note, link, address) }
+  claim change.is_enough(note, [])
+
+  prove edits.edited_text(note.text, []) == note.text
+  prove every other: Note {
+    if other.address.path == address.path and other.text == note.text { change.keeps(note, other) }
+  } by {
+    read_alike(note, other)
+    prove other.address == address
+  }
+}
+
+spec fn Change.covers(self, notes: Map<Text, Note>, edited: [NoteEdits]) -> Bool {
+  every path, note in notes { @is_enough(note, edits_at(edited, path)) }
+}
+
+spec fn Change.keeps_all(
+  self,
+  notes: Map<Text, Note>,
+  moves: [Move],
+  later: Map<Text, Note>,
+) -> Bool {
+  every path, note in notes {
+    later.get(moved(moves, path)) is some(new_note) and @keeps(note, new_note)
+  }
+}
+
+proof fn after_lists_later(
+  change: Change,
+  notes: Map<Text, Note>,
+  plan: Plan,
+  later: Map<Text, Note>,
+) {
+  require change.is_for(notes, plan.moves), is_carried_out(plan, notes, later)
+  require change.keeps_all(notes, plan.moves, later)
+  claim is_catalog_of(change.after, later)
+
+  prove every key: Text, holder: Address {
+    if change.after.lists(key, holder) {
+      later.get(holder.path) is some(note) and note.answers_to(key)
+    }
+  } by {
+    prove if notes.has(holder.path) { moved(plan.moves, holder.path) == holder.path }
+    prove every move in plan.moves { moved(plan.moves, move.from) == move.to }
+  }
+
+  prove every key: Text, holder: Address {
+    if later.get(holder.path) is some(note) and note.answers_to(key) {
+      change.after.lists(key, holder)
+    }
+  }
+}
+
+proof fn links_are_kept(
+  change: Change,
+  notes: Map<Text, Note>,
+  plan: Plan,
+  later: Map<Text, Note>,
+) {
+  require change.is_for(notes, plan.moves),
+    change.covers(notes, plan.notes),
+    is_carried_out(plan, notes, later)
+  claim keeps_links(plan.moves, notes, later)
+
+  prove change.keeps_all(notes, plan.moves, later)
+
+  after_lists_later(change, notes, plan, later)
+  picks_by_notes(change.before, notes)
+  picks_by_notes(change.after, later)
+}
