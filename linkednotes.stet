@@ -6,6 +6,8 @@
 
 pub module
 
+part src/right_answers
+
 // A panic would take the caller's editor down with it.
 must not panic
 
@@ -46,15 +48,6 @@ fn Destination.is_broken(self) -> Bool {
   }
 }
 
-spec fn reach_of(destination: Destination) -> Reach {
-  match destination {
-    :note(path) | :missing_heading(path) => :one(path)
-    :heading(place) => :one(place.path)
-    :missing_note => :nothing
-    :ambiguous(_) => :tied
-  }
-}
-
 // A link such as `[[name#heading|label]]`. Its place includes its brackets.
 pub data Link { place: Place, name: Text, heading: Text?, label: Text?, destination: Destination }
 
@@ -70,33 +63,6 @@ pub type Index {
   claim every key: Text, path: Text {
     is_linker(@linkers, key, path) == (@notes.get(path) is some(note) and has_link(note.links, key))
   }
-
-spec fn is_linker(linkers: Map<Text, Set<Text>>, key: Text, path: Text) -> Bool {
-  linkers.get(key) is some(paths) and paths.has(path)
-}
-
-spec fn has_link(links: [KeyedLink], key: Text) -> Bool {
-  any link in links { link.key == key }
-}
-
-// The destination is in the nearest note that has the name, or else lists all that tie, in order.
-spec fn Index.is_right(self, destination: Destination, from: Address, link_key: Text?) -> Bool {
-  opaque
-  notes.leads_to(@notes, from, link_key, reach_of(destination))
-    and if destination is :ambiguous(paths) and link_key is some(key) {
-      paths.is_sorted() and every path: Text {
-        paths.has(path) == notes.is_nearest_note(@notes, from, key, path)
-      }
-    } else {
-      true
-    }
-}
-
-spec fn Index.describes(self, link: Link, note: Note, found: KeyedLink) -> Bool {
-  link.place.path == note.address.path
-    and link.place.span == found.parts.span
-    and @is_right(link.destination, note.address, found.key)
-}
 
 export fn Index.new() -> Index { Index {} }
 
@@ -211,24 +177,37 @@ export fn Index.name_for(self, from: [u8], to: [u8]) -> Text fails Problem {
 // Returns the links in other notes that reach this one, by path and then position. That includes a
 // link whose heading is missing, but not one that's ambiguous.
 export fn Index.backlinks(self, path: [u8]) -> List<Link> fails Problem {
-  target = @note(path)
-  keys = keys_of(target.address.path, target.aliases)
-  var sources = Set<Text>()
-  for key in keys {
-    invariant every source in sources { @notes.has(source) }
-
-    if @linkers.get(key) is some(linkers) { sources.add_all(linkers) }
+  claim if @note(path) returns target {
+    succeeds
+      and (every link in result { @is_backlink(link, target.address.path) })
+      and every _, note in @notes {
+        @has_backlinks(result, note, note.links, target.address.path)
+      }
   }
 
-  sources.swap_remove(target.address.path)
+  target = @note(path)
+  proof notes.picks_by_notes(@catalog, @notes)
+  keys = keys_of(target.address.path, target.aliases)
+  paths = @linkers_of(target, keys)
   var found = List<Link>()
-  paths = sources.into_list().sorted()
-  prove every source in paths { @notes.has(source) }
-  for source in paths {
+  for i, source in paths {
+    invariant every link in found { @is_backlink(link, target.address.path) }
+    invariant every done in paths[..i] {
+      @has_backlinks(found, @notes[done], @notes[done].links, target.address.path)
+    }
+
     note = @notes[source]
-    for link in note.links {
+    for j, link in note.links {
+      invariant every each_link in found { @is_backlink(each_link, target.address.path) }
+      invariant every done in paths[..i] {
+        @has_backlinks(found, @notes[done], @notes[done].links, target.address.path)
+      }
+
+      invariant @has_backlinks(found, note, note.links[..j], target.address.path)
+
       key = link.key else continue
-      if keys.has(key) and @catalog.reach(note.address, key) == :one(target.address.path) {
+      if keys.has(key)
+          and notes.reach(@catalog, note.address, link.key) == :one(target.address.path) {
         found.push(@describe(note, link))
       }
     }
@@ -237,12 +216,63 @@ export fn Index.backlinks(self, path: [u8]) -> List<Link> fails Problem {
   found
 }
 
+// Returns the other notes that have a link with one of the target's keys, in order.
+fn Index.linkers_of(self, target: Note, keys: Set<Text>) -> List<Text> {
+  proved require identical(@notes.get(target.address.path), target)
+  proved require every key: Text { keys.has(key) == target.answers_to(key) }
+  claim every source in result { @notes.has(source) and source != target.address.path }
+  claim every source, note in @notes {
+    result.has(source) or @has_backlinks([], note, note.links, target.address.path)
+  }
+
+  var sources = Set<Text>()
+  for key in keys {
+    invariant every source in sources { @notes.has(source) }
+    invariant every other: Text, source: Text {
+      if keys.has(other) and not _rest.has(other) and is_linker(@linkers, other, source) {
+        sources.has(source)
+      }
+    }
+
+    if @linkers.get(key) is some(paths) { sources.add_all(paths) }
+  }
+
+  prove every source, note in @notes {
+    every link in note.links {
+      if link.key is some(key) and keys.has(key) { sources.has(source) }
+    }
+  }
+
+  prove every from: Address, link_key: Text? {
+    if notes.leads_to(@notes, from, link_key, :one(target.address.path)) {
+      if link_key is some(key) { keys.has(key) } else { from.path == target.address.path }
+    }
+  }
+
+  sources.swap_remove(target.address.path)
+  prove every source, note in @notes {
+    sources.has(source) or @has_backlinks([], note, note.links, target.address.path)
+  }
+
+  sources.into_list().sorted()
+}
+
 // Returns the links that are ambiguous, or whose note or heading is missing, by path and then
 // position.
 export fn Index.broken_links(self) -> List<Link> {
+  claim every link in result { link.destination.is_broken() and @is_found(link) }
+  claim every _, note in @notes { @has_strays(result, note, note.links) }
+
   var found = List<Link>()
   for _, note in @notes {
-    for link in note.links {
+    invariant every link in found { link.destination.is_broken() and @is_found(link) }
+    invariant every path, done in @notes { _rest.has(path) or @has_strays(found, done, done.links) }
+
+    spec earlier = found
+    for i, link in note.links {
+      invariant every listed in found { listed.destination.is_broken() and @is_found(listed) }
+      invariant earlier.is_prefix_of(found) and @has_strays(found, note, note.links[..i])
+
       if @follow(note, link).is_broken() { found.push(@describe(note, link)) }
     }
   }
@@ -314,15 +344,12 @@ export fn Index.plan_folder_rename(self, from: [u8], to: [u8]) -> Plan fails Pro
   rename.plan(@notes, @catalog, moves)
 }
 
-// The move takes a path in the folder `from` to the same place in the folder `to`.
-spec fn is_in_step(move: Move, from: [u8], to: [u8]) -> Bool {
-  (from + ['/']).is_prefix_of(move.from.bytes)
-    and move.to.bytes == to + move.from.bytes[from.size..]
-}
-
 // Returns a note's text with its edits made. It fails if an edit doesn't find the bytes that it
 // expects, as when the file has changed since it was put in the index.
 export fn apply_edits(text: [u8], changes: [Edit]) -> List<u8> fails Problem {
+  claim succeeds == edits.fit(changes, text)
+  claim if succeeds { result == edits.edited_text(text, changes) }
+
   edits.apply(text, changes)
 }
 
@@ -342,7 +369,8 @@ fn Index.note(self, path: [u8]) -> read Note {
 fn Index.describe(self, note: Note, link: KeyedLink) -> Link {
   require link.parts.span.end <= note.text.size
   proved require @notes.has(note.address.path)
-  claim @describes(result, note, link)
+  claim @describes(result, note, link) and result.destination == @follow(note, link)
+  claim reach_of(result.destination) == notes.reach(@catalog, note.address, link.key)
 
   Link {
     place: note.place(link.parts.span),
@@ -357,6 +385,7 @@ fn Index.follow(self, note: Note, link: KeyedLink) -> Destination {
   require link.parts.span.end <= note.text.size
   proved require @notes.has(note.address.path)
   claim @is_right(result, note.address, link.key)
+  claim reach_of(result) == notes.reach(@catalog, note.address, link.key)
 
   heading = link.parts.heading.map(it => it.text_in(note.text))
   @destination(note.address, link.key, heading)

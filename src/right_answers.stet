@@ -1,0 +1,83 @@
+// What the claims mean by a right answer.
+
+part of linkednotes
+
+spec fn is_linker(linkers: Map<Text, Set<Text>>, key: Text, path: Text) -> Bool {
+  linkers.get(key) is some(paths) and paths.has(path)
+}
+
+spec fn has_link(links: [KeyedLink], key: Text) -> Bool {
+  any link in links { link.key == key }
+}
+
+spec fn reach_of(destination: Destination) -> Reach {
+  match destination {
+    :note(path) | :missing_heading(path) => :one(path)
+    :heading(place) => :one(place.path)
+    :missing_note => :nothing
+    :ambiguous(_) => :tied
+  }
+}
+
+// The destination is in the nearest note that has the name, or else lists all that tie, in order.
+spec fn Index.is_right(self, destination: Destination, from: Address, link_key: Text?) -> Bool {
+  opaque
+  notes.leads_to(@notes, from, link_key, reach_of(destination))
+    and if destination is :ambiguous(paths) and link_key is some(key) {
+      paths.is_sorted() and every path: Text {
+        paths.has(path) == notes.is_nearest_note(@notes, from, key, path)
+      }
+    } else {
+      true
+    }
+}
+
+spec fn Index.describes(self, link: Link, note: Note, found: KeyedLink) -> Bool {
+  link.place.path == note.address.path
+    and link.place.span == found.parts.span
+    and @is_right(link.destination, note.address, found.key)
+}
+
+spec fn Index.is_found(self, link: Link) -> Bool {
+  opaque
+  @notes.get(link.place.path) is some(note)
+    and any found in note.links { @describes(link, note, found) }
+}
+
+spec fn Index.is_backlink(self, link: Link, target: Text) -> Bool {
+  link.place.path != target and reach_of(link.destination) == :one(target) and @is_found(link)
+}
+
+// Each of these links of the note that reaches the target from elsewhere is listed.
+spec fn Index.has_backlinks(
+  self,
+  listed: [Link],
+  note: Note,
+  links: [KeyedLink],
+  target: Text,
+) -> Bool {
+  every found in links {
+    if note.address.path != target
+        and notes.leads_to(@notes, note.address, found.key, :one(target)) {
+      any link in listed { @describes(link, note, found) }
+    }
+  }
+}
+
+// The move takes a path in the folder `from` to the same place in the folder `to`.
+spec fn is_in_step(move: Move, from: [u8], to: [u8]) -> Bool {
+  (from + ['/']).is_prefix_of(move.from.bytes)
+    and move.to.bytes == to + move.from.bytes[from.size..]
+}
+
+// Each of these links of the note reaches some note, or else is listed.
+spec fn Index.has_strays(self, listed: [Link], note: Note, links: [KeyedLink]) -> Bool {
+  every found in links {
+    @reaches_a_note(note, found) or any link in listed { @describes(link, note, found) }
+  }
+}
+
+spec fn Index.reaches_a_note(self, note: Note, link: KeyedLink) -> Bool {
+  opaque
+  any target: Text { notes.leads_to(@notes, note.address, link.key, :one(target)) }
+}
