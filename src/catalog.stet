@@ -215,7 +215,8 @@ pub fn Catalog.nearest_paths(self, from: Address, key: Str) -> List<Text> {
       (first <= i < last) == (from.distance_to(holders[i]) == least)
     }
 
-    for holder in holders[first..last] { paths.push(holder.path) }
+    proof level_is_at(paths, holders, start, first, last, end, from, least)
+    paths.append(holders[first..last].map(holder => holder.path))
     start = end
   }
 
@@ -231,7 +232,12 @@ fn least_steps(holders: [Address], from: Address) -> Size? {
     holders.is_empty()
   }
 
-  shortlist(holders, from).map(holder => from.steps_to(holder)).min()
+  found = shortlist(holders, from)
+  closest = try found.min_by(holder => from.steps_to(holder))
+  prove is_nearest(closest, found, from)
+  proof nearest_in_shortlist(found, holders, from)
+  prove is_nearest(closest, holders, from)
+  from.steps_to(closest)
 }
 
 pub spec fn are_nearest(paths: [Text], holders: [Address], from: Address) -> Bool {
@@ -255,7 +261,20 @@ fn shortlist(holders: [Address], from: Address) -> List<Address> {
     invariant every i in 0..start { stands_in(found, holders[i], from) }
 
     (cut, end) = level_at(holders, start, from)
+    spec earlier = found
     found.extend(holders[max(start, cut - 2)..min(cut + 2, end)])
+    prove every i in 0..start { stands_in(found, holders[i], from) } by {
+      still_stands_in(earlier, found, holders[i], from)
+    }
+
+    prove every i in max(start, cut - 2)..min(cut + 2, end) {
+      found[earlier.size + i - max(start, cut - 2)] == holders[i]
+    }
+
+    prove every i in start..end { stands_in(found, holders[i], from) } by {
+      cut_stands_in(found, holders, start, cut, end, i, from)
+    }
+
     start = end
   }
 

@@ -50,3 +50,71 @@ spec fn are_at(paths: [Text], holders: [Address], from: Address, steps: Int) -> 
       any holder in holders { holder.path == path and from.distance_to(holder) == steps }
     }
 }
+
+proof fn still_stands_in(earlier: [Address], found: [Address], holder: Address, from: Address) {
+  require earlier.is_prefix_of(found), stands_in(earlier, holder, from)
+  claim stands_in(found, holder, from)
+
+  prove every one in earlier { found.has(one) }
+}
+
+// The two holders on each side of the cut stand in for the rest of that side.
+proof fn cut_stands_in(
+  found: [Address],
+  holders: [Address],
+  start: Int,
+  cut: Int,
+  end: Int,
+  at: Int,
+  from: Address,
+) {
+  require is_ascending(holders), is_valley(holders, start, cut, end, from), start <= at < end
+  require every i in max(start, cut - 2)..min(cut + 2, end) { found.has(holders[i]) }
+  claim stands_in(found, holders[at], from)
+
+  if at < cut - 2 {
+    two_stand_in(found, holders[cut - 2], holders[cut - 1], holders[at], from)
+  } else if at >= cut + 2 {
+    two_stand_in(found, holders[cut], holders[cut + 1], holders[at], from)
+  }
+}
+
+proof fn two_stand_in(found: [Address], a: Address, b: Address, holder: Address, from: Address) {
+  require found.has(a), found.has(b), a < b
+  require max(from.distance_to(a), from.distance_to(b)) <= from.distance_to(holder)
+  claim stands_in(found, holder, from)
+}
+
+proof fn level_is_at(
+  paths: [Text],
+  holders: [Address],
+  start: Int,
+  first: Int,
+  last: Int,
+  end: Int,
+  from: Address,
+  least: Int,
+) {
+  require 0 <= start <= first <= last <= end <= holders.size,
+    are_at(paths, holders[..start], from, least)
+  require every i in start..end {
+    (first <= i < last) == (from.distance_to(holders[i]) == least)
+  }
+
+  claim are_at(paths + holders[first..last].map(holder => holder.path), holders[..end], from, least)
+
+  all = paths + holders[first..last].map(holder => holder.path)
+  prove every i in first..last { all[paths.size + i - first] == holders[i].path }
+  prove every path in paths { all.has(path) }
+  prove every i in 0..end {
+    if from.distance_to(holders[i]) == least { all.has(holders[i].path) }
+  }
+
+  prove every k in 0..all.size {
+    any i in 0..end {
+      holders[i].path == all[k] and from.distance_to(holders[i]) == least
+    }
+  } by {
+    if k >= paths.size { prove all[k] == holders[first + k - paths.size].path }
+  }
+}
