@@ -191,11 +191,6 @@ export fn Index.backlinks(self, path: [u8]) -> List<Link> fails Problem {
   paths = @linkers_of(target, keys)
   var found = List<Link>()
   for i, source in paths {
-    invariant every link in found { @is_backlink(link, target.address.path) }
-    invariant every done in paths[..i] {
-      @has_backlinks(found, @notes[done], @notes[done].links, target.address.path)
-    }
-
     note = @notes[source]
     for j, link in note.links {
       invariant every each_link in found { @is_backlink(each_link, target.address.path) }
@@ -270,7 +265,6 @@ export fn Index.broken_links(self) -> List<Link> {
 
     spec earlier = found
     for i, link in note.links {
-      invariant every listed in found { listed.destination.is_broken() and @is_found(listed) }
       invariant earlier.is_prefix_of(found) and @has_strays(found, note, note.links[..i])
 
       if @follow(note, link).is_broken() { found.push(@describe(note, link)) }

@@ -234,9 +234,7 @@ fn least_steps(holders: [Address], from: Address) -> Size? {
 
   found = shortlist(holders, from)
   closest = try found.min_by(holder => from.steps_to(holder))
-  prove is_nearest(closest, found, from)
   proof nearest_in_shortlist(found, holders, from)
-  prove is_nearest(closest, holders, from)
   from.steps_to(closest)
 }
 
@@ -256,20 +254,13 @@ fn shortlist(holders: [Address], from: Address) -> List<Address> {
 
   var found = List<Address>(), start = 0
   while start < holders.size {
-    invariant 0 <= start <= holders.size
     invariant is_ascending(found) and every holder in found { holders[..start].has(holder) }
+
+    // Each holder so far is on the list, or two that are on it are at least as near.
     invariant every i in 0..start { stands_in(found, holders[i], from) }
 
     (cut, end) = level_at(holders, start, from)
-    spec earlier = found
     found.extend(holders[max(start, cut - 2)..min(cut + 2, end)])
-    prove every i in 0..start { stands_in(found, holders[i], from) } by {
-      still_stands_in(earlier, found, holders[i], from)
-    }
-
-    prove every i in max(start, cut - 2)..min(cut + 2, end) {
-      found[earlier.size + i - max(start, cut - 2)] == holders[i]
-    }
 
     prove every i in start..end { stands_in(found, holders[i], from) } by {
       cut_stands_in(found, holders, start, cut, end, i, from)
@@ -296,13 +287,15 @@ fn level_at(holders: [Address], start: Size, from: Address) -> (Size, Size) {
   end = start + level.size
   prove every i in start..end { holders[i].depth == holders[start].depth }
   prove every i in start..cut { holders[i].folder_key < from.folder_key }
-  prove every i in cut..end { from.folder_key <= holders[i].folder_key }
+
+  // Before the cut, each holder is at least as near as those before it.
   prove every j in start..cut {
     every i in start..j { from.distance_to(holders[j]) <= from.distance_to(holders[i]) }
   } by {
     names.nearer_in_order(from.folder_key, holders[j].folder_key, holders[i].folder_key)
   }
 
+  // After the cut, it's the other way around.
   prove every j in cut..end {
     every i in cut..j { from.distance_to(holders[i]) <= from.distance_to(holders[j]) }
   } by {

@@ -64,9 +64,6 @@ pub fn Found.scan(edit self, note: [u8], block: Span) {
   last_runs = last_backtick_runs(text)
   var at = 0, prose_start = 0
   while at < text.size {
-    invariant 0 <= prose_start <= at <= text.size
-    invariant if (old self).is_in(note) { @is_in(note) }
-
     at += text[at..].find_in_or_end(special)
     if at == text.size { break }
 

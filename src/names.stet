@@ -96,8 +96,5 @@ pub fn steps(from: [u8], to: [u8]) -> Size {
 
   shared = from.common_prefix(to).size
   proof slashes_in_common(from, to, shared, from.size)
-  prove from[..shared] == to[..shared]
-  prove depth(from) == depth(from[..shared]) + depth(from[shared..])
-  prove depth(to) == depth(to[..shared]) + depth(to[shared..])
   from[shared..].count(byte => byte == '/') + to[shared..].count(byte => byte == '/')
 }

@@ -57,8 +57,6 @@ fn Outline.new(text: [u8]) -> Outline {
   found.prose.clear()
 
   for block in blocks.read(text, front.body_start) {
-    invariant found.is_in(text) and every title in titles { title.1.end <= text.size }
-
     found.scan(text, block.span)
     if block.kind is :heading(level) { titles.push((level, block.span)) }
   }

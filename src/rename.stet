@@ -174,6 +174,5 @@ fn Change.reads_back(self, note: Note, changes: [Edit]) -> Bool fails Problem {
     }
   }
 
-  proof one_reading_decides(self, note, changes, edited)
   true
 }

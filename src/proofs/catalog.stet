@@ -37,7 +37,7 @@ proof fn nearest_in_shortlist(found: [Address], holders: [Address], from: Addres
 
 proof fn shortlist_decides(reach: Reach, found: [Address], holders: [Address], from: Address) {
   require is_shortlist(found, holders, from), is_right(reach, found, from)
-  claim is_right(reach, holders, from) by { cases reach }
+  claim is_right(reach, holders, from)
 
   nearest_in_shortlist(found, holders, from)
 }
@@ -49,13 +49,6 @@ spec fn are_at(paths: [Text], holders: [Address], from: Address, steps: Int) -> 
     and every path in paths {
       any holder in holders { holder.path == path and from.distance_to(holder) == steps }
     }
-}
-
-proof fn still_stands_in(earlier: [Address], found: [Address], holder: Address, from: Address) {
-  require earlier.is_prefix_of(found), stands_in(earlier, holder, from)
-  claim stands_in(found, holder, from)
-
-  prove every one in earlier { found.has(one) }
 }
 
 // The two holders on each side of the cut stand in for the rest of that side.
@@ -102,19 +95,4 @@ proof fn level_is_at(
   }
 
   claim are_at(paths + holders[first..last].map(holder => holder.path), holders[..end], from, least)
-
-  all = paths + holders[first..last].map(holder => holder.path)
-  prove every i in first..last { all[paths.size + i - first] == holders[i].path }
-  prove every path in paths { all.has(path) }
-  prove every i in 0..end {
-    if from.distance_to(holders[i]) == least { all.has(holders[i].path) }
-  }
-
-  prove every k in 0..all.size {
-    any i in 0..end {
-      holders[i].path == all[k] and from.distance_to(holders[i]) == least
-    }
-  } by {
-    if k >= paths.size { prove all[k] == holders[first + k - paths.size].path }
-  }
 }

@@ -36,9 +36,6 @@ proof fn between_starts_alike(from: [u8], near: [u8], far: [u8], size: Int) {
 pub proof fn none_is_nearer_than_itself(from: [u8], to: [u8]) {
   claim distance(from, from) <= distance(from, to)
 
-  prove start_alike(from, from, from.size)
-
-  slashes_in_common(from, from, from.size, from.size)
   shares_at_most(from, to, from.size)
 }
 

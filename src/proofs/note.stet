@@ -17,7 +17,6 @@ proof fn holders_are_listed(listing: Catalog, notes: Map<Text, Note>, key: Text)
   claim are_holders(listing.holders_of(key), notes, key)
 
   prove every _, note in notes { listing.lists(key, note.address) == note.answers_to(key) }
-  prove every holder in listing.holders_of(key) { listing.lists(key, holder) }
 }
 
 proof fn nearest_holders(holders: [Address], notes: Map<Text, Note>, from: Address, key: Text) {
@@ -86,7 +85,6 @@ pub proof fn picks_by_notes(listing: Catalog, notes: Map<Text, Note>) {
     picks(listing, from, link_key, target) == leads_to(notes, from, link_key, :one(target))
   } by {
     if link_key is some(key) {
-      holders_are_listed(listing, notes, key)
       notes_decide(listing.holders_of(key), notes, from, key, target)
     }
   }

@@ -55,22 +55,6 @@ spec fn Change.is_enough(self, note: Note, changes: [Edit]) -> Bool {
   }
 }
 
-proof fn one_reading_decides(change: Change, note: Note, changes: [Edit], edited: Note) {
-  require edited.address.path == change.new_path(note.address.path)
-  require edited.text == edits.edited_text(note.text, changes), change.keeps(note, edited)
-  claim change.is_enough(note, changes)
-
-  prove every other: Note {
-    if other.address.path == edited.address.path and other.text == edited.text {
-      change.keeps(note, other)
-    }
-  } by {
-    read_alike(edited, other)
-    prove other.address == edited.address
-    prove every i, link in edited.links { other.links[i].key == link.key }
-  }
-}
-
 spec fn Change.needs_no_edit(self, note: Note, link: KeyedLink, address: Address) -> Bool {
   known_link(link.parts, note.text, address.path) is some(new_link)
     and @keeps_link(note, link.key, address, new_link.key)
@@ -141,8 +125,6 @@ proof fn links_are_kept(
     change.covers(notes, plan.notes),
     is_carried_out(plan, notes, later)
   claim keeps_links(plan.moves, notes, later)
-
-  prove change.keeps_all(notes, plan.moves, later)
 
   after_lists_later(change, notes, plan, later)
   picks_by_notes(change.before, notes)
