@@ -43,6 +43,7 @@ SPEC.md is silent on these. Each has the answer that the library gives today.
   Japanese, it can start at any letter. It's reported even where a nearer note has the same name.
 - A rename only edits a link that would go astray. The new name is the shortest that works, and keeps
   the old one's `.md`, its leading `/` or `./`, and as many folders, where it can.
+- If a rename would strand several links, `unlinkable` is about the first, by path and then position.
 - A rename is refused as `taken` if a note would land on another's path, whatever its case and with or
   without `.md`, even if that one is moving too. A rename into an existing folder merges the two.
 - The small caller skips hidden files and symbolic links. Its `--write` replaces each note whole, but

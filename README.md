@@ -84,29 +84,44 @@ matter, as in `aliases: [Roadmap]`. Fenced, indented and inline code is skipped.
 finer rules.
 
 ## What's proved
-- Each edit in a plan replaces just the name in one of the links that were found in its note. Finding
-  the links, and skipping code, is only tested.
-- `apply_edits` keeps every byte outside the edits. It fails exactly when they're out of order or
-  don't find their old bytes.
-- Among the notes listed under a name, one is picked only if all the others are farther away, and the
-  name is ambiguous only if two are the nearest. That's for a name that up to 16 notes share. The
-  shortcut for more, keeping those lists, counting the folders between two notes and listing the tied
-  notes are only tested.
-- Reading a note and searching for mentions always end.
-- In the library's own code, no index is out of range and no position overflows. It still checks at
-  run time that its tables and positions agree, and would abort the program if they didn't, as it
-  does if memory runs out.
+The proofs start from the links and aliases that were found in each note, and from which names count
+as the same. Those are only tested. src/safe_plan.stet and src/right_answers.stet have the exact terms.
 
-**Checked on every call:** a rename looks up each link that worked as if the moves were made, and
-gives it a new name if it would go astray. It then reads each edited note again, and is refused unless
-those links reach the same notes.
+- **A rename keeps every working link.** Once a plan is carried out, each note has as many links as
+  before, and each one that reached a note reaches the same note. The plan has just the moves that
+  were asked for, and none lands on a note's exact path or on another move's. For a note that's
+  edited, this is **checked on every call**: the note is read again with its edits, and the rename is
+  refused if a link has strayed. What's proved there is that the check is enough.
+- **A rename only changes the names in links.** Each edit replaces a name that follows `[[`, and
+  neither the old name nor the new has a bracket, a backtick, `#`, `|` or a line break. `apply_edits`
+  keeps every byte outside the edits, and fails exactly when they're out of order or don't find their
+  old bytes.
+- **A name goes to the nearest note,** however many have it, and a heading is one in that note. The
+  name is ambiguous exactly when two are the nearest, and then all the nearest are listed.
+- **Backlinks** are all the links in other notes that reach the note, and no others. The broken links
+  include each one that's ambiguous or has no note.
+- **The order of saving** doesn't change which note a link reaches, since the index's tables always
+  list just what the notes now say. A plan's edited notes are in order of path.
+- **No call panics, and every call ends,** whatever is in a note or a path.
 
-**Only tested:** that renames are safe from end to end and aren't refused without cause, and that
-backlinks and broken links are right, all against a slow model over random puts, removals and renames.
-Headings, aliases, mentions and the callers in C are tested by examples.
+The proofs assume that memory doesn't run out, which would abort the program. An answer can be much
+larger than the notes, since each ambiguous link lists all the notes that tie. They also assume that
+C keeps to the header: an `Edit` or a `Problem` that it makes up aborts the call if its span is
+backward or its text isn't UTF-8.
+
+## What's only tested
+| What | How |
+|-|-|
+| Skipping code, and finding links and headings | Examples, and 20,000 random notes that rustdoc also reads (test/commonmark.stet, skipped if there's no rustdoc). Those have no HTML, front matter, labels or ragged tables |
+| Which names, folders and headings are the same, which heading is found, and which note an alias or `../` names | Examples, and a slow model over random puts, removals and renames (tests/model.tests) |
+| That a rename isn't refused without cause, edits no more than it has to, and lists the links that start to work | That model |
+| That the order of saving changes no list, mention, plan or refusal | A fresh index against one with a past (tests/order.tests) |
+| Odd paths and bytes that aren't UTF-8, through every export | tests/any_bytes.tests |
+| Questions from several threads at once | hosts/c/threads.c, also under Helgrind if Valgrind is installed |
+| Front matter, mentions, the style of a new name, and the callers in C | Examples |
 
 ## Speed
 hosts/c/scale.c uses 55,000 notes, with 100 MB of text and 500,000 links. On one core, putting them
 all takes about 1 s, an ordinary note's backlinks under 1 ms, all the broken links 0.7 s, and a
-rename's plan 0.8 to 1.5 s. Mentions search all the prose, in 0.6 s for English and 2 s for Russian.
+rename's plan 0.5 to 1.1 s. Mentions search all the prose, in 0.6 s for English and 2 s for Russian.
 Memory peaks at about 480 MB, which includes a copy of each note.
