@@ -15,6 +15,23 @@ test aliases {
   "x:\n  aliases: [no]"                          => ""
 }
 
+test "an alias can be wrapped or escaped, as a program that writes YAML would do" {
+  expect aliases("aliases:\n- a long\n  title\n- b") == "a long title;b"
+  expect aliases("aliases:\n  - >-\n    a long\n    title") == "a long title"
+  expect aliases(`aliases: ["Caf\xE9", "\U0001F331"]`) == "Café;🌱"
+}
+
+test "null is no alias, unless it's quoted" {
+  expect aliases(each("aliases: null", "aliases: ~", "aliases:\n  - null")) == ""
+  expect aliases("aliases: 'null'") == "null"
+}
+
+test "a note can have both keys, and a key can be quoted" {
+  expect aliases("aliases: [a]\nalias: b") == "a;b"
+  expect aliases("alias: a\naliases: [b, c]") == "a;b;c"
+  expect aliases(`"aliases": [a]`) == "a"
+}
+
 test "front matter has to be first, and closed" {
   expect read("\n---\naliases: a\n---") == FrontMatter { body_start: 0 }
   expect read("---\naliases: a\n") == FrontMatter { body_start: 0 }
