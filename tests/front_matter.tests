@@ -1,0 +1,95 @@
+// Writes known strings as front matter, in each of YAML's styles, and expects them to be read back.
+
+import random
+import ./helpers { files_of, index_of }
+import ./samples { pick }
+
+type Style = plain | single | double | folded
+
+// Split at spaces, these are plain words and ones that look like YAML's own marks.
+const words = `a b Café 東京 🌱 Bob's 'q' "q" a\b C# #tag x: 1,2 [1] {x} - > | null ~ &c`
+const indicator = ascii_set("'\"#[\{->|&")
+const in_brackets = ascii_set(",[]\{}")
+
+fn any_string(edit rng: random.Rng) -> Text {
+  choices = words.words().list()
+  List.filled_by(1 + rng.below(4), _ => pick(edit rng, choices)).join(" ")
+}
+
+fn any_style(edit rng: random.Rng, string: Str, is_bracketed: Bool) -> Style {
+  style = Style.all[rng.below(if is_bracketed { 3 } else { 4 })]
+  needs_quotes = indicator.has(string[0])
+    or string is "null" | "~"
+    or string.contains("x:")
+    or string.contains(" #")
+    or is_bracketed and string.find_in(in_brackets) is not none
+  if style is :plain and needs_quotes { :single } else { style }
+}
+
+fn escaped(string: Str, style: Style) -> Text {
+  match style {
+    :plain | :folded => string
+    :single => string.replace("'", "''")
+    :double => string.replace(`\`, `\\`).replace(`"`, `\"`)
+  }
+}
+
+fn in_ascii(string: Str) -> Text {
+  string.replace("é", `\xE9`).replace("東", `\u6771`).replace("🌱", `\U0001F331`)
+}
+
+// Some of the string's spaces become line breaks, and the lines after the first start with
+// `margin`.
+fn written(edit rng: random.Rng, string: Str, style: Style, margin: Str) -> Text {
+  var text = ""
+  for i, word in escaped(string, style).words().list() {
+    wrap = if style is :double and rng.chance(0.5) { "\\\n{margin}\\ " } else { "\n{margin}" }
+    if i > 0 {
+      text.add(if rng.below(3) == 0 { wrap } else { " " })
+    }
+
+    text.add(if style is :double and rng.chance(0.5) { in_ascii(word) } else { word })
+  }
+
+  match style {
+    :plain => text
+    :single => "'{text}'"
+    :double => "\"{text}\""
+    :folded => ">-\n{margin}{text}"
+  }
+}
+
+fn any_scalar(edit rng: random.Rng, string: Str, margin: Str, is_bracketed: Bool = false) -> Text {
+  style = any_style(edit rng, string, is_bracketed)
+  written(edit rng, string, style, margin)
+}
+
+fn any_value(edit rng: random.Rng, strings: [Text]) -> Text {
+  if strings.is_empty() { return pick(edit rng, ["", " null", " ~", " []", " # none"]) }
+  if strings is [only] and rng.chance(0.5) { return " {any_scalar(edit rng, only, " ")}" }
+  if rng.chance(0.5) {
+    items = strings.map(string => any_scalar(edit rng, string, "  ", is_bracketed: true))
+    return " [{items.join(pick(edit rng, [", ", ",", ", # it's\n  "]))}]"
+  }
+
+  margin = pick(edit rng, ["", "  ", "    "])
+  items = strings.map(string => "\n{margin}- {any_scalar(edit rng, string, "{margin}  ")}")
+  pick(edit rng, ["", " # it's", " &id1"]) + items.join("")
+}
+
+fn front_matter(edit rng: random.Rng, entries: [Text]) -> Text {
+  "---\n{entries.join("\n")}\n---\n".replace("\n", pick(edit rng, ["\n", "\r\n"]))
+}
+
+test "a note's aliases are just the strings under its alias keys" (seed: u32) {
+  var rng = random.new(seed), entries = List<Text>(), aliases = List<Text>()
+  for key in rng.sample(["alias", "aliases", "tags", "title"], 3) {
+    strings = List.filled_by(rng.below(4), _ => any_string(edit rng))
+    quote = pick(edit rng, ["", "", "'", "\""])
+    entries.push("{quote}{key}{quote}:{any_value(edit rng, strings)}")
+    if key.starts_with("alias") { aliases.extend(strings) }
+  }
+
+  text = front_matter(edit rng, entries)
+  expect index_of(files_of([("a.md", text)])).aliases("a.md") == aliases
+}
