@@ -38,6 +38,8 @@ SPEC.md is silent on these. Each has the answer that the library gives today.
 - Markdown's `[label](address)` links aren't indexed or edited. HTML is plain text, even `<code>`.
 - Links in front matter count, except under `aliases:` or `alias:`. A new name isn't escaped for the
   YAML quotes around it. An alias that starts with `/`, `./` or `../` names nothing.
+- Aliases are read as YAML's strings, so `null` is none, and a wrapped one is joined with spaces.
+  One that has a `: ` or a `{` needs no quotes.
 - A note's links to itself aren't backlinks, and its own text has no mentions of it.
 - A mention isn't in a web address or a `[label](address)`. In scripts that have no spaces, such as
   Japanese, it can start at any letter. It's reported even where a nearer note has the same name.

@@ -61,3 +61,17 @@ pub fn line_at(text: [u8], start: Size) -> (Span, Size) {
   is_pair = text[end] == '\r' and text.get(end + 1) == '\n'
   (Span { start, end }, if is_pair { end + 2 } else { end + 1 })
 }
+
+pub fn Span.lines(self, text: [u8]) -> List<Span> {
+  require @end <= text.size
+  claim every line in result { line.end <= @end }
+
+  var lines = List<Span>(), at = @start
+  while at < @end {
+    (line, next) = line_at(text[..@end], at)
+    lines.push(line)
+    at = next
+  }
+
+  lines
+}

@@ -1,0 +1,179 @@
+// Finds the strings in a piece of YAML. People type it by hand, so nothing is refused.
+
+import ./quoting { Quoting }
+import ./span { Span }
+
+// A block is the indented lines under a `|` or a `>`.
+pub type Style = plain | block | quoted(Quoting)
+
+// The span leaves out a string's quotes, and a block's `|` or `>`.
+pub data Scalar { style: Style, span: Span }
+
+const blank = ascii_set(" \t")
+const line_break = ascii_set("\r\n")
+const white_space = ascii_set(" \t\r\n")
+const block_option = ascii_set("+-123456789")
+
+// Returns the scalar's string, or none if it's null.
+pub fn Scalar.string(self, note: [u8]) -> Text? {
+  require @span.end <= note.size
+
+  written = @span.of(note)
+  match @style {
+    :quoted(quoting) => quoting.read(written)
+    :plain if written.trim().utf8() is some("null" | "Null" | "NULL" | "~") => none
+    :plain | :block => Quoting.bare.read(written.trim())
+  }
+}
+
+type Reader {
+  found: List<Scalar> = [],
+  is_bracketed: Bool = false,
+  line_start: Size,
+
+  // The column of the last list item's dash. A string goes on over the lines that start after it.
+  parent: Int = 0,
+}
+
+// Reads `[a, b]`, lines of `- a`, or one string.
+pub fn scalars(note: [u8], value: Span) -> List<Scalar> {
+  require value.end <= note.size
+  claim every scalar in result { scalar.span.end <= note.size }
+
+  var reader = Reader { line_start: value.start }, at = value.start
+  while at < value.end {
+    invariant every scalar in reader.found { scalar.span.end <= note.size }
+    decreases value.end - at
+
+    rest = Span { start: at, end: value.end }
+    if reader.take_mark(note, rest) is some(size) {
+      at += size
+    } else {
+      (style, inside, size) = reader.scalar_at(rest.of(note))
+      reader.found.push(Scalar { style, span: rest.part(inside.start, inside.end) })
+      at += size
+    }
+  }
+
+  reader.found
+}
+
+// Returns the size of the blank, comment or punctuation that `rest` starts with, if there's one.
+fn Reader.take_mark(edit self, note: [u8], rest: Span) -> Size? {
+  require rest.start < rest.end <= note.size
+  claim if result is some(size) { 1 <= size <= rest.size() }
+  claim @found == old @found
+
+  text = rest.of(note)
+  match text[0] {
+    ' ' | '\t' => {}
+    '\r' | '\n' => @line_start = rest.start + 1
+    '#' => return end_of_line(text, 1)
+    '&' => return 1 + text[1..].find_in_or_end(white_space)
+    '[' if @found.is_empty() and not @is_bracketed => @is_bracketed = true
+    ',' | ']' if @is_bracketed => {}
+    '-' if is_space_at(text, 1) and not @is_bracketed => @parent = rest.start - @line_start
+    else => return none
+  }
+
+  1
+}
+
+// Returns the style of the scalar that `text` starts with, where its string is, and its whole size.
+fn Reader.scalar_at(self, text: [u8]) -> (Style, Span, Size) {
+  require not text.is_empty()
+  claim result.1.end <= result.2 and 1 <= result.2 <= text.size
+
+  if text[0] is '"' | '\'' {
+    end = closing_quote(text)
+    quoting: Quoting = if text[0] == '"' { :double } else { :single }
+    return (:quoted(quoting), Span { start: 1, end }, min(end + 1, text.size))
+  }
+
+  if block_start(text) is some(start) {
+    end = @block_end(text, start)
+    return (:block, Span { start, end }, end)
+  }
+
+  end = @plain_end(text)
+  (:plain, Span { start: 0, end }, end)
+}
+
+fn closing_quote(text: [u8]) -> Size {
+  require not text.is_empty()
+  claim 1 <= result <= text.size
+
+  var at = 1
+  while at < text.size {
+    is_escape = match text[at..] {
+      ['\\', _, ..] => text[0] == '"'
+      ['\'', '\'', ..] => text[0] == '\''
+      else => false
+    }
+
+    if text[at] == text[0] and not is_escape { return at }
+    at += if is_escape { 2 } else { 1 }
+  }
+
+  text.size
+}
+
+// Returns the end of the first line, if that opens a block, as `>-` does.
+fn block_start(text: [u8]) -> Size? {
+  claim if result is some(start) { 1 <= start <= text.size }
+
+  if text.first() is not some('|' | '>') { return none }
+  next = text.skip(text.skip(1, block_option), blank)
+  if text.get(next) is none | some('#' | '\r' | '\n') { end_of_line(text, next) } else { none }
+}
+
+fn Reader.block_end(self, text: [u8], start: Size) -> Size {
+  require start <= text.size
+  claim start <= result <= text.size
+
+  var end = start
+  while @next_line(text, end) is some(next) {
+    decreases text.size - end
+
+    end = end_of_line(text, next)
+  }
+
+  end
+}
+
+fn Reader.plain_end(self, text: [u8]) -> Size {
+  require not text.is_empty()
+  claim 1 <= result <= text.size
+
+  var at = 1
+  while at < text.size {
+    decreases text.size - at
+
+    match text[at] {
+      '\r' | '\n' => at = @next_line(text, at) else return at
+      '#' if white_space.has(text[at - 1]) => return at
+      ',' | ']' if @is_bracketed => return at
+      else => at += 1
+    }
+  }
+
+  text.size
+}
+
+// Given the end of a line, returns where the text of the next starts, if it's more of one string.
+fn Reader.next_line(self, text: [u8], end: Size) -> Size? {
+  require end <= text.size
+  claim if result is some(next) { end < next < text.size }
+
+  next = text.skip(end, white_space)
+  last_break = try text[end..next].find_last_where(byte => line_break.has(byte))
+  if next < text.size and next - (end + last_break + 1) > @parent { next } else { none }
+}
+
+fn end_of_line(text: [u8], from: Size) -> Size {
+  require from <= text.size
+
+  from + text[from..].find_in_or_end(line_break)
+}
+
+fn is_space_at(text: [u8], at: Int) -> Bool { white_space.has(text.get(at) else return true) }
