@@ -57,6 +57,17 @@ test "a link in front matter is edited" {
   expect renamed(files, "b.md", "c.md").get("a.md") == "---\nup: \"[[c]]\"\n---"
 }
 
+test "code isn't edited for being between two lines of dashes" {
+  text = each(
+    "---\n# Slide\n```sh\necho [[b]]\n```\n---\n[[b|real]]",
+    "---\nA sample:\n```yaml\n---\nup: [[b]]\n```\n[[b|real]]",
+    "---\nusage: |\n  ```\n  [[b]]\n  ```\n---\n[[b|real]]",
+  )
+
+  expect renamed([("a.md", text), ("b.md", "")], "b.md", "c.md").get("a.md")
+    == text.replace("b|real", "c|real")
+}
+
 test "missing and ambiguous links aren't edited, and are listed if they start to work" {
   index = index_of(files_of([("x.md", "[[n]]\n[[new]]\n[[gone]]"), ("a/n.md", ""), ("b/n.md", "")]))
   plan = index.plan_rename("a/n.md", "a/new.md")
