@@ -93,3 +93,46 @@ test "a note's aliases are just the strings under its alias keys" (seed: u32) {
   text = front_matter(edit rng, entries)
   expect index_of(files_of([("a.md", text)])).aliases("a.md") == aliases
 }
+
+// Each has a link that's real, a link that's quoted as code, or neither.
+const markdown_blocks = [
+  "Some text.",
+  "See [[real]].",
+  "# About [[real]]",
+  "> [[real]]",
+  "Run `a\n[[code]]` and [[real]]",
+  "```sh\n[[code]]\n\n[[code]]\n```",
+  "~~~\n---\nup: [[code]]\n~~~",
+  "> ~~~\n> [[code]]\n> ~~~",
+  "Try\n\n    [[code]]",
+  "- [[real]]\n  ~~~\n  [[code]]\n  ~~~\n\nEnd",
+]
+
+fn any_markdown(edit rng: random.Rng) -> Text {
+  List.filled_by(1 + rng.below(4), _ => pick(edit rng, markdown_blocks)).join("\n\n")
+}
+
+fn expect_only_real_links(text: Str) {
+  links = index_of(files_of([("a.md", text)])).links("a.md")
+  expect links.map(link => link.name) == List.filled(text.count("[[real]]"), "real")
+}
+
+test "Markdown after a horizontal rule is read as it is after a blank line" (seed: u32) {
+  var rng = random.new(seed)
+  rest = "{any_markdown(edit rng)}\n\n---\n{any_markdown(edit rng)}"
+  expect_only_real_links("---\n{rest}")
+
+  index = index_of(files_of([("a.md", "---\n{rest}"), ("b.md", "   \n{rest}")]))
+  expect index.headings("a.md").map(it => it.place.span)
+    == index.headings("b.md").map(it => it.place.span)
+}
+
+test "code is skipped in any string of the front matter" (seed: u32) {
+  var rng = random.new(seed)
+  (above, margin) =
+    [("a: |", " "), ("a:\n- |+", "  "), ("a:\n  - b: |- # c", "      ")][rng.below(3)]
+  block = "\n{any_markdown(edit rng)}".replace("\n", "\n{margin}")
+  string = "{any_string(edit rng)} `x [[code]] y` [[real]] {any_string(edit rng)}"
+  entries = [above + block, "b: {any_scalar(edit rng, string, "  ")}", "c: [[real]]"]
+  expect_only_real_links(front_matter(edit rng, entries))
+}
