@@ -33,8 +33,8 @@ spec fn Reader.is_before(self, end: Int) -> Bool {
   (every block in @blocks { block.span.end <= end }) and (@paragraph?.last_line.end else 0) <= end
 }
 
-// Returns the blocks of `text[start..]`, in order.
-pub fn read(text: [u8], start: Size) -> List<Block> {
+// Returns the blocks of `text[start..]`, in order. All of its lines are indented by `margin`.
+pub fn read(text: [u8], start: Size, margin: Int = 0) -> List<Block> {
   claim every block in result { block.span.end <= text.size }
 
   var reader = Reader {}, at = start
@@ -42,7 +42,9 @@ pub fn read(text: [u8], start: Size) -> List<Block> {
     invariant reader.is_before(min(at, text.size))
 
     (span, next) = line_at(text, at)
-    reader.add_line(Line(span.of(text)), span)
+    var line = Line(span.of(text))
+    _ = line.take_indent(margin)
+    reader.add_line(line, span)
     at = next
   }
 

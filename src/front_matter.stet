@@ -1,22 +1,27 @@
-// Reads the YAML between `---` lines at the top of a note, just far enough to find its aliases.
+// Reads the YAML between `---` lines at the top of a note, just far enough to find its aliases and
+// the text that may have links.
 
+import ./blocks
+import ./line { Line }
 import ./span { Span, line_at }
-import ./yaml
+import ./yaml { Scalar }
 
 pub data FrontMatter {
   aliases: List<Text> = [],
-  other_lines: List<Span> = [],  // These may have links, as in `parent: "[[Home]]"`.
+  passages: List<Span> = [],  // These may have links, as in `parent: "[[Home]]"`.
   body_start: Size,
 }
 
 const byte_order_mark = "\u{feff}"
+const line_break = ascii_set("\r\n")
 const around_key = ascii_set(" \t'\"")
 
 pub fn read(text: [u8]) -> FrontMatter {
-  claim every line in result.other_lines { line.end <= text.size }
+  claim every passage in result.passages { passage.end <= text.size }
 
   start = if text.starts_with(byte_order_mark) { byte_order_mark.size } else { 0 }
   (lines, body_start) = fenced_lines(text, start) else return FrontMatter { body_start: start }
+  if not could_be_yaml(text, lines) { return FrontMatter { body_start: start } }
 
   var front = FrontMatter { body_start }
   for entry in entries(text, lines) {
@@ -24,11 +29,23 @@ pub fn read(text: [u8]) -> FrontMatter {
     if key.of(text).trim_chars(around_key).utf8() is some("aliases" | "alias") {
       front.aliases.append(strings_in(text, value else continue))
     } else {
-      front.other_lines.append(entry.lines(text))
+      front.passages.append(passages_in(text, entry))
     }
   }
 
   front
+}
+
+// A note can also open with a horizontal rule. Then no key comes first, or a line has marks that
+// only Markdown could have at the margin.
+fn could_be_yaml(text: [u8], spans: [Span]) -> Bool {
+  proved require every span in spans { span.end <= text.size }
+
+  lines = spans.map(span => Line(span.of(text)))
+  first = lines.first_where(line => line.rest().first() is not none | some('#')) else return false
+  first.rest().has(':') and not lines.any(line => {
+    line.indent() == 0 and (line.opening_fence() is not none or line.rest().starts_with(">"))
+  })
 }
 
 // An entry is a line that starts with a key, and those under it.
@@ -50,7 +67,40 @@ fn entries(text: [u8], lines: [Span]) -> List<Span> {
 fn strings_in(text: [u8], value: Span) -> List<Text> {
   require value.end <= text.size
 
-  yaml.scalars(text, value).filter_map(it => it.string(text)).filter(it => not it.is_blank())
+  strings = yaml.scalars(text, value, :strings).filter_map(scalar => scalar.string(text))
+  strings.filter(string => not string.is_blank())
+}
+
+// Each line is a passage, so that stray backticks in two items don't quote what's between. But a
+// string that's wrapped is one passage, and a block is read as Markdown, which leaves out its code.
+fn passages_in(text: [u8], entry: Span) -> List<Span> {
+  require entry.end <= text.size
+  claim every passage in result { passage.end <= text.size }
+
+  scalars = yaml.scalars(text, entry, :anything)
+  var passages = List<Span>(), at = entry.start
+  for i, Scalar { style, span } in scalars {
+    invariant at <= if i == 0 { entry.start } else { scalars[i - 1].span.end }
+
+    if span.of(text).find_in(line_break) is none { continue }
+
+    passages.append(Span { start: at, end: span.start }.lines(text))
+    if style is :block {
+      markdown = blocks.read(text[..span.end], span.start, margin: margin_of(span.of(text)))
+      passages.append(markdown.map(block => block.span))
+    } else {
+      passages.push(span)
+    }
+
+    at = span.end
+  }
+
+  passages + Span { start: at, end: entry.end }.lines(text)
+}
+
+fn margin_of(block: [u8]) -> Int {
+  lines = block.split_in(line_break).map(line => Line(line))
+  lines.filter(line => not line.is_blank()).map(line => line.indent()).min() else 0
 }
 
 // Returns the lines between the fences, and where the text after them starts.

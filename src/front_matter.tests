@@ -38,6 +38,12 @@ test "front matter has to be first, and closed" {
   expect read("---\naliases: a\n...\nb") == FrontMatter { aliases: ["a"], body_start: 19 }
 }
 
+test "what can only be Markdown isn't front matter" {
+  text = each("text", "# Title", "a: b\n```", "a: b\n> c")
+  expect read("---\n{text}\n---\n") == FrontMatter { body_start: 0 }
+  expect aliases("# comment\n\nalias: a\nstray text") == "a"
+}
+
 test "a byte order mark is passed over" {
   expect read("\u{feff}# a").body_start == 3
   expect read("\u{feff}---\nalias: a\n---").aliases == ["a"]
@@ -45,7 +51,7 @@ test "a byte order mark is passed over" {
 
 test "the lines of other entries are kept" {
   text = "---\nup: x\naliases:\n  - a\nsee:\n  - y\n---\n"
-  expect read(text).other_lines.map(line => line.text_in(text)) == ["up: x", "see:", "  - y"]
+  expect read(text).passages.map(line => line.text_in(text)) == ["up: x", "see:", "  - y"]
 }
 
 test "any bytes can be the aliases" (value: List<u8>, is_list: Bool) {

@@ -162,7 +162,7 @@ fn link_at(note: [u8], within: Span) -> Link? {
 
 // Returns where the `]]` is, if `text` starts with `[[` and no other `[[` or line break comes
 // first.
-fn closing_brackets(text: [u8]) -> Size? {
+pub fn closing_brackets(text: [u8]) -> Size? {
   claim if result is some(close) {
     2 <= close <= text.size - 2
       and text[0] == '['

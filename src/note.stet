@@ -48,10 +48,10 @@ fn Outline.new(text: [u8]) -> Outline {
 
   front = front_matter.read(text)
   var found = inlines.Found {}, titles = List<(u8, Span)>()
-  for line in front.other_lines {
+  for passage in front.passages {
     invariant found.is_in(text)
 
-    found.scan(text, line)
+    found.scan(text, passage)
   }
 
   found.prose.clear()

@@ -1,5 +1,6 @@
 // Finds the strings in a piece of YAML. People type it by hand, so nothing is refused.
 
+import ./inlines { closing_brackets }
 import ./quoting { Quoting }
 import ./span { Span }
 
@@ -26,23 +27,37 @@ pub fn Scalar.string(self, note: [u8]) -> Text? {
   }
 }
 
-type Reader {
-  found: List<Scalar> = [],
-  is_bracketed: Bool = false,
-  line_start: Size,
+// Where only a list of strings can be, a colon or a brace is just part of one.
+pub type Shape = strings | anything
 
-  // The column of the last list item's dash. A string goes on over the lines that start after it.
+type Reader {
+  shape: Shape,
+  found: List<Scalar> = [],
+  open_brackets: Size = 0,
+  line_start: Size,
+  scalar_column: Int = 0,
+
+  // The column of the last dash or key. A string goes on over the lines that start after it.
   parent: Int = 0,
 }
 
-// Reads `[a, b]`, lines of `- a`, or one string.
-pub fn scalars(note: [u8], value: Span) -> List<Scalar> {
-  require value.end <= note.size
-  claim every scalar in result { scalar.span.end <= note.size }
+fn Reader.can_nest(self) -> Bool { @shape is :anything }
+fn Reader.is_bracketed(self) -> Bool { @open_brackets > 0 }
 
-  var reader = Reader { line_start: value.start }, at = value.start
+pub spec fn are_in_order(all: [Scalar], start: Int, end: Int) -> Bool {
+  (every scalar in all { start <= scalar.span.start and scalar.span.end <= end })
+    and every i in 1..all.size { all[i - 1].span.end <= all[i].span.start }
+}
+
+// Returns the strings in `value`, including any keys.
+pub fn scalars(note: [u8], value: Span, shape: Shape) -> List<Scalar> {
+  require value.end <= note.size
+  claim are_in_order(result, value.start, value.end)
+
+  var reader = Reader { shape, line_start: value.start }, at = value.start
   while at < value.end {
-    invariant every scalar in reader.found { scalar.span.end <= note.size }
+    invariant are_in_order(reader.found, value.start, at) and reader.open_brackets <= at
+    invariant value.start <= at <= value.end
     decreases value.end - at
 
     rest = Span { start: at, end: value.end }
@@ -51,6 +66,7 @@ pub fn scalars(note: [u8], value: Span) -> List<Scalar> {
     } else {
       (style, inside, size) = reader.scalar_at(rest.of(note))
       reader.found.push(Scalar { style, span: rest.part(inside.start, inside.end) })
+      reader.scalar_column = at - reader.line_start
       at += size
     }
   }
@@ -60,9 +76,9 @@ pub fn scalars(note: [u8], value: Span) -> List<Scalar> {
 
 // Returns the size of the blank, comment or punctuation that `rest` starts with, if there's one.
 fn Reader.take_mark(edit self, note: [u8], rest: Span) -> Size? {
-  require rest.start < rest.end <= note.size
+  require @open_brackets <= rest.start < rest.end <= note.size
   claim if result is some(size) { 1 <= size <= rest.size() }
-  claim @found == old @found
+  claim @found == old @found and @open_brackets <= old @open_brackets + Int(result is not none)
 
   text = rest.of(note)
   match text[0] {
@@ -70,9 +86,14 @@ fn Reader.take_mark(edit self, note: [u8], rest: Span) -> Size? {
     '\r' | '\n' => @line_start = rest.start + 1
     '#' => return end_of_line(text, 1)
     '&' => return 1 + text[1..].find_in_or_end(white_space)
-    '[' if @found.is_empty() and not @is_bracketed => @is_bracketed = true
-    ',' | ']' if @is_bracketed => {}
-    '-' if is_space_at(text, 1) and not @is_bracketed => @parent = rest.start - @line_start
+    '[' if closing_brackets(text) is not none => return none
+    '[' if @found.is_empty() and not @is_bracketed() => @open_brackets = 1
+    '[' | '{' if @can_nest() => @open_brackets += 1
+    ']' | '}' if @is_bracketed() and (text[0] == ']' or @can_nest()) => @open_brackets -= 1
+    ',' if @is_bracketed() => {}
+    ':' if @can_nest() and @is_bracketed() => {}
+    ':' if @can_nest() and is_space_at(text, 1) => @parent = @scalar_column
+    '-' if is_space_at(text, 1) and not @is_bracketed() => @parent = rest.start - @line_start
     else => return none
   }
 
@@ -141,18 +162,22 @@ fn Reader.block_end(self, text: [u8], start: Size) -> Size {
   end
 }
 
+// A link is kept whole, as its writer means it to be, though to YAML `[[a]]` is a list in a list.
 fn Reader.plain_end(self, text: [u8]) -> Size {
   require not text.is_empty()
   claim 1 <= result <= text.size
 
-  var at = 1
+  var at = closing_brackets(text).map(close => close + 2) else 1
   while at < text.size {
     decreases text.size - at
 
     match text[at] {
       '\r' | '\n' => at = @next_line(text, at) else return at
       '#' if white_space.has(text[at - 1]) => return at
-      ',' | ']' if @is_bracketed => return at
+      '[' if closing_brackets(text[at..]) is some(close) => at += close + 2
+      ',' | ']' if @is_bracketed() => return at
+      '}' if @can_nest() and @is_bracketed() => return at
+      ':' if @can_nest() and is_space_at(text, at + 1) => return at
       else => at += 1
     }
   }
