@@ -57,6 +57,12 @@ test "a link in front matter is edited" {
   expect renamed(files, "b.md", "c.md").get("a.md") == "---\nup: \"[[c]]\"\n---"
 }
 
+test "a name in front matter is escaped for the quotes around it" {
+  (plain, escaped) = ("---\nup: '[[b]]'\n---", "---\nup: '[[Bob''s]]'\n---")
+  expect renamed([("a.md", plain), ("b.md", "")], "b.md", "Bob's.md").get("a.md") == escaped
+  expect renamed([("a.md", escaped), ("Bob's.md", "")], "Bob's.md", "b.md").get("a.md") == plain
+}
+
 test "code isn't edited for being between two lines of dashes" {
   text = each(
     "---\n# Slide\n```sh\necho [[b]]\n```\n---\n[[b|real]]",
