@@ -1,7 +1,7 @@
 // Writes known strings as front matter, in each of YAML's styles, and expects them to be read back.
 
 import random
-import ./helpers { files_of, index_of }
+import ./helpers { carry_out, files_of, index_of }
 import ./samples { pick }
 
 type Style = plain | single | double | folded
@@ -135,4 +135,55 @@ test "code is skipped in any string of the front matter" (seed: u32) {
   string = "{any_string(edit rng)} `x [[code]] y` [[real]] {any_string(edit rng)}"
   entries = [above + block, "b: {any_scalar(edit rng, string, "  ")}", "c: [[real]]"]
   expect_only_real_links(front_matter(edit rng, entries))
+}
+
+const note_names = ["Old", "Bob's", "it''s", "'Tis", `"Big" one`, `a\t`, `a\\b`, "Café 🌱"]
+
+// Each has what comes before a string, the margin of its later lines, and what comes after it.
+const places = [
+  (" ", " ", ""),
+  (" &id1 ", " ", " # it's"),
+  ("\n- it's\n- ", "  ", ""),
+  ("\n  - 'b': \"c\"\n    d: ", "     ", "\n    e: ''"),
+  ("\n  b: |\n    'Tis\n  c:\n    - ", "      ", ""),
+  (" [[[b]], 'c', ", " ", "]"),
+  (" \{b: [c], \"d\": ", " ", "}"),
+]
+
+// The strings have a mark in place of each link's name, which says what style it's in.
+fn any_linking_note(edit rng: random.Rng) -> Text {
+  entries = List.filled_by(3, i => {
+    (before, margin, after) = places[rng.below(places.size)]
+    string = "{any_string(edit rng)} [[<name>#<name>|<name>]] {any_string(edit rng)}"
+    style = any_style(edit rng, string, is_bracketed: after is "]" | "}")
+    scalar = written(edit rng, string, style, margin).replace("<name>", "<{style.name}>")
+    "key{i}:{before}{scalar}{if style is :folded and after.has('#') { "" } else { after }}"
+  })
+
+  front_matter(edit rng, entries) + "'[[<plain>#<plain>|<plain>]]'"
+}
+
+fn filled_in(note: Str, name: Str, others: Str) -> Text {
+  var text = copy note
+  for style in Style.all {
+    text = text.replace("[[<{style.name}>", "[[{escaped(name, style)}")
+    text = text.replace("<{style.name}>", escaped(others, style))
+  }
+
+  text
+}
+
+test "a link in any string is read as YAML has it, and a rename writes it so" (seed: u32) {
+  var rng = random.new(seed)
+  [from, to] = rng.sample(note_names, 2) else panic("there are enough")
+  note = any_linking_note(edit rng)
+  var files = files_of([("a.md", filled_in(note, from, from)), ("{from}.md", "# {from}")])
+  var index = index_of(files)
+
+  links = index.backlinks("{from}.md")
+  expect links.size == 4 and links.all(link => link.destination is :heading(_))
+  expect links.all(link => link.name == from and link.heading == from and link.label == from)
+
+  carry_out(index.plan_rename("{from}.md", "{to}.md"), edit files, edit index)
+  expect files.get("a.md") == filled_in(note, to, from)
 }
