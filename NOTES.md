@@ -38,8 +38,9 @@ SPEC.md is silent on these. Each has the answer that the library gives today.
 - Markdown's `[label](address)` links aren't indexed or edited. HTML is plain text, even `<code>`.
 - A `---` on the first line is only a horizontal rule if no key follows it, or if a fence or a `>` is
   at the margin before the next `---`. In front matter, a block under `|` or `>` is read as Markdown.
-- Links in front matter count, except under `aliases:` or `alias:`. A new name isn't escaped for the
-  YAML quotes around it. An alias that starts with `/`, `./` or `../` names nothing.
+- Links in front matter count, except under `aliases:` or `alias:`. Between YAML's quotes a link is read
+  and written with their escapes, as in `'[[Bob''s]]'`.
+- An alias that starts with `/`, `./` or `../` names nothing.
 - Aliases are read as YAML's strings, so `null` is none, and a wrapped one is joined with spaces.
   One that has a `: ` or a `{` needs no quotes.
 - A note's links to itself aren't backlinks, and its own text has no mentions of it.

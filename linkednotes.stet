@@ -170,7 +170,7 @@ export fn Index.resolve(self, from: [u8], target: [u8]) -> Destination fails Pro
 // Returns the shortest name by which a new link in `from` would reach the note at `to`.
 export fn Index.name_for(self, from: [u8], to: [u8]) -> Text fails Problem {
   target = @note(to).address.path
-  spelling.name_for(@catalog, Address(checked_path(from)), target, "")
+  spelling.name_for(@catalog, Address(checked_path(from)), target, "", :bare)
     else fail Problem.unlinkable(target)
 }
 
@@ -368,9 +368,9 @@ fn Index.describe(self, note: Note, link: KeyedLink) -> Link {
 
   Link {
     place: note.place(link.parts.span),
-    name: link.parts.name.text_in(note.text),
-    heading: link.parts.heading.map(it => it.text_in(note.text)),
-    label: link.parts.label.map(it => it.text_in(note.text)),
+    name: link.parts.read(link.parts.name, note.text),
+    heading: link.parts.heading.map(it => link.parts.read(it, note.text)),
+    label: link.parts.label.map(it => link.parts.read(it, note.text)),
     destination: @follow(note, link),
   }
 }
@@ -381,7 +381,7 @@ fn Index.follow(self, note: Note, link: KeyedLink) -> Destination {
   claim @is_right(result, note.address, link.key)
   claim reach_of(result) == notes.reach(@catalog, note.address, link.key)
 
-  heading = link.parts.heading.map(it => it.text_in(note.text))
+  heading = link.parts.heading.map(it => link.parts.read(it, note.text))
   @destination(note.address, link.key, heading)
 }
 

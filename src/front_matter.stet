@@ -3,13 +3,22 @@
 
 import ./blocks
 import ./line { Line }
+import ./quoting { Quoting }
 import ./span { Span, line_at }
 import ./yaml { Scalar }
 
 pub data FrontMatter {
   aliases: List<Text> = [],
-  passages: List<Span> = [],  // These may have links, as in `parent: "[[Home]]"`.
+  passages: List<Span> = [],   // These may have links, as in `parent: "[[Home]]"`.
+  scalars: List<Scalar> = [],  // Those in the passages, in order.
   body_start: Size,
+}
+
+// Returns the kind of quotes that `span` is inside.
+pub fn FrontMatter.quoting_of(self, span: Span) -> Quoting {
+  at = @scalars.partition_point(scalar => scalar.span.end < span.end)
+  around = @scalars.get(at) else return :bare
+  if around.span.start <= span.start and around.style is :quoted(quoting) { quoting } else { :bare }
 }
 
 const byte_order_mark = "\u{feff}"
@@ -29,7 +38,9 @@ pub fn read(text: [u8]) -> FrontMatter {
     if key.of(text).trim_chars(around_key).utf8() is some("aliases" | "alias") {
       front.aliases.append(strings_in(text, value else continue))
     } else {
-      front.passages.append(passages_in(text, entry))
+      scalars = yaml.scalars(text, entry, :anything)
+      front.passages.append(passages_in(text, entry, scalars))
+      front.scalars.append(scalars)
     }
   }
 
@@ -43,7 +54,8 @@ fn could_be_yaml(text: [u8], spans: [Span]) -> Bool {
 
   lines = spans.map(span => Line(span.of(text)))
   first = lines.first_where(line => line.rest().first() is not none | some('#')) else return false
-  first.rest().has(':') and not lines.any(line => {
+  (key, value) = first.rest().cut(':')
+  value is not none and not key.contains("[[") and not lines.any(line => {
     line.indent() == 0 and (line.opening_fence() is not none or line.rest().starts_with(">"))
   })
 }
@@ -73,11 +85,11 @@ fn strings_in(text: [u8], value: Span) -> List<Text> {
 
 // Each line is a passage, so that stray backticks in two items don't quote what's between. But a
 // string that's wrapped is one passage, and a block is read as Markdown, which leaves out its code.
-fn passages_in(text: [u8], entry: Span) -> List<Span> {
+fn passages_in(text: [u8], entry: Span, scalars: [Scalar]) -> List<Span> {
   require entry.end <= text.size
+  proved require yaml.are_in_order(scalars, entry.start, entry.end)
   claim every passage in result { passage.end <= text.size }
 
-  scalars = yaml.scalars(text, entry, :anything)
   var passages = List<Span>(), at = entry.start
   for i, Scalar { style, span } in scalars {
     invariant at <= if i == 0 { entry.start } else { scalars[i - 1].span.end }

@@ -1,15 +1,23 @@
 // Finds the double-bracket links in a paragraph, and passes over the code that's quoted in it.
 
 import ./line { run_size }
+import ./quoting { Quoting }
 import ./span { Span }
 
 // A link such as `[[name#heading|label]]`. Each part's span leaves out the blanks around it. The
-// name is empty in a link to a heading of the same note.
-pub data Link { span: Span, name: Span, heading: Span?, label: Span? }
+// name is empty in a link to a heading of the same note. Only a link in front matter is quoted.
+pub data Link { span: Span, name: Span, heading: Span?, label: Span?, quoting: Quoting = :bare }
   where span.start + 2 <= name.start
     and name.end <= span.end - 2
     and (heading?.end else 0) <= span.end
     and (label?.end else 0) <= span.end
+
+// Returns the link's name, heading or label as text.
+pub fn Link.read(self, part: Span, note: [u8]) -> Text {
+  require part.end <= note.size
+
+  if @quoting is :bare { part.text_in(note) } else { @quoting.read(part.of(note)) }
+}
 
 // None of these bytes could open or close a link or code, start a heading or a label, or end a
 // line.
@@ -134,6 +142,13 @@ fn code_end(text: [u8], start: Size, last_runs: Map<Size, Size>) -> Size? {
   none
 }
 
+// Returns the size of the link that `text` starts with, if there's one.
+pub fn link_size(text: [u8]) -> Size? {
+  claim if result is some(size) { 1 <= size <= text.size }
+
+  link_at(text, Span { start: 0, end: text.size }).map(link => link.span.size())
+}
+
 // Reads the link at the start of `within`, if there's one.
 fn link_at(note: [u8], within: Span) -> Link? {
   require within.end <= note.size
@@ -162,7 +177,7 @@ fn link_at(note: [u8], within: Span) -> Link? {
 
 // Returns where the `]]` is, if `text` starts with `[[` and no other `[[` or line break comes
 // first.
-pub fn closing_brackets(text: [u8]) -> Size? {
+fn closing_brackets(text: [u8]) -> Size? {
   claim if result is some(close) {
     2 <= close <= text.size - 2
       and text[0] == '['

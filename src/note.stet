@@ -55,6 +55,8 @@ fn Outline.new(text: [u8]) -> Outline {
   }
 
   found.prose.clear()
+  found.links =
+    found.links.map(link => inlines.Link { ..link, quoting: front.quoting_of(link.span) })
 
   for block in blocks.read(text, front.body_start) {
     found.scan(text, block.span)
@@ -90,7 +92,7 @@ pub fn KeyedLink.new(parts: inlines.Link, text: [u8], path: Str) -> KeyedLink {
   require parts.span.end <= text.size
   claim result.parts == parts
 
-  KeyedLink { parts, key: key_of(parts.name.text_in(text), path) }
+  KeyedLink { parts, key: key_of(parts.read(parts.name, text), path) }
 }
 
 // To a proof these are none if memory runs out, so a claim that calls them always has a value.

@@ -3,6 +3,15 @@ pub type Quoting = bare | single | double
 
 const white_space = ascii_set(" \t\r\n")
 
+// Returns what to put between the quotes, for a string that's on one line.
+pub fn Quoting.write(self, string: Str) -> Text {
+  match self {
+    :bare => string
+    :single => string.replace("'", "''")
+    :double => string.replace(`\`, `\\`).replace(`"`, `\"`)
+  }
+}
+
 // Returns what's meant by the bytes between the quotes. Lines are joined with a space.
 pub fn Quoting.read(self, written: [u8]) -> Text {
   var string = List<u8>(), at = 0

@@ -124,7 +124,8 @@ fn Change.edits_for(self, note: Note, edit newly_working: List<Place>) -> List<E
     span = link.parts.name
     key = if is_moved { KeyedLink(link.parts, note.text, address.path).key } else { link.key }
     if reach(@before, note.address, link.key) is :one(target) {
-      new_text = repair(@after, address, key, @new_path(target), span.of(note.text)) else continue
+      new_text =
+        repair(@after, address, key, @new_path(target), link.parts, note.text) else continue
       found.push(Edit { span, old_text: span.of(note.text), new_text })
     } else if reach(@after, address, key) is :one(_) {
       newly_working.push(note.place(link.parts.span))
@@ -140,18 +141,26 @@ fn Change.edits_for(self, note: Note, edit newly_working: List<Place>) -> List<E
 }
 
 // Returns the name that a link needs to reach `target` after the moves, or none if it still does.
-fn repair(after: Catalog, from: Address, key: Text?, target: Str, written: [u8]) -> Text?
-    fails Problem {
+fn repair(
+  after: Catalog,
+  from: Address,
+  key: Text?,
+  target: Str,
+  link: inlines.Link,
+  text: [u8],
+) -> Text? fails Problem {
+  require link.name.end <= text.size
   claim if reach(after, from, key) == :one(target) { succeeds and result is none }
   claim if succeeds and result is some(name) { inlines.is_plain_name(name) }
   claim if succeeds and result is none { picks(after, from, key, target) }
   claim if succeeds {
-    new_key = if result is some(name) { key_of(name, from.path) } else { key }
+    new_key = if result is some(name) { key_of(link.quoting.read(name), from.path) } else { key }
     reach(after, from, new_key) == :one(target)
   }
 
   if reach(after, from, key) == :one(target) { return none }
-  spelling.name_for(after, from, target, written.utf8_lossy()) else fail :unlinkable(target)
+  written = link.read(link.name, text)
+  spelling.name_for(after, from, target, written, link.quoting) else fail :unlinkable(target)
 }
 
 // Makes the edits and reads the note again, to see that a new name hasn't changed how the text

@@ -4,17 +4,27 @@ import ./catalog { Address, Catalog }
 import ./inlines
 import ./names
 import ./note { key_of, reach }
+import ./quoting { Quoting }
 
 // Returns the shortest name that leads from one note to another, and is in the style of `written`
-// if it can be. Returns none if no link can say the target's path, or another path differs only in
-// case.
-pub fn name_for(catalog: Catalog, from: Address, target: Str, written: Str) -> Text? {
+// if it can be. It's escaped for the link's quotes. Returns none if no link can say the target's
+// path, or another path differs only in case.
+pub fn name_for(
+  catalog: Catalog,
+  from: Address,
+  target: Str,
+  written: Str,
+  quoting: Quoting,
+) -> Text? {
   claim if result is some(name) {
-    inlines.can_be_name(name) and reach(catalog, from, key_of(name, from.path)) == :one(target)
+    inlines.can_be_name(name)
+      and reach(catalog, from, key_of(quoting.read(name), from.path)) == :one(target)
   }
 
-  for name in candidates(from.path, target, written) {
-    if inlines.can_be_name(name) and reach(catalog, from, key_of(name, from.path)) == :one(target) {
+  for candidate in candidates(from.path, target, written) {
+    name = quoting.write(candidate)
+    if inlines.can_be_name(name)
+        and reach(catalog, from, key_of(quoting.read(name), from.path)) == :one(target) {
       return name
     }
   }

@@ -1,6 +1,6 @@
 // Finds the strings in a piece of YAML. People type it by hand, so nothing is refused.
 
-import ./inlines { closing_brackets }
+import ./inlines { link_size }
 import ./quoting { Quoting }
 import ./span { Span }
 
@@ -86,7 +86,7 @@ fn Reader.take_mark(edit self, note: [u8], rest: Span) -> Size? {
     '\r' | '\n' => @line_start = rest.start + 1
     '#' => return end_of_line(text, 1)
     '&' => return 1 + text[1..].find_in_or_end(white_space)
-    '[' if closing_brackets(text) is not none => return none
+    '[' if link_size(text) is not none => return none
     '[' if @found.is_empty() and not @is_bracketed() => @open_brackets = 1
     '[' | '{' if @can_nest() => @open_brackets += 1
     ']' | '}' if @is_bracketed() and (text[0] == ']' or @can_nest()) => @open_brackets -= 1
@@ -167,14 +167,14 @@ fn Reader.plain_end(self, text: [u8]) -> Size {
   require not text.is_empty()
   claim 1 <= result <= text.size
 
-  var at = closing_brackets(text).map(close => close + 2) else 1
+  var at = link_size(text) else 1
   while at < text.size {
     decreases text.size - at
 
     match text[at] {
       '\r' | '\n' => at = @next_line(text, at) else return at
       '#' if white_space.has(text[at - 1]) => return at
-      '[' if closing_brackets(text[at..]) is some(close) => at += close + 2
+      '[' if link_size(text[at..]) is some(size) => at += size
       ',' | ']' if @is_bracketed() => return at
       '}' if @can_nest() and @is_bracketed() => return at
       ':' if @can_nest() and is_space_at(text, at + 1) => return at
