@@ -53,6 +53,9 @@ END
 check 1 rename work/Draft.md home --write <<END
 notes: home: File exists
 END
+check 1 rename Plan.md Aims --write <<END
+notes: Aims: a rename can't add or drop .md, since only those files are read
+END
 diff -r "$sample" "$work/notes"
 
 check 0 rename work/Draft.md work/Plan.md --write <"$work/plan"
