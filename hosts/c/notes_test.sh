@@ -72,4 +72,41 @@ old/job/Log.md:1: [[/Plan#Goals]] -> Plan.md:6
 old/job/Log.md:1: [[Plan]] -> old/job/Plan.md
 END
 
+# Wherever a file is sent, either the rename is refused and changes nothing, or each link still
+# reaches the same file.
+mkdir -p "$work/start/a" "$work/start/b" "$work/start/.old" "$work/outside"
+ln -s "$work/outside" "$work/start/out"
+ln -s b "$work/start/in"
+printf '[[Note#Top]]\n[[Alias]]\n[[text.txt]]\n[[Far]]\n' >"$work/start/Links.md"
+printf -- '---\nalias: Alias\n---\n# Top\n' >"$work/start/a/Note.md"
+printf -- '---\nalias: Far\n---\n' >"$work/start/a/text.txt"
+: >"$work/start/b/Far.md"
+
+reached() { "$notes" "$1" links Links.md | sed 's/.*\]\] //'; }
+
+for from in a/Note.md a/text.txt a; do
+  for folder in "" b/ new/er/ .old/ b/.new/ in/ out/ out/new/ Links.md/; do
+    for name in New.md New.MD New New.txt .New.md; do
+      to=$folder$name
+      case "$from $to" in
+        *" ."* | */.* | *" in/"* | *" out/"* | *" Links.md/"*) wanted=1 ;;
+        "a "* | *.md" "*.md | *.md" "*.MD | *.txt" "*New | *.txt" "*.txt) wanted=0 ;;
+        *) wanted=1 ;;
+      esac
+
+      rm -r "$work/notes"
+      cp -RP "$work/start" "$work/notes"
+      code=0
+      "$notes" "$work/notes" rename "$from" "$to" --write >/dev/null 2>&1 || code=$?
+      if [ "$code" = 0 ]; then
+        reached "$work/start" | sed "s|-> $from|-> $to|" >"$work/wanted"
+        reached "$work/notes" | diff -u --label "rename $from $to" "$work/wanted" -
+      else
+        diff -r "$work/start" "$work/notes"
+      fi
+      [ "$code" = "$wanted" ] || { echo "rename $from $to exited with $code"; exit 1; }
+    done
+  done
+done
+
 echo "The small caller passed."
