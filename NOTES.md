@@ -51,5 +51,8 @@ SPEC.md is silent on these. Each has the answer that the library gives today.
 - If a rename would strand several links, `unlinkable` is about the first, by path and then position.
 - A rename is refused as `taken` if a note would land on another's path, whatever its case and with or
   without `.md`, even if that one is moving too. A rename into an existing folder merges the two.
-- The small caller skips hidden files and symbolic links. Its `--write` replaces each note whole, but
-  if it's stopped partway it leaves some notes edited and others not.
+- The small caller skips hidden files and symbolic links, and only reads `.md` files. So it refuses a
+  rename to a hidden path or through a symbolic link, and one that adds or drops `.md`. A folder's
+  rename leaves the old folders in place, with whatever was skipped.
+- Its `--write` replaces each note whole, but if it's stopped partway it leaves some notes edited and
+  others not.

@@ -64,6 +64,8 @@ dist/c/linkednotes.h describes each call, and hosts/c/test.c makes them all.
   Positions count bytes from 0, and lines count from 1.
 - A plan doesn't change the index. Make its edits, which are listed under the old paths, and then its
   moves. Then `remove` each old path, and `put` each note that was edited or moved.
+- The library doesn't know your disk. So before the first edit, check that each move can be made, and
+  that you'll still read the file at its new path, as hosts/c/notes.c does.
 - An edit's position is in the text that you last put, so put any unsaved text before you plan. Use
   `apply_edits`, which refuses an edit whose old bytes aren't there, or make the edits from last to
   first in your own editor.

@@ -17,10 +17,12 @@ static const char usage[] =
 
 static linkednotes_Index notes;
 
-static _Noreturn void die(const char *what) {
-  fprintf(stderr, "notes: %s: %s\n", what, strerror(errno));
+static _Noreturn void stop(const char *what, const char *why) {
+  fprintf(stderr, "notes: %s: %s\n", what, why);
   exit(1);
 }
+
+static _Noreturn void die(const char *what) { stop(what, strerror(errno)); }
 
 static _Noreturn void refuse(const char *what, const linkednotes_Problem *problem) {
   linkednotes_Text why = linkednotes_explain(problem);
@@ -45,16 +47,22 @@ static linkednotes_Bytes read_file(const char *path) {
   return (linkednotes_Bytes){data, size};
 }
 
+static bool is_hidden(const char *path) { return path[0] == '.' || strstr(path, "/."); }
+
+static bool is_note(const char *path) {
+  const char *extension = strrchr(path, '.');
+  return extension && !strcasecmp(extension, ".md");
+}
+
 // Puts one file in the index, unless it's hidden. Only a .md file is read for links.
 static int load(const char *found, const struct stat *info, int kind, struct FTW *where) {
-  (void)where;
-  if (strstr(found, "/.")) return 0;
+  const char *path = where->level ? found + strlen("./") : "";
+  if (is_hidden(path)) return 0;
   if (kind == FTW_DNR || kind == FTW_NS) die(found);
   if (!S_ISREG(info->st_mode)) return 0;
 
-  const char *path = found + strlen("./"), *extension = strrchr(path, '.');
   linkednotes_Bytes text = {NULL, 0};
-  if (extension && !strcasecmp(extension, ".md")) text = read_file(path);
+  if (is_note(path)) text = read_file(path);
   linkednotes_NothingOrProblem put = linkednotes_Index_put(&notes, bytes(path), text);
   if (put.kind == linkednotes_NothingOrProblem_failed) refuse(path, &put.failed);
   free((void *)text.data);
@@ -129,6 +137,21 @@ static void print_plan(const linkednotes_Plan *plan) {
   }
 }
 
+// A plan only keeps links if `load` reads each file at its new path as it did at the old one.
+static void check_move(const linkednotes_Move *move) {
+  char *from = string_of(move->from), *to = string_of(move->to);
+  if (is_hidden(to)) stop(to, "links can't reach a hidden file");
+  if (is_note(to) != is_note(from)) stop(to, "a rename can't add or drop .md, since only those files are read");
+  for (char *slash = strchr(to, '/'); slash; slash = strchr(slash + 1, '/')) {
+    struct stat info;
+    *slash = 0;
+    if (!lstat(to, &info) && S_ISLNK(info.st_mode)) stop(to, "links can't reach through a symbolic link");
+    *slash = '/';
+  }
+  free(from);
+  free(to);
+}
+
 // Makes the folders that a note is going to, and stops if something's in its way.
 static void make_room(const linkednotes_Move *move) {
   char *from = string_of(move->from), *to = string_of(move->to);
@@ -187,6 +210,7 @@ static void rename_notes(const char *from, const char *to, bool is_for_real) {
       ? linkednotes_Index_plan_folder_rename(&notes, bytes(from), bytes(to))
       : linkednotes_Index_plan_rename(&notes, bytes(from), bytes(to));
   if (plan.kind == linkednotes_PlanOrProblem_failed) refuse(from, &plan.failed);
+  for (size_t i = 0; i < plan.ok.moves.size; i++) check_move(&plan.ok.moves.data[i]);
 
   // The files come first, so that a closed pipe can't stop the program between two of them.
   if (is_for_real) carry_out(&plan.ok);

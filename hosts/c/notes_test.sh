@@ -50,9 +50,11 @@ check 0 rename work/Draft.md work/Plan.md <"$work/plan"
 check 1 rename work/Draft.md work/log.md --write <<END
 notes: work/Draft.md: work/Log.md is already there
 END
-check 1 rename work/Draft.md home --write <<END
-notes: home: File exists
+mkdir "$work/notes/home.md"
+check 1 rename work/Draft.md home.md --write <<END
+notes: home.md: File exists
 END
+rmdir "$work/notes/home.md"
 check 1 rename Plan.md Aims --write <<END
 notes: Aims: a rename can't add or drop .md, since only those files are read
 END
