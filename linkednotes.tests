@@ -132,3 +132,20 @@ test "a mention is a name or an alias in the prose or headings of another note" 
   expect index.unlinked_mentions("work/Plan.md")
     == [place("a.md", 1, 2, 6), place("z.md", 4, 22, 27), place("z.md", 5, 55, 59)]
 }
+
+test "a title in a Markdown link or a web address isn't a mention, whatever else is in it" {
+  text = each(
+    "[`run`](docs/plan.md)",
+    "[the `x` plan](a.md)",
+    "[![badge](b.png)](plan.md)",
+    "[a](wiki/Map_(b)_plan)",
+    "www.example.org/plan",
+  )
+
+  expect index_of([("plan.md", ""), ("a.md", text)]).unlinked_mentions("plan.md") == []
+}
+
+test "a mention after a web address is found with no ASCII space between them" {
+  text = each("|https://example.org|計画|", "https://example.org、計画")
+  expect index_of([("計画.md", ""), ("a.md", text)]).unlinked_mentions("計画.md").size == 1
+}
