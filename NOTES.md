@@ -44,8 +44,10 @@ SPEC.md is silent on these. Each has the answer that the library gives today.
 - Aliases are read as YAML's strings, so `null` is none, and a wrapped one is joined with spaces.
   One that has a `: ` or a `{` needs no quotes.
 - A note's links to itself aren't backlinks, and its own text has no mentions of it.
-- A mention isn't in a web address or a `[label](address)`. In scripts that have no spaces, such as
-  Japanese, it can start at any letter. It's reported even where a nearer note has the same name.
+- A mention isn't in a `[label](address)` or a web address. That starts with `scheme://` or `www.`, and
+  ends at a space, `<`, `>`, `|` or a mark such as `。`.
+- In scripts that have no spaces, such as Japanese, a mention can start at any letter. It's reported
+  even where a nearer note has the same name.
 - A rename only edits a link that would go astray. The new name is the shortest that works, and keeps
   the old one's `.md`, its leading `/` or `./`, and as many folders, where it can.
 - If a rename would strand several links, `unlinkable` is about the first, by path and then position.

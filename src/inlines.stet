@@ -3,6 +3,7 @@
 import ./line { run_size }
 import ./quoting { Quoting }
 import ./span { Span }
+import ./web_links
 
 // A link such as `[[name#heading|label]]`. Each part's span leaves out the blanks around it. The
 // name is empty in a link to a heading of the same note. Only a link in front matter is quoted.
@@ -70,7 +71,7 @@ pub fn Found.scan(edit self, note: [u8], block: Span) {
 
   text = block.of(note)
   last_runs = last_backtick_runs(text)
-  var at = 0, prose_start = 0
+  var at = 0, prose = List<Span>(), prose_start = 0
   while at < text.size {
     at += text[at..].find_in_or_end(special)
     if at == text.size { break }
@@ -84,18 +85,15 @@ pub fn Found.scan(edit self, note: [u8], block: Span) {
     }
 
     if end is some(after) {
-      @add_prose(block.part(prose_start, at))
+      prose.push(block.part(prose_start, at))
       (at, prose_start) = (after, after)
     } else {
       at += literal_size(text[at..])
     }
   }
 
-  @add_prose(block.part(prose_start, text.size))
-}
-
-fn Found.add_prose(edit self, span: Span) {
-  if span.size() > 0 { @prose.push(span) }
+  prose.push(block.part(prose_start, text.size))
+  @prose.append(web_links.without_labeled_links(note, prose))
 }
 
 // Returns the size of an escape, a row of backticks or a bracket that turned out to be plain text.

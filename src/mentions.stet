@@ -2,10 +2,8 @@
 
 import unicode
 import ./span { Span }
+import ./web_links
 import ./words
-
-const bracket = ascii_set("[]")
-const address_end = ascii_set(")[")
 
 // Each title is the keys of its tokens. The longest is first, so that it wins where two match.
 pub type Titles { keys: List<List<Text>> }
@@ -39,7 +37,7 @@ pub fn Titles.find(self, note: [u8], prose: Span) -> List<Span> {
 
     rest = text[at..]
     token = words.token_at(rest, 0)
-    if web_link_size(rest, token.size) is some(size) {
+    if web_links.address_size(rest, token) is some(size) {
       at += size
     } else if @match_size(rest, token) is some(size) {
       found.push(prose.part(at, at + size))
@@ -79,22 +77,4 @@ fn size_of(title: [Text], text: [u8]) -> Size? {
   }
 
   at
-}
-
-// Returns the size of a `[label](address)` or a `scheme://address` at the start of `text`. A title
-// in one is already part of a link, and turning it into another would spoil that.
-fn web_link_size(text: [u8], token_size: Size) -> Size? {
-  require 1 <= token_size <= text.size
-  claim if result is some(size) { 1 <= size <= text.size }
-
-  if text[0].is_letter() and text[token_size..].starts_with("://") {
-    return text.find_in_or_end(words.blank)
-  }
-
-  if text[0] != '[' { return none }
-
-  label_end = 1 + text[1..].find_in_or_end(bracket)
-  address = try text[label_end..].strip_prefix("](")
-  size = try address.find_in(address_end)
-  if address[size] == ')' { label_end + size + 3 } else { none }
 }

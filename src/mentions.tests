@@ -2,7 +2,8 @@
 fn marked(titles: Str, text: Str) -> Text {
   var shown = copy text
   wanted = Titles(titles.split(';').map(title => copy title))
-  for span in reverse wanted.find(text, Span { start: 0, end: text.size }) {
+  prose = web_links.without_labeled_links(text, [Span { start: 0, end: text.size }])
+  for span in reverse prose.flat_map(piece => wanted.find(text, piece)) {
     shown.insert(span.end, ">")
     shown.insert(span.start, "<")
   }
@@ -28,6 +29,8 @@ test marked {
 test "a title in a web link isn't a mention" {
   expect marked("plan", "https://x.org/plan plan") == "https://x.org/plan <plan>"
   expect marked("plan", "[a plan](plan.md) [plan] (plan)") == "[a plan](plan.md) [<plan>] (<plan>)"
+  expect marked("www", "www.x.org is on the WWW.") == "www.x.org is on the <WWW>."
+  expect marked("www.a", "www.a .") == "www.a ."
   expect marked("plan", "a ://plan") == "a ://<plan>"
   expect marked("plan", "[plan](plan") == "[<plan>](<plan>"
 }
@@ -35,6 +38,7 @@ test "a title in a web link isn't a mention" {
 test "a title is found in itself, whatever follows" (title: Text, after: List<u8>) {
   trimmed = unicode.trim(title)
   if trimmed.is_empty() or title.has('[') or title.contains("://") { return }
+  if trimmed.bytes.starts_with_no_case_ascii("www.") { return }
   text = concat([trimmed, " .", after])
   found = Titles([title]).find(text, Span { start: 0, end: text.size })
   expect found.first() == Span { start: 0, end: trimmed.size }

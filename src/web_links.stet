@@ -1,0 +1,79 @@
+// Finds Markdown's own links and bare web addresses. A title in one isn't a mention, since it's
+// already part of a link, and turning it into another would spoil that.
+
+import ./span { Span }
+
+const mark = ascii_set("[]()\\")
+
+// An address holds where its link starts.
+type Parenthesis = plain | address(Size)
+
+// Takes each `[label](address)` out of the prose of one block. A link can span several pieces of
+// prose, since its label can have code in it.
+pub fn without_labeled_links(note: [u8], prose: [Span]) -> List<Span> {
+  require every piece in prose { piece.end <= note.size }
+  claim every piece in result { piece.end <= note.size }
+
+  var kept = List<Span>(), brackets = List<Size>(), parentheses = List<Parenthesis>()
+  for piece in prose {
+    var start = piece.start, at = piece.start
+    while at < piece.end {
+      invariant start <= min(at, piece.end) and every done in kept { done.end <= note.size }
+
+      at += note[at..piece.end].find_in_or_end(mark)
+      match note[at..piece.end] {
+        ['\\', ..] => at += 1
+        ['[', ..] => brackets.push(at)
+        ['(', ..] => parentheses.push(:plain)
+        [']', ..] => if brackets.pop() is some(open)
+            and at + 1 < piece.end
+            and note[at + 1] == '(' {
+          parentheses.push(:address(open))
+          at += 1
+        }
+        [')', ..] => if parentheses.pop() is some(:address(open)) {
+          kept.push(Span { start, end: at })
+          cut_back(edit kept, open)
+          start = at + 1
+        }
+        else => {}
+      }
+
+      at += 1
+    }
+
+    kept.push(Span { start, end: piece.end })
+  }
+
+  kept.filter(piece => piece.size() > 0)
+}
+
+// Drops all of the spans from `end` on.
+fn cut_back(edit spans: List<Span>, end: Size) {
+  spans.truncate(spans.partition_point(span => span.start < end))
+  if spans.pop() is some(last) { spans.push(last.part(0, min(last.size(), end - last.start))) }
+}
+
+// Returns the size of the `scheme://address` or `www.address` that `text` starts with, given its
+// first word.
+pub fn address_size(text: [u8], word: [u8]) -> Size? {
+  require 1 <= word.size <= text.size
+  claim if result is some(size) { 1 <= size <= text.size }
+
+  is_address = match text[word.size..] {
+    [':', '/', '/', ..] => word[0].is_letter()
+    ['.', next, ..] => word.equals_no_case_ascii("www") and (next.is_letter() or next.is_digit())
+    else => false
+  }
+
+  if not is_address { return none }
+
+  var at = word.size
+  while text.decode_char(at) is some((c, size)) and not ends_address(c) { at += size }
+  at
+}
+
+// Chinese and Japanese put no space around their punctuation.
+fn ends_address(c: Char) -> Bool {
+  c.is_space() or c is '<' | '>' | '|' | '、' | '。' | '，' | '（' | '）' | '「' | '」'
+}
