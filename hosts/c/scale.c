@@ -50,6 +50,19 @@ static void expect_mentions(const linkednotes_Index *index, const char *path, si
   linkednotes_drop_PlaceList(&places.ok);
 }
 
+// Gives Home some aliases that appear nowhere, and returns how long its mentions then take.
+static clock_t time_mentions(linkednotes_Index *index, const char *alias, int aliases, size_t count) {
+  char *text = malloc(100 + aliases * (strlen(alias) + 20)), *end = stpcpy(text, "---\naliases:\n");
+  for (int i = 0; i < aliases; i++) end += sprintf(end, "- %s%d\n", alias, i);
+  strcpy(end, "---");
+  put(index, "Home.md", text);
+  free(text);
+
+  clock_t start = clock();
+  expect_mentions(index, "Home.md", count);
+  return clock() - start;
+}
+
 static void expect_plan(linkednotes_PlanOrProblem plan, size_t moves, size_t edited_notes) {
   assert(plan.kind == linkednotes_PlanOrProblem_ok);
   assert(plan.ok.moves.size == moves && plan.ok.notes.size == edited_notes);
@@ -69,8 +82,11 @@ static void try_collection(const char *sentence) {
   lap("backlinks of one of 5,000 notes called Index");
   expect_mentions(&index, note, 0);
   lap("mentions of a note");
-  expect_mentions(&index, "Home.md", note_count);
+  clock_t with_no_alias = time_mentions(&index, "", 0, note_count);
   lap("mentions of a note that all the others mention");
+  clock_t with_aliases = time_mentions(&index, "дом", 50, note_count);
+  lap("the same with 50 aliases");
+  assert(with_aliases < 5 * with_no_alias);
 
   linkednotes_LinkList broken = linkednotes_Index_broken_links(&index);
   assert(broken.size == 0);
