@@ -129,8 +129,28 @@ static void try_hostile_note(const char *const pieces[3]) {
   free(text);
 }
 
+// A thousand aliases cost little more than one, even where the prose keeps starting on them.
+static void try_aliases(const char *word, const char *alias) {
+  char *text = malloc(hostile_size + 100), *end = text;
+  while (end < text + hostile_size) end = stpcpy(end, word);
+
+  linkednotes_Index index;
+  linkednotes_Index_new(&index);
+  put(&index, "x.md", text);
+  clock_t with_one = time_mentions(&index, alias, 1, 0);
+  assert(time_mentions(&index, alias, 1000, 0) < 20 * with_one);
+  linkednotes_drop_Index(&index);
+  free(text);
+}
+
 int main(void) {
   setvbuf(stdout, NULL, _IOLBF, 0);
+  const char *words[] = {"plan ", "план ", "計"}, *aliases[] = {"x", "я", "plan plan ", "план план ", "計計"};
+  for (size_t i = 0; i < sizeof words / sizeof *words; i++) {
+    for (size_t j = 0; j < sizeof aliases / sizeof *aliases; j++) try_aliases(words[i], aliases[j]);
+  }
+  lap("mentions with 1 and 1,000 aliases, in 15 kinds of note");
+
   puts("In English:");
   try_collection("Nothing much happened here today, but the quick brown fox is back again.");
   puts("In Russian:");
