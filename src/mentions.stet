@@ -5,14 +5,20 @@ import ./span { Span }
 import ./web_links
 import ./words
 
-// Each title is the keys of its tokens. The longest is first, so that it wins where two match.
-pub type Titles { keys: List<List<Text>> }
+// Each title is the keys of its tokens. They're sorted, so those that start alike are together.
+pub type Titles {
+  keys: List<List<Text>>,
+  initials: [Bool; 256],  // Which bytes start a title. That spares making a key for most words.
+}
 
 pub fn Titles.new(titles: [Text]) -> Titles {
-  var keys =
-    titles.map(title => token_keys(unicode.trim(title))).filter(title => not title.is_empty())
-  keys.sort_by(title => -title.size)
-  Titles { keys }
+  keys = titles.map(title => token_keys(unicode.trim(title)))
+  var initials = [false; 256]
+  for title in keys {
+    if title.first() is some(key) and key.get(0) is some(byte) { initials[byte] = true }
+  }
+
+  Titles { keys: keys.filter(title => not title.is_empty()).sorted(), initials }
 }
 
 fn token_keys(text: [u8]) -> List<Text> {
@@ -50,31 +56,32 @@ pub fn Titles.find(self, note: [u8], prose: Span) -> List<Span> {
   found
 }
 
-// Returns the size of the title that `text` starts with, given its first token.
+// Returns the size of the longest title that `text` starts with, given its first token.
 fn Titles.match_size(self, text: [u8], first: [u8]) -> Size? {
+  require 1 <= first.size <= text.size
   claim if result is some(size) { 1 <= size <= text.size }
 
-  for title in @keys {
-    if title.first() is some(key)
-        and words.has_key(first, key)
-        and size_of(title, text) is some(size) {
-      return size
-    }
+  if not @initials[first[0].lower_ascii()] and first.is_ascii() { return none }
+
+  var titles = going_on_with(@keys, 0, first), count = 1, at = first.size, longest: Size? = none
+  while titles.first() is some(shortest) {
+    invariant count <= at <= text.size
+    decreases text.size - at
+
+    if shortest.size == count { longest = at }
+    if at == text.size { break }
+
+    token = words.token_at(text, at)
+    titles = going_on_with(titles, count, token)
+    (count, at) = (count + 1, at + token.size)
   }
 
-  none
+  longest
 }
 
-fn size_of(title: [Text], text: [u8]) -> Size? {
-  claim if result is some(size) { title.size <= size <= text.size }
-
-  var at = 0
-  for key in title {
-    if at >= text.size { return none }
-    token = words.token_at(text, at)
-    if not words.has_key(token, key) { return none }
-    at += token.size
-  }
-
-  at
+// Given titles whose first `count` tokens are the same, returns those whose next is this one.
+fn going_on_with(titles: [List<Text>], count: Size, token: [u8]) -> [List<Text>] {
+  key = words.key(token)
+  rest = titles[titles.partition_point(title => title.size <= count or title[count] < key)..]
+  rest[..rest.partition_point(title => title.get(count) == key)]
 }

@@ -51,7 +51,3 @@ pub fn key(token: [u8]) -> Text {
   text = token.utf8_lossy()
   if token.is_ascii() { text.trim().lower_ascii() } else { unicode.name_key(text) }
 }
-
-pub fn has_key(token: [u8], wanted: Str) -> Bool {
-  if token.is_ascii() { token.trim().equals_no_case_ascii(wanted) } else { key(token) == wanted }
-}

@@ -109,6 +109,8 @@ static const char *hostile[][3] = {
     {"", "> ", "\n"},       {"", "- ", "x\n\n"},  {"> ", "1. ", "\n>"},    {"", "+ ", "x\n"},
     {"", "# a\n", "a\n=\n"}, {"", "[a](", "a://"}, {"a", "\xcc\x81\xcc\xa3", "\xff"},
     {"---\naliases: [", "a,", "b #\n"},           {"---\naliases: [", "'a'", "\"b\""},
+    {"---\na: ", "[", "'[[x]]',"},                {"---\na: |\n", " - x\n", "\n"},
+    {"---\n", "a: b\n", " [[x \n"},               {"", "[a](`b`", ")"},
 };
 
 static void try_hostile_note(const char *const pieces[3]) {
