@@ -74,6 +74,21 @@ old/job/Log.md:1: [[/Plan#Goals]] -> Plan.md:6
 old/job/Log.md:1: [[Plan]] -> old/job/Plan.md
 END
 
+# Pads a note until there's no room to write it, and expects the rename to fail and change nothing.
+check_full_disk() {
+  rm -rf "$work/notes" "$work/before"
+  cp -R "$sample" "$work/notes"
+  printf '%9000s\n' . >>"$work/notes/$1"
+  cp -R "$work/notes" "$work/before"
+  code=0
+  (trap '' XFSZ; ulimit -f 4; "$notes" "$work/notes" rename "$2" "$3" --write) >"$work/printed" 2>&1 || code=$?
+  diff -r "$work/before" "$work/notes"
+  echo "notes: $1: File too large" | diff -u - "$work/printed"
+  [ "$code" = 1 ]
+}
+
+check_full_disk work/Log.md work/Draft.md work/Plan.md
+
 # Wherever a file is sent, either the rename is refused and changes nothing, or each link still
 # reaches the same file.
 mkdir -p "$work/start/a" "$work/start/b" "$work/start/.old" "$work/outside"
