@@ -87,7 +87,12 @@ check_full_disk() {
   [ "$code" = 1 ]
 }
 
-check_full_disk work/Log.md work/Draft.md work/Plan.md
+# That holds whichever of a plan's notes it is, and even if the move needs a new folder.
+for to in work/Plan.md new/er/Aims.md; do
+  edited=$("$notes" "$sample" rename work/Draft.md "$to" | sed -n 's/^edit \(.*\) at byte.*/\1/p' | uniq)
+  [ "$(echo $edited | wc -w)" -ge 2 ]
+  for note in $edited; do check_full_disk "$note" work/Draft.md "$to"; done
+done
 
 # Wherever a file is sent, either the rename is refused and changes nothing, or each link still
 # reaches the same file.
