@@ -56,5 +56,5 @@ SPEC.md is silent on these. Each has the answer that the library gives today.
 - The small caller skips hidden files and symbolic links, and only reads `.md` files. So it refuses a
   rename to a hidden path or through a symbolic link, and one that adds or drops `.md`. A folder's
   rename leaves the old folders in place, with whatever was skipped.
-- Its `--write` replaces each note whole, but if it's stopped partway it leaves some notes edited and
-  others not.
+- Its `--write` writes a draft of every edited note before it replaces any, so a full disk changes
+  nothing. If it's stopped while it replaces them, it leaves some notes edited and others not.

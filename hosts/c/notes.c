@@ -174,18 +174,31 @@ static void make_room(const linkednotes_Move *move) {
   free(to);
 }
 
-// Writes the edited note to a hidden file and renames that, so that no note is left half written.
-static void edit_file(const linkednotes_NoteEdits *note) {
-  char *path = string_of(note->path), draft[] = ".notes-XXXXXX";
+// The hidden files that hold edited notes, until each takes its note's place.
+static char **drafts;
+static size_t draft_count;
+
+static void remove_drafts(void) {
+  for (size_t i = 0; i < draft_count; i++) {
+    if (drafts[i]) unlink(drafts[i]);
+  }
+}
+
+static void write_draft(const linkednotes_NoteEdits *note) {
+  char *path = string_of(note->path), *draft = need(strdup(".notes-XXXXXX"));
   linkednotes_Bytes text = read_file(path);
   linkednotes_U8ListOrProblem edited = linkednotes_apply_edits(text, edits_of(note));
   if (edited.kind == linkednotes_U8ListOrProblem_failed) refuse(path, &edited.failed);
 
+  int handle = mkstemp(draft);
+  if (handle < 0) die(path);
+  drafts[draft_count++] = draft;
+
   struct stat info;
-  int file = mkstemp(draft);
-  if (file < 0 || stat(path, &info) || fchmod(file, info.st_mode) ||
-      write(file, edited.ok.data, edited.ok.size) != (ssize_t)edited.ok.size || fsync(file) ||
-      close(file) || rename(draft, path)) {
+  FILE *file = fdopen(handle, "wb");
+  if (!file || stat(path, &info) || fchmod(handle, info.st_mode) ||
+      fwrite(edited.ok.data, 1, edited.ok.size, file) != edited.ok.size || fflush(file) ||
+      fsync(handle) || fclose(file)) {
     die(path);
   }
   linkednotes_drop_U8List(&edited.ok);
@@ -193,9 +206,21 @@ static void edit_file(const linkednotes_NoteEdits *note) {
   free(path);
 }
 
+// No note is touched until every draft is written. A plan that's half made can't be made again,
+// since a link that has its new name may reach another note until the move.
 static void carry_out(const linkednotes_Plan *plan) {
+  drafts = need(calloc(plan->notes.size + 1, sizeof *drafts));
+  atexit(remove_drafts);
+  for (size_t i = 0; i < plan->notes.size; i++) write_draft(&plan->notes.data[i]);
   for (size_t i = 0; i < plan->moves.size; i++) make_room(&plan->moves.data[i]);
-  for (size_t i = 0; i < plan->notes.size; i++) edit_file(&plan->notes.data[i]);
+
+  for (size_t i = 0; i < plan->notes.size; i++) {
+    char *path = string_of(plan->notes.data[i].path);
+    if (rename(drafts[i], path)) die(path);
+    free(drafts[i]);
+    drafts[i] = NULL;
+    free(path);
+  }
   for (size_t i = 0; i < plan->moves.size; i++) {
     char *from = string_of(plan->moves.data[i].from), *to = string_of(plan->moves.data[i].to);
     if (rename(from, to)) die(from);
