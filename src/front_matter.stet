@@ -91,9 +91,7 @@ fn passages_in(text: [u8], entry: Span, scalars: [Scalar]) -> List<Span> {
   claim every passage in result { passage.end <= text.size }
 
   var passages = List<Span>(), at = entry.start
-  for i, Scalar { style, span } in scalars {
-    invariant at <= if i == 0 { entry.start } else { scalars[i - 1].span.end }
-
+  for Scalar { style, span } in scalars {
     if span.of(text).find_in(line_break) is none { continue }
 
     passages.append(Span { start: at, end: span.start }.lines(text))

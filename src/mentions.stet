@@ -65,7 +65,6 @@ fn Titles.match_size(self, text: [u8], first: [u8]) -> Size? {
 
   var titles = going_on_with(@keys, 0, first), count = 1, at = first.size, longest: Size? = none
   while titles.first() is some(shortest) {
-    invariant count <= at <= text.size
     decreases text.size - at
 
     if shortest.size == count { longest = at }
