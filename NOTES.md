@@ -12,6 +12,24 @@ SPEC.md is silent on these. Each has the answer that the library gives today.
 - **Can a heading be renamed?** No, since that would change text outside links. Notes and folders can.
 - **What does a rename do to a broken or ambiguous link?** It never edits one, since that would be a
   guess. If the rename makes one reach a note, the plan lists it, so that the user can be told.
+- **Should a rename be refused if it would break a link's unquoted YAML?** It isn't. Renaming Old to
+  `@smith` gives `up: [[@smith]]`, and `see: the [[Dune: Two]] page` is as bad. The link still works
+  here, but other programs can't read that front matter. Adding quotes would change text outside links.
+- **Should HTML and footnotes be understood?** They aren't. So a link in `<code>` or `<pre>` is
+  edited, and one in a footnote's indented second paragraph is taken for code and left behind. So is
+  each link after a lone fence in an HTML comment. Reading them would need rules for each.
+- **Are other kinds of link kept?** No. A rename silently strands `[label](Old.md)`, and a `[[link]]`
+  that a YAML writer has wrapped over two lines. The plan could edit them, or list them.
+- **Should `[[paper.pdf.md]]` beat `paper.pdf`?** It doesn't. If both files are in one folder, they
+  have one name, and no link can reach either. An exact match could win instead.
+- **Should a tie list every note?** It does. With 2,000 tied notes and 10,000 links to them, the
+  broken links take 1 GB, and running out of memory aborts the caller. A limit would change the API.
+- **Should an edit check more than its old bytes?** It doesn't, so an edit from `Plan` to `Plan B` can
+  be made twice, or to a text that now says `[[Planet]]`. A hash of the note would change the API.
+- **Is a title in an e-mail address, a `#tag`, an HTML tag or a `[label]: address` line a mention?**
+  Yes. They could be skipped, as web addresses are.
+- **Should the small caller survive a kill?** Not while it replaces the notes. Running the rename again
+  then can pin an edited link to another note that has the new name. It would need a journal.
 
 ## Rules that must always hold
 1. After a rename's edits are applied, every link that worked still reaches the same note, even one

@@ -67,8 +67,8 @@ dist/c/linkednotes.h describes each call, and hosts/c/test.c makes them all.
 - The library doesn't know your disk. So before the first edit, check that each move can be made, and
   that you'll still read the file at its new path, as hosts/c/notes.c does.
 - An edit's position is in the text that you last put, so put any unsaved text before you plan. Use
-  `apply_edits`, which refuses an edit whose old bytes aren't there, or make the edits from last to
-  first in your own editor.
+  `apply_edits`, or make the edits from last to first in your own editor. `apply_edits` refuses an edit
+  whose old bytes aren't there, but doesn't notice other changes, so use each plan only once.
 - Free each result, or its failure, with its `linkednotes_drop_` function. Several threads may ask
   questions at once, but not during a `put` or a `remove`.
 
@@ -87,7 +87,8 @@ finer rules.
 
 ## What's proved
 The proofs start from the links and aliases that were found in each note, and from which names count
-as the same. Those are only tested. src/safe_plan.stet and src/right_answers.stet have the exact terms.
+as the same. Those are only tested, as is the small caller.
+src/safe_plan.stet and src/right_answers.stet have the exact terms.
 
 - **A rename keeps every working link.** Once a plan is carried out, each note has as many links as
   before, and each one that reached a note reaches the same note. The plan has just the moves that
@@ -98,10 +99,10 @@ as the same. Those are only tested. src/safe_plan.stet and src/right_answers.ste
   neither the old name nor the new has a bracket, a backtick, `#`, `|` or a line break. `apply_edits`
   keeps every byte outside the edits, and fails exactly when they're out of order or don't find their
   old bytes.
-- **A name goes to the nearest note,** however many have it, and a heading is one in that note. The
-  name is ambiguous exactly when two are the nearest, and then all the nearest are listed.
+- **A name goes to the nearest note,** however many have it, and its heading is looked for there.
+  The name is ambiguous exactly when two are the nearest, and then all the nearest are listed.
 - **Backlinks** are all the links in other notes that reach the note, and no others. The broken links
-  include each one that's ambiguous or has no note.
+  include each one that's ambiguous or has no note. Whether a heading is missing is only tested.
 - **The order of saving** doesn't change which note a link reaches, since the index's tables always
   list just what the notes now say. A plan's edited notes are in order of path.
 - **No call panics, and every call ends,** whatever is in a note or a path.
@@ -120,10 +121,14 @@ backward or its text isn't UTF-8.
 | That the order of saving changes no list, mention, plan or refusal | A fresh index against one with a past (tests/order.tests) |
 | Odd paths and bytes that aren't UTF-8, through every export | tests/any_bytes.tests |
 | Questions from several threads at once | hosts/c/threads.c, also under Helgrind if Valgrind is installed |
-| Front matter, mentions, the style of a new name, and the callers in C | Examples |
+| Aliases, links and code in front matter, and that a rename keeps its quotes whole | Known strings, written in each of YAML's styles (tests/front_matter.tests) |
+| Mentions | Examples, and notes built around known ones (tests/mentions.tests) |
+| That the small caller keeps links or changes nothing | Moves to each kind of path, and a full disk (hosts/c/notes_test.sh) |
+| The style of a new name, and a link's label | Examples |
 
 ## Speed
 hosts/c/scale.c uses 55,000 notes, with 100 MB of text and 500,000 links. On one core, putting them
 all takes about 1 s, an ordinary note's backlinks under 1 ms, all the broken links 0.7 s, and a
-rename's plan 0.5 to 1.1 s. Mentions search all the prose, in 0.6 s for English and 2 s for Russian.
-Memory peaks at about 480 MB, which includes a copy of each note.
+rename's plan 0.5 to 1.1 s. Mentions search all the prose, in 0.6 s for English and 2 s for Russian,
+and a note's aliases add little to that. Memory peaks at about 480 MB, which includes a copy of each
+note.
