@@ -2,34 +2,18 @@
 
 ## Open questions
 SPEC.md is silent on these. Each has the answer that the library gives today.
-- **What is "nearest"?** The fewest steps up and down the folder tree, from the linking note's
-  folder. So a parent folder and a subfolder are equally near.
-- **What is an alias?** Another name for a note, listed under `aliases:` in its front matter. The
-  label in `[[name|label]]` is read too, but names nothing.
-- **Does a file's name beat an alias?** No. The nearer one wins, and a tie is ambiguous.
-- **What is a note's title?** Its file's name without `.md`. Its aliases count as titles too, and its
-  first heading doesn't.
-- **Can a heading be renamed?** No, since that would change text outside links. Notes and folders can.
-- **What does a rename do to a broken or ambiguous link?** It never edits one, since that would be a
-  guess. If the rename makes one reach a note, the plan lists it, so that the user can be told.
 - **Should a rename be refused if it would break a link's unquoted YAML?** It isn't. Renaming Old to
   `@smith` gives `up: [[@smith]]`, and `see: the [[Dune: Two]] page` is as bad. The link still works
   here, but other programs can't read that front matter. Adding quotes would change text outside links.
 - **Should HTML and footnotes be understood?** They aren't. So a link in `<code>` or `<pre>` is
-  edited, and one in a footnote's indented second paragraph is taken for code and left behind. So is
-  each link after a lone fence in an HTML comment. Reading them would need rules for each.
-- **Are other kinds of link kept?** No. A rename silently strands `[label](Old.md)`, and a `[[link]]`
-  that a YAML writer has wrapped over two lines. The plan could edit them, or list them.
+  edited, and one in a footnote's indented second paragraph is taken for code and left behind.
+  Reading them would need rules for each.
 - **Should `[[paper.pdf.md]]` beat `paper.pdf`?** It doesn't. If both files are in one folder, they
   have one name, and no link can reach either. An exact match could win instead.
 - **Should a tie list every note?** It does. With 2,000 tied notes and 10,000 links to them, the
   broken links take 1 GB, and running out of memory aborts the caller. A limit would change the API.
 - **Should an edit check more than its old bytes?** It doesn't, so an edit from `Plan` to `Plan B` can
   be made twice, or to a text that now says `[[Planet]]`. A hash of the note would change the API.
-- **Is a title in an e-mail address, a `#tag`, an HTML tag or a `[label]: address` line a mention?**
-  Yes. They could be skipped, as web addresses are.
-- **Should the small caller survive a kill?** Not while it replaces the notes. Running the rename again
-  then can pin an edited link to another note that has the new name. It would need a journal.
 
 ## Rules that must always hold
 1. After a rename's edits are applied, every link that worked still reaches the same note, even one
@@ -42,6 +26,12 @@ SPEC.md is silent on these. Each has the answer that the library gives today.
 6. Nothing that's in a note, or in a file's name, crashes my editor.
 
 ## Other rules
+- The nearest note is the fewest steps up and down the folder tree from the linking note's folder. So
+  a parent folder and a subfolder are equally near.
+- An alias is another name for a note, listed under `aliases:` in its front matter. The label in
+  `[[name|label]]` is read too, but names nothing.
+- A file's name doesn't beat an alias. The nearer one wins, and a tie is ambiguous.
+- A note's titles are its file's name without `.md`, and its aliases. Its first heading isn't one.
 - Names, folders and headings are compared without regard to case or to how an accent is encoded. So
   two paths that differ only in case are always a tie.
 - A link is on one line, and its name has no `[`, `]`, `#`, `|` or backtick. A note can have those in
@@ -64,8 +54,12 @@ SPEC.md is silent on these. Each has the answer that the library gives today.
 - A note's links to itself aren't backlinks, and its own text has no mentions of it.
 - A mention isn't in a `[label](address)` or a web address. That starts with `scheme://` or `www.`, and
   ends at a space, `<`, `>`, `|` or a mark such as `。`.
+- A title in an e-mail address, a `#tag`, an HTML tag or a `[label]: address` line is a mention.
 - In scripts that have no spaces, such as Japanese, a mention can start at any letter. It's reported
   even where a nearer note has the same name.
+- Notes and folders can be renamed. A heading can't, since that would change text outside links.
+- A rename never edits a broken or ambiguous link, since that would be a guess. If it makes one reach
+  a note, the plan lists it, so that the user can be told.
 - A rename only edits a link that would go astray. The new name is the shortest that works, and keeps
   the old one's `.md`, its leading `/` or `./`, and as many folders, where it can.
 - If a rename would strand several links, `unlinkable` is about the first, by path and then position.
@@ -75,4 +69,5 @@ SPEC.md is silent on these. Each has the answer that the library gives today.
   rename to a hidden path or through a symbolic link, and one that adds or drops `.md`. A folder's
   rename leaves the old folders in place, with whatever was skipped.
 - Its `--write` writes a draft of every edited note before it replaces any, so a full disk changes
-  nothing. If it's stopped while it replaces them, it leaves some notes edited and others not.
+  nothing. If it's killed while it replaces them, it leaves some notes edited and others not. Running
+  the rename again can then pin an edited link to another note that has the new name.

@@ -85,6 +85,11 @@ A name with two equally near notes is ambiguous, and reaches neither. Aliases ar
 matter, as in `aliases: [Roadmap]`. Fenced, indented and inline code is skipped. NOTES.md has the
 finer rules.
 
+**A rename can leave links behind,** without a word, in three cases where they aren't read:
+- Markdown's own `[label](Old.md)` links.
+- A `[[link]]` that's wrapped over two lines, as a program that writes YAML may do.
+- The links after a lone fence in an HTML comment, since that fence is taken to open code.
+
 ## What's proved
 The proofs start from the links and aliases that were found in each note, and from which names count
 as the same. Those are only tested, as is the small caller.
