@@ -1,4 +1,4 @@
-import linkednotes { Edit, Move, NoteEdits, Plan, Span }
+import linkednotes { Edit, Move, NoteEdits, Plan, Span, apply_edits }
 import ./helpers { Files, carry_out, files_of, index_of }
 
 fn renamed(pairs: [(Str, Str)], from: Str, to: Str) -> Files {
@@ -15,6 +15,15 @@ test "a plan says which bytes to replace, under the paths from before the move" 
     notes: [NoteEdits { path: "old.md", edits: [change] }],
     newly_working: [],
   }
+}
+
+test "a plan's edits are refused on any text but the one that they were made for" {
+  index = index_of(files_of([("a.md", "See [[Plan]]."), ("Plan.md", "")]))
+  note = index.plan_rename("Plan.md", "Plan B.md").notes[0]
+  expect apply_edits("See [[Plan]].", note.edits) == "See [[Plan B]].".bytes
+
+  other = each("See [[Plan B]].", "See [[Planet]].", "See a Plan here.", "See [[Plan]]. More")
+  expect apply_edits(other, note.edits) fails :stale_edits
 }
 
 test "only the name in a link changes, and not its heading, its label, code or prose" {
