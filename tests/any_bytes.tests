@@ -176,6 +176,30 @@ test "any bytes go through every call" (path: List<u8>, other: List<u8>, text: L
   expect index.remove(other) == contents.has(other)
 }
 
+test "a plan's edits are only made to the very text that was put" (seed: u32) {
+  var rng = random.new(seed), index = Index()
+  text = concat(["[[n]]\n\n", pieces(edit rng, marks, rng.below(60))])
+  index.put("n.md", "")
+  index.put("a.md", text)
+  note = index.plan_rename("n.md", "n2.md").notes[0]
+  edited = apply_edits(text, note.edits)
+  expect apply_edits(edited, note.edits) fails :stale_edits
+
+  // At each place, a byte is typed, deleted or replaced, or the rest is cut off.
+  for at in 0..=text.size {
+    (front, back, typed) = (text[..at], text[min(at + 1, text.size)..], [u8(rng.below(256))])
+    others = [
+      concat([front, typed, text[at..]]),
+      front + back,
+      concat([front, typed, back]),
+      copy front,
+    ]
+    for other in others {
+      if other != text { expect apply_edits(other, note.edits) fails :stale_edits }
+    }
+  }
+}
+
 test "any edits are made or refused" (text: List<u8>, changes: List<Edit>) {
   edited = apply_edits(text, changes) catch e {
     expect e is :stale_edits and not changes.is_empty()
