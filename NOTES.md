@@ -12,8 +12,6 @@ SPEC.md is silent on these. Each has the answer that the library gives today.
   have one name, and no link can reach either. An exact match could win instead.
 - **Should a tie list every note?** It does. With 2,000 tied notes and 10,000 links to them, the
   broken links take 1 GB, and running out of memory aborts the caller. A limit would change the API.
-- **Should an edit check more than its old bytes?** It doesn't, so an edit from `Plan` to `Plan B` can
-  be made twice, or to a text that now says `[[Planet]]`. A hash of the note would change the API.
 
 ## Rules that must always hold
 1. After a rename's edits are applied, every link that worked still reaches the same note, even one
@@ -24,6 +22,7 @@ SPEC.md is silent on these. Each has the answer that the library gives today.
 4. What I quote as code is never taken for a link, a heading or a mention.
 5. The answers depend only on my notes as they are now, and not on the order in which I saved them.
 6. Nothing that's in a note, or in a file's name, crashes my editor.
+7. A plan's edits are never applied to a text that they weren't made for.
 
 ## Other rules
 - The nearest note is the fewest steps up and down the folder tree from the linking note's folder. So

@@ -29,7 +29,7 @@ each take a note's path.
 ## Call it
 ```c
 #include <stdio.h>
-#include "hosts/c/text.h"  // bytes(), SHOW() and edits_of()
+#include "hosts/c/text.h"  // bytes() and SHOW()
 
 int main(void) {
   const char *log = "See [[Old#Goals|the goals]].";
@@ -41,7 +41,7 @@ int main(void) {
   linkednotes_PlanOrProblem plan = linkednotes_Index_plan_rename(&index, bytes("Old.md"), bytes("New.md"));
   if (plan.kind != linkednotes_PlanOrProblem_ok) return 1;
 
-  linkednotes_U8ListOrProblem text = linkednotes_apply_edits(bytes(log), edits_of(&plan.ok.notes.data[0]));
+  linkednotes_U8ListOrProblem text = linkednotes_apply_edits(bytes(log), &plan.ok.notes.data[0]);
   if (text.kind != linkednotes_U8ListOrProblem_ok) return 1;
   printf("%.*s\n", SHOW(text.ok));  // See [[New#Goals|the goals]].
 
@@ -66,9 +66,9 @@ dist/c/linkednotes.h describes each call, and hosts/c/test.c makes them all.
   moves. Then `remove` each old path, and `put` each note that was edited or moved.
 - The library doesn't know your disk. So before the first edit, check that each move can be made, and
   that you'll still read the file at its new path, as hosts/c/notes.c does.
-- An edit's position is in the text that you last put, so put any unsaved text before you plan. Use
-  `apply_edits`, or make the edits from last to first in your own editor. `apply_edits` refuses an edit
-  whose old bytes aren't there, but doesn't notice other changes, so use each plan only once.
+- An edit's position is in the text that you last put, so put any unsaved text before you plan.
+  `apply_edits` refuses any other text as `stale_edits`, by a 64-bit checksum. To make the edits in
+  your own editor, first see that `apply_edits` accepts its text, and then go from last to first.
 - Free each result, or its failure, with its `linkednotes_drop_` function. Several threads may ask
   questions at once, but not during a `put` or a `remove`.
 
@@ -102,8 +102,10 @@ src/safe_plan.stet and src/right_answers.stet have the exact terms.
   refused if a link has strayed. What's proved there is that the check is enough.
 - **A rename only changes the names in links.** Each edit replaces a name that follows `[[`, and
   neither the old name nor the new has a bracket, a backtick, `#`, `|` or a line break. `apply_edits`
-  keeps every byte outside the edits, and fails exactly when they're out of order or don't find their
-  old bytes.
+  keeps every byte outside the edits.
+- **A plan's edits are refused on a text with another checksum** than the one that they were made for.
+  Otherwise `apply_edits` only fails if they're out of order or don't find their old bytes, which
+  can't happen with a plan's own text. That a changed text has another checksum (XXH64) is only tested.
 - **A name goes to the nearest note,** however many have it, and its heading is looked for there.
   The name is ambiguous exactly when two are the nearest, and then all the nearest are listed.
 - **Backlinks** are all the links in other notes that reach the note, and no others. The broken links
@@ -114,8 +116,8 @@ src/safe_plan.stet and src/right_answers.stet have the exact terms.
 
 The proofs assume that memory doesn't run out, which would abort the program. An answer can be much
 larger than the notes, since each ambiguous link lists all the notes that tie. They also assume that
-C keeps to the header: an `Edit` or a `Problem` that it makes up aborts the call if its span is
-backward or its text isn't UTF-8.
+C keeps to the header: a `NoteEdits` or a `Problem` that it makes up aborts the call if a span is
+backward or a text isn't UTF-8.
 
 ## What's only tested
 | What | How |

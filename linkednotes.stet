@@ -338,13 +338,14 @@ export fn Index.plan_folder_rename(self, from: [u8], to: [u8]) -> Plan fails Pro
   rename.plan(@notes, @catalog, moves)
 }
 
-// Returns a note's text with its edits made. It fails if an edit doesn't find the bytes that it
-// expects, as when the file has changed since it was put in the index.
-export fn apply_edits(text: [u8], changes: [Edit]) -> List<u8> fails Problem {
-  claim succeeds == edits.fit(changes, text)
-  claim if succeeds { result == edits.edited_text(text, changes) }
+// Returns a note's text with its edits made. It fails on any text but the one that they were made
+// for, as when the file has changed since it was put in the index, or has been edited already.
+export fn apply_edits(text: [u8], note: NoteEdits) -> List<u8> fails Problem {
+  claim succeeds == (edits.checksum_of(text) == note.checksum and edits.fit(note.edits, text))
+  claim if succeeds { result == edits.edited_text(text, note.edits) }
 
-  edits.apply(text, changes)
+  if edits.checksum_of(text) != note.checksum { fail :stale_edits }
+  edits.apply(text, note.edits)
 }
 
 // Returns a sentence that says what went wrong.

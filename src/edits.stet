@@ -1,10 +1,14 @@
 // Changes to the text of one note.
 
+import xxh
 import ./problem { Problem }
 import ./span { Span }
 
 // Replaces the bytes of `span`, which are `old_text`, with `new_text`.
 pub data Edit { span: Span, old_text: List<u8>, new_text: Text }
+
+// Tells the text that some edits were made for from any other, short of a forgery.
+pub fn checksum_of(text: [u8]) -> u64 { xxh.xxh64(text) }
 
 // Returns true if the edits are in order, don't overlap, and find the bytes that they expect.
 pub spec fn fit(edits: [Edit], text: [u8]) -> Bool {
@@ -35,7 +39,7 @@ pub spec fn edited_text(text: [u8], edits: [Edit]) -> [u8] {
   edited_part(text, edits) + (text.slice(end_of(edits), text.size) else [])
 }
 
-// Returns the text with the edits made, or fails if it isn't the text that they were made for.
+// Returns the text with the edits made, or fails if they don't fit it.
 pub fn apply(text: [u8], edits: [Edit]) -> List<u8> fails Problem {
   claim succeeds == fit(edits, text)
   claim if succeeds { result == edited_text(text, edits) }

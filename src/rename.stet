@@ -14,8 +14,9 @@ import ./spelling
 
 pub data Move { from: Text, to: Text }
 
-// The edits to the note that's at `path` before anything is moved, in order of position.
-pub data NoteEdits { path: Text, edits: List<Edit> }
+// The edits to the note that's at `path` before anything is moved, in order of position. The
+// checksum is that of the whole text that they were made for.
+pub data NoteEdits { path: Text, checksum: u64, edits: List<Edit> }
 
 // What the caller has to do for a rename. Each list is in order of path. No move lands on a note
 // that exists, so they can be made in any order.
@@ -61,7 +62,9 @@ pub fn plan(notes: Map<Text, Note>, before: Catalog, take moves: List<Move>) -> 
     }
 
     note_edits = change.edits_for(notes[path], edit newly_working)
-    if not note_edits.is_empty() { edited.push(NoteEdits { path, edits: note_edits }) }
+    if note_edits.is_empty() { continue }
+    checksum = edits.checksum_of(notes[path].text)
+    edited.push(NoteEdits { path, checksum, edits: note_edits })
   }
 
   prove change.covers(notes, edited)

@@ -14,12 +14,15 @@ spec fn is_in_link(change: Edit, note: Note) -> Bool {
 }
 
 // Each note is listed at most once, in order of path, and only the names in its links are edited.
+// Its edits carry the checksum of its text.
 pub spec fn only_edits_links(edited: [NoteEdits], notes: Map<Text, Note>) -> Bool {
   (every j in 0..edited.size {
     every i in 0..j { edited[i].path < edited[j].path }
   })
     and every one in edited {
-      notes.get(one.path) is some(note) and are_in_links(one.edits, note)
+      notes.get(one.path) is some(note)
+        and are_in_links(one.edits, note)
+        and one.checksum == edits.checksum_of(note.text)
     }
 }
 

@@ -1,7 +1,8 @@
 // Sends arbitrary bytes through every export. Nothing may panic, and a rename still has to be safe.
 
-import linkednotes { Edit, Index, Link, Plan, Problem, Span, apply_edits, explain }
+import linkednotes { Edit, Index, Link, NoteEdits, Plan, Problem, Span, apply_edits, explain }
 import random
+import xxh
 import ./helpers { note_of }
 
 type Contents = Map<List<u8>, List<u8>>
@@ -95,7 +96,7 @@ fn outside(links: [Link], text: [u8]) -> List<List<u8>> {
 fn expect_safe(plan: Plan, edit index: Index, edit contents: Contents) {
   (old_index, old_contents) = (copy index, copy contents)
   for note in plan.notes {
-    contents[note.path.bytes] = apply_edits(contents[note.path.bytes], note.edits)
+    contents[note.path.bytes] = apply_edits(contents[note.path.bytes], note)
     index.put(note.path, contents[note.path.bytes])
   }
 
@@ -182,8 +183,8 @@ test "a plan's edits are only made to the very text that was put" (seed: u32) {
   index.put("n.md", "")
   index.put("a.md", text)
   note = index.plan_rename("n.md", "n2.md").notes[0]
-  edited = apply_edits(text, note.edits)
-  expect apply_edits(edited, note.edits) fails :stale_edits
+  edited = apply_edits(text, note)
+  expect apply_edits(edited, note) fails :stale_edits
 
   // At each place, a byte is typed, deleted or replaced, or the rest is cut off.
   for at in 0..=text.size {
@@ -195,13 +196,14 @@ test "a plan's edits are only made to the very text that was put" (seed: u32) {
       copy front,
     ]
     for other in others {
-      if other != text { expect apply_edits(other, note.edits) fails :stale_edits }
+      if other != text { expect apply_edits(other, note) fails :stale_edits }
     }
   }
 }
 
 test "any edits are made or refused" (text: List<u8>, changes: List<Edit>) {
-  edited = apply_edits(text, changes) catch e {
+  note = NoteEdits { path: "a.md", checksum: xxh.xxh64(text), edits: changes }
+  edited = apply_edits(text, note) catch e {
     expect e is :stale_edits and not changes.is_empty()
     return
   }

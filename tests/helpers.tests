@@ -27,7 +27,7 @@ pub fn note_of(destination: Destination) -> Text? {
 pub fn carry_out(plan: Plan, edit files: Files, edit index: Index) {
   for note in plan.notes {
     text = files.get(note.path) else panic("the plan edits a note that isn't there")
-    edited = apply_edits(text, note.edits).into_text() else panic("an edit split a character")
+    edited = apply_edits(text, note).into_text() else panic("an edit split a character")
     index.put(note.path, edited)
     files[note.path] = edited
   }

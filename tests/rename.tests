@@ -1,4 +1,5 @@
 import linkednotes { Edit, Move, NoteEdits, Plan, Span, apply_edits }
+import xxh
 import ./helpers { Files, carry_out, files_of, index_of }
 
 fn renamed(pairs: [(Str, Str)], from: Str, to: Str) -> Files {
@@ -12,7 +13,7 @@ test "a plan says which bytes to replace, under the paths from before the move" 
   change = Edit { span: Span { start: 5, end: 8 }, old_text: "old".bytes, new_text: "new" }
   expect index.plan_rename("old.md", "new.md") == Plan {
     moves: [Move { from: "old.md", to: "new.md" }],
-    notes: [NoteEdits { path: "old.md", edits: [change] }],
+    notes: [NoteEdits { path: "old.md", checksum: xxh.xxh64("é [[old]]"), edits: [change] }],
     newly_working: [],
   }
 }
@@ -20,10 +21,10 @@ test "a plan says which bytes to replace, under the paths from before the move" 
 test "a plan's edits are refused on any text but the one that they were made for" {
   index = index_of(files_of([("a.md", "See [[Plan]]."), ("Plan.md", "")]))
   note = index.plan_rename("Plan.md", "Plan B.md").notes[0]
-  expect apply_edits("See [[Plan]].", note.edits) == "See [[Plan B]].".bytes
+  expect apply_edits("See [[Plan]].", note) == "See [[Plan B]].".bytes
 
   other = each("See [[Plan B]].", "See [[Planet]].", "See a Plan here.", "See [[Plan]]. More")
-  expect apply_edits(other, note.edits) fails :stale_edits
+  expect apply_edits(other, note) fails :stale_edits
 }
 
 test "only the name in a link changes, and not its heading, its label, code or prose" {

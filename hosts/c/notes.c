@@ -187,7 +187,7 @@ static void remove_drafts(void) {
 static void write_draft(const linkednotes_NoteEdits *note) {
   char *path = string_of(note->path), *draft = need(strdup(".notes-XXXXXX"));
   linkednotes_Bytes text = read_file(path);
-  linkednotes_U8ListOrProblem edited = linkednotes_apply_edits(text, edits_of(note));
+  linkednotes_U8ListOrProblem edited = linkednotes_apply_edits(text, note);
   if (edited.kind == linkednotes_U8ListOrProblem_failed) refuse(path, &edited.failed);
 
   int handle = mkstemp(draft);

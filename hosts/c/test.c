@@ -76,15 +76,16 @@ static void test_rename(linkednotes_Index *index) {
   assert(plan.kind == linkednotes_PlanOrProblem_ok && plan.ok.notes.size == 1);
   const linkednotes_NoteEdits *note = &plan.ok.notes.data[0];
 
-  linkednotes_U8ListOrProblem stale = linkednotes_apply_edits(bytes("typed since"), edits_of(note));
+  linkednotes_U8ListOrProblem stale = linkednotes_apply_edits(bytes("typed since"), note);
   assert(stale.kind == linkednotes_U8ListOrProblem_failed);
   assert(stale.failed.kind == linkednotes_Problem_stale_edits);
 
-  linkednotes_U8ListOrProblem text = linkednotes_apply_edits(bytes(log_text), edits_of(note));
+  linkednotes_U8ListOrProblem text = linkednotes_apply_edits(bytes(log_text), note);
   assert(text.kind == linkednotes_U8ListOrProblem_ok);
   assert(IS(text.ok, "[[/Plan#Goals|why]] caf\xe9 [[Plan]] `[[Draft]]`\nA draft. [[Gone]]"));
 
   linkednotes_Bytes edited = {text.ok.data, text.ok.size};
+  assert(linkednotes_apply_edits(edited, note).kind == linkednotes_U8ListOrProblem_failed);
   assert(linkednotes_Index_put(index, bytes_of(note->path), edited).kind == linkednotes_NothingOrProblem_ok);
   assert(linkednotes_Index_remove(index, bytes("work/Draft.md")));
   put(index, "work/Plan.md", "");

@@ -15,7 +15,3 @@ static inline linkednotes_Bytes bytes(const char *string) {
 static inline linkednotes_Bytes bytes_of(linkednotes_Text text) {
   return (linkednotes_Bytes){(const uint8_t *)text.data, text.size};
 }
-
-static inline linkednotes_EditSlice edits_of(const linkednotes_NoteEdits *note) {
-  return (linkednotes_EditSlice){note->edits.data, note->edits.size};
-}
