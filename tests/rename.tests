@@ -84,6 +84,14 @@ test "code isn't edited for being between two lines of dashes" {
     == text.replace("b|real", "c|real")
 }
 
+test "the links in a footnote's later paragraphs are edited, and its code isn't" {
+  text =
+    "Text[^1]\n\n[^1]: See [[@]].\n\n    Also [[@]].\n\n        [[Old]]\n\nEnd\n\n    [[Old]]\n"
+  files = [("a.md", text.replace("@", "Old")[..]), ("Old.md", "")]
+  expect index_of(files_of(files)).backlinks("Old.md").map(link => link.place.line) == [3, 5]
+  expect renamed(files, "Old.md", "New.md").get("a.md") == text.replace("@", "New")
+}
+
 test "missing and ambiguous links aren't edited, and are listed if they start to work" {
   index = index_of(files_of([("x.md", "[[n]]\n[[new]]\n[[gone]]"), ("a/n.md", ""), ("b/n.md", "")]))
   plan = index.plan_rename("a/n.md", "a/new.md")
