@@ -5,9 +5,7 @@ SPEC.md is silent on these. Each has the answer that the library gives today.
 - **Should a rename be refused if it would break a link's unquoted YAML?** It isn't. Renaming Old to
   `@smith` gives `up: [[@smith]]`, and `see: the [[Dune: Two]] page` is as bad. The link still works
   here, but other programs can't read that front matter. Adding quotes would change text outside links.
-- **Should HTML and footnotes be understood?** They aren't. So a link in `<code>` or `<pre>` is
-  edited, and one in a footnote's indented second paragraph is taken for code and left behind.
-  Reading them would need rules for each.
+- **Should HTML be understood?** It isn't, so a link in `<code>` or `<pre>` is edited.
 - **Should `[[paper.pdf.md]]` beat `paper.pdf`?** It doesn't. If both files are in one folder, they
   have one name, and no link can reach either. An exact match could win instead.
 - **Should a tie list every note?** It does. With 2,000 tied notes and 10,000 links to them, the
@@ -38,6 +36,9 @@ SPEC.md is silent on these. Each has the answer that the library gives today.
 - `\[[` isn't a link. In a table, `[[name\|label]]` is one.
 - A table starts where a line with a `|` has a divider such as `|---|` under it. Each row is read by
   itself, even an indented one, so code can't run from one row into the next. It can hold a `|`.
+- A line that starts with `[^label]:` opens a footnote, even in a quote or a list. The label can have
+  anything but a bracket. The rest of that line, and the lines under it that are indented by four spaces
+  or a tab, are read as Markdown. A line with less indent ends it, unless it goes on a paragraph.
 - A line is read from left to right, so a backtick in a link's heading or label opens no code.
 - A link whose heading is missing is listed as broken, but is still a backlink, and a rename keeps it.
 - A heading is matched as it's written, with any marks in it. Of two with one title, the first wins.

@@ -122,7 +122,8 @@ backward or a text isn't UTF-8.
 ## What's only tested
 | What | How |
 |-|-|
-| Skipping code, and finding links and headings | Examples, and 20,000 random notes that rustdoc also reads (test/commonmark.stet, skipped if there's no rustdoc). Those have no HTML, front matter, labels or ragged tables |
+| Skipping code, and finding links and headings | Examples, and 20,000 random notes that rustdoc also reads (test/commonmark.stet, skipped if there's no rustdoc). Those have no HTML, footnotes, front matter, labels or ragged tables |
+| Footnotes | Random Markdown, which has to read the same in a footnote as at the margin (tests/code.tests) |
 | Which names, folders and headings are the same, which heading is found, and which note an alias or `../` names | Examples, and a slow model over random puts, removals and renames (tests/model.tests) |
 | That a rename isn't refused without cause, edits no more than it has to, and lists the links that start to work | That model |
 | That the order of saving changes no list, mention, plan or refusal | A fresh index against one with a past (tests/order.tests) |

@@ -1,5 +1,5 @@
 // Splits Markdown into paragraphs and headings, and leaves out its blocks of code. It follows
-// CommonMark's quotes and lists, since they decide what an indented line is and where a fence ends.
+// quotes, lists and footnotes, since they decide what an indented line is and where a fence ends.
 
 import ./line { Fence, Line, code_indent }
 import ./span { Span, line_at }
@@ -8,7 +8,9 @@ pub type Kind = paragraph | heading(u8)
 pub data Block { kind: Kind, span: Span }
 
 // A list item holds how far its lines are indented.
-type Container = quote | item(Int)
+type Container = quote | item(Int) | footnote
+
+const footnote_indent = 4
 
 // If a paragraph's last line has a bar, it may turn out to be the top row of a table.
 type Paragraph { above: Span? = none, last_line: Span, has_bar: Bool }
@@ -75,7 +77,7 @@ fn Reader.add_line(edit self, take line: Line, span: Span) {
     return
   }
 
-  depth = @open_containers(edit line, depth)
+  depth = @open_containers(edit line, span, depth)
   rest = span.part(line.at, span.size())
   if depth == @containers.size and continues_paragraph(line) and @add_table_row(line, rest) {
     return
@@ -120,7 +122,7 @@ fn Reader.add_table_row(edit self, line: Line, row: Span) -> Bool {
 // Reads the marks by which a line stays in the open containers, and returns how many it stays in.
 fn Reader.continued_depth(self, edit line: Line) -> Size {
   for depth, container in @containers {
-    // A blank line stays in each list item up to the next quote. Looking that quote up keeps many
+    // A blank line stays in each container up to the next quote. Looking that quote up keeps many
     // blank lines under a deep list from taking quadratic time.
     if line.is_blank() {
       return @quotes.get(@quotes.partition_point(quote => quote < depth)) else @containers.size
@@ -129,6 +131,7 @@ fn Reader.continued_depth(self, edit line: Line) -> Size {
     stays = match container {
       :quote => line.take_quote_mark()
       :item(width) => line.take_indent(width)
+      :footnote => line.take_indent(footnote_indent)
     }
 
     if not stays { return depth }
@@ -137,8 +140,10 @@ fn Reader.continued_depth(self, edit line: Line) -> Size {
   @containers.size
 }
 
-// Opens the quotes and list items that a line starts, and returns how many containers it's now in.
-fn Reader.open_containers(edit self, edit line: Line, continued: Size) -> Size {
+// Opens the containers that a line starts, and returns how many it's now in.
+fn Reader.open_containers(edit self, edit line: Line, span: Span, continued: Size) -> Size {
+  require line.size() == span.size()
+
   var depth = continued, previous_mark: u8? = none
   loop {
     // If `- - x` isn't a rule then nor is `- x`, so a long row of bullets is only searched once.
@@ -147,18 +152,27 @@ fn Reader.open_containers(edit self, edit line: Line, continued: Size) -> Size {
     previous_mark = mark
 
     is_in_paragraph = @paragraph is not none and depth == @containers.size
-    container: Container = if line.take_quote_mark() {
-      :quote
-    } else {
-      :item(line.take_list_mark(is_in_paragraph) else return depth)
+    start = line.at
+    container = take_container(edit line, is_in_paragraph) else return depth
+    @close_to(depth)
+
+    // A footnote's label is prose, which can have a mention.
+    if container is :footnote {
+      @blocks.push(Block { kind: :paragraph, span: span.part(start, line.at) })
     }
 
-    @close_to(depth)
     if container is :quote { @quotes.push(depth) }
     @is_after_bare_bullet = container is :item(_) and line.is_blank()
     @containers.push(container)
     depth = @containers.size
   }
+}
+
+// Reads the mark that opens a container, if one is next.
+fn take_container(edit line: Line, is_in_paragraph: Bool) -> Container? {
+  if line.take_quote_mark() { return :quote }
+  if line.take_footnote_mark() { return :footnote }
+  :item(try line.take_list_mark(is_in_paragraph))
 }
 
 // Ends the open paragraph or table, and all but the outermost `depth` containers.

@@ -58,6 +58,18 @@ test "a paragraph goes on without its quote's mark, and past a number that isn't
   expect outline("in\n1984. it\n1. one\n2. two") == ["in\n1984. it", "one", "two"]
 }
 
+test "a footnote has the lines that are indented under it, and those that go on its paragraph" {
+  expect outline("[^1]: a\nb\n\n\n\tc\n\n\t\tno\n\n   d\n\n    no") == ["[^1]: ", "a\nb", "c", "d"]
+  expect outline("[^1]:\n\n    a\n[^2]:      b") == ["[^1]:", "a", "[^2]:      ", "b"]
+  expect outline("> [^1]: a\n>\n>     b\n\n    no") == ["[^1]: ", "a", "b"]
+}
+
+test "only a whole label that starts a line, outside code, opens a footnote" {
+  start = each("[^]:", "[^1]", "[^1] :", "[1]:", "[^[[a]]]:", "a [^1]:", "\\[^1]:")
+  expect outline("{start} a\n\n    no") == ["{start} a"]
+  expect outline(each("    [^1]: no", "```\n[^1]: no\n```") + "\n\n    no") == []
+}
+
 test "each row of a table is a block" {
   expect outline("| a |\n|---|\n| b |") == ["| a |", "|---|", "| b |"]
   expect outline("a\nb\nc | d\n:-|--\ne | f\ng") == ["a\nb", "c | d", ":-|--", "e | f", "g"]

@@ -3,17 +3,19 @@
 const blank = ascii_set(" \t")
 const digit = ascii_set("0123456789")
 const hash = ascii_set("#")
+const bracket = ascii_set("[]")
 const divider_mark = ascii_set("|-: \t")
 
 // A line that's indented this far is code, or more of the paragraph above.
 pub const code_indent = 4
 
-// A line, less the marks of the quotes and list items that have been read from its front.
+// A line, less the marks of the quotes, list items and footnotes that have been read from its
+// front.
 pub type Line {
   text: [u8],
   pub readonly at: Size = 0,  // The first byte that's left and isn't blank.
   column: Int = 0,            // Where that byte is on screen, with a tab stop every four columns.
-  margin: Int = 0,            // The column at which the innermost quote or list item begins.
+  margin: Int = 0,            // The column at which the innermost of those containers begins.
 } where at <= text.size and 0 <= margin <= column <= 4 * at
 
 // The row of backticks or tildes that opens a block of code.
@@ -44,7 +46,7 @@ fn Line.advance(edit self, size: Size) {
   (@at, @column) = (at, column)
 }
 
-// Reads the indentation that keeps a line inside a list item, if the line has it.
+// Reads the indentation that keeps a line inside a list item or a footnote, if the line has it.
 pub fn Line.take_indent(edit self, width: Int) -> Bool {
   if not 0 <= width <= @indent() { return false }
   @margin += width
@@ -57,6 +59,16 @@ pub fn Line.take_quote_mark(edit self) -> Bool {
   mark_end = @column + 1
   @advance(1)
   @margin = min(mark_end + 1, @column)
+  true
+}
+
+// Reads a footnote's `[^label]:`, if that's next. However far its text is from that, it isn't code.
+pub fn Line.take_footnote_mark(edit self) -> Bool {
+  label = @rest().strip_prefix("[^") else return false
+  size = label.find_in_or_end(bracket)
+  if @indent() >= code_indent or size == 0 or not label[size..].starts_with("]:") { return false }
+  @advance("[^".size + size + "]:".size)
+  @margin = @column
   true
 }
 

@@ -36,3 +36,7 @@ test "a footnote's lines are read as they would be without their indent" (seed: 
   text = "{above}\n{opening}[^{label}]: {first}{indented.join("")}\n\nEnd\n\n    [[Old]]"
   expect reading(text) == reading("\n{first}\n{lines.join("\n")}")
 }
+
+test "a title in a footnote's label is a mention, as in any other brackets" {
+  expect reading("Text[^old]\n\n[^old]: More").mentions == [1, 3]
+}

@@ -111,6 +111,7 @@ static const char *hostile[][3] = {
     {"---\naliases: [", "a,", "b #\n"},           {"---\naliases: [", "'a'", "\"b\""},
     {"---\na: ", "[", "'[[x]]',"},                {"---\na: |\n", " - x\n", "\n"},
     {"---\n", "a: b\n", " [[x \n"},               {"", "[a](`b`", ")"},
+    {"", "[^a]: ", "x\n\n"},                      {"", "[^a]: b\n", "\t[^"},
 };
 
 static void try_hostile_note(const char *const pieces[3]) {
