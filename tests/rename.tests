@@ -73,6 +73,20 @@ test "a name in front matter is escaped for the quotes around it" {
   expect renamed([("a.md", escaped), ("Bob's.md", "")], "Bob's.md", "b.md").get("a.md") == plain
 }
 
+test "a link with no quotes in front matter gets a name that YAML can hold" {
+  files = [("a.md", "---\nup: [[Old]]\nto: \"[[Old]]\"\n---\n[[Old]]\n"), ("people/Old.md", "")]
+  expect renamed(files, "people/Old.md", "people/@smith.md").get("a.md")
+    == "---\nup: [[people/@smith]]\nto: \"[[@smith]]\"\n---\n[[@smith]]\n"
+}
+
+test "a rename is refused if such a link has no name that YAML can hold" {
+  files = [("a.md", "---\nsee: the [[Old]] page\n---\n"), ("Old.md", "")]
+  expect index_of(files_of(files)).plan_rename("Old.md", "Dune: Two.md") fails _
+
+  name = each("Smith, John", "Bob's plan")
+  expect renamed(files, "Old.md", "{name}.md").get("a.md") == "---\nsee: the [[{name}]] page\n---\n"
+}
+
 test "code isn't edited for being between two lines of dashes" {
   text = each(
     "---\n# Slide\n```sh\necho [[b]]\n```\n---\n[[b|real]]",
