@@ -2,9 +2,10 @@
 
 ## Open questions
 SPEC.md is silent on these. Each has the answer that the library gives today.
-- **Should a rename be refused if it would break a link's unquoted YAML?** It isn't. Renaming Old to
-  `@smith` gives `up: [[@smith]]`, and `see: the [[Dune: Two]] page` is as bad. The link still works
-  here, but other programs can't read that front matter. Adding quotes would change text outside links.
+- **Should a string in quotes go on at the margin?** It doesn't, since YAML wants its later lines
+  indented, though PyYAML allows that. So a link on such a line is taken to have no quotes, and a name
+  with the string's own quote or a backslash isn't escaped. Allowing it would let one stray quote hide
+  the keys after it.
 - **Should HTML be understood?** It isn't, so a link in `<code>` or `<pre>` is edited.
 - **Should `[[paper.pdf.md]]` beat `paper.pdf`?** It doesn't. If both files are in one folder, they
   have one name, and no link can reach either. An exact match could win instead.
@@ -21,6 +22,7 @@ SPEC.md is silent on these. Each has the answer that the library gives today.
 5. The answers depend only on my notes as they are now, and not on the order in which I saved them.
 6. Nothing that's in a note, or in a file's name, crashes my editor.
 7. A plan's edits are never applied to a text that they weren't made for.
+8. A rename never makes valid front matter unreadable to other programs.
 
 ## Other rules
 - The nearest note is the fewest steps up and down the folder tree from the linking note's folder. So
@@ -62,7 +64,8 @@ SPEC.md is silent on these. Each has the answer that the library gives today.
   a note, the plan lists it, so that the user can be told.
 - A rename only edits a link that would go astray. The new name is the shortest that works, and keeps
   the old one's `.md`, its leading `/` or `./`, and as many folders, where it can.
-- If a rename would strand several links, `unlinkable` is about the first, by path and then position.
+- A new name is always a spelling of the note's path, and never one of its aliases.
+- If several links stand in a rename's way, the refusal is about the first, by path and then position.
 - A rename is refused as `taken` if a note would land on another's path, whatever its case and with or
   without `.md`, even if that one is moving too. A rename into an existing folder merges the two.
 - The small caller skips hidden files and symbolic links, and only reads `.md` files. So it refuses a

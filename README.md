@@ -85,6 +85,16 @@ A name with two equally near notes is ambiguous, and reaches neither. Aliases ar
 matter, as in `aliases: [Roadmap]`. Fenced, indented and inline code is skipped. NOTES.md has the
 finer rules.
 
+**A rename keeps front matter valid,** and never adds quotes. YAML takes `up: [[a, b]]` for a list in a
+list, so a link there that isn't in quotes, a `|` or `>` block or a comment is only given a name that:
+- has no `:`, `?`, `{`, `}` or tab, and
+- has no piece, between its commas and its ends, that's blank, starts with one of `!"%&'*-<=>@`, or
+  is a date that doesn't exist, such as `2027-31-01`.
+
+So `Smith, John` and `Bob's plan` are written as they are, and `@smith` as `people/@smith` or `/@smith`.
+If no spelling will do, the rename is refused as `needs_quotes`, with the link's note and line. A
+control character, or another that YAML can't print, needs double quotes, where it's escaped.
+
 **A rename can leave links behind,** without a word, in three cases where they aren't read:
 - Markdown's own `[label](Old.md)` links.
 - A `[[link]]` that's wrapped over two lines, as a program that writes YAML may do.
@@ -130,6 +140,7 @@ backward or a text isn't UTF-8.
 | Odd paths and bytes that aren't UTF-8, through every export | tests/any_bytes.tests |
 | Questions from several threads at once | hosts/c/threads.c, also under Helgrind if Valgrind is installed |
 | Aliases, links and code in front matter, and that a rename keeps its quotes whole | Known strings, written in each of YAML's styles (tests/front_matter.tests) |
+| That front matter stays valid YAML | PyYAML reads it after renames to odd names (hosts/c/yaml_test.py, skipped if there's no PyYAML) |
 | Mentions | Examples, and notes built around known ones (tests/mentions.tests) |
 | That the small caller keeps links or changes nothing | Moves to each kind of path, and a full disk (hosts/c/notes_test.sh) |
 | The style of a new name, and a link's label | Examples |

@@ -14,11 +14,16 @@ pub data FrontMatter {
   body_start: Size,
 }
 
-// Returns the kind of quotes that `span` is inside.
+// Returns how the YAML around `span` is written. What's in no scalar is in a comment.
 pub fn FrontMatter.quoting_of(self, span: Span) -> Quoting {
-  at = @scalars.partition_point(scalar => scalar.span.end < span.end)
-  around = @scalars.get(at) else return :bare
-  if around.span.start <= span.start and around.style is :quoted(quoting) { quoting } else { :bare }
+  at = @scalars.partition_point(scalar => scalar.span.end <= span.start)
+  around = @scalars.get(at) else return :block
+  if span.end <= around.span.start { return :block }
+  if around.span.start <= span.start and span.end <= around.span.end {
+    around.quoting
+  } else {
+    :plain
+  }
 }
 
 const byte_order_mark = "\u{feff}"
@@ -91,11 +96,11 @@ fn passages_in(text: [u8], entry: Span, scalars: [Scalar]) -> List<Span> {
   claim every passage in result { passage.end <= text.size }
 
   var passages = List<Span>(), at = entry.start
-  for Scalar { style, span } in scalars {
+  for Scalar { quoting, span } in scalars {
     if span.of(text).find_in(line_break) is none { continue }
 
     passages.append(Span { start: at, end: span.start }.lines(text))
-    if style is :block {
+    if quoting is :block {
       markdown = blocks.read(text[..span.end], span.start, margin: margin_of(span.of(text)))
       passages.append(markdown.map(block => block.span))
     } else {

@@ -6,7 +6,7 @@ import ./span { Span }
 import ./web_links
 
 // A link such as `[[name#heading|label]]`. Each part's span leaves out the blanks around it. The
-// name is empty in a link to a heading of the same note. Only a link in front matter is quoted.
+// name is empty in a link to a heading of the same note. A link is bare outside front matter.
 pub data Link { span: Span, name: Span, heading: Span?, label: Span?, quoting: Quoting = :bare }
   where span.start + 2 <= name.start
     and name.end <= span.end - 2

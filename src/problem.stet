@@ -1,3 +1,5 @@
+import ./note { Place }
+
 // Why a call was refused. A call that's refused changes nothing.
 pub type Problem =
   | bad_path
@@ -6,6 +8,7 @@ pub type Problem =
   | unlinkable(Text)
   | stale_edits
   | failed_check
+  | needs_quotes(Place)  // A link in front matter, whose new name would spoil the YAML.
 
 Problem is Shown {
   fn text(self) -> Text {
@@ -17,6 +20,7 @@ Problem is Shown {
       :stale_edits => "the text isn't the one that these edits were made for"
       :failed_check =>
         "the edits would have changed where a link leads, which is a bug in the index"
+      :needs_quotes(link) => "{link.path}:{link.line}: put this link in double quotes, or its new name would break the YAML"
     }
   }
 }

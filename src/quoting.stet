@@ -1,15 +1,60 @@
-// How a string is written in YAML, which decides what its quotes and backslashes mean.
-pub type Quoting = bare | single | double
+// Reads and writes the strings that a link's name can be in.
+
+import time { Date }
+
+// How a string is written, which decides what it can hold and what its quotes and backslashes mean.
+pub type Quoting =
+  | bare   // Outside YAML.
+  | plain  // In YAML, with no quotes.
+  | block  // In YAML, under a `|` or a `>`, or in a comment.
+  | single
+  | double
 
 const white_space = ascii_set(" \t\r\n")
+const never_plain = ascii_set(":?\{}\t")
+const never_first = ascii_set("!\"%&'*-<=>@")
 
-// Returns what to put between the quotes, for a string that's on one line.
-pub fn Quoting.write(self, string: Str) -> Text {
+// Returns what to write for a string that's on one line, or none if YAML can't hold it this way.
+pub fn Quoting.write(self, string: Str) -> Text? {
   match self {
     :bare => string
+    :double => escaped(string)
+    _ if string.chars.any(c => needs_escape(c)) => none
     :single => string.replace("'", "''")
-    :double => string.replace(`\`, `\\`).replace(`"`, `\"`)
+    :block => string
+    :plain => if can_be_plain(string) { string } else { none }
   }
+}
+
+fn escaped(string: Str) -> Text {
+  var written = ""
+  for c in string.chars {
+    if c is '\\' | '"' { written.push('\\') }
+    if needs_escape(c) { written.add("\\u{Int(c).hex(4)}") } else { written.push_char(c) }
+  }
+
+  written
+}
+
+// Readers of YAML refuse these characters, or take them for line breaks.
+fn needs_escape(c: Char) -> Bool {
+  c is '\u{0}'..='\u{1f}' and c is not '\t' | '\r' | '\n'
+    or c is '\u{7f}'..='\u{9f}' | '\u{2028}' | '\u{2029}' | '\u{feff}' | '\u{fffe}' | '\u{ffff}'
+}
+
+// To YAML, `[[a, b]]` is a list in a list, so each piece between commas has to be a value by
+// itself. What's safe there is also safe in the middle of a sentence.
+fn can_be_plain(name: Str) -> Bool {
+  name.find_in(never_plain) is none and name.split(',').all(piece => {
+    value = piece.trim()
+    value.get(0) is some(first) and not never_first.has(first) and not is_false_date(value)
+  })
+}
+
+// Some readers give up on the whole text at a date such as 2027-31-01.
+fn is_false_date(value: Str) -> Bool {
+  value.bytes.map(byte => if byte.is_digit() { u8('0') } else { byte }) == "0000-00-00".bytes
+    and Date.parse(value) is none
 }
 
 // Returns what's meant by the bytes between the quotes. Lines are joined with a space.

@@ -127,8 +127,7 @@ fn Change.edits_for(self, note: Note, edit newly_working: List<Place>) -> List<E
     span = link.parts.name
     key = if is_moved { KeyedLink(link.parts, note.text, address.path).key } else { link.key }
     if reach(@before, note.address, link.key) is :one(target) {
-      new_text =
-        repair(@after, address, key, @new_path(target), link.parts, note.text) else continue
+      new_text = repair(@after, address, key, @new_path(target), link.parts, note) else continue
       found.push(Edit { span, old_text: span.of(note.text), new_text })
     } else if reach(@after, address, key) is :one(_) {
       newly_working.push(note.place(link.parts.span))
@@ -150,9 +149,9 @@ fn repair(
   key: Text?,
   target: Str,
   link: inlines.Link,
-  text: [u8],
+  note: Note,
 ) -> Text? fails Problem {
-  require link.name.end <= text.size
+  require link.name.end <= note.text.size
   claim if reach(after, from, key) == :one(target) { succeeds and result is none }
   claim if succeeds and result is some(name) { inlines.is_plain_name(name) }
   claim if succeeds and result is none { picks(after, from, key, target) }
@@ -162,8 +161,10 @@ fn repair(
   }
 
   if reach(after, from, key) == :one(target) { return none }
-  written = link.read(link.name, text)
-  spelling.name_for(after, from, target, written, link.quoting) else fail :unlinkable(target)
+  written = link.read(link.name, note.text)
+  if spelling.name_for(after, from, target, written, link.quoting) is some(name) { return name }
+  if spelling.name_for(after, from, target, written, :double) is none { fail :unlinkable(target) }
+  fail :needs_quotes(note.place(link.span))
 }
 
 // Makes the edits and reads the note again, to see that a new name hasn't changed how the text

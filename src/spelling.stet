@@ -7,8 +7,8 @@ import ./note { key_of, reach }
 import ./quoting { Quoting }
 
 // Returns the shortest name that leads from one note to another, and is in the style of `written`
-// if it can be. It's escaped for the link's quotes. Returns none if no link can say the target's
-// path, or another path differs only in case.
+// if it can be. It's escaped for the link's quotes. Returns none if no link that's quoted so can
+// say the target's path, or another path differs only in case.
 pub fn name_for(
   catalog: Catalog,
   from: Address,
@@ -22,7 +22,7 @@ pub fn name_for(
   }
 
   for candidate in candidates(from.path, target, written) {
-    name = quoting.write(candidate)
+    name = quoting.write(candidate) else continue
     if inlines.can_be_name(name)
         and reach(catalog, from, key_of(quoting.read(name), from.path)) == :one(target) {
       return name

@@ -4,15 +4,13 @@ import ./inlines { link_size }
 import ./quoting { Quoting }
 import ./span { Span }
 
-// A block is the indented lines under a `|` or a `>`.
-pub type Style = plain | block | quoted(Quoting)
-
 // The span leaves out a string's quotes, and a block's `|` or `>`.
-pub data Scalar { style: Style, span: Span }
+pub data Scalar { quoting: Quoting, span: Span }
 
 const blank = ascii_set(" \t")
 const line_break = ascii_set("\r\n")
 const white_space = ascii_set(" \t\r\n")
+const tag_end = ascii_set(" \t\r\n[")  // No tag or anchor takes in a link, as in `![[a]]`.
 const block_option = ascii_set("+-123456789")
 
 // Returns the scalar's string, or none if it's null.
@@ -20,10 +18,10 @@ pub fn Scalar.string(self, note: [u8]) -> Text? {
   require @span.end <= note.size
 
   written = @span.of(note)
-  match @style {
-    :quoted(quoting) => quoting.read(written)
+  match @quoting {
+    :single | :double => @quoting.read(written)
     :plain if written.trim().utf8() is some("null" | "Null" | "NULL" | "~") => none
-    :plain | :block => Quoting.bare.read(written.trim())
+    else => @quoting.read(written.trim())
   }
 }
 
@@ -64,8 +62,8 @@ pub fn scalars(note: [u8], value: Span, shape: Shape) -> List<Scalar> {
     if reader.take_mark(note, rest) is some(size) {
       at += size
     } else {
-      (style, inside, size) = reader.scalar_at(rest.of(note))
-      reader.found.push(Scalar { style, span: rest.part(inside.start, inside.end) })
+      (quoting, inside, size) = reader.scalar_at(rest.of(note))
+      reader.found.push(Scalar { quoting, span: rest.part(inside.start, inside.end) })
       reader.scalar_column = at - reader.line_start
       at += size
     }
@@ -74,7 +72,7 @@ pub fn scalars(note: [u8], value: Span, shape: Shape) -> List<Scalar> {
   reader.found
 }
 
-// Returns the size of the blank, comment or punctuation that `rest` starts with, if there's one.
+// Returns the size of the blank, comment, tag or mark that `rest` starts with, if there's one.
 fn Reader.take_mark(edit self, note: [u8], rest: Span) -> Size? {
   require @open_brackets <= rest.start < rest.end <= note.size
   claim if result is some(size) { 1 <= size <= rest.size() }
@@ -85,7 +83,8 @@ fn Reader.take_mark(edit self, note: [u8], rest: Span) -> Size? {
     ' ' | '\t' => {}
     '\r' | '\n' => @line_start = rest.start + 1
     '#' => return end_of_line(text, 1)
-    '&' => return 1 + text[1..].find_in_or_end(white_space)
+    '&' => return 1 + text[1..].find_in_or_end(tag_end)
+    '!' if @can_nest() => return 1 + text[1..].find_in_or_end(tag_end)
     '[' if link_size(text) is not none => return none
     '[' if @found.is_empty() and not @is_bracketed() => @open_brackets = 1
     '[' | '{' if @can_nest() => @open_brackets += 1
@@ -93,6 +92,7 @@ fn Reader.take_mark(edit self, note: [u8], rest: Span) -> Size? {
     ',' if @is_bracketed() => {}
     ':' if @can_nest() and @is_bracketed() => {}
     ':' if @can_nest() and is_space_at(text, 1) => @parent = @scalar_column
+    '?' if @can_nest() and is_space_at(text, 1) => @parent = rest.start - @line_start
     '-' if is_space_at(text, 1) and not @is_bracketed() => @parent = rest.start - @line_start
     else => return none
   }
@@ -100,15 +100,16 @@ fn Reader.take_mark(edit self, note: [u8], rest: Span) -> Size? {
   1
 }
 
-// Returns the style of the scalar that `text` starts with, where its string is, and its whole size.
-fn Reader.scalar_at(self, text: [u8]) -> (Style, Span, Size) {
+// Returns the quoting of the scalar that `text` starts with, where its string is, and its whole
+// size.
+fn Reader.scalar_at(self, text: [u8]) -> (Quoting, Span, Size) {
   require not text.is_empty()
   claim result.1.end <= result.2 and 1 <= result.2 <= text.size
 
   if text[0] is '"' | '\'' {
     end = closing_quote(text)
     quoting: Quoting = if text[0] == '"' { :double } else { :single }
-    return (:quoted(quoting), Span { start: 1, end }, min(end + 1, text.size))
+    return (quoting, Span { start: 1, end }, min(end + 1, text.size))
   }
 
   if block_start(text) is some(start) {

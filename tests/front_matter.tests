@@ -150,7 +150,8 @@ const places = [
   (" \{b: [c], \"d\": ", " ", "}"),
 ]
 
-// The strings have a mark in place of each link's name, which says what style it's in.
+// The strings have a mark in place of each link's name, which says what style it's in. The
+// body has no escapes or limits, like a folded block.
 fn any_linking_note(edit rng: random.Rng) -> Text {
   entries = List.filled_by(3, i => {
     (before, margin, after) = places[rng.below(places.size)]
@@ -160,7 +161,7 @@ fn any_linking_note(edit rng: random.Rng) -> Text {
     "key{i}:{before}{scalar}{if style is :folded and after.has('#') { "" } else { after }}"
   })
 
-  front_matter(edit rng, entries) + "'[[<plain>#<plain>|<plain>]]'"
+  front_matter(edit rng, entries) + "'[[<folded>#<folded>|<folded>]]'"
 }
 
 fn filled_in(note: Str, name: Str, others: Str) -> Text {
@@ -185,5 +186,8 @@ test "a link in any string is read as YAML has it, and a rename writes it so" (s
   expect links.all(link => link.name == from and link.heading == from and link.label == from)
 
   carry_out(index.plan_rename("{from}.md", "{to}.md"), edit files, edit index)
-  expect files.get("a.md") == filled_in(note, to, from)
+
+  // With no quotes around it, a name can't start with one.
+  plain = if to[0] is '\'' | '"' { "/{to}" } else { to }
+  expect files.get("a.md") == filled_in(note.replace("[[<plain>", "[[{plain}"), to, from)
 }

@@ -1,4 +1,4 @@
-import linkednotes { Edit, Move, NoteEdits, Plan, Span, apply_edits }
+import linkednotes { Edit, Move, NoteEdits, Place, Plan, Span, apply_edits }
 import xxh
 import ./helpers { Files, carry_out, files_of, index_of }
 
@@ -81,10 +81,22 @@ test "a link with no quotes in front matter gets a name that YAML can hold" {
 
 test "a rename is refused if such a link has no name that YAML can hold" {
   files = [("a.md", "---\nsee: the [[Old]] page\n---\n"), ("Old.md", "")]
-  expect index_of(files_of(files)).plan_rename("Old.md", "Dune: Two.md") fails _
+  expect index_of(files_of(files)).plan_rename("Old.md", "Dune: Two.md") fails :needs_quotes(Place {
+    path: "a.md",
+    line: 2,
+    span: Span { start: 13, end: 20 },
+  })
 
   name = each("Smith, John", "Bob's plan")
   expect renamed(files, "Old.md", "{name}.md").get("a.md") == "---\nsee: the [[{name}]] page\n---\n"
+}
+
+test "a block, a comment or quotes after a tag can hold a name that a bare link can't" {
+  entry =
+    each("a: |\n  [[@]]", "a: b # [[@]]", "# [[@]]\na: b", "a: !!str '[[@]]'", "a: b\n? '[[@]]'")
+  text = "---\n{entry}\n---"
+  expect renamed([("a.md", text.replace("@", "b")), ("b.md", "")], "b.md", "c: d.md").get("a.md")
+    == text.replace("@", "c: d")
 }
 
 test "code isn't edited for being between two lines of dashes" {

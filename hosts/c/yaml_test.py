@@ -78,7 +78,9 @@ rng = random.Random(1)
 for mark in MARKS + UNPRINTABLE:
     other = rng.choice(MARKS)
     shapes = [f"{mark}x", f"x{mark}y", f"x {mark} y", f"x, {mark}", f"{mark}, x", f"x{mark}{other}y"]
-    for name in shapes:
+
+    # The small caller refuses to hide a note, as a dot at the start would.
+    for name in (shape for shape in shapes if not shape.startswith(".")):
         for entry in ["up: LINK", *(rng.choice(kind) for kind in [UNQUOTED, SHELTERED, DOUBLE_QUOTED])]:
             is_refused = try_rename(entry, rng.choice(LINKS), name) is None
             may_refuse = entry in UNQUOTED or entry in SHELTERED and mark in UNPRINTABLE
