@@ -118,6 +118,18 @@ test "the links in a footnote's later paragraphs are edited, and its code isn't"
   expect renamed(files, "Old.md", "New.md").get("a.md") == text.replace("@", "New")
 }
 
+test "code that's quoted in HTML isn't edited" {
+  text =
+    "Type <CODE class=\"x\">[[Old]] Old</CODE> for [[@]].\n\n<pre>\n# Old\n\n[[Old]]\n</pre>\n\n"
+      + "A lone <code> and [[@]].\n"
+  files = [("a.md", text.replace("@", "Old")[..]), ("Old.md", "")]
+  expect renamed(files, "Old.md", "New.md").get("a.md") == text.replace("@", "New")
+
+  index = index_of(files_of(files))
+  expect index.links("a.md").map(link => link.place.line) == [1, 9]
+  expect index.headings("a.md") == [] and index.unlinked_mentions("Old.md") == []
+}
+
 test "missing and ambiguous links aren't edited, and are listed if they start to work" {
   index = index_of(files_of([("x.md", "[[n]]\n[[new]]\n[[gone]]"), ("a/n.md", ""), ("b/n.md", "")]))
   plan = index.plan_rename("a/n.md", "a/new.md")
