@@ -105,6 +105,7 @@ const markdown_blocks = [
   "~~~\n---\nup: [[code]]\n~~~",
   "> ~~~\n> [[code]]\n> ~~~",
   "Try\n\n    [[code]]",
+  "<pre>\n[[code]]\n\n[[code]]</pre> [[real]] <code>[[code]]</code>",
   "- [[real]]\n  ~~~\n  [[code]]\n  ~~~\n\nEnd",
 ]
 

@@ -272,6 +272,11 @@ const marks = [
   "é",
   "\u{a0}",
   ".md",
+  "<code>",
+  "</code>",
+  "<pre>",
+  "</pre>",
+  "[^1]:",
 ]
 
 fn jumble(edit rng: random.Rng, size: Int) -> Text {
