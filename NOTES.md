@@ -6,7 +6,6 @@ SPEC.md is silent on these. Each has the answer that the library gives today.
   indented, though PyYAML allows that. So a link on such a line is taken to have no quotes, and a name
   with the string's own quote or a backslash isn't escaped. Allowing it would let one stray quote hide
   the keys after it.
-- **Should HTML be understood?** It isn't, so a link in `<code>` or `<pre>` is edited.
 - **Should `[[paper.pdf.md]]` beat `paper.pdf`?** It doesn't. If both files are in one folder, they
   have one name, and no link can reach either. An exact match could win instead.
 - **Should a tie list every note?** It does. With 2,000 tied notes and 10,000 links to them, the
@@ -34,7 +33,8 @@ SPEC.md is silent on these. Each has the answer that the library gives today.
 - Names, folders and headings are compared without regard to case or to how an accent is encoded. So
   two paths that differ only in case are always a tie.
 - A link is on one line, and its name has no `[`, `]`, `#`, `|` or backtick. A note can have those in
-  its path, but a rename is refused as `unlinkable` if a link would have to spell them.
+  its path, but a rename is refused as `unlinkable` if a link would have to spell them. The same goes
+  for `</code` and `</pre`.
 - `\[[` isn't a link. In a table, `[[name\|label]]` is one.
 - A table starts where a line with a `|` has a divider such as `|---|` under it. Each row is read by
   itself, even an indented one, so code can't run from one row into the next. It can hold a `|`.
@@ -45,9 +45,15 @@ SPEC.md is silent on these. Each has the answer that the library gives today.
 - A link whose heading is missing is listed as broken, but is still a backlink, and a rename keeps it.
 - A heading is matched as it's written, with any marks in it. Of two with one title, the first wins.
 - `[[name#^id]]` reaches the note, and the id isn't checked.
-- Markdown's `[label](address)` links aren't indexed or edited. HTML is plain text, even `<code>`.
-- A `---` on the first line is only a horizontal rule if no key follows it, or if a fence or a `>` is
-  at the margin before the next `---`. In front matter, a block under `|` or `>` is read as Markdown.
+- Markdown's `[label](address)` links aren't indexed or edited.
+- Text from `<code>` to the next `</code>` in its paragraph, heading or table row is code. So is text
+  from a `<pre>` that starts a line to the next `</pre>`, however far that is, and even in a quote, a
+  list or a footnote. The tags can be in any case, and have attributes. Other HTML is plain text.
+- A tag that's never closed, is after a backslash, or is in code or a link opens nothing. That includes
+  a `<pre>` between backticks that are on other lines of its paragraph.
+- A `---` on the first line is only a horizontal rule if no key follows it, or if a fence, a `>` or a
+  `<pre>` is at the margin before the next `---`. In front matter, a block under `|` or `>` is read as
+  Markdown.
 - Links in front matter count, except under `aliases:` or `alias:`. Between YAML's quotes a link is read
   and written with their escapes, as in `'[[Bob''s]]'`.
 - An alias that starts with `/`, `./` or `../` names nothing.

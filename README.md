@@ -82,8 +82,8 @@ dist/c/linkednotes.h describes each call, and hosts/c/test.c makes them all.
 | `[[Plan\|label]]`, `![[Plan]]` | The same as `[[Plan]]` |
 
 A name with two equally near notes is ambiguous, and reaches neither. Aliases are listed in front
-matter, as in `aliases: [Roadmap]`. Fenced, indented and inline code is skipped. NOTES.md has the
-finer rules.
+matter, as in `aliases: [Roadmap]`. Fenced, indented and inline code is skipped, as is what's in
+`<code>` or `<pre>`. A footnote's indented paragraphs aren't code. NOTES.md has the finer rules.
 
 **A rename keeps front matter valid,** and never adds quotes. YAML takes `up: [[a, b]]` for a list in a
 list, so a link there that isn't in quotes, a `|` or `>` block or a comment is only given a name that:
@@ -133,6 +133,7 @@ backward or a text isn't UTF-8.
 | What | How |
 |-|-|
 | Skipping code, and finding links and headings | Examples, and 20,000 random notes that rustdoc also reads (test/commonmark.stet, skipped if there's no rustdoc). Those have no HTML, footnotes, front matter, labels or ragged tables |
+| `<code>` and `<pre>` | Notes built around known code (tests/code.tests) |
 | Footnotes | Random Markdown, which has to read the same in a footnote as at the margin (tests/code.tests) |
 | Which names, folders and headings are the same, which heading is found, and which note an alias or `../` names | Examples, and a slow model over random puts, removals and renames (tests/model.tests) |
 | That a rename isn't refused without cause, edits no more than it has to, and lists the links that start to work | That model |

@@ -1,6 +1,8 @@
 // Splits Markdown into paragraphs and headings, and leaves out its blocks of code. It follows
 // quotes, lists and footnotes, since they decide what an indented line is and where a fence ends.
 
+import ./html
+import ./inlines { Cursor }
 import ./line { Fence, Line, code_indent }
 import ./span { Span, line_at }
 
@@ -39,25 +41,47 @@ spec fn Reader.is_before(self, end: Int) -> Bool {
 pub fn read(text: [u8], start: Size, margin: Int = 0) -> List<Block> {
   claim every block in result { block.span.end <= text.size }
 
-  var reader = Reader {}, at = start
+  pres = html.Elements(:pre, text, start)
+  var reader = Reader {}, at = start, cursor = Cursor(text, Span { start: 0, end: 0 })
   while at < text.size {
-    invariant reader.is_before(min(at, text.size))
+    invariant reader.is_before(min(at, text.size)) and cursor.paragraph.end <= text.size
+    decreases text.size - at
 
     (span, next) = line_at(text, at)
-    var line = Line(span.of(text))
-    _ = line.take_indent(margin)
-    reader.add_line(line, span)
     at = next
+    var line = line_within(span.of(text), margin)
+    depth = reader.take_marks(edit line, span) else continue
+
+    tag = span.start + line.at
+    if pres.inside(text, tag) is not none
+        and not reader.is_in_code(line, span, text, margin, edit cursor)
+        and pres.end(text, tag) is some(end) {
+      reader.close_to(depth)
+      at = reader.resume(text, end)
+    } else {
+      reader.add_text(line, span, depth)
+    }
   }
 
   reader.end_paragraph()
   reader.blocks
 }
 
-fn Reader.add_line(edit self, take line: Line, span: Span) {
+fn line_within(text: [u8], margin: Int) -> Line {
+  claim result.size() == text.size
+
+  var line = Line(text)
+  _ = line.take_indent(margin)
+  line
+}
+
+// Reads the marks of a line's containers, and returns how many it's in. Returns none if nothing is
+// left to read, as the line is in a fence or underlines a heading.
+fn Reader.take_marks(edit self, edit line: Line, span: Span) -> Size? {
   require line.size() == span.size()
   proved require @is_before(span.start)
-  claim @is_before(span.end)
+  claim @is_before(span.start + line.at) and (@paragraph?.last_line.end else 0) <= span.start
+  claim line.size() == span.size()
 
   var depth = @continued_depth(edit line)
 
@@ -67,17 +91,25 @@ fn Reader.add_line(edit self, take line: Line, span: Span) {
 
   if @fence is some(fence) and depth == @containers.size {
     if line.closes(fence) { @fence = none }
-    return
+    return none
   }
 
   @fence = none
   if depth == @containers.size and @paragraph is some(title) and line.underline_level() is some(n) {
     @blocks.push(Block { kind: :heading(n), span: title.span() })
     @paragraph = none
-    return
+    return none
   }
 
-  depth = @open_containers(edit line, span, depth)
+  @open_containers(edit line, span, depth)
+}
+
+// Reads what's left of a line that's in `depth` containers.
+fn Reader.add_text(edit self, line: Line, span: Span, depth: Size) {
+  require line.size() == span.size()
+  proved require @is_before(span.end) and (@paragraph?.last_line.end else 0) <= span.start
+  claim @is_before(span.end)
+
   rest = span.part(line.at, span.size())
   if depth == @containers.size and continues_paragraph(line) and @add_table_row(line, rest) {
     return
@@ -97,6 +129,62 @@ fn Reader.add_line(edit self, take line: Line, span: Span) {
   } else {
     @paragraph = Paragraph { last_line: rest, has_bar: line.rest().has('|') }
   }
+}
+
+// Returns true if what's left of a line is indented code, or is in code that opened on an earlier
+// line of its paragraph. The cursor is kept between calls, so that no paragraph is read many times.
+fn Reader.is_in_code(
+  self,
+  line: Line,
+  span: Span,
+  text: [u8],
+  margin: Int,
+  edit cursor: Cursor,
+) -> Bool {
+  require line.size() == span.size() and span.end <= text.size and cursor.paragraph.end <= text.size
+  proved require (@paragraph?.last_line.end else 0) <= span.start
+  claim cursor.paragraph.end <= text.size
+
+  open = @paragraph else return line.indent() >= code_indent and not @is_in_table
+  if cursor.paragraph.end <= span.start {
+    cursor = Cursor(text, @whole_paragraph(text, span.start, margin) else return false)
+  }
+
+  cursor.is_in_code(text, open.span().start, span.start + line.at)
+}
+
+// Reads ahead from `start`, to see how far the open paragraph would go if it had no `<pre>`.
+fn Reader.whole_paragraph(self, text: [u8], start: Size, margin: Int) -> Span? {
+  proved require (@paragraph?.last_line.end else 0) <= min(start, text.size)
+  claim if result is some(span) { span.end <= text.size }
+
+  var ahead = Reader { containers: @containers, quotes: @quotes, paragraph: @paragraph }, at = start
+  while at < text.size and ahead.blocks.is_empty() {
+    invariant ahead.is_before(min(at, text.size))
+
+    (span, next) = line_at(text, at)
+    var line = line_within(span.of(text), margin)
+    if ahead.take_marks(edit line, span) is some(depth) { ahead.add_text(line, span, depth) }
+    at = next
+  }
+
+  ahead.end_paragraph()
+  ahead.blocks.first()?.span
+}
+
+// Starts a paragraph with any text that's after a `</pre>`, and returns where the next line starts.
+fn Reader.resume(edit self, text: [u8], end: Size) -> Size {
+  require end <= text.size
+  proved require @is_before(end)
+  claim end <= result <= text.size and @is_before(result)
+
+  if end == text.size { return end }
+  (rest, next) = line_at(text, end)
+  if not Line(rest.of(text)).is_blank() {
+    @paragraph = Paragraph { last_line: rest, has_bar: rest.of(text).has('|') }
+  }
+
+  next
 }
 
 fn continues_paragraph(line: Line) -> Bool {

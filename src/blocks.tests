@@ -70,6 +70,17 @@ test "only a whole label that starts a line, outside code, opens a footnote" {
   expect outline(each("    [^1]: no", "```\n[^1]: no\n```") + "\n\n    no") == []
 }
 
+test "a <pre> hides all up to its end, and what's after that on the line is a paragraph" {
+  expect outline("a\n<pre>\n```\n\n</pre> # b\nc") == ["a", " # b\nc"]
+  expect outline("<div>\n    <pre>no</pre>\n\n    <pre>\n\nb</pre>") == ["<div>", "b</pre>"]
+  expect outline("- <pre>\nno\n</pre>\n\n    a") == ["a"]
+}
+
+test "a backtick only hides a <pre> if it's closed in the same paragraph" {
+  expect outline("`a\n<pre>`\n\nb</pre>") == ["`a\n<pre>`", "b</pre>"]
+  expect outline("`a\n<pre>\n{each("", "-", "# ")}\n`</pre>") == ["`a"]
+}
+
 test "each row of a table is a block" {
   expect outline("| a |\n|---|\n| b |") == ["| a |", "|---|", "| b |"]
   expect outline("a\nb\nc | d\n:-|--\ne | f\ng") == ["a\nb", "c | d", ":-|--", "e | f", "g"]

@@ -2,6 +2,7 @@
 // the text that may have links.
 
 import ./blocks
+import ./html
 import ./line { Line }
 import ./quoting { Quoting }
 import ./span { Span, line_at }
@@ -60,9 +61,15 @@ fn could_be_yaml(text: [u8], spans: [Span]) -> Bool {
   lines = spans.map(span => Line(span.of(text)))
   first = lines.first_where(line => line.rest().first() is not none | some('#')) else return false
   (key, value) = first.rest().cut(':')
-  value is not none and not key.contains("[[") and not lines.any(line => {
-    line.indent() == 0 and (line.opening_fence() is not none or line.rest().starts_with(">"))
-  })
+  value is not none
+    and not key.contains("[[")
+    and not lines.any(line => { line.indent() == 0 and is_only_markdown(line) })
+}
+
+fn is_only_markdown(line: Line) -> Bool {
+  line.opening_fence() is not none
+    or line.rest().starts_with(">")
+    or html.starts_with_tag(line.rest(), :pre)
 }
 
 // An entry is a line that starts with a key, and those under it.

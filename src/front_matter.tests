@@ -39,7 +39,7 @@ test "front matter has to be first, and closed" {
 }
 
 test "what can only be Markdown isn't front matter" {
-  text = each("text", "# Title", "See [[a: b]]", "a: b\n```", "a: b\n> c")
+  text = each("text", "# Title", "See [[a: b]]", "a: b\n```", "a: b\n> c", "a: b\n<pre>")
   expect read("---\n{text}\n---\n") == FrontMatter { body_start: 0 }
   expect aliases("# comment\n\nalias: a\nstray text") == "a"
 }

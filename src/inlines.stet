@@ -1,5 +1,6 @@
 // Finds the double-bracket links in a paragraph, and passes over the code that's quoted in it.
 
+import ./html
 import ./line { run_size }
 import ./quoting { Quoting }
 import ./span { Span }
@@ -44,7 +45,7 @@ pub spec fn Found.is_in(self, note: [u8]) -> Bool {
   (every link in @links { link.is_in(note) }) and every span in @prose { span.end <= note.size }
 }
 
-const special = ascii_set("[`\\")
+const special = ascii_set("[`<\\")
 const link_stop = ascii_set("[]\r\n")
 const name_end = ascii_set("#|")
 const not_in_name = ascii_set("[]`#|\r\n")
@@ -62,6 +63,7 @@ pub fn can_be_name(name: [u8]) -> Bool {
     and name.trim() == name
     and name.find_in(not_in_name) is none
     and not name.ends_with("\\")
+    and not html.could_close(name)
 }
 
 // Reads `block` from left to right, so a link or a piece of code hides whatever starts inside it.
@@ -70,15 +72,15 @@ pub fn Found.scan(edit self, note: [u8], block: Span) {
   claim if (old self).is_in(note) { @is_in(note) }
 
   text = block.of(note)
-  last_runs = last_backtick_runs(text)
+  closers = Closers(text)
   var at = 0, prose = List<Span>(), prose_start = 0
   while at < text.size {
     at += text[at..].find_in_or_end(special)
     if at == text.size { break }
 
     var end: Int? = none
-    if text[at] == '`' {
-      end = code_end(text, at, last_runs)
+    if text[at] is '`' | '<' {
+      end = closers.code_end(text, at)
     } else if link_at(note, block.part(at, text.size)) is some(link) {
       @links.push(link)
       end = at + link.span.size()
@@ -96,7 +98,8 @@ pub fn Found.scan(edit self, note: [u8], block: Span) {
   @prose.append(web_links.without_labeled_links(note, prose))
 }
 
-// Returns the size of an escape, a row of backticks or a bracket that turned out to be plain text.
+// Returns the size of an escape, a row of backticks or another mark that turned out to be plain
+// text.
 fn literal_size(text: [u8]) -> Size {
   claim if not text.is_empty() { 1 <= result <= text.size }
 
@@ -104,6 +107,25 @@ fn literal_size(text: [u8]) -> Size {
     ['\\', escaped, ..] if special.has(escaped) => 2
     ['`', ..] => run_size(text, '`')
     else => 1
+  }
+}
+
+// What there is in one paragraph to close a piece of code.
+type Closers { last_runs: Map<Size, Size>, elements: html.Elements }
+
+fn Closers.new(text: [u8]) -> Closers {
+  Closers { last_runs: last_backtick_runs(text), elements: html.Elements(:code, text, 0) }
+}
+
+// Returns the end of the code that opens at `start`, if any does.
+fn Closers.code_end(self, text: [u8], start: Size) -> Size? {
+  require start < text.size
+  claim if result is some(end) { start < end <= text.size }
+
+  if text[start] == '`' {
+    backticks_end(text, start, @last_runs)
+  } else {
+    @elements.end(text, start)
   }
 }
 
@@ -122,9 +144,9 @@ fn last_backtick_runs(text: [u8]) -> Map<Size, Size> {
 }
 
 // Returns the end of the code that opens at `start`, which is closed by as many backticks.
-fn code_end(text: [u8], start: Size, last_runs: Map<Size, Size>) -> Size? {
-  require start < text.size
-  claim if result is some(end) { start <= end <= text.size }
+fn backticks_end(text: [u8], start: Size, last_runs: Map<Size, Size>) -> Size? {
+  require start < text.size and text[start] == '`'
+  claim if result is some(end) { start < end <= text.size }
 
   opening = run_size(text[start..], '`')
   if (try last_runs.get(opening)) <= start { return none }
@@ -138,6 +160,37 @@ fn code_end(text: [u8], start: Size, last_runs: Map<Size, Size>) -> Size? {
   }
 
   none
+}
+
+// Goes through a paragraph as `scan` does, to say which places in it are code.
+pub type Cursor { pub readonly paragraph: Span, closers: Closers, at: Size }
+
+pub fn Cursor.new(note: [u8], paragraph: Span) -> Cursor {
+  require paragraph.end <= note.size
+
+  Cursor { paragraph, closers: Closers(paragraph.of(note)), at: 0 }
+}
+
+// Returns true if code that opens from `start` on runs past `place`. Later calls ask about later
+// places, so nothing is read twice.
+pub fn Cursor.is_in_code(edit self, note: [u8], start: Size, place: Size) -> Bool {
+  require @paragraph.end <= note.size
+  claim @paragraph == old @paragraph
+
+  text = @paragraph.of(note)
+  wanted = place - @paragraph.start
+  if wanted >= text.size { return false }
+
+  var at = max(@at, start - @paragraph.start)
+  while at < wanted {
+    decreases wanted - at
+
+    rest = text[at..]
+    at = @closers.code_end(text, at) else (at + (link_size(rest) else literal_size(rest)))
+  }
+
+  @at = at
+  at > wanted
 }
 
 // Returns the size of the link that `text` starts with, if there's one.

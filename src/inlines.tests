@@ -46,6 +46,15 @@ test "backticks that are never closed quote nothing" {
   expect names("`` [[a]] ` [[b]] ```") == ["a", "b"]
 }
 
+test "a tag that's never finished opens no code" {
+  expect names(each("<code [[a]] </code>", "<code </code> [[a]] </code>", "<code '> [[a]] </code>"))
+    == ["a"]
+}
+
+test "a name can't close code that was left open before its link" {
+  expect not can_be_name(each("a</code>", "a</PRE >")) and can_be_name(each("<code>", "a</b>"))
+}
+
 test "prose is what's left between links and code" {
   text = "a [[b]] c `d`[[e]] [f]"
   expect scan_all(text).prose.map(span => shown(span, text)) == ["a ", " c ", " [f]"]

@@ -112,6 +112,9 @@ static const char *hostile[][3] = {
     {"---\na: ", "[", "'[[x]]',"},                {"---\na: |\n", " - x\n", "\n"},
     {"---\n", "a: b\n", " [[x \n"},               {"", "[a](`b`", ")"},
     {"", "[^a]: ", "x\n\n"},                      {"", "[^a]: b\n", "\t[^"},
+    {"", "<code>", "\n<pre>"},                    {"", "<code '\"", "</code \""},
+    {"", "<code>\n<pre></pre>", "`\n<pre>`</pre>"}, {"", "`\n<pre>`", "</pre>"},
+    {"", "> ", "a\n<pre></pre>"},
 };
 
 static void try_hostile_note(const char *const pieces[3]) {
