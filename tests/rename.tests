@@ -154,6 +154,22 @@ test "a rename is refused if it would overwrite a note or strand a link" {
   expect index.plan_rename("a.md", to) succeeds
 }
 
+test "a file and the note that's named after it each have their own links" {
+  files = [("paper.pdf", ""), ("paper.pdf.md", "![[paper.pdf]]"), ("a.md", "[[paper.pdf.md]]")]
+  index = index_of(files_of(files))
+  expect index.broken_links() == []
+  expect index.backlinks("paper.pdf").map(link => link.place.path) == ["paper.pdf.md"]
+  expect index.backlinks("paper.pdf.md").map(link => link.place.path) == ["a.md"]
+
+  expect index.plan_rename("paper.pdf", "b.pdf").notes.map(note => note.edits.size) == [1]
+  expect renamed(files, "paper.pdf", "b.pdf").get("paper.pdf.md") == "![[b.pdf]]"
+}
+
+test "a note can be named after a file that's beside it" {
+  files = [("paper.pdf", ""), ("Notes.md", ""), ("a.md", "[[Notes]] ![[paper.pdf]]")]
+  expect renamed(files, "Notes.md", "paper.pdf.md").get("a.md") == "[[paper.pdf.md]] ![[paper.pdf]]"
+}
+
 test "a folder's notes move together, so the links among them mostly stay as they are" {
   var files = files_of([
     ("a/x.md", "[[n]] [[./sub/y]] [[/a/n]] [[../n]]"),
