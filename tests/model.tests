@@ -47,6 +47,8 @@ fn parts_of(path: Str) -> List<Text> {
   folded(path).trim_suffix(".md").split('/').map(part => copy part)
 }
 
+fn has_md(name: Str) -> Bool { folded(name).ends_with(".md") }
+
 fn folders_of(path: Str) -> List<Text> {
   var parts = parts_of(path)
   _ = parts.pop()
@@ -80,9 +82,17 @@ fn answers_to(path: Str, text: Str, name: Str, from: Str) -> Bool {
   place == parts_of(path)
 }
 
+// Where one folder has both X and X.md, a name whose last part is one of them isn't the other's.
+fn means_its_neighbor(path: Str, name: Str, all: [Text]) -> Bool {
+  parts_of(path).last() == parts_of(name).last()
+    and has_md(path) != has_md(name)
+    and all.any(other => parts_of(other) == parts_of(path) and has_md(other) == has_md(name))
+}
+
 fn nearest_notes(files: Files, from: Str, name: Str) -> List<Text> {
   if name.is_empty() { return [from] }
-  all = files.filter((path, text) => answers_to(path, text, name, from)).keys()
+  named = files.filter((path, text) => answers_to(path, text, name, from)).keys()
+  all = named.filter(path => not means_its_neighbor(path, name, named))
   least = all.map(path => distance(from, path)).min()
   all.filter(path => distance(from, path) == least).sorted()
 }
@@ -166,16 +176,16 @@ fn expect_safe(plan: Plan, before: Files, after: Files) {
 }
 
 fn twins(files: Files, path: Str) -> List<Text> {
-  files.keys().filter(other => parts_of(other) == parts_of(path))
+  files.keys().filter(other => folded(other) == folded(path))
 }
 
 // Renames a note or a folder, and expects that to be safe, or to be refused for a true reason.
 fn try_rename(edit files: Files, edit index: Index, from: Str, to: Str, is_folder: Bool) {
   var new_paths = Map<Text, Text>()
   for path, _ in files {
-    if path.strip_prefix(if is_folder { "{from}/" } else { from }) is some(rest) and from != to {
-      new_paths[path] = if is_folder { "{to}/{rest}" } else { to }
-    }
+    if from == to { break }
+    if is_folder and path.strip_prefix("{from}/") is some(rest) { new_paths[path] = "{to}/{rest}" }
+    if not is_folder and path == from { new_paths[path] = to }
   }
 
   is_taken = new_paths.any((path, new_path) => twins(files, new_path).any(twin => twin != path))
@@ -235,7 +245,8 @@ test "they also agree where a crowd of notes have one name" (seed: u32) {
   set_time_limit(120s)
   var rng = random.new(seed), files = any_files(edit rng)
   while files.count((path, _) => path.ends_with("n.md")) < 24 {
-    files["{pick(edit rng, folders)}{pick(edit rng, folders[1..])}n.md"] = "---\nalias: \n---"
+    folder = pick(edit rng, folders) + pick(edit rng, folders[1..])
+    files[folder + pick(edit rng, ["n.md", "n.md", "n"])] = "---\nalias: \n---"
   }
 
   var index = index_of(files)

@@ -1,5 +1,5 @@
 // Draws notes at random. There are few names and folders, so that they often clash, and some differ
-// only in case or in how an accent is encoded.
+// only in case, in how an accent is encoded, or in a final `.md`.
 
 import random
 import ./helpers { Files }
@@ -13,7 +13,7 @@ const titles = ["Été", "e\u{301}tÉ", "a b", "A  B"]
 pub fn pick(edit rng: random.Rng, choices: [Str]) -> Text { choices[rng.below(choices.size)] }
 
 pub fn any_path(edit rng: random.Rng) -> Text {
-  "{pick(edit rng, folders)}{pick(edit rng, stems)}.md"
+  "{pick(edit rng, folders)}{pick(edit rng, stems)}{pick(edit rng, [".md", ".md", ".MD", ""])}"
 }
 
 fn any_name(edit rng: random.Rng) -> Text {
