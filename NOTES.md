@@ -6,14 +6,13 @@ SPEC.md is silent on these. Each has the answer that the library gives today.
   indented, though PyYAML allows that. So a link on such a line is taken to have no quotes, and a name
   with the string's own quote or a backslash isn't escaped. Allowing it would let one stray quote hide
   the keys after it.
-- **Should `[[paper.pdf.md]]` beat `paper.pdf`?** It doesn't. If both files are in one folder, they
-  have one name, and no link can reach either. An exact match could win instead.
 - **Should a tie list every note?** It does. With 2,000 tied notes and 10,000 links to them, the
   broken links take 1 GB, and running out of memory aborts the caller. A limit would change the API.
 
 ## Rules that must always hold
 1. After a rename's edits are applied, every link that worked still reaches the same note, even one
-   that the new name would have captured. If no edits can do that, the rename is refused.
+   that the new name would have captured, is in a footnote, or is to a file beside one of nearly the same
+   name. If no edits can do that, the rename is refused.
 2. A rename changes none of my text outside links.
 3. A name goes to the nearest note that has it. If two are equally near I'm told so, and neither is
    picked for me.
@@ -32,6 +31,8 @@ SPEC.md is silent on these. Each has the answer that the library gives today.
 - A note's titles are its file's name without `.md`, and its aliases. Its first heading isn't one.
 - Names, folders and headings are compared without regard to case or to how an accent is encoded. So
   two paths that differ only in case are always a tie.
+- Where one folder has both X and X.md, a name whose last part is one of them never means the other,
+  even by an alias, and a tie with further notes leaves the other out. Across folders, they still tie.
 - A link is on one line, and its name has no `[`, `]`, `#`, `|` or backtick. A note can have those in
   its path, but a rename is refused as `unlinkable` if a link would have to spell them. The same goes
   for `</code` and `</pre`.
@@ -72,8 +73,8 @@ SPEC.md is silent on these. Each has the answer that the library gives today.
   the old one's `.md`, its leading `/` or `./`, and as many folders, where it can.
 - A new name is always a spelling of the note's path, and never one of its aliases.
 - If several links stand in a rename's way, the refusal is about the first, by path and then position.
-- A rename is refused as `taken` if a note would land on another's path, whatever its case and with or
-  without `.md`, even if that one is moving too. A rename into an existing folder merges the two.
+- A rename is refused as `taken` if a note would land on another's path, whatever its case, even if
+  that one is moving too. A rename into an existing folder merges the two.
 - The small caller skips hidden files and symbolic links, and only reads `.md` files. So it refuses a
   rename to a hidden path or through a symbolic link, and one that adds or drops `.md`. A folder's
   rename leaves the old folders in place, with whatever was skipped.

@@ -78,6 +78,7 @@ dist/c/linkednotes.h describes each call, and hosts/c/test.c makes them all.
 | `[[Plan]]`, `[[plan.md]]` | The note with that name or alias that's the fewest folders away |
 | `[[work/Plan]]` | The nearest Plan that's in a folder called work |
 | `[[/Plan]]`, `[[./Plan]]`, `[[../Plan]]` | The note at that path, from the top folder or the note's own |
+| `[[paper.pdf]]`, `[[paper.pdf.md]]` | Where one folder has both, the file that's spelled out |
 | `[[Plan#Goals]]`, `[[#Goals]]` | A heading, in that note or this one |
 | `[[Plan\|label]]`, `![[Plan]]` | The same as `[[Plan]]` |
 
@@ -117,7 +118,8 @@ src/safe_plan.stet and src/right_answers.stet have the exact terms.
   Otherwise `apply_edits` only fails if they're out of order or don't find their old bytes, which
   can't happen with a plan's own text. That a changed text has another checksum (XXH64) is only tested.
 - **A name goes to the nearest note,** however many have it, and its heading is looked for there.
-  The name is ambiguous exactly when two are the nearest, and then all the nearest are listed.
+  Of X and X.md in one folder, only the one that it spells out counts. The name is ambiguous exactly
+  when two notes are left, and then all of those are listed.
 - **Backlinks** are all the links in other notes that reach the note, and no others. The broken links
   include each one that's ambiguous or has no note. Whether a heading is missing is only tested.
 - **The order of saving** doesn't change which note a link reaches, since the index's tables always
@@ -135,7 +137,7 @@ backward or a text isn't UTF-8.
 | Skipping code, and finding links and headings | Examples, and 20,000 random notes that rustdoc also reads (test/commonmark.stet, skipped if there's no rustdoc). Those have no HTML, footnotes, front matter, labels or ragged tables |
 | `<code>` and `<pre>` | Notes built around known code (tests/code.tests) |
 | Footnotes | Random Markdown, which has to read the same in a footnote as at the margin (tests/code.tests) |
-| Which names, folders and headings are the same, which heading is found, and which note an alias or `../` names | Examples, and a slow model over random puts, removals and renames (tests/model.tests) |
+| Which names, folders and headings are the same, which files are an X and its X.md, which heading is found, and which note an alias or `../` names | Examples, and a slow model over random puts, removals and renames (tests/model.tests) |
 | That a rename isn't refused without cause, edits no more than it has to, and lists the links that start to work | That model |
 | That the order of saving changes no list, mention, plan or refusal | A fresh index against one with a past (tests/order.tests) |
 | Odd paths and bytes that aren't UTF-8, through every export | tests/any_bytes.tests |

@@ -17,7 +17,7 @@ must terminate
 import ./src/catalog { Address, Catalog, Reach, keys_of }
 import ./src/edits
 import ./src/mentions { Titles }
-import ./src/names
+import ./src/names { LinkKey }
 import ./src/note as notes { KeyedLink, Note, is_catalog_of }
 import ./src/problem
 import ./src/rename
@@ -111,7 +111,7 @@ fn add_linker(edit linkers: Map<Text, Set<Text>>, path: Str, links: [KeyedLink])
         == (is_linker(old linkers, key, other) or other == path and has_link(links[..i], key))
     }
 
-    if link.key is some(key) { linkers.get_or_insert(key, Set()).add(path) }
+    if link.key is some(key) { linkers.get_or_insert(key.name, Set()).add(path) }
   }
 }
 
@@ -130,9 +130,9 @@ fn remove_linker(edit linkers: Map<Text, Set<Text>>, path: Str, links: [KeyedLin
 
     // An earlier link with the same key may have emptied its entry.
     key = link.key else continue
-    edit paths = linkers.get(key) else continue
+    edit paths = linkers.get(key.name) else continue
     paths.swap_remove(path)
-    if paths.is_empty() { linkers.swap_remove(key) }
+    if paths.is_empty() { linkers.swap_remove(key.name) }
   }
 }
 
@@ -201,7 +201,7 @@ export fn Index.backlinks(self, path: [u8]) -> List<Link> fails Problem {
       invariant @has_backlinks(found, note, note.links[..j], target.address.path)
 
       key = link.key else continue
-      if keys.has(key)
+      if keys.has(key.name)
           and notes.reach(@catalog, note.address, link.key) == :one(target.address.path) {
         found.push(@describe(note, link))
       }
@@ -234,13 +234,13 @@ fn Index.linkers_of(self, target: Note, keys: Set<Text>) -> List<Text> {
 
   prove every source, note in @notes {
     every link in note.links {
-      if link.key is some(key) and keys.has(key) { sources.has(source) }
+      if link.key is some(key) and keys.has(key.name) { sources.has(source) }
     }
   }
 
-  prove every from: Address, link_key: Text? {
+  prove every from: Address, link_key: LinkKey? {
     if notes.leads_to(@notes, from, link_key, :one(target.address.path)) {
-      if link_key is some(key) { keys.has(key) } else { from.path == target.address.path }
+      if link_key is some(key) { keys.has(key.name) } else { from.path == target.address.path }
     }
   }
 
@@ -386,7 +386,7 @@ fn Index.follow(self, note: Note, link: KeyedLink) -> Destination {
   @destination(note.address, link.key, heading)
 }
 
-fn Index.destination(self, from: Address, key: Text?, heading: Text?) -> Destination {
+fn Index.destination(self, from: Address, key: LinkKey?, heading: Text?) -> Destination {
   proved require key is not none or @notes.has(from.path)
   claim reach_of(result) == notes.reach(@catalog, from, key)
   claim @is_right(result, from, key)
@@ -394,9 +394,9 @@ fn Index.destination(self, from: Address, key: Text?, heading: Text?) -> Destina
   path = match notes.reach(@catalog, from, key) {
     :nothing => return :missing_note
     :tied => {
-      name = key else never
-      paths = @catalog.nearest_paths(from, name)
-      proof notes.tied_notes(@catalog, @notes, from, name, paths)
+      wanted = key else never
+      paths = @catalog.meant_paths(from, wanted)
+      proof notes.tied_notes(@catalog, @notes, from, wanted, paths)
       return :ambiguous(paths)
     }
     :one(only) => only

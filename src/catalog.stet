@@ -3,10 +3,13 @@
 part proofs/catalog
 
 import unicode
-import ./names
+import ./names { LinkKey }
 
 // Where a name leads: to no note, to the one at a path, or to several that are equally near.
 pub type Reach = nothing | one(Text) | tied
+
+// The nearest notes with a name: none, one, or at least these two.
+type Nearest = nothing | one(Text) | several(Text, Text)
 
 // A note's path, with its folder in the form that distances are measured in.
 pub type Address { depth: Int, folder_key: Text, pub readonly path: Text }
@@ -24,8 +27,9 @@ pub fn Address.new(path: Str) -> Address {
 
 fn folder_key_of(path: Str) -> Text { unicode.name_key("/{names.folder_of(path)}") }
 
-// To a proof this is none if memory runs out, so a claim that calls it always has a value.
+// To a proof these are none if memory runs out, so a claim that calls them always has a value.
 fn known_folder_key(path: Str) -> Text? { folder_key_of(path) }
+fn known_path_key(path: Str) -> Text? { path_key(path) }
 
 pub spec fn Address.distance_to(self, other: Address) -> Int {
   opaque
@@ -48,22 +52,59 @@ pub spec fn is_nearest(holder: Address, holders: [Address], from: Address) -> Bo
   every other in holders { from.distance_to(holder) <= from.distance_to(other) }
 }
 
-// A note is only picked if every other one is farther away, and a tie is only reported if two notes
-// are the nearest.
-pub spec fn is_right(reach: Reach, holders: [Address], from: Address) -> Bool {
+// Where one folder has both X and X.md, a name whose last part is one of them isn't the other's.
+pub spec fn gives_way(path: Str, other: Str, key: LinkKey) -> Bool {
+  opaque
+  known_path_key(path) is some(full_key)
+    and known_path_key(other) == full_key
+    and has_last_part(full_key, key.name)
+    and names.has_extension(path) != key.has_extension
+    and names.has_extension(other) == key.has_extension
+}
+
+fn has_last_part(full_key: Str, key: Str) -> Bool {
+  unicode.trim(names.file_name(full_key)) == unicode.trim(names.file_name(key))
+}
+
+// A name means each of the nearest notes that doesn't give way to another.
+pub spec fn is_meant(holder: Address, holders: [Address], from: Address, key: LinkKey) -> Bool {
+  opaque
+  is_nearest(holder, holders, from) and every other in holders {
+    not (is_nearest(other, holders, from) and gives_way(holder.path, other.path, key))
+  }
+}
+
+// A note is only picked if no other is meant, and a tie is only reported if two notes are.
+pub spec fn is_right(reach: Reach, holders: [Address], from: Address, key: LinkKey) -> Bool {
   match reach {
+    :nothing => holders.is_empty()
+    :one(path) => any holder in holders {
+      holder.path == path
+        and every other in holders { is_meant(other, holders, from, key) == (other == holder) }
+    }
+    :tied => any a in holders {
+      any b in holders {
+        a != b and is_meant(a, holders, from, key) and is_meant(b, holders, from, key)
+      }
+    }
+  }
+}
+
+spec fn is_by_distance(found: Nearest, holders: [Address], from: Address) -> Bool {
+  match found {
     :nothing => holders.is_empty()
     :one(path) => any holder in holders {
       holder.path == path and every other in holders {
         other == holder or from.distance_to(holder) < from.distance_to(other)
       }
     }
-    :tied => any a in holders {
-      any b in holders {
-        a != b and is_nearest(a, holders, from) and is_nearest(b, holders, from)
-      }
-    }
+    :several(first, second) =>
+      has_nearest(first, holders, from) and has_nearest(second, holders, from)
   }
+}
+
+spec fn has_nearest(path: Text, holders: [Address], from: Address) -> Bool {
+  any holder in holders { holder.path == path and is_nearest(holder, holders, from) }
 }
 
 // A note is listed under each way to write its path, so that any name takes one lookup.
@@ -178,21 +219,93 @@ fn delete(edit holders: List<Address>, address: Address) {
 const few = 16
 
 // Returns where a name leads when it's written in the note at `from`, given the name's key.
-pub fn Catalog.reach(self, from: Address, key: Str) -> Reach {
-  claim is_right(result, @holders_of(key), from)
+pub fn Catalog.reach(self, from: Address, key: LinkKey) -> Reach {
+  claim is_right(result, @holders_of(key.name), from, key)
 
-  holders = @holders.get(key) else return :nothing
+  holders = @holders.get(key.name) else return :nothing
+  match nearest_of_many(holders, from) {
+    :nothing => :nothing
+    :one(path) => {
+      proof only_nearest_is_meant(path, holders, from, key)
+      :one(path)
+    }
+    :several(a, b) => {
+      // Unless one could give way to the other, a large tie needn't be listed.
+      if path_key(a) != path_key(b) {
+        proof strangers_tie(a, b, holders, from, key)
+        return :tied
+      }
+
+      paths = @meant_paths(from, key)
+      proof one_stands_for_each(a, holders, from, key)
+      proof meant_decide(paths, holders, from, key)
+      if paths.size == 1 { :one(paths[0]) } else { :tied }
+    }
+  }
+}
+
+fn nearest_of_many(holders: [Address], from: Address) -> Nearest {
+  proved require is_ascending(holders)
+  claim is_by_distance(result, holders, from)
+
   if holders.size <= few { return nearest(holders, from) }
 
   found = shortlist(holders, from)
-  reach = nearest(found, from)
-  proof shortlist_decides(reach, found, holders, from)
-  reach
+  answer = nearest(found, from)
+  proof shortlist_decides(answer, found, holders, from)
+  answer
+}
+
+// Returns the paths of all the notes that a name means, in order.
+pub fn Catalog.meant_paths(self, from: Address, key: LinkKey) -> List<Text> {
+  claim names.are_in_order(result) and are_meant(result, @holders_of(key.name), from, key)
+
+  var paths = @nearest_paths(from, key.name)
+  spec all = paths
+  drop_those_giving_way(edit paths, key)
+  proof kept_are_meant(paths, all, @holders_of(key.name), from, key)
+  paths
+}
+
+pub spec fn are_meant(paths: [Text], holders: [Address], from: Address, key: LinkKey) -> Bool {
+  (every holder in holders {
+    paths.has(holder.path) == is_meant(holder, holders, from, key)
+  })
+    and every path in paths {
+      any holder in holders { holder.path == path }
+    }
+}
+
+fn drop_those_giving_way(edit paths: List<Text>, key: LinkKey) {
+  claim if names.are_in_order(old paths) { names.are_in_order(paths) }
+  claim every path: Text {
+    paths.has(path)
+      == ((old paths).has(path) and every other in old paths { not gives_way(path, other, key) })
+  }
+
+  exact = paths.count(path => names.has_extension(path) == key.has_extension)
+  if exact == 0 or exact == paths.size { return }
+
+  winners = Set.of(paths.filter_map(path => {
+    if names.has_extension(path) == key.has_extension { path_key(path) } else { none }
+  }))
+
+  prove every full_key in winners {
+    any other in paths {
+      known_path_key(other) == full_key and names.has_extension(other) == key.has_extension
+    }
+  }
+
+  paths.retain(path => {
+    if names.has_extension(path) == key.has_extension { return true }
+    full_key = path_key(path)
+    not (winners.has(full_key) and has_last_part(full_key, key.name))
+  })
 }
 
 // Returns the paths of all the nearest notes with a name, in order.
 pub fn Catalog.nearest_paths(self, from: Address, key: Str) -> List<Text> {
-  claim result.is_sorted()
+  claim names.are_in_order(result)
   claim if @lists(key, from) { result.has(from.path) } by {
     prove every other: Address { from.distance_to(from) <= from.distance_to(other) } by {
       names.none_is_nearer_than_itself(from.folder_key, other.folder_key)
@@ -206,7 +319,7 @@ pub fn Catalog.nearest_paths(self, from: Address, key: Str) -> List<Text> {
   var paths = List<Text>(), start = 0
   while start < holders.size {
     invariant 0 <= start <= holders.size
-    invariant are_at(paths, holders[..start], from, least)
+    invariant are_at(paths, holders[..start], from, least) and paths.all_distinct(path => path)
 
     (cut, end) = level_at(holders, start, from)
     first = start + holders[start..cut].partition_point(holder => from.steps_to(holder) > least)
@@ -216,11 +329,15 @@ pub fn Catalog.nearest_paths(self, from: Address, key: Str) -> List<Text> {
     }
 
     proof level_is_at(paths, holders, start, first, last, end, from, least)
+    proof level_is_new(paths, holders, start, first, last, from, least)
     paths.append(holders[first..last].map(holder => holder.path))
     start = end
   }
 
-  paths.sorted()
+  spec unsorted = paths
+  paths.sort()
+  proof permutation_distinct(unsorted, paths, path => path)
+  paths
 }
 
 fn least_steps(holders: [Address], from: Address) -> Size? {
@@ -241,10 +358,7 @@ fn least_steps(holders: [Address], from: Address) -> Size? {
 pub spec fn are_nearest(paths: [Text], holders: [Address], from: Address) -> Bool {
   (every holder in holders {
     if is_nearest(holder, holders, from) { paths.has(holder.path) }
-  })
-    and every path in paths {
-      any holder in holders { holder.path == path and is_nearest(holder, holders, from) }
-    }
+  }) and every path in paths { has_nearest(path, holders, from) }
 }
 
 // Returns a few of the holders that have the same nearest note as all of them, or a tie too.
@@ -260,7 +374,9 @@ fn shortlist(holders: [Address], from: Address) -> List<Address> {
     invariant every i in 0..start { stands_in(found, holders[i], from) }
 
     (cut, end) = level_at(holders, start, from)
-    found.extend(holders[max(start, cut - 2)..min(cut + 2, end)])
+
+    // Two on each side would do, but a third shows a tie at once where those are X and X.md.
+    found.extend(holders[max(start, cut - 3)..min(cut + 3, end)])
 
     prove every i in start..end { stands_in(found, holders[i], from) } by {
       cut_stands_in(found, holders, start, cut, end, i, from)
@@ -305,8 +421,8 @@ fn level_at(holders: [Address], start: Size, from: Address) -> (Size, Size) {
   (cut, end)
 }
 
-fn nearest(holders: [Address], from: Address) -> Reach {
-  claim if is_ascending(holders) { is_right(result, holders, from) }
+fn nearest(holders: [Address], from: Address) -> Nearest {
+  claim if is_ascending(holders) { is_by_distance(result, holders, from) }
 
   if holders.is_empty() { return :nothing }
 
@@ -328,5 +444,9 @@ fn nearest(holders: [Address], from: Address) -> Reach {
     }
   }
 
-  if rival is none { :one(holders[best].path) } else { :tied }
+  if rival is some(other) {
+    :several(holders[best].path, holders[other].path)
+  } else {
+    :one(holders[best].path)
+  }
 }

@@ -6,13 +6,18 @@ fn catalog_of(paths: [Str]) -> Catalog {
   catalog
 }
 
-fn Catalog.find(self, from: Str, name: Str) -> Reach {
-  @reach(Address(from), names.key_in(names.folder_of(from), name))
+fn key_at(from: Str, name: Str) -> LinkKey {
+  LinkKey {
+    name: names.key_in(names.folder_of(from), name),
+    has_extension: names.has_extension(name),
+  }
 }
+
+fn Catalog.find(self, from: Str, name: Str) -> Reach { @reach(Address(from), key_at(from, name)) }
 
 fn Catalog.tie(self, from: Str, name: Str) -> List<Text> {
   expect @find(from, name) == :tied
-  @nearest_paths(Address(from), names.key(name))
+  @meant_paths(Address(from), key_at(from, name))
 }
 
 test "a short name goes to the nearest note" {
@@ -31,6 +36,27 @@ test "equally near notes are a tie, which leaves out the farther ones" {
 
 test "notes whose paths differ only in case are a tie" {
   expect catalog_of(["A/b.md", "a/B.md"]).tie("a/x.md", "/a/B") == ["A/b.md", "a/B.md"]
+}
+
+test "where a folder has X and X.md, each name means the one that it spells" {
+  catalog = catalog_of(["a/p.pdf", "a/P.pdf.md", "p.pdf.md"])
+  expect catalog.find("a/x.md", each("p.pdf", "a/P.PDF", "/a/p.pdf", "./p.pdf")) == :one("a/p.pdf")
+  expect catalog.find("a/x.md", each("p.pdf.md", "a/p.pdf.MD", "./p.pdf.md")) == :one("a/P.pdf.md")
+  expect catalog.find("x.md", "p.pdf") == :one("p.pdf.md")
+}
+
+test "that settles no tie with another folder, or with an alias" {
+  var catalog = catalog_of(["a/p.pdf", "b/p.pdf.md"])
+  expect catalog.tie("x.md", each("p.pdf", "p.pdf.md")) == ["a/p.pdf", "b/p.pdf.md"]
+
+  catalog.add("a/p.pdf.md", ["p.pdf", "Paper"])
+  catalog.add("a/p.pdf", ["Paper"])
+  expect catalog.tie("x.md", "p.pdf") == ["a/p.pdf", "b/p.pdf.md"]
+  expect catalog.find("a/x.md", "p.pdf") == :one("a/p.pdf")
+  expect catalog.tie("a/x.md", "Paper") == ["a/p.pdf", "a/p.pdf.md"]
+
+  catalog.add("a/q.md", ["p.pdf"])
+  expect catalog.tie("a/x.md", "p.pdf") == ["a/p.pdf", "a/q.md"]
 }
 
 test "folders in a name narrow it down" {
@@ -81,9 +107,8 @@ test "among many notes with one name, the shortlist gives the same answer as all
   all = paths.map(path => Address(path))
   for _ in 0..30 {
     from = Address(any_path(edit rng))
-    expect catalog.reach(from, "n") == nearest(all, from)
-
     best = all.filter(one => all.all(other => from.steps_to(one) <= from.steps_to(other)))
     expect catalog.nearest_paths(from, "n") == best.map(one => one.path).sorted()
+    expect catalog.find(from.path, "n") == if best is [only] { :one(only.path) } else { :tied }
   }
 }

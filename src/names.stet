@@ -11,6 +11,13 @@ pub fn is_path(path: Str) -> Bool {
   path.split('/').all(part => part != "" and part != "." and part != "..")
 }
 
+// The paths are sorted, and none is there twice.
+pub spec fn are_in_order(paths: [Text]) -> Bool {
+  every j in 0..paths.size {
+    every i in 0..j { paths[i] < paths[j] }
+  }
+}
+
 // Returns a path's folder with its last slash, which is empty for the top folder.
 pub fn folder_of(path: Str) -> Str { path.trim_suffix(file_name(path)) }
 
@@ -22,9 +29,18 @@ pub fn without_extension(name: Str) -> Str {
   if stem.is_blank() or stem.ends_with("/") { name } else { stem }
 }
 
+pub fn has_extension(name: Str) -> Bool {
+  trimmed = unicode.trim(name)
+  without_extension(trimmed).size < trimmed.size
+}
+
 // Two names are the same if they differ only in case, in how an accent is encoded, in blanks at
 // their ends, or in a final `.md`.
 pub fn key(name: Str) -> Text { unicode.name_key(without_extension(unicode.trim(name))) }
+
+// The key of a link's name, with whether the name had a final `.md`. That only matters where one
+// folder has both X and X.md.
+pub data LinkKey { name: Text, has_extension: Bool }
 
 // Two headings are the same if they differ only in case, in how an accent is encoded, or in blanks.
 pub fn heading_key(title: Str) -> Text { unicode.name_key(title.words().list().join(" ")) }

@@ -3,10 +3,12 @@
 part proofs/note
 
 import ./blocks
-import ./catalog { Address, Catalog, Reach, answers_to, are_nearest, is_nearest, is_right }
+import ./catalog {
+  Address, Catalog, Reach, answers_to, are_meant, gives_way, is_meant, is_nearest, is_right,
+}
 import ./front_matter
 import ./inlines
-import ./names
+import ./names { LinkKey }
 import ./span { Span, line_at }
 
 // A piece of a note. Its first line is counted from 1.
@@ -16,7 +18,7 @@ pub data Place { path: Text, line: Size, span: Span }
 pub data Heading { level: u8, title: Text, place: Place }
 
 // The key is that of the link's name. A link such as `[[#heading]]` has none.
-pub data KeyedLink { parts: inlines.Link, key: Text? }
+pub data KeyedLink { parts: inlines.Link, key: LinkKey? }
 
 pub type Note {
   pub readonly address: Address,
@@ -103,8 +105,12 @@ pub fn known_link(parts: inlines.Link, text: [u8], path: Str) -> KeyedLink? {
 }
 
 // Returns the key of a name that's written in the note at `path`.
-pub fn key_of(name: Str, path: Str) -> Text? {
-  if name.is_empty() { none } else { names.key_in(names.folder_of(path), name) }
+pub fn key_of(name: Str, path: Str) -> LinkKey? {
+  if name.is_empty() { return none }
+  LinkKey {
+    name: names.key_in(names.folder_of(path), name),
+    has_extension: names.has_extension(name),
+  }
 }
 
 pub spec fn Note.answers_to(self, key: Str) -> Bool { answers_to(@address.path, @aliases, key) }
@@ -125,40 +131,49 @@ pub spec fn is_nearest_note(notes: Map<Text, Note>, from: Address, key: Str, pat
   }
 }
 
-// A name goes to the nearest note that has it, and is a tie if there are two. A link that has no
-// name goes to its own note.
-pub spec fn leads_to(notes: Map<Text, Note>, from: Address, link_key: Text?, reach: Reach) -> Bool {
+// The note at `path` is among the nearest that have the name, and gives way to none of them.
+pub spec fn is_meant_note(notes: Map<Text, Note>, from: Address, key: LinkKey, path: Str) -> Bool {
+  opaque
+  is_nearest_note(notes, from, key.name, path) and every other, _ in notes {
+    not (is_nearest_note(notes, from, key.name, other) and gives_way(path, other, key))
+  }
+}
+
+// A name goes to the one note that it means, and is a tie if there are two. A link that has no name
+// goes to its own note.
+pub spec fn leads_to(
+  notes: Map<Text, Note>,
+  from: Address,
+  link_key: LinkKey?,
+  reach: Reach,
+) -> Bool {
   opaque
   key = link_key else return reach == :one(from.path)
   match reach {
-    :nothing => every _, note in notes { not note.answers_to(key) }
+    :nothing => every _, note in notes { not note.answers_to(key.name) }
     :one(path) => notes.get(path) is some(note)
-      and note.answers_to(key)
-      and every other_path, other in notes {
-        if other_path != path and other.answers_to(key) {
-          from.distance_to(note.address) < from.distance_to(other.address)
-        }
-      }
+      and note.answers_to(key.name)
+      and every other, _ in notes { is_meant_note(notes, from, key, other) == (other == path) }
     :tied => any a, _ in notes {
       any b, _ in notes {
-        a != b and is_nearest_note(notes, from, key, a) and is_nearest_note(notes, from, key, b)
+        a != b and is_meant_note(notes, from, key, a) and is_meant_note(notes, from, key, b)
       }
     }
   }
 }
 
 // The same as `leads_to` one note, but by what the catalog lists.
-pub spec fn picks(listing: Catalog, from: Address, link_key: Text?, target: Str) -> Bool {
+pub spec fn picks(listing: Catalog, from: Address, link_key: LinkKey?, target: Str) -> Bool {
   opaque
   if link_key is some(key) {
-    is_right(:one(target), listing.holders_of(key), from)
+    is_right(:one(target), listing.holders_of(key.name), from, key)
   } else {
     target == from.path
   }
 }
 
 // Returns where a link leads from the note at `from`.
-pub fn reach(catalog: Catalog, from: Address, link_key: Text?) -> Reach {
+pub fn reach(catalog: Catalog, from: Address, link_key: LinkKey?) -> Reach {
   claim every notes: Map<Text, Note> {
     if is_catalog_of(catalog, notes) { leads_to(notes, from, link_key, result) }
   } by {
@@ -168,7 +183,9 @@ pub fn reach(catalog: Catalog, from: Address, link_key: Text?) -> Reach {
   claim every target: Text {
     picks(catalog, from, link_key, target) == (result == :one(target))
   } by {
-    if link_key is some(key) { one_answer(catalog.holders_of(key), from, result, target) }
+    if link_key is some(key) {
+      one_answer(catalog.holders_of(key.name), from, key, result, target)
+    }
   }
 
   if link_key is some(key) { catalog.reach(from, key) } else { :one(from.path) }

@@ -5,6 +5,7 @@ part safe_plan, proofs/rename
 import ./catalog { Address, Catalog, answers_to, path_key }
 import ./edits { Edit }
 import ./inlines
+import ./names { LinkKey }
 import ./note {
   KeyedLink, Note, Place, is_catalog_of, key_of, known_link, leads_to, picks, picks_by_notes, reach,
   read_alike,
@@ -106,7 +107,9 @@ fn occupant(before: Catalog, move: Move) -> Text? {
   }
 
   paths = before.nearest_paths(Address(move.to), path_key(move.to))
-  copy paths.first_where(path => path != move.from)
+  copy paths.first_where(
+    path => path != move.from and names.has_extension(path) == names.has_extension(move.to)
+  )
 }
 
 fn Change.new_path(self, path: Str) -> Str { @new_paths.get(path) else path }
@@ -146,7 +149,7 @@ fn Change.edits_for(self, note: Note, edit newly_working: List<Place>) -> List<E
 fn repair(
   after: Catalog,
   from: Address,
-  key: Text?,
+  key: LinkKey?,
   target: Str,
   link: inlines.Link,
   note: Note,

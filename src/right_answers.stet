@@ -7,7 +7,7 @@ spec fn is_linker(linkers: Map<Text, Set<Text>>, key: Text, path: Text) -> Bool 
 }
 
 spec fn has_link(links: [KeyedLink], key: Text) -> Bool {
-  any link in links { link.key == key }
+  any link in links { link.key?.name == key }
 }
 
 spec fn reach_of(destination: Destination) -> Reach {
@@ -19,13 +19,13 @@ spec fn reach_of(destination: Destination) -> Reach {
   }
 }
 
-// The destination is in the nearest note that has the name, or else lists all that tie, in order.
-spec fn Index.is_right(self, destination: Destination, from: Address, link_key: Text?) -> Bool {
+// The destination is in the note that the name means, or else lists all that tie, in order.
+spec fn Index.is_right(self, destination: Destination, from: Address, link_key: LinkKey?) -> Bool {
   opaque
   notes.leads_to(@notes, from, link_key, reach_of(destination))
     and if destination is :ambiguous(paths) and link_key is some(key) {
-      paths.is_sorted() and every path: Text {
-        paths.has(path) == notes.is_nearest_note(@notes, from, key, path)
+      names.are_in_order(paths) and every path: Text {
+        paths.has(path) == notes.is_meant_note(@notes, from, key, path)
       }
     } else {
       true

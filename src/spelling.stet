@@ -38,15 +38,13 @@ fn candidates(from: Str, target: Str, written: Str) -> List<Text> {
   all.sort_by(
     name => (
       names.form_of(name) != names.form_of(written),
-      has_extension(name) != has_extension(written),
+      names.has_extension(name) != names.has_extension(written),
       name.count("/") < written.count("/"),
     )
   )
 
   all
 }
-
-fn has_extension(name: Str) -> Bool { names.without_extension(name) != name }
 
 // Returns a name such as `./b.md` or `../a/b.md`.
 fn relative_name(from: Str, target: Str) -> Text {

@@ -144,7 +144,8 @@ test "a change of case needs no edits, and no change needs no move" {
 
 test "a rename is refused if it would overwrite a note or strand a link" {
   index = index_of(files_of([("a.md", "[[b]]"), ("b.md", "")]))
-  expect index.plan_rename("b.md", each("a.md", "A.md", "a")) fails :taken("a.md")
+  expect index.plan_rename("b.md", each("a.md", "A.md", "a.MD")) fails :taken("a.md")
+  expect index.plan_rename("b.md", "a") succeeds
   expect index.plan_rename("b.md", "../b.md") fails :bad_path
   expect index.plan_rename("c.md", "d.md") fails :no_such_note
 

@@ -1,4 +1,5 @@
-// Why a search of a few of the holders gives the answer for all of them.
+// Why a search of a few of the holders gives the answer for all of them, and why a name
+// means the ones that are left when some have given way.
 
 part of catalog
 
@@ -35,9 +36,9 @@ proof fn nearest_in_shortlist(found: [Address], holders: [Address], from: Addres
   }
 }
 
-proof fn shortlist_decides(reach: Reach, found: [Address], holders: [Address], from: Address) {
-  require is_shortlist(found, holders, from), is_right(reach, found, from)
-  claim is_right(reach, holders, from)
+proof fn shortlist_decides(answer: Nearest, found: [Address], holders: [Address], from: Address) {
+  require is_shortlist(found, holders, from), is_by_distance(answer, found, from)
+  claim is_by_distance(answer, holders, from)
 
   nearest_in_shortlist(found, holders, from)
 }
@@ -95,4 +96,99 @@ proof fn level_is_at(
   }
 
   claim are_at(paths + holders[first..last].map(holder => holder.path), holders[..end], from, least)
+}
+
+proof fn one_address_per_path(holders: [Address]) {
+  claim every a in holders {
+    every b in holders { a.path != b.path or a == b }
+  }
+}
+
+proof fn level_is_new(
+  paths: [Text],
+  holders: [Address],
+  start: Int,
+  first: Int,
+  last: Int,
+  from: Address,
+  least: Int,
+) {
+  require 0 <= start <= first <= last <= holders.size, is_ascending(holders)
+  require are_at(paths, holders[..start], from, least), paths.all_distinct(path => path)
+  claim (paths + holders[first..last].map(holder => holder.path)).all_distinct(path => path)
+
+  one_address_per_path(holders)
+  prove every j in 0..holders.size {
+    every i in 0..j { holders[i].path != holders[j].path }
+  }
+
+  prove every j in first..last { not paths.has(holders[j].path) }
+}
+
+proof fn only_nearest_is_meant(path: Text, holders: [Address], from: Address, key: LinkKey) {
+  require is_by_distance(:one(path), holders, from)
+  claim is_right(:one(path), holders, from, key)
+
+  prove not gives_way(path, path, key)
+}
+
+// The note at `path` is this one, or gives way to it.
+spec fn stands_for(holder: Address, path: Text, key: LinkKey) -> Bool {
+  holder.path == path or gives_way(path, holder.path, key)
+}
+
+// A note that another gives way to never gives way itself.
+proof fn one_stands_for_each(path: Text, holders: [Address], from: Address, key: LinkKey) {
+  require has_nearest(path, holders, from)
+  claim any holder in holders {
+    is_meant(holder, holders, from, key) and stands_for(holder, path, key)
+  }
+
+  prove every holder in holders {
+    if is_nearest(holder, holders, from) and gives_way(path, holder.path, key) {
+      is_meant(holder, holders, from, key)
+    }
+  }
+}
+
+proof fn strangers_tie(a: Text, b: Text, holders: [Address], from: Address, key: LinkKey) {
+  require has_nearest(a, holders, from), has_nearest(b, holders, from)
+  require known_path_key(a) != known_path_key(b)
+  claim is_right(:tied, holders, from, key)
+
+  one_stands_for_each(a, holders, from, key)
+  one_stands_for_each(b, holders, from, key)
+  prove every holder in holders {
+    not (stands_for(holder, a, key) and stands_for(holder, b, key))
+  }
+}
+
+proof fn kept_are_meant(
+  kept: [Text],
+  all: [Text],
+  holders: [Address],
+  from: Address,
+  key: LinkKey,
+) {
+  require are_nearest(all, holders, from)
+  require every path: Text {
+    kept.has(path) == (all.has(path) and every other in all { not gives_way(path, other, key) })
+  }
+
+  claim are_meant(kept, holders, from, key)
+
+  one_address_per_path(holders)
+  prove every holder in holders { all.has(holder.path) == is_nearest(holder, holders, from) }
+  prove every path in kept { all.has(path) }
+}
+
+proof fn meant_decide(paths: [Text], holders: [Address], from: Address, key: LinkKey) {
+  require names.are_in_order(paths), are_meant(paths, holders, from, key)
+  require any holder in holders { is_meant(holder, holders, from, key) }
+  claim is_right(if paths.size == 1 { :one(paths[0]) } else { :tied }, holders, from, key)
+
+  one_address_per_path(holders)
+  prove paths.size >= 1
+  prove paths.has(paths[0])
+  if paths.size > 1 { prove paths.has(paths[1]) and paths[0] != paths[1] }
 }

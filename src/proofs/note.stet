@@ -26,20 +26,36 @@ proof fn nearest_holders(holders: [Address], notes: Map<Text, Note>, from: Addre
   }
 }
 
+proof fn meant_holders(holders: [Address], notes: Map<Text, Note>, from: Address, key: LinkKey) {
+  require are_holders(holders, notes, key.name)
+  claim every holder in holders {
+    is_meant(holder, holders, from, key) == is_meant_note(notes, from, key, holder.path)
+  }
+
+  claim every path: Text {
+    if is_meant_note(notes, from, key, path) {
+      any holder in holders { holder.path == path }
+    }
+  }
+
+  nearest_holders(holders, notes, from, key.name)
+}
+
 proof fn holders_decide(
   listing: Catalog,
   notes: Map<Text, Note>,
   from: Address,
-  key: Text,
+  key: LinkKey,
   reach: Reach,
 ) {
-  claim if is_catalog_of(listing, notes) and is_right(reach, listing.holders_of(key), from) {
+  claim if is_catalog_of(listing, notes)
+      and is_right(reach, listing.holders_of(key.name), from, key) {
     leads_to(notes, from, key, reach)
   }
 
   if is_catalog_of(listing, notes) {
-    holders_are_listed(listing, notes, key)
-    nearest_holders(listing.holders_of(key), notes, from, key)
+    holders_are_listed(listing, notes, key.name)
+    meant_holders(listing.holders_of(key.name), notes, from, key)
   }
 }
 
@@ -47,14 +63,14 @@ pub proof fn tied_notes(
   listing: Catalog,
   notes: Map<Text, Note>,
   from: Address,
-  key: Text,
+  key: LinkKey,
   paths: [Text],
 ) {
-  require is_catalog_of(listing, notes), are_nearest(paths, listing.holders_of(key), from)
-  claim every path: Text { paths.has(path) == is_nearest_note(notes, from, key, path) }
+  require is_catalog_of(listing, notes), are_meant(paths, listing.holders_of(key.name), from, key)
+  claim every path: Text { paths.has(path) == is_meant_note(notes, from, key, path) }
 
-  holders_are_listed(listing, notes, key)
-  nearest_holders(listing.holders_of(key), notes, from, key)
+  holders_are_listed(listing, notes, key.name)
+  meant_holders(listing.holders_of(key.name), notes, from, key)
 }
 
 pub proof fn read_alike(a: Note, b: Note) {
@@ -63,29 +79,31 @@ pub proof fn read_alike(a: Note, b: Note) {
   claim every i, link in a.links { known_link(link.parts, a.text, b.address.path) == b.links[i] }
 }
 
-proof fn one_answer(holders: [Address], from: Address, reach: Reach, target: Text) {
-  require is_right(reach, holders, from)
-  claim is_right(:one(target), holders, from) == (reach == :one(target))
+proof fn one_answer(holders: [Address], from: Address, key: LinkKey, reach: Reach, target: Text) {
+  require is_right(reach, holders, from, key)
+  claim is_right(:one(target), holders, from, key) == (reach == :one(target))
 }
 
 proof fn notes_decide(
   holders: [Address],
   notes: Map<Text, Note>,
   from: Address,
-  key: Text,
+  key: LinkKey,
   target: Text,
 ) {
-  require are_holders(holders, notes, key)
-  claim is_right(:one(target), holders, from) == leads_to(notes, from, key, :one(target))
+  require are_holders(holders, notes, key.name)
+  claim is_right(:one(target), holders, from, key) == leads_to(notes, from, key, :one(target))
+
+  meant_holders(holders, notes, from, key)
 }
 
 pub proof fn picks_by_notes(listing: Catalog, notes: Map<Text, Note>) {
   require is_catalog_of(listing, notes)
-  claim every from: Address, link_key: Text?, target: Text {
+  claim every from: Address, link_key: LinkKey?, target: Text {
     picks(listing, from, link_key, target) == leads_to(notes, from, link_key, :one(target))
   } by {
     if link_key is some(key) {
-      notes_decide(listing.holders_of(key), notes, from, key, target)
+      notes_decide(listing.holders_of(key.name), notes, from, key, target)
     }
   }
 }

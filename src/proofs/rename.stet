@@ -28,7 +28,13 @@ spec fn Change.is_for(self, notes: Map<Text, Note>, moves: [Move]) -> Bool {
 }
 
 // A link in `note` that worked goes to the same note from `edited`.
-spec fn Change.keeps_link(self, note: Note, key: Text?, edited: Address, new_key: Text?) -> Bool {
+spec fn Change.keeps_link(
+  self,
+  note: Note,
+  key: LinkKey?,
+  edited: Address,
+  new_key: LinkKey?,
+) -> Bool {
   every target: Text {
     if picks(@before, note.address, key, target) {
       picks(@after, edited, new_key, @new_path(target))
