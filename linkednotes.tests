@@ -116,6 +116,16 @@ test "a link is broken if its note or heading is missing, or it's ambiguous" {
   ]
 }
 
+test "a list of links gives only the first ten notes of a tie, and resolve gives them all" {
+  paths = List.filled_by(2000, i => "p{i.zero_pad(4)}/index.md")
+  var index = index_of([("a.md", "[[index]]\n[[index]]")])
+  for path in paths { index.put(path, "") }
+
+  expect index.broken_links().map(link => link.destination)
+    == List.filled(2, Destination.ambiguous(paths[..10]))
+  expect index.resolve("a.md", "index") == :ambiguous(paths)
+}
+
 test "a new link is given the shortest name that works" {
   index = index_of([("a/n.md", ""), ("b/n.md", ""), ("C#.md", "")])
   expect index.name_for("a/x.md", "a/n.md") == "n" and index.name_for("a/x.md", "b/n.md") == "b/n"
