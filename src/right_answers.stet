@@ -32,8 +32,14 @@ spec fn Index.is_right(self, destination: Destination, from: Address, link_key: 
     }
 }
 
+// A link's size doesn't grow with the number of notes.
+spec fn is_brief(link: Link) -> Bool {
+  if link.destination is :ambiguous(paths) { paths.size <= 10 } else { true }
+}
+
 spec fn Index.describes(self, link: Link, note: Note, found: KeyedLink) -> Bool {
-  link.place.path == note.address.path
+  is_brief(link)
+    and link.place.path == note.address.path
     and link.place.span == found.parts.span
     and @is_right(link.destination, note.address, found.key)
 }

@@ -149,6 +149,40 @@ static void try_aliases(const char *word, const char *alias) {
   free(text);
 }
 
+// A list holds ten paths for each link, with no spare room for the rest of its tie.
+static void expect_brief(linkednotes_LinkList links, size_t count) {
+  assert(links.size == count);
+  for (size_t i = 0; i < count; i++) {
+    const linkednotes_Destination *to = &links.data[i].destination;
+    assert(to->kind == linkednotes_Destination_ambiguous);
+    assert(to->ambiguous.size == 10 && to->ambiguous.capacity < 20);
+  }
+  linkednotes_drop_LinkList(&links);
+}
+
+static void try_large_tie(void) {
+  enum { tie_count = 2000, link_count = 10000 };
+  char path[30], *text = malloc(link_count * sizeof "[[index]]\n"), *end = text;
+  for (int i = 0; i < link_count; i++) end = stpcpy(end, "[[index]]\n");
+
+  linkednotes_Index index;
+  linkednotes_Index_new(&index);
+  put(&index, "a.md", text);
+  for (int i = 0; i < tie_count; i++) {
+    sprintf(path, "p%04d/index.md", i);
+    put(&index, path, "");
+  }
+
+  expect_brief(linkednotes_Index_broken_links(&index), link_count);
+  lap("broken links, of which 10,000 are to 2,000 notes that tie");
+  linkednotes_LinkListOrProblem links = linkednotes_Index_links(&index, bytes("a.md"));
+  assert(links.kind == linkednotes_LinkListOrProblem_ok);
+  expect_brief(links.ok, link_count);
+  lap("the links of the note that has them");
+  linkednotes_drop_Index(&index);
+  free(text);
+}
+
 int main(void) {
   setvbuf(stdout, NULL, _IOLBF, 0);
   const char *words[] = {"plan ", "план ", "計"}, *aliases[] = {"x", "я", "plan plan ", "план план ", "計計"};
@@ -156,6 +190,8 @@ int main(void) {
     for (size_t j = 0; j < sizeof aliases / sizeof *aliases; j++) try_aliases(words[i], aliases[j]);
   }
   lap("mentions with 1 and 1,000 aliases, in 15 kinds of note");
+
+  try_large_tie();
 
   puts("In English:");
   try_collection("Nothing much happened here today, but the quick brown fox is back again.");
