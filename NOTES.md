@@ -6,8 +6,6 @@ SPEC.md is silent on these. Each has the answer that the library gives today.
   indented, though PyYAML allows that. So a link on such a line is taken to have no quotes, and a name
   with the string's own quote or a backslash isn't escaped. Allowing it would let one stray quote hide
   the keys after it.
-- **Should a tie list every note?** It does. With 2,000 tied notes and 10,000 links to them, the
-  broken links take 1 GB, and running out of memory aborts the caller. A limit would change the API.
 
 ## Rules that must always hold
 1. After a rename's edits are applied, every link that worked still reaches the same note, even one

@@ -82,7 +82,8 @@ dist/c/linkednotes.h describes each call, and hosts/c/test.c makes them all.
 | `[[Plan#Goals]]`, `[[#Goals]]` | A heading, in that note or this one |
 | `[[Plan\|label]]`, `![[Plan]]` | The same as `[[Plan]]` |
 
-A name with two equally near notes is ambiguous, and reaches neither. Aliases are listed in front
+A name with two equally near notes is ambiguous, and reaches neither. A list of links says how many
+notes tie and gives the first ten, by path, and `resolve` gives them all. Aliases are listed in front
 matter, as in `aliases: [Roadmap]`. Fenced, indented and inline code is skipped, as is what's in
 `<code>` or `<pre>`. A footnote's indented paragraphs aren't code. NOTES.md has the finer rules.
 
@@ -119,15 +120,15 @@ src/safe_plan.stet and src/right_answers.stet have the exact terms.
   can't happen with a plan's own text. That a changed text has another checksum (XXH64) is only tested.
 - **A name goes to the nearest note,** however many have it, and its heading is looked for there.
   Of X and X.md in one folder, only the one that it spells out counts. The name is ambiguous exactly
-  when two notes are left, and then all of those are listed.
+  when two notes are left, and then the count is right. `resolve` lists them all, in order, and a list
+  of links has just the first ten.
 - **Backlinks** are all the links in other notes that reach the note, and no others. The broken links
   include each one that's ambiguous or has no note. Whether a heading is missing is only tested.
 - **The order of saving** doesn't change which note a link reaches, since the index's tables always
   list just what the notes now say. A plan's edited notes are in order of path.
 - **No call panics, and every call ends,** whatever is in a note or a path.
 
-The proofs assume that memory doesn't run out, which would abort the program. An answer can be much
-larger than the notes, since each ambiguous link lists all the notes that tie. They also assume that
+The proofs assume that memory doesn't run out, which would abort the program. They also assume that
 C keeps to the header: a `NoteEdits` or a `Problem` that it makes up aborts the call if a span is
 backward or a text isn't UTF-8.
 

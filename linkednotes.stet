@@ -33,13 +33,19 @@ pub type NoteEdits = rename.NoteEdits
 pub type Plan = rename.Plan
 pub type Problem = problem.Problem
 
+// How many notes are equally near, and their paths in order. A `Link` has only the first ten, since
+// many links may share one large tie.
+pub data Tie { count: Size, paths: List<Text> }
+
+const paths_per_link = 10
+
 // Where a link leads. The texts are the paths of notes.
 pub type Destination =
   | note(Text)
   | heading(Place)
   | missing_heading(Text)
   | missing_note
-  | ambiguous(List<Text>)
+  | ambiguous(Tie)
 
 fn Destination.is_broken(self) -> Bool {
   match self {
@@ -145,26 +151,26 @@ export fn Index.links(self, path: [u8]) -> List<Link> fails Problem {
   }
 
   note = @note(path)
-  note.links.map(link => @describe(note, link))
+  note.links.map(link => @describe(note, link, @follow(note, link)))
 }
 
 export fn Index.headings(self, path: [u8]) -> List<Heading> fails Problem { @note(path).headings() }
 export fn Index.aliases(self, path: [u8]) -> List<Text> fails Problem { @note(path).aliases }
 
 // Returns where `name` or `name#heading` would lead from the note at `from`, which needn't be in
-// the index yet.
+// the index yet. A tie has all of its paths.
 export fn Index.resolve(self, from: [u8], target: [u8]) -> Destination fails Problem {
   spec name_part = target.cut('#').0
   claim if checked_path(from) returns path
       and notes.key_of(name_part.trim().utf8_lossy(), path) is some(key) {
-    succeeds and @is_right(result, Address(path), key)
+    succeeds and @is_right(result, Address(path), key, limit: none)
   }
 
   path = checked_path(from)
   (name, heading) = target.cut('#')
   key = notes.key_of(name.trim().utf8_lossy(), path)
   if key is none and not @notes.has(path) { return :missing_note }
-  @destination(Address(path), key, heading.map(it => it.trim().utf8_lossy()))
+  @destination(Address(path), key, heading.map(it => it.trim().utf8_lossy()), limit: none)
 }
 
 // Returns the shortest name by which a new link in `from` would reach the note at `to`.
@@ -203,7 +209,7 @@ export fn Index.backlinks(self, path: [u8]) -> List<Link> fails Problem {
       key = link.key else continue
       if keys.has(key.name)
           and notes.reach(@catalog, note.address, link.key) == :one(target.address.path) {
-        found.push(@describe(note, link))
+        found.push(@describe(note, link, @follow(note, link)))
       }
     }
   }
@@ -267,7 +273,8 @@ export fn Index.broken_links(self) -> List<Link> {
     for i, link in note.links {
       invariant earlier.is_prefix_of(found) and @has_strays(found, note, note.links[..i])
 
-      if @follow(note, link).is_broken() { found.push(@describe(note, link)) }
+      destination = @follow(note, link)
+      if destination.is_broken() { found.push(@describe(note, link, destination)) }
     }
   }
 
@@ -361,35 +368,40 @@ fn Index.note(self, path: [u8]) -> read Note {
   @notes.get(checked_path(path)) else fail Problem.no_such_note
 }
 
-fn Index.describe(self, note: Note, link: KeyedLink) -> Link {
+fn Index.describe(self, note: Note, link: KeyedLink, take destination: Destination) -> Link {
   require link.parts.span.end <= note.text.size
-  proved require @notes.has(note.address.path)
-  claim @describes(result, note, link) and result.destination == @follow(note, link)
-  claim reach_of(result.destination) == notes.reach(@catalog, note.address, link.key)
+  proved require @is_right(destination, note.address, link.key, paths_per_link)
+  claim @describes(result, note, link) and result.destination == old destination
 
   Link {
     place: note.place(link.parts.span),
     name: link.parts.read(link.parts.name, note.text),
     heading: link.parts.heading.map(it => link.parts.read(it, note.text)),
     label: link.parts.label.map(it => link.parts.read(it, note.text)),
-    destination: @follow(note, link),
+    destination,
   }
 }
 
 fn Index.follow(self, note: Note, link: KeyedLink) -> Destination {
   require link.parts.span.end <= note.text.size
   proved require @notes.has(note.address.path)
-  claim @is_right(result, note.address, link.key)
+  claim @is_right(result, note.address, link.key, paths_per_link)
   claim reach_of(result) == notes.reach(@catalog, note.address, link.key)
 
   heading = link.parts.heading.map(it => link.parts.read(it, note.text))
-  @destination(note.address, link.key, heading)
+  @destination(note.address, link.key, heading, paths_per_link)
 }
 
-fn Index.destination(self, from: Address, key: LinkKey?, heading: Text?) -> Destination {
+fn Index.destination(
+  self,
+  from: Address,
+  key: LinkKey?,
+  heading: Text?,
+  limit: Size?,
+) -> Destination {
   proved require key is not none or @notes.has(from.path)
   claim reach_of(result) == notes.reach(@catalog, from, key)
-  claim @is_right(result, from, key)
+  claim @is_right(result, from, key, limit)
 
   path = match notes.reach(@catalog, from, key) {
     :nothing => return :missing_note
@@ -397,7 +409,13 @@ fn Index.destination(self, from: Address, key: LinkKey?, heading: Text?) -> Dest
       wanted = key else never
       paths = @catalog.meant_paths(from, wanted)
       proof notes.tied_notes(@catalog, @notes, from, wanted, paths)
-      return :ambiguous(paths)
+      prove @are_tied(paths, from, wanted)
+
+      // A copy, unlike a list that's cut short, keeps no room for the rest.
+      return :ambiguous(Tie {
+        count: paths.size,
+        paths: copy paths.first_items(limit else paths.size),
+      })
     }
     :one(only) => only
   }

@@ -49,7 +49,7 @@ test "a name leads to a note, a heading, several notes or nothing" {
   expect index.resolve("a/n.md", "#h") == :heading(place("a/n.md", 1, 2, 3))
   expect index.resolve("b/new.md", "n#h") == :missing_heading("b/n.md")
   expect index.resolve("b/new.md", each("n#", "n#^id")) == :note("b/n.md")
-  expect index.resolve("new.md", "n#h") == :ambiguous(["a/n.md", "b/n.md"])
+  expect index.resolve("new.md", "n#h") == :ambiguous(Tie { count: 2, paths: ["a/n.md", "b/n.md"] })
   expect index.resolve("new.md", each("m", "#h", "")) == :missing_note
 }
 
@@ -110,7 +110,7 @@ test "a link is broken if its note or heading is missing, or it's ambiguous" {
   expect listed(index.broken_links()) == ["b/n.md: m", "z.md: n", "z.md: a/n", "z.md: "]
   expect index.broken_links().map(link => link.destination) == [
     :missing_note,
-    :ambiguous(["a/n.md", "b/n.md"]),
+    :ambiguous(Tie { count: 2, paths: ["a/n.md", "b/n.md"] }),
     :missing_heading("a/n.md"),
     :missing_heading("z.md"),
   ]
@@ -122,8 +122,8 @@ test "a list of links gives only the first ten notes of a tie, and resolve gives
   for path in paths { index.put(path, "") }
 
   expect index.broken_links().map(link => link.destination)
-    == List.filled(2, Destination.ambiguous(paths[..10]))
-  expect index.resolve("a.md", "index") == :ambiguous(paths)
+    == List.filled(2, Destination.ambiguous(Tie { count: 2000, paths: paths[..10] }))
+  expect index.resolve("a.md", "index") == :ambiguous(Tie { count: 2000, paths })
 }
 
 test "a new link is given the shortest name that works" {

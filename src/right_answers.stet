@@ -19,13 +19,30 @@ spec fn reach_of(destination: Destination) -> Reach {
   }
 }
 
-// The destination is in the note that the name means, or else lists all that tie, in order.
-spec fn Index.is_right(self, destination: Destination, from: Address, link_key: LinkKey?) -> Bool {
+// These are all the notes that the name means, in order.
+spec fn Index.are_tied(self, paths: [Text], from: Address, key: LinkKey) -> Bool {
+  opaque
+  names.are_in_order(paths) and every path: Text {
+    paths.has(path) == notes.is_meant_note(@notes, from, key, path)
+  }
+}
+
+// The destination is in the note that the name means, or else counts all that tie, and lists them
+// up to the limit.
+spec fn Index.is_right(
+  self,
+  destination: Destination,
+  from: Address,
+  link_key: LinkKey?,
+  limit: Size?,
+) -> Bool {
   opaque
   notes.leads_to(@notes, from, link_key, reach_of(destination))
-    and if destination is :ambiguous(paths) and link_key is some(key) {
-      names.are_in_order(paths) and every path: Text {
-        paths.has(path) == notes.is_meant_note(@notes, from, key, path)
+    and if destination is :ambiguous(tie) {
+      link_key is some(key) and any all: List<Text> {
+        @are_tied(all, from, key)
+          and tie.count == all.size
+          and tie.paths == all[..min(limit else all.size, all.size)]
       }
     } else {
       true
@@ -34,14 +51,14 @@ spec fn Index.is_right(self, destination: Destination, from: Address, link_key: 
 
 // A link's size doesn't grow with the number of notes.
 spec fn is_brief(link: Link) -> Bool {
-  if link.destination is :ambiguous(paths) { paths.size <= 10 } else { true }
+  if link.destination is :ambiguous(tie) { tie.paths.size <= 10 } else { true }
 }
 
 spec fn Index.describes(self, link: Link, note: Note, found: KeyedLink) -> Bool {
   is_brief(link)
     and link.place.path == note.address.path
     and link.place.span == found.parts.span
-    and @is_right(link.destination, note.address, found.key)
+    and @is_right(link.destination, note.address, found.key, paths_per_link)
 }
 
 spec fn Index.is_found(self, link: Link) -> Bool {

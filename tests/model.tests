@@ -1,6 +1,6 @@
 // Runs the index beside a slow model that's written from the rules, and shares none of its code.
 
-import linkednotes { Destination, Index, Place, Plan, Span }
+import linkednotes { Destination, Index, Place, Plan, Span, Tie }
 import random
 import ./helpers { Files, carry_out, index_of, note_of }
 import ./samples { any_files, any_path, any_text, folders, pick }
@@ -113,7 +113,10 @@ fn find_heading(path: Str, text: Str, wanted: Str) -> Place? {
 
 fn leads_to(files: Files, from: Str, link: Written) -> Destination {
   nearest = nearest_notes(files, from, link.name)
-  if nearest.size > 1 { return :ambiguous(nearest) }
+  if nearest.size > 1 {
+    return :ambiguous(Tie { count: nearest.size, paths: nearest })
+  }
+
   path = nearest.first() else return :missing_note
   if link.heading is "" | "^id" { return :note(path) }
 
@@ -121,12 +124,18 @@ fn leads_to(files: Files, from: Str, link: Written) -> Destination {
   :heading(find_heading(path, text, link.heading) else return :missing_heading(path))
 }
 
+// A list of links has only the first ten notes of a tie.
+fn listed(destination: Destination) -> Destination {
+  :ambiguous(tie) = destination else return destination
+  :ambiguous(Tie { count: tie.count, paths: tie.paths.first_items(10) })
+}
+
 // Returns each link's note, line and destination, in order.
 fn all_links(files: Files) -> List<(Text, Size, Destination)> {
   var links = List<(Text, Size, Destination)>()
   for path in files.keys().sorted() {
     for link in links_in(files.get(path) else panic("it's a key")) {
-      links.push((path, link.line, leads_to(files, path, link)))
+      links.push((path, link.line, listed(leads_to(files, path, link))))
     }
   }
 
@@ -142,7 +151,7 @@ fn expect_same_answers(index: Index, files: Files) {
     destinations = links.filter(link => link.0 == path).map(link => link.2)
     expect index.links(path).map(link => link.destination) == destinations
     expect links_in(text).map(link => index.resolve(path, "{link.name}#{link.heading}"))
-      == destinations
+      == links_in(text).map(link => leads_to(files, path, link))
     expect index.backlinks(path).map(link => (link.place.path, link.place.line, link.destination))
       == links.filter(link => link.0 != path and note_of(link.2) == path)
   }
@@ -248,6 +257,10 @@ test "they also agree where a crowd of notes have one name" (seed: u32) {
     folder = pick(edit rng, folders) + pick(edit rng, folders[1..])
     files[folder + pick(edit rng, ["n.md", "n.md", "n"])] = "---\nalias: \n---"
   }
+
+  // These make a tie of about ten notes, on either side of what a list of links gives.
+  files["t/links.md"] = "---\nalias: \n---\n[[tie]]"
+  for i in 0..8 + rng.below(6) { files["t/{i}/tie.md"] = "---\nalias: \n---" }
 
   var index = index_of(files)
   expect_same_answers(index, files)

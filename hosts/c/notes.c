@@ -73,6 +73,14 @@ static void print_place(const linkednotes_Place *place) {
   printf("%.*s:%lld: ", SHOW(place->path), (long long)place->line);
 }
 
+static void print_tie(const linkednotes_Tie *tie) {
+  for (size_t i = 0; i < tie->paths.size; i++) {
+    printf("%s %.*s", i ? " or" : "is ambiguous:", SHOW(tie->paths.data[i]));
+  }
+  long long more = tie->count - tie->paths.size;
+  if (more) printf(" or %lld more", more);
+}
+
 static void print_destination(const linkednotes_Destination *to) {
   switch (to->kind) {
     case linkednotes_Destination_note:
@@ -88,9 +96,7 @@ static void print_destination(const linkednotes_Destination *to) {
       printf("has no note");
       break;
     case linkednotes_Destination_ambiguous:
-      for (size_t i = 0; i < to->ambiguous.size; i++) {
-        printf("%s %.*s", i ? " or" : "is ambiguous:", SHOW(to->ambiguous.data[i]));
-      }
+      print_tie(&to->ambiguous);
   }
 }
 

@@ -74,6 +74,13 @@ old/job/Log.md:1: [[/Plan#Goals]] -> Plan.md:6
 old/job/Log.md:1: [[Plan]] -> old/job/Plan.md
 END
 
+# A tie gives its first ten notes, and says how many more there are.
+echo '[[n]]' >"$work/notes/Tie.md"
+for folder in 0 1 2 3 4 5 6 7 8 9 x y; do mkdir "$work/notes/$folder" && : >"$work/notes/$folder/n.md"; done
+check 0 links Tie.md <<END
+Tie.md:1: [[n]] is ambiguous: $(printf '%s/n.md or ' 0 1 2 3 4 5 6 7 8 9)2 more
+END
+
 # Pads a note until there's no room to write it, and expects the rename to fail and change nothing.
 check_full_disk() {
   rm -rf "$work/notes" "$work/before"

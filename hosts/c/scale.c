@@ -9,7 +9,7 @@
 #include "text.h"
 
 enum { folder_count = 5000, notes_per_folder = 10, note_count = folder_count * notes_per_folder };
-enum { hostile_size = 2 << 20 };
+enum { hostile_size = 2 << 20, tie_count = 2000, link_count = 10000 };
 
 static void lap(const char *what) {
   static clock_t last;
@@ -150,18 +150,17 @@ static void try_aliases(const char *word, const char *alias) {
 }
 
 // A list holds ten paths for each link, with no spare room for the rest of its tie.
-static void expect_brief(linkednotes_LinkList links, size_t count) {
-  assert(links.size == count);
-  for (size_t i = 0; i < count; i++) {
+static void expect_brief(linkednotes_LinkList links) {
+  assert(links.size == link_count);
+  for (size_t i = 0; i < links.size; i++) {
     const linkednotes_Destination *to = &links.data[i].destination;
     assert(to->kind == linkednotes_Destination_ambiguous);
-    assert(to->ambiguous.size == 10 && to->ambiguous.capacity < 20);
+    assert(to->ambiguous.count == tie_count && to->ambiguous.paths.size == 10 && to->ambiguous.paths.capacity < 20);
   }
   linkednotes_drop_LinkList(&links);
 }
 
 static void try_large_tie(void) {
-  enum { tie_count = 2000, link_count = 10000 };
   char path[30], *text = malloc(link_count * sizeof "[[index]]\n"), *end = text;
   for (int i = 0; i < link_count; i++) end = stpcpy(end, "[[index]]\n");
 
@@ -173,11 +172,11 @@ static void try_large_tie(void) {
     put(&index, path, "");
   }
 
-  expect_brief(linkednotes_Index_broken_links(&index), link_count);
+  expect_brief(linkednotes_Index_broken_links(&index));
   lap("broken links, of which 10,000 are to 2,000 notes that tie");
   linkednotes_LinkListOrProblem links = linkednotes_Index_links(&index, bytes("a.md"));
   assert(links.kind == linkednotes_LinkListOrProblem_ok);
-  expect_brief(links.ok, link_count);
+  expect_brief(links.ok);
   lap("the links of the note that has them");
   linkednotes_drop_Index(&index);
   free(text);

@@ -50,7 +50,8 @@ static void test_questions(const linkednotes_Index *index) {
 
   linkednotes_DestinationOrProblem tie = linkednotes_Index_resolve(index, bytes("new.md"), bytes("draft"));
   assert(tie.kind == linkednotes_DestinationOrProblem_ok);
-  assert(tie.ok.kind == linkednotes_Destination_ambiguous && tie.ok.ambiguous.size == 2);
+  assert(tie.ok.kind == linkednotes_Destination_ambiguous && tie.ok.ambiguous.count == 2);
+  assert(tie.ok.ambiguous.paths.size == 2 && IS(tie.ok.ambiguous.paths.data[0], "home/Draft.md"));
   linkednotes_drop_Destination(&tie.ok);
 
   linkednotes_TextOrProblem name = linkednotes_Index_name_for(index, bytes("new.md"), bytes("home/Draft.md"));

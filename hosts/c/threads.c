@@ -28,7 +28,7 @@ static void mix_destination(uint64_t *digest, const linkednotes_Destination *to)
   mix(digest, to->kind);
   if (to->kind == linkednotes_Destination_note) mix_text(digest, to->note);
   if (to->kind == linkednotes_Destination_heading) mix_place(digest, &to->heading);
-  if (to->kind == linkednotes_Destination_ambiguous) mix(digest, to->ambiguous.size);
+  if (to->kind == linkednotes_Destination_ambiguous) mix(digest, to->ambiguous.count);
 }
 
 static void mix_links(uint64_t *digest, linkednotes_LinkList links) {
