@@ -267,6 +267,8 @@ export fn Index.broken_links(self) -> List<Link> {
   var found = List<Link>()
   for _, note in @notes {
     invariant every link in found { link.destination.is_broken() and @is_found(link) }
+
+    // The notes that are done have had their strays listed.
     invariant every path, done in @notes { _rest.has(path) or @has_strays(found, done, done.links) }
 
     spec earlier = found
@@ -409,7 +411,6 @@ fn Index.destination(
       wanted = key else never
       paths = @catalog.meant_paths(from, wanted)
       proof notes.tied_notes(@catalog, @notes, from, wanted, paths)
-      prove @are_tied(paths, from, wanted)
 
       // A copy, unlike a list that's cut short, keeps no room for the rest.
       return :ambiguous(Tie {

@@ -182,10 +182,6 @@ pub fn reach(catalog: Catalog, from: Address, link_key: LinkKey?) -> Reach {
 
   claim every target: Text {
     picks(catalog, from, link_key, target) == (result == :one(target))
-  } by {
-    if link_key is some(key) {
-      one_answer(catalog.holders_of(key.name), from, key, result, target)
-    }
   }
 
   if link_key is some(key) { catalog.reach(from, key) } else { :one(from.path) }

@@ -98,12 +98,6 @@ proof fn level_is_at(
   claim are_at(paths + holders[first..last].map(holder => holder.path), holders[..end], from, least)
 }
 
-proof fn one_address_per_path(holders: [Address]) {
-  claim every a in holders {
-    every b in holders { a.path != b.path or a == b }
-  }
-}
-
 proof fn level_is_new(
   paths: [Text],
   holders: [Address],
@@ -116,20 +110,11 @@ proof fn level_is_new(
   require 0 <= start <= first <= last <= holders.size, is_ascending(holders)
   require are_at(paths, holders[..start], from, least), paths.all_distinct(path => path)
   claim (paths + holders[first..last].map(holder => holder.path)).all_distinct(path => path)
-
-  one_address_per_path(holders)
-  prove every j in 0..holders.size {
-    every i in 0..j { holders[i].path != holders[j].path }
-  }
-
-  prove every j in first..last { not paths.has(holders[j].path) }
 }
 
 proof fn only_nearest_is_meant(path: Text, holders: [Address], from: Address, key: LinkKey) {
   require is_by_distance(:one(path), holders, from)
   claim is_right(:one(path), holders, from, key)
-
-  prove not gives_way(path, path, key)
 }
 
 // The note at `path` is this one, or gives way to it.
@@ -143,12 +128,6 @@ proof fn one_stands_for_each(path: Text, holders: [Address], from: Address, key:
   claim any holder in holders {
     is_meant(holder, holders, from, key) and stands_for(holder, path, key)
   }
-
-  prove every holder in holders {
-    if is_nearest(holder, holders, from) and gives_way(path, holder.path, key) {
-      is_meant(holder, holders, from, key)
-    }
-  }
 }
 
 proof fn strangers_tie(a: Text, b: Text, holders: [Address], from: Address, key: LinkKey) {
@@ -158,9 +137,6 @@ proof fn strangers_tie(a: Text, b: Text, holders: [Address], from: Address, key:
 
   one_stands_for_each(a, holders, from, key)
   one_stands_for_each(b, holders, from, key)
-  prove every holder in holders {
-    not (stands_for(holder, a, key) and stands_for(holder, b, key))
-  }
 }
 
 proof fn kept_are_meant(
@@ -176,10 +152,6 @@ proof fn kept_are_meant(
   }
 
   claim are_meant(kept, holders, from, key)
-
-  one_address_per_path(holders)
-  prove every holder in holders { all.has(holder.path) == is_nearest(holder, holders, from) }
-  prove every path in kept { all.has(path) }
 }
 
 proof fn meant_decide(paths: [Text], holders: [Address], from: Address, key: LinkKey) {
@@ -187,8 +159,5 @@ proof fn meant_decide(paths: [Text], holders: [Address], from: Address, key: Lin
   require any holder in holders { is_meant(holder, holders, from, key) }
   claim is_right(if paths.size == 1 { :one(paths[0]) } else { :tied }, holders, from, key)
 
-  one_address_per_path(holders)
-  prove paths.size >= 1
-  prove paths.has(paths[0])
   if paths.size > 1 { prove paths.has(paths[1]) and paths[0] != paths[1] }
 }

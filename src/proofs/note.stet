@@ -15,8 +15,6 @@ spec fn are_holders(holders: [Address], notes: Map<Text, Note>, key: Str) -> Boo
 proof fn holders_are_listed(listing: Catalog, notes: Map<Text, Note>, key: Text) {
   require is_catalog_of(listing, notes)
   claim are_holders(listing.holders_of(key), notes, key)
-
-  prove every _, note in notes { listing.lists(key, note.address) == note.answers_to(key) }
 }
 
 proof fn nearest_holders(holders: [Address], notes: Map<Text, Note>, from: Address, key: Text) {
@@ -77,11 +75,6 @@ pub proof fn read_alike(a: Note, b: Note) {
   require a.text == b.text
   claim a.aliases == b.aliases and a.links.size == b.links.size
   claim every i, link in a.links { known_link(link.parts, a.text, b.address.path) == b.links[i] }
-}
-
-proof fn one_answer(holders: [Address], from: Address, key: LinkKey, reach: Reach, target: Text) {
-  require is_right(reach, holders, from, key)
-  claim is_right(:one(target), holders, from, key) == (reach == :one(target))
 }
 
 proof fn notes_decide(

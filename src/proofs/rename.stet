@@ -71,6 +71,7 @@ proof fn no_edits_are_enough(change: Change, note: Note, address: Address) {
   require every link in note.links { change.needs_no_edit(note, link, address) }
   claim change.is_enough(note, [])
 
+  // With no edits the text is the same, so it's read the same at the new path.
   prove edits.edited_text(note.text, []) == note.text
   prove every other: Note {
     if other.address.path == address.path and other.text == note.text { change.keeps(note, other) }
