@@ -43,9 +43,9 @@ UNPRINTABLE = list("\x01\x1b\x7f\x85\x9f\u2028\u2029\ufffe")
 LOADERS = [yaml.SafeLoader, getattr(yaml, "CSafeLoader", yaml.SafeLoader)]
 
 
-def try_rename(entry, link, name):
+def try_rename(entry, link, name, around="a: b\nENTRY\nz: y\n"):
     """Returns the front matter after the rename, or none if that was refused for want of quotes."""
-    before = f"a: b\n{entry.replace('LINK', link)}\nz: y\n"
+    before = around.replace("ENTRY", entry).replace("LINK", link)
     with tempfile.TemporaryDirectory() as folder:
         note = pathlib.Path(folder, "a.md")
         note.write_bytes(f"---\n{before}---\n".encode())
@@ -57,7 +57,7 @@ def try_rename(entry, link, name):
         assert not broken.stdout, broken.stdout
 
     if run.returncode:
-        line = 3 + entry[: entry.index("LINK")].count("\n")
+        line = 2 + before[: before.index(link)].count("\n")
         assert f" a.md:{line}: ".encode() in run.stderr and after == before, (name, run.stderr)
         return None
 
@@ -73,6 +73,11 @@ def try_rename(entry, link, name):
 for entry in UNQUOTED:
     for name in ORDINARY:
         assert f"[[{name}]]" in try_rename(entry, "[[Old]]", name), (entry, name)
+
+# These are properties to YAML, though they don't start with a simple key.
+for entry in ["the LINK page: x", "'LINK': x", '"LINK" : x', "{\n up: LINK\n}", '{\n"up": "LINK"\n}']:
+    for name in ["@smith", "Dune: Two", *ORDINARY]:
+        try_rename(entry, "[[Old]]", name, around="ENTRY\n")
 
 rng = random.Random(1)
 for mark in MARKS + UNPRINTABLE:
