@@ -53,6 +53,8 @@ SPEC.md is silent on these. Each has the answer that the library gives today.
 - A `---` on the first line is only a horizontal rule if no key follows it, or if a fence, a `>` or a
   `<pre>` is at the margin before the next `---`. In front matter, a block under `|` or `>` is read as
   Markdown.
+- If the first key has a link in it, or is under a `{`, the lines are read as Markdown too. But their
+  links are read and renamed as those in front matter are, since other programs take them for YAML.
 - Links in front matter count, except under `aliases:` or `alias:`. Between YAML's quotes a link is read
   and written with their escapes, as in `'[[Bob''s]]'`.
 - An alias that starts with `/`, `./` or `../` names nothing.

@@ -11,20 +11,19 @@ import ./yaml { Scalar }
 pub data FrontMatter {
   aliases: List<Text> = [],
   passages: List<Span> = [],   // These may have links, as in `parent: "[[Home]]"`.
-  scalars: List<Scalar> = [],  // Those in the passages, in order.
+  scalars: List<Scalar> = [],  // Those that links may be in, in order.
   body_start: Size,
 }
 
-// Returns how the YAML around `span` is written. What's in no scalar is in a comment.
+// Returns how the text around `span` is written. YAML that's in no scalar is in a comment.
 pub fn FrontMatter.quoting_of(self, span: Span) -> Quoting {
   at = @scalars.partition_point(scalar => scalar.span.end <= span.start)
-  around = @scalars.get(at) else return :block
-  if span.end <= around.span.start { return :block }
-  if around.span.start <= span.start and span.end <= around.span.end {
-    around.quoting
-  } else {
-    :plain
+  if @scalars.get(at) is some(around) and around.span.start < span.end {
+    is_inside = around.span.start <= span.start and span.end <= around.span.end
+    return if is_inside { around.quoting } else { :plain }
   }
+
+  if span.start < @body_start { :block } else { :bare }
 }
 
 const byte_order_mark = "\u{feff}"
@@ -36,7 +35,13 @@ pub fn read(text: [u8]) -> FrontMatter {
 
   start = if text.starts_with(byte_order_mark) { byte_order_mark.size } else { 0 }
   (lines, body_start) = fenced_lines(text, start) else return FrontMatter { body_start: start }
-  if not could_be_yaml(text, lines) { return FrontMatter { body_start: start } }
+  if lines.any(line => is_only_markdown(Line(line.of(text)))) {
+    return FrontMatter { body_start: start }
+  }
+
+  if not starts_with_key(text, lines) {
+    return FrontMatter { scalars: mapping_in(text, lines), body_start: start }
+  }
 
   var front = FrontMatter { body_start }
   for entry in entries(text, lines) {
@@ -53,23 +58,34 @@ pub fn read(text: [u8]) -> FrontMatter {
   front
 }
 
-// A note can also open with a horizontal rule. Then no key comes first, or a line has marks that
-// only Markdown could have at the margin.
-fn could_be_yaml(text: [u8], spans: [Span]) -> Bool {
+// A note can also open with a horizontal rule. Then a line has marks that only Markdown could have
+// at the margin, or no key comes first.
+fn is_only_markdown(line: Line) -> Bool {
+  line.indent() == 0
+    and (line.opening_fence() is not none
+      or line.rest().starts_with(">")
+      or html.starts_with_tag(line.rest(), :pre))
+}
+
+fn starts_with_key(text: [u8], spans: [Span]) -> Bool {
   proved require every span in spans { span.end <= text.size }
 
   lines = spans.map(span => Line(span.of(text)))
   first = lines.first_where(line => line.rest().first() is not none | some('#')) else return false
   (key, value) = first.rest().cut(':')
-  value is not none
-    and not key.contains("[[")
-    and not lines.any(line => { line.indent() == 0 and is_only_markdown(line) })
+  value is not none and not key.contains("[[")
 }
 
-fn is_only_markdown(line: Line) -> Bool {
-  line.opening_fence() is not none
-    or line.rest().starts_with(">")
-    or html.starts_with_tag(line.rest(), :pre)
+// Lines that start with a `{`, or with a key that has a link in it, are read here as Markdown. But
+// other programs find properties there, so this returns the scalars that a rename has to keep
+// valid.
+fn mapping_in(text: [u8], lines: [Span]) -> List<Scalar> {
+  proved require every line in lines { line.end <= text.size }
+
+  end = lines.last()?.end else return []
+  scalars = yaml.scalars(text, Span { start: min(lines[0].start, end), end }, :anything)
+  key = scalars.first() else return []
+  if text[key.span.end..].trim_start_chars(around_key).starts_with(":") { scalars } else { [] }
 }
 
 // An entry is a line that starts with a key, and those under it.

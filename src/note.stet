@@ -57,14 +57,13 @@ fn Outline.new(text: [u8]) -> Outline {
   }
 
   found.prose.clear()
-  found.links =
-    found.links.map(link => inlines.Link { ..link, quoting: front.quoting_of(link.span) })
-
   for block in blocks.read(text, front.body_start) {
     found.scan(text, block.span)
     if block.kind is :heading(level) { titles.push((level, block.span)) }
   }
 
+  found.links =
+    found.links.map(link => inlines.Link { ..link, quoting: front.quoting_of(link.span) })
   Outline { aliases: front.aliases, found, titles }
 }
 
