@@ -120,8 +120,8 @@ src/safe_plan.stet and src/right_answers.stet have the exact terms.
   can't happen with a plan's own text. That a changed text has another checksum (XXH64) is only tested.
 - **A name goes to the nearest note,** however many have it, and its heading is looked for there.
   Of X and X.md in one folder, only the one that it spells out counts. The name is ambiguous exactly
-  when two notes are left, and then the count is right. `resolve` lists them all, in order, and a list
-  of links has just the first ten.
+  when two or more notes are left, and then their count is right. `resolve` lists them all, in order,
+  and a list of links has just the first ten.
 - **Backlinks** are all the links in other notes that reach the note, and no others. The broken links
   include each one that's ambiguous or has no note. Whether a heading is missing is only tested.
 - **The order of saving** doesn't change which note a link reaches, since the index's tables always
@@ -154,4 +154,4 @@ hosts/c/scale.c uses 55,000 notes, with 100 MB of text and 500,000 links. On one
 all takes about 1 s, an ordinary note's backlinks under 1 ms, all the broken links 0.7 s, and a
 rename's plan 0.5 to 1.1 s. Mentions search all the prose, in 0.6 s for English and 2 s for Russian,
 and a note's aliases add little to that. Memory peaks at about 480 MB, which includes a copy of each
-note.
+note. Listing 10,000 links to 2,000 notes that tie takes 1.2 s and 14 MB.

@@ -10,6 +10,7 @@ type Contents = Map<List<u8>, List<u8>>
 // Split at semicolons, these are what the readers look for, and characters that are folded oddly.
 const marks =
   "[[;]];[;];`;```;~~~;\\;|;#;#^;# ;> ;- ;1. ;    ; ;\t;\n;\r;\n---\n;===;aliases: ;';\";,;://;]("
+    + ";<code>;</code>;<pre>;</pre>;[^1]:;!;?;\{"
 
 const name_parts =
   "n;N;m;/;/;./;../;.;.md;.MD; ;\u{a0};\u{b};\u{0};\u{301};\u{338};ß;ss;İ;\u{fffd};\u{feff};東"

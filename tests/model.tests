@@ -317,6 +317,7 @@ test "a rename is safe among stray marks, in the text and in the new name" (seed
   before = index.links("a/x.md")
   plan = index.plan_rename("n.md", to) catch e {
     expect e is :bad_path | :unlinkable(_)
+      or e is :needs_quotes(_) and files["a/x.md"].starts_with("---\n")
     return
   }
 
