@@ -2,16 +2,17 @@
 
 ## Open questions
 SPEC.md is silent on these. Each has the answer that the library gives today.
-- **Should a string in quotes go on at the margin?** It doesn't, since YAML wants its later lines
-  indented, though PyYAML allows that. So a link on such a line is taken to have no quotes, and a name
-  with the string's own quote or a backslash isn't escaped. Allowing it would let one stray quote hide
-  the keys after it.
+- **Should an address that spells one of two paths that differ only in case reach it?** It doesn't. It's
+  ambiguous, as `[[./Plan.md]]` is beside plan.md, so no rename edits it, though other programs open it.
+  Refusing such renames would keep it working there, but could leave no way to tell the two apart.
+- **Is a Markdown link in an HTML comment, or right under a `<div>`, a link?** It is, as a double-bracket
+  link is, so a rename keeps it. CommonMark takes it for HTML.
 
 ## Rules that must always hold
-1. After a rename's edits are applied, every link that worked still reaches the same note, even one
-   that the new name would have captured, is in a footnote, or is to a file beside one of nearly the same
-   name. If no edits can do that, the rename is refused.
-2. A rename changes none of my text outside links.
+1. After a rename's edits are applied, every link of either kind that worked still reaches the same file,
+   even one that the new name would have captured, is in a footnote, or is to a file beside one of nearly
+   the same name. If no edits can do that, the rename is refused.
+2. A rename changes nothing but the names and paths in my links.
 3. A name goes to the nearest note that has it. If two are equally near I'm told so, and neither is
    picked for me.
 4. What I quote as code is never taken for a link, a heading or a mention.
@@ -19,6 +20,8 @@ SPEC.md is silent on these. Each has the answer that the library gives today.
 6. Nothing that's in a note, or in a file's name, crashes my editor.
 7. A plan's edits are never applied to a text that they weren't made for.
 8. A rename never makes valid front matter unreadable to other programs.
+9. An address that spelled its file's path exactly, and any that a rename writes, opens that file
+   afterward in other Markdown programs too, even on a disk where case matters.
 
 ## Other rules
 - The nearest note is the fewest steps up and down the folder tree from the linking note's folder. So
@@ -31,20 +34,19 @@ SPEC.md is silent on these. Each has the answer that the library gives today.
   two paths that differ only in case are always a tie.
 - Where one folder has both X and X.md, a name whose last part is one of them never means the other,
   even by an alias, and a tie with further notes leaves the other out. Across folders, they still tie.
-- A link is on one line, and its name has no `[`, `]`, `#`, `|` or backtick. A note can have those in
-  its path, but a rename is refused as `unlinkable` if a link would have to spell them. The same goes
-  for `</code` and `</pre`.
+- A double-bracket link is on one line, and its name has no `[`, `]`, `#`, `|` or backtick. A note can
+  have those in its path, but a rename is refused as `unlinkable` if such a link would have to spell them.
+  The same goes for `</code` and `</pre`.
 - `\[[` isn't a link. In a table, `[[name\|label]]` is one.
 - A table starts where a line with a `|` has a divider such as `|---|` under it. Each row is read by
   itself, even an indented one, so code can't run from one row into the next. It can hold a `|`.
 - A line that starts with `[^label]:` opens a footnote, even in a quote or a list. The label can have
   anything but a bracket. The rest of that line, and the lines under it that are indented by four spaces
   or a tab, are read as Markdown. A line with less indent ends it, unless it goes on a paragraph.
-- A line is read from left to right, so a backtick in a link's heading or label opens no code.
+- A line is read from left to right, so a backtick between double brackets opens no code.
 - A link whose heading is missing is listed as broken, but is still a backlink, and a rename keeps it.
 - A heading is matched as it's written, with any marks in it. Of two with one title, the first wins.
 - `[[name#^id]]` reaches the note, and the id isn't checked.
-- Markdown's `[label](address)` links aren't indexed or edited.
 - Text from `<code>` to the next `</code>` in its paragraph, heading or table row is code. So is text
   from a `<pre>` that starts a line to the next `</pre>`, however far that is, and even in a quote, a
   list or a footnote. The tags can be in any case, and have attributes. Other HTML is plain text.
@@ -55,22 +57,24 @@ SPEC.md is silent on these. Each has the answer that the library gives today.
   Markdown.
 - If the first key has a link in it, or is under a `{`, the lines are read as Markdown too. But their
   links are read and renamed as those in front matter are, since other programs take them for YAML.
-- Links in front matter count, except under `aliases:` or `alias:`. Between YAML's quotes a link is read
-  and written with their escapes, as in `'[[Bob''s]]'`.
+- Double-bracket links in front matter count, except under `aliases:` or `alias:`. Between YAML's quotes
+  a link is read and written with their escapes, as in `'[[Bob''s]]'`.
+- A string in quotes doesn't go on at the margin, since YAML wants its later lines indented. So a link on
+  such a line has no quotes, and a name with the string's own quote or a backslash isn't escaped there.
 - An alias that starts with `/`, `./` or `../` names nothing.
 - Aliases are read as YAML's strings, so `null` is none, and a wrapped one is joined with spaces.
   One that has a `: ` or a `{` needs no quotes.
 - A note's links to itself aren't backlinks, and its own text has no mentions of it.
-- A mention isn't in a `[label](address)` or a web address. That starts with `scheme://` or `www.`, and
-  ends at a space, `<`, `>`, `|` or a mark such as `。`.
-- A title in an e-mail address, a `#tag`, an HTML tag or a `[label]: address` line is a mention.
+- A mention isn't in a `[label](address)`, a definition or a web address. That starts with `scheme://`
+  or `www.`, and ends at a space, `<`, `>`, `|` or a mark such as `。`.
+- A title in an e-mail address, a `#tag` or an HTML tag is a mention.
 - In scripts that have no spaces, such as Japanese, a mention can start at any letter. It's reported
   even where a nearer note has the same name.
 - Notes and folders can be renamed. A heading can't, since that would change text outside links.
 - A rename never edits a broken or ambiguous link, since that would be a guess. If it makes one reach
   a note, the plan lists it, so that the user can be told.
-- A rename only edits a link that would go astray. The new name is the shortest that works, and keeps
-  the old one's `.md`, its leading `/` or `./`, and as many folders, where it can.
+- A rename only edits a double-bracket link that would go astray. The new name is the shortest that works,
+  and keeps the old one's `.md`, its leading `/` or `./`, and as many folders, where it can.
 - A new name is always a spelling of the note's path, and never one of its aliases.
 - If several links stand in a rename's way, the refusal is about the first, by path and then position.
 - A rename is refused as `taken` if a note would land on another's path, whatever its case, even if
@@ -81,3 +85,32 @@ SPEC.md is silent on these. Each has the answer that the library gives today.
 - Its `--write` writes a draft of every edited note before it replaces any, so a full disk changes
   nothing. If it's killed while it replaces them, it leaves some notes edited and others not. Running
   the rename again can then pin an edited link to another note that has the new name.
+
+### Markdown's own links
+- Outside code and front matter, `[label](address)` and `![label](address)` are read as CommonMark reads
+  them. A label may wrap, and may hold code, a picture or a double-bracket link.
+- A definition, `[id]: address`, is one link whose label is the id, if the id and the address are on one
+  line. Its uses aren't listed, it's no part of a heading that's under it, and a footnote isn't one.
+- An address isn't indexed if it's empty, has a scheme, starts with `//`, or has a path that ends in `/`.
+- Double brackets come first. So `[[1]](x)` is a double-bracket link and plain text, and `[a]([[b]])` has
+  no address. A double-bracket link in a title counts too.
+- A backtick or a `<code>` in an address or a title opens no code beyond it. A bracket in an HTML tag or
+  a `<scheme:address>` is no part of a Markdown link.
+- An address is a path, then perhaps a `?query`, which is ignored, and a `#heading`. Backslash escapes are
+  read before that split, and `%XX` after it. Any other `%` is itself, and `&amp;` isn't decoded.
+- The path is matched just as `[[./path]]` is, or `[[/path]]` if it has a leading `/`. So it never reaches
+  an alias, or a namesake in another folder. An empty path means its own note.
+- A heading that isn't found as it's written is the first with that web form: in lower case, with each
+  space made a `-`, and only letters, digits, `-` and `_` kept. A letter keeps its accents and vowel signs.
+  Double-bracket links don't use web forms.
+- Links of both kinds are listed in order of where they start. A picture's place leaves out its `!`.
+- A label is given as it's written, less the margins of its later lines. A link that's inside more than 32
+  pictures is listed with none, since such labels could fill the memory.
+- A rename edits an address only if it would go astray, or if it spelled its file's path exactly and no
+  longer would. Only its path is replaced.
+- The new path is the shortest from the note's folder, or is from the top if the old one was. It keeps a
+  leading `./` unless it has to go up, and spells the folders and the file's whole name exactly.
+- In a new path, each ASCII character other than letters, digits and `-._~/` is written as `%XX`, in
+  capitals, except for a space between angle brackets. Other characters are written as they are.
+- A rename is refused as `failed_check`, with the note's path, if an edit would make or spoil another
+  link, as a name with a `"` would in `[a](b.md "see [[Old]]")`.
