@@ -100,7 +100,7 @@ pub fn Found.scan(edit self, note: [u8], block: Span) {
 
 // Returns the size of an escape, a row of backticks or another mark that turned out to be plain
 // text.
-fn literal_size(text: [u8]) -> Size {
+pub fn literal_size(text: [u8]) -> Size {
   claim if not text.is_empty() { 1 <= result <= text.size }
 
   match text {
@@ -111,14 +111,14 @@ fn literal_size(text: [u8]) -> Size {
 }
 
 // What there is in one paragraph to close a piece of code.
-type Closers { last_runs: Map<Size, Size>, elements: html.Elements }
+pub type Closers { last_runs: Map<Size, Size>, elements: html.Elements }
 
-fn Closers.new(text: [u8]) -> Closers {
+pub fn Closers.new(text: [u8]) -> Closers {
   Closers { last_runs: last_backtick_runs(text), elements: html.Elements(:code, text, 0) }
 }
 
 // Returns the end of the code that opens at `start`, if any does.
-fn Closers.code_end(self, text: [u8], start: Size) -> Size? {
+pub fn Closers.code_end(self, text: [u8], start: Size) -> Size? {
   require start < text.size
   claim if result is some(end) { start < end <= text.size }
 
