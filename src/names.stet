@@ -58,13 +58,20 @@ pub fn form_of(name: Str) -> Form {
 // folder, the key is one that no note has.
 pub fn key_in(folder: Str, name: Str) -> Text {
   if form_of(name) is not :relative { return key(name) }
+  key("/" + (spelled_path(folder, unicode.trim(name)) else return "../"))
+}
+
+// Returns the path, to the letter, that an address leads to from a note in `folder`. Returns none
+// if it leads out of the top folder.
+pub fn spelled_path(folder: Str, address: Str) -> Text? {
+  if address.strip_prefix("/") is some(path) { return path }
 
   var parts = folder.split('/').filter(part => part != "")
-  for part in unicode.trim(name).split('/') {
-    if part == ".." { _ = parts.pop() else return "../" } else if part != "." { parts.push(part) }
+  for part in address.split('/') {
+    if part == ".." { _ = try parts.pop() } else if part != "." { parts.push(part) }
   }
 
-  key("/" + parts.join("/"))
+  parts.join("/")
 }
 
 // Returns the ways to name a path from any folder, shortest first: `c.md`, `b/c.md`, `/b/c.md`.

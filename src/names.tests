@@ -33,6 +33,13 @@ test key_in {
   "a/b/", "../../../c" => "../"
 }
 
+test spelled_path {
+  "A/b/", "C.md"        => "A/b/C.md"
+  "a/b/", "/c "         => "c "
+  "a/b/", "./../x/../c" => "a/c"
+  "a/", "../../a/c"     => none
+}
+
 test spellings {
   "a/b/c.md" => ["c.md", "b/c.md", "a/b/c.md", "/a/b/c.md"]
   "c.md"     => ["c.md", "/c.md"]

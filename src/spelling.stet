@@ -46,6 +46,14 @@ fn candidates(from: Str, target: Str, written: Str) -> List<Text> {
   all
 }
 
+// Returns the path that an address in the note at `from` should have, before it's encoded. It
+// spells the target exactly, and starts as `written` does if it can.
+pub fn path_for(from: Str, target: Str, written: Str) -> Text {
+  if written.starts_with("/") { return names.from_top(target) }
+  path = relative_name(from, target)
+  if written.starts_with("./") { path } else { path.trim_prefix("./") }
+}
+
 // Returns a name such as `./b.md` or `../a/b.md`.
 fn relative_name(from: Str, target: Str) -> Text {
   shared = names.folder_of(from.common_prefix(target))

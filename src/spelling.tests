@@ -31,3 +31,16 @@ test respelled {
   "f.md", "a|b.md", "old"        => "-"
   "f.md", "N.md", "old"          => "-"
 }
+
+test path_for {
+  "a/f.md", "a/b/n.md", "old"    => "b/n.md"
+  "a/f.md", "a/f.md", "../old"   => "f.md"
+  "a/b/f.md", "a/bc/n", "old.md" => "../bc/n"
+  "a/f.md", "A/n.md", "old"      => "../A/n.md"
+  "é/f.md", "è/n.md", "old"      => "../è/n.md"
+
+  // It keeps its start, unless that's `./` and it has to go up.
+  "a/f.md", "a/n.md", "/old"     => "/a/n.md"
+  "a/f.md", "a/n.md", "./old"    => "./n.md"
+  "a/f.md", "n.md", "./old"      => "../n.md"
+}
