@@ -16,6 +16,7 @@ must terminate
 
 import ./src/catalog { Address, Catalog, Reach, keys_of }
 import ./src/edits
+import ./src/inlines
 import ./src/mentions { Titles }
 import ./src/names { LinkKey }
 import ./src/note as notes { KeyedLink, Note, is_catalog_of }
@@ -27,6 +28,7 @@ import ./src/spelling
 pub type Span = span.Span
 pub type Place = notes.Place
 pub type Heading = notes.Heading
+pub type LinkKind = inlines.Kind
 pub type Edit = edits.Edit
 pub type Move = rename.Move
 pub type NoteEdits = rename.NoteEdits
@@ -54,8 +56,17 @@ fn Destination.is_broken(self) -> Bool {
   }
 }
 
-// A link such as `[[name#heading|label]]`. Its place includes its brackets.
-pub data Link { place: Place, name: Text, heading: Text?, label: Text?, destination: Destination }
+// A link such as `[[name#heading|label]]` or `[label](name#heading)`. Its place includes its
+// brackets, but not a `!` before them. A Markdown link's name is its path, which is decoded, as its
+// heading is.
+pub data Link {
+  kind: LinkKind,
+  place: Place,
+  name: Text,
+  heading: Text?,
+  label: Text?,
+  destination: Destination,
+}
 
 pub type Index {
   notes: Map<Text, Note> = Map(),
@@ -376,10 +387,11 @@ fn Index.describe(self, note: Note, link: KeyedLink, take destination: Destinati
   claim @describes(result, note, link) and result.destination == old destination
 
   Link {
+    kind: link.parts.kind,
     place: note.place(link.parts.span),
     name: link.parts.read(link.parts.name, note.text),
     heading: link.parts.heading.map(it => link.parts.read(it, note.text)),
-    label: link.parts.label.map(it => link.parts.read(it, note.text)),
+    label: link.parts.read_label(note.text),
     destination,
   }
 }

@@ -34,6 +34,7 @@ test "a note's links, headings and aliases are read, and its code isn't" {
   links = index.links("Home.md")
   expect links.map(link => link.name) == ["Top", "Plan"]
   expect links[1] == Link {
+    kind: :double_bracket,
     place: place("Home.md", 6, 50, 78),
     name: "Plan",
     heading: "Next steps",

@@ -1,24 +1,43 @@
 // Finds the double-bracket links in a paragraph, and passes over the code that's quoted in it.
 
+import ./addresses
 import ./html
 import ./line { run_size }
+import ./link_parts
 import ./quoting { Quoting }
 import ./span { Span }
-import ./web_links
 
-// A link such as `[[name#heading|label]]`. Each part's span leaves out the blanks around it. The
-// name is empty in a link to a heading of the same note. A link is bare outside front matter.
-pub data Link { span: Span, name: Span, heading: Span?, label: Span?, quoting: Quoting = :bare }
+pub type Kind = double_bracket | markdown
+
+// A link such as `[[name#heading|label]]`, whose parts leave out the blanks around them, or
+// `[label](name#heading)`. The name is empty in a link to a heading of the same note. A link is
+// bare outside front matter.
+pub data Link {
+  kind: Kind,
+  span: Span,
+  name: Span,
+  heading: Span?,
+  label: Span?,
+  quoting: Quoting = :bare,
+}
   where span.start + 2 <= name.start
-    and name.end <= span.end - 2
+    and name.end <= span.end
     and (heading?.end else 0) <= span.end
     and (label?.end else 0) <= span.end
 
-// Returns the link's name, heading or label as text.
+// Returns the link's name or heading as text.
 pub fn Link.read(self, part: Span, note: [u8]) -> Text {
   require part.end <= note.size
 
+  if @kind is :markdown { return addresses.decode(part.of(note)) }
   if @quoting is :bare { part.text_in(note) } else { @quoting.read(part.of(note)) }
+}
+
+pub fn Link.read_label(self, note: [u8]) -> Text? {
+  require @span.end <= note.size
+
+  label = try @label
+  if @kind is :markdown { link_parts.without_margins(label.of(note)) } else { @read(label, note) }
 }
 
 // None of these bytes could open or close a link or code, start a heading or a label, or end a
@@ -27,15 +46,20 @@ pub spec fn has_no_marks(name: [u8]) -> Bool {
   every byte in name { byte is not '[' | ']' | '`' | '#' | '|' | '\r' | '\n' }
 }
 
-// The link is between double brackets in `note`, with only blanks before its name.
+// A double-bracket link is between its brackets in `note`, with only blanks before its name. A
+// Markdown link's path comes after its label, and stops before any query or heading.
 pub spec fn Link.is_in(self, note: [u8]) -> Bool {
-  @span.end <= note.size
-    and note[@span.start] == '['
-    and note[@span.start + 1] == '['
-    and note[@span.end - 2] == ']'
-    and note[@span.end - 1] == ']'
-    and (every i in @span.start + 2..@name.start { note[i].is_space() })
-    and has_no_marks(note[@name.start..@name.end])
+  @span.end <= note.size and match @kind {
+    :double_bracket => @name.end <= @span.end - 2
+      and note[@span.start] == '['
+      and note[@span.start + 1] == '['
+      and note[@span.end - 2] == ']'
+      and note[@span.end - 1] == ']'
+      and (every i in @span.start + 2..@name.start { note[i].is_space() })
+      and has_no_marks(note[@name.start..@name.end])
+    :markdown => (@label?.end else 0) < @name.start
+      and every i in @name.start..@name.end { note[i] is not '?' | '#' }
+  }
 }
 
 // What has been found in a note so far. Its prose is the text that's neither a link nor code.
@@ -66,10 +90,12 @@ pub fn can_be_name(name: [u8]) -> Bool {
     and not html.could_close(name)
 }
 
-// Reads `block` from left to right, so a link or a piece of code hides whatever starts inside it.
-pub fn Found.scan(edit self, note: [u8], block: Span) {
+// Adds the double-bracket links in `block`, and returns the text between them that isn't code. It
+// reads from left to right, so a link or a piece of code hides whatever starts inside it.
+pub fn Found.scan(edit self, note: [u8], block: Span) -> List<Span> {
   require block.end <= note.size
   claim if (old self).is_in(note) { @is_in(note) }
+  claim every piece in result { piece.end <= note.size }
 
   text = block.of(note)
   closers = Closers(text)
@@ -95,7 +121,7 @@ pub fn Found.scan(edit self, note: [u8], block: Span) {
   }
 
   prose.push(block.part(prose_start, text.size))
-  @prose.append(web_links.without_labeled_links(note, prose))
+  prose
 }
 
 // Returns the size of an escape, a row of backticks or another mark that turned out to be plain
@@ -219,6 +245,7 @@ fn link_at(note: [u8], within: Span) -> Link? {
   if name.trim(note).size() == 0 and heading is none { return none }
 
   Link {
+    kind: :double_bracket,
     span: within.part(0, close + 2),
     name: name.trim(note),
     heading: heading.map(span => span.trim(note)),

@@ -1,6 +1,6 @@
 fn scan_all(text: [u8]) -> Found {
   var found = Found {}
-  found.scan(text, Span { start: 0, end: text.size })
+  found.prose = found.scan(text, Span { start: 0, end: text.size }).filter(it => it.size() > 0)
   found
 }
 

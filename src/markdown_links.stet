@@ -1,8 +1,10 @@
 // Finds Markdown's own links and pictures in a paragraph, as CommonMark does.
 
-import ./inlines { Closers, link_size, literal_size }
+import ./addresses
+import ./inlines { Closers, Found, Link, link_size, literal_size }
 import ./link_parts { DeadEnds }
 import ./span { Span }
+import ./web_links
 
 // A link as it's written, whether or not its address is among the notes. Its depth is how many
 // pictures are open around it.
@@ -11,6 +13,30 @@ pub data Written { span: Span, label: Span, address: Span, depth: Size }
 
 // A `[` that hasn't been closed.
 type Opener { at: Size, is_picture: Bool, depth: Size }
+
+// Each picture's label has all those inside it, so a deep nest's labels could fill the memory.
+const max_labeled_depth = 32
+
+// Adds a block's prose, and its links of both kinds, given its Markdown links as `find` lists them.
+pub fn add_block(edit found: Found, note: [u8], block: Span, links: [Written]) {
+  require block.end <= note.size
+
+  var prose = List<Span>(), at = block.start
+  for link in links {
+    // What follows a label is read by itself, so that no code runs out of an address or a title.
+    prose.append(found.scan(note, Span { start: at, end: link.label.end }))
+    _ = found.scan(note, Span { start: link.label.end, end: link.span.end })
+    web_links.cut_back(edit prose, link.span.start)
+    at = link.span.end
+
+    (name, heading) = addresses.split(note, link.address) else continue
+    label: Span? = if link.depth <= max_labeled_depth { link.label } else { none }
+    found.links.push(Link { kind: :markdown, span: link.span, name, heading, label })
+  }
+
+  prose.append(found.scan(note, Span { start: at, end: block.end }))
+  found.prose.append(web_links.without_labeled_links(note, prose))
+}
 
 const special = ascii_set("![]`<\\")
 

@@ -8,6 +8,7 @@ import ./catalog {
 }
 import ./front_matter
 import ./inlines
+import ./markdown_links
 import ./names { LinkKey }
 import ./span { Span, line_at }
 
@@ -17,8 +18,9 @@ pub data Place { path: Text, line: Size, span: Span }
 // A heading's level is from 1 to 6, and its place leaves out its marks.
 pub data Heading { level: u8, title: Text, place: Place }
 
-// The key is that of the link's name. A link such as `[[#heading]]` has none.
-pub data KeyedLink { parts: inlines.Link, key: LinkKey? }
+// The key is that of the link's name. A link such as `[[#heading]]` has none. A Markdown link also
+// spells a path, which is the one that other programs open.
+pub data KeyedLink { parts: inlines.Link, key: LinkKey?, spelled: Text? = none }
 
 pub type Note {
   pub readonly address: Address,
@@ -53,17 +55,18 @@ fn Outline.new(text: [u8]) -> Outline {
   for passage in front.passages {
     invariant found.is_in(text)
 
-    found.scan(text, passage)
+    _ = found.scan(text, passage)
   }
 
-  found.prose.clear()
   for block in blocks.read(text, front.body_start) {
-    found.scan(text, block.span)
+    markdown_links.add_block(edit found, text, block.span, markdown_links.find(text, block.span))
     if block.kind is :heading(level) { titles.push((level, block.span)) }
   }
 
   found.links =
     found.links.map(link => inlines.Link { ..link, quoting: front.quoting_of(link.span) })
+  found.links.retain(link => link.kind is :double_bracket or link.quoting is :bare)
+  found.links.sort_by(link => link.span.start)
   Outline { aliases: front.aliases, found, titles }
 }
 
@@ -93,7 +96,13 @@ pub fn KeyedLink.new(parts: inlines.Link, text: [u8], path: Str) -> KeyedLink {
   require parts.span.end <= text.size
   claim result.parts == parts
 
-  KeyedLink { parts, key: key_of(parts.read(parts.name, text), path) }
+  name = parts.read(parts.name, text)
+  if parts.kind is :double_bracket or name.is_empty() {
+    return KeyedLink { parts, key: key_of(name, path) }
+  }
+
+  spelled = names.spelled_path(names.folder_of(path), name)
+  KeyedLink { parts, key: address_key(name, path), spelled }
 }
 
 // To a proof these are none if memory runs out, so a claim that calls them always has a value.
@@ -110,6 +119,11 @@ pub fn key_of(name: Str, path: Str) -> LinkKey? {
     name: names.key_in(names.folder_of(path), name),
     has_extension: names.has_extension(name),
   }
+}
+
+// The path in an address is matched as `[[./path]]` or `[[/path]]` is.
+pub fn address_key(name: Str, path: Str) -> LinkKey? {
+  if name.starts_with("/") { key_of(name, path) } else { key_of("./{name}", path) }
 }
 
 pub spec fn Note.answers_to(self, key: Str) -> Bool { answers_to(@address.path, @aliases, key) }

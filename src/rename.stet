@@ -2,13 +2,14 @@
 
 part safe_plan, proofs/rename
 
+import ./addresses
 import ./catalog { Address, Catalog, answers_to, path_key }
 import ./edits { Edit }
 import ./inlines
 import ./names { LinkKey }
 import ./note {
-  KeyedLink, Note, Place, is_catalog_of, key_of, known_link, leads_to, picks, picks_by_notes, reach,
-  read_alike,
+  KeyedLink, Note, Place, address_key, is_catalog_of, key_of, known_link, leads_to, picks,
+  picks_by_notes, reach, read_alike,
 }
 import ./problem { Problem }
 import ./spelling
@@ -128,11 +129,18 @@ fn Change.edits_for(self, note: Note, edit newly_working: List<Place>) -> List<E
 
     // A name such as `../a` gets another key when its own note moves.
     span = link.parts.name
-    key = if is_moved { KeyedLink(link.parts, note.text, address.path).key } else { link.key }
+    unedited = if is_moved { KeyedLink(link.parts, note.text, address.path) } else { link }
     if reach(@before, note.address, link.key) is :one(target) {
-      new_text = repair(@after, address, key, @new_path(target), link.parts, note) else continue
+      new_target = @new_path(target)
+      repaired = match link.parts.kind {
+        :double_bracket => repair(@after, address, unedited.key, new_target, link.parts, note)
+        :markdown =>
+          repair_path(@after, address, unedited, new_target, link.spelled == target, note)
+      }
+
+      new_text = repaired else continue
       found.push(Edit { span, old_text: span.of(note.text), new_text })
-    } else if reach(@after, address, key) is :one(_) {
+    } else if reach(@after, address, unedited.key) is :one(_) {
       newly_working.push(note.place(link.parts.span))
     }
   }
@@ -141,6 +149,8 @@ fn Change.edits_for(self, note: Note, edit newly_working: List<Place>) -> List<E
     proof no_edits_are_enough(self, note, address)
   }
 
+  // A link's path comes after those of the links in its label.
+  found.sort_by(change => change.span.start)
   if not found.is_empty() and not @reads_back(note, found) { fail :failed_check }
   found
 }
@@ -168,6 +178,27 @@ fn repair(
   if spelling.name_for(after, from, target, written, link.quoting) is some(name) { return name }
   if spelling.name_for(after, from, target, written, :double) is none { fail :unlinkable(target) }
   fail :needs_quotes(note.place(link.span))
+}
+
+// Does the same for a Markdown link's path. Other programs only open a path that's exact, so one
+// that was has to stay so.
+fn repair_path(
+  after: Catalog,
+  from: Address,
+  link: KeyedLink,
+  target: Str,
+  was_exact: Bool,
+  note: Note,
+) -> Text? fails Problem {
+  require link.parts.name.end <= note.text.size
+
+  if reach(after, from, link.key) == :one(target) and (link.spelled == target or not was_exact) {
+    return none
+  }
+
+  path = spelling.path_for(from.path, target, link.parts.read(link.parts.name, note.text))
+  if reach(after, from, address_key(path, from.path)) != :one(target) { fail :unlinkable(target) }
+  addresses.encode(path, is_between_angles: note.text[link.parts.name.start - 1] == '<')
 }
 
 // Makes the edits and reads the note again, to see that a new name hasn't changed how the text

@@ -8,8 +8,8 @@ const mark = ascii_set("[]()\\")
 // An address holds where its link starts.
 type Parenthesis = plain | address(Size)
 
-// Takes each `[label](address)` out of the prose of one block. A link can span several pieces of
-// prose, since its label can have code in it.
+// Takes all that looks like a `[label](address)` out of the prose of one block, even with a space
+// in its address. It can span several pieces of prose, since its label can have code in it.
 pub fn without_labeled_links(note: [u8], prose: [Span]) -> List<Span> {
   require every piece in prose { piece.end <= note.size }
   claim every piece in result { piece.end <= note.size }
@@ -49,7 +49,7 @@ pub fn without_labeled_links(note: [u8], prose: [Span]) -> List<Span> {
 }
 
 // Drops all of the spans from `end` on.
-fn cut_back(edit spans: List<Span>, end: Size) {
+pub fn cut_back(edit spans: List<Span>, end: Size) {
   spans.truncate(spans.partition_point(span => span.start < end))
   if spans.pop() is some(last) { spans.push(last.part(0, min(last.size(), end - last.start))) }
 }

@@ -40,3 +40,9 @@ pub fn carry_out(plan: Plan, edit files: Files, edit index: Index) {
     files[move.to] = text
   }
 }
+
+pub fn renamed(pairs: [(Str, Str)], from: Str, to: Str) -> Files {
+  var files = files_of(pairs), index = index_of(files)
+  carry_out(index.plan_rename(from, to), edit files, edit index)
+  files
+}

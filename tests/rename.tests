@@ -1,12 +1,6 @@
 import linkednotes { Edit, Move, NoteEdits, Place, Plan, Span, apply_edits }
 import xxh
-import ./helpers { Files, carry_out, files_of, index_of }
-
-fn renamed(pairs: [(Str, Str)], from: Str, to: Str) -> Files {
-  var files = files_of(pairs), index = index_of(files)
-  carry_out(index.plan_rename(from, to), edit files, edit index)
-  files
-}
+import ./helpers { carry_out, files_of, index_of, renamed }
 
 test "a plan says which bytes to replace, under the paths from before the move" {
   index = index_of(files_of([("old.md", "é [[old]]"), ("a.md", "[[a]]")]))

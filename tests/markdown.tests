@@ -1,0 +1,76 @@
+// Markdown's own links and pictures, in lists and through renames.
+
+import linkednotes { Destination, Link, Move, Place, Plan, Span }
+import ./helpers { Files, carry_out, files_of, index_of, note_of, renamed }
+
+fn links_of(text: Str) -> List<Link> { index_of(files_of([("a.md", text)])).links("a.md") }
+
+test "Markdown links are listed among the others, and start from their own folder" {
+  text = "[the plan](../Plan.md \"Goals\") ![](img/my%20cat.png) [[Plan]] `[no](../Plan.md)` [near](Plan.md)"
+  index = index_of(files_of([("Plan.md", ""), ("work/img/my cat.png", ""), ("work/a.md", text)]))
+  links = index.links("work/a.md")
+  expect links.map(link => (link.kind, link.label, link.name, link.destination)) == [
+    (:markdown, "the plan", "../Plan.md", :note("Plan.md")),
+    (:markdown, "", "img/my cat.png", :note("work/img/my cat.png")),
+    (:double_bracket, none, "Plan", :note("Plan.md")),
+    (:markdown, "near", "Plan.md", :missing_note),
+  ]
+
+  expect links[1].place.span == Span { start: 32, end: 52 }
+  expect index.broken_links() == [links[3]]
+  expect index.backlinks("Plan.md") == [links[0], links[2]]
+  expect index.backlinks("work/img/my cat.png") == [links[1]]
+}
+
+test "a label is given without its margins, and comes before the links in it" {
+  expect links_of("> [a%20\n>  ![b](c) [[d]]](e '[[f]]')").map(link => (link.name, link.label))
+    == [("e", "a%20\n![b](c) [[d]]"), ("c", "b"), ("d", none), ("f", none)]
+}
+
+test "moving a note edits its own addresses, and lists those that start to work" {
+  text = "[![cat](img/cat.png)](./b.md) [top](/b.md) [me](#t) [gone](c.md)\n\n# T\n"
+  files = [("img/cat.png", ""), ("b.md", ""), ("old/c.md", ""), ("a.md", text)]
+  plan = index_of(files_of(files)).plan_rename("a.md", "old/a.md")
+  expect plan.notes.map(note => note.edits.size) == [2]
+  expect plan.newly_working == [Place { path: "a.md", line: 1, span: Span { start: 52, end: 64 } }]
+  expect renamed(files, "a.md", "old/a.md").get("old/a.md")
+    == "[![cat](../img/cat.png)](../b.md) [top](/b.md) [me](#t) [gone](c.md)\n\n# T\n"
+}
+
+test "a folder's rename edits the addresses that go into it or out of it" {
+  var files = files_of([
+    ("trip/a.md", "![](img/m.png?raw=1) [h](../Home.md)"),
+    ("Home.md", "[my\ntrip](trip/a.md) ![](trip/img/m.png?raw=1)"),
+    ("trip/img/m.png", ""),
+  ])
+
+  var index = index_of(files)
+  carry_out(index.plan_folder_rename("trip", "2027/trip"), edit files, edit index)
+  expect files == files_of([
+    ("2027/trip/a.md", "![](img/m.png?raw=1) [h](../../Home.md)"),
+    ("Home.md", "[my\ntrip](2027/trip/a.md) ![](2027/trip/img/m.png?raw=1)"),
+    ("2027/trip/img/m.png", ""),
+  ])
+}
+
+test "a change of case edits just the addresses that were exact" {
+  files = [("a.md", "[x](plan.md) [y](PLAN.md) [[plan]]"), ("plan.md", "")]
+  expect index_of(files_of(files)).plan_rename("plan.md", "Plan.md").notes[0].edits.size == 1
+  expect renamed(files, "plan.md", "Plan.md").get("a.md") == "[x](Plan.md) [y](PLAN.md) [[plan]]"
+}
+
+test "an address can spell a name that double brackets can't" {
+  files = renamed([("a.md", "[x](b.md)"), ("b.md", "")], "b.md", "C# 100%.md")
+  expect files.get("a.md") == "[x](C%23%20100%25.md)"
+  expect index_of(files).links("a.md")[0].destination == :note("C# 100%.md")
+  expect index_of(files_of([("a.md", "[x](b.md) [[b]]"), ("b.md", "")]))
+    .plan_rename("b.md", "C# 100%.md") fails :unlinkable("C# 100%.md")
+}
+
+test "what only looks like a Markdown link isn't listed or edited" {
+  text =
+    "---\nsee: \"[x](b.md)\"\n---\n\\[x](b.md) [x](my b.md) [x](mailto:b.md) [x](//b.md) [x]() "
+      + "[x](work/) <code>[x](b.md)</code> [[1]](b.md)\n\n[^1]: b.md\n"
+  expect links_of(text).map(link => (link.kind, link.name)) == [(:double_bracket, "1")]
+  expect index_of(files_of([("a.md", text), ("b.md", "")])).plan_rename("b.md", "c.md").notes == []
+}
