@@ -181,7 +181,8 @@ export fn Index.resolve(self, from: [u8], target: [u8]) -> Destination fails Pro
   (name, heading) = target.cut('#')
   key = notes.key_of(name.trim().utf8_lossy(), path)
   if key is none and not @notes.has(path) { return :missing_note }
-  @destination(Address(path), key, heading.map(it => it.trim().utf8_lossy()), limit: none)
+  title = heading.map(it => it.trim().utf8_lossy())
+  @destination(Address(path), key, title, :double_bracket, limit: none)
 }
 
 // Returns the shortest name by which a new link in `from` would reach the note at `to`.
@@ -403,7 +404,7 @@ fn Index.follow(self, note: Note, link: KeyedLink) -> Destination {
   claim reach_of(result) == notes.reach(@catalog, note.address, link.key)
 
   heading = link.parts.heading.map(it => link.parts.read(it, note.text))
-  @destination(note.address, link.key, heading, paths_per_link)
+  @destination(note.address, link.key, heading, link.parts.kind, paths_per_link)
 }
 
 fn Index.destination(
@@ -411,6 +412,7 @@ fn Index.destination(
   from: Address,
   key: LinkKey?,
   heading: Text?,
+  kind: LinkKind,
   limit: Size?,
 ) -> Destination {
   proved require key is not none or @notes.has(from.path)
@@ -437,5 +439,5 @@ fn Index.destination(
   title = heading else return :note(path)
   if title.is_empty() or title.starts_with("^") { return :note(path) }
 
-  :heading(@notes[path].find_heading(title) else return :missing_heading(path))
+  :heading(@notes[path].find_heading(title, kind) else return :missing_heading(path))
 }

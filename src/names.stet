@@ -45,6 +45,20 @@ pub data LinkKey { name: Text, has_extension: Bool }
 // Two headings are the same if they differ only in case, in how an accent is encoded, or in blanks.
 pub fn heading_key(title: Str) -> Text { unicode.name_key(title.words().list().join(" ")) }
 
+// Returns the key of a heading's web form, such as `next-steps` for `Next steps?`. An accent or a
+// vowel sign is part of the letter that it's on.
+pub fn web_key(title: Str) -> Text {
+  var form = "", is_on_letter = false
+  for c in title.chars {
+    is_mark = unicode.category(c) is :nonspacing_mark | :spacing_mark
+    if not is_mark { is_on_letter = unicode.is_letter(c) }
+    if is_on_letter or unicode.is_digit(c) or c is '-' | '_' { form.push_char(c) }
+    if c == ' ' { form.push('-') }
+  }
+
+  unicode.name_key(form)
+}
+
 // A short name is looked for in every folder, and the others say which folder they start from.
 pub type Form = short | from_top | relative
 

@@ -24,6 +24,14 @@ test key {
 
 expect heading_key(" Next\n  STEPS") == "next steps"
 
+test web_key {
+  "Next steps, part 2"     => "next-steps-part-2"
+  "A & `b_c` - D\t"        => "a--b_c---d"
+  "E\u{301}TÉ 東京"        => "été-東京"
+  "हिन्दी भाषा"             => "हिन्दी-भाषा"
+  "\u{26a0}\u{fe0f} Care!" => "-care"
+}
+
 test key_in {
   "a/b/", "C"          => "c"
   "a/b/", "/c"         => "/c"

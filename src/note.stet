@@ -30,6 +30,7 @@ pub type Note {
   pub readonly prose: List<Span>,
   titles: List<(u8, Span)>,
   first_titles: Map<Text, Span>,  // By heading key.
+  web_titles: Map<Text, Span>,    // By web key, where that's different.
   line_starts: List<Size>,
 }
   // All that was found is inside the text.
@@ -75,9 +76,12 @@ pub fn Note.new(path: Str, take text: List<u8>) -> Note {
   claim result.address.path == path and result.text == old text
 
   Outline { aliases, found, titles } = Outline(text)
-  var first_titles = Map<Text, Span>()
+  var first_titles = Map<Text, Span>(), web_titles = Map<Text, Span>()
   for (_, span) in titles {
-    _ = first_titles.get_or_insert(names.heading_key(span.text_in(text)), span)
+    title = span.text_in(text)
+    (key, web_key) = (names.heading_key(title), names.web_key(title))
+    if web_key != key { _ = web_titles.get_or_insert(web_key, span) }
+    _ = first_titles.get_or_insert(key, span)
   }
 
   Note {
@@ -87,6 +91,7 @@ pub fn Note.new(path: Str, take text: List<u8>) -> Note {
     prose: found.prose,
     titles,
     first_titles,
+    web_titles,
     line_starts: line_starts(text),
     text,
   }
@@ -219,8 +224,10 @@ pub fn Note.headings(self) -> List<Heading> {
   @titles.map(((level, span)) => Heading { level, title: span.text_in(@text), place: @place(span) })
 }
 
-pub fn Note.find_heading(self, title: Str) -> Place? {
+pub fn Note.find_heading(self, title: Str, kind: inlines.Kind) -> Place? {
   claim if result is some(place) { place.path == @address.path }
 
-  @place(try @first_titles.get(names.heading_key(title)))
+  key = names.heading_key(title)
+  if @first_titles.get(key) is some(span) { return @place(span) }
+  if kind is :markdown { @place(try @web_titles.get(key)) } else { none }
 }

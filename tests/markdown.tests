@@ -74,3 +74,22 @@ test "what only looks like a Markdown link isn't listed or edited" {
   expect links_of(text).map(link => (link.kind, link.name)) == [(:double_bracket, "1")]
   expect index_of(files_of([("a.md", text), ("b.md", "")])).plan_rename("b.md", "c.md").notes == []
 }
+
+test "a Markdown link's heading can be written as it is, or in its web form" {
+  text = "[1](b.md#next-steps-part-2) [2](b.md#Next%20steps,%20part%202) [3](b.md#next) [[b#next-steps-part-2]]"
+  index = index_of(files_of([("a.md", text), ("b.md", "## Next steps, part 2\n")]))
+  (reached, missing) =
+    (Destination.heading(index.headings("b.md")[0].place), Destination.missing_heading("b.md"))
+  links = index.links("a.md")
+  expect links.map(link => link.destination) == [reached, reached, missing, missing]
+  expect links[1].heading == "Next steps, part 2"
+  expect index.broken_links() == links[2..] and index.backlinks("b.md") == links
+}
+
+test "a heading that's written so beats an earlier one with that web form" {
+  links = links_of("# A b\n# a-b\n# C d?\n# C d\n[](#a-b) [](#C-D) [](#c-d?) [](#) [](#^id)")
+  expect links.map(link => if link.destination is :heading(place) { place.line } else { 0 })
+    == [2, 3, 0, 0, 0]
+  expect links[2..].map(link => link.destination)
+    == [:missing_heading("a.md"), :note("a.md"), :note("a.md")]
+}
