@@ -7,7 +7,9 @@ import ./line { Fence, Line, code_indent }
 import ./span { Span, line_at }
 
 pub type Kind = paragraph | heading(u8)
-pub data Block { kind: Kind, span: Span }
+
+// A definition can't be in a table's row, or in a heading that's marked by hashes.
+pub data Block { kind: Kind, span: Span, can_define: Bool = false }
 
 // A list item holds how far its lines are indented.
 type Container = quote | item(Int) | footnote
@@ -96,7 +98,7 @@ fn Reader.take_marks(edit self, edit line: Line, span: Span) -> Size? {
 
   @fence = none
   if depth == @containers.size and @paragraph is some(title) and line.underline_level() is some(n) {
-    @blocks.push(Block { kind: :heading(n), span: title.span() })
+    @blocks.push(Block { kind: :heading(n), span: title.span(), can_define: true })
     @paragraph = none
     return none
   }
@@ -198,7 +200,10 @@ fn continues_paragraph(line: Line) -> Bool {
 // Returns false if the line neither is in a table nor makes one of the line above.
 fn Reader.add_table_row(edit self, line: Line, row: Span) -> Bool {
   if line.is_table_divider() and @paragraph is some(open) and open.has_bar {
-    if open.above is some(span) { @blocks.push(Block { kind: :paragraph, span }) }
+    if open.above is some(span) {
+      @blocks.push(Block { kind: :paragraph, span, can_define: true })
+    }
+
     @blocks.push(Block { kind: :paragraph, span: open.last_line })
     (@paragraph, @is_in_table) = (none, true)
   }
@@ -272,5 +277,7 @@ fn Reader.close_to(edit self, depth: Size) {
 }
 
 fn Reader.end_paragraph(edit self) {
-  if @paragraph.take() is some(open) { @blocks.push(Block { kind: :paragraph, span: open.span() }) }
+  if @paragraph.take() is some(open) {
+    @blocks.push(Block { kind: :paragraph, span: open.span(), can_define: true })
+  }
 }

@@ -1,4 +1,4 @@
-// Reads the address and the title that follow a Markdown link's label, as CommonMark does. But
+// Reads a Markdown link's id, address and title, as CommonMark does. But
 // double brackets come first, so a double-bracket link can't be in an address or run out of a
 // title.
 
@@ -8,8 +8,10 @@ import ./span { Span }
 
 const blank = ascii_set(" \t")
 
+const max_id_chars = 999  // This is CommonMark's limit.
+
 // Paragraphs keep the marks of the quotes that they're in.
-const margin = ascii_set(" \t>")
+pub const margin = ascii_set(" \t>")
 
 // The places in one text from which an address is known to have a parenthesis that's never closed.
 // With those, a text that's full of them doesn't take quadratic time.
@@ -25,6 +27,41 @@ pub fn in_parentheses(text: [u8], start: Size, edit dead_ends: DeadEnds) -> (Spa
   (address, after) = try address_at(text, skip_space(text, start + 1), edit dead_ends)
   end = skip_space(text, title_end(text, after) else after)
   if text.get(end) == ')' { (address, end + 1) } else { none }
+}
+
+// Reads the `: address "title"` at `start`, which has to end its line. Returns the address and
+// where the whole ends.
+pub fn after_id(text: [u8], start: Size) -> (Span, Size)? {
+  claim if result is some((address, end)) {
+    start < address.start and address.end <= end <= text.size
+  }
+
+  if text.get(start) != ':' { return none }
+  var dead_ends = DeadEnds()
+  first = skip_space(text, start + 1)
+  (address, after) = try address_at(text, first, edit dead_ends)
+  if after == first { return none }
+  if title_end(text, after) is some(end) and ends_line(text, end) { return (address, end) }
+  if ends_line(text, after) { (address, after) } else { none }
+}
+
+fn ends_line(text: [u8], at: Size) -> Bool {
+  require at <= text.size
+
+  text.get(text.skip(at, blank)) is none | some('\r' | '\n')
+}
+
+// Returns what's between the brackets of the `[id]` at `start`.
+pub fn id_at(text: [u8], start: Size) -> Span? {
+  claim if result is some(id) { id.start == start + 1 and id.end < text.size }
+
+  if text.get(start) != '[' { return none }
+  var at = start + 1
+  while at < text.size and text[at] is not '[' | ']' { at += step(text[at..]) }
+  if text.get(at) != ']' { return none }
+
+  id = Span { start: start + 1, end: at }
+  if id.text_in(text).char_count() <= max_id_chars { id } else { none }
 }
 
 // Passes over blanks, and at most one line break.

@@ -1,9 +1,10 @@
-// Finds Markdown's own links and pictures in a paragraph, as CommonMark does.
+// Finds Markdown's own links, pictures and definitions in a paragraph, as CommonMark does.
 
 import ./addresses
+import ./blocks { Block }
 import ./inlines { Closers, Found, Link, link_size, literal_size }
 import ./link_parts { DeadEnds }
-import ./span { Span }
+import ./span { Span, line_at }
 import ./web_links
 
 // A link as it's written, whether or not its address is among the notes. Its depth is how many
@@ -39,10 +40,77 @@ pub fn add_block(edit found: Found, note: [u8], block: Span, links: [Written]) {
 }
 
 const special = ascii_set("![]`<\\")
+const line_break = ascii_set("\r\n")
 
-// Returns the links in the order in which they end, so a picture comes before the link that it's
-// in.
-pub fn find(note: [u8], block: Span) -> List<Written> {
+// Returns a block's links in the order in which they end, so a picture comes before the link that
+// it's in.
+pub fn find(note: [u8], block: Block) -> List<Written> {
+  require block.span.end <= note.size
+
+  var links = List<Written>(), at = block.span.start
+  for definition in definitions(note, block) {
+    links.append(inline_links(note, Span { start: at, end: definition.span.start }))
+    at = definition.span.end
+
+    is_wrapped =
+      note[definition.span.start..definition.address.start].find_in(line_break) is not none
+    if not is_wrapped { links.push(definition) }
+  }
+
+  links + inline_links(note, Span { start: at, end: block.span.end })
+}
+
+// Returns a block's definitions, in order. One can't interrupt a paragraph, so each starts the
+// block, or follows another or an HTML comment.
+pub fn definitions(note: [u8], block: Block) -> List<Written> {
+  require block.span.end <= note.size
+
+  if not block.can_define or not block.span.of(note).contains("]:") { return [] }
+
+  text = note[..block.span.end]
+  var found = List<Written>(), at = block.span.start, can_start = true, is_in_comment = false
+  while at < text.size {
+    if can_start and definition_at(text, at) is some(definition) {
+      found.push(definition)
+      if definition.span.end == text.size { break }
+      at = line_at(text, definition.span.end).1
+    } else {
+      (span, next) = line_at(text, at)
+      line = span.of(text)
+
+      // A comment that has a blank line in it started in an earlier block.
+      is_in_comment = is_in_comment or line.starts_with("<!--") or line.starts_with("-->")
+      can_start = is_in_comment and line.contains("-->")
+      (at, is_in_comment) = (next, is_in_comment and not can_start)
+    }
+
+    at = text.skip(at, link_parts.margin)
+  }
+
+  found
+}
+
+fn definition_at(text: [u8], start: Size) -> Written? {
+  id = try link_parts.id_at(text, start)
+  is_footnote = id.of(text) is ['^', _, ..]
+  if is_footnote or id.of(text).trim().is_empty() { return none }
+
+  (address, end) = try link_parts.after_id(text, id.end + 1)
+  Written { span: Span { start, end }, label: id, address, depth: 0 }
+}
+
+// Returns the title of a heading, or none if it's only definitions that have a rule under them.
+pub fn title_of(note: [u8], heading: Block) -> Span? {
+  require heading.span.end <= note.size
+
+  found = definitions(note, heading)
+  last = found.last() else return heading.span
+  rest = Span { start: last.span.end, end: heading.span.end }.trim(note)
+  if rest.size() == 0 { return none }
+  Span { start: note[..rest.end].skip(rest.start, link_parts.margin), end: rest.end }
+}
+
+fn inline_links(note: [u8], block: Span) -> List<Written> {
   require block.end <= note.size
 
   text = block.of(note)

@@ -1,7 +1,10 @@
+fn find_all(text: Str) -> List<Written> {
+  find(text, Block { kind: :paragraph, span: Span { start: 0, end: text.size }, can_define: true })
+}
+
 // Shows each link's label and address.
 fn found(text: Str) -> Text {
-  links = find(text, Span { start: 0, end: text.size })
-  links.map(link => "{link.label.text_in(text)}>{link.address.text_in(text)}").join(";")
+  find_all(text).map(link => "{link.label.text_in(text)}>{link.address.text_in(text)}").join(";")
 }
 
 test found {
@@ -35,5 +38,23 @@ test found {
 
 test "a link's depth counts the pictures around it, and not other brackets" {
   text = "![ [ ![ [a](b) ](c) ] ](d) [e](f)"
-  expect find(text, Span { start: 0, end: text.size }).map(link => link.depth) == [2, 1, 0, 0]
+  expect find_all(text).map(link => link.depth) == [2, 1, 0, 0]
+}
+
+test "definitions start a paragraph, and each has its line to itself" {
+  expect found("[a]:b\n> [c\\]]: <d e> 'f' \r\n[g]: h\n'[no](no)'\n[i](j)")
+    == "a>b;c\\]>d e;g>h;i>j"
+  expect found("[a]: b\n'[c](d)' e\n[no]: no") == "a>b;c>d"
+  expect found(each("a\n[b]: c", "[a]: b c", "[a]: b 'c' d", "[a]:", "[ ]: a", "[a] : b")) == ""
+  expect found(each("[^1]: a", "[[a]]: b", "[a]: [[b]]", "[{"é".repeat(1000)}]: a")) == ""
+  expect find_all("[{"é".repeat(999)}]: a").size == 1
+}
+
+test "a definition that's wrapped isn't a link, but others can follow it" {
+  expect found(each("[a]:\n[b](c)", "[a\nb]: c") + "\n[d]: e") == "d>e"
+}
+
+test "a definition can follow an HTML comment" {
+  expect found(each("<!-- a -->", "a\n<!--\nb -->", "a\n-->") + "\n[c]: d") == "c>d"
+  expect found(each("a <!-- b -->", "a --> b", "<!-- a", "<!-- a -->\nb") + "\n[c]: d") == ""
 }

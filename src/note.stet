@@ -60,8 +60,10 @@ fn Outline.new(text: [u8]) -> Outline {
   }
 
   for block in blocks.read(text, front.body_start) {
-    markdown_links.add_block(edit found, text, block.span, markdown_links.find(text, block.span))
-    if block.kind is :heading(level) { titles.push((level, block.span)) }
+    markdown_links.add_block(edit found, text, block.span, markdown_links.find(text, block))
+    if block.kind is :heading(level) and markdown_links.title_of(text, block) is some(title) {
+      titles.push((level, title))
+    }
   }
 
   found.links =

@@ -93,3 +93,32 @@ test "a heading that's written so beats an earlier one with that web form" {
   expect links[2..].map(link => link.destination)
     == [:missing_heading("a.md"), :note("a.md"), :note("a.md")]
 }
+
+test "a definition is one link, and each address keeps its style through a rename" {
+  text = "[x](Plan.md#goals \"T\") [y](<./Plan.md>) [z](/plan) [[Plan]]\n\n[p]: Plan.md\n"
+  files = [("Plan.md", "# Goals"), ("a.md", text)]
+  index = index_of(files_of(files))
+  expect index.backlinks("Plan.md").map(link => link.label) == ["x", "y", "z", none, "p"]
+  expect index.unlinked_mentions("Plan.md") == []
+  expect renamed(files, "Plan.md", "work/Café (v2).md").get("a.md")
+    == "[x](work/Café%20%28v2%29.md#goals \"T\") [y](<./work/Café %28v2%29.md>) "
+      + "[z](/work/Café%20%28v2%29.md) [[Café (v2)]]\n\n[p]: work/Café%20%28v2%29.md\n"
+}
+
+test "a definition can be in any container, but not in a table or a heading's line" {
+  start = each("", "> ", "- ", "[^1]: ", "# H\n")
+  expect links_of("{start}[a]: b\n\n[a] [c][a]").map(link => link.name) == ["b"]
+  expect links_of(each("# ", "|a|\n|-|\n", "    ") + "[a]: b") == []
+}
+
+test "a definition is no part of the heading under it" {
+  index = index_of(files_of([("a.md", "[a]: b\n---\n> [c]: d\n> Title\n> ===")]))
+  expect index.links("a.md").map(link => link.name) == ["b", "d"]
+  expect index.headings("a.md").map(heading => heading.title) == ["Title"]
+}
+
+test "no link holds a mention, even if its address isn't indexed" {
+  text = each("[plan]: https://a.org 'plan'", "[plan](<) plan> 'a) plan')") + "\nPlan"
+  index = index_of(files_of([("a.md", text), ("Plan.md", "")]))
+  expect index.unlinked_mentions("Plan.md").map(place => place.line) == [2]
+}
