@@ -4,6 +4,7 @@ import ./addresses
 import ./blocks { Block }
 import ./inlines { Closers, Found, Link, link_size, literal_size }
 import ./link_parts { DeadEnds }
+import ./names
 import ./span { Span, line_at }
 import ./web_links
 
@@ -42,14 +43,34 @@ pub fn add_block(edit found: Found, note: [u8], block: Span, links: [Written]) {
 const special = ascii_set("![]`<\\")
 const line_break = ascii_set("\r\n")
 
+// The keys of the ids that a note defines. They're compared as headings are.
+pub type Ids = Set<Text>
+
+pub fn ids_in(note: [u8], all: [Block]) -> Ids {
+  require every block in all { block.span.end <= note.size }
+
+  var ids = Ids()
+  for block in all {
+    for definition in definitions(note, block) { ids.add(id_key(note, definition.label)) }
+  }
+
+  ids
+}
+
+fn id_key(text: [u8], id: Span) -> Text {
+  require id.end <= text.size
+
+  names.heading_key(link_parts.without_margins(id.of(text)))
+}
+
 // Returns a block's links in the order in which they end, so a picture comes before the link that
 // it's in.
-pub fn find(note: [u8], block: Block) -> List<Written> {
+pub fn find(note: [u8], block: Block, ids: Ids) -> List<Written> {
   require block.span.end <= note.size
 
   var links = List<Written>(), at = block.span.start
   for definition in definitions(note, block) {
-    links.append(inline_links(note, Span { start: at, end: definition.span.start }))
+    links.append(inline_links(note, Span { start: at, end: definition.span.start }, ids))
     at = definition.span.end
 
     is_wrapped =
@@ -57,12 +78,12 @@ pub fn find(note: [u8], block: Block) -> List<Written> {
     if not is_wrapped { links.push(definition) }
   }
 
-  links + inline_links(note, Span { start: at, end: block.span.end })
+  links + inline_links(note, Span { start: at, end: block.span.end }, ids)
 }
 
 // Returns a block's definitions, in order. One can't interrupt a paragraph, so each starts the
 // block, or follows another or an HTML comment.
-pub fn definitions(note: [u8], block: Block) -> List<Written> {
+fn definitions(note: [u8], block: Block) -> List<Written> {
   require block.span.end <= note.size
 
   if not block.can_define or not block.span.of(note).contains("]:") { return [] }
@@ -110,7 +131,7 @@ pub fn title_of(note: [u8], heading: Block) -> Span? {
   Span { start: note[..rest.end].skip(rest.start, link_parts.margin), end: rest.end }
 }
 
-fn inline_links(note: [u8], block: Span) -> List<Written> {
+fn inline_links(note: [u8], block: Span, ids: Ids) -> List<Written> {
   require block.end <= note.size
 
   text = block.of(note)
@@ -141,19 +162,41 @@ fn inline_links(note: [u8], block: Span) -> List<Written> {
 
         // Only a picture can have a link in it.
         if not opener.is_picture and opener.at < last_link_end { continue }
-        (address, end) = link_parts.in_parentheses(text, at, edit dead_ends) else continue
-        links.push(Written {
-          span: block.part(opener.at, end),
-          label: block.part(opener.at + 1, close),
-          address: block.part(address.start, address.end),
-          depth: opener.depth,
-        })
+        if link_parts.in_parentheses(text, at, edit dead_ends) is some((address, end)) {
+          links.push(Written {
+            span: block.part(opener.at, end),
+            label: block.part(opener.at + 1, close),
+            address: block.part(address.start, address.end),
+            depth: opener.depth,
+          })
 
-        at = end
-        if not opener.is_picture { last_link_end = end }
+          at = end
+        } else {
+          at = use_end(text, opener.at, at, ids) else continue
+        }
+
+        if not opener.is_picture { last_link_end = at }
       }
     }
   }
 
   links
+}
+
+// Returns the end of a `[label][id]`, `[id][]` or `[id]` whose first brackets run from `start` to
+// `end`, if its id is defined. Such a use isn't listed, but its brackets are no other link's.
+fn use_end(text: [u8], start: Size, end: Size, ids: Ids) -> Size? {
+  require end <= text.size
+  claim if result is some(after) { end <= after <= text.size }
+
+  if ids.is_empty() { return none }
+  second = link_parts.id_at(text, end)
+  id = if second is some(span) and span.size() > 0 {
+    span
+  } else {
+    try link_parts.id_at(text[..end], start)
+  }
+
+  if not ids.has(id_key(text, id)) { return none }
+  if second is some(span) { span.end + 1 } else { end }
 }

@@ -1,5 +1,6 @@
 fn find_all(text: Str) -> List<Written> {
-  find(text, Block { kind: :paragraph, span: Span { start: 0, end: text.size }, can_define: true })
+  block = Block { kind: :paragraph, span: Span { start: 0, end: text.size }, can_define: true }
+  find(text, block, ids_in(text, [block]))
 }
 
 // Shows each link's label and address.
@@ -57,4 +58,11 @@ test "a definition that's wrapped isn't a link, but others can follow it" {
 test "a definition can follow an HTML comment" {
   expect found(each("<!-- a -->", "a\n<!--\nb -->", "a\n-->") + "\n[c]: d") == "c>d"
   expect found(each("a <!-- b -->", "a --> b", "<!-- a", "<!-- a -->\nb") + "\n[c]: d") == ""
+}
+
+test "a definition's use takes its brackets, and can't be in a link" {
+  use = each("[b][A](c)", "[b [a] c](d)", "[[b][a] ](c)", "[b [a][] ](c)", "[a][](b)")
+  expect found("[a]: z\n{use}") == "a>z"
+  expect found("[a]: z\n[a](b) [a][c](d) [![e][a] ](f) [g [h] ](i)")
+    == "a>z;a>b;c>d;![e][a] >f;g [h] >i"
 }

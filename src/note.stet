@@ -59,8 +59,10 @@ fn Outline.new(text: [u8]) -> Outline {
     _ = found.scan(text, passage)
   }
 
-  for block in blocks.read(text, front.body_start) {
-    markdown_links.add_block(edit found, text, block.span, markdown_links.find(text, block))
+  body = blocks.read(text, front.body_start)
+  ids = markdown_links.ids_in(text, body)
+  for block in body {
+    markdown_links.add_block(edit found, text, block.span, markdown_links.find(text, block, ids))
     if block.kind is :heading(level) and markdown_links.title_of(text, block) is some(title) {
       titles.push((level, title))
     }
