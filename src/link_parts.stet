@@ -65,7 +65,7 @@ pub fn id_at(text: [u8], start: Size) -> Span? {
 }
 
 // Passes over blanks, and at most one line break.
-fn skip_space(text: [u8], start: Size) -> Size {
+pub fn skip_space(text: [u8], start: Size) -> Size {
   require start <= text.size
   claim start <= result <= text.size
 

@@ -6,6 +6,7 @@ import ./inlines { Closers, Found, Link, link_size, literal_size }
 import ./link_parts { DeadEnds }
 import ./names
 import ./span { Span, line_at }
+import ./tags
 import ./web_links
 
 // A link as it's written, whether or not its address is among the notes. Its depth is how many
@@ -139,7 +140,7 @@ fn inline_links(note: [u8], block: Span, ids: Ids) -> List<Written> {
 
   closers = Closers(text)
   var links = List<Written>(), openers = List<Opener>(), dead_ends = DeadEnds()
-  var at = 0, last_link_end = 0, picture_start: Int? = none
+  var at = 0, last_link_end = 0, tag_end = 0, picture_start: Int? = none
   while at < text.size {
     at += text[at..].find_in_or_end(special)
     if at == text.size { break }
@@ -147,9 +148,15 @@ fn inline_links(note: [u8], block: Span, ids: Ids) -> List<Written> {
     rest = text[at..]
     match text[at] {
       '\\' => at += link_parts.step(rest)
-      '`' | '<' => at = closers.code_end(text, at) else (at + literal_size(rest))
+      '`' | '<' if closers.code_end(text, at) is some(end) => at = end
+      '`' => at += literal_size(rest)
+      '<' => {
+        if at >= tag_end and tags.size(rest) is some(size) { tag_end = at + size }
+        at += 1
+      }
       '!' => (at, picture_start) = (at + 1, at + 1)
       '[' if link_size(rest) is some(size) => at += size
+      _ if at < tag_end => at += 1
       '[' => {
         depth = if openers.last() is some(outer) { outer.depth + Int(outer.is_picture) } else { 0 }
         openers.push(Opener { at, is_picture: picture_start == at, depth })

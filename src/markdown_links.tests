@@ -31,6 +31,11 @@ test found {
   "[a](b`) [c](d '`')"     => "a>b`;c>d"
   "[a](b '[c](d)')"        => "a>b"
 
+  // A tag hides just the brackets that are inside it.
+  "[a <b c='](d)'>"        => ""
+  "<ab:[c](d)> <e [f](g)>" => "f>g"
+  "[<b c=']'>d</b>](e)"    => "<b c=']'>d</b>>e"
+
   // Double brackets come first.
   "[[1]](a) ![[b]](c)"     => ""
   "[see [[a]]](b)"         => "see [[a]]>b"
