@@ -1,5 +1,6 @@
-// Compares what the library takes for code and headings with what another reader of Markdown does,
-// on random notes. That reader is the one in rustdoc, and without it this script is skipped.
+// Compares what the library takes for code, headings and Markdown links with what another reader of
+// Markdown does, on random notes. That reader is the one in rustdoc, and without it this script is
+// skipped.
 
 import exec
 import io
@@ -103,6 +104,55 @@ fn rustdoc_reading(html: Str) -> Reading {
   reading
 }
 
+// An `@` becomes a word that's only there, and an `&` one that's only in that note. No
+// picture has a link in it, since rustdoc would only show that link's label.
+const link_marks = [
+  "[", "[", "[", "]", "](", "](@", "](@", "](@)", "](<", "(", ")", ")", ")", "<", ">", ">)", "\"",
+  "'", " \"@\"", " '", " (", " ", " ", "\n@", "\n[", "\\", "\\", "`", "%41", "@", "@", "![@](@)",
+  " \\![", "[&]", "[]", "<b c='", "'>",
+]
+
+const definitions = [
+  "", "", "[&]: @", "[&]: @", "[&]:<@", "[&]: @\n", "[&]: @ '", "<!-- a -->\n[&]: @",
+]
+
+// Its last paragraph uses its definition, since rustdoc shows nothing else of one.
+fn any_links(edit rng: random.Rng, number: Int) -> Text {
+  marks = List.filled_by(rng.below(16), _ => pick(edit rng, link_marks)).join("")
+  (start, margin) = [("", ""), ("", "   "), ("> ", "> "), ("- ", "  ")][rng.below(4)]
+  body = "{pick(edit rng, definitions)}{pick(edit rng, ["\n@", " ", "("])}{marks}"
+
+  var note = "\n{start}", count = 0
+  for c in body.replace("[[", "[ [").replace("[[", "[ [").chars {
+    count += 1
+    note.add(match c {
+      '@' => "w{count}"
+      '&' => "id{number}"
+      '\n' => "\n{margin}"
+      else => "{c}"
+    })
+  }
+
+  "{note}\n\n[id{number}]"
+}
+
+fn library_addresses(note: Str) -> Set<Text> {
+  var index = Index()
+  index.put("note.md", note)
+  Set.of(index.links("note.md").map(link => link.name))
+}
+
+fn rustdoc_addresses(html: Str) -> Set<Text> {
+  var addresses = Set<Text>()
+  for tag in html.cut_text("<!--\n").0.split('<') {
+    rest = tag.strip_prefix("a href=\"") else tag.strip_prefix("img src=\"") else continue
+    address = rest.cut('"').0.replace("&#x27;", "'").percent_decode() else panic("it's encoded")
+    if not address.is_empty() { addresses.add(address) }
+  }
+
+  addresses
+}
+
 // Returns each note's HTML. They're rendered as one page, since starting rustdoc is slow.
 fn render(notes: [Text]) -> List<Text> {
   io.make_folders("tmp/commonmark")
@@ -130,6 +180,14 @@ fn main() -> u8 {
     Console.print("{note}\nThe library has {ours}\nand rustdoc has {theirs}")
   }
 
-  Console.print("{differences} of {note_count} notes were read differently.")
+  linked = List.filled_by(note_count, i => any_links(edit rng, i))
+  for i, page in render(linked) {
+    (ours, theirs) = (library_addresses(linked[i]), rustdoc_addresses(page))
+    if ours == theirs { continue }
+    differences += 1
+    Console.print("{linked[i]}\nThe library has {ours.keys()}\nand rustdoc has {theirs.keys()}")
+  }
+
+  Console.print("{differences} of {2 * note_count} notes were read differently.")
   if differences == 0 { 0 } else { 1 }
 }
