@@ -147,16 +147,16 @@ fn inline_links(note: [u8], block: Span, ids: Ids) -> List<Written> {
 
     rest = text[at..]
     match text[at] {
+      '[' if link_size(rest) is some(size) => at += size
+      _ if at < tag_end => at += 1
       '\\' => at += link_parts.step(rest)
       '`' | '<' if closers.code_end(text, at) is some(end) => at = end
       '`' => at += literal_size(rest)
       '<' => {
-        if at >= tag_end and tags.size(rest) is some(size) { tag_end = at + size }
+        if tags.size(rest) is some(size) { tag_end = at + size }
         at += 1
       }
       '!' => (at, picture_start) = (at + 1, at + 1)
-      '[' if link_size(rest) is some(size) => at += size
-      _ if at < tag_end => at += 1
       '[' => {
         depth = if openers.last() is some(outer) { outer.depth + Int(outer.is_picture) } else { 0 }
         openers.push(Opener { at, is_picture: picture_start == at, depth })

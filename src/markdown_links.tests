@@ -31,7 +31,8 @@ test found {
   "[a](b`) [c](d '`')"     => "a>b`;c>d"
   "[a](b '[c](d)')"        => "a>b"
 
-  // A tag hides just the brackets that are inside it.
+  // A tag hides just the marks that are inside it.
+  "<a b='`'> [c](d) `"     => "c>d"
   "[a <b c='](d)'>"        => ""
   "<ab:[c](d)> <e [f](g)>" => "f>g"
   "[<b c=']'>d</b>](e)"    => "<b c=']'>d</b>>e"
