@@ -7,7 +7,7 @@ pub type Problem =
   | taken(Text)
   | unlinkable(Text)
   | stale_edits
-  | failed_check
+  | failed_check(Text)   // A note in which an edit would make a link or spoil one.
   | needs_quotes(Place)  // A link in front matter, whose new name would spoil the YAML.
 
 Problem is Shown {
@@ -18,8 +18,7 @@ Problem is Shown {
       :taken(path) => "{path} is already there"
       :unlinkable(path) => "no link could name {path}"
       :stale_edits => "the text isn't the one that these edits were made for"
-      :failed_check =>
-        "the edits would have changed where a link leads, which is a bug in the index"
+      :failed_check(path) => "the new name would change how the links in {path} are read"
       :needs_quotes(link) => "{link.path}:{link.line}: put this link in double quotes, or its new name would break the YAML"
     }
   }

@@ -151,7 +151,7 @@ fn Change.edits_for(self, note: Note, edit newly_working: List<Place>) -> List<E
 
   // A link's path comes after those of the links in its label.
   found.sort_by(change => change.span.start)
-  if not found.is_empty() and not @reads_back(note, found) { fail :failed_check }
+  if not found.is_empty() and not @reads_back(note, found) { fail :failed_check(note.address.path) }
   found
 }
 

@@ -1,4 +1,4 @@
-// No plan is known to fail the check that reads a note back, so these tests give it bad edits.
+// Few plans fail the check that reads a note back, so these tests give it bad edits.
 
 import ./span { Span }
 

@@ -127,7 +127,7 @@ fn rename(edit index: Index, edit contents: Contents, from: [u8], to: [u8], is_f
   } else {
     index.plan_rename(from, to)
   }) catch e {
-    expect e is not :failed_check | :stale_edits
+    expect e is not :failed_check(_) | :stale_edits
     return
   }
 

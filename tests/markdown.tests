@@ -122,3 +122,17 @@ test "no link holds a mention, even if its address isn't indexed" {
   index = index_of(files_of([("a.md", text), ("Plan.md", "")]))
   expect index.unlinked_mentions("Plan.md").map(place => place.line) == [2]
 }
+
+test "a double-bracket link in a title is renamed, unless its new name would end the title" {
+  files = [("a.md", `[a](b.md "see [[Old]]")`), ("b.md", ""), ("Old.md", "")]
+  expect renamed(files, "Old.md", "Bob's.md").get("a.md") == `[a](b.md "see [[Bob's]]")`
+  expect index_of(files_of(files)).plan_rename("Old.md", `5" disk.md`) fails :failed_check("a.md")
+}
+
+test "no code runs out of an address, whatever a rename puts in it or takes out" {
+  text = "[a](<@>) [[c]] <code>[[no]]</code> `[[no]]`"
+  files = [("a.md", text.replace("@", "b`.md")[..]), ("b`.md", ""), ("c.md", "")]
+  expect links_of(files[0].1).map(link => link.name) == ["b`.md", "c"]
+  expect renamed(files, "b`.md", "code review.md").get("a.md")
+    == text.replace("@", "code review.md")
+}
