@@ -28,7 +28,7 @@ import ./src/spelling
 pub type Span = span.Span
 pub type Place = notes.Place
 pub type Heading = notes.Heading
-pub type LinkKind = inlines.Kind
+pub type LinkKind = inlines.LinkKind
 pub type Edit = edits.Edit
 pub type Move = rename.Move
 pub type NoteEdits = rename.NoteEdits

@@ -7,13 +7,13 @@ import ./link_parts
 import ./quoting { Quoting }
 import ./span { Span }
 
-pub type Kind = double_bracket | markdown
+pub type LinkKind = double_bracket | markdown
 
 // A link such as `[[name#heading|label]]`, whose parts leave out the blanks around them, or
 // `[label](name#heading)`. The name is empty in a link to a heading of the same note. A link is
 // bare outside front matter.
 pub data Link {
-  kind: Kind,
+  kind: LinkKind,
   span: Span,
   name: Span,
   heading: Span?,

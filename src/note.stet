@@ -228,7 +228,7 @@ pub fn Note.headings(self) -> List<Heading> {
   @titles.map(((level, span)) => Heading { level, title: span.text_in(@text), place: @place(span) })
 }
 
-pub fn Note.find_heading(self, title: Str, kind: inlines.Kind) -> Place? {
+pub fn Note.find_heading(self, title: Str, kind: inlines.LinkKind) -> Place? {
   claim if result is some(place) { place.path == @address.path }
 
   key = names.heading_key(title)

@@ -100,12 +100,28 @@ static void print_destination(const linkednotes_Destination *to) {
   }
 }
 
+// A label may wrap, and a decoded path or heading can have anything in it, but each link gets one line.
+static void print_on_one_line(linkednotes_Text text) {
+  for (size_t i = 0; i < text.size; i++) putchar(text.data[i] == '\n' || text.data[i] == '\r' ? ' ' : text.data[i]);
+}
+
+static void print_link(const linkednotes_Link *link) {
+  bool is_markdown = link->kind == linkednotes_LinkKind_markdown;
+  putchar('[');
+  if (is_markdown && link->label.is_some) print_on_one_line(link->label.value);
+  fputs(is_markdown ? "](" : "[", stdout);
+  print_on_one_line(link->name);
+  if (link->heading.is_some) {
+    putchar('#');
+    print_on_one_line(link->heading.value);
+  }
+  fputs(is_markdown ? ") " : "]] ", stdout);
+}
+
 static void print_links(linkednotes_LinkList links) {
   for (const linkednotes_Link *link = links.data; link != links.data + links.size; link++) {
     print_place(&link->place);
-    printf("[[%.*s", SHOW(link->name));
-    if (link->heading.is_some) printf("#%.*s", SHOW(link->heading.value));
-    printf("]] ");
+    print_link(link);
     print_destination(&link->destination);
     putchar('\n');
   }

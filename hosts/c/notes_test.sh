@@ -74,6 +74,25 @@ old/job/Log.md:1: [[/Plan#Goals]] -> Plan.md:6
 old/job/Log.md:1: [[Plan]] -> old/job/Plan.md
 END
 
+# Each link is shown in its own kind's brackets, and a picture's move edits its address.
+printf '[the\nplan](Plan.md#goals) [[Plan]]\n![](my%%20cat.png)\n\n[id]: Log.md\n' >"$work/notes/Trip.md"
+: >"$work/notes/my cat.png"
+check 0 links Trip.md <<END
+Trip.md:1: [the plan](Plan.md#goals) -> Plan.md:6
+Trip.md:2: [[Plan]] -> Plan.md
+Trip.md:3: [](my cat.png) -> my cat.png
+Trip.md:5: [id](Log.md) has no note
+END
+
+check 0 rename 'my cat.png' 'img/cat (1).png' --write <<END
+edit Trip.md at byte 39: my%20cat.png -> img/cat%20%281%29.png
+move my cat.png -> img/cat (1).png
+END
+
+check 0 backlinks 'img/cat (1).png' <<END
+Trip.md:3: [](img/cat (1).png) -> img/cat (1).png
+END
+
 # A tie gives its first ten notes, and says how many more there are.
 echo '[[n]]' >"$work/notes/Tie.md"
 for folder in 0 1 2 3 4 5 6 7 8 9 x y; do mkdir "$work/notes/$folder" && : >"$work/notes/$folder/n.md"; done

@@ -17,6 +17,7 @@ static void test_what_is_read(const linkednotes_Index *index) {
   linkednotes_LinkListOrProblem links = linkednotes_Index_links(index, bytes("work/log.md"));
   assert(links.kind == linkednotes_LinkListOrProblem_ok && links.ok.size == 3);
   const linkednotes_Link *first = &links.ok.data[0];
+  assert(first->kind == linkednotes_LinkKind_double_bracket);
   assert(IS(first->name, "Plan") && first->label.is_some && IS(first->label.value, "why"));
   assert(first->destination.kind == linkednotes_Destination_heading);
   assert(IS(first->destination.heading.path, "Plan.md") && first->destination.heading.line == 4);
