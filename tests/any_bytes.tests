@@ -10,7 +10,7 @@ type Contents = Map<List<u8>, List<u8>>
 // Split at semicolons, these are what the readers look for, and characters that are folded oddly.
 const marks =
   "[[;]];[;];`;```;~~~;\\;|;#;#^;# ;> ;- ;1. ;    ; ;\t;\n;\r;\n---\n;===;aliases: ;';\";,;://;]("
-    + ";<code>;</code>;<pre>;</pre>;[^1]:;!;?;\{"
+    + ";<code>;</code>;<pre>;</pre>;[^1]:;!;?;\{;(;);<;>;%;]: ;![;<!--;-->"
 
 const name_parts =
   "n;N;m;/;/;./;../;.;.md;.MD; ;\u{a0};\u{b};\u{0};\u{301};\u{338};ß;ss;İ;\u{fffd};\u{feff};東"
@@ -52,6 +52,17 @@ fn odd_text(edit rng: random.Rng, contents: Contents) -> List<u8> {
     text.extend(pieces(edit rng, marks, rng.below(4)))
   }
 
+  for _ in 0..rng.below(4) {
+    (start, end) = [("[a](/", ")"), ("![](<", "> 'b')"), ("\n\n[a]: ", "\n")][rng.below(3)]
+    name = odd_name(edit rng, contents)
+    text.extend(concat([
+      start,
+      if rng.below(2) == 0 { name } else { copy name.percent_encode("/").bytes },
+      end,
+    ]))
+    text.extend(pieces(edit rng, marks, rng.below(4)))
+  }
+
   text
 }
 
@@ -86,6 +97,8 @@ fn ask_all(index: Index, contents: Contents, path: [u8], other: [u8]) {
 fn outside(links: [Link], text: [u8]) -> List<List<u8>> {
   var parts = List<List<u8>>(), at = 0
   for link in links {
+    // This one is in another's label or title.
+    if link.place.span.start < at { continue }
     parts.push(text[at..link.place.span.start])
     at = link.place.span.end
   }
@@ -113,7 +126,9 @@ fn expect_safe(plan: Plan, edit index: Index, edit contents: Contents) {
     (before, after) = (old_index.links(path), index.links(new_path))
     expect outside(after, contents[new_path]) == outside(before, old_text)
     for i, link in before {
-      expect (after[i].heading, after[i].label) == (link.heading, link.label)
+      expect (after[i].kind, after[i].heading) == (link.kind, link.heading)
+      has_links = before.get(i + 1) is some(next) and next.place.span.start < link.place.span.end
+      expect after[i].label == link.label or has_links
       target = note_of(link.destination) else continue
       expect note_of(after[i].destination) is some(reached)
         and reached.bytes == (new_paths.get(target.bytes) else target.bytes)
@@ -169,7 +184,9 @@ test "any bytes go through every call" (path: List<u8>, other: List<u8>, text: L
     other,
     "\n---\n[[",
     path,
-    "]]",
+    "]] [a](<",
+    path,
+    ">)",
     text,
   ]))
   ask_all(index, contents, path, other)

@@ -5,8 +5,10 @@ import random
 import ./helpers { Files, carry_out, index_of, note_of }
 import ./samples { any_files, any_path, any_text, folders, pick }
 
+type Style = double_bracket | address | address_in_angles
+
 // A link as it's written. Its name starts `column` bytes into its line.
-data Written { line: Size, column: Size, name: Text, heading: Text }
+data Written { style: Style, line: Size, column: Size, name: Text, heading: Text }
 
 const name_end = ascii_set("#|\\]")
 const heading_end = ascii_set("|\\]")
@@ -15,9 +17,11 @@ const heading_end = ascii_set("|\\]")
 fn links_in(text: Str) -> List<Written> {
   var links = List<Written>()
   for i, line in text.lines() {
+    if address_in(line, i + 1) is some(link) { links.push(link) }
     inside = line.cut_text("[[").1 else continue
     rest = inside.trim_start()
     links.push(Written {
+      style: :double_bracket,
       line: i + 1,
       column: line.size - rest.size,
       name: rest[..rest.find_in_or_end(name_end)].trim_end(),
@@ -26,6 +30,59 @@ fn links_in(text: Str) -> List<Written> {
   }
 
   links
+}
+
+fn address_in(line: Str, number: Size) -> Written? {
+  rest = try (line.strip_prefix("[n]: ") else line.cut_text("](").1?.strip_suffix(")"))
+  address = rest.trim_suffix(" 'n'").trim_prefix("<").trim_suffix(">")
+  Written {
+    style: if rest.starts_with("<") { :address_in_angles } else { :address },
+    line: number,
+    column: try line.find_bytes(rest) + Int(rest.starts_with("<")),
+    name: address.cut('#').0.cut('?').0,
+    heading: decoded(address.cut('#').1 else ""),
+  }
+}
+
+// This knows just the escapes that the samples have, and those that a rename should write.
+fn decoded(text: Str) -> Text {
+  text.replace("%c3%A9", "é").replace("%20", " ").replace("%28%25%29", "(%)")
+}
+
+// Returns the name between double brackets that's matched as this link is.
+fn Written.wanted(self) -> Text {
+  if @style is :double_bracket { return @name }
+  if @name.starts_with("/") { decoded(@name) } else { "./{decoded(@name)}" }
+}
+
+// Returns true if another program would open `target` by this address, on a disk where case
+// matters.
+fn Written.opens(self, from: Str, target: Str) -> Bool {
+  if @style is :double_bracket { return false }
+  var place = if @name.starts_with("/") { List<Text>() } else { from.split('/').map(it => copy it) }
+  _ = place.pop()
+  for part in decoded(@name).split('/') {
+    if part == ".." and place.pop() is none { return false }
+    if part is not "" | "." | ".." { place.push(part) }
+  }
+
+  place.join("/") == target
+}
+
+// Tries each way up and then down, shortest first.
+fn Written.new_path(self, from: Str, target: Str) -> Text {
+  parts = target.split('/').list()
+  var paths = List<Text>()
+  for ups in 0..=from.count("/") {
+    start = if ups == 0 and @name.starts_with("./") { "./" } else { "../".repeat(ups) }
+    for size in 1..=parts.size { paths.push(start + parts.last_items(size).join("/")) }
+  }
+
+  if @name.starts_with("/") { paths = ["/{target}"] }
+  path =
+    paths.first_where(name => Written { ..self, name }.opens(from, target)) else panic("one does")
+  escaped = path.replace("(%)", "%28%25%29")
+  if @style is :address_in_angles { escaped } else { escaped.replace(" ", "%20") }
 }
 
 fn without_names(text: Str) -> Text {
@@ -97,11 +154,10 @@ fn nearest_notes(files: Files, from: Str, name: Str) -> List<Text> {
   all.filter(path => distance(from, path) == least).sorted()
 }
 
-fn find_heading(path: Str, text: Str, wanted: Str) -> Place? {
+fn find_heading(path: Str, text: Str, is_wanted: fn(Text) -> Bool) -> Place? {
   var at = 0
   for i, line in text.split('\n').list() {
-    if line.trim_end().strip_prefix("# ") is some(title)
-        and folded(title).words().list() == folded(wanted).words().list() {
+    if line.trim_end().strip_prefix("# ") is some(title) and is_wanted(folded(title)) {
       return Place { path, line: i + 1, span: Span { start: at + 2, end: at + 2 + title.size } }
     }
 
@@ -112,7 +168,7 @@ fn find_heading(path: Str, text: Str, wanted: Str) -> Place? {
 }
 
 fn leads_to(files: Files, from: Str, link: Written) -> Destination {
-  nearest = nearest_notes(files, from, link.name)
+  nearest = nearest_notes(files, from, link.wanted())
   if nearest.size > 1 {
     return :ambiguous(Tie { count: nearest.size, paths: nearest })
   }
@@ -121,7 +177,15 @@ fn leads_to(files: Files, from: Str, link: Written) -> Destination {
   if link.heading is "" | "^id" { return :note(path) }
 
   text = files.get(path) else panic("it's a key")
-  :heading(find_heading(path, text, link.heading) else return :missing_heading(path))
+  wanted = folded(link.heading)
+  if find_heading(path, text, title => title.words().list() == wanted.words().list())
+      is some(place) {
+    return :heading(place)
+  }
+
+  if link.style is :double_bracket { return :missing_heading(path) }
+  place = find_heading(path, text, title => title.replace(" ", "-") == wanted)
+  :heading(place else return :missing_heading(path))
 }
 
 // A list of links has only the first ten notes of a tie.
@@ -150,8 +214,9 @@ fn expect_same_answers(index: Index, files: Files) {
   for path, text in files {
     destinations = links.filter(link => link.0 == path).map(link => link.2)
     expect index.links(path).map(link => link.destination) == destinations
-    expect links_in(text).map(link => index.resolve(path, "{link.name}#{link.heading}"))
-      == links_in(text).map(link => leads_to(files, path, link))
+    named = links_in(text).filter(link => link.style is :double_bracket)
+    expect named.map(link => index.resolve(path, "{link.name}#{link.heading}"))
+      == named.map(link => leads_to(files, path, link))
     expect index.backlinks(path).map(link => (link.place.path, link.place.line, link.destination))
       == links.filter(link => link.0 != path and note_of(link.2) == path)
   }
@@ -169,13 +234,20 @@ fn expect_safe(plan: Plan, before: Files, after: Files) {
     expect without_names(new_text) == without_names(old_text)
 
     for i, link in links_in(old_text) {
-      new_name = links_in(new_text)[i].name
-      unedited = nearest_notes(after, moved(plan, path), link.name)
-      if nearest_notes(before, path, link.name) is [target] {
-        expect nearest_notes(after, moved(plan, path), new_name) == [moved(plan, target)]
-        expect (new_name == link.name) == (unedited == [moved(plan, target)])
+      (new_link, from) = (links_in(new_text)[i], moved(plan, path))
+      unedited = nearest_notes(after, from, link.wanted())
+      if nearest_notes(before, path, link.wanted()) is [target] {
+        new_target = moved(plan, target)
+        expect nearest_notes(after, from, new_link.wanted()) == [new_target]
+
+        is_edited = new_link.name != link.name
+        is_lost_elsewhere = link.opens(path, target) and not link.opens(from, new_target)
+        expect is_edited == (unedited != [new_target] or is_lost_elsewhere)
+        if is_edited and link.style is not :double_bracket {
+          expect new_link.name == link.new_path(from, new_target)
+        }
       } else {
-        expect new_name == link.name
+        expect new_link.name == link.name
         if unedited.size == 1 { newly_working.push((path, link.line)) }
       }
     }

@@ -4,7 +4,7 @@
 import random
 import ./helpers { Files }
 
-pub const folders = ["", "a/", "é/", "É/", "a/é/", "a/E\u{301}/", "a/c/", "é/a/", "a/é/a/"]
+pub const folders = ["", "a/", "é/", "É/", "a/é/", "a/E\u{301}/", "a/c (%)/", "é/a/", "a/é/a/"]
 const stems = ["n", "n", "N", "m", "m", "Я", "я"]
 const starts = ["", "", "", "", "/", "./", "../", "../../"]
 const aliases = ["", "", "m", "я", "É/n"]
@@ -29,8 +29,20 @@ fn any_link(edit rng: random.Rng) -> Text {
   "{pick(edit rng, ["", "!"])}[[{blank}{name}{blank}{heading}{label}]]"
 }
 
+// Returns a paragraph with a Markdown link to `path`, which may have more escapes than it needs.
+fn any_markdown_link(edit rng: random.Rng, path: Str) -> Text {
+  escaped = path
+    .replace("é", pick(edit rng, ["é", "%c3%A9"]))
+    .replace("(%)", pick(edit rng, ["(%)", "%28%25%29"]))
+  end = pick(edit rng, ["", "?a=/"])
+    + pick(edit rng, ["", "", "#", "#ÉTÉ", "#a%20b", "#a-b", "#a--b"])
+  address = if rng.below(3) == 0 { "<{escaped}{end}>" } else { escaped.replace(" ", "%20") + end }
+  title = pick(edit rng, ["", " 'n'"])
+  pick(edit rng, ["[n]({address}{title})", "> ![]({address}{title})", "[n]: {address}{title}"])
+}
+
 // A note has an alias, and perhaps a link in its front matter. Each later line is a heading, or has
-// a link and then one that's quoted as code.
+// a link and then one that's quoted as code. Markdown links come last.
 pub fn any_text(edit rng: random.Rng) -> Text {
   var lines: List<Text> = ["---", "alias: {pick(edit rng, aliases)}"]
   if rng.below(3) == 0 { lines.push("up: \"{any_link(edit rng)}\"") }
@@ -47,11 +59,30 @@ pub fn any_text(edit rng: random.Rng) -> Text {
     )
   }
 
+  for _ in 0..rng.below(3) {
+    name = any_name(edit rng)
+    lines.append(["", any_markdown_link(edit rng, name)])
+  }
+
   lines.join(pick(edit rng, ["\n", "\r\n"]))
 }
 
 pub fn any_files(edit rng: random.Rng) -> Files {
   var files = Files()
   for _ in 0..8 { files[any_path(edit rng)] = any_text(edit rng) }
+
+  // Few of those addresses reach a file, so each note gets one that spells another's path.
+  paths = files.keys()
+  for from in paths {
+    to = paths[rng.below(paths.size)]
+    folder = from.trim_suffix(from.cut_last('/').1 else from)
+    path = match to.strip_prefix(folder) {
+      some(rest) if rng.below(4) > 0 => pick(edit rng, ["", "./"]) + rest
+      else => pick(edit rng, ["/", "../".repeat(from.count("/"))]) + to
+    }
+
+    files[from] += "\n\n{any_markdown_link(edit rng, path)}"
+  }
+
   files
 }
