@@ -136,3 +136,8 @@ test "no code runs out of an address, whatever a rename puts in it or takes out"
   expect renamed(files, "b`.md", "code review.md").get("a.md")
     == text.replace("@", "code review.md")
 }
+
+test "a link that's inside more than 32 pictures is listed with no label" {
+  links = links_of("![".repeat(34) + "](b)".repeat(34))
+  expect links.size == 34 and links.find_where(link => link.label is none) == 33
+}

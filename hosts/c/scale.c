@@ -103,6 +103,36 @@ static void try_collection(const char *sentence) {
   lap("free the index");
 }
 
+// The same notes, with Markdown's links to the web forms of headings.
+static void try_markdown_collection(const char *sentence) {
+  char path[100], text[8000];
+  linkednotes_Index index;
+  linkednotes_Index_new(&index);
+  put(&index, "Home.md", "");
+  for (int n = 0; n < note_count; n++) {
+    int size = sprintf(text, "# The top\n[home](../../Home.md) [top][]\n\n[top]: #the-top\n");
+    for (int link = 1; link <= 8; link++) {
+      int other = (n + link * 997) % note_count, folder = other / notes_per_folder;
+      size += sprintf(text + size, "\n- %s `code` [%s](../../area%%20%d/project%%20%d/Note%%20%d.md#the-top) %s\n",
+                      sentence, sentence, folder % 50, folder, other, sentence);
+    }
+    sprintf(path, "area %d/project %d/Note %d.md", n / notes_per_folder % 50, n / notes_per_folder, n);
+    put(&index, path, text);
+  }
+  lap("put 50,000 notes, with 500,000 links");
+
+  expect_backlinks(&index, "area 0/project 0/Note 0.md", 8);
+  lap("backlinks of a note");
+  linkednotes_LinkList broken = linkednotes_Index_broken_links(&index);
+  assert(broken.size == 0);
+  linkednotes_drop_LinkList(&broken);
+  lap("broken links");
+  expect_plan(linkednotes_Index_plan_rename(&index, bytes("Home.md"), bytes("Start.md")), 1, note_count);
+  lap("rename a note that all the others link to");
+  linkednotes_drop_Index(&index);
+  lap("free the index");
+}
+
 // A note that's a start, then a megabyte of one piece, then a megabyte of another, then a link.
 static const char *hostile[][3] = {
     {"", "[", "]"},         {"", "[[a|", "]"},    {"", "[[x]]", "[[#x]]"}, {"", "\\`` ", "a"},
@@ -115,6 +145,12 @@ static const char *hostile[][3] = {
     {"", "<code>", "\n<pre>"},                    {"", "<code '\"", "</code \""},
     {"", "<code>\n<pre></pre>", "`\n<pre>`</pre>"}, {"", "`\n<pre>`", "</pre>"},
     {"", "> ", "a\n<pre></pre>"},
+    {"", "![", "](y)"},                           {"", "[a](", "(b)"},
+    {"", "[a](b \"", "[a](<"},                    {"", "[a](b (", "[[c|[a]("},
+    {"", "[a]: b\n", "[a][](b)"},                 {"[a]: b\n\n", "[ ", "] ]("},
+    {"", "<a b='\"", "<a b=\"]("},                {"", "[a](`)", "[a](<code>)"},
+    {"", "<!---->\n[a]: b (", "\n[a]:"},          {"", "# a b.\n", "[](#a-b)"},
+    {"[a](", "\\", "%)"},                         {"[a](b)", "[a](`[[x|`", "]]"},
 };
 
 static void try_hostile_note(const char *const pieces[3]) {
@@ -130,6 +166,16 @@ static void try_hostile_note(const char *const pieces[3]) {
   expect_backlinks(&index, "Home.md", 1);
   expect_mentions(&index, "Home.md", 1);
   expect_mentions(&index, "x.md", 0);
+
+  // Labels can be inside one another, which mustn't make a list grow as the square of its note.
+  size_t label_bytes = 0;
+  linkednotes_LinkList broken = linkednotes_Index_broken_links(&index);
+  for (size_t i = 0; i < broken.size; i++) {
+    if (broken.data[i].label.is_some) label_bytes += broken.data[i].label.value.size;
+  }
+  assert(label_bytes < 40 * (size_t)hostile_size);
+  linkednotes_drop_LinkList(&broken);
+
   expect_plan(linkednotes_Index_plan_rename(&index, bytes("Home.md"), bytes("Start.md")), 1, 1);
   linkednotes_drop_Index(&index);
   free(text);
@@ -196,6 +242,8 @@ int main(void) {
   try_collection("Nothing much happened here today, but the quick brown fox is back again.");
   puts("In Russian:");
   try_collection("Ничего не случилось, но лиса снова здесь.");
+  puts("With Markdown's links:");
+  try_markdown_collection("Nothing much happened here today, but the quick brown fox is back again.");
 
   puts("Notes of 2 MB:");
   for (size_t i = 0; i < sizeof hostile / sizeof *hostile; i++) {
