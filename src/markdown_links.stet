@@ -37,12 +37,17 @@ pub fn add_block(edit found: Found, note: [u8], block: Span, links: [Written]) {
     found.links.push(Link { kind: :markdown, span: link.span, name, heading, label })
   }
 
-  prose.append(found.scan(note, Span { start: at, end: block.end }))
-  found.prose.append(web_links.without_labeled_links(note, prose))
+  rest = found.scan(note, Span { start: at, end: block.end })
+  found.prose.append(
+    web_links.without_labeled_links(note, if prose.is_empty() { rest } else { prose + rest })
+  )
 }
 
 const special = ascii_set("![]`<\\")
 const line_break = ascii_set("\r\n")
+
+// Returns false for most notes that have no Markdown links, which spares a search of each block.
+pub fn could_be_in(note: [u8]) -> Bool { note.contains("](") or note.contains("]:") }
 
 // The keys of the ids that a note defines. They're compared as headings are.
 pub type Ids = Set<Text>

@@ -30,7 +30,7 @@ pub type Note {
   pub readonly prose: List<Span>,
   titles: List<(u8, Span)>,
   first_titles: Map<Text, Span>,  // By heading key.
-  web_titles: Map<Text, Span>,    // By web key, where that's different.
+  web_titles: Map<Text, Span>,    // By web key, if there are more than a few.
   line_starts: List<Size>,
 }
   // All that was found is inside the text.
@@ -44,6 +44,10 @@ pub type Note {
     and outline.found.links.size == @links.size
     and every i, link in @links { link.parts == outline.found.links[i] }
   claim every link in @links { known_link(link.parts, @text, @address.path) == link }
+
+// Up to this many headings are searched for a web form, so that saving a note needn't work them
+// out.
+const few = 16
 
 // What a note's text says, wherever the note is.
 type Outline { aliases: List<Text>, found: inlines.Found, titles: List<(u8, Span)> }
@@ -60,9 +64,11 @@ fn Outline.new(text: [u8]) -> Outline {
   }
 
   body = blocks.read(text, front.body_start)
-  ids = markdown_links.ids_in(text, body)
+  has_markdown = markdown_links.could_be_in(text)
+  ids = if has_markdown { markdown_links.ids_in(text, body) } else { Set() }
   for block in body {
-    markdown_links.add_block(edit found, text, block.span, markdown_links.find(text, block, ids))
+    links = if has_markdown { markdown_links.find(text, block, ids) } else { [] }
+    markdown_links.add_block(edit found, text, block.span, links)
     if block.kind is :heading(level) and markdown_links.title_of(text, block) is some(title) {
       titles.push((level, title))
     }
@@ -70,8 +76,11 @@ fn Outline.new(text: [u8]) -> Outline {
 
   found.links =
     found.links.map(link => inlines.Link { ..link, quoting: front.quoting_of(link.span) })
-  found.links.retain(link => link.kind is :double_bracket or link.quoting is :bare)
-  found.links.sort_by(link => link.span.start)
+  if has_markdown {
+    found.links.retain(link => link.kind is :double_bracket or link.quoting is :bare)
+    found.links.sort_by(link => link.span.start)
+  }
+
   Outline { aliases: front.aliases, found, titles }
 }
 
@@ -83,9 +92,8 @@ pub fn Note.new(path: Str, take text: List<u8>) -> Note {
   var first_titles = Map<Text, Span>(), web_titles = Map<Text, Span>()
   for (_, span) in titles {
     title = span.text_in(text)
-    (key, web_key) = (names.heading_key(title), names.web_key(title))
-    if web_key != key { _ = web_titles.get_or_insert(web_key, span) }
-    _ = first_titles.get_or_insert(key, span)
+    _ = first_titles.get_or_insert(names.heading_key(title), span)
+    if titles.size > few { _ = web_titles.get_or_insert(names.web_key(title), span) }
   }
 
   Note {
@@ -233,5 +241,7 @@ pub fn Note.find_heading(self, title: Str, kind: inlines.LinkKind) -> Place? {
 
   key = names.heading_key(title)
   if @first_titles.get(key) is some(span) { return @place(span) }
-  if kind is :markdown { @place(try @web_titles.get(key)) } else { none }
+  if kind is :double_bracket { return none }
+  if @titles.size > few { return @place(try @web_titles.get(key)) }
+  @place((try @titles.first_where(((_, span)) => names.web_key(span.text_in(@text)) == key)).1)
 }

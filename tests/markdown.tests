@@ -87,7 +87,8 @@ test "a Markdown link's heading can be written as it is, or in its web form" {
 }
 
 test "a heading that's written so beats an earlier one with that web form" {
-  links = links_of("# A b\n# a-b\n# C d?\n# C d\n[](#a-b) [](#C-D) [](#c-d?) [](#) [](#^id)")
+  more = "\n# C d!".repeat(each(0, 12, 13))
+  links = links_of("# A b\n# a-b\n# C d?\n# C d\n[](#a-b) [](#C-D) [](#c-d?) [](#) [](#^id){more}")
   expect links.map(link => if link.destination is :heading(place) { place.line } else { 0 })
     == [2, 3, 0, 0, 0]
   expect links[2..].map(link => link.destination)
