@@ -38,7 +38,7 @@ fn address_in(line: Str, number: Size) -> Written? {
   Written {
     style: if rest.starts_with("<") { :address_in_angles } else { :address },
     line: number,
-    column: try line.find_bytes(rest) + Int(rest.starts_with("<")),
+    column: line.size - rest.size - Int(not line.starts_with("[n]: ")) + Int(rest.starts_with("<")),
     name: address.cut('#').0.cut('?').0,
     heading: decoded(address.cut('#').1 else ""),
   }
