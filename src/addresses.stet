@@ -14,6 +14,12 @@ const kept_between_angles =
 // Returns an address's path and its heading, or none if it doesn't name a file among the notes.
 pub fn split(note: [u8], address: Span) -> (Span, Span?)? {
   require address.end <= note.size
+  claim if result is some((path, heading)) {
+    path.start == address.start
+      and path.end <= address.end
+      and (heading?.end else 0) <= address.end
+      and every i in path.start..path.end { note[i] is not '?' | '#' }
+  }
 
   text = address.of(note)
   if text.is_empty() { return none }
@@ -65,16 +71,37 @@ fn unescaped(written: [u8]) -> List<u8> {
   text
 }
 
+// None of these bytes could end an address or a line, or start a query, a heading or an escape
+// other than `%XX`.
+pub spec fn is_plain_path(path: [u8]) -> Bool {
+  every byte in path {
+    byte is 'a'..='z' | 'A'..='Z' | '0'..='9' | '-' | '.' | '_' | '~' | '/' | '%' | ' '
+      | 0x80..=0xff
+  }
+}
+
 // Returns what to write for a path, so that no program takes any of it for a mark.
 pub fn encode(path: Str, is_between_angles: Bool) -> Text {
+  claim is_plain_path(result)
+
   var written = ""
   for c in path.chars {
+    invariant is_plain_path(written)
+
     if Int(c) >= 0x80 or kept_between_angles.has(u8(Int(c))) and (is_between_angles or c != ' ') {
       written.push_char(c)
     } else {
-      written.add("%{Int(c).hex(2).upper_ascii()}")
+      written.push('%')
+      written.push(hex_digit(Int(c) / 16))
+      written.push(hex_digit(Int(c) % 16))
     }
   }
 
   written
+}
+
+fn hex_digit(value: Int) -> u8 {
+  require 0 <= value < 16
+
+  if value < 10 { '0' + u8(value) } else { 'A' + u8(value - 10) }
 }

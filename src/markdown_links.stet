@@ -17,15 +17,31 @@ pub data Written { span: Span, label: Span, address: Span, depth: Size }
 // A `[` that hasn't been closed.
 type Opener { at: Size, is_picture: Bool, depth: Size }
 
+// The links are inside the block, and what follows each one's label comes after the link before it.
+pub spec fn are_in_order(links: [Written], block: Span) -> Bool {
+  (every link in links {
+    block.start <= link.span.start and link.span.end <= block.end
+  })
+    and every j in 0..links.size {
+      every i in 0..j { links[i].span.end <= links[j].label.end }
+    }
+}
+
 // Each picture's label has all those inside it, so a deep nest's labels could fill the memory.
 const max_labeled_depth = 32
 
 // Adds a block's prose, and its links of both kinds, given its Markdown links as `find` lists them.
 pub fn add_block(edit found: Found, note: [u8], block: Span, links: [Written]) {
   require block.end <= note.size
+  proved require are_in_order(links, block)
+  claim if (old found).is_in(note) { found.is_in(note) }
 
   var prose = List<Span>(), at = block.start
-  for link in links {
+  for i, link in links {
+    invariant at == if i == 0 { block.start } else { links[i - 1].span.end }
+    invariant every piece in prose { piece.end <= note.size }
+    invariant if (old found).is_in(note) { found.is_in(note) }
+
     // What follows a label is read by itself, so that no code runs out of an address or a title.
     prose.append(found.scan(note, Span { start: at, end: link.label.end }))
     _ = found.scan(note, Span { start: link.label.end, end: link.span.end })
@@ -53,7 +69,7 @@ pub fn could_be_in(note: [u8]) -> Bool { note.contains("](") or note.contains("]
 pub type Ids = Set<Text>
 
 pub fn ids_in(note: [u8], all: [Block]) -> Ids {
-  require every block in all { block.span.end <= note.size }
+  proved require every block in all { block.span.end <= note.size }
 
   var ids = Ids()
   for block in all {
@@ -73,9 +89,14 @@ fn id_key(text: [u8], id: Span) -> Text {
 // it's in.
 pub fn find(note: [u8], block: Block, ids: Ids) -> List<Written> {
   require block.span.end <= note.size
+  claim are_in_order(result, block.span)
 
   var links = List<Written>(), at = block.span.start
-  for definition in definitions(note, block) {
+  all = definitions(note, block)
+  for i, definition in all {
+    invariant at == if i == 0 { block.span.start } else { all[i - 1].span.end }
+    invariant are_in_order(links, Span { start: block.span.start, end: at })
+
     links.append(inline_links(note, Span { start: at, end: definition.span.start }, ids))
     at = definition.span.end
 
@@ -91,12 +112,24 @@ pub fn find(note: [u8], block: Block, ids: Ids) -> List<Written> {
 // block, or follows another or an HTML comment.
 fn definitions(note: [u8], block: Block) -> List<Written> {
   require block.span.end <= note.size
+  claim every one in result {
+    block.span.start <= one.span.start and one.span.end <= block.span.end
+  }
+
+  claim every i in 1..result.size { result[i - 1].span.end <= result[i].span.start }
 
   if not block.can_define or not block.span.of(note).contains("]:") { return [] }
 
   text = note[..block.span.end]
   var found = List<Written>(), at = block.span.start, can_start = true, is_in_comment = false
   while at < text.size {
+    invariant block.span.start <= at
+    invariant every one in found {
+      block.span.start <= one.span.start and one.span.end <= min(at, text.size)
+    }
+
+    invariant every i in 1..found.size { found[i - 1].span.end <= found[i].span.start }
+
     if can_start and definition_at(text, at) is some(definition) {
       found.push(definition)
       if definition.span.end == text.size { break }
@@ -118,6 +151,8 @@ fn definitions(note: [u8], block: Block) -> List<Written> {
 }
 
 fn definition_at(text: [u8], start: Size) -> Written? {
+  claim if result is some(one) { one.span.start == start and one.span.end <= text.size }
+
   id = try link_parts.id_at(text, start)
   is_footnote = id.of(text) is ['^', _, ..]
   if is_footnote or id.of(text).trim().is_empty() { return none }
@@ -129,6 +164,7 @@ fn definition_at(text: [u8], start: Size) -> Written? {
 // Returns the title of a heading, or none if it's only definitions that have a rule under them.
 pub fn title_of(note: [u8], heading: Block) -> Span? {
   require heading.span.end <= note.size
+  claim if result is some(title) { title.end <= note.size }
 
   found = definitions(note, heading)
   last = found.last() else return heading.span
@@ -139,6 +175,7 @@ pub fn title_of(note: [u8], heading: Block) -> Span? {
 
 fn inline_links(note: [u8], block: Span, ids: Ids) -> List<Written> {
   require block.end <= note.size
+  claim are_in_order(result, block)
 
   text = block.of(note)
   if not text.contains("](") { return [] }
@@ -147,6 +184,10 @@ fn inline_links(note: [u8], block: Span, ids: Ids) -> List<Written> {
   var links = List<Written>(), openers = List<Opener>(), dead_ends = DeadEnds()
   var at = 0, last_link_end = 0, tag_end = 0, picture_start: Int? = none
   while at < text.size {
+    invariant are_in_order(links, block)
+      and every link in links { link.span.end <= block.start + at }
+    invariant every opener in openers { opener.depth <= opener.at < at }
+
     at += text[at..].find_in_or_end(special)
     if at == text.size { break }
 

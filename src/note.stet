@@ -67,6 +67,8 @@ fn Outline.new(text: [u8]) -> Outline {
   has_markdown = markdown_links.could_be_in(text)
   ids = if has_markdown { markdown_links.ids_in(text, body) } else { Set() }
   for block in body {
+    invariant found.is_in(text) and every title in titles { title.1.end <= text.size }
+
     links = if has_markdown { markdown_links.find(text, block, ids) } else { [] }
     markdown_links.add_block(edit found, text, block.span, links)
     if block.kind is :heading(level) and markdown_links.title_of(text, block) is some(title) {

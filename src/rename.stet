@@ -130,6 +130,7 @@ fn Change.edits_for(self, note: Note, edit newly_working: List<Place>) -> List<E
     // A name such as `../a` gets another key when its own note moves.
     span = link.parts.name
     unedited = if is_moved { KeyedLink(link.parts, note.text, address.path) } else { link }
+    prove known_link(link.parts, note.text, address.path) == unedited
     if reach(@before, note.address, link.key) is :one(target) {
       new_target = @new_path(target)
       repaired = match link.parts.kind {
@@ -191,6 +192,10 @@ fn repair_path(
   note: Note,
 ) -> Text? fails Problem {
   require link.parts.name.end <= note.text.size
+  claim (succeeds and result is none)
+    == (reach(after, from, link.key) == :one(target) and (link.spelled == target or not was_exact))
+  claim if succeeds and result is some(path) { addresses.is_plain_path(path) }
+  claim if succeeds and result is none { picks(after, from, link.key, target) }
 
   if reach(after, from, link.key) == :one(target) and (link.spelled == target or not was_exact) {
     return none
@@ -202,7 +207,8 @@ fn repair_path(
 }
 
 // Makes the edits and reads the note again, to see that a new name hasn't changed how the text
-// around it is read, and that each link that worked leads to the same note.
+// around it is read, and that each link that worked leads to the same note, by its exact path if it
+// has to.
 fn Change.reads_back(self, note: Note, changes: [Edit]) -> Bool fails Problem {
   claim if succeeds { edits.fit(changes, note.text) }
   claim if succeeds and result { @is_enough(note, changes) }
@@ -212,13 +218,17 @@ fn Change.reads_back(self, note: Note, changes: [Edit]) -> Bool fails Problem {
 
   for i, link in note.links {
     invariant every j in 0..i {
-      @keeps_link(note, note.links[j].key, edited.address, edited.links[j].key)
+      @keeps_link(note, note.links[j], edited.address, edited.text, edited.links[j])
     }
 
     :one(target) = reach(@before, note.address, link.key) else continue
-    if reach(@after, edited.address, edited.links[i].key) != :one(@new_path(target)) {
-      return false
-    }
+    (new_link, new_target) = (edited.links[i], @new_path(target))
+    if reach(@after, edited.address, new_link.key) != :one(new_target) { return false }
+    if new_link.spelled == new_target { continue }
+
+    is_new_path = link.parts.kind is :markdown
+      and new_link.parts.name.of(edited.text) != link.parts.name.of(note.text)
+    if is_new_path or link.spelled == target { return false }
   }
 
   true

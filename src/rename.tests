@@ -2,7 +2,7 @@
 
 import ./span { Span }
 
-const text = "---\nalias: x\n---\n[[old]] [[other]] [[gone]]"
+const text = "---\nalias: x\n---\n[[old]] [[other]] [[gone]] [a](./other.md) [b](OTHER)"
 
 // Says whether these replacements in a.md pass, when old.md is renamed to new.md.
 fn passes(replacements: [(Str, Str)]) -> Bool {
@@ -35,4 +35,9 @@ test "edits don't pass if a link is left behind, or is sent to another note" {
 test "edits don't pass if they make or hide a link, or change an alias" {
   expect not passes([("old", "new"), ("gone", each("a]] [[b", "`a`"))])
   expect not passes([("x", "y"), ("old", "new")])
+}
+
+test "edits don't pass if an address that was exact, or is new, doesn't spell its file's path" {
+  expect passes([("old", "new"), ("./other.md", "/other.md"), ("OTHER", "other.md")])
+  expect not passes([("old", "new"), (each("./other.md", "OTHER"), each("Other.md", "other"))])
 }

@@ -2,15 +2,19 @@
 
 part of rename
 
-// The edits can be made, and each puts a plain name in place of the name in one of the note's
-// links.
+// The edits can be made, and each puts a plain name or path in place of the one in one of the
+// note's links.
 spec fn are_in_links(changes: [Edit], note: Note) -> Bool {
   edits.fit(changes, note.text) and every change in changes { is_in_link(change, note) }
 }
 
 spec fn is_in_link(change: Edit, note: Note) -> Bool {
-  inlines.is_plain_name(change.new_text)
-    and any link in note.links { change.span == link.parts.name }
+  any link in note.links {
+    change.span == link.parts.name and match link.parts.kind {
+      :double_bracket => inlines.is_plain_name(change.new_text)
+      :markdown => addresses.is_plain_path(change.new_text)
+    }
+  }
 }
 
 // Each note is listed at most once, in order of path, and only the names in its links are edited.
@@ -83,7 +87,21 @@ spec fn is_carried_out(plan: Plan, notes: Map<Text, Note>, later: Map<Text, Note
     }
 }
 
-// Each note has as many links as it had, and each one that reached a note reaches the same note.
+// A Markdown link has to spell its file's path if it did, or if its own path has been changed.
+spec fn has_to_spell(
+  link: KeyedLink,
+  text: [u8],
+  new_link: KeyedLink,
+  new_text: [u8],
+  target: Text,
+) -> Bool {
+  (name, new_name) = (link.parts.name, new_link.parts.name)
+  is_changed = text.slice(name.start, name.end) != new_text.slice(new_name.start, new_name.end)
+  link.parts.kind is :markdown and (link.spelled == target or is_changed)
+}
+
+// Each note has as many links as it had, and each one that reached a note reaches the same note,
+// and spells its new path if it has to.
 spec fn keeps_links(moves: [Move], notes: Map<Text, Note>, later: Map<Text, Note>) -> Bool {
   every path, note in notes {
     later.get(moved(moves, path)) is some(new_note)
@@ -92,6 +110,9 @@ spec fn keeps_links(moves: [Move], notes: Map<Text, Note>, later: Map<Text, Note
         every target: Text {
           if leads_to(notes, note.address, link.key, :one(target)) {
             leads_to(later, new_note.address, new_note.links[i].key, :one(moved(moves, target)))
+              and if has_to_spell(link, note.text, new_note.links[i], new_note.text, target) {
+                new_note.links[i].spelled == moved(moves, target)
+              }
           }
         }
       }

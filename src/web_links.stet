@@ -50,6 +50,10 @@ pub fn without_labeled_links(note: [u8], prose: [Span]) -> List<Span> {
 
 // Drops all of the spans from `end` on.
 pub fn cut_back(edit spans: List<Span>, end: Size) {
+  claim every span in spans {
+    any before in old spans { span.end <= before.end }
+  }
+
   spans.truncate(spans.partition_point(span => span.start < end))
   if spans.pop() is some(last) { spans.push(last.part(0, min(last.size(), end - last.start))) }
 }

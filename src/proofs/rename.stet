@@ -31,13 +31,17 @@ spec fn Change.is_for(self, notes: Map<Text, Note>, moves: [Move]) -> Bool {
 spec fn Change.keeps_link(
   self,
   note: Note,
-  key: LinkKey?,
+  link: KeyedLink,
   edited: Address,
-  new_key: LinkKey?,
+  new_text: [u8],
+  new_link: KeyedLink,
 ) -> Bool {
   every target: Text {
-    if picks(@before, note.address, key, target) {
-      picks(@after, edited, new_key, @new_path(target))
+    if picks(@before, note.address, link.key, target) {
+      picks(@after, edited, new_link.key, @new_path(target))
+        and if has_to_spell(link, note.text, new_link, new_text, target) {
+          new_link.spelled == @new_path(target)
+        }
     }
   }
 }
@@ -46,7 +50,7 @@ spec fn Change.keeps(self, note: Note, edited: Note) -> Bool {
   edited.aliases == note.aliases
     and edited.links.size == note.links.size
     and every i, link in note.links {
-      @keeps_link(note, link.key, edited.address, edited.links[i].key)
+      @keeps_link(note, link, edited.address, edited.text, edited.links[i])
     }
 }
 
@@ -63,7 +67,7 @@ spec fn Change.is_enough(self, note: Note, changes: [Edit]) -> Bool {
 
 spec fn Change.needs_no_edit(self, note: Note, link: KeyedLink, address: Address) -> Bool {
   known_link(link.parts, note.text, address.path) is some(new_link)
-    and @keeps_link(note, link.key, address, new_link.key)
+    and @keeps_link(note, link, address, note.text, new_link)
 }
 
 proof fn no_edits_are_enough(change: Change, note: Note, address: Address) {
