@@ -37,9 +37,7 @@ pub fn add_block(edit found: Found, note: [u8], block: Span, links: [Written]) {
   claim if (old found).is_in(note) { found.is_in(note) }
 
   var prose = List<Span>(), at = block.start
-  for i, link in links {
-    invariant at == if i == 0 { block.start } else { links[i - 1].span.end }
-    invariant every piece in prose { piece.end <= note.size }
+  for link in links {
     invariant if (old found).is_in(note) { found.is_in(note) }
 
     // What follows a label is read by itself, so that no code runs out of an address or a title.
@@ -123,12 +121,9 @@ fn definitions(note: [u8], block: Block) -> List<Written> {
   text = note[..block.span.end]
   var found = List<Written>(), at = block.span.start, can_start = true, is_in_comment = false
   while at < text.size {
-    invariant block.span.start <= at
     invariant every one in found {
       block.span.start <= one.span.start and one.span.end <= min(at, text.size)
     }
-
-    invariant every i in 1..found.size { found[i - 1].span.end <= found[i].span.start }
 
     if can_start and definition_at(text, at) is some(definition) {
       found.push(definition)

@@ -57,11 +57,7 @@ fn Outline.new(text: [u8]) -> Outline {
 
   front = front_matter.read(text)
   var found = inlines.Found {}, titles = List<(u8, Span)>()
-  for passage in front.passages {
-    invariant found.is_in(text)
-
-    _ = found.scan(text, passage)
-  }
+  for passage in front.passages { _ = found.scan(text, passage) }
 
   body = blocks.read(text, front.body_start)
   has_markdown = markdown_links.could_be_in(text)
