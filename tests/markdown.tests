@@ -142,3 +142,11 @@ test "a link that's inside more than 32 pictures is listed with no label" {
   links = links_of("![".repeat(34) + "](b)".repeat(34))
   expect links.size == 34 and links.find_where(link => link.label is none) == 33
 }
+
+test "between lines of dashes, a Markdown link counts unless other programs take it for YAML" {
+  above = each("", "![](https)", "Intro\nNote:", "[[Home]] |", "# Slide\n\n-")
+  expect links_of("---\n{above} [a](b.md)\n---").last()?.name == "b.md"
+
+  mapping = each("\{see: '[a](b.md)'}", "'[[Home]]': '[a](b.md)'", "see: |\n  [a](b.md)")
+  expect not links_of("---\n{mapping}\n---").any(link => link.kind is :markdown)
+}
