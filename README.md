@@ -1,9 +1,9 @@
 # Linked Notes Index
 
 A library for a notes program in C. The program keeps its own files and editor, and passes in each
-note that changes. The library reads its `[[links]]`, headings and aliases, says which notes link
-here, which links are broken and where a title appears unlinked, and works out the edits for a safe
-rename. It reads and writes no files.
+note that changes. The library reads its `[[links]]`, `[Markdown](links.md)`, pictures, headings and
+aliases, says which notes link here, which links are broken and where a title appears unlinked, and
+works out the edits for a safe rename. It reads and writes no files.
 
 ## Try it
 This builds the library, and a small caller that works on a folder of notes.
@@ -62,6 +62,8 @@ dist/c/linkednotes.h describes each call, and hosts/c/test.c makes them all.
 
 - Paths are UTF-8 and lead from the top folder, as in `work/Plan.md`. A note can be any bytes.
   Positions count bytes from 0, and lines count from 1.
+- A link's `kind` is `double_bracket` or `markdown`. A Markdown link's `name` is its path, which is
+  decoded, as its `heading` is. `resolve` and `name_for` are for double-bracket names.
 - A plan doesn't change the index. Make its edits, which are listed under the old paths, and then its
   moves. Then `remove` each old path, and `put` each note that was edited or moved.
 - The library doesn't know your disk. So before the first edit, check that each move can be made, and
@@ -81,6 +83,8 @@ dist/c/linkednotes.h describes each call, and hosts/c/test.c makes them all.
 | `[[paper.pdf]]`, `[[paper.pdf.md]]` | Where one folder has both, the file that's spelled out |
 | `[[Plan#Goals]]`, `[[#Goals]]` | A heading, in that note or this one |
 | `[[Plan\|label]]`, `![[Plan]]` | The same as `[[Plan]]` |
+| `[label](../Plan.md)`, `![](my%20cat.png)`, `[id]: /Plan.md` | The file at that path, from the note's own folder or the top |
+| `[label](Plan.md#Next%20steps)`, `[label](#next-steps)` | A heading, as it's written or in its web form |
 
 A name with two equally near notes is ambiguous, and reaches neither. A list of links says how many
 notes tie and gives the first ten, by path, and `resolve` gives them all. Aliases are listed in front
@@ -97,24 +101,39 @@ So `Smith, John` and `Bob's plan` are written as they are, and `@smith` as `peop
 If no spelling will do, the rename is refused as `needs_quotes`, with the link's note and line. A
 control character, or another that YAML can't print, needs double quotes, where it's escaped.
 
-**A rename can leave links behind,** without a word, in three cases where they aren't read:
-- Markdown's own `[label](Old.md)` links.
+**A rename gives a Markdown link the file's exact path,** as in `work/Café%20%28v2%29.md`, so that other programs
+open it too. It only edits one that would go astray, or that was exact and no longer would be.
+
+**A rename can leave links behind,** without a word, where they aren't read:
+- HTML's `src` and `href`, as in `<img src="cat.png">`.
+- A Markdown link in front matter, or between double brackets.
+- An address that names a folder, as `work/` does, or has a scheme, even `file:`.
+- An address with a space in it and no angle brackets, which CommonMark doesn't read either.
+- A definition whose address is on the line after its `[id]:`.
 - A `[[link]]` that's wrapped over two lines, as a program that writes YAML may do.
 - The links after a lone fence in an HTML comment, since that fence is taken to open code.
 
+It also leaves an address that's listed as broken here, though other programs may open it: one to a file that
+you haven't put, one with `&amp;` for `&`, one such as `/a/../b.md`, or one to either of two paths that
+differ only in case. And if it edits a link in a heading, the links to that heading still reach the note,
+but not the heading.
+
 ## What's proved
-The proofs start from the links and aliases that were found in each note, and from which names count
-as the same. Those are only tested, as is the small caller.
+The proofs start from the links and aliases that were found in each note, from which names count
+as the same, and from which path an address spells. Those are only tested, as is the small caller.
 src/safe_plan.stet and src/right_answers.stet have the exact terms.
 
-- **A rename keeps every working link.** Once a plan is carried out, each note has as many links as
-  before, and each one that reached a note reaches the same note. The plan has just the moves that
+- **A rename keeps every working link** of either kind. Once a plan is carried out, each note has as many
+  links as before, and each one that reached a note reaches the same note. If that's a Markdown link whose
+  path was exact or has been edited, it spells the note's path exactly. The plan has just the moves that
   were asked for, and none lands on a note's exact path or on another move's. For a note that's
   edited, this is **checked on every call**: the note is read again with its edits, and the rename is
   refused if a link has strayed. What's proved there is that the check is enough.
-- **A rename only changes the names in links.** Each edit replaces a name that follows `[[`, and
-  neither the old name nor the new has a bracket, a backtick, `#`, `|` or a line break. `apply_edits`
-  keeps every byte outside the edits.
+- **A rename only changes the names and paths in links.** In a double-bracket link, an edit replaces the
+  name that follows `[[`, and neither the old name nor the new has a bracket, a backtick, `#`, `|` or a
+  line break. In a Markdown link, it replaces what was found as the path, which has no `?` or `#`, and
+  writes no ASCII but letters, digits, spaces and `-._~/%`. Finding that path, and that a space is only
+  written between angle brackets, are only tested. `apply_edits` keeps every byte outside the edits.
 - **A plan's edits are refused on a text with another checksum** than the one that they were made for.
   Otherwise `apply_edits` only fails if they're out of order or don't find their old bytes, which
   can't happen with a plan's own text. That a changed text has another checksum (XXH64) is only tested.
@@ -136,6 +155,8 @@ backward or a text isn't UTF-8.
 | What | How |
 |-|-|
 | Skipping code, and finding links and headings | Examples, and 20,000 random notes that rustdoc also reads (test/commonmark.stet, skipped if there's no rustdoc). Those have no HTML, footnotes, front matter, labels or ragged tables |
+| Finding Markdown's links and definitions | Examples, and 20,000 random paragraphs that rustdoc also reads (the same script). Those have no double brackets, and no link inside a picture |
+| Where an address leads, its heading's web form, and the path that a rename gives it | Examples (tests/markdown.tests), and the model below |
 | `<code>` and `<pre>` | Notes built around known code (tests/code.tests) |
 | Footnotes | Random Markdown, which has to read the same in a footnote as at the margin (tests/code.tests) |
 | Which names, folders and headings are the same, which files are an X and its X.md, which heading is found, and which note an alias or `../` names | Examples, and a slow model over random puts, removals and renames (tests/model.tests) |
@@ -153,5 +174,7 @@ backward or a text isn't UTF-8.
 hosts/c/scale.c uses 55,000 notes, with 100 MB of text and 500,000 links. On one core, putting them
 all takes about 1 s, an ordinary note's backlinks under 1 ms, all the broken links 0.7 s, and a
 rename's plan 0.5 to 1.1 s. Mentions search all the prose, in 0.6 s for English and 2 s for Russian,
-and a note's aliases add little to that. Memory peaks at about 480 MB, which includes a copy of each
-note. Listing 10,000 links to 2,000 notes that tie takes 1.2 s and 14 MB.
+and a note's aliases add little to that. Memory peaks at about 500 MB, which includes a copy of each
+note. Listing 10,000 links to 2,000 notes that tie takes 1.2 s and 14 MB. With Markdown links in
+place of those 500,000, putting the notes takes about 2 s, and so does the plan for a rename
+that edits them all.
