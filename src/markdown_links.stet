@@ -66,15 +66,10 @@ pub fn could_be_in(note: [u8]) -> Bool { note.contains("](") or note.contains("]
 // The keys of the ids that a note defines. They're compared as headings are.
 pub type Ids = Set<Text>
 
-pub fn ids_in(note: [u8], all: [Block]) -> Ids {
-  proved require every block in all { block.span.end <= note.size }
+pub fn ids_in(note: [u8], block: Block) -> List<Text> {
+  require block.span.end <= note.size
 
-  var ids = Ids()
-  for block in all {
-    for definition in definitions(note, block) { ids.add(id_key(note, definition.label)) }
-  }
-
-  ids
+  definitions(note, block).map(definition => id_key(note, definition.label))
 }
 
 fn id_key(text: [u8], id: Span) -> Text {

@@ -1,6 +1,6 @@
 fn find_all(text: Str) -> List<Written> {
   block = Block { kind: :paragraph, span: Span { start: 0, end: text.size }, can_define: true }
-  find(text, block, ids_in(text, [block]))
+  find(text, block, Set.of(ids_in(text, block)))
 }
 
 // Shows each link's label and address.

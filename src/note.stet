@@ -61,7 +61,11 @@ fn Outline.new(text: [u8]) -> Outline {
 
   body = blocks.read(text, front.body_start)
   has_markdown = markdown_links.could_be_in(text)
-  ids = if has_markdown { markdown_links.ids_in(text, body) } else { Set() }
+  var ids = markdown_links.Ids()
+  if has_markdown {
+    for block in body { ids.extend(markdown_links.ids_in(text, block)) }
+  }
+
   for block in body {
     invariant found.is_in(text) and every title in titles { title.1.end <= text.size }
 
