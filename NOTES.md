@@ -2,15 +2,12 @@
 
 ## Open questions
 SPEC.md is silent on these. Each has the answer that the library gives today.
-- **Should an address that spells one of two paths that differ only in case reach it?** It doesn't. It's
-  ambiguous, as `[[./Plan.md]]` is beside plan.md, so no rename edits it, though other programs open it.
-  Refusing such renames would keep it working there, but could leave no way to tell the two apart.
-- **Is a Markdown link in an HTML comment, or right under a `<div>`, a link?** It is, as a double-bracket
-  link is, so a rename keeps it. CommonMark takes it for HTML.
+- **Is there a cover in front matter that's all between braces, as JSON is, or whose first key has a link
+  in it?** There isn't, just as there are no aliases, so a rename leaves it behind.
 
 ## Rules that must always hold
-1. After a rename's edits are applied, every link of either kind that worked still reaches the same file,
-   even one that the new name would have captured, is in a footnote, or is to a file beside one of nearly
+1. After a rename's edits are applied, every link that worked still reaches the same file, even a cover, or
+   one that the new name would have captured, is in a footnote, or is to a file beside one of nearly
    the same name. If no edits can do that, the rename is refused.
 2. A rename changes nothing but the names and paths in my links.
 3. A name goes to the nearest note that has it. If two are equally near I'm told so, and neither is
@@ -20,8 +17,10 @@ SPEC.md is silent on these. Each has the answer that the library gives today.
 6. Nothing that's in a note, or in a file's name, crashes my editor.
 7. A plan's edits are never applied to a text that they weren't made for.
 8. A rename never makes valid front matter unreadable to other programs.
-9. An address that spelled its file's path exactly, and any that a rename writes, opens that file
-   afterward in other Markdown programs too, even on a disk where case matters.
+9. An address that worked here and spelled its file's path exactly, and any that a rename writes, opens
+   that file afterward in other Markdown programs too, even on a disk where case matters.
+10. A cover that worked here and spelled its file's path exactly still does after a rename, and so does
+    any that a rename writes.
 
 ## Other rules
 - The nearest note is the fewest steps up and down the folder tree from the linking note's folder. So
@@ -91,6 +90,7 @@ SPEC.md is silent on these. Each has the answer that the library gives today.
   them. A label may wrap, and may hold code, a picture or a double-bracket link.
 - A definition, `[id]: address`, is one link whose label is the id, if the id and the address are on one
   line. Its uses aren't listed, it's no part of a heading that's under it, and a footnote isn't one.
+- A Markdown link in an HTML comment or block counts, though CommonMark takes it for HTML.
 - An address isn't indexed if it's empty, has a scheme, starts with `//`, or has a path that ends in `/`.
 - Double brackets come first. So `[[1]](x)` is a double-bracket link and plain text, and `[a]([[b]])` has
   no address. A double-bracket link in a title counts too.
@@ -100,10 +100,12 @@ SPEC.md is silent on these. Each has the answer that the library gives today.
   read before that split, and `%XX` after it. Any other `%` is itself, and `&amp;` isn't decoded.
 - The path is matched just as `[[./path]]` is, or `[[/path]]` if it has a leading `/`. So it never reaches
   an alias, or a namesake in another folder. An empty path means its own note.
+- An address to one of two paths that differ only in case is ambiguous and never edited, even if it spells
+  one exactly, and other programs open it.
 - A heading that isn't found as it's written is the first with that web form: in lower case, with each
   space made a `-`, and only letters, digits, `-` and `_` kept. A letter keeps its accents and vowel signs.
   Double-bracket links don't use web forms.
-- Links of both kinds are listed in order of where they start. A picture's place leaves out its `!`.
+- Links of all kinds are listed in order of where they start. A picture's place leaves out its `!`.
 - A label is given as it's written, less the margins of its later lines. A link that's inside more than 32
   pictures is listed with none, since such labels could fill the memory.
 - A rename edits an address only if it would go astray, or if it spelled its file's path exactly and no
@@ -114,3 +116,20 @@ SPEC.md is silent on these. Each has the answer that the library gives today.
   capitals, except for a space between angle brackets. Other characters are written as they are.
 - A rename is refused as `failed_check`, with the note's path, if an edit would make or spoil another
   link, as a name with a `"` would in `[a](b.md "see [[Old]]")`.
+
+### Covers
+- A cover is the value of the top-level key `cover` or `image`, in lower case. It's one string, wholly on
+  the key's line, with or without quotes. A comment, a tag or an anchor is no part of it.
+- The key can be in quotes, and can come twice. It's top-level if no line but a comment is indented less.
+- It counts only if its last part has a `.`, it has no scheme, and it doesn't start with `//`. It doesn't
+  count if it has a double-bracket link in it, is all quoted as code, or is a YAML `*alias`.
+- It's a plain path, with no `%XX`, query or heading, and is matched as an address's path is. Between
+  quotes it's read and written with their escapes.
+- Its label is its key, and its place is its path, without any quotes.
+- A rename edits it whenever it would edit an address with that path, and gives it the same new path, in
+  plain characters.
+- That path gets a `./` if it would be misread without one: as a scheme or code, or, with no quotes, as
+  one of YAML's marks, a number or a time.
+- A rename never adds quotes. It's refused as `needs_quotes` if only double quotes could hold the path,
+  and as `unlinkable` if the path would be no cover, since its last part has no `.` or it has a `[[link]]`.
+- It's refused as `failed_check` if the new path would make or spoil a link in the comment after it.
