@@ -72,6 +72,40 @@ pub fn scalars(note: [u8], value: Span, shape: Shape) -> List<Scalar> {
   reader.found
 }
 
+// Given the rest of a line after its key's colon, returns the one string that's there. A tag or an
+// anchor can come before it, and a comment after it.
+pub fn lone_scalar(note: [u8], value: Span) -> Scalar? {
+  require value.end <= note.size
+  claim if result is some(scalar) {
+    value.start <= scalar.span.start and scalar.span.end <= value.end
+  }
+
+  if not is_space_at(note, value.start) { return none }
+  var reader = Reader { shape: :anything, line_start: value.start }, rest = value
+  loop {
+    invariant value.start <= rest.start
+      and rest.end == value.end
+      and reader.open_brackets <= rest.start
+    decreases rest.size()
+
+    first = try rest.of(note).first()
+    size = reader.take_mark(note, rest) else break
+    if first is not ' ' | '\t' | '&' | '!' { return none }
+    rest = rest.part(size, rest.size())
+  }
+
+  text = rest.of(note)
+  (quoting, inside, size) = reader.scalar_at(text)
+  if text[size..].trim().first() is not none | some('#') { return none }
+
+  span = rest.part(inside.start, inside.end)
+  match quoting {
+    :plain if text[0] != '*' => Scalar { quoting, span: span.trim(note) }
+    :single | :double if inside.end < size => Scalar { quoting, span }
+    else => none
+  }
+}
+
 // Returns the size of the blank, comment, tag or mark that `rest` starts with, if there's one.
 fn Reader.take_mark(edit self, note: [u8], rest: Span) -> Size? {
   require @open_brackets <= rest.start < rest.end <= note.size
