@@ -13,6 +13,11 @@ pub type Quoting =
 const white_space = ascii_set(" \t\r\n")
 const never_plain = ascii_set(":?\{}\t")
 const never_first = ascii_set("!\"%&'*-<=>@")
+const line_break = ascii_set("\r\n")
+const indicator = ascii_set(" !\"#%&'*,>@[]`\{|}")
+const sign = ascii_set("+-")
+const in_number = ascii_set("0123456789+-_.:eE")
+const in_time = ascii_set("0123456789+-.: TtZ")
 
 // Returns what to write for a string that's on one line, or none if YAML can't hold it this way.
 pub fn Quoting.write(self, string: Str) -> Text? {
@@ -24,6 +29,24 @@ pub fn Quoting.write(self, string: Str) -> Text? {
     :block => string
     :plain => if can_be_plain(string) { string } else { none }
   }
+}
+
+// Does the same for a path with a `.` in it that's all of a key's value.
+pub fn Quoting.write_value(self, path: Str) -> Text? {
+  claim if result is some(written) { is_one_line(written) }
+
+  written = match self {
+    :double => escaped(path).replace("\r", `\u000d`).replace("\n", `\n`)
+    :plain if can_be_plain_value(path) => try Quoting.block.write(path)
+    :plain => return none
+    else => try @write(path)
+  }
+
+  if written.find_in(line_break) is none { written } else { none }
+}
+
+pub spec fn is_one_line(text: [u8]) -> Bool {
+  every byte in text { byte is not '\r' | '\n' }
 }
 
 fn escaped(string: Str) -> Text {
@@ -49,6 +72,24 @@ fn can_be_plain(name: Str) -> Bool {
     value = piece.trim()
     value.get(0) is some(first) and not never_first.has(first) and not is_false_date(value)
   })
+}
+
+fn can_be_plain_value(path: Str) -> Bool {
+  first = path.get(0) else return false
+  not indicator.has(first)
+    and not (first is '-' | '?' and path.get(1) == ' ')
+    and path.bytes.last() is not some(' ' | ':')
+    and not (path.contains(": ") or path.contains(" #") or path.has('\t'))
+    and not could_be_number_or_time(path)
+}
+
+fn could_be_number_or_time(value: Str) -> Bool {
+  unsigned = value.trim_start_chars(sign)
+  if unsigned.lower_ascii() is ".inf" | ".nan" { return true }
+  unsigned.trim_prefix(".").get(0) is some(first)
+    and first.is_digit()
+    and (value.skip(0, in_number) == value.size
+      or value.has(':') and value.skip(0, in_time) == value.size)
 }
 
 // Some readers give up on the whole text at a date such as 2027-31-01.
