@@ -58,7 +58,8 @@ fn Destination.is_broken(self) -> Bool {
 
 // A link such as `[[name#heading|label]]` or `[label](name#heading)`. Its place includes its
 // brackets, but not a `!` before them. A Markdown link's name is its path, which is decoded, as its
-// heading is.
+// heading is. A cover such as `cover: img/cat.png` has its key for a label, and its path for a name
+// and a place.
 pub data Link {
   kind: LinkKind,
   place: Place,

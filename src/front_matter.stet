@@ -1,8 +1,10 @@
-// Reads the YAML between `---` lines at the top of a note, just far enough to find its aliases and
-// the text that may have links.
+// Reads the YAML between `---` lines at the top of a note, just far enough to find its aliases, its
+// covers and the text that may have links.
 
 import ./blocks
+import ./covers
 import ./html
+import ./inlines { Link }
 import ./line { Line }
 import ./quoting { Quoting }
 import ./span { Span, line_at }
@@ -10,6 +12,7 @@ import ./yaml { Scalar }
 
 pub data FrontMatter {
   aliases: List<Text> = [],
+  covers: List<Link> = [],
   passages: List<Span> = [],   // These may have links, as in `parent: "[[Home]]"`.
   scalars: List<Scalar> = [],  // Those that links may be in, in order.
   body_start: Size,
@@ -32,6 +35,7 @@ const around_key = ascii_set(" \t'\"")
 
 pub fn read(text: [u8]) -> FrontMatter {
   claim every passage in result.passages { passage.end <= text.size }
+  claim every cover in result.covers { cover.is_in(text) }
 
   start = if text.starts_with(byte_order_mark) { byte_order_mark.size } else { 0 }
   (lines, body_start) = fenced_lines(text, start) else return FrontMatter { body_start: start }
@@ -43,7 +47,7 @@ pub fn read(text: [u8]) -> FrontMatter {
     return FrontMatter { scalars: mapping_in(text, lines), body_start: start }
   }
 
-  var front = FrontMatter { body_start }
+  var front = FrontMatter { covers: covers.find(text, lines), body_start }
   for entry in entries(text, lines) {
     (key, value) = entry.cut(text, ':')
     if key.of(text).trim_chars(around_key).utf8() is some("aliases" | "alias") {

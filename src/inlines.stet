@@ -7,11 +7,11 @@ import ./link_parts
 import ./quoting { Quoting }
 import ./span { Span }
 
-pub type LinkKind = double_bracket | markdown
+pub type LinkKind = double_bracket | markdown | cover
 
 // A link such as `[[name#heading|label]]`, whose parts leave out the blanks around them, or
 // `[label](name#heading)`. The name is empty in a link to a heading of the same note. A link is
-// bare outside front matter.
+// bare outside front matter. A cover is just its path, and its label is the key before that.
 pub data Link {
   kind: LinkKind,
   span: Span,
@@ -20,7 +20,7 @@ pub data Link {
   label: Span?,
   quoting: Quoting = :bare,
 }
-  where span.start + 2 <= name.start
+  where span.start + (if kind is :cover { 0 } else { 2 }) <= name.start
     and name.end <= span.end
     and (heading?.end else 0) <= span.end
     and (label?.end else 0) <= span.end
@@ -47,7 +47,8 @@ pub spec fn has_no_marks(name: [u8]) -> Bool {
 }
 
 // A double-bracket link is between its brackets in `note`, with only blanks before its name. A
-// Markdown link's path comes after its label, and stops before any query or heading.
+// Markdown link's path comes after its label, and stops before any query or heading. A cover's
+// comes after its key.
 pub spec fn Link.is_in(self, note: [u8]) -> Bool {
   @span.end <= note.size and match @kind {
     :double_bracket => @name.end <= @span.end - 2
@@ -59,6 +60,7 @@ pub spec fn Link.is_in(self, note: [u8]) -> Bool {
       and has_no_marks(note[@name.start..@name.end])
     :markdown => (@label?.end else 0) < @name.start
       and every i in @name.start..@name.end { note[i] is not '?' | '#' }
+    :cover => @name == @span and @label is some(key) and key.end < @name.start
   }
 }
 

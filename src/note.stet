@@ -18,8 +18,8 @@ pub data Place { path: Text, line: Size, span: Span }
 // A heading's level is from 1 to 6, and its place leaves out its marks.
 pub data Heading { level: u8, title: Text, place: Place }
 
-// The key is that of the link's name. A link such as `[[#heading]]` has none. A Markdown link also
-// spells a path, which is the one that other programs open.
+// The key is that of the link's name. A link such as `[[#heading]]` has none. A Markdown link or a
+// cover also spells a path, which is the one that other programs open.
 pub data KeyedLink { parts: inlines.Link, key: LinkKey?, spelled: Text? = none }
 
 pub type Note {
@@ -80,6 +80,10 @@ fn Outline.new(text: [u8]) -> Outline {
     found.links.map(link => inlines.Link { ..link, quoting: front.quoting_of(link.span) })
   if has_markdown {
     found.links.retain(link => link.kind is :double_bracket or link.quoting is :bare)
+  }
+
+  if has_markdown or not front.covers.is_empty() {
+    found.links.extend(front.covers)
     found.links.sort_by(link => link.span.start)
   }
 

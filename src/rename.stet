@@ -4,6 +4,7 @@ part safe_plan, proofs/rename
 
 import ./addresses
 import ./catalog { Address, Catalog, answers_to, path_key }
+import ./covers
 import ./edits { Edit }
 import ./inlines
 import ./names { LinkKey }
@@ -12,6 +13,7 @@ import ./note {
   picks_by_notes, reach, read_alike,
 }
 import ./problem { Problem }
+import ./quoting { is_one_line }
 import ./spelling
 
 pub data Move { from: Text, to: Text }
@@ -135,7 +137,7 @@ fn Change.edits_for(self, note: Note, edit newly_working: List<Place>) -> List<E
       new_target = @new_path(target)
       repaired = match link.parts.kind {
         :double_bracket => repair(@after, address, unedited.key, new_target, link.parts, note)
-        :markdown =>
+        :markdown | :cover =>
           repair_path(@after, address, unedited, new_target, link.spelled == target, note)
       }
 
@@ -181,8 +183,8 @@ fn repair(
   fail :needs_quotes(note.place(link.span))
 }
 
-// Does the same for a Markdown link's path. Other programs only open a path that's exact, so one
-// that was has to stay so.
+// Does the same for a Markdown link's path, or a cover. Other programs only open a path that's
+// exact, so one that was has to stay so.
 fn repair_path(
   after: Catalog,
   from: Address,
@@ -191,10 +193,10 @@ fn repair_path(
   was_exact: Bool,
   note: Note,
 ) -> Text? fails Problem {
-  require link.parts.name.end <= note.text.size
+  require link.parts.span.end <= note.text.size and link.parts.kind is not :double_bracket
   claim (succeeds and result is none)
     == (reach(after, from, link.key) == :one(target) and (link.spelled == target or not was_exact))
-  claim if succeeds and result is some(path) { addresses.is_plain_path(path) }
+  claim if succeeds and result is some(path) { is_plain(path, link.parts.kind) }
   claim if succeeds and result is none { picks(after, from, link.key, target) }
 
   if reach(after, from, link.key) == :one(target) and (link.spelled == target or not was_exact) {
@@ -203,7 +205,13 @@ fn repair_path(
 
   path = spelling.path_for(from.path, target, link.parts.read(link.parts.name, note.text))
   if reach(after, from, address_key(path, from.path)) != :one(target) { fail :unlinkable(target) }
-  addresses.encode(path, is_between_angles: note.text[link.parts.name.start - 1] == '<')
+  if link.parts.kind is :markdown {
+    return addresses.encode(path, is_between_angles: note.text[link.parts.name.start - 1] == '<')
+  }
+
+  if covers.write(path, link.parts.quoting) is some(written) { return written }
+  if covers.write(path, :double) is none { fail :unlinkable(target) }
+  fail :needs_quotes(note.place(link.parts.span))
 }
 
 // Makes the edits and reads the note again, to see that a new name hasn't changed how the text
@@ -226,7 +234,7 @@ fn Change.reads_back(self, note: Note, changes: [Edit]) -> Bool fails Problem {
     if reach(@after, edited.address, new_link.key) != :one(new_target) { return false }
     if new_link.spelled == new_target { continue }
 
-    is_new_path = link.parts.kind is :markdown
+    is_new_path = link.parts.kind is not :double_bracket
       and new_link.parts.name.of(edited.text) != link.parts.name.of(note.text)
     if is_new_path or link.spelled == target { return false }
   }

@@ -2,13 +2,13 @@
 
 import ./span { Span }
 
-const text = "---\nalias: x\n---\n[[old]] [[other]] [[gone]] [a](./other.md) [b](OTHER)"
+const text = "---\nalias: x\ncover: ./c.png\nimage: C.PNG\n---\n[[old]] [[other]] [[gone]] [a](./other.md) [b](OTHER)"
 
 // Says whether these replacements in a.md pass, when old.md is renamed to new.md.
 fn passes(replacements: [(Str, Str)]) -> Bool {
   var notes = Map<Text, Note>(), before = Catalog()
-  for (path, contents) in [("a.md", text), ("old.md", ""), ("other.md", ""), ("b/new.md", "")] {
-    notes[path] = Note(path, contents.bytes)
+  for path in ["a.md", "old.md", "other.md", "b/new.md", "c.png"] {
+    notes[path] = Note(path, if path == "a.md" { text.bytes } else { "".bytes })
     before.add(path, notes[path].aliases)
   }
 
@@ -40,4 +40,9 @@ test "edits don't pass if they make or hide a link, or change an alias" {
 test "edits don't pass if an address that was exact, or is new, doesn't spell its file's path" {
   expect passes([("old", "new"), ("./other.md", "/other.md"), ("OTHER", "other.md")])
   expect not passes([("old", "new"), (each("./other.md", "OTHER"), each("Other.md", "other"))])
+}
+
+test "nor if a cover doesn't, or is no longer a cover" {
+  expect passes([("./c.png", "/c.png"), ("C.PNG", "c.png"), ("old", "new")])
+  expect not passes([(each("./c.png", "C.PNG"), each("C.png", "c.png.md", "c")), ("old", "new")])
 }

@@ -10,10 +10,15 @@ spec fn are_in_links(changes: [Edit], note: Note) -> Bool {
 
 spec fn is_in_link(change: Edit, note: Note) -> Bool {
   any link in note.links {
-    change.span == link.parts.name and match link.parts.kind {
-      :double_bracket => inlines.is_plain_name(change.new_text)
-      :markdown => addresses.is_plain_path(change.new_text)
-    }
+    change.span == link.parts.name and is_plain(change.new_text, link.parts.kind)
+  }
+}
+
+spec fn is_plain(written: [u8], kind: inlines.LinkKind) -> Bool {
+  match kind {
+    :double_bracket => inlines.is_plain_name(written)
+    :markdown => addresses.is_plain_path(written)
+    :cover => is_one_line(written)
   }
 }
 
@@ -87,7 +92,8 @@ spec fn is_carried_out(plan: Plan, notes: Map<Text, Note>, later: Map<Text, Note
     }
 }
 
-// A Markdown link has to spell its file's path if it did, or if its own path has been changed.
+// A Markdown link or a cover has to spell its file's path if it did, or if its own path has been
+// changed.
 spec fn has_to_spell(
   link: KeyedLink,
   text: [u8],
@@ -97,7 +103,7 @@ spec fn has_to_spell(
 ) -> Bool {
   (name, new_name) = (link.parts.name, new_link.parts.name)
   is_changed = text.slice(name.start, name.end) != new_text.slice(new_name.start, new_name.end)
-  link.parts.kind is :markdown and (link.spelled == target or is_changed)
+  link.parts.kind is not :double_bracket and (link.spelled == target or is_changed)
 }
 
 // Each note has as many links as it had, and each one that reached a note reaches the same note,
