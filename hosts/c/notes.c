@@ -106,6 +106,13 @@ static void print_on_one_line(linkednotes_Text text) {
 }
 
 static void print_link(const linkednotes_Link *link) {
+  if (link->kind == linkednotes_LinkKind_cover) {
+    printf("%.*s: ", SHOW(link->label.value));
+    print_on_one_line(link->name);
+    putchar(' ');
+    return;
+  }
+
   bool is_markdown = link->kind == linkednotes_LinkKind_markdown;
   putchar('[');
   if (is_markdown && link->label.is_some) print_on_one_line(link->label.value);

@@ -93,6 +93,23 @@ check 0 backlinks 'img/cat (1).png' <<END
 Trip.md:3: [](img/cat (1).png) -> img/cat (1).png
 END
 
+# A cover is shown with its own key, and without its quotes.
+printf -- '---\ncover: "img/cat (1).png"\nimage: cat.png # gone\n---\n' >"$work/notes/Trip.md"
+check 0 links Trip.md <<END
+Trip.md:2: cover: img/cat (1).png -> img/cat (1).png
+Trip.md:3: image: cat.png has no note
+END
+
+check 0 rename 'img/cat (1).png' cat.png --write <<END
+edit Trip.md at byte 12: img/cat (1).png -> cat.png
+move img/cat (1).png -> cat.png
+Trip.md:3: a link that was broken will reach a note
+END
+
+check 1 rename cat.png 'cat #2.png' --write <<END
+notes: cat.png: Trip.md:3: put this link in double quotes, or its new name would break the YAML
+END
+
 # A tie gives its first ten notes, and says how many more there are.
 echo '[[n]]' >"$work/notes/Tie.md"
 for folder in 0 1 2 3 4 5 6 7 8 9 x y; do mkdir "$work/notes/$folder" && : >"$work/notes/$folder/n.md"; done
