@@ -46,6 +46,12 @@ fn odd_name(edit rng: random.Rng, contents: Contents) -> List<u8> {
 
 fn odd_text(edit rng: random.Rng, contents: Contents) -> List<u8> {
   var text = copy ["", "---\n", "\u{feff}---\naliases: "][rng.below(3)].bytes
+  if rng.below(3) == 0 {
+    quote = ["", "'", "\""][rng.below(3)]
+    name = odd_name(edit rng, contents)
+    text = concat(["---\ncover: ", quote, "/", name, quote, "\n---\n"])
+  }
+
   for _ in 0..rng.below(8) {
     name = odd_name(edit rng, contents)
     text.extend(if rng.below(3) == 0 { name } else { concat(["[[", name, "]]"]) })
@@ -182,6 +188,8 @@ test "any bytes go through every call" (path: List<u8>, other: List<u8>, text: L
   put(edit index, edit contents, "a.md", concat([
     "---\nalias: ",
     other,
+    "\nimage: ",
+    path,
     "\n---\n[[",
     path,
     "]] [a](<",

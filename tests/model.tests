@@ -5,7 +5,7 @@ import random
 import ./helpers { Files, carry_out, index_of, note_of }
 import ./samples { any_files, any_path, any_text, folders, pick }
 
-type Style = double_bracket | address | address_in_angles
+type Style = double_bracket | address | address_in_angles | cover
 
 // A link as it's written. Its name starts `column` bytes into its line.
 data Written { style: Style, line: Size, column: Size, name: Text, heading: Text }
@@ -18,6 +18,7 @@ fn links_in(text: Str) -> List<Written> {
   var links = List<Written>()
   for i, line in text.lines() {
     if address_in(line, i + 1) is some(link) { links.push(link) }
+    if cover_in(line, i + 1) is some(link) { links.push(link) }
     inside = line.cut_text("[[").1 else continue
     rest = inside.trim_start()
     links.push(Written {
@@ -44,15 +45,30 @@ fn address_in(line: Str, number: Size) -> Written? {
   }
 }
 
+// In a sample, these keys are only in front matter.
+fn cover_in(line: Str, number: Size) -> Written? {
+  value = try (line.strip_prefix("cover: ") else line.strip_prefix("image: "))
+  rest = value.trim_prefix("'").trim_prefix("\"")
+  name = rest.trim_suffix(" # n.md").trim_suffix("'").trim_suffix("\"")
+  if not has_dot(name) { return none }
+  Written { style: :cover, line: number, column: line.size - rest.size, name, heading: "" }
+}
+
+fn has_dot(path: Str) -> Bool { path.split('/').last() is some(part) and part.has('.') }
+
 // This knows just the escapes that the samples have, and those that a rename should write.
 fn decoded(text: Str) -> Text {
   text.replace("%c3%A9", "é").replace("%20", " ").replace("%28%25%29", "(%)")
 }
 
+fn Written.path(self) -> Text {
+  if @style is :cover { @name } else { decoded(@name) }
+}
+
 // Returns the name between double brackets that's matched as this link is.
 fn Written.wanted(self) -> Text {
   if @style is :double_bracket { return @name }
-  if @name.starts_with("/") { decoded(@name) } else { "./{decoded(@name)}" }
+  if @name.starts_with("/") { @path() } else { "./{@path()}" }
 }
 
 // Returns true if another program would open `target` by this address, on a disk where case
@@ -61,7 +77,7 @@ fn Written.opens(self, from: Str, target: Str) -> Bool {
   if @style is :double_bracket { return false }
   var place = if @name.starts_with("/") { List<Text>() } else { from.split('/').map(it => copy it) }
   _ = place.pop()
-  for part in decoded(@name).split('/') {
+  for part in @path().split('/') {
     if part == ".." and place.pop() is none { return false }
     if part is not "" | "." | ".." { place.push(part) }
   }
@@ -81,6 +97,7 @@ fn Written.new_path(self, from: Str, target: Str) -> Text {
   if @name.starts_with("/") { paths = ["/{target}"] }
   path =
     paths.first_where(name => Written { ..self, name }.opens(from, target)) else panic("one does")
+  if @style is :cover { return path }
   escaped = path.replace("(%)", "%28%25%29")
   if @style is :address_in_angles { escaped } else { escaped.replace(" ", "%20") }
 }
@@ -260,6 +277,20 @@ fn twins(files: Files, path: Str) -> List<Text> {
   files.keys().filter(other => folded(other) == folded(path))
 }
 
+// Returns true if a cover would have to be given the new path of the file that it reaches.
+fn is_cover_edited(files: Files, new_paths: Map<Text, Text>, target: Str) -> Bool {
+  var after = Files()
+  for path, text in files { after[new_paths.get(path) else path] = text }
+  new_target = new_paths.get(target) else target
+  files.any((path, text) => links_in(text).any(link => {
+    from = new_paths.get(path) else path
+    link.style is :cover
+      and nearest_notes(files, path, link.wanted()) == [target]
+      and (nearest_notes(after, from, link.wanted()) != [new_target]
+        or link.opens(path, target) and not link.opens(from, new_target))
+  }))
+}
+
 // Renames a note or a folder, and expects that to be safe, or to be refused for a true reason.
 fn try_rename(edit files: Files, edit index: Index, from: Str, to: Str, is_folder: Bool) {
   var new_paths = Map<Text, Text>()
@@ -281,6 +312,7 @@ fn try_rename(edit files: Files, edit index: Index, from: Str, to: Str, is_folde
       :unlinkable(path) => {
         old_path = new_paths.keys().first_where(it => new_paths.get(it) == path) else path
         twins(files, old_path).size > 1
+          or not has_dot(path) and is_cover_edited(files, new_paths, old_path)
       }
       else => false
     }

@@ -41,11 +41,23 @@ fn any_markdown_link(edit rng: random.Rng, path: Str) -> Text {
   pick(edit rng, ["[n]({address}{title})", "> ![]({address}{title})", "[n]: {address}{title}"])
 }
 
-// A note has an alias, and perhaps a link in its front matter. Each later line is a heading, or has
-// a link and then one that's quoted as code. Markdown links come last.
+// Returns a line that gives `path` as a cover. It's now and then encoded, as a cover mustn't be.
+fn any_cover(edit rng: random.Rng, path: Str) -> Text {
+  quote = pick(edit rng, ["", "", "'", "\""])
+  value = quote + path.replace(" ", pick(edit rng, [" ", " ", "%20"])) + quote
+  "{pick(edit rng, ["cover", "image"])}: {value}{pick(edit rng, ["", " # n.md"])}"
+}
+
+// A note has an alias, and perhaps a link and a cover in its front matter. Each later line is a
+// heading, or has a link and then one that's quoted as code. Markdown links come last.
 pub fn any_text(edit rng: random.Rng) -> Text {
   var lines: List<Text> = ["---", "alias: {pick(edit rng, aliases)}"]
   if rng.below(3) == 0 { lines.push("up: \"{any_link(edit rng)}\"") }
+  if rng.below(3) == 0 {
+    name = any_name(edit rng)
+    lines.push(any_cover(edit rng, name))
+  }
+
   lines.push("---")
 
   for _ in 0..rng.below(7) {
@@ -71,7 +83,8 @@ pub fn any_files(edit rng: random.Rng) -> Files {
   var files = Files()
   for _ in 0..8 { files[any_path(edit rng)] = any_text(edit rng) }
 
-  // Few of those addresses reach a file, so each note gets one that spells another's path.
+  // Few of those addresses reach a file, so each note gets one that spells another's path. Some
+  // get it as a cover too.
   paths = files.keys()
   for from in paths {
     to = paths[rng.below(paths.size)]
@@ -82,6 +95,9 @@ pub fn any_files(edit rng: random.Rng) -> Files {
     }
 
     files[from] += "\n\n{any_markdown_link(edit rng, path)}"
+    if rng.below(2) == 0 {
+      files[from] = files[from].replace("\n---", "\n{any_cover(edit rng, path)}\n---")
+    }
   }
 
   files
