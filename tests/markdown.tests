@@ -150,3 +150,15 @@ test "between lines of dashes, a Markdown link counts unless other programs take
   mapping = each("\{see: '[a](b.md)'}", "'[[Home]]': '[a](b.md)'", "see: |\n  [a](b.md)")
   expect not links_of("---\n{mapping}\n---").any(link => link.kind is :markdown)
 }
+
+test "a Markdown link in an HTML comment or block counts" {
+  text = each("<!-- [a](b.md) -->", "<!--\n[a](b.md)\n-->", "<div>\n[a](b.md)\n</div>")
+  expect renamed([("a.md", text), ("b.md", "")], "b.md", "c.md").get("a.md")
+    == text.replace("b.md", "c.md")
+}
+
+test "an address to one of two paths that differ only in case is ambiguous, and never edited" {
+  index = index_of(files_of([("a.md", "[a](Plan.md)"), ("Plan.md", ""), ("plan.md", "")]))
+  expect index.links("a.md")[0].destination is :ambiguous(_)
+  expect index.plan_rename(each("a.md", "Plan.md", "plan.md"), "old/b.md").notes == []
+}
