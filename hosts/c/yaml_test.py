@@ -1,8 +1,9 @@
 """Has the small caller, whose path is the argument, give a note odd names, and has PyYAML read the
-front matter that links to it."""
+front matter that links to it, or has it as a cover."""
 
 import pathlib
 import random
+import re
 import subprocess
 import sys
 import tempfile
@@ -90,5 +91,46 @@ for mark in MARKS + UNPRINTABLE:
             is_refused = try_rename(entry, rng.choice(LINKS), name) is None
             may_refuse = entry in UNQUOTED or entry in SHELTERED and mark in UNPRINTABLE
             assert may_refuse or not is_refused, (entry, name)
+
+
+def reads_as(entry, path):
+    """Returns true if each reader finds just this string under the entry's key."""
+    try:
+        return all(yaml.load(entry, loader) == {"cover": path} for loader in LOADERS)
+    except (yaml.YAMLError, ValueError):
+        return False
+
+
+def try_cover(quote, path):
+    """Expects the cover to be the picture's new path to PyYAML, unless its quotes can't hold that."""
+    around = f"cover: {quote}PATH{quote} # it's\n"
+    before = around.replace("PATH", "old.png")
+    with tempfile.TemporaryDirectory() as folder:
+        note = pathlib.Path(folder, "a.md")
+        note.write_bytes(f"---\n{before}---\n".encode())
+        pathlib.Path(folder, "old.png").touch()
+        run = subprocess.run([sys.argv[1], folder, "rename", "old.png", path, "--write"], capture_output=True)
+        after = note.read_bytes().decode()[4:-4]
+
+    def fits(spelling):
+        written = spelling.replace("'", "''") if quote else spelling
+        is_printable = not set(spelling) & set(UNPRINTABLE)
+        return quote == '"' or is_printable and reads_as(around.replace("PATH", written), spelling)
+
+    has_scheme = re.match("[a-zA-Z][a-zA-Z0-9+.-]*:", path)
+    wanted = path if fits(path) and not has_scheme else f"./{path}"
+    if fits(wanted):
+        assert not run.returncode and reads_as(after, wanted), (path, after, run.stderr)
+    else:
+        assert b" a.md:2: " in run.stderr and after == before, (path, after, run.stderr)
+
+
+paths = [f"{name}.png" for name in ORDINARY] + ["2027.10", "-1.5e+3", "1:30.5", "2027-13-07 10:00:00.5"]
+for mark in MARKS + UNPRINTABLE + list("#[]`| \r\n") + [" #", "? ", "%20"]:
+    paths += [f"{mark}x.png", f"{mark} x/y.png", f"x{mark}y.png", f"x {mark} y.png", f"x.png{mark}"]
+for path in paths:
+    for quote in ["", "'", '"']:
+        if not path.startswith("."):
+            try_cover(quote, path)
 
 print("PyYAML read the front matter after each rename.")
