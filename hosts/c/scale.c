@@ -133,6 +133,29 @@ static void try_markdown_collection(const char *sentence) {
   lap("free the index");
 }
 
+// Each note has a picture of its own, and one that they all share.
+static void try_covers(void) {
+  char path[100], text[200];
+  linkednotes_Index index;
+  linkednotes_Index_new(&index);
+  put(&index, "logo.png", "");
+  for (int n = 0; n < note_count; n++) {
+    sprintf(path, "img/%d.png", n);
+    put(&index, path, "");
+    sprintf(text, "---\ntitle: Post %d\ncover: ../img/%d.png\nimage: '/logo.png'\n---\n", n, n);
+    sprintf(path, "posts/%d.md", n);
+    put(&index, path, text);
+  }
+  lap("put 50,000 notes and their pictures, with 100,000 covers");
+
+  expect_backlinks(&index, "logo.png", note_count);
+  lap("backlinks of the picture that they share");
+  expect_plan(linkednotes_Index_plan_folder_rename(&index, bytes("img"), bytes("pics")), note_count, note_count);
+  lap("rename the folder of pictures");
+  linkednotes_drop_Index(&index);
+  lap("free the index");
+}
+
 // A note that's a start, then a megabyte of one piece, then a megabyte of another, then a link.
 static const char *hostile[][3] = {
     {"", "[", "]"},         {"", "[[a|", "]"},    {"", "[[x]]", "[[#x]]"}, {"", "\\`` ", "a"},
@@ -151,6 +174,8 @@ static const char *hostile[][3] = {
     {"", "<a b='\"", "<a b=\"]("},                {"", "[a](`)", "[a](<code>)"},
     {"", "<!---->\n[a]: b (", "\n[a]:"},          {"", "# a b.\n", "[](#a-b)"},
     {"[a](", "\\", "%)"},                         {"[a](b)", "[a](`[[x|`", "]]"},
+    {"---\n", "cover: x.md\n", "image: 'a.b'\n"}, {"---\ncover: ", "&a ", "[`<code>./"},
+    {"---\n", "cover: a.b\n", "\n# c\n"},
 };
 
 static void try_hostile_note(const char *const pieces[3]) {
@@ -244,6 +269,9 @@ int main(void) {
   try_collection("Ничего не случилось, но лиса снова здесь.");
   puts("With Markdown's links:");
   try_markdown_collection("Nothing much happened here today, but the quick brown fox is back again.");
+
+  puts("With covers:");
+  try_covers();
 
   puts("Notes of 2 MB:");
   for (size_t i = 0; i < sizeof hostile / sizeof *hostile; i++) {
