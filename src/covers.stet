@@ -15,6 +15,10 @@ pub fn find(note: [u8], lines: [Span]) -> List<Link> {
   require every span in lines { span.end <= note.size }
   claim every cover in result { cover.is_in(note) }
 
+  // Most notes have neither key, and needn't have their lines measured.
+  front = note[..lines.last()?.end else 0]
+  if not keys.any(key => front.contains(key)) { return [] }
+
   filled = lines.filter(span => span.of(note).trim_start().first() is not none | some('#'))
   margin = filled.map(span => Line(span.of(note)).indent()).min() else return []
 
