@@ -133,3 +133,4 @@ SPEC.md is silent on these. Each has the answer that the library gives today.
 - A rename never adds quotes. It's refused as `needs_quotes` if only double quotes could hold the path,
   and as `unlinkable` if the path would be no cover, since its last part has no `.` or it has a `[[link]]`.
 - It's refused as `failed_check` if the new path would make or spoil a link in the comment after it.
+  So it is if all the keys are indented and `aliases` is the first, since the rest are then taken for aliases.

@@ -1,7 +1,7 @@
 # Linked Notes Index
 
-A library for a notes program in C. The program keeps its own files and editor, and passes in each
-note that changes. The library reads its `[[links]]`, `[Markdown](links.md)`, pictures, headings and
+A library for a notes program in C. The program keeps its own files and editor, and passes in each note
+that changes. The library reads its `[[links]]`, `[Markdown](links.md)`, pictures, covers, headings and
 aliases, says which notes link here, which links are broken and where a title appears unlinked, and
 works out the edits for a safe rename. It reads and writes no files.
 
@@ -62,8 +62,9 @@ dist/c/linkednotes.h describes each call, and hosts/c/test.c makes them all.
 
 - Paths are UTF-8 and lead from the top folder, as in `work/Plan.md`. A note can be any bytes.
   Positions count bytes from 0, and lines count from 1.
-- A link's `kind` is `double_bracket` or `markdown`. A Markdown link's `name` is its path, which is
-  decoded, as its `heading` is. `resolve` and `name_for` are for double-bracket names.
+- A link's `kind` is `double_bracket`, `markdown` or `cover`. A Markdown link's `name` is its path, which
+  is decoded, as its `heading` is. A cover's `label` is its key, and its `name` and `place` are its path,
+  without any quotes. `resolve` and `name_for` are for double-bracket names.
 - A plan doesn't change the index. Make its edits, which are listed under the old paths, and then its
   moves. Then `remove` each old path, and `put` each note that was edited or moved.
 - The library doesn't know your disk. So before the first edit, check that each move can be made, and
@@ -85,6 +86,7 @@ dist/c/linkednotes.h describes each call, and hosts/c/test.c makes them all.
 | `[[Plan\|label]]`, `![[Plan]]` | The same as `[[Plan]]` |
 | `[label](../Plan.md)`, `![](my%20cat.png)`, `[id]: /Plan.md` | The file at that path, from the note's own folder or the top |
 | `[label](Plan.md#Next%20steps)`, `[label](#next-steps)` | A heading, as it's written or in its web form |
+| `cover: img/my cat.png` or `image: "/cat.png"`, in front matter | The file at that path, which has no `%XX`, query or heading |
 
 A name with two equally near notes is ambiguous, and reaches neither. A list of links says how many
 notes tie and gives the first ten, by path, and `resolve` gives them all. Aliases are listed in front
@@ -104,7 +106,15 @@ control character, or another that YAML can't print, needs double quotes, where 
 **A rename gives a Markdown link the file's exact path,** as in `work/Café%20%28v2%29.md`, so that other programs
 open it too. It only edits one that would go astray, or that was exact and no longer would be.
 
+**A cover is edited whenever an address would be,** and gets the same path in plain characters, as in
+`cover: ../pics/my cat.png`. It gets a `./` if its start would be misread, as in `./@cat.png` or `./a:b.png`.
+If only double quotes could hold the path, as with `cat #2.png`, the rename is refused as `needs_quotes`.
+If the path would be no cover, since its last part has no `.` or it has a `[[link]]`, it's `unlinkable`.
+
 **A rename can leave links behind,** without a word, where they aren't read:
+- A path under any key but a top-level `cover` or `image`, such as `banner`, `Cover` or a nested `image`.
+- A cover that's in a list, is wrapped over two lines, or isn't on its key's line.
+- A cover in front matter that's all between braces, or whose first key has a link in it.
 - HTML's `src` and `href`, as in `<img src="cat.png">`.
 - A Markdown link in front matter, or between double brackets.
 - An address that names a folder, as `work/` does, or has a scheme, even `file:`.
@@ -119,21 +129,23 @@ differ only in case. And if it edits a link in a heading, the links to that head
 but not the heading.
 
 ## What's proved
-The proofs start from the links and aliases that were found in each note, from which names count
-as the same, and from which path an address spells. Those are only tested, as is the small caller.
+The proofs start from the links and aliases that were found in each note, from which names count as the
+same, and from which path an address or a cover spells. Those are only tested, as is the small caller.
 src/safe_plan.stet and src/right_answers.stet have the exact terms.
 
-- **A rename keeps every working link** of either kind. Once a plan is carried out, each note has as many
-  links as before, and each one that reached a note reaches the same note. If that's a Markdown link whose
-  path was exact or has been edited, it spells the note's path exactly. The plan has just the moves that
-  were asked for, and none lands on a note's exact path or on another move's. For a note that's
-  edited, this is **checked on every call**: the note is read again with its edits, and the rename is
-  refused if a link has strayed. What's proved there is that the check is enough.
+- **A rename keeps every working link** of any kind. Once a plan is carried out, each note has as many
+  links as before, and each one that reached a note reaches the same note. If that's a Markdown link or
+  a cover whose path was exact or has been edited, it spells the note's path exactly. The plan has just
+  the moves that were asked for, and none lands on a note's exact path or on another move's. For a note
+  that's edited, this is **checked on every call**: the note is read again with its edits, and the
+  rename is refused if a link has strayed. What's proved there is that the check is enough.
 - **A rename only changes the names and paths in links.** In a double-bracket link, an edit replaces the
   name that follows `[[`, and neither the old name nor the new has a bracket, a backtick, `#`, `|` or a
   line break. In a Markdown link, it replaces what was found as the path, which has no `?` or `#`, and
   writes no ASCII but letters, digits, spaces and `-._~/%`. Finding that path, and that a space is only
-  written between angle brackets, are only tested. `apply_edits` keeps every byte outside the edits.
+  written between angle brackets, are only tested. In a cover, it replaces what was found as the path,
+  and writes no line break. Finding that path, and that the new one suits its quotes, are only tested.
+  `apply_edits` keeps every byte outside the edits.
 - **A plan's edits are refused on a text with another checksum** than the one that they were made for.
   Otherwise `apply_edits` only fails if they're out of order or don't find their old bytes, which
   can't happen with a plan's own text. That a changed text has another checksum (XXH64) is only tested.
@@ -157,6 +169,7 @@ backward or a text isn't UTF-8.
 | Skipping code, and finding links and headings | Examples, and 20,000 random notes that rustdoc also reads (test/commonmark.stet, skipped if there's no rustdoc). Those have no HTML, footnotes, front matter, labels or ragged tables |
 | Finding Markdown's links and definitions | Examples, and 20,000 random paragraphs that rustdoc also reads (the same script). Those have no double brackets, and no link inside a picture |
 | Where an address leads, its heading's web form, and the path that a rename gives it | Examples (tests/markdown.tests), and the model below |
+| Which values are covers, where they lead, and the path that a rename gives them | Examples (tests/covers.tests and src/covers.tests), and the model below |
 | `<code>` and `<pre>` | Notes built around known code (tests/code.tests) |
 | Footnotes | Random Markdown, which has to read the same in a footnote as at the margin (tests/code.tests) |
 | Which names, folders and headings are the same, which files are an X and its X.md, which heading is found, and which note an alias or `../` names | Examples, and a slow model over random puts, removals and renames (tests/model.tests) |
@@ -165,7 +178,7 @@ backward or a text isn't UTF-8.
 | Odd paths and bytes that aren't UTF-8, through every export | tests/any_bytes.tests |
 | Questions from several threads at once | hosts/c/threads.c, also under Helgrind if Valgrind is installed |
 | Aliases, links and code in front matter, and that a rename keeps its quotes whole | Known strings, written in each of YAML's styles (tests/front_matter.tests) |
-| That front matter stays valid YAML | PyYAML reads it after renames to odd names (hosts/c/yaml_test.py, skipped if there's no PyYAML) |
+| That front matter stays valid YAML, and a cover is its file's path to other programs | PyYAML reads it after renames to odd names (hosts/c/yaml_test.py, skipped if there's no PyYAML) |
 | Mentions | Examples, and notes built around known ones (tests/mentions.tests) |
 | That the small caller keeps links or changes nothing | Moves to each kind of path, and a full disk (hosts/c/notes_test.sh) |
 | The style of a new name, and a link's label | Examples |
@@ -177,4 +190,5 @@ rename's plan 0.5 to 1.1 s. Mentions search all the prose, in 0.6 s for English 
 and a note's aliases add little to that. Memory peaks at about 500 MB, which includes a copy of each
 note. Listing 10,000 links to 2,000 notes that tie takes 1.2 s and 14 MB. With Markdown links in
 place of those 500,000, putting the notes takes about 2 s, and so does the plan for a rename
-that edits them all.
+that edits them all. Putting 50,000 notes with 100,000 covers takes 0.4 s, and the plan to move all their
+pictures 0.9 s.
