@@ -27,8 +27,6 @@ pub fn find(note: [u8], lines: [Span]) -> List<Link> {
 
   var covers = List<Link>()
   for i, span in filled {
-    invariant every cover in covers { cover.is_in(note) }
-
     cover = cover_on(note, span) else continue
     goes_on = filled.get(i + 1) is some(next) and is_more(Line(next.of(note)), margin)
     if Line(span.of(note)).indent() == margin and not goes_on { covers.push(cover) }

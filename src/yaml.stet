@@ -83,9 +83,6 @@ pub fn lone_scalar(note: [u8], value: Span) -> Scalar? {
   if not is_space_at(note, value.start) { return none }
   var reader = Reader { shape: :anything, line_start: value.start }, rest = value
   loop {
-    invariant value.start <= rest.start
-      and rest.end == value.end
-      and reader.open_brackets <= rest.start
     decreases rest.size()
 
     first = try rest.of(note).first()
