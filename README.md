@@ -94,7 +94,7 @@ matter, as in `aliases: [Roadmap]`. Fenced, indented and inline code is skipped,
 `<code>` or `<pre>`. A footnote's indented paragraphs aren't code. NOTES.md has the finer rules.
 
 **A rename keeps front matter valid,** and never adds quotes. YAML takes `up: [[a, b]]` for a list in a
-list, so a link there that isn't in quotes, a `|` or `>` block or a comment is only given a name that:
+list, so a `[[link]]` there that isn't in quotes, a `|` or `>` block or a comment is only given a name that:
 - has no `:`, `?`, `{`, `}` or tab, and
 - has no piece, between its commas and its ends, that's blank, starts with one of `!"%&'*-<=>@`, or
   is a date that doesn't exist, such as `2027-31-01`.
