@@ -129,35 +129,35 @@ differ only in case. And if it edits a link in a heading, the links to that head
 but not the heading.
 
 ## What's proved
-The proofs start from the links and aliases that were found in each note, from which names count as the
-same, and from which path an address or a cover spells. Those are only tested, as is the small caller.
-src/safe_plan.stet and src/right_answers.stet have the exact terms.
+The proofs are about the links that were found. **Reading a note is only tested,** so a link that's missed
+can be left behind, and code that's taken for a link can be edited. These are only tested too:
+- which names a note has, which names count as the same, and which path an address or a cover spells;
+- finding a link's heading, and so whether it's missing;
+- the line, name and label that a link is listed with, and the order of a list of links;
+- that a rename isn't refused without cause, and that what it writes is valid Markdown and YAML;
+- the small caller.
 
-- **A rename keeps every working link** of any kind. Once a plan is carried out, each note has as many
-  links as before, and each one that reached a note reaches the same note. If that's a Markdown link or
-  a cover whose path was exact or has been edited, it spells the note's path exactly. The plan has just
-  the moves that were asked for, and none lands on a note's exact path or on another move's. For a note
-  that's edited, this is **checked on every call**: the note is read again with its edits, and the
-  rename is refused if a link has strayed. What's proved there is that the check is enough.
-- **A rename only changes the names and paths in links.** In a double-bracket link, an edit replaces the
-  name that follows `[[`, and neither the old name nor the new has a bracket, a backtick, `#`, `|` or a
-  line break. In a Markdown link, it replaces what was found as the path, which has no `?` or `#`, and
-  writes no ASCII but letters, digits, spaces and `-._~/%`. Finding that path, and that a space is only
-  written between angle brackets, are only tested. In a cover, it replaces what was found as the path,
-  and writes no line break. Finding that path, and that the new one suits its quotes, are only tested.
-  `apply_edits` keeps every byte outside the edits.
-- **A plan's edits are refused on a text with another checksum** than the one that they were made for.
-  Otherwise `apply_edits` only fails if they're out of order or don't find their old bytes, which
-  can't happen with a plan's own text. That a changed text has another checksum (XXH64) is only tested.
-- **A name goes to the nearest note,** however many have it, and its heading is looked for there.
-  Of X and X.md in one folder, only the one that it spells out counts. The name is ambiguous exactly
-  when two or more notes are left, and then their count is right. `resolve` lists them all, in order,
-  and a list of links has just the first ten.
-- **Backlinks** are all the links in other notes that reach the note, and no others. The broken links
-  include each one that's ambiguous or has no note. Whether a heading is missing is only tested.
-- **The order of saving** doesn't change which note a link reaches, since the index's tables always
-  list just what the notes now say. A plan's edited notes are in order of path.
-- **No call panics, and every call ends,** whatever is in a note or a path.
+src/safe_plan.stet and src/right_answers.stet have the exact terms of these rules.
+
+- **A rename keeps every working link on its note.** Once a plan is carried out, each note has as many
+  links as before, and each one that reached a note reaches the same note. A Markdown link or a cover
+  spells that note's path exactly, if it did before or if it was edited. For a note that's edited, all this
+  is **checked on every call**: the note is read again with its edits, and the rename is refused if a link
+  has strayed. What's proved there is that the check is enough.
+- **A plan has just the moves that were asked for.** None lands on a note's exact path, or on another
+  move's. That a path in another case is refused too is only tested.
+- **A rename only changes the names and paths in links.** Each edit replaces one link's name or path, and
+  `apply_edits` keeps every other byte. No edit writes a line break. A new name has no square bracket,
+  backtick, `#` or `|`, and a new address has no ASCII but letters, digits, spaces and `-._~/%`.
+- **A plan's edits are refused on a text with another checksum** than the one that they were made for,
+  and are always accepted on their own text. That a changed text has another checksum (XXH64) is only tested.
+- **A name goes to the nearest note,** however many have it. Of X and X.md in one folder, only the one
+  that it spells out counts. The name is ambiguous exactly when two or more notes are left, and then their
+  count is right. `resolve` lists them all, in order, and a list of links has at most the first ten.
+- **Backlinks** are all the links in other notes that reach the note, and no others.
+- **The broken links** include each one that's ambiguous or has no note.
+- **The order of saving** doesn't change which note a link reaches. A plan's edited notes are in order of path.
+- **No call panics, and every call ends,** whatever is in a note or a path. How soon is only measured.
 
 The proofs assume that memory doesn't run out, which would abort the program. They also assume that
 C keeps to the header: a `NoteEdits` or a `Problem` that it makes up aborts the call if a span is
