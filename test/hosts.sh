@@ -13,6 +13,7 @@ dist/test
 
 compile notes
 sh hosts/c/notes_test.sh dist/notes
+sh hosts/c/write_test.sh dist/notes
 if python3 -c 'import yaml' 2>/dev/null; then python3 hosts/c/yaml_test.py dist/notes; fi
 
 # Helgrind reports a race even in a run whose answers it didn't spoil.
