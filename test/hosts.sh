@@ -4,8 +4,9 @@ set -eu
 
 stet build --lib c linkednotes.stet -o dist/c
 
+# Builds the program of this name, with any other source that's given.
 compile() {
-  cc -O2 -Wall -Wextra -Werror -iquote dist/c "hosts/c/$1.c" dist/c/liblinkednotes.a -pthread -o "dist/$1"
+  cc -O2 -Wall -Wextra -Werror -iquote dist/c "hosts/c/$1.c" ${2-} dist/c/liblinkednotes.a -pthread -o "dist/$1"
 }
 
 compile test
@@ -13,8 +14,10 @@ dist/test
 
 compile notes
 sh hosts/c/notes_test.sh dist/notes
-sh hosts/c/write_test.sh dist/notes
 if python3 -c 'import yaml' 2>/dev/null; then python3 hosts/c/yaml_test.py dist/notes; fi
+
+compile faults hosts/c/notes.c
+sh hosts/c/write_test.sh dist/faults
 
 # Helgrind reports a race even in a run whose answers it didn't spoil.
 compile threads

@@ -1,10 +1,11 @@
 #!/bin/sh
-# Has things go wrong for the small caller's --write. The caller's path is the argument.
+# Has things go wrong for the small caller's --write. The argument is the path of a build that has faults.c.
 set -eu
 
 notes=$1
 work=$(mktemp -d)
 trap 'chmod -R u+w "$work"; rm -r "$work"' EXIT
+export STEPS="$work/steps" NO_LINKS=
 
 # Root ignores modes, unless it gives up that right.
 obeying_modes=
@@ -52,5 +53,45 @@ if $obeying_modes true; then
 else
   echo "Read-only folders weren't tried, since root's right to ignore modes can't be given up."
 fi
+
+# This rename edits three notes, makes two folders, and moves two files, one of which it has edited.
+start_with a.md '[[job/Log]]\n' job/Log.md '[](../a.md)\n' job/cat.png '' z.md '![](job/cat.png)\n'
+mv "$work/notes" "$work/start"
+start_with a.md '[[work/Log]]\n' old/work/Log.md '[](../../a.md)\n' old/work/cat.png '' z.md '![](old/work/cat.png)\n'
+mkdir "$work/notes/job"
+mv "$work/notes" "$work/done"
+
+# Makes that rename in a fresh folder, with the settings that are given.
+try_rename() {
+  rm -rf "$work/notes" "$STEPS"
+  cp -R "$work/start" "$work/notes"
+  code=0
+  env "$@" "$notes" "$work/notes" rename job old/work --write >"$work/printed" 2>&1 || code=$?
+  tried="NO_LINKS=$NO_LINKS $*"
+}
+
+# Expects the last rename to have exited with this code, and to have left the same as this folder has.
+check_left() {
+  contents "$work/$2" >"$work/wanted"
+  contents "$work/notes" | diff -u "$work/wanted" - || fail "$tried left the wrong files"
+  [ "$code" = "$1" ] || fail "$tried exited with $code"
+}
+
+for NO_LINKS in '' yes; do
+  try_rename
+  check_left 0 done
+  cp "$STEPS" "$work/all_steps"
+
+  # Whichever step fails, nothing changes, unless it's a hard link, which some disks never make.
+  for step in $(seq "$(wc -l <"$work/all_steps")"); do
+    try_rename FAIL_AT="$step"
+    if sed -n "${step}p" "$work/all_steps" | grep -q '^link '; then
+      check_left 0 done
+    else
+      check_left 1 start
+      grep -Eqx 'notes: (a.md|z.md|job/.*|old.*): Input/output error' "$work/printed" || fail "$tried named no path"
+    fi
+  done
+done
 
 echo "The small caller's --write passed."
