@@ -21,6 +21,7 @@ SPEC.md is silent on these. Each has the answer that the library gives today.
    that file afterward in other Markdown programs too, even on a disk where case matters.
 10. A cover that worked here and spelled its file's path exactly still does after a rename, and so does
     any that a rename writes.
+11. Short of the limits in README.md, the small caller's `--write` makes the whole rename or changes nothing.
 
 ## Other rules
 - The nearest note is the fewest steps up and down the folder tree from the linking note's folder. So
@@ -81,8 +82,8 @@ SPEC.md is silent on these. Each has the answer that the library gives today.
 - The small caller skips hidden files and symbolic links, and only reads `.md` files. So it refuses a
   rename to a hidden path or through a symbolic link, and one that adds or drops `.md`. A folder's
   rename leaves the old folders in place, with whatever was skipped.
-- Its `--write` writes a draft of every edited note before it replaces any, so a full disk changes
-  nothing. If it's killed while it replaces them, it leaves some notes edited and others not. Running
+- Its `--write` keeps a hidden draft and the original of each edited note in the top folder, so that folder
+  has to be writable. If it's killed it leaves those, and may leave some notes edited and others not. Running
   the rename again can then pin an edited link to another note that has the new name.
 
 ### Markdown's own links

@@ -26,6 +26,11 @@ The second edit keeps a link to the top folder's Plan from being captured by the
 `--write` to carry the plan out. The other commands are `links`, `backlinks` and `mentions`, which
 each take a note's path.
 
+**`--write` makes the whole rename or changes nothing.** If an edit or a move can't be made, it undoes the
+others, names the path and exits with 1. These are its limits:
+- A kill or a power cut can leave a rename half made, with hidden `.notes-*` files in the top folder.
+- If the disk won't let a file be put back either, it names that file and says where the original is.
+
 ## Call it
 ```c
 #include <stdio.h>
@@ -68,7 +73,7 @@ dist/c/linkednotes.h describes each call, and hosts/c/test.c makes them all.
 - A plan doesn't change the index. Make its edits, which are listed under the old paths, and then its
   moves. Then `remove` each old path, and `put` each note that was edited or moved.
 - The library doesn't know your disk. So before the first edit, check that each move can be made, and
-  that you'll still read the file at its new path, as hosts/c/notes.c does.
+  that you'll still read the file at its new path. Be ready to undo them all, as hosts/c/notes.c is.
 - An edit's position is in the text that you last put, so put any unsaved text before you plan.
   `apply_edits` refuses any other text as `stale_edits`, by a 64-bit checksum. To make the edits in
   your own editor, first see that `apply_edits` accepts its text, and then go from last to first.
@@ -180,7 +185,7 @@ backward or a text isn't UTF-8.
 | Aliases, links and code in front matter, and that a rename keeps its quotes whole | Known strings, written in each of YAML's styles (tests/front_matter.tests) |
 | That front matter stays valid YAML, and a cover is its file's path to other programs | PyYAML reads it after renames to odd names (hosts/c/yaml_test.py, skipped if there's no PyYAML) |
 | Mentions | Examples, and notes built around known ones (tests/mentions.tests) |
-| That the small caller keeps links or changes nothing | Moves to each kind of path, and a full disk (hosts/c/notes_test.sh) |
+| That the small caller keeps links or changes nothing | Moves to each kind of path, and a full disk (hosts/c/notes_test.sh). Read-only folders, and a failure at each step (hosts/c/write_test.sh) |
 | The style of a new name, and a link's label | Examples |
 
 ## Speed

@@ -2,6 +2,8 @@
 #define _XOPEN_SOURCE 700
 #include <errno.h>
 #include <ftw.h>
+#include <libgen.h>
+#include <signal.h>
 #include <stdio.h>
 #include <stdlib.h>
 #include <strings.h>
@@ -181,13 +183,47 @@ static void check_move(const linkednotes_Move *move) {
   free(to);
 }
 
+// An edited note has two hidden files: a draft to take its place, and its original to put back.
+typedef struct {
+  char *path, *draft, *original;
+} Replacement;
+
+typedef struct {
+  char *from, *to;
+} Move;
+
+// How far a plan has been carried out, so that it can be undone if the program stops.
+static struct {
+  Replacement *replacements;
+  Move *moves;
+  char **new_folders;
+  size_t drafted, replaced, moved, new_folder_count;
+} progress;
+
+static _Noreturn void die_moving(const Move *move) {
+  fprintf(stderr, "notes: %s -> %s: %s\n", move->from, move->to, strerror(errno));
+  exit(1);
+}
+
+static bool can_change_folder_of(const char *path) {
+  char *copy = need(strdup(path));
+  bool can = !access(dirname(copy), W_OK | X_OK);
+  free(copy);
+  return can;
+}
+
 // Makes the folders that a note is going to, and stops if something's in its way.
-static void make_room(const linkednotes_Move *move) {
-  char *from = string_of(move->from), *to = string_of(move->to);
+static void make_room(const Move *move) {
+  char *from = move->from, *to = move->to;
   for (char *slash = strchr(to, '/'); slash; slash = strchr(slash + 1, '/')) {
-    *slash = 0;
-    if (mkdir(to, 0777) && errno != EEXIST) die(to);
-    *slash = '/';
+    char *folder = need(strndup(to, slash - to));
+    progress.new_folders = need(realloc(progress.new_folders, (progress.new_folder_count + 1) * sizeof folder));
+    if (!mkdir(folder, 0777)) {
+      progress.new_folders[progress.new_folder_count++] = folder;
+    } else {
+      if (errno != EEXIST) die(folder);
+      free(folder);
+    }
   }
 
   // On a disk that ignores case, what's there may be the note itself.
@@ -199,63 +235,104 @@ static void make_room(const linkednotes_Move *move) {
     errno = EEXIST;
     die(to);
   }
-  free(from);
-  free(to);
+  if (!can_change_folder_of(from) || !can_change_folder_of(to)) die_moving(move);
 }
 
-// The hidden files that hold edited notes, until each takes its note's place.
-static char **drafts;
-static size_t draft_count;
+// Writes a new hidden file for the note at `path`. Its name is set as soon as there's a file to remove.
+static void write_hidden(char **name, const char *path, mode_t mode, linkednotes_Bytes text) {
+  char *pattern = need(strdup(".notes-XXXXXX"));
+  int handle = mkstemp(pattern);
+  if (handle < 0) die(path);
+  *name = pattern;
 
-static void remove_drafts(void) {
-  for (size_t i = 0; i < draft_count; i++) {
-    if (drafts[i]) unlink(drafts[i]);
+  FILE *file = fdopen(handle, "wb");
+  if (!file || fchmod(handle, mode) || fwrite(text.data, 1, text.size, file) != text.size || fflush(file) ||
+      fsync(handle) || fclose(file)) {
+    die(path);
   }
 }
 
-static void write_draft(const linkednotes_NoteEdits *note) {
-  char *path = string_of(note->path), *draft = need(strdup(".notes-XXXXXX"));
+static void write_draft(Replacement *replacement, const linkednotes_NoteEdits *note) {
+  char *path = replacement->path = string_of(note->path);
   linkednotes_Bytes text = read_file(path);
   linkednotes_U8ListOrProblem edited = linkednotes_apply_edits(text, note);
   if (edited.kind == linkednotes_U8ListOrProblem_failed) refuse(path, &edited.failed);
 
-  int handle = mkstemp(draft);
-  if (handle < 0) die(path);
-  drafts[draft_count++] = draft;
-
   struct stat info;
-  FILE *file = fdopen(handle, "wb");
-  if (!file || stat(path, &info) || fchmod(handle, info.st_mode) ||
-      fwrite(edited.ok.data, 1, edited.ok.size, file) != edited.ok.size || fflush(file) ||
-      fsync(handle) || fclose(file)) {
-    die(path);
+  if (!can_change_folder_of(path) || stat(path, &info)) die(path);
+  write_hidden(&replacement->draft, path, info.st_mode, (linkednotes_Bytes){edited.ok.data, edited.ok.size});
+
+  // A hard link keeps the very file, with its times. But not every disk has those, and one to another
+  // user's file may be impossible to remove.
+  char name[sizeof ".notes-XXXXXX.old"];
+  snprintf(name, sizeof name, "%s.old", replacement->draft);
+  if (info.st_uid == geteuid() && !link(path, name)) {
+    replacement->original = need(strdup(name));
+  } else {
+    write_hidden(&replacement->original, path, info.st_mode, text);
   }
   linkednotes_drop_U8List(&edited.ok);
   free((void *)text.data);
-  free(path);
 }
 
-// No note is touched until every draft is written. A plan that's half made can't be made again,
-// since a link that has its new name may reach another note until the move.
+static void put_back(Replacement *note) {
+  if (rename(note->original, note->path)) {
+    fprintf(stderr, "notes: %s: couldn't be put back from %s: %s\n", note->path, note->original, strerror(errno));
+  }
+  free(note->original);
+  note->original = NULL;
+}
+
+// Undoes whatever part of a plan has been made, and removes the hidden files. This runs at exit.
+static void clean_up(void) {
+  while (progress.moved) {
+    const Move *move = &progress.moves[--progress.moved];
+    if (rename(move->to, move->from)) {
+      fprintf(stderr, "notes: %s: couldn't be put back from %s: %s\n", move->from, move->to, strerror(errno));
+    }
+  }
+  while (progress.replaced) put_back(&progress.replacements[--progress.replaced]);
+  while (progress.new_folder_count) rmdir(progress.new_folders[--progress.new_folder_count]);
+  while (progress.drafted) {
+    const Replacement *note = &progress.replacements[--progress.drafted];
+    if (note->draft) unlink(note->draft);
+    if (note->original) unlink(note->original);
+  }
+}
+
+// Makes all of a plan or none. One that's half made can't be made again, since a link that has its new
+// name may reach another note until the move. So what can be checked is checked before any note is touched.
 static void carry_out(const linkednotes_Plan *plan) {
-  drafts = need(calloc(plan->notes.size + 1, sizeof *drafts));
-  atexit(remove_drafts);
-  for (size_t i = 0; i < plan->notes.size; i++) write_draft(&plan->notes.data[i]);
-  for (size_t i = 0; i < plan->moves.size; i++) make_room(&plan->moves.data[i]);
+  progress.replacements = need(calloc(plan->notes.size + 1, sizeof *progress.replacements));
+  progress.moves = need(calloc(plan->moves.size + 1, sizeof *progress.moves));
+  atexit(clean_up);
+
+  // Saying what went wrong to a closed pipe mustn't stop it from being undone.
+  void (*on_closed_pipe)(int) = signal(SIGPIPE, SIG_IGN);
 
   for (size_t i = 0; i < plan->notes.size; i++) {
-    char *path = string_of(plan->notes.data[i].path);
-    if (rename(drafts[i], path)) die(path);
-    free(drafts[i]);
-    drafts[i] = NULL;
-    free(path);
+    write_draft(&progress.replacements[progress.drafted++], &plan->notes.data[i]);
   }
   for (size_t i = 0; i < plan->moves.size; i++) {
-    char *from = string_of(plan->moves.data[i].from), *to = string_of(plan->moves.data[i].to);
-    if (rename(from, to)) die(from);
-    free(from);
-    free(to);
+    progress.moves[i] = (Move){string_of(plan->moves.data[i].from), string_of(plan->moves.data[i].to)};
+    make_room(&progress.moves[i]);
   }
+
+  for (; progress.replaced < plan->notes.size; progress.replaced++) {
+    Replacement *note = &progress.replacements[progress.replaced];
+    if (rename(note->draft, note->path)) die(note->path);
+    free(note->draft);
+    note->draft = NULL;
+  }
+  for (; progress.moved < plan->moves.size; progress.moved++) {
+    const Move *move = &progress.moves[progress.moved];
+    if (rename(move->from, move->to)) die_moving(move);
+  }
+
+  // The rename is whole, so there's nothing to undo.
+  progress.replaced = progress.moved = progress.new_folder_count = 0;
+  clean_up();
+  signal(SIGPIPE, on_closed_pipe);
 }
 
 static void rename_notes(const char *from, const char *to, bool is_for_real) {
