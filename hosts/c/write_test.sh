@@ -54,6 +54,27 @@ else
   echo "Read-only folders weren't tried, since root's right to ignore modes can't be given up."
 fi
 
+stale="the text isn't the one that these edits were made for"
+
+# A large rename is refused if its first note or its last is saved just before it would replace any.
+start_with Old.md ''
+for number in $(seq -w 0 1999); do echo '[[Old]]' >"$work/notes/n$number.md"; done
+cp -R "$work/notes" "$work/large"
+rm -f "$STEPS"
+"$notes" "$work/large" rename Old.md New.md --write >/dev/null
+drafting=$(grep -vc '^rename ' "$STEPS")
+rm -r "$work/large"
+cp -R "$work/notes" "$work/large"
+for note in n0000.md n1999.md; do
+  echo More. >>"$work/large/$note"
+  code=0
+  SAVE_AFTER=$drafting SAVE="echo More. >>$note" "$notes" "$work/notes" rename Old.md New.md --write \
+    >"$work/printed" 2>&1 || code=$?
+  [ "$code" = 1 ] || { echo "$note was saved, and the rename exited with $code"; exit 1; }
+  diff -r "$work/large" "$work/notes"
+  echo "notes: $note: $stale" | diff -u - "$work/printed"
+done
+
 # This rename edits three notes, makes two folders, and moves two files, one of which it has edited.
 start_with a.md '[[job/Log]]\n' job/Log.md '[](../a.md)\n' job/cat.png '' z.md '![](job/cat.png)\n'
 mv "$work/notes" "$work/start"
