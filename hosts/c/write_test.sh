@@ -98,6 +98,29 @@ check_left() {
   [ "$code" = "$1" ] || fail "$tried exited with $code"
 }
 
+# Returns true if a file took this path's place by the given step of a rename that goes well.
+is_replaced_by() { head -n "$2" "$work/all_steps" | grep -qx "rename $1"; }
+
+# Makes a copy of a folder, called saved, and runs the command there.
+save_in() {
+  rm -rf "$work/saved"
+  cp -R "$work/$1" "$work/saved"
+  (cd "$work/saved" && sh -c "$2")
+}
+
+# Whenever a file is saved, the save is kept. If it's in the rename's way, nothing else changes.
+check_save() {
+  try_rename SAVE_AFTER="$step" SAVE="$2"
+  if is_replaced_by "$1" "$step"; then
+    save_in done "$2"
+    check_left 0 saved
+  else
+    save_in start "$2"
+    check_left 1 saved
+    echo "notes: $1: $3" | diff -u - "$work/printed"
+  fi
+}
+
 for NO_LINKS in '' yes; do
   try_rename
   check_left 0 done
@@ -113,6 +136,36 @@ for NO_LINKS in '' yes; do
       grep -Eqx 'notes: (a.md|z.md|job/.*|old.*): Input/output error' "$work/printed" || fail "$tried named no path"
     fi
   done
+
+  # Editors add to a note, write over it or replace it. A new file can also turn up where one is going.
+  for step in $(seq "$(wc -l <"$work/all_steps")"); do
+    check_save a.md 'echo More. >>a.md' "$stale"
+    check_save z.md 'echo "![](job/dog.png)" >z.md' "$stale"
+    check_save a.md 'echo More. >.new && mv .new a.md' "$stale"
+    check_save job/Log.md 'for note in job/Log.md old/work/Log.md; do [ ! -e $note ] || echo More. >>$note; done' "$stale"
+    check_save old/work/cat.png 'mkdir -p old/work && echo Mine. >old/work/cat.png' 'File exists'
+  done
+
+  # Nor does undoing a rename destroy a save. Here its last step fails, once the rest are made.
+  last=$(wc -l <"$work/all_steps")
+  for save in 'echo More. >a.md' 'echo More. >.new && mv .new a.md'; do
+    try_rename SAVE_AFTER=$((last - 1)) SAVE="$save" FAIL_AT="$last"
+    save_in start "$save"
+    check_left 1 saved
+    grep -q '^notes: a.md: ' "$work/printed" || fail "$tried didn't name the note"
+  done
+
+  try_rename SAVE_AFTER=$((last - 1)) SAVE='echo More. >job/Log.md' FAIL_AT="$last"
+  save_in start 'echo More. >job/Log.md && mkdir -p old/work && echo "[](../../a.md)" >old/work/Log.md'
+  check_left 1 saved
+  grep -q '^notes: job/Log.md: .* old/work/Log.md' "$work/printed" || fail "$tried didn't name the note"
 done
+
+# With hard links, it also sees what's written to a replaced note by an editor that had opened it before.
+NO_LINKS=
+try_rename
+try_rename SAVE_AFTER="$(wc -l <"$STEPS")" SAVE='echo More. >>../open' sh -c 'ln "$1/a.md" "$1/../open" && exec "$0" "$@"'
+save_in start 'echo More. >>a.md'
+check_left 1 saved
 
 echo "The small caller's --write passed."
