@@ -21,7 +21,8 @@ SPEC.md is silent on these. Each has the answer that the library gives today.
    that file afterward in other Markdown programs too, even on a disk where case matters.
 10. A cover that worked here and spelled its file's path exactly still does after a rename, and so does
     any that a rename writes.
-11. Short of the limits in README.md, the small caller's `--write` makes the whole rename or changes nothing.
+11. Short of the limits in README.md, the small caller's `--write` makes the whole rename or changes nothing,
+    and never destroys what I saved.
 
 ## Other rules
 - The nearest note is the fewest steps up and down the folder tree from the linking note's folder. So

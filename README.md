@@ -27,7 +27,13 @@ The second edit keeps a link to the top folder's Plan from being captured by the
 each take a note's path.
 
 **`--write` makes the whole rename or changes nothing.** If an edit or a move can't be made, it undoes the
-others, names the path and exits with 1. These are its limits:
+others, names the path and exits with 1. It does the same if a file turns up where one is going, or if a note
+that it edits has changed since it was read, which is refused as `stale_edits`. These are its limits:
+- No check can cover the last instant before a note is replaced or a file is moved, so a save in that instant
+  can be lost. So can what an editor writes later to a note that it had opened by then.
+- If you save a note that it has already edited, and the rename is then undone, that note stays as you saved
+  it and is named. Its links may have the new name.
+- A link that you add during the run, to a note that it doesn't edit or has already edited, isn't renamed.
 - A kill or a power cut can leave a rename half made, with hidden `.notes-*` files in the top folder.
 - If the disk won't let a file be put back either, it names that file and says where the original is.
 
@@ -185,7 +191,7 @@ backward or a text isn't UTF-8.
 | Aliases, links and code in front matter, and that a rename keeps its quotes whole | Known strings, written in each of YAML's styles (tests/front_matter.tests) |
 | That front matter stays valid YAML, and a cover is its file's path to other programs | PyYAML reads it after renames to odd names (hosts/c/yaml_test.py, skipped if there's no PyYAML) |
 | Mentions | Examples, and notes built around known ones (tests/mentions.tests) |
-| That the small caller keeps links or changes nothing | Moves to each kind of path, and a full disk (hosts/c/notes_test.sh). Read-only folders, and a failure at each step (hosts/c/write_test.sh) |
+| That the small caller keeps links and saves, or changes nothing | Moves to each kind of path, and a full disk (hosts/c/notes_test.sh). Read-only folders, and a failure or a save at each step (hosts/c/write_test.sh) |
 | The style of a new name, and a link's label | Examples |
 
 ## Speed

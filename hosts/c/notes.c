@@ -186,6 +186,7 @@ static void check_move(const linkednotes_Move *move) {
 // An edited note has two hidden files: a draft to take its place, and its original to put back.
 typedef struct {
   char *path, *draft, *original;
+  linkednotes_U8List edited;
 } Replacement;
 
 typedef struct {
@@ -212,6 +213,17 @@ static bool can_change_folder_of(const char *path) {
   return can;
 }
 
+// Returns true if a move from one path to the other would overwrite nothing, and otherwise sets errno.
+static bool is_free(const char *from, const char *to) {
+  struct stat source, other;
+  if (lstat(to, &other)) return errno == ENOENT;
+
+  // On a disk that ignores case, what's there may be the note itself.
+  bool is_itself = !lstat(from, &source) && other.st_ino == source.st_ino;
+  errno = EEXIST;
+  return is_itself;
+}
+
 // Makes the folders that a note is going to, and stops if something's in its way.
 static void make_room(const Move *move) {
   char *from = move->from, *to = move->to;
@@ -226,15 +238,7 @@ static void make_room(const Move *move) {
     }
   }
 
-  // On a disk that ignores case, what's there may be the note itself.
-  struct stat source, other;
-  if (lstat(from, &source)) die(from);
-  if (lstat(to, &other)) {
-    if (errno != ENOENT) die(to);
-  } else if (other.st_ino != source.st_ino) {
-    errno = EEXIST;
-    die(to);
-  }
+  if (!is_free(from, to)) die(to);
   if (!can_change_folder_of(from) || !can_change_folder_of(to)) die_moving(move);
 }
 
@@ -252,15 +256,28 @@ static void write_hidden(char **name, const char *path, mode_t mode, linkednotes
   }
 }
 
+// Returns a note's text with its edits, or stops if it isn't the text that they were made for.
+static linkednotes_U8List edit_or_refuse(linkednotes_Bytes text, const linkednotes_NoteEdits *note) {
+  linkednotes_U8ListOrProblem edited = linkednotes_apply_edits(text, note);
+  if (edited.kind == linkednotes_U8ListOrProblem_failed) refuse(string_of(note->path), &edited.failed);
+  return edited.ok;
+}
+
+static void check_unchanged(const char *file, const linkednotes_NoteEdits *note) {
+  linkednotes_Bytes text = read_file(file);
+  linkednotes_U8List edited = edit_or_refuse(text, note);
+  linkednotes_drop_U8List(&edited);
+  free((void *)text.data);
+}
+
 static void write_draft(Replacement *replacement, const linkednotes_NoteEdits *note) {
   char *path = replacement->path = string_of(note->path);
   linkednotes_Bytes text = read_file(path);
-  linkednotes_U8ListOrProblem edited = linkednotes_apply_edits(text, note);
-  if (edited.kind == linkednotes_U8ListOrProblem_failed) refuse(path, &edited.failed);
+  linkednotes_U8List edited = replacement->edited = edit_or_refuse(text, note);
 
   struct stat info;
   if (!can_change_folder_of(path) || stat(path, &info)) die(path);
-  write_hidden(&replacement->draft, path, info.st_mode, (linkednotes_Bytes){edited.ok.data, edited.ok.size});
+  write_hidden(&replacement->draft, path, info.st_mode, (linkednotes_Bytes){edited.data, edited.size});
 
   // A hard link keeps the very file, with its times. But not every disk has those, and one to another
   // user's file may be impossible to remove.
@@ -271,11 +288,26 @@ static void write_draft(Replacement *replacement, const linkednotes_NoteEdits *n
   } else {
     write_hidden(&replacement->original, path, info.st_mode, text);
   }
-  linkednotes_drop_U8List(&edited.ok);
   free((void *)text.data);
 }
 
+// Unlike read_file, this never exits, so it can be used at exit.
+static bool has_text(const char *path, linkednotes_U8List text) {
+  FILE *file = fopen(path, "rb");
+  if (!file) return false;
+  size_t size = 0;
+  while (size < text.size && getc(file) == text.data[size]) size++;
+  bool is_same = size == text.size && getc(file) == EOF;
+  fclose(file);
+  return is_same;
+}
+
 static void put_back(Replacement *note) {
+  if (!has_text(note->path, note->edited)) {
+    fprintf(stderr, "notes: %s: changed after it was edited, so check its links\n", note->path);
+    return;
+  }
+
   if (rename(note->original, note->path)) {
     fprintf(stderr, "notes: %s: couldn't be put back from %s: %s\n", note->path, note->original, strerror(errno));
   }
@@ -287,14 +319,15 @@ static void put_back(Replacement *note) {
 static void clean_up(void) {
   while (progress.moved) {
     const Move *move = &progress.moves[--progress.moved];
-    if (rename(move->to, move->from)) {
+    if (!is_free(move->to, move->from) || rename(move->to, move->from)) {
       fprintf(stderr, "notes: %s: couldn't be put back from %s: %s\n", move->from, move->to, strerror(errno));
     }
   }
   while (progress.replaced) put_back(&progress.replacements[--progress.replaced]);
   while (progress.new_folder_count) rmdir(progress.new_folders[--progress.new_folder_count]);
   while (progress.drafted) {
-    const Replacement *note = &progress.replacements[--progress.drafted];
+    Replacement *note = &progress.replacements[--progress.drafted];
+    linkednotes_drop_U8List(&note->edited);
     if (note->draft) unlink(note->draft);
     if (note->original) unlink(note->original);
   }
@@ -317,16 +350,25 @@ static void carry_out(const linkednotes_Plan *plan) {
     progress.moves[i] = (Move){string_of(plan->moves.data[i].from), string_of(plan->moves.data[i].to)};
     make_room(&progress.moves[i]);
   }
+  for (size_t i = 0; i < plan->notes.size; i++) check_unchanged(progress.replacements[i].path, &plan->notes.data[i]);
 
+  // The user may save at any time, so each path is checked again just before a file takes its place.
   for (; progress.replaced < plan->notes.size; progress.replaced++) {
     Replacement *note = &progress.replacements[progress.replaced];
+    check_unchanged(note->path, &plan->notes.data[progress.replaced]);
     if (rename(note->draft, note->path)) die(note->path);
     free(note->draft);
     note->draft = NULL;
   }
   for (; progress.moved < plan->moves.size; progress.moved++) {
     const Move *move = &progress.moves[progress.moved];
+    if (!is_free(move->from, move->to)) die(move->to);
     if (rename(move->from, move->to)) die_moving(move);
+  }
+
+  // An editor that had a note open when it was replaced writes to the original.
+  for (size_t i = 0; i < plan->notes.size; i++) {
+    check_unchanged(progress.replacements[i].original, &plan->notes.data[i]);
   }
 
   // The rename is whole, so there's nothing to undo.
