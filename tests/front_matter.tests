@@ -1,7 +1,7 @@
 // Writes known strings as front matter, in each of YAML's styles, and expects them to be read back.
 
 import random
-import ./helpers { carry_out, files_of, index_of }
+import ./helpers { carry_out, files_of, index_of, renamed }
 import ./samples { pick }
 
 type Style = plain | single | double | folded
@@ -126,6 +126,17 @@ test "Markdown after a horizontal rule is read as it is after a blank line" (see
   index = index_of(files_of([("a.md", "---\n{rest}"), ("b.md", "   \n{rest}")]))
   expect index.headings("a.md").map(it => it.place.span)
     == index.headings("b.md").map(it => it.place.span)
+}
+
+test "a time or a web address under a horizontal rule is no key" {
+  first = each("Call at 10:30", "https://example.org/talk")
+  text = "---\n{first}\n\n# Agenda\n\n![](cat.png)\n\n    [[Old]]\n\n---\nMore\n"
+  files = [("cat.png", ""), ("Old.md", ""), ("a.md", text[..])]
+  index = index_of(files_of(files))
+  expect index.links("a.md").map(link => link.name) == ["cat.png"]
+  expect index.headings("a.md").map(it => (it.title, it.place.line)) == [("Agenda", 4)]
+  expect renamed(files, "cat.png", "dog.png").get("a.md") == text.replace("cat.png", "dog.png")
+  expect index.plan_rename("Old.md", "New.md").notes == []
 }
 
 test "code is skipped in any string of the front matter" (seed: u32) {
