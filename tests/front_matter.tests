@@ -139,6 +139,36 @@ test "a time or a web address under a horizontal rule is no key" {
   expect index.plan_rename("Old.md", "New.md").notes == []
 }
 
+// No colon in these has a blank after it, so a line that's made of them has no key.
+const keyless = ["Call", "10:30", "https://a.b/c", "a::b", ":x", `"Tea":3`, "aliases:x", "![](a:b)"]
+
+fn any_keyless(edit rng: random.Rng) -> Text {
+  List.filled_by(1 + rng.below(3), _ => pick(edit rng, keyless)).join(" ")
+}
+
+test "under a rule, a line with no key starts Markdown, whatever colons it has" (seed: u32) {
+  var rng = random.new(seed)
+  first = pick(edit rng, ["", "\n", "# Title\n", " "]) + any_keyless(edit rng)
+  next = pick(edit rng, ["", "\nRoom: 4", "\n  Room: 4", "\nalias: x\ncover: a.png"])
+  rest = "{first}{next}\n\n# Plan\n\n![](a.png)\n\n{any_markdown(edit rng)}\n\n---\n"
+  index = index_of(files_of([("a.md", "---\n{rest}"), ("b.md", "   \n{rest}")]))
+  expect index.aliases("a.md") == []
+  expect index.links("a.md").map(it => it.place.span)
+    == index.links("b.md").map(it => it.place.span)
+  expect index.headings("a.md").map(it => it.title) == index.headings("b.md").map(it => it.title)
+}
+
+test "a key ends at the first colon that has a blank or the line's end after it" (seed: u32) {
+  var rng = random.new(seed)
+  key = pick(edit rng, ["a", "og:image", "Call at 10:30", "https://a.b/c", "aliases:old", "'a:b'"])
+  after = pick(edit rng, [" ", "\t", "\n  ", " 10:30 "])
+  var entries: List<Text> = ["{key}:{after}[[real]]", "alias: Trip"]
+  rng.shuffle(edit entries)
+  text = front_matter(edit rng, entries)
+  expect index_of(files_of([("a.md", text)])).aliases("a.md") == ["Trip"]
+  expect_only_real_links(text)
+}
+
 test "code is skipped in any string of the front matter" (seed: u32) {
   var rng = random.new(seed)
   (above, margin) =
