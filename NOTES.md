@@ -56,6 +56,8 @@ SPEC.md is silent on these. Each has the answer that the library gives today.
 - A `---` on the first line is only a horizontal rule if no key follows it, or if a fence, a `>` or a
   `<pre>` is at the margin before the next `---`. In front matter, a block under `|` or `>` is read as
   Markdown.
+- A key ends at the first colon on its line that has a space, a tab or the line's end after it. So `10:30` and
+  `aliases:x` have none, and `og:image: x` has one. After a `{`, as in `{"a":1}`, JSON's keys need no space.
 - If the first key has a link in it, or is under a `{`, the lines are read as Markdown too. But their
   links are read and renamed as those in front matter are, since other programs take them for YAML.
 - Double-bracket links in front matter count, except under `aliases:` or `alias:`. Between YAML's quotes

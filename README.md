@@ -104,6 +104,11 @@ notes tie and gives the first ten, by path, and `resolve` gives them all. Aliase
 matter, as in `aliases: [Roadmap]`. Fenced, indented and inline code is skipped, as is what's in
 `<code>` or `<pre>`. A footnote's indented paragraphs aren't code. NOTES.md has the finer rules.
 
+**A `---` on the first line opens front matter if a key follows it,** and is otherwise a horizontal rule. A key's
+colon has a space, a tab or the line's end after it, so `Call at 10:30` and a web address are no keys. But a line
+such as `Note: call Bob` is one. Then all up to the next `---` is front matter, where pictures and headings
+aren't read, and indented code can be edited.
+
 **A rename keeps front matter valid,** and never adds quotes. YAML takes `up: [[a, b]]` for a list in a
 list, so a `[[link]]` there that isn't in quotes, a `|` or `>` block or a comment is only given a name that:
 - has no `:`, `?`, `{`, `}` or tab, and

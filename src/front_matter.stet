@@ -31,7 +31,6 @@ pub fn FrontMatter.quoting_of(self, span: Span) -> Quoting {
 
 const byte_order_mark = "\u{feff}"
 const line_break = ascii_set("\r\n")
-const around_key = ascii_set(" \t'\"")
 
 pub fn read(text: [u8]) -> FrontMatter {
   claim every passage in result.passages { passage.end <= text.size }
@@ -43,15 +42,18 @@ pub fn read(text: [u8]) -> FrontMatter {
     return FrontMatter { body_start: start }
   }
 
-  if not starts_with_key(text, lines) {
+  first = lines.first_where(line => is_filled(line.of(text)))
+    else return FrontMatter { body_start: start }
+  if not has_simple_key(first.of(text)) {
     return FrontMatter { scalars: mapping_in(text, lines), body_start: start }
   }
 
   var front = FrontMatter { covers: covers.find(text, lines), body_start }
   for entry in entries(text, lines) {
-    (key, value) = entry.cut(text, ':')
-    if key.of(text).trim_chars(around_key).utf8() is some("aliases" | "alias") {
-      front.aliases.append(strings_in(text, value else continue))
+    colon = yaml.key_end(entry.of(text))
+    key = entry.of(text)[..colon else entry.size()]
+    if key.trim_chars(yaml.around_key).utf8() is some("aliases" | "alias") {
+      front.aliases.append(strings_in(text, entry.part((colon else continue) + 1, entry.size())))
     } else {
       scalars = yaml.scalars(text, entry, :anything)
       front.passages.append(passages_in(text, entry, scalars))
@@ -71,13 +73,11 @@ fn is_only_markdown(line: Line) -> Bool {
       or html.starts_with_tag(line.rest(), :pre))
 }
 
-fn starts_with_key(text: [u8], spans: [Span]) -> Bool {
-  proved require every span in spans { span.end <= text.size }
+// Returns false for a blank line or a comment.
+fn is_filled(line: [u8]) -> Bool { Line(line).rest().first() is not none | some('#') }
 
-  lines = spans.map(span => Line(span.of(text)))
-  first = lines.first_where(line => line.rest().first() is not none | some('#')) else return false
-  (key, value) = first.rest().cut(':')
-  value is not none and not key.contains("[[")
+fn has_simple_key(line: [u8]) -> Bool {
+  yaml.key_end(line) is some(colon) and not line[..colon].contains("[[")
 }
 
 // Lines that start with a `{`, or with a key that has a link in it, are read here as Markdown. But
@@ -88,8 +88,7 @@ fn mapping_in(text: [u8], lines: [Span]) -> List<Scalar> {
 
   end = lines.last()?.end else return []
   scalars = yaml.scalars(text, Span { start: min(lines[0].start, end), end }, :anything)
-  key = scalars.first() else return []
-  if text[key.span.end..].trim_start_chars(around_key).starts_with(":") { scalars } else { [] }
+  if scalars.first() is some(key) and key.is_key(text) { scalars } else { [] }
 }
 
 // An entry is a line that starts with a key, and those under it.
@@ -123,7 +122,7 @@ fn passages_in(text: [u8], entry: Span, scalars: [Scalar]) -> List<Span> {
   claim every passage in result { passage.end <= text.size }
 
   var passages = List<Span>(), at = entry.start
-  for Scalar { quoting, span } in scalars {
+  for Scalar { quoting, span, is_bracketed: _ } in scalars {
     if span.of(text).find_in(line_break) is none { continue }
 
     passages.append(Span { start: at, end: span.start }.lines(text))

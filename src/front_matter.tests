@@ -44,6 +44,8 @@ test "what can only be Markdown isn't front matter" {
   expect aliases("# comment\n\nalias: a\nstray text") == "a"
 }
 
+test "JSON's keys need no space" { expect read("---\n\{\"a\":1}\n---\n").body_start == 16 }
+
 test "a byte order mark is passed over" {
   expect read("\u{feff}# a").body_start == 3
   expect read("\u{feff}---\nalias: a\n---").aliases == ["a"]

@@ -5,13 +5,14 @@ import ./quoting { Quoting }
 import ./span { Span }
 
 // The span leaves out a string's quotes, and a block's `|` or `>`.
-pub data Scalar { quoting: Quoting, span: Span }
+pub data Scalar { quoting: Quoting, span: Span, is_bracketed: Bool = false }
 
 const blank = ascii_set(" \t")
 const line_break = ascii_set("\r\n")
 const white_space = ascii_set(" \t\r\n")
 const tag_end = ascii_set(" \t\r\n[")  // No tag or anchor takes in a link, as in `![[a]]`.
 const block_option = ascii_set("+-123456789")
+pub const around_key = ascii_set(" \t'\"")
 
 // Returns the scalar's string, or none if it's null.
 pub fn Scalar.string(self, note: [u8]) -> Text? {
@@ -23,6 +24,15 @@ pub fn Scalar.string(self, note: [u8]) -> Text? {
     :plain if written.trim().utf8() is some("null" | "Null" | "NULL" | "~") => none
     else => @quoting.read(written.trim())
   }
+}
+
+// Outside brackets, a key is on one line, and its colon has a blank after it.
+pub fn Scalar.is_key(self, note: [u8]) -> Bool {
+  require @span.end <= note.size
+
+  after = note[@span.end..].trim_start_chars(around_key)
+  after.starts_with(":")
+    and (@is_bracketed or is_space_at(after, 1) and @span.of(note).find_in(line_break) is none)
 }
 
 // Where only a list of strings can be, a colon or a brace is just part of one.
@@ -63,13 +73,29 @@ pub fn scalars(note: [u8], value: Span, shape: Shape) -> List<Scalar> {
       at += size
     } else {
       (quoting, inside, size) = reader.scalar_at(rest.of(note))
-      reader.found.push(Scalar { quoting, span: rest.part(inside.start, inside.end) })
+      span = rest.part(inside.start, inside.end)
+      reader.found.push(Scalar { quoting, span, is_bracketed: reader.is_bracketed() })
       reader.scalar_column = at - reader.line_start
       at += size
     }
   }
 
   reader.found
+}
+
+// Returns where the colon is, if the first line of `text` has a key. That colon has a blank or the
+// line's end after it, so there's no key in `10:30`. JSON needs no blank, as in `{"a":1}`.
+pub fn key_end(text: [u8]) -> Size? {
+  claim if result is some(colon) { colon < text.size }
+
+  is_braced = text.trim_start().starts_with("\{")
+  for at, byte in text {
+    if line_break.has(byte) { break }
+    if byte != ':' { continue }
+    if is_space_at(text, at + 1) or is_braced and text.get(at - 1) == '"' { return at }
+  }
+
+  none
 }
 
 // Given the rest of a line after its key's colon, returns the one string that's there. A tag or an
