@@ -327,7 +327,7 @@ static void clean_up(void) {
   while (progress.new_folder_count) rmdir(progress.new_folders[--progress.new_folder_count]);
   while (progress.drafted) {
     Replacement *note = &progress.replacements[--progress.drafted];
-    linkednotes_drop_U8List(&note->edited);
+    if (note->edited.data) linkednotes_drop_U8List(&note->edited);
     if (note->draft) unlink(note->draft);
     if (note->original) unlink(note->original);
   }
