@@ -179,6 +179,21 @@ test "code is skipped in any string of the front matter" (seed: u32) {
   expect_only_real_links(front_matter(edit rng, entries))
 }
 
+test "front matter can have all of its keys indented" {
+  text = "---\n  aliases:\n    - Voyage\n  up: \"[[Old]]\"\n  cover: cat.png\n"
+    + "  tags:\n    - travel\n---\n"
+  files = [("cat.png", ""), ("Old.md", ""), ("a.md", text[..])]
+  index = index_of(files_of(files))
+  expect index.aliases("a.md") == ["Voyage"] and index.links("a.md").size == 2
+  expect renamed(files, "Old.md", "New.md").get("a.md") == text.replace("[[Old]]", "[[New]]")
+  expect renamed(files, "cat.png", "dog.png").get("a.md") == text.replace("cat.png", "dog.png")
+}
+
+test "indented aliases needn't come first, and can't be nested" {
+  text = "---\n  title: Trip\n  aliases: [Voyage]\n  book:\n    aliases: [Tour]\n---\n"
+  expect index_of(files_of([("a.md", text)])).aliases("a.md") == ["Voyage"]
+}
+
 const note_names = ["Old", "Bob's", "it''s", "'Tis", `"Big" one`, `a\t`, `a\\b`, "Café 🌱"]
 
 // Each has what comes before a string, the margin of its later lines, and what comes after it.
