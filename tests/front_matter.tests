@@ -1,5 +1,6 @@
 // Writes known strings as front matter, in each of YAML's styles, and expects them to be read back.
 
+import linkednotes { explain }
 import random
 import ./helpers { carry_out, files_of, index_of, renamed }
 import ./samples { pick }
@@ -247,4 +248,62 @@ test "a link in any string is read as YAML has it, and a rename writes it so" (s
   // With no quotes around it, a name can't start with one.
   plain = if to[0] is '\'' | '"' { "/{to}" } else { to }
   expect files.get("a.md") == filled_in(note.replace("[[<plain>", "[[{plain}"), to, from)
+}
+
+// Not all of these are valid YAML, and some make Markdown of the lines if they come first.
+const typed_entries = [
+  "cover: Old.md",
+  "image: 'Old.md' # [[Old]]",
+  "book:\n  cover: Old.md\n  aliases: [Tour]",
+  "alias: >-\n  A trip\n# it's",
+  "aliases: [\n  Voyage\n]",
+  "alias: A trip\n- Tour",
+  "\n# [[Old]]\na: b",
+  "a: b\nStray `\n- [[Old]] `",
+  "'[[Old]]':\n\n  - [[Old]]",
+  "\{\n  \"up\": \"[[Old]]\"\n}",
+]
+
+fn any_entry(edit rng: random.Rng) -> Text {
+  match rng.below(5) {
+    0 => {
+      strings = List.filled_by(rng.below(3), _ => any_string(edit rng))
+      "{pick(edit rng, ["aliases", "tags"])}:{any_value(edit rng, strings)}"
+    }
+    1 => "up: {any_scalar(edit rng, "{any_string(edit rng)} [[Old]]", "  ")}"
+    2 => "text: |" + "\n{any_markdown(edit rng)}".replace("real", "Old").replace("\n", "\n  ")
+    else => pick(edit rng, typed_entries)
+  }
+}
+
+// Says what's read from these lines of front matter, and what a rename does to them.
+fn reading_of(lines: Str, margin: Str, new_path: Str) -> List<Text> {
+  var files = files_of([("Old.md", "")])
+  files["a.md"] = "---" + "\n{lines}".replace("\n", "\n{margin}") + "\n---\n\n    [[Old]]"
+  var index = index_of(files)
+  found = index.aliases("a.md")
+    + index.links("a.md").map(link => "{link.kind} to {link.name} on line {link.place.line}")
+
+  plan = index.plan_rename("Old.md", new_path) catch e { return found + [explain(e)] }
+  carry_out(plan, edit files, edit index)
+  found + [files["a.md"].cut_text("\n---\n").0.replace("\n{margin}", "\n")]
+}
+
+test "front matter is read and renamed in the same way however far it's indented" (seed: u32) {
+  var rng = random.new(seed)
+  lines = List.filled_by(1 + rng.below(4), _ => any_entry(edit rng)).join("\n")
+  margin = " ".repeat(1 + rng.below(5))
+  new_path = pick(edit rng, ["New.md", "Bob's.md", `"Big" one.md`, "Dune: Two.md"])
+  expect reading_of(lines, margin, new_path) == reading_of(lines, "", new_path)
+}
+
+test "a fence at the margin of indented keys makes Markdown of them" {
+  expect_only_real_links("---\n  Note: [[real]]\n  ~~~\n  [[code]]\n  ~~~\n---\n")
+}
+
+test "a bracket that closes left of the keys doesn't move their margin" {
+  text = "---\n  aliases: [\n    Voyage\n]\n  up: '[[Old]]'\n  cover: cat.png\n---\n"
+  index = index_of(files_of([("a.md", text)]))
+  expect index.aliases("a.md") == ["Voyage"]
+  expect index.links("a.md").map(link => link.name) == ["Old", "cat.png"]
 }
