@@ -58,6 +58,8 @@ SPEC.md is silent on these. Each has the answer that the library gives today.
   Markdown.
 - A key ends at the first colon on its line that has a space, a tab or the line's end after it. So `10:30` and
   `aliases:x` have none, and `og:image: x` has one. After a `{`, as in `{"a":1}`, JSON's keys need no space.
+- Front matter's margin is the least indent of its keys and its first line, leaving out comments. It's read
+  and renamed in the same way wherever that margin is.
 - If the first key has a link in it, or is under a `{`, the lines are read as Markdown too. But their
   links are read and renamed as those in front matter are, since other programs take them for YAML.
 - Double-bracket links in front matter count, except under `aliases:` or `alias:`. Between YAML's quotes
@@ -124,7 +126,7 @@ SPEC.md is silent on these. Each has the answer that the library gives today.
 ### Covers
 - A cover is the value of the top-level key `cover` or `image`, in lower case. It's one string, wholly on
   the key's line, with or without quotes. A comment, a tag or an anchor is no part of it.
-- The key can be in quotes, and can come twice. It's top-level if no line but a comment is indented less.
+- The key can be in quotes, and can come twice. It's top-level if it's at the front matter's margin.
 - It counts only if its last part has a `.`, it has no scheme, and it doesn't start with `//`. It doesn't
   count if it has a double-bracket link in it, is all quoted as code, or is a YAML `*alias`.
 - It's a plain path, with no `%XX`, query or heading, and is matched as an address's path is. Between
@@ -137,4 +139,3 @@ SPEC.md is silent on these. Each has the answer that the library gives today.
 - A rename never adds quotes. It's refused as `needs_quotes` if only double quotes could hold the path,
   and as `unlinkable` if the path would be no cover, since its last part has no `.` or it has a `[[link]]`.
 - It's refused as `failed_check` if the new path would make or spoil a link in the comment after it.
-  So it is if all the keys are indented and `aliases` is the first, since the rest are then taken for aliases.

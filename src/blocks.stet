@@ -11,6 +11,9 @@ pub type Kind = paragraph | heading(u8)
 // A definition can't be in a table's row, or in a heading that's marked by hashes.
 pub data Block { kind: Kind, span: Span, can_define: Bool = false }
 
+// The lines before `end` are indented by `width`, which is no part of their Markdown.
+pub data Margin { width: Int = 0, end: Size = 0 }
+
 // A list item holds how far its lines are indented.
 type Container = quote | item(Int) | footnote
 
@@ -39,8 +42,8 @@ spec fn Reader.is_before(self, end: Int) -> Bool {
   (every block in @blocks { block.span.end <= end }) and (@paragraph?.last_line.end else 0) <= end
 }
 
-// Returns the blocks of `text[start..]`, in order. All of its lines are indented by `margin`.
-pub fn read(text: [u8], start: Size, margin: Int = 0) -> List<Block> {
+// Returns the blocks of `text[start..]`, in order.
+pub fn read(text: [u8], start: Size, margin: Margin = Margin {}) -> List<Block> {
   claim every block in result { block.span.end <= text.size }
 
   pres = html.Elements(:pre, text, start)
@@ -51,7 +54,7 @@ pub fn read(text: [u8], start: Size, margin: Int = 0) -> List<Block> {
 
     (span, next) = line_at(text, at)
     at = next
-    var line = line_within(span.of(text), margin)
+    var line = line_within(text, span, margin)
     depth = reader.take_marks(edit line, span) else continue
 
     tag = span.start + line.at
@@ -69,11 +72,12 @@ pub fn read(text: [u8], start: Size, margin: Int = 0) -> List<Block> {
   reader.blocks
 }
 
-fn line_within(text: [u8], margin: Int) -> Line {
-  claim result.size() == text.size
+fn line_within(text: [u8], span: Span, margin: Margin) -> Line {
+  require span.end <= text.size
+  claim result.size() == span.size()
 
-  var line = Line(text)
-  _ = line.take_indent(margin)
+  var line = Line(span.of(text))
+  if span.start < margin.end { _ = line.take_indent(margin.width) }
   line
 }
 
@@ -140,7 +144,7 @@ fn Reader.is_in_code(
   line: Line,
   span: Span,
   text: [u8],
-  margin: Int,
+  margin: Margin,
   edit cursor: Cursor,
 ) -> Bool {
   require line.size() == span.size() and span.end <= text.size and cursor.paragraph.end <= text.size
@@ -156,7 +160,7 @@ fn Reader.is_in_code(
 }
 
 // Reads ahead from `start`, to see how far the open paragraph would go if it had no `<pre>`.
-fn Reader.whole_paragraph(self, text: [u8], start: Size, margin: Int) -> Span? {
+fn Reader.whole_paragraph(self, text: [u8], start: Size, margin: Margin) -> Span? {
   proved require (@paragraph?.last_line.end else 0) <= min(start, text.size)
   claim if result is some(span) { span.end <= text.size }
 
@@ -165,7 +169,7 @@ fn Reader.whole_paragraph(self, text: [u8], start: Size, margin: Int) -> Span? {
     invariant ahead.is_before(min(at, text.size))
 
     (span, next) = line_at(text, at)
-    var line = line_within(span.of(text), margin)
+    var line = line_within(text, span, margin)
     if ahead.take_marks(edit line, span) is some(depth) { ahead.add_text(line, span, depth) }
     at = next
   }

@@ -19,11 +19,11 @@ pub fn find(note: [u8], lines: [Span]) -> List<Link> {
   front = note[..lines.last()?.end else 0]
   if not keys.any(key => front.contains(key)) { return [] }
 
-  filled = lines.filter(span => span.of(note).trim_start().first() is not none | some('#'))
-  margin = filled.map(span => Line(span.of(note)).indent()).min() else return []
+  filled = lines.filter(span => yaml.is_filled(span.of(note)))
+  margin = yaml.margin_of(note, filled)
 
   // Between brackets, the margin doesn't say which keys are top-level.
-  if filled[0].of(note).trim_start().first() is some('{' | '[') { return [] }
+  if (filled.first() else return []).of(note).trim_start().first() is some('{' | '[') { return [] }
 
   var covers = List<Link>()
   for i, span in filled {

@@ -1,7 +1,7 @@
 // Reads the YAML between `---` lines at the top of a note, just far enough to find its aliases, its
 // covers and the text that may have links.
 
-import ./blocks
+import ./blocks { Margin }
 import ./covers
 import ./html
 import ./inlines { Link }
@@ -16,6 +16,7 @@ pub data FrontMatter {
   passages: List<Span> = [],   // These may have links, as in `parent: "[[Home]]"`.
   scalars: List<Scalar> = [],  // Those that links may be in, in order.
   body_start: Size,
+  margin: Margin = Margin {},  // That of any lines that are read as Markdown too.
 }
 
 // Returns how the text around `span` is written. YAML that's in no scalar is in a comment.
@@ -30,6 +31,7 @@ pub fn FrontMatter.quoting_of(self, span: Span) -> Quoting {
 }
 
 const byte_order_mark = "\u{feff}"
+const blank = ascii_set(" \t")
 const line_break = ascii_set("\r\n")
 
 pub fn read(text: [u8]) -> FrontMatter {
@@ -38,24 +40,33 @@ pub fn read(text: [u8]) -> FrontMatter {
 
   start = if text.starts_with(byte_order_mark) { byte_order_mark.size } else { 0 }
   (lines, body_start) = fenced_lines(text, start) else return FrontMatter { body_start: start }
-  if lines.any(line => is_only_markdown(Line(line.of(text)))) {
+  margin = yaml.margin_of(text, lines)
+  if lines.any(line => is_only_markdown(line.of(text), margin)) {
     return FrontMatter { body_start: start }
   }
 
-  first = lines.first_where(line => is_filled(line.of(text)))
+  first = lines.first_where(line => yaml.is_filled(line.of(text)))
     else return FrontMatter { body_start: start }
   if not has_simple_key(first.of(text)) {
-    return FrontMatter { scalars: mapping_in(text, lines), body_start: start }
+    scalars = mapping_in(text, lines) else return FrontMatter { body_start: start }
+    return FrontMatter {
+      scalars,
+      body_start: start,
+      margin: Margin { width: margin, end: body_start },
+    }
   }
 
   var front = FrontMatter { covers: covers.find(text, lines), body_start }
-  for entry in entries(text, lines) {
+  for whole in entries(text, lines, margin) {
+    indent = Line(whole.of(text)[..min(margin, whole.size())]).at
+    entry = whole.part(indent, whole.size())
     colon = yaml.key_end(entry.of(text))
     key = entry.of(text)[..colon else entry.size()]
     if key.trim_chars(yaml.around_key).utf8() is some("aliases" | "alias") {
-      front.aliases.append(strings_in(text, entry.part((colon else continue) + 1, entry.size())))
+      value = entry.part((colon else continue) + 1, entry.size())
+      front.aliases.append(strings_in(text, value, indent))
     } else {
-      scalars = yaml.scalars(text, entry, :anything)
+      scalars = yaml.scalars(text, entry, :anything, indent)
       front.passages.append(passages_in(text, entry, scalars))
       front.scalars.append(scalars)
     }
@@ -66,15 +77,13 @@ pub fn read(text: [u8]) -> FrontMatter {
 
 // A note can also open with a horizontal rule. Then a line has marks that only Markdown could have
 // at the margin, or no key comes first.
-fn is_only_markdown(line: Line) -> Bool {
-  line.indent() == 0
+fn is_only_markdown(text: [u8], margin: Int) -> Bool {
+  line = Line(text.trim_start_chars(blank))
+  Line(text).indent() <= margin
     and (line.opening_fence() is not none
       or line.rest().starts_with(">")
       or html.starts_with_tag(line.rest(), :pre))
 }
-
-// Returns false for a blank line or a comment.
-fn is_filled(line: [u8]) -> Bool { Line(line).rest().first() is not none | some('#') }
 
 fn has_simple_key(line: [u8]) -> Bool {
   yaml.key_end(line) is some(colon) and not line[..colon].contains("[[")
@@ -83,34 +92,35 @@ fn has_simple_key(line: [u8]) -> Bool {
 // Lines that start with a `{`, or with a key that has a link in it, are read here as Markdown. But
 // other programs find properties there, so this returns the scalars that a rename has to keep
 // valid.
-fn mapping_in(text: [u8], lines: [Span]) -> List<Scalar> {
+fn mapping_in(text: [u8], lines: [Span]) -> List<Scalar>? {
   proved require every line in lines { line.end <= text.size }
 
-  end = lines.last()?.end else return []
+  end = (try lines.last()).end
   scalars = yaml.scalars(text, Span { start: min(lines[0].start, end), end }, :anything)
-  if scalars.first() is some(key) and key.is_key(text) { scalars } else { [] }
+  if scalars.first() is some(key) and key.is_key(text) { scalars } else { none }
 }
 
 // An entry is a line that starts with a key, and those under it.
-fn entries(text: [u8], lines: [Span]) -> List<Span> {
+fn entries(text: [u8], lines: [Span], margin: Int) -> List<Span> {
   proved require every line in lines { line.end <= text.size }
   claim every entry in result { entry.end <= text.size }
 
   var all = List<Span>()
-  for line in lines {
+  for span in lines {
+    line = Line(span.of(text))
     starts_entry =
-      line.of(text).first() is some(first) and first is not ' ' | '\t' | '-' | '#' | ']'
+      line.indent() <= margin and line.rest().first() is not none | some('-' | '#' | ']')
     above = if starts_entry { none } else { all.pop() }
-    all.push(Span { start: min(above?.start else line.start, line.start), end: line.end })
+    all.push(Span { start: min(above?.start else span.start, span.start), end: span.end })
   }
 
   all
 }
 
-fn strings_in(text: [u8], value: Span) -> List<Text> {
+fn strings_in(text: [u8], value: Span, margin: Size) -> List<Text> {
   require value.end <= text.size
 
-  strings = yaml.scalars(text, value, :strings).filter_map(scalar => scalar.string(text))
+  strings = yaml.scalars(text, value, :strings, margin).filter_map(scalar => scalar.string(text))
   strings.filter(string => not string.is_blank())
 }
 
@@ -127,7 +137,8 @@ fn passages_in(text: [u8], entry: Span, scalars: [Scalar]) -> List<Span> {
 
     passages.append(Span { start: at, end: span.start }.lines(text))
     if quoting is :block {
-      markdown = blocks.read(text[..span.end], span.start, margin: margin_of(span.of(text)))
+      margin = Margin { width: margin_of(span.of(text)), end: span.end }
+      markdown = blocks.read(text[..span.end], span.start, margin)
       passages.append(markdown.map(block => block.span))
     } else {
       passages.push(span)

@@ -59,7 +59,7 @@ fn Outline.new(text: [u8]) -> Outline {
   var found = inlines.Found {}, titles = List<(u8, Span)>()
   for passage in front.passages { _ = found.scan(text, passage) }
 
-  body = blocks.read(text, front.body_start)
+  body = blocks.read(text, front.body_start, front.margin)
   has_markdown = markdown_links.could_be_in(text)
   var ids = markdown_links.Ids()
   if has_markdown {

@@ -1,6 +1,7 @@
 // Finds the strings in a piece of YAML. People type it by hand, so nothing is refused.
 
 import ./inlines { link_size }
+import ./line { Line }
 import ./quoting { Quoting }
 import ./span { Span }
 
@@ -42,7 +43,7 @@ type Reader {
   shape: Shape,
   found: List<Scalar> = [],
   open_brackets: Size = 0,
-  line_start: Size,
+  line_start: Int,
   scalar_column: Int = 0,
 
   // The column of the last dash or key. A string goes on over the lines that start after it.
@@ -57,12 +58,13 @@ pub spec fn are_in_order(all: [Scalar], start: Int, end: Int) -> Bool {
     and every i in 1..all.size { all[i - 1].span.end <= all[i].span.start }
 }
 
-// Returns the strings in `value`, including any keys.
-pub fn scalars(note: [u8], value: Span, shape: Shape) -> List<Scalar> {
+// Returns the strings in `value`, including any keys. It starts at a key or after its colon, and
+// that key has `margin` bytes of indent.
+pub fn scalars(note: [u8], value: Span, shape: Shape, margin: Size = 0) -> List<Scalar> {
   require value.end <= note.size
   claim are_in_order(result, value.start, value.end)
 
-  var reader = Reader { shape, line_start: value.start }, at = value.start
+  var reader = Reader { shape, line_start: value.start - margin, parent: margin }, at = value.start
   while at < value.end {
     invariant are_in_order(reader.found, value.start, at) and reader.open_brackets <= at
     invariant value.start <= at <= value.end
@@ -96,6 +98,25 @@ pub fn key_end(text: [u8]) -> Size? {
   }
 
   none
+}
+
+// Returns false for a blank line or a comment.
+pub fn is_filled(line: [u8]) -> Bool { Line(line).rest().first() is not none | some('#') }
+
+// Returns how far the top-level keys are indented. Another line may be left of them, as the bracket
+// that closes a list often is.
+pub fn margin_of(note: [u8], lines: [Span]) -> Int {
+  require every span in lines { span.end <= note.size }
+
+  first = lines.first_where(span => is_filled(span.of(note))) else return 0
+  var margin = Line(first.of(note)).indent()
+  for span in lines {
+    if margin == 0 { break }
+    line = span.of(note)
+    if is_filled(line) and key_end(line) is not none { margin = min(margin, Line(line).indent()) }
+  }
+
+  margin
 }
 
 // Given the rest of a line after its key's colon, returns the one string that's there. A tag or an
