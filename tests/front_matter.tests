@@ -307,3 +307,9 @@ test "a bracket that closes left of the keys doesn't move their margin" {
   expect index.aliases("a.md") == ["Voyage"]
   expect index.links("a.md").map(link => link.name) == ["Old", "cat.png"]
 }
+
+test "a list in brackets can have its items at the keys' margin" {
+  lines = "related: [\n'[[x]]', '[[Old]]'\n]"
+  expect reading_of(lines, each("", "  "), "Bob's.md").last()
+    == "---\n{lines.replace("Old", "Bob''s")}"
+}
