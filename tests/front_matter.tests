@@ -206,6 +206,9 @@ const places = [
   ("\n  b: |\n    'Tis\n  c:\n    - ", "      ", ""),
   (" [[[b]], 'c', ", " ", "]"),
   (" \{b: [c], \"d\": ", " ", "}"),
+  (" [\nb,\n'c: d', ", " ", "\n]"),
+  (" \{\nb: [\nc], d: ", " ", "\n}"),
+  (" [\n", " ", "]"),
 ]
 
 // The strings have a mark in place of each link's name, which says what style it's in. The
@@ -214,7 +217,7 @@ fn any_linking_note(edit rng: random.Rng) -> Text {
   entries = List.filled_by(3, i => {
     (before, margin, after) = places[rng.below(places.size)]
     string = "{any_string(edit rng)} [[<name>#<name>|<name>]] {any_string(edit rng)}"
-    style = any_style(edit rng, string, is_bracketed: after is "]" | "}")
+    style = any_style(edit rng, string, is_bracketed: after.bytes.last() is some(']' | '}'))
     scalar = written(edit rng, string, style, margin).replace("<name>", "<{style.name}>")
     "key{i}:{before}{scalar}{if style is :folded and after.has('#') { "" } else { after }}"
   })
