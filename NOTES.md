@@ -66,6 +66,7 @@ SPEC.md is silent on these. Each has the answer that the library gives today.
   a link is read and written with their escapes, as in `'[[Bob''s]]'`.
 - A string in quotes doesn't go on at the margin, since YAML wants its later lines indented. So a link on
   such a line has no quotes, and a name with the string's own quote or a backslash isn't escaped there.
+- A list in brackets can go on at the margin, and its strings keep their quotes there. But they aren't aliases.
 - An alias that starts with `/`, `./` or `../` names nothing.
 - Aliases are read as YAML's strings, so `null` is none, and a wrapped one is joined with spaces.
   One that has a `: ` or a `{` needs no quotes.

@@ -56,17 +56,22 @@ pub fn read(text: [u8]) -> FrontMatter {
     }
   }
 
-  var front = FrontMatter { covers: covers.find(text, lines), body_start }
-  for whole in entries(text, lines, margin) {
+  var front = FrontMatter { covers: covers.find(text, lines), body_start }, open_brackets: Size = 0
+  all = entries(text, lines, margin)
+  for i, whole in all {
+    invariant open_brackets <= if i == 0 { 0 } else { all[i - 1].end }
+
     indent = Line(whole.of(text)[..min(margin, whole.size())]).at
     entry = whole.part(indent, whole.size())
     colon = yaml.key_end(entry.of(text))
     key = entry.of(text)[..colon else entry.size()]
     if key.trim_chars(yaml.around_key).utf8() is some("aliases" | "alias") {
       value = entry.part((colon else continue) + 1, entry.size())
-      front.aliases.append(strings_in(text, value, indent))
+      open_brackets = 0
+      scalars = yaml.scalars(text, value, :strings, indent, edit open_brackets)
+      front.aliases.append(strings_of(text, scalars))
     } else {
-      scalars = yaml.scalars(text, entry, :anything, indent)
+      scalars = yaml.scalars(text, entry, :anything, indent, edit open_brackets)
       front.passages.append(passages_in(text, entry, scalars))
       front.scalars.append(scalars)
     }
@@ -96,32 +101,40 @@ fn mapping_in(text: [u8], lines: [Span]) -> List<Scalar>? {
   proved require every line in lines { line.end <= text.size }
 
   end = (try lines.last()).end
-  scalars = yaml.scalars(text, Span { start: min(lines[0].start, end), end }, :anything)
+  var open_brackets: Size = 0
+  all = Span { start: min(lines[0].start, end), end }
+  scalars = yaml.scalars(text, all, :anything, 0, edit open_brackets)
   if scalars.first() is some(key) and key.is_key(text) { scalars } else { none }
+}
+
+spec fn are_in_order(spans: [Span], end: Int) -> Bool {
+  (every span in spans { span.end <= end })
+    and every i in 1..spans.size { spans[i - 1].end <= spans[i].start }
 }
 
 // An entry is a line that starts with a key, and those under it.
 fn entries(text: [u8], lines: [Span], margin: Int) -> List<Span> {
-  proved require every line in lines { line.end <= text.size }
-  claim every entry in result { entry.end <= text.size }
+  proved require are_in_order(lines, text.size)
+  claim are_in_order(result, text.size)
 
   var all = List<Span>()
-  for span in lines {
+  for i, span in lines {
+    invariant are_in_order(all, if i == 0 { 0 } else { lines[i - 1].end })
+
     line = Line(span.of(text))
     starts_entry =
       line.indent() <= margin and line.rest().first() is not none | some('-' | '#' | ']')
     above = if starts_entry { none } else { all.pop() }
-    all.push(Span { start: min(above?.start else span.start, span.start), end: span.end })
+    all.push(Span { start: above?.start else span.start, end: span.end })
   }
 
   all
 }
 
-fn strings_in(text: [u8], value: Span, margin: Size) -> List<Text> {
-  require value.end <= text.size
+fn strings_of(text: [u8], scalars: [Scalar]) -> List<Text> {
+  proved require every scalar in scalars { scalar.span.end <= text.size }
 
-  strings = yaml.scalars(text, value, :strings, margin).filter_map(scalar => scalar.string(text))
-  strings.filter(string => not string.is_blank())
+  scalars.filter_map(scalar => scalar.string(text)).filter(string => not string.is_blank())
 }
 
 // Each line is a passage, so that stray backticks in two items don't quote what's between. But a
@@ -157,12 +170,12 @@ fn margin_of(block: [u8]) -> Int {
 
 // Returns the lines between the fences, and where the text after them starts.
 fn fenced_lines(text: [u8], start: Size) -> (List<Span>, Size)? {
-  claim if result is some((lines, _)) {
-    every line in lines { line.end <= text.size }
-  }
+  claim if result is some((lines, _)) { are_in_order(lines, text.size) }
 
   var lines = List<Span>(), at = start
   while at < text.size {
+    invariant are_in_order(lines, at)
+
     (span, next) = line_at(text, at)
     line = span.of(text).trim_end()
     if at == start {

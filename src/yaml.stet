@@ -59,12 +59,20 @@ pub spec fn are_in_order(all: [Scalar], start: Int, end: Int) -> Bool {
 }
 
 // Returns the strings in `value`, including any keys. It starts at a key or after its colon, and
-// that key has `margin` bytes of indent.
-pub fn scalars(note: [u8], value: Span, shape: Shape, margin: Size = 0) -> List<Scalar> {
-  require value.end <= note.size
-  claim are_in_order(result, value.start, value.end)
+// that key has `margin` bytes of indent. A bracket can stay open from one value to the next, since
+// a list's items may be at the margin too.
+pub fn scalars(
+  note: [u8],
+  value: Span,
+  shape: Shape,
+  margin: Size,
+  edit open_brackets: Size,
+) -> List<Scalar> {
+  require open_brackets <= value.start and value.end <= note.size
+  claim are_in_order(result, value.start, value.end) and open_brackets <= value.end
 
-  var reader = Reader { shape, line_start: value.start - margin, parent: margin }, at = value.start
+  var reader = Reader { shape, open_brackets, line_start: value.start - margin, parent: margin }
+  var at = value.start
   while at < value.end {
     invariant are_in_order(reader.found, value.start, at) and reader.open_brackets <= at
     invariant value.start <= at <= value.end
@@ -82,6 +90,7 @@ pub fn scalars(note: [u8], value: Span, shape: Shape, margin: Size = 0) -> List<
     }
   }
 
+  open_brackets = reader.open_brackets
   reader.found
 }
 
