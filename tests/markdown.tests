@@ -162,3 +162,11 @@ test "an address to one of two paths that differ only in case is ambiguous, and 
   expect index.links("a.md")[0].destination is :ambiguous(_)
   expect index.plan_rename(each("a.md", "Plan.md", "plan.md"), "old/b.md").notes == []
 }
+
+test "a definition counts straight under a comment, a <style> or a <script>" {
+  html = each("<!-- One.\n\nTwo. -->", "<style>p\{}</style>", `<script src="x.js"></script>`)
+  files = [("cat.png", ""), ("a.md", "![][c]\n\n{html}\n[c]: cat.png\n"[..])]
+  expect index_of(files_of(files)).links("a.md").size == 1
+  expect renamed(files, "cat.png", "dog.png").get("a.md") == "![][c]\n\n{html}\n[c]: dog.png\n"
+  expect index_of(files_of([("a.md", "Words\n[c]: cat.png\n")])).links("a.md") == []
+}
