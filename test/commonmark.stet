@@ -113,7 +113,18 @@ const link_marks = [
 ]
 
 const definitions = [
-  "", "", "[&]: @", "[&]: @", "[&]:<@", "[&]: @\n", "[&]: @ '", "<!-- a -->\n[&]: @",
+  "",
+  "",
+  "[&]: @",
+  "[&]: @",
+  "[&]:<@",
+  "[&]: @\n",
+  "[&]: @ '",
+  "<!-- a -->\n[&]: @",
+  "<!-- a\n\nb -->\n[&]: @",
+  "<style>a</style>\n[&]: @",
+  "<script>\n\na</script>\n[&]: @",
+  "a\n-->\n[&]: @",
 ]
 
 // Its last paragraph uses its definition, since rustdoc shows nothing else of one.
