@@ -97,6 +97,9 @@ SPEC.md is silent on these. Each has the answer that the library gives today.
   them. A label may wrap, and may hold code, a picture or a double-bracket link.
 - A definition, `[id]: address`, is one link whose label is the id, if the id and the address are on one
   line. Its uses aren't listed, it's no part of a heading that's under it, and a footnote isn't one.
+- A definition can't go on a paragraph. But it counts on the line after the end of a comment, a `<style>` or a
+  `<script>` that starts its line, unless it's indented as code. That HTML can have blank lines in it, and ends
+  with any quote, list item or footnote that it's in.
 - A Markdown link in an HTML comment or block counts, though CommonMark takes it for HTML.
 - An address isn't indexed if it's empty, has a scheme, starts with `//`, or has a path that ends in `/`.
 - Double brackets come first. So `[[1]](x)` is a double-bracket link and plain text, and `[a]([[b]])` has

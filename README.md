@@ -136,8 +136,9 @@ If the path would be no cover, since its last part has no `.` or it has a `[[lin
 - An address that names a folder, as `work/` does, or has a scheme, even `file:`.
 - An address with a space in it and no angle brackets, which CommonMark doesn't read either.
 - A definition whose address is on the line after its `[id]:`.
+- A definition that's straight under any HTML but a comment, a `<style>`, a `<script>` or a `<pre>`.
 - A `[[link]]` that's wrapped over two lines, as a program that writes YAML may do.
-- The links after a lone fence in an HTML comment, since that fence is taken to open code.
+- The links after a lone fence in an HTML comment or a `<script>`, since that fence is taken to open code.
 
 It also leaves an address that's listed as broken here, though other programs may open it: one to a file that
 you haven't put, one with `&amp;` for `&`, one such as `/a/../b.md`, or one to either of two paths that
@@ -184,6 +185,7 @@ backward or a text isn't UTF-8.
 |-|-|
 | Skipping code, and finding links and headings | Examples, and 20,000 random notes that rustdoc also reads (test/commonmark.stet, skipped if there's no rustdoc). Those have no HTML, footnotes, front matter, labels or ragged tables |
 | Finding Markdown's links and definitions | Examples, and 20,000 random paragraphs that rustdoc also reads (the same script). Those have no double brackets, and no link inside a picture |
+| Definitions under HTML | Notes built around known ones (tests/definitions.tests) |
 | Where an address leads, its heading's web form, and the path that a rename gives it | Examples (tests/markdown.tests), and the model below |
 | Which values are covers, where they lead, and the path that a rename gives them | Examples (tests/covers.tests and src/covers.tests), and the model below |
 | `<code>` and `<pre>` | Notes built around known code (tests/code.tests) |

@@ -35,6 +35,9 @@ type Reader {
   paragraph: Paragraph? = none,
   is_in_table: Bool = false,
   is_after_bare_bullet: Bool = false,
+
+  // The HTML that hasn't ended, with how many containers it's in. What's in it is read as Markdown.
+  open_html: List<(html.Raw, Size)> = [],
 }
 
 // Returns true if all that has been read ends by `end`.
@@ -48,14 +51,21 @@ pub fn read(text: [u8], start: Size, margin: Margin = Margin {}) -> List<Block> 
 
   pres = html.Elements(:pre, text, start)
   var reader = Reader {}, at = start, cursor = Cursor(text, Span { start: 0, end: 0 })
+  var previous = start
   while at < text.size {
     invariant reader.is_before(min(at, text.size)) and cursor.paragraph.end <= text.size
+    invariant previous <= at
     decreases text.size - at
 
+    is_after_html = reader.end_html(text[previous..at])
     (span, next) = line_at(text, at)
-    at = next
+    (previous, at) = (at, next)
     var line = line_within(text, span, margin)
     depth = reader.take_marks(edit line, span) else continue
+
+    // A definition can't interrupt a paragraph, so one that's under HTML gets a block of its own.
+    if is_after_html and could_define(line) { reader.close_to(depth) }
+    reader.start_html(line, depth)
 
     tag = span.start + line.at
     if pres.inside(text, tag) is not none
@@ -79,6 +89,26 @@ fn line_within(text: [u8], span: Span, margin: Margin) -> Line {
   var line = Line(span.of(text))
   if span.start < margin.end { _ = line.take_indent(margin.width) }
   line
+}
+
+fn Reader.start_html(edit self, line: Line, depth: Size) {
+  raw = html.raw_at(line.rest()) else return
+  if line.indent() >= code_indent and @paragraph is none and not @is_in_table { return }
+  @open_html.retain(open => open.1 <= depth)
+  if not @open_html.any(open => open.0 == raw) { @open_html.push((raw, depth)) }
+}
+
+// Returns true if some HTML ends in these lines. So does any that it has in it.
+fn Reader.end_html(edit self, lines: [u8]) -> Bool {
+  @open_html.truncate(@open_html.find_where(open => open.0.ends_in(lines)) else return false)
+  true
+}
+
+// A definition's id can wrap, so its `]:` may be on a later line.
+fn could_define(line: Line) -> Bool {
+  line.rest().starts_with("[")
+    and line.indent() < code_indent
+    and (line.rest().contains("]:") or not line.rest().has(']'))
 }
 
 // Reads the marks of a line's containers, and returns how many it's in. Returns none if nothing is
@@ -272,11 +302,12 @@ fn take_container(edit line: Line, is_in_paragraph: Bool) -> Container? {
   :item(try line.take_list_mark(is_in_paragraph))
 }
 
-// Ends the open paragraph or table, and all but the outermost `depth` containers.
+// Ends the open paragraph or table, and all but the outermost `depth` containers, with their HTML.
 fn Reader.close_to(edit self, depth: Size) {
   @end_paragraph()
   @is_in_table = false
   @containers.truncate(depth)
+  @open_html.retain(open => open.1 <= depth)
   @quotes.truncate(@quotes.partition_point(quote => quote < depth))
 }
 

@@ -1,4 +1,5 @@
-// Finds the two kinds of HTML element that quote code. All other HTML is plain text.
+// Finds the two kinds of HTML element that quote code, and the HTML that a definition can follow.
+// All other HTML is plain text.
 
 pub type Kind = code | pre
 
@@ -40,6 +41,24 @@ pub fn starts_with_tag(text: [u8], kind: Kind) -> Bool { tag_size(text, "<", kin
 pub fn could_close(text: [u8]) -> Bool {
   text.contains("</") and Kind.all.any(kind => text.lower_ascii().contains("</{kind.name}"))
 }
+
+// HTML that runs from the start of a line to its own end, even over blank lines.
+pub table Raw | start: Str | end: Str {
+  comment     | "<!--"     | "-->"
+  script      | "<script"  | "</script>"
+  style       | "<style"   | "</style>"
+}
+
+// Returns the kind that `line` starts with, in any case.
+pub fn raw_at(line: [u8]) -> Raw? {
+  if line.first() != '<' { return none }
+  Raw.all.first_where(
+    raw => line.starts_with_no_case_ascii(raw.start)
+      and (raw is :comment or line.get(raw.start.size) is none | some(' ' | '\t' | '>'))
+  )
+}
+
+pub fn Raw.ends_in(self, text: [u8]) -> Bool { text.has('>') and text.lower_ascii().contains(@end) }
 
 // Returns where the first end tag from `start` on starts and ends.
 fn end_tag_after(kind: Kind, text: [u8], start: Size) -> (Size, Size)? {

@@ -102,7 +102,7 @@ pub fn find(note: [u8], block: Block, ids: Ids) -> List<Written> {
 }
 
 // Returns a block's definitions, in order. One can't interrupt a paragraph, so each starts the
-// block, or follows another or an HTML comment.
+// block, or follows another.
 fn definitions(note: [u8], block: Block) -> List<Written> {
   require block.span.end <= note.size
   claim every one in result {
@@ -114,27 +114,16 @@ fn definitions(note: [u8], block: Block) -> List<Written> {
   if not block.can_define or not block.span.of(note).contains("]:") { return [] }
 
   text = note[..block.span.end]
-  var found = List<Written>(), at = block.span.start, can_start = true, is_in_comment = false
+  var found = List<Written>(), at = block.span.start
   while at < text.size {
     invariant every one in found {
       block.span.start <= one.span.start and one.span.end <= min(at, text.size)
     }
 
-    if can_start and definition_at(text, at) is some(definition) {
-      found.push(definition)
-      if definition.span.end == text.size { break }
-      at = line_at(text, definition.span.end).1
-    } else {
-      (span, next) = line_at(text, at)
-      line = span.of(text)
-
-      // A comment that has a blank line in it started in an earlier block.
-      is_in_comment = is_in_comment or line.starts_with("<!--") or line.starts_with("-->")
-      can_start = is_in_comment and line.contains("-->")
-      (at, is_in_comment) = (next, is_in_comment and not can_start)
-    }
-
-    at = text.skip(at, link_parts.margin)
+    definition = definition_at(text, at) else break
+    found.push(definition)
+    if definition.span.end == text.size { break }
+    at = text.skip(line_at(text, definition.span.end).1, link_parts.margin)
   }
 
   found

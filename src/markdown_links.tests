@@ -61,11 +61,6 @@ test "a definition that's wrapped isn't a link, but others can follow it" {
   expect found(each("[a]:\n[b](c)", "[a\nb]: c") + "\n[d]: e") == "d>e"
 }
 
-test "a definition can follow an HTML comment" {
-  expect found(each("<!-- a -->", "a\n<!--\nb -->", "a\n-->") + "\n[c]: d") == "c>d"
-  expect found(each("a <!-- b -->", "a --> b", "<!-- a", "<!-- a -->\nb") + "\n[c]: d") == ""
-}
-
 test "a definition's use takes its brackets, and can't be in a link" {
   use = each("[b][A](c)", "[b [a] c](d)", "[[b][a] ](c)", "[b [a][] ](c)", "[a][](b)")
   expect found("[a]: z\n{use}") == "a>z"
