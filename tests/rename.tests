@@ -85,6 +85,15 @@ test "a rename is refused if such a link has no name that YAML can hold" {
   expect renamed(files, "Old.md", "{name}.md").get("a.md") == "---\nsee: the [[{name}]] page\n---\n"
 }
 
+test "a rename is refused if the old name opens a brace that its label closes" {
+  files = [("a.md", "---\nup: [[\{a|b}]]\n---\n"), ("\{a.md", "")]
+  expect index_of(files_of(files)).plan_rename("\{a.md", "c.md") fails :needs_quotes(Place {
+    path: "a.md",
+    line: 2,
+    ..,
+  })
+}
+
 test "a block, a comment or quotes after a tag can hold a name that a bare link can't" {
   entry =
     each("a: |\n  [[@]]", "a: b # [[@]]", "# [[@]]\na: b", "a: !!str '[[@]]'", "a: b\n? '[[@]]'")
