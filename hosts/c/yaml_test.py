@@ -93,6 +93,48 @@ for mark in MARKS + UNPRINTABLE:
             assert may_refuse or not is_refused, (entry, name)
 
 
+def is_valid(lines):
+    """Returns true if one of the readers can read these lines."""
+    for loader in LOADERS:
+        try:
+            yaml.load(lines, loader)
+            return True
+        except (yaml.YAMLError, ValueError):
+            pass
+    return False
+
+
+def try_old_name(entry, name, rest):
+    """Takes an odd name out of a link, and returns true if that was refused for want of quotes."""
+    before = f"a: b\n{entry}\nz: y\n".replace("LINK", f"[[{name}{rest}]]")
+    with tempfile.TemporaryDirectory() as folder:
+        note = pathlib.Path(folder, "a.md")
+        note.write_bytes(f"---\n{before}---\n".encode())
+        pathlib.Path(folder, f"{name}.md").touch()
+        run = subprocess.run([sys.argv[1], folder, "rename", f"{name}.md", "c.md", "--write"], capture_output=True)
+        after = note.read_bytes().decode()[4:-4]
+
+    if run.returncode:
+        assert b"put this link in double quotes" in run.stderr and after == before, (before, run.stderr)
+    else:
+        assert f"[[c{rest}]]" in after, (before, after)
+        assert is_valid(after) or not is_valid(before), f"{before!r} became {after!r}"
+    return run.returncode != 0
+
+
+# The marks in an old name can pair with those after it, or with those in another link.
+OLD_NAMES = ["{b", "{b}", "{b: c", "b, {c", "{b: {c}", '"b', '"b"', "'b", "b: 'c", "b, &d 'c", "Bob's", "b'", "b: c"]
+RESTS = ["", "|d", "|d}", "#d}", "|d: [e]}", '|d"', '|{d"', '|d?"', ' #d"', '|d]e"', "|d'", "|d, @e'", "|d, e"]
+for entry in [*UNQUOTED, "See LINK", "up: [[['Tis]], LINK]", "up: [\nLINK\n]"]:
+    for name in OLD_NAMES:
+        for rest in RESTS:
+            is_refused = try_old_name(entry, name, rest)
+
+            # Nothing pairs in a sentence, nor if a mark is closed in the name or isn't closed at all.
+            is_loose = entry.startswith("see:") or name in ['{b}', '"b"', "Bob's"] or rest in ["|d", "|d, e"]
+            assert not (is_refused and is_loose and entry in UNQUOTED), (entry, name, rest)
+
+
 def reads_as(entry, path):
     """Returns true if each reader finds just this string under the entry's key."""
     try:
