@@ -67,6 +67,10 @@ SPEC.md is silent on these. Each has the answer that the library gives today.
 - A string in quotes doesn't go on at the margin, since YAML wants its later lines indented. So a link on
   such a line has no quotes, and a name with the string's own quote or a backslash isn't escaped there.
 - A list in brackets can go on at the margin, and its strings keep their quotes there. But they aren't aliases.
+- A link with no quotes in front matter can't be renamed, but is refused as `needs_quotes`, in three cases. In what
+  YAML takes for a list, its name opens a brace or a quote that its heading or label closes, and that part has one
+  of `[]{},:?`, a tab or a ` #`. Or it's in a string that runs from link to link, as in `[['a]], [[b']]`. Or its
+  name has the colon that makes a top-level key of its line, as in `See [[Dune: Two]]`.
 - An alias that starts with `/`, `./` or `../` names nothing.
 - Aliases are read as YAML's strings, so `null` is none, and a wrapped one is joined with spaces.
   One that has a `: ` or a `{` needs no quotes.

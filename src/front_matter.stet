@@ -19,12 +19,17 @@ pub data FrontMatter {
   margin: Margin = Margin {},  // That of any lines that are read as Markdown too.
 }
 
-// Returns how the text around `span` is written. YAML that's in no scalar is in a comment.
-pub fn FrontMatter.quoting_of(self, span: Span) -> Quoting {
+// Returns how the text around a link is written. YAML that's in no scalar is in a comment.
+pub fn FrontMatter.quoting_of(self, link: Link, text: [u8]) -> Quoting {
+  proved require link.is_in(text) and every scalar in @scalars { scalar.span.end <= text.size }
+
+  span = link.span
   at = @scalars.partition_point(scalar => scalar.span.end <= span.start)
   if @scalars.get(at) is some(around) and around.span.start < span.end {
     is_inside = around.span.start <= span.start and span.end <= around.span.end
-    return if is_inside { around.quoting } else { :plain }
+    if not is_inside { return :plain }
+    is_tangled = around.quoting is :plain and around.is_tangled_with(link, text)
+    return if is_tangled { :tangled } else { around.quoting }
   }
 
   if span.start < @body_start { :block } else { :bare }
@@ -36,6 +41,7 @@ const line_break = ascii_set("\r\n")
 
 pub fn read(text: [u8]) -> FrontMatter {
   claim every passage in result.passages { passage.end <= text.size }
+  claim every scalar in result.scalars { scalar.span.end <= text.size }
   claim every cover in result.covers { cover.is_in(text) }
 
   start = if text.starts_with(byte_order_mark) { byte_order_mark.size } else { 0 }
@@ -145,11 +151,12 @@ fn passages_in(text: [u8], entry: Span, scalars: [Scalar]) -> List<Span> {
   claim every passage in result { passage.end <= text.size }
 
   var passages = List<Span>(), at = entry.start
-  for Scalar { quoting, span, is_bracketed: _ } in scalars {
+  for scalar in scalars {
+    span = scalar.span
     if span.of(text).find_in(line_break) is none { continue }
 
     passages.append(Span { start: at, end: span.start }.lines(text))
-    if quoting is :block {
+    if scalar.quoting is :block {
       margin = Margin { width: margin_of(span.of(text)), end: span.end }
       markdown = blocks.read(text[..span.end], span.start, margin)
       passages.append(markdown.map(block => block.span))

@@ -77,7 +77,7 @@ fn Outline.new(text: [u8]) -> Outline {
   }
 
   found.links =
-    found.links.map(link => inlines.Link { ..link, quoting: front.quoting_of(link.span) })
+    found.links.map(link => inlines.Link { ..link, quoting: front.quoting_of(link, text) })
   if has_markdown {
     found.links.retain(link => link.kind is :double_bracket or link.quoting is :bare)
   }

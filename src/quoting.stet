@@ -4,9 +4,10 @@ import time { Date }
 
 // How a string is written, which decides what it can hold and what its quotes and backslashes mean.
 pub type Quoting =
-  | bare   // Outside YAML.
-  | plain  // In YAML, with no quotes.
-  | block  // In YAML, under a `|` or a `>`, or in a comment.
+  | bare     // Outside YAML.
+  | plain    // In YAML, with no quotes.
+  | tangled  // The same, but YAML reads marks in it that the text around it needs.
+  | block    // In YAML, under a `|` or a `>`, or in a comment.
   | single
   | double
 
@@ -28,6 +29,7 @@ pub fn Quoting.write(self, string: Str) -> Text? {
     :single => string.replace("'", "''")
     :block => string
     :plain => if can_be_plain(string) { string } else { none }
+    :tangled => none
   }
 }
 

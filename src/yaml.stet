@@ -1,18 +1,25 @@
 // Finds the strings in a piece of YAML. People type it by hand, so nothing is refused.
 
-import ./inlines { link_size }
+import ./inlines { Link, link_size }
 import ./line { Line }
 import ./quoting { Quoting }
 import ./span { Span }
 
 // The span leaves out a string's quotes, and a block's `|` or `>`.
-pub data Scalar { quoting: Quoting, span: Span, is_bracketed: Bool = false }
+pub data Scalar {
+  quoting: Quoting,
+  span: Span,
+  is_bracketed: Bool = false,
+  lacks_key: Bool = false,  // It's where a top-level key should be, and has no colon after it.
+}
 
 const blank = ascii_set(" \t")
 const line_break = ascii_set("\r\n")
 const white_space = ascii_set(" \t\r\n")
 const tag_end = ascii_set(" \t\r\n[")  // No tag or anchor takes in a link, as in `![[a]]`.
 const block_option = ascii_set("+-123456789")
+const opener = ascii_set("\{'\"")
+const list_mark = ascii_set("[]\{},:?\t")
 pub const around_key = ascii_set(" \t'\"")
 
 // Returns the scalar's string, or none if it's null.
@@ -34,6 +41,38 @@ pub fn Scalar.is_key(self, note: [u8]) -> Bool {
   after = note[@span.end..].trim_start_chars(around_key)
   after.starts_with(":")
     and (@is_bracketed or is_space_at(after, 1) and @span.of(note).find_in(line_break) is none)
+}
+
+// Given a link in a plain scalar, returns true if the YAML around it needs the marks in its name.
+pub fn Scalar.is_tangled_with(self, link: Link, note: [u8]) -> Bool {
+  proved require @span.end <= note.size and link.is_in(note)
+
+  if link.kind is not :double_bracket { return false }
+
+  // Outside a list, a name's only mark is a colon. That can be all that makes a key of its line.
+  if not @is_bracketed and not @span.of(note).starts_with("[[") {
+    return @lacks_key and key_end(note[link.name.start..link.name.end + 1]) is not none
+  }
+
+  // In `[[{a|b}]]`, the label closes what the name opens, and can't do without that.
+  inside = Span { start: link.name.start, end: link.span.end - 2 }
+  rest = note[link.name.end..inside.end]
+  (rest.find_in(list_mark) is not none or rest.contains(" #"))
+    and leaves_open(note, link.name)
+    and not leaves_open(note, inside)
+}
+
+// Returns true if this text, after a `[[`, opens a brace or a string and doesn't close it.
+fn leaves_open(note: [u8], part: Span) -> Bool {
+  require 2 <= part.start and part.end <= note.size
+
+  if part.of(note).find_in(opener) is none { return false }
+  var open_brackets: Size = 2
+  found = scalars(note, part, :anything, 0, edit open_brackets)
+  open_brackets > 2
+    or found.last() is some(last)
+      and last.quoting is :single | :double
+      and last.span.end == part.end
 }
 
 // Where only a list of strings can be, a colon or a brace is just part of one.
@@ -84,8 +123,12 @@ pub fn scalars(
     } else {
       (quoting, inside, size) = reader.scalar_at(rest.of(note))
       span = rest.part(inside.start, inside.end)
-      reader.found.push(Scalar { quoting, span, is_bracketed: reader.is_bracketed() })
       reader.scalar_column = at - reader.line_start
+
+      // A ` #` in a link makes a comment of the colon after it.
+      lacks_key = reader.scalar_column == margin
+        and (note.get(at + size) != ':' or span.of(note).contains(" #"))
+      reader.found.push(Scalar { quoting, span, is_bracketed: reader.is_bracketed(), lacks_key })
       at += size
     }
   }
@@ -177,7 +220,7 @@ fn Reader.take_mark(edit self, note: [u8], rest: Span) -> Size? {
     '[' | '{' if @can_nest() => @open_brackets += 1
     ']' | '}' if @is_bracketed() and (text[0] == ']' or @can_nest()) => @open_brackets -= 1
     ',' if @is_bracketed() => {}
-    ':' if @can_nest() and @is_bracketed() => {}
+    ':' | '?' if @can_nest() and @is_bracketed() => {}
     ':' if @can_nest() and is_space_at(text, 1) => @parent = @scalar_column
     '?' if @can_nest() and is_space_at(text, 1) => @parent = rest.start - @line_start
     '-' if is_space_at(text, 1) and not @is_bracketed() => @parent = rest.start - @line_start
@@ -204,8 +247,21 @@ fn Reader.scalar_at(self, text: [u8]) -> (Quoting, Span, Size) {
     return (:block, Span { start, end }, end)
   }
 
+  if @can_nest() and joined_links_end(text) is some(end) {
+    return (:tangled, Span { start: 0, end }, end)
+  }
+
   end = @plain_end(text)
   (:plain, Span { start: 0, end }, end)
+}
+
+// Returns the end of some links that YAML takes for one string, as it does `[['a]], [[b']]`.
+fn joined_links_end(text: [u8]) -> Size? {
+  claim if result is some(end) { 1 <= end <= text.size }
+
+  ['[', '[', '"' | '\'', ..] = text else return none
+  close = 2 + closing_quote(text[2..])
+  if close >= try link_size(text) and text[close..] is [_, ']', ']', ..] { close + 3 } else { none }
 }
 
 fn closing_quote(text: [u8]) -> Size {

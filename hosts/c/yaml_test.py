@@ -123,7 +123,8 @@ def try_old_name(entry, name, rest):
 
 
 # The marks in an old name can pair with those after it, or with those in another link.
-OLD_NAMES = ["{b", "{b}", "{b: c", "b, {c", "{b: {c}", '"b', '"b"', "'b", "b: 'c", "b, &d 'c", "Bob's", "b'", "b: c"]
+OLD_NAMES = ["{b", "{b}", "{b: c", "b, {c", "{b: {c}", "?{b", "b: c"]
+OLD_NAMES += ['"b', '"b"', "'b", "b: 'c", "b, &d 'c", "Bob's", "b'"]
 RESTS = ["", "|d", "|d}", "#d}", "|d: [e]}", '|d"', '|{d"', '|d?"', ' #d"', '|d]e"', "|d'", "|d, @e'", "|d, e"]
 for entry in [*UNQUOTED, "See LINK", "up: [[['Tis]], LINK]", "up: [\nLINK\n]"]:
     for name in OLD_NAMES:
@@ -131,7 +132,7 @@ for entry in [*UNQUOTED, "See LINK", "up: [[['Tis]], LINK]", "up: [\nLINK\n]"]:
             is_refused = try_old_name(entry, name, rest)
 
             # Nothing pairs in a sentence, nor if a mark is closed in the name or isn't closed at all.
-            is_loose = entry.startswith("see:") or name in ['{b}', '"b"', "Bob's"] or rest in ["|d", "|d, e"]
+            is_loose = entry.startswith("see:") or name in ["{b}", '"b"', "Bob's"] or rest in ["|d", "|d, e"]
             assert not (is_refused and is_loose and entry in UNQUOTED), (entry, name, rest)
 
 
