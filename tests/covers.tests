@@ -70,6 +70,12 @@ test "a word, a web address, another key or a nested one is no cover" {
   expect index.links("a.md") == [] and index.plan_rename("cat.png", "dog.png").notes == []
 }
 
+test "a number with no quotes is no cover" {
+  text = "---\nup: [[\{a|b}]]\ncover: 9.99\nimage: \"9.99\"\n---\n"
+  broken = index_of(files_of([("\{a.md", ""), ("a.md", text)])).broken_links()
+  expect broken.map(link => (link.kind, link.place.line)) == [(:cover, 4)]
+}
+
 test "a double-bracket link is read as in any other key, and a list isn't read" {
   files = [
     ("img/cat.png", ""),
