@@ -1,6 +1,7 @@
 """Has the small caller, whose path is the argument, give a note odd names, and has PyYAML read the
 front matter that links to it, or has it as a cover."""
 
+import itertools
 import pathlib
 import random
 import re
@@ -175,5 +176,27 @@ for path in paths:
     for quote in ["", "'", '"']:
         if not path.startswith("."):
             try_cover(quote, path)
+
+
+def is_number(value):
+    """PyYAML has the numbers of YAML 1.1, and this pattern has those of 1.2."""
+    is_newer = re.fullmatch(r"[-+]?(\.[0-9]+|[0-9]+\.[0-9]*)([eE][-+]?[0-9]+)?", value)
+    return is_newer or yaml.compose(f"a: {value}").value[0][1].tag.endswith(":float")
+
+
+# Of all the short values that look something like a number, just the strings are covers.
+values = ["".join(marks) for size in range(1, 6) for marks in itertools.product("07._-+e:", repeat=size)]
+values = [value for value in values if "." in value and not re.match(r"e[^:_]*:|.*:$", value)]
+values += [".inf", "-.Inf", "+.INF", ".iNf", ".nan", ".NaN", "-.nan", "1.5E+10", "1_0.5e-3", "1:30:59.5", "1:60.5"]
+lines = [(f"cover: {value}", not is_number(value)) for value in values]
+for value in ["9.99", "-.5", ".inf"]:
+    lines += [(f"image: {form}".replace("@", value), True) for form in ["'@'", '"@"', "!!str @", "&a !!str @", "./@"]]
+    lines += [(f"image: {form}".replace("@", value), False) for form in ["&a @", "!!float @", "@ # !!str"]]
+with tempfile.TemporaryDirectory() as folder:
+    pathlib.Path(folder, "a.md").write_text("\n".join(["---", *(line for line, _ in lines), "---"]))
+    listed = subprocess.run([sys.argv[1], folder, "links", "a.md"], capture_output=True, check=True).stdout
+numbers = {int(link.split(b":")[1]) for link in listed.splitlines()}
+for number, (line, is_cover) in enumerate(lines, 2):
+    assert (number in numbers) == is_cover, line
 
 print("PyYAML read the front matter after each rename.")
