@@ -18,6 +18,8 @@ const line_break = ascii_set("\r\n")
 const white_space = ascii_set(" \t\r\n")
 const tag_end = ascii_set(" \t\r\n[")  // No tag or anchor takes in a link, as in `![[a]]`.
 const block_option = ascii_set("+-123456789")
+const digit = ascii_set("0123456789")
+const in_digits = ascii_set("0123456789_")
 const opener = ascii_set("\{'\"")
 const list_mark = ascii_set("[]\{},:?\t")
 pub const around_key = ascii_set(" \t'\"")
@@ -172,7 +174,7 @@ pub fn margin_of(note: [u8], lines: [Span]) -> Int {
 }
 
 // Given the rest of a line after its key's colon, returns the one string that's there. A tag or an
-// anchor can come before it, and a comment after it.
+// anchor can come before it, and a comment after it. A number such as `9.99` is no string.
 pub fn lone_scalar(note: [u8], value: Span) -> Scalar? {
   require value.end <= note.size
   claim if result is some(scalar) {
@@ -181,12 +183,14 @@ pub fn lone_scalar(note: [u8], value: Span) -> Scalar? {
 
   if not is_space_at(note, value.start) { return none }
   var reader = Reader { shape: :anything, line_start: value.start }, rest = value
+  var can_be_number = true
   loop {
     decreases rest.size()
 
     first = try rest.of(note).first()
     size = reader.take_mark(note, rest) else break
     if first is not ' ' | '\t' | '&' | '!' { return none }
+    if first == '!' { can_be_number = rest.of(note).starts_with("!!float") }
     rest = rest.part(size, rest.size())
   }
 
@@ -196,10 +200,46 @@ pub fn lone_scalar(note: [u8], value: Span) -> Scalar? {
 
   span = rest.part(inside.start, inside.end)
   match quoting {
+    :plain if can_be_number and is_float(span.of(note).trim()) => none
     :plain if text[0] != '*' => Scalar { quoting, span: span.trim(note) }
     :single | :double if inside.end < size => Scalar { quoting, span }
     else => none
   }
+}
+
+// Returns true for a number with a point in it, in YAML 1.1 or 1.2.
+fn is_float(value: [u8]) -> Bool {
+  unsigned = without_sign(value)
+  if unsigned.utf8() is some(".inf" | ".Inf" | ".INF") { return true }
+  if value.utf8() is some(".nan" | ".NaN" | ".NAN") { return true }
+
+  (whole, after) = unsigned.cut('.')
+  rest = after else return false
+  size = rest.skip(0, in_digits)
+  (fraction, exponent) = (rest[..size], rest[size..])
+  starts_well = (if whole.is_empty() { fraction } else { whole }).first() is some('0'..='9')
+  if not starts_well or not (exponent.is_empty() or is_exponent(exponent)) { return false }
+  if whole.skip(0, digit) == whole.size and not fraction.has('_') { return true }
+
+  // Only 1.1 has `1_000.5` and `1:30.5`, and it's stricter about signs.
+  (first, sixties) = whole.cut(':')
+  first.skip(0, in_digits) == first.size
+    and if sixties is some(parts) {
+      exponent.is_empty()
+        and parts.split(':').all(part => part is ['0'..='9'] | ['0'..='5', '0'..='9'])
+    } else {
+      exponent.get(1) is none | some('+' | '-') and not (whole.is_empty() and unsigned != value)
+    }
+}
+
+fn is_exponent(text: [u8]) -> Bool {
+  ['e' | 'E', ..] = text else return false
+  digits = without_sign(text[1..])
+  not digits.is_empty() and digits.skip(0, digit) == digits.size
+}
+
+fn without_sign(number: [u8]) -> [u8] {
+  if number is ['+' | '-', ..] { number[1..] } else { number }
 }
 
 // Returns the size of the blank, comment, tag or mark that `rest` starts with, if there's one.
