@@ -47,6 +47,8 @@ SPEC.md is silent on these. Each has the answer that the library gives today.
 - A line is read from left to right, so a backtick between double brackets opens no code.
 - A link whose heading is missing is listed as broken, but is still a backlink, and a rename keeps it.
 - A heading is matched as it's written, with any marks in it. Of two with one title, the first wins.
+- Where a mention or an underlined heading wraps in a quote, the quote's `>` is no part of it. A `>` that's
+  indented too far to be the quote's is text.
 - `[[name#^id]]` reaches the note, and the id isn't checked.
 - Text from `<code>` to the next `</code>` in its paragraph, heading or table row is code. So is text
   from a `<pre>` that starts a line to the next `</pre>`, however far that is, and even in a quote, a
@@ -118,7 +120,8 @@ SPEC.md is silent on these. Each has the answer that the library gives today.
   one exactly, and other programs open it.
 - A heading that isn't found as it's written is the first with that web form: in lower case, with each
   space made a `-`, and only letters, digits, `-` and `_` kept. A letter keeps its accents and vowel signs.
-  Double-bracket links don't use web forms.
+  Double-bracket links don't use web forms. A heading that wraps in a quote also has the form of its text with the
+  quote's marks, so `#big-plan` reaches `> Big` over `> plan`, as `#bigplan` does.
 - Links of all kinds are listed in order of where they start. A picture's place leaves out its `!`.
 - A label is given as it's written, less the margins of its later lines. A link that's inside more than 32
   pictures is listed with none, since such labels could fill the memory.

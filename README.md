@@ -199,6 +199,7 @@ backward or a text isn't UTF-8.
 | Aliases, links and code in front matter, and that a rename keeps its quotes whole | Known strings, written in each of YAML's styles. Random front matter, which has to read the same however far it's indented (tests/front_matter.tests) |
 | That front matter stays valid YAML, and a cover is a string and its file's path to other programs | PyYAML reads it after renames to and from odd names, and says which values are numbers (hosts/c/yaml_test.py, skipped if there's no PyYAML) |
 | Mentions | Examples, and notes built around known ones (tests/mentions.tests) |
+| Mentions and headings in a quote | Random notes, which have to read the same outside it (tests/quotes.tests) |
 | That the small caller keeps links and saves, or changes nothing | Moves to each kind of path, and a full disk (hosts/c/notes_test.sh). Read-only folders, and a failure or a save at each step (hosts/c/write_test.sh) |
 | The style of a new name, and a link's label | Examples |
 

@@ -309,8 +309,9 @@ export fn Index.unlinked_mentions(self, path: [u8]) -> List<Place> fails Problem
   var found = List<Place>()
   for source, note in @notes {
     if source == target.address.path { continue }
+    text = note.unquoted_text()
     for prose in note.prose {
-      for mention in titles.find(note.text, prose) { found.push(note.place(mention)) }
+      for mention in titles.find(text, prose) { found.push(note.place(mention)) }
     }
   }
 

@@ -11,6 +11,10 @@ pub type Kind = paragraph | heading(u8)
 // A definition can't be in a table's row, or in a heading that's marked by hashes.
 pub data Block { kind: Kind, span: Span, can_define: Bool = false }
 
+// A paragraph that wraps in a quote has the marks of that quote in its span. They're listed here,
+// in order, each with all that's before the text on its line.
+pub data Body { blocks: List<Block>, quote_marks: List<Span> }
+
 // The lines before `end` are indented by `width`, which is no part of their Markdown.
 pub data Margin { width: Int = 0, end: Size = 0 }
 
@@ -29,6 +33,7 @@ fn Paragraph.span(self) -> Span {
 
 type Reader {
   blocks: List<Block> = [],
+  quote_marks: List<Span> = [],
   containers: List<Container> = [],  // The outermost is first.
   quotes: List<Size> = [],           // The positions of the quotes among the containers.
   fence: Fence? = none,
@@ -42,12 +47,15 @@ type Reader {
 
 // Returns true if all that has been read ends by `end`.
 spec fn Reader.is_before(self, end: Int) -> Bool {
-  (every block in @blocks { block.span.end <= end }) and (@paragraph?.last_line.end else 0) <= end
+  (every block in @blocks { block.span.end <= end })
+    and (every mark in @quote_marks { mark.end <= end })
+    and (@paragraph?.last_line.end else 0) <= end
 }
 
 // Returns the blocks of `text[start..]`, in order.
-pub fn read(text: [u8], start: Size, margin: Margin = Margin {}) -> List<Block> {
-  claim every block in result { block.span.end <= text.size }
+pub fn read(text: [u8], start: Size, margin: Margin = Margin {}) -> Body {
+  claim every block in result.blocks { block.span.end <= text.size }
+  claim every mark in result.quote_marks { mark.end <= text.size }
 
   pres = html.Elements(:pre, text, start)
   var reader = Reader {}, at = start, cursor = Cursor(text, Span { start: 0, end: 0 })
@@ -79,7 +87,7 @@ pub fn read(text: [u8], start: Size, margin: Margin = Margin {}) -> List<Block> 
   }
 
   reader.end_paragraph()
-  reader.blocks
+  Body { blocks: reader.blocks, quote_marks: reader.quote_marks }
 }
 
 fn line_within(text: [u8], span: Span, margin: Margin) -> Line {
@@ -152,6 +160,10 @@ fn Reader.add_text(edit self, line: Line, span: Span, depth: Size) {
   }
 
   if @paragraph is some(open) and continues_paragraph(line) {
+    if @quotes.first() is some(outermost) and outermost < depth {
+      @quote_marks.push(span.part(0, line.at))
+    }
+
     @paragraph = Paragraph { above: open.span(), last_line: rest, has_bar: line.rest().has('|') }
     return
   }

@@ -1,6 +1,6 @@
 // Shows a paragraph as its text, and a heading with its level in front.
 fn outline(text: Str) -> List<Text> {
-  read(text, 0).map(block => match block.kind {
+  read(text, 0).blocks.map(block => match block.kind {
     :paragraph => block.span.text_in(text)
     :heading(level) => "h{level} {block.span.text_in(text)}"
   })
@@ -95,7 +95,7 @@ test "a bar makes no table without a divider, so code can go on to a line that s
 
 test "blocks are in order and inside any text" (text: List<u8>) {
   var end = 0
-  for block in read(text, 0) {
+  for block in read(text, 0).blocks {
     expect end <= block.span.start and block.span.end <= text.size
     end = block.span.end
   }

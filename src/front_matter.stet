@@ -158,7 +158,7 @@ fn passages_in(text: [u8], entry: Span, scalars: [Scalar]) -> List<Span> {
     passages.append(Span { start: at, end: span.start }.lines(text))
     if scalar.quoting is :block {
       margin = Margin { width: margin_of(span.of(text)), end: span.end }
-      markdown = blocks.read(text[..span.end], span.start, margin)
+      markdown = blocks.read(text[..span.end], span.start, margin).blocks
       passages.append(markdown.map(block => block.span))
     } else {
       passages.push(span)

@@ -28,6 +28,7 @@ pub type Note {
   pub readonly aliases: List<Text>,
   pub readonly links: List<KeyedLink>,
   pub readonly prose: List<Span>,
+  quote_marks: List<Span>,
   titles: List<(u8, Span)>,
   first_titles: Map<Text, Span>,  // By heading key.
   web_titles: Map<Text, Span>,    // By web key, if there are more than a few.
@@ -36,6 +37,7 @@ pub type Note {
   // All that was found is inside the text.
   claim every link in @links { link.parts.is_in(@text) }
   claim every span in @prose { span.end <= @text.size }
+  claim every mark in @quote_marks { mark.end <= @text.size }
   claim every title in @titles { title.1.end <= @text.size }
 
   // The aliases and links are those that the text and the path give.
@@ -50,10 +52,16 @@ pub type Note {
 const few = 16
 
 // What a note's text says, wherever the note is.
-type Outline { aliases: List<Text>, found: inlines.Found, titles: List<(u8, Span)> }
+type Outline {
+  aliases: List<Text>,
+  found: inlines.Found,
+  titles: List<(u8, Span)>,
+  quote_marks: List<Span>,
+}
 
 fn Outline.new(text: [u8]) -> Outline {
   claim result.found.is_in(text) and every title in result.titles { title.1.end <= text.size }
+  claim every mark in result.quote_marks { mark.end <= text.size }
 
   front = front_matter.read(text)
   var found = inlines.Found {}, titles = List<(u8, Span)>()
@@ -63,10 +71,10 @@ fn Outline.new(text: [u8]) -> Outline {
   has_markdown = markdown_links.could_be_in(text)
   var ids = markdown_links.Ids()
   if has_markdown {
-    for block in body { ids.extend(markdown_links.ids_in(text, block)) }
+    for block in body.blocks { ids.extend(markdown_links.ids_in(text, block)) }
   }
 
-  for block in body {
+  for block in body.blocks {
     invariant found.is_in(text) and every title in titles { title.1.end <= text.size }
 
     links = if has_markdown { markdown_links.find(text, block, ids) } else { [] }
@@ -87,19 +95,19 @@ fn Outline.new(text: [u8]) -> Outline {
     found.links.sort_by(link => link.span.start)
   }
 
-  Outline { aliases: front.aliases, found, titles }
+  Outline { aliases: front.aliases, found, titles, quote_marks: body.quote_marks }
 }
 
 // Any bytes are a note, since one that was left out would keep its old links through a rename.
 pub fn Note.new(path: Str, take text: List<u8>) -> Note {
   claim result.address.path == path and result.text == old text
 
-  Outline { aliases, found, titles } = Outline(text)
+  Outline { aliases, found, titles, quote_marks } = Outline(text)
   var first_titles = Map<Text, Span>(), web_titles = Map<Text, Span>()
   for (_, span) in titles {
-    title = span.text_in(text)
-    _ = first_titles.get_or_insert(names.heading_key(title), span)
-    if titles.size > few { _ = web_titles.get_or_insert(names.web_key(title), span) }
+    _ = first_titles.get_or_insert(names.heading_key(span.text_without(quote_marks, text)), span)
+    if titles.size <= few { continue }
+    for key in web_keys(span, quote_marks, text) { _ = web_titles.get_or_insert(key, span) }
   }
 
   Note {
@@ -107,12 +115,23 @@ pub fn Note.new(path: Str, take text: List<u8>) -> Note {
     aliases,
     links: found.links.map(parts => KeyedLink(parts, text, path)),
     prose: found.prose,
+    quote_marks,
     titles,
     first_titles,
     web_titles,
     line_starts: line_starts(text),
     text,
   }
+}
+
+// Programs differ on whether a line break becomes a `-`. In a quote, the space after each `>` gives
+// the title a second web form, in which it does.
+fn web_keys(title: Span, quote_marks: [Span], text: [u8]) -> List<Text> {
+  require title.end <= text.size
+
+  unquoted = title.text_without(quote_marks, text)
+  if unquoted.size == title.size() { return [names.web_key(unquoted)] }
+  [names.web_key(unquoted), names.web_key(title.text_in(text))]
 }
 
 pub fn KeyedLink.new(parts: inlines.Link, text: [u8], path: Str) -> KeyedLink {
@@ -238,8 +257,21 @@ pub fn Note.place(self, span: Span) -> Place {
   Place { path: @address.path, line, span }
 }
 
+// Returns the text with spaces for the marks of its quotes, where a paragraph wraps in one.
+pub fn Note.unquoted_text(self) -> List<u8> {
+  claim result.size == @text.size
+
+  var text = copy @text
+  for mark in @quote_marks { text[mark.start..mark.end].fill(' ') }
+  text
+}
+
 pub fn Note.headings(self) -> List<Heading> {
-  @titles.map(((level, span)) => Heading { level, title: span.text_in(@text), place: @place(span) })
+  @titles.map(((level, span)) => Heading {
+    level,
+    title: span.text_without(@quote_marks, @text),
+    place: @place(span),
+  })
 }
 
 pub fn Note.find_heading(self, title: Str, kind: inlines.LinkKind) -> Place? {
@@ -249,5 +281,5 @@ pub fn Note.find_heading(self, title: Str, kind: inlines.LinkKind) -> Place? {
   if @first_titles.get(key) is some(span) { return @place(span) }
   if kind is :double_bracket { return none }
   if @titles.size > few { return @place(try @web_titles.get(key)) }
-  @place((try @titles.first_where(((_, span)) => names.web_key(span.text_in(@text)) == key)).1)
+  @place((try @titles.first_where(((_, span)) => web_keys(span, @quote_marks, @text).has(key))).1)
 }
