@@ -1,9 +1,7 @@
 # Notes
 
 ## Open questions
-SPEC.md is silent on these. Each has the answer that the library gives today.
-- **Is there a cover in front matter that's all between braces, as JSON is, or whose first key has a link
-  in it?** There isn't, just as there are no aliases, so a rename leaves it behind.
+There are none.
 
 ## Rules that must always hold
 1. After a rename's edits are applied, every link that worked still reaches the same file, even a cover, or
@@ -139,6 +137,7 @@ SPEC.md is silent on these. Each has the answer that the library gives today.
   the key's line, with or without quotes. A comment, a tag or an anchor is no part of it.
 - A number with no quotes isn't a string, unless a tag such as `!!str` makes it one. A number is what YAML 1.1 or
   1.2 takes for one, so `9.99`, `1.5e3` and `1:30.5` are no covers, and `1.2.3` is.
+- There's no cover in front matter that's all between braces, as JSON is, or whose first key has a link in it.
 - The key can be in quotes, and can come twice. It's top-level if it's at the front matter's margin.
 - It counts only if its last part has a `.`, it has no scheme, and it doesn't start with `//`. It doesn't
   count if it has a double-bracket link in it, is all quoted as code, or is a YAML `*alias`.

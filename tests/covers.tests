@@ -70,6 +70,20 @@ test "a word, a web address, another key or a nested one is no cover" {
   expect index.links("a.md") == [] and index.plan_rename("cat.png", "dog.png").notes == []
 }
 
+test "there's no cover between braces, or under a first key that has a link in it" {
+  lines = each(
+    `{"cover": "cat.png"}`,
+    `{"cover":"cat.png"}`,
+    "\{\ncover: cat.png\n}",
+    "[[Ann]]: hello\ncover: cat.png",
+    "At 10:30 with [[Ann]]: tea\ncover: cat.png",
+  )
+
+  text = "---" + "\n{lines}".replace("\n", each("\n", "\n  ")) + "\n---\n"
+  index = index_of(files_of([("cat.png", ""), ("a.md", text[..])]))
+  expect index.backlinks("cat.png") == [] and index.plan_rename("cat.png", "dog.png").notes == []
+}
+
 test "a number with no quotes is no cover" {
   text = "---\nup: [[\{a|b}]]\ncover: 9.99\nimage: \"9.99\"\n---\n"
   broken = index_of(files_of([("\{a.md", ""), ("a.md", text)])).broken_links()
