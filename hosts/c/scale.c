@@ -176,6 +176,10 @@ static const char *hostile[][3] = {
     {"[a](", "\\", "%)"},                         {"[a](b)", "[a](`[[x|`", "]]"},
     {"---\n", "cover: x.md\n", "image: 'a.b'\n"}, {"---\ncover: ", "&a ", "[`<code>./"},
     {"---\n", "cover: a.b\n", "\n# c\n"},
+    {"---\n", "  a: [\n", "  'b', c\n"},          {"---\na: [", "[['x]], ", "[[{x|y}]], "},
+    {"---\na: b\nc", " [[x: y]]", " "},           {"---\na: [", "[[\"x]], ", "\\\""},
+    {"", "> <!--\n\n", "<script>\n[a]\n"},        {"<style>", "\n\n<b>", "\n<!---->\n[a]: b"},
+    {"", "> a\n> b\n> =\n", "> c\n"},
 };
 
 static void try_hostile_note(const char *const pieces[3]) {
