@@ -84,7 +84,7 @@ type Reader {
   shape: Shape,
   found: List<Scalar> = [],
   open_brackets: Size = 0,
-  line_start: Int,
+  line_start: Size,
   scalar_column: Int = 0,
 
   // The column of the last dash or key. A string goes on over the lines that start after it.
@@ -109,7 +109,7 @@ pub fn scalars(
   margin: Size,
   edit open_brackets: Size,
 ) -> List<Scalar> {
-  require open_brackets <= value.start and value.end <= note.size
+  require margin <= value.start and open_brackets <= value.start and value.end <= note.size
   claim are_in_order(result, value.start, value.end) and open_brackets <= value.end
 
   var reader = Reader { shape, open_brackets, line_start: value.start - margin, parent: margin }
