@@ -301,7 +301,10 @@ fn joined_links_end(text: [u8]) -> Size? {
 
   ['[', '[', '"' | '\'', ..] = text else return none
   close = 2 + closing_quote(text[2..])
-  if close >= try link_size(text) and text[close..] is [_, ']', ']', ..] { close + 3 } else { none }
+  last_link = try text[..close].find_last_bytes("[[")
+  end = last_link + try link_size(text[last_link..])
+  if last_link == 0 or end <= close { return none }
+  if text.get(text.skip(close + 1, blank)) is some(']' | ',' | ':') { end } else { none }
 }
 
 fn closing_quote(text: [u8]) -> Size {

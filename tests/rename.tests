@@ -94,6 +94,13 @@ test "a rename is refused if the old name opens a brace that its label closes" {
   })
 }
 
+test "so it is if the name is in a string that runs from one link to another" {
+  (first, second) = each(("'a", "b'"), ("'a", "b', c"), (`"a`, `b" : c`))
+  text = "---\nup: [[[{first}]], [[{second}]]]\n---\n"
+  index = index_of(files_of([("a.md", text[..]), ("{second}.md"[..], "")]))
+  expect index.plan_rename("{second}.md", "d.md") fails :needs_quotes(_)
+}
+
 test "a block, a comment or quotes after a tag can hold a name that a bare link can't" {
   entry =
     each("a: |\n  [[@]]", "a: b # [[@]]", "# [[@]]\na: b", "a: !!str '[[@]]'", "a: b\n? '[[@]]'")
