@@ -279,6 +279,7 @@ export fn Index.broken_links(self) -> List<Link> {
 
   var found = List<Link>()
   for _, note in @notes {
+    // Nothing is listed but the notes' own broken links.
     invariant every link in found { link.destination.is_broken() and @is_found(link) }
 
     // The notes that are done have had their strays listed.

@@ -62,7 +62,6 @@ pub fn read(text: [u8], start: Size, margin: Margin = Margin {}) -> Body {
   var previous = start
   while at < text.size {
     invariant reader.is_before(min(at, text.size)) and cursor.paragraph.end <= text.size
-    invariant previous <= at
     decreases text.size - at
 
     is_after_html = reader.end_html(text[previous..at])

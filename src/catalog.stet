@@ -415,6 +415,7 @@ fn level_at(holders: [Address], start: Size, from: Address) -> (Size, Size) {
   prove every j in cut..end {
     every i in cut..j { from.distance_to(holders[i]) <= from.distance_to(holders[j]) }
   } by {
+    // Of two folders that sort after the link's own, the earlier shares at least as much with it.
     names.nearer_in_order(from.folder_key, holders[i].folder_key, holders[j].folder_key)
   }
 

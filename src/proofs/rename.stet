@@ -77,6 +77,8 @@ proof fn no_edits_are_enough(change: Change, note: Note, address: Address) {
 
   // With no edits the text is the same, so it's read the same at the new path.
   prove edits.edited_text(note.text, []) == note.text
+
+  // So any note with that path and text keeps this one's links.
   prove every other: Note {
     if other.address.path == address.path and other.text == note.text { change.keeps(note, other) }
   } by {
