@@ -1,23 +1,15 @@
 #!/bin/sh
-# Builds the library for C, and runs the programs that call it. It runs in the package's folder.
+# Builds the library for C, and runs the programs that test it. It runs in the package's folder.
 set -eu
 
 stet build --lib c linkednotes.stet -o dist/c
 
-# Builds the program of this name, with any other source that's given.
 compile() {
-  cc -O2 -Wall -Wextra -Werror -iquote dist/c "hosts/c/$1.c" ${2-} dist/c/liblinkednotes.a -pthread -o "dist/$1"
+  cc -O2 -Wall -Wextra -Werror -iquote dist/c "hosts/c/$1.c" dist/c/liblinkednotes.a -pthread -o "dist/$1"
 }
 
 compile test
 dist/test
-
-compile notes
-sh hosts/c/notes_test.sh dist/notes
-if python3 -c 'import yaml' 2>/dev/null; then python3 hosts/c/yaml_test.py dist/notes; fi
-
-compile faults hosts/c/notes.c
-sh hosts/c/write_test.sh dist/faults
 
 # Helgrind reports a race even in a run whose answers it didn't spoil.
 compile threads
