@@ -1,8 +1,4 @@
-fn index_of(files: [(Str, Str)]) -> Index {
-  var index = Index()
-  for (path, text) in files { index.put(path, text) }
-  index
-}
+import ./tests/helpers { index_of }
 
 fn place(path: Str, line: Size, start: Size, end: Size) -> Place {
   Place { path, line, span: Span { start, end } }

@@ -1,14 +1,14 @@
 // Builds notes in which it's known what is code, wherever that depends on more than backticks.
 
 import random
-import ./helpers { files_of, index_of }
+import ./helpers { index_with }
 import ./samples { pick }
 
 // The lines that have each link and each mention of Old.md, and the headings' titles.
 data Reading { links: List<Size>, mentions: List<Size>, headings: List<Text> }
 
 fn reading(text: Str) -> Reading {
-  index = index_of(files_of([("a.md", text), ("Old.md", "")]))
+  index = index_with(text, ["Old.md"])
   Reading {
     links: index.backlinks("Old.md").map(link => link.place.line),
     mentions: index.unlinked_mentions("Old.md").map(place => place.line),
@@ -108,7 +108,7 @@ test "just what's between a <code> or a <pre> and its end is code" (seed: u32) {
   body = "{blocks.join("\n\n")}\n\n<pre>\n[[real]]"
   text = start + body.replace("\n", pick(edit rng, ["\n", "\r\n"]) + margin)
 
-  index = index_of(files_of([("a.md", text), ("Old.md", "")]))
+  index = index_with(text, ["Old.md"])
   expect index.links("a.md").map(link => link.place.span.start) == text.find_all_bytes("[[real")
   expect index.headings("a.md").size == blocks.count(block => block.starts_with("#"))
   expect index.unlinked_mentions("Old.md") == []

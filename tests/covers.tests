@@ -1,7 +1,7 @@
 // The pictures that front matter names as `cover` or `image`, in lists and through renames.
 
 import linkednotes { Link, Place, Plan, Span }
-import ./helpers { files_of, index_of, renamed }
+import ./helpers { index_of, index_of_files, index_with, renamed }
 
 fn edit_count(plan: Plan) -> Int { plan.notes.sum(note => note.edits.size) }
 
@@ -12,7 +12,7 @@ const trip = [
 ]
 
 test "a cover is listed among a note's links, and is its picture's backlink" {
-  index = index_of(files_of(trip))
+  index = index_of(trip)
   links = index.links("trip/a.md")
   expect links.size == 2 and links[1].kind is :double_bracket and links[1].name == "b"
   expect links[0] == Link {
@@ -30,7 +30,7 @@ test "a cover is listed among a note's links, and is its picture's backlink" {
 test "a cover follows its picture, and needs no edit if they move together" {
   expect renamed(trip, "trip/img/cat.png", "pics/my cat.png").get("trip/a.md")
     == "---\ntitle: Trip\ncover: ../pics/my cat.png # summer\n---\n[[b]]"
-  expect index_of(files_of(trip)).plan_folder_rename("trip", "2027/trip").notes == []
+  expect index_of(trip).plan_folder_rename("trip", "2027/trip").notes == []
 }
 
 test "moving a note edits its covers as it does its addresses" {
@@ -38,14 +38,14 @@ test "moving a note edits its covers as it does its addresses" {
     ("cat.png", ""),
     ("a.md", "---\ncover: \"./cat.png\"\nimage: /cat.png\n---\n![](cat.png)"),
   ]
-  expect edit_count(index_of(files_of(files)).plan_rename("a.md", "old/a.md")) == 2
+  expect edit_count(index_of(files).plan_rename("a.md", "old/a.md")) == 2
   expect renamed(files, "a.md", "old/a.md").get("old/a.md")
     == "---\ncover: \"../cat.png\"\nimage: /cat.png\n---\n![](../cat.png)"
 }
 
 test "a cover is read and written letter for letter" {
   files = [("my cat.png", ""), ("a.md", "---\ncover: my%20cat.png\nimage: my cat.png\n---\n")]
-  index = index_of(files_of(files))
+  index = index_of(files)
   expect index.broken_links().map(link => link.place.line) == [2]
 
   plan = index.plan_rename("my cat.png", "my%20cat.png")
@@ -56,7 +56,7 @@ test "a cover is read and written letter for letter" {
 
 test "a cover starts from its own folder, and stays exact" {
   files = [("cat.png", ""), ("work/a.md", "---\ncover: cat.png\nimage: ../cat.png\n---\n")]
-  index = index_of(files_of(files))
+  index = index_of(files)
   expect index.links("work/a.md").map(link => link.destination) == [:missing_note, :note("cat.png")]
   expect edit_count(index.plan_rename("cat.png", "Cat.png")) == 1
   expect renamed(files, "cat.png", "Cat.png").get("work/a.md")
@@ -66,7 +66,7 @@ test "a cover starts from its own folder, and stays exact" {
 test "a word, a web address, another key or a nested one is no cover" {
   text = "---\ncover: hardback\nimage: https://example.org/cat.png\nbanner: cat.png\n"
     + "book:\n  cover: cat.png\n---\ncover: cat.png"
-  index = index_of(files_of([("cat.png", ""), ("a.md", text)]))
+  index = index_with(text, ["cat.png"])
   expect index.links("a.md") == [] and index.plan_rename("cat.png", "dog.png").notes == []
 }
 
@@ -80,13 +80,13 @@ test "there's no cover between braces, or under a first key that has a link in i
   )
 
   text = "---" + "\n{lines}".replace("\n", each("\n", "\n  ")) + "\n---\n"
-  index = index_of(files_of([("cat.png", ""), ("a.md", text[..])]))
+  index = index_with(text, ["cat.png"])
   expect index.backlinks("cat.png") == [] and index.plan_rename("cat.png", "dog.png").notes == []
 }
 
 test "a number with no quotes is no cover" {
   text = "---\nup: [[\{a|b}]]\ncover: 9.99\nimage: \"9.99\"\n---\n"
-  broken = index_of(files_of([("\{a.md", ""), ("a.md", text)])).broken_links()
+  broken = index_with(text, ["\{a.md"]).broken_links()
   expect broken.map(link => (link.kind, link.place.line)) == [(:cover, 4)]
 }
 
@@ -95,7 +95,7 @@ test "a double-bracket link is read as in any other key, and a list isn't read" 
     ("img/cat.png", ""),
     ("a.md", "---\ncover: \"[[cat.png]]\"\nimage: [img/cat.png]\n---\n"),
   ]
-  index = index_of(files_of(files))
+  index = index_of(files)
   expect index.links("a.md").map(link => link.kind) == [:double_bracket]
   expect edit_count(index.plan_rename("img/cat.png", "img/dog.png")) == 1
   expect renamed(files, "img/cat.png", "img/dog.png").get("a.md")
@@ -113,16 +113,16 @@ test "a rename writes a path with the escapes of its quotes" {
 
 test "a rename that would spoil the YAML is refused, until the cover is in double quotes" {
   to = each("a #1.png", "Dune: Two/a.png", "a\n.png")
-  index = index_of(files_of([("a.png", ""), ("n.md", with_cover("/a.png")[..])]))
+  index = index_of([("a.png", ""), ("n.md", with_cover("/a.png")[..])])
   expect index.plan_rename("a.png", to) fails :needs_quotes(Place { path: "n.md", line: 2, .. })
 
   files = renamed([("a.png", ""), ("n.md", with_cover(`"/a.png"`)[..])], "a.png", to)
-  expect index_of(files).links("n.md").map(link => link.name) == ["/{to}"]
+  expect index_of_files(files).links("n.md").map(link => link.name) == ["/{to}"]
 }
 
 test "a rename is refused if the new path would be no cover" {
   to = each("cat", "v1.2/cat", "[[b]].png")
-  index = index_of(files_of([("a.png", ""), ("n.md", with_cover(each("a.png", `"a.png"`))[..])]))
+  index = index_of([("a.png", ""), ("n.md", with_cover(each("a.png", `"a.png"`))[..])])
   expect index.plan_rename("a.png", to) fails :unlinkable(_)
 }
 
@@ -130,6 +130,6 @@ test "a link in a cover's comment is renamed too, and isn't hidden by the new pa
   files = [("a.png", ""), ("n.md", with_cover("a.png # [[/a.png]] `")[..])]
   expect renamed(files, "a.png", "b.png").get("n.md") == with_cover("b.png # [[/b.png]] `")
 
-  index = index_of(files_of([("a.png", ""), ("n.md", with_cover("a.png # [[n]] `")[..])]))
+  index = index_of([("a.png", ""), ("n.md", with_cover("a.png # [[n]] `")[..])])
   expect index.plan_rename("a.png", "b`.png") fails :failed_check("n.md")
 }

@@ -1,7 +1,7 @@
 // Builds notes in which it's known which lines are definitions: those that say `yes`, and not `no`.
 
 import random
-import ./helpers { files_of, index_of }
+import ./helpers { link_names }
 import ./samples { pick }
 
 const html = [
@@ -49,20 +49,16 @@ test "a definition counts on the line after some HTML ends, and not in a paragra
   (start, margin) = [("", ""), ("> ", "> "), ("- ", "  "), ("[^1]: ", "    ")][rng.below(4)]
   body = List.filled_by(1 + rng.below(3), _ => any_block(edit rng)).join("\n\n")
   text = start + body.replace("\n", pick(edit rng, ["\n", "\r\n"]) + margin)
-  expect names_in(text) == List.filled(text.count("yes"), "yes")
+  expect link_names(text) == List.filled(text.count("yes"), "yes")
 }
 
 test "what's indented under some HTML is code, and no definition" {
   (start, end) = html[each(0..4)]
-  expect names_in("{start}{end}\n    [a]: no") == []
-}
-
-fn names_in(text: Str) -> List<Text> {
-  index_of(files_of([("a.md", text)])).links("a.md").map(link => link.name)
+  expect link_names("{start}{end}\n    [a]: no") == []
 }
 
 test "a definition can follow an HTML comment" {
   above = each("<!-- a -->", "a\n<!--\nb -->", "<!--\n\na\n-->", "<!-- a -->\n[a\nb]: c")
-  expect names_in("{above}\n[c]: d") == ["d"]
-  expect names_in(each("a <!-- b -->", "a --> b", "<!-- a", "<!-- a -->\nb") + "\n[c]: d") == []
+  expect link_names("{above}\n[c]: d") == ["d"]
+  expect link_names(each("a <!-- b -->", "a --> b", "<!-- a", "<!-- a -->\nb") + "\n[c]: d") == []
 }

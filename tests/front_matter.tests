@@ -2,7 +2,7 @@
 
 import linkednotes { explain }
 import random
-import ./helpers { carry_out, files_of, index_of, renamed }
+import ./helpers { carry_out, files_of, index_of, index_of_files, index_with, link_names, renamed }
 import ./samples { pick }
 
 type Style = plain | single | double | folded
@@ -92,7 +92,7 @@ test "a note's aliases are just the strings under its alias keys" (seed: u32) {
   }
 
   text = front_matter(edit rng, entries)
-  expect index_of(files_of([("a.md", text)])).aliases("a.md") == aliases
+  expect index_with(text).aliases("a.md") == aliases
 }
 
 // Each has a link that's real, a link that's quoted as code, or neither.
@@ -115,8 +115,7 @@ fn any_markdown(edit rng: random.Rng) -> Text {
 }
 
 fn expect_only_real_links(text: Str) {
-  links = index_of(files_of([("a.md", text)])).links("a.md")
-  expect links.map(link => link.name) == List.filled(text.count("[[real]]"), "real")
+  expect link_names(text) == List.filled(text.count("[[real]]"), "real")
 }
 
 test "Markdown after a horizontal rule is read as it is after a blank line" (seed: u32) {
@@ -124,7 +123,7 @@ test "Markdown after a horizontal rule is read as it is after a blank line" (see
   rest = "{any_markdown(edit rng)}\n\n---\n{any_markdown(edit rng)}"
   expect_only_real_links("---\n{rest}")
 
-  index = index_of(files_of([("a.md", "---\n{rest}"), ("b.md", "   \n{rest}")]))
+  index = index_of([("a.md", "---\n{rest}"), ("b.md", "   \n{rest}")])
   expect index.headings("a.md").map(it => it.place.span)
     == index.headings("b.md").map(it => it.place.span)
 }
@@ -133,7 +132,7 @@ test "a time or a web address under a horizontal rule is no key" {
   first = each("Call at 10:30", "https://example.org/talk")
   text = "---\n{first}\n\n# Agenda\n\n![](cat.png)\n\n    [[Old]]\n\n---\nMore\n"
   files = [("cat.png", ""), ("Old.md", ""), ("a.md", text[..])]
-  index = index_of(files_of(files))
+  index = index_of(files)
   expect index.links("a.md").map(link => link.name) == ["cat.png"]
   expect index.headings("a.md").map(it => (it.title, it.place.line)) == [("Agenda", 4)]
   expect renamed(files, "cat.png", "dog.png").get("a.md") == text.replace("cat.png", "dog.png")
@@ -152,7 +151,7 @@ test "under a rule, a line with no key starts Markdown, whatever colons it has" 
   first = pick(edit rng, ["", "\n", "# Title\n", " "]) + any_keyless(edit rng)
   next = pick(edit rng, ["", "\nRoom: 4", "\n  Room: 4", "\nalias: x\ncover: a.png"])
   rest = "{first}{next}\n\n# Plan\n\n![](a.png)\n\n{any_markdown(edit rng)}\n\n---\n"
-  index = index_of(files_of([("a.md", "---\n{rest}"), ("b.md", "   \n{rest}")]))
+  index = index_of([("a.md", "---\n{rest}"), ("b.md", "   \n{rest}")])
   expect index.aliases("a.md") == []
   expect index.links("a.md").map(it => it.place.span)
     == index.links("b.md").map(it => it.place.span)
@@ -166,7 +165,7 @@ test "a key ends at the first colon that has a blank or the line's end after it"
   var entries: List<Text> = ["{key}:{after}[[real]]", "alias: Trip"]
   rng.shuffle(edit entries)
   text = front_matter(edit rng, entries)
-  expect index_of(files_of([("a.md", text)])).aliases("a.md") == ["Trip"]
+  expect index_with(text).aliases("a.md") == ["Trip"]
   expect_only_real_links(text)
 }
 
@@ -184,7 +183,7 @@ test "front matter can have all of its keys indented" {
   text = "---\n  aliases:\n    - Voyage\n  up: \"[[Old]]\"\n  cover: cat.png\n"
     + "  tags:\n    - travel\n---\n"
   files = [("cat.png", ""), ("Old.md", ""), ("a.md", text[..])]
-  index = index_of(files_of(files))
+  index = index_of(files)
   expect index.aliases("a.md") == ["Voyage"] and index.links("a.md").size == 2
   expect renamed(files, "Old.md", "New.md").get("a.md") == text.replace("[[Old]]", "[[New]]")
   expect renamed(files, "cat.png", "dog.png").get("a.md") == text.replace("cat.png", "dog.png")
@@ -192,7 +191,7 @@ test "front matter can have all of its keys indented" {
 
 test "indented aliases needn't come first, and can't be nested" {
   text = "---\n  title: Trip\n  aliases: [Voyage]\n  book:\n    aliases: [Tour]\n---\n"
-  expect index_of(files_of([("a.md", text)])).aliases("a.md") == ["Voyage"]
+  expect index_with(text).aliases("a.md") == ["Voyage"]
 }
 
 const note_names = ["Old", "Bob's", "it''s", "'Tis", `"Big" one`, `a\t`, `a\\b`, "Café 🌱"]
@@ -240,7 +239,7 @@ test "a link in any string is read as YAML has it, and a rename writes it so" (s
   [from, to] = rng.sample(note_names, 2) else panic("there are enough")
   note = any_linking_note(edit rng)
   var files = files_of([("a.md", filled_in(note, from, from)), ("{from}.md", "# {from}")])
-  var index = index_of(files)
+  var index = index_of_files(files)
 
   links = index.backlinks("{from}.md")
   expect links.size == 4 and links.all(link => link.destination is :heading(_))
@@ -283,7 +282,7 @@ fn any_entry(edit rng: random.Rng) -> Text {
 fn reading_of(lines: Str, margin: Str, new_path: Str) -> List<Text> {
   var files = files_of([("Old.md", "")])
   files["a.md"] = "---" + "\n{lines}".replace("\n", "\n{margin}") + "\n---\n\n    [[Old]]"
-  var index = index_of(files)
+  var index = index_of_files(files)
   found = index.aliases("a.md")
     + index.links("a.md").map(link => "{link.kind} to {link.name} on line {link.place.line}")
 
@@ -306,7 +305,7 @@ test "a fence at the margin of indented keys makes Markdown of them" {
 
 test "a bracket that closes left of the keys doesn't move their margin" {
   text = "---\n  aliases: [\n    Voyage\n]\n  up: '[[Old]]'\n  cover: cat.png\n---\n"
-  index = index_of(files_of([("a.md", text)]))
+  index = index_with(text)
   expect index.aliases("a.md") == ["Voyage"]
   expect index.links("a.md").map(link => link.name) == ["Old", "cat.png"]
 }

@@ -1,4 +1,4 @@
-import linkednotes { Destination, Index, Plan, apply_edits }
+import linkednotes { Destination, Index, Link, Plan, apply_edits }
 
 // The caller's own files: each note's text, by its path.
 pub type Files = Map<Text, Text>
@@ -9,11 +9,24 @@ pub fn files_of(pairs: [(Str, Str)]) -> Files {
   files
 }
 
-pub fn index_of(files: Files) -> Index {
+pub fn index_of_files(files: Files) -> Index {
   var index = Index()
   for path, text in files { index.put(path, text) }
   index
 }
+
+pub fn index_of(pairs: [(Str, Str)]) -> Index { index_of_files(files_of(pairs)) }
+
+// Returns an index in which a.md has this text, and the other files are empty.
+pub fn index_with(text: Str, others: [Str] = []) -> Index {
+  var index = Index()
+  for path in others { index.put(path, "") }
+  index.put("a.md", text)
+  index
+}
+
+pub fn links_of(text: Str) -> List<Link> { index_with(text).links("a.md") }
+pub fn link_names(text: Str) -> List<Text> { links_of(text).map(link => link.name) }
 
 pub fn note_of(destination: Destination) -> Text? {
   match destination {
@@ -42,7 +55,7 @@ pub fn carry_out(plan: Plan, edit files: Files, edit index: Index) {
 }
 
 pub fn renamed(pairs: [(Str, Str)], from: Str, to: Str) -> Files {
-  var files = files_of(pairs), index = index_of(files)
+  var files = files_of(pairs), index = index_of_files(files)
   carry_out(index.plan_rename(from, to), edit files, edit index)
   files
 }

@@ -1,13 +1,13 @@
 // Markdown's own links and pictures, in lists and through renames.
 
 import linkednotes { Destination, Link, Move, Place, Plan, Span }
-import ./helpers { Files, carry_out, files_of, index_of, note_of, renamed }
-
-fn links_of(text: Str) -> List<Link> { index_of(files_of([("a.md", text)])).links("a.md") }
+import ./helpers {
+  carry_out, files_of, index_of, index_of_files, index_with, link_names, links_of, renamed,
+}
 
 test "Markdown links are listed among the others, and start from their own folder" {
   text = "[the plan](../Plan.md \"Goals\") ![](img/my%20cat.png) [[Plan]] `[no](../Plan.md)` [near](Plan.md)"
-  index = index_of(files_of([("Plan.md", ""), ("work/img/my cat.png", ""), ("work/a.md", text)]))
+  index = index_of([("Plan.md", ""), ("work/img/my cat.png", ""), ("work/a.md", text)])
   links = index.links("work/a.md")
   expect links.map(link => (link.kind, link.label, link.name, link.destination)) == [
     (:markdown, "the plan", "../Plan.md", :note("Plan.md")),
@@ -30,7 +30,7 @@ test "a label is given without its margins, and comes before the links in it" {
 test "moving a note edits its own addresses, and lists those that start to work" {
   text = "[![cat](img/cat.png)](./b.md) [top](/b.md) [me](#t) [gone](c.md)\n\n# T\n"
   files = [("img/cat.png", ""), ("b.md", ""), ("old/c.md", ""), ("a.md", text)]
-  plan = index_of(files_of(files)).plan_rename("a.md", "old/a.md")
+  plan = index_of(files).plan_rename("a.md", "old/a.md")
   expect plan.notes.map(note => note.edits.size) == [2]
   expect plan.newly_working == [Place { path: "a.md", line: 1, span: Span { start: 52, end: 64 } }]
   expect renamed(files, "a.md", "old/a.md").get("old/a.md")
@@ -44,7 +44,7 @@ test "a folder's rename edits the addresses that go into it or out of it" {
     ("trip/img/m.png", ""),
   ])
 
-  var index = index_of(files)
+  var index = index_of_files(files)
   carry_out(index.plan_folder_rename("trip", "2027/trip"), edit files, edit index)
   expect files == files_of([
     ("2027/trip/a.md", "![](img/m.png?raw=1) [h](../../Home.md)"),
@@ -55,15 +55,15 @@ test "a folder's rename edits the addresses that go into it or out of it" {
 
 test "a change of case edits just the addresses that were exact" {
   files = [("a.md", "[x](plan.md) [y](PLAN.md) [[plan]]"), ("plan.md", "")]
-  expect index_of(files_of(files)).plan_rename("plan.md", "Plan.md").notes[0].edits.size == 1
+  expect index_of(files).plan_rename("plan.md", "Plan.md").notes[0].edits.size == 1
   expect renamed(files, "plan.md", "Plan.md").get("a.md") == "[x](Plan.md) [y](PLAN.md) [[plan]]"
 }
 
 test "an address can spell a name that double brackets can't" {
   files = renamed([("a.md", "[x](b.md)"), ("b.md", "")], "b.md", "C# 100%.md")
   expect files.get("a.md") == "[x](C%23%20100%25.md)"
-  expect index_of(files).links("a.md")[0].destination == :note("C# 100%.md")
-  expect index_of(files_of([("a.md", "[x](b.md) [[b]]"), ("b.md", "")]))
+  expect index_of_files(files).links("a.md")[0].destination == :note("C# 100%.md")
+  expect index_with("[x](b.md) [[b]]", ["b.md"])
     .plan_rename("b.md", "C# 100%.md") fails :unlinkable("C# 100%.md")
 }
 
@@ -72,12 +72,12 @@ test "what only looks like a Markdown link isn't listed or edited" {
     "---\nsee: \"[x](b.md)\"\n---\n\\[x](b.md) [x](my b.md) [x](mailto:b.md) [x](//b.md) [x]() "
       + "[x](work/) <code>[x](b.md)</code> [[1]](b.md)\n\n[^1]: b.md\n"
   expect links_of(text).map(link => (link.kind, link.name)) == [(:double_bracket, "1")]
-  expect index_of(files_of([("a.md", text), ("b.md", "")])).plan_rename("b.md", "c.md").notes == []
+  expect index_with(text, ["b.md"]).plan_rename("b.md", "c.md").notes == []
 }
 
 test "a Markdown link's heading can be written as it is, or in its web form" {
   text = "[1](b.md#next-steps-part-2) [2](b.md#Next%20steps,%20part%202) [3](b.md#next) [[b#next-steps-part-2]]"
-  index = index_of(files_of([("a.md", text), ("b.md", "## Next steps, part 2\n")]))
+  index = index_of([("a.md", text), ("b.md", "## Next steps, part 2\n")])
   (reached, missing) =
     (Destination.heading(index.headings("b.md")[0].place), Destination.missing_heading("b.md"))
   links = index.links("a.md")
@@ -98,7 +98,7 @@ test "a heading that's written so beats an earlier one with that web form" {
 test "a definition is one link, and each address keeps its style through a rename" {
   text = "[x](Plan.md#goals \"T\") [y](<./Plan.md>) [z](/plan) [[Plan]]\n\n[p]: Plan.md\n"
   files = [("Plan.md", "# Goals"), ("a.md", text)]
-  index = index_of(files_of(files))
+  index = index_of(files)
   expect index.backlinks("Plan.md").map(link => link.label) == ["x", "y", "z", none, "p"]
   expect index.unlinked_mentions("Plan.md") == []
   expect renamed(files, "Plan.md", "work/Café (v2).md").get("a.md")
@@ -108,32 +108,32 @@ test "a definition is one link, and each address keeps its style through a renam
 
 test "a definition can be in any container, but not in a table or a heading's line" {
   start = each("", "> ", "- ", "[^1]: ", "# H\n")
-  expect links_of("{start}[a]: b\n\n[a] [c][a]").map(link => link.name) == ["b"]
+  expect link_names("{start}[a]: b\n\n[a] [c][a]") == ["b"]
   expect links_of(each("# ", "|a|\n|-|\n", "    ") + "[a]: b") == []
 }
 
 test "a definition is no part of the heading under it" {
-  index = index_of(files_of([("a.md", "[a]: b\n---\n> [c]: d\n> Title\n> ===")]))
+  index = index_with("[a]: b\n---\n> [c]: d\n> Title\n> ===")
   expect index.links("a.md").map(link => link.name) == ["b", "d"]
   expect index.headings("a.md").map(heading => heading.title) == ["Title"]
 }
 
 test "no link holds a mention, even if its address isn't indexed" {
   text = each("[plan]: https://a.org 'plan'", "[plan](<) plan> 'a) plan')") + "\nPlan"
-  index = index_of(files_of([("a.md", text), ("Plan.md", "")]))
+  index = index_with(text, ["Plan.md"])
   expect index.unlinked_mentions("Plan.md").map(place => place.line) == [2]
 }
 
 test "a double-bracket link in a title is renamed, unless its new name would end the title" {
   files = [("a.md", `[a](b.md "see [[Old]]")`), ("b.md", ""), ("Old.md", "")]
   expect renamed(files, "Old.md", "Bob's.md").get("a.md") == `[a](b.md "see [[Bob's]]")`
-  expect index_of(files_of(files)).plan_rename("Old.md", `5" disk.md`) fails :failed_check("a.md")
+  expect index_of(files).plan_rename("Old.md", `5" disk.md`) fails :failed_check("a.md")
 }
 
 test "no code runs out of an address, whatever a rename puts in it or takes out" {
   text = "[a](<@>) [[c]] <code>[[no]]</code> `[[no]]`"
   files = [("a.md", text.replace("@", "b`.md")[..]), ("b`.md", ""), ("c.md", "")]
-  expect links_of(files[0].1).map(link => link.name) == ["b`.md", "c"]
+  expect link_names(files[0].1) == ["b`.md", "c"]
   expect renamed(files, "b`.md", "code review.md").get("a.md")
     == text.replace("@", "code review.md")
 }
@@ -158,7 +158,7 @@ test "a Markdown link in an HTML comment or block counts" {
 }
 
 test "an address to one of two paths that differ only in case is ambiguous, and never edited" {
-  index = index_of(files_of([("a.md", "[a](Plan.md)"), ("Plan.md", ""), ("plan.md", "")]))
+  index = index_with("[a](Plan.md)", ["Plan.md", "plan.md"])
   expect index.links("a.md")[0].destination is :ambiguous(_)
   expect index.plan_rename(each("a.md", "Plan.md", "plan.md"), "old/b.md").notes == []
 }
@@ -166,7 +166,7 @@ test "an address to one of two paths that differ only in case is ambiguous, and 
 test "a definition counts straight under a comment, a <style> or a <script>" {
   html = each("<!-- One.\n\nTwo. -->", "<style>p\{}</style>", `<script src="x.js"></script>`)
   files = [("cat.png", ""), ("a.md", "![][c]\n\n{html}\n[c]: cat.png\n"[..])]
-  expect index_of(files_of(files)).links("a.md").size == 1
+  expect index_of(files).links("a.md").size == 1
   expect renamed(files, "cat.png", "dog.png").get("a.md") == "![][c]\n\n{html}\n[c]: dog.png\n"
-  expect index_of(files_of([("a.md", "Words\n[c]: cat.png\n")])).links("a.md") == []
+  expect links_of("Words\n[c]: cat.png\n") == []
 }

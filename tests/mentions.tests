@@ -2,7 +2,7 @@
 // link, an address or code.
 
 import random
-import ./helpers { files_of, index_of }
+import ./helpers { index_with }
 import ./samples { pick }
 
 const label_parts = ["plan", "a", "`plan`", "`]`", "[plan]", "(plan)", "\\]", "![plan](plan.png)"]
@@ -32,6 +32,6 @@ fn any_piece(edit rng: random.Rng) -> Text {
 test "the mentions are just the titles outside links, addresses and code" (seed: u32) {
   var rng = random.new(seed)
   text = List.filled_by(6, _ => any_piece(edit rng)).join(pick(edit rng, [" ", "\n", "\n\n"]))
-  found = index_of(files_of([("Plan.md", ""), ("a.md", text)])).unlinked_mentions("Plan.md")
+  found = index_with(text, ["Plan.md"]).unlinked_mentions("Plan.md")
   expect found.map(place => place.span.start) == text.find_all_bytes("PLAN")
 }

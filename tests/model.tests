@@ -2,7 +2,7 @@
 
 import linkednotes { Destination, Index, Place, Plan, Span, Tie }
 import random
-import ./helpers { Files, carry_out, index_of, note_of }
+import ./helpers { Files, carry_out, index_of_files, note_of }
 import ./samples { any_files, any_path, any_text, folders, pick }
 
 type Style = double_bracket | address | address_in_angles | cover
@@ -331,7 +331,7 @@ type Steps = List<Step> where it.size <= 12
 
 test "the index agrees with the model, and each rename is safe" (seed: u32, steps: Steps) {
   set_time_limit(120s)
-  var rng = random.new(seed), files = any_files(edit rng), index = index_of(files)
+  var rng = random.new(seed), files = any_files(edit rng), index = index_of_files(files)
   for step in steps + [:rename] {
     paths = files.keys()
     existing = rng.choice(paths) else return
@@ -366,7 +366,7 @@ test "they also agree where a crowd of notes have one name" (seed: u32) {
   files["t/links.md"] = "---\nalias: \n---\n[[tie]]"
   for i in 0..8 + rng.below(6) { files["t/{i}/tie.md"] = "---\nalias: \n---" }
 
-  var index = index_of(files)
+  var index = index_of_files(files)
   expect_same_answers(index, files)
   try_rename(edit files, edit index, files.keys()[0], any_path(edit rng), is_folder: false)
   expect_same_answers(index, files)
@@ -417,7 +417,7 @@ test "a rename is safe among stray marks, in the text and in the new name" (seed
   files["a/x.md"] = jumble(edit rng, 60)
   to = "{jumble(edit rng, 1 + rng.below(3))}z.md"
 
-  var index = index_of(files)
+  var index = index_of_files(files)
   before = index.links("a/x.md")
   plan = index.plan_rename("n.md", to) catch e {
     expect e is :bad_path | :unlinkable(_)

@@ -2,7 +2,7 @@
 
 import linkednotes { Heading, Index, Link, Place, Plan, Problem }
 import random
-import ./helpers { Files, files_of, index_of }
+import ./helpers { Files, index_of, index_of_files }
 import ./samples { any_files, any_path, any_text, folders, pick }
 
 // Saves the notes in a random order, among drafts of them and other notes that are later removed.
@@ -38,7 +38,7 @@ test "the order of saving changes no answer, no plan and no refusal" (seed: u32)
   set_time_limit(120s)
   var rng = random.new(seed)
   files = any_files(edit rng)
-  (fresh, used) = (index_of(files), index_with_a_past(files, edit rng))
+  (fresh, used) = (index_of_files(files), index_with_a_past(files, edit rng))
 
   expect used.broken_links() == fresh.broken_links()
   for path, _ in files {
@@ -64,6 +64,6 @@ test "where several links would be stranded, the refusal is about the first by p
   if each(false, true) { pairs.reverse() }
 
   // These are nearer, so that the short names won't do.
-  index = index_of(files_of(pairs + [("n.md", ""), ("m.md", "")]))
+  index = index_of(pairs + [("n.md", ""), ("m.md", "")])
   expect index.plan_folder_rename("a", "C#") fails :unlinkable("C#/n.md")
 }

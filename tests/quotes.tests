@@ -2,15 +2,14 @@
 
 import linkednotes { Index, Place, Span }
 import random
-import ./helpers { files_of, index_of }
+import ./helpers { index_with }
 import ./samples { pick }
 
-fn index_with(text: Str) -> Index { index_of(files_of([("Big plan.md", ""), ("a.md", text)])) }
-
 test "a mention can wrap in a quote, but not over a blank line" {
-  expect index_with("> the big\n> plan\n").unlinked_mentions("Big plan.md")
+  expect index_with("> the big\n> plan\n", ["Big plan.md"]).unlinked_mentions("Big plan.md")
     == [Place { path: "a.md", line: 1, span: Span { start: 6, end: 16 } }]
-  expect index_with("> the big\n>\n> plan\n").unlinked_mentions("Big plan.md") == []
+  expect index_with("> the big\n>\n> plan\n", ["Big plan.md"]).unlinked_mentions("Big plan.md")
+    == []
 }
 
 test "so can an underlined heading" {
@@ -25,7 +24,7 @@ const lines = [
 
 // Gives each mention's lines, and each heading's line and title.
 fn titles_in(text: Str) -> List<Text> {
-  index = index_with(text)
+  index = index_with(text, ["Big plan.md"])
   mentions = index.unlinked_mentions("Big plan.md").map(place => {
     "{place.line} to {place.line + text[place.span.start..place.span.end].count("\n")}"
   })

@@ -1,9 +1,9 @@
 import linkednotes { Edit, Move, NoteEdits, Place, Plan, Span, apply_edits }
 import xxh
-import ./helpers { carry_out, files_of, index_of, renamed }
+import ./helpers { carry_out, files_of, index_of, index_of_files, index_with, renamed }
 
 test "a plan says which bytes to replace, under the paths from before the move" {
-  index = index_of(files_of([("old.md", "é [[old]]"), ("a.md", "[[a]]")]))
+  index = index_of([("old.md", "é [[old]]"), ("a.md", "[[a]]")])
   change = Edit { span: Span { start: 5, end: 8 }, old_text: "old".bytes, new_text: "new" }
   expect index.plan_rename("old.md", "new.md") == Plan {
     moves: [Move { from: "old.md", to: "new.md" }],
@@ -13,7 +13,7 @@ test "a plan says which bytes to replace, under the paths from before the move" 
 }
 
 test "a plan's edits are refused on any text but the one that they were made for" {
-  index = index_of(files_of([("a.md", "See [[Plan]]."), ("Plan.md", "")]))
+  index = index_with("See [[Plan]].", ["Plan.md"])
   note = index.plan_rename("Plan.md", "Plan B.md").notes[0]
   expect apply_edits("See [[Plan]].", note) == "See [[Plan B]].".bytes
 
@@ -75,7 +75,7 @@ test "a link with no quotes in front matter gets a name that YAML can hold" {
 
 test "a rename is refused if such a link has no name that YAML can hold" {
   files = [("a.md", "---\nsee: the [[Old]] page\n---\n"), ("Old.md", "")]
-  expect index_of(files_of(files)).plan_rename("Old.md", "Dune: Two.md") fails :needs_quotes(Place {
+  expect index_of(files).plan_rename("Old.md", "Dune: Two.md") fails :needs_quotes(Place {
     path: "a.md",
     line: 2,
     span: Span { start: 13, end: 20 },
@@ -87,7 +87,7 @@ test "a rename is refused if such a link has no name that YAML can hold" {
 
 test "a rename is refused if the old name opens a brace that its label closes" {
   files = [("a.md", "---\nup: [[\{a|b}]]\n---\n"), ("\{a.md", "")]
-  expect index_of(files_of(files)).plan_rename("\{a.md", "c.md") fails :needs_quotes(Place {
+  expect index_of(files).plan_rename("\{a.md", "c.md") fails :needs_quotes(Place {
     path: "a.md",
     line: 2,
     ..,
@@ -97,7 +97,7 @@ test "a rename is refused if the old name opens a brace that its label closes" {
 test "so it is if the name is in a string that runs from one link to another" {
   (first, second) = each(("'a", "b'"), ("'a", "b', c"), (`"a`, `b" : c`))
   text = "---\nup: [[[{first}]], [[{second}]]]\n---\n"
-  index = index_of(files_of([("a.md", text[..]), ("{second}.md"[..], "")]))
+  index = index_with(text, ["{second}.md"[..]])
   expect index.plan_rename("{second}.md", "d.md") fails :needs_quotes(_)
 }
 
@@ -124,7 +124,7 @@ test "the links in a footnote's later paragraphs are edited, and its code isn't"
   text =
     "Text[^1]\n\n[^1]: See [[@]].\n\n    Also [[@]].\n\n        [[Old]]\n\nEnd\n\n    [[Old]]\n"
   files = [("a.md", text.replace("@", "Old")[..]), ("Old.md", "")]
-  expect index_of(files_of(files)).backlinks("Old.md").map(link => link.place.line) == [3, 5]
+  expect index_of(files).backlinks("Old.md").map(link => link.place.line) == [3, 5]
   expect renamed(files, "Old.md", "New.md").get("a.md") == text.replace("@", "New")
 }
 
@@ -135,25 +135,25 @@ test "code that's quoted in HTML isn't edited" {
   files = [("a.md", text.replace("@", "Old")[..]), ("Old.md", "")]
   expect renamed(files, "Old.md", "New.md").get("a.md") == text.replace("@", "New")
 
-  index = index_of(files_of(files))
+  index = index_of(files)
   expect index.links("a.md").map(link => link.place.line) == [1, 9]
   expect index.headings("a.md") == [] and index.unlinked_mentions("Old.md") == []
 }
 
 test "missing and ambiguous links aren't edited, and are listed if they start to work" {
-  index = index_of(files_of([("x.md", "[[n]]\n[[new]]\n[[gone]]"), ("a/n.md", ""), ("b/n.md", "")]))
+  index = index_of([("x.md", "[[n]]\n[[new]]\n[[gone]]"), ("a/n.md", ""), ("b/n.md", "")])
   plan = index.plan_rename("a/n.md", "a/new.md")
   expect plan.notes == [] and plan.newly_working.map(place => place.line) == [1, 2]
 }
 
 test "a change of case needs no edits, and no change needs no move" {
-  index = index_of(files_of([("a.md", "[[b]]"), ("b.md", "")]))
+  index = index_with("[[b]]", ["b.md"])
   expect index.plan_rename("b.md", "B.md").notes == []
   expect index.plan_rename("b.md", "b.md") == Plan { moves: [], notes: [], newly_working: [] }
 }
 
 test "a rename is refused if it would overwrite a note or strand a link" {
-  index = index_of(files_of([("a.md", "[[b]]"), ("b.md", "")]))
+  index = index_with("[[b]]", ["b.md"])
   expect index.plan_rename("b.md", each("a.md", "A.md", "a.MD")) fails :taken("a.md")
   expect index.plan_rename("b.md", "a") succeeds
   expect index.plan_rename("b.md", "../b.md") fails :bad_path
@@ -167,7 +167,7 @@ test "a rename is refused if it would overwrite a note or strand a link" {
 
 test "a file and the note that's named after it each have their own links" {
   files = [("paper.pdf", ""), ("paper.pdf.md", "![[paper.pdf]]"), ("a.md", "[[paper.pdf.md]]")]
-  index = index_of(files_of(files))
+  index = index_of(files)
   expect index.broken_links() == []
   expect index.backlinks("paper.pdf").map(link => link.place.path) == ["paper.pdf.md"]
   expect index.backlinks("paper.pdf.md").map(link => link.place.path) == ["a.md"]
@@ -190,7 +190,7 @@ test "a folder's notes move together, so the links among them mostly stay as the
     ("n.md", ""),
   ])
 
-  var index = index_of(files)
+  var index = index_of_files(files)
   carry_out(index.plan_folder_rename("a", "old/b"), edit files, edit index)
   expect files == files_of([
     ("old/b/x.md", "[[n]] [[./sub/y]] [[/old/b/n]] [[../../n]]"),
@@ -202,7 +202,7 @@ test "a folder's notes move together, so the links among them mostly stay as the
 }
 
 test "folders can be merged, unless a note would land on another, even one that's moving too" {
-  index = index_of(files_of([("a/n.md", ""), ("a/b/n.md", ""), ("c/m.md", "")]))
+  index = index_of([("a/n.md", ""), ("a/b/n.md", ""), ("c/m.md", "")])
   expect index.plan_folder_rename("a", "c").moves.map(move => move.to) == ["c/b/n.md", "c/n.md"]
   expect index.plan_folder_rename("a/b", "a") fails :taken("a/n.md")
   expect index.plan_folder_rename("a", "a/b") fails :taken("a/b/n.md")
