@@ -45,7 +45,7 @@ test "where a folder has X and X.md, each name means the one that it spells" {
   expect catalog.find("x.md", "p.pdf") == :one("p.pdf.md")
 }
 
-test "that settles no tie with another folder, or with an alias" {
+test "spelling out X or X.md settles no tie with another folder, or with an alias" {
   var catalog = catalog_of(["a/p.pdf", "b/p.pdf.md"])
   expect catalog.tie("x.md", each("p.pdf", "p.pdf.md")) == ["a/p.pdf", "b/p.pdf.md"]
 

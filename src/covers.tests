@@ -12,7 +12,7 @@ test paths {
   "# a\n  b:\n    cover: c.png\n  image: d.png"     => "d.png"
 }
 
-test "only those two keys count, in lower case and at the top level" {
+test "only the keys cover and image give covers, in lower case and at the top level" {
   key = each("Cover", "covers", "my image", "'cover\"", "# cover", "a:\n- image", "a: |\n  cover")
   expect paths("{key}: a.png") == ""
   expect paths(each("\{a: b,\ncover: a.png,\nc: d}", "a: \{\ncover: a.png\n}")) == ""
@@ -23,7 +23,7 @@ test "a value that's wrapped, or isn't on its key's line, is no cover" {
   expect paths("cover:{value}") == ""
 }
 
-test "nor is one that names no file here, or has a link in it, or is code" {
+test "a value is no cover if it names no file here, has a link in it, or is code" {
   value = each("a.b/c", "a.b/", "''", "data:a.png", "//a/b.png", "a [[b]].png", "'`a.png`'")
   expect paths("cover: {value}") == ""
 }

@@ -51,7 +51,7 @@ test "a byte order mark is passed over" {
   expect read("\u{feff}---\nalias: a\n---").aliases == ["a"]
 }
 
-test "the lines of other entries are kept" {
+test "each line of an entry is searched for links, unless it's among the aliases" {
   text = "---\nup: x\naliases:\n  - a\nsee:\n  - y\n---\n"
   expect read(text).passages.map(line => line.text_in(text)) == ["up: x", "see:", "  - y"]
 }

@@ -47,7 +47,7 @@ test "without quotes, a path can't have a mark that YAML would read" {
   expect Quoting.plain.write_value(path) is none
 }
 
-test "nor can it pass for a number or a time" {
+test "without quotes, a path can't pass for a number or a time" {
   path = each("2027.10", "-.5", "1.0e+3", "1:30.5", "-.Inf", ".nan", "2027-13-07 10:00:00.5Z")
   expect Quoting.plain.write_value(path) is none
 }

@@ -42,7 +42,7 @@ test "edits don't pass if an address that was exact, or is new, doesn't spell it
   expect not passes([("old", "new"), (each("./other.md", "OTHER"), each("Other.md", "other"))])
 }
 
-test "nor if a cover doesn't, or is no longer a cover" {
+test "edits don't pass if a cover doesn't spell its file's path, or is no longer a cover" {
   expect passes([("./c.png", "/c.png"), ("C.PNG", "c.png"), ("old", "new")])
   expect not passes([(each("./c.png", "C.PNG"), each("C.png", "c.png.md", "c")), ("old", "new")])
 }

@@ -3,7 +3,7 @@ test "a tag or a link in angle brackets ends at its own >" {
   expect size("{text}>") == text.size
 }
 
-test "other text in angle brackets is neither" {
+test "text in angle brackets that breaks CommonMark's rules is neither a tag nor a link" {
   expect size(each("<", "<1>", "< a>", "<a [b](c)>", "<a b='c>", "<a b=>", "<a b='c'd>")) is none
   expect size(each("<a:[b]>", "<https://a b>", "<https://a<b>", "<https://a")) is none
 }

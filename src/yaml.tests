@@ -17,6 +17,6 @@ test "a list, a mapping, a block or an alias isn't a lone string" {
   expect lone_string(value) is none
 }
 
-test "nor is nothing, half a string, or more than one" {
+test "an empty value, half a string or two strings aren't a lone string" {
   expect lone_string(each("", " ", "a", " # a", " &a", " 'a", ` "a\"`, " 'a''", " 'a' b")) is none
 }

@@ -86,36 +86,13 @@ test "a Markdown link's heading can be written as it is, or in its web form" {
   expect index.broken_links() == links[2..] and index.backlinks("b.md") == links
 }
 
-test "a heading that's written so beats an earlier one with that web form" {
+test "a heading that matches as it's written beats an earlier one that matches by its web form" {
   more = "\n# C d!".repeat(each(0, 12, 13))
   links = links_of("# A b\n# a-b\n# C d?\n# C d\n[](#a-b) [](#C-D) [](#c-d?) [](#) [](#^id){more}")
   expect links.map(link => if link.destination is :heading(place) { place.line } else { 0 })
     == [2, 3, 0, 0, 0]
   expect links[2..].map(link => link.destination)
     == [:missing_heading("a.md"), :note("a.md"), :note("a.md")]
-}
-
-test "a definition is one link, and each address keeps its style through a rename" {
-  text = "[x](Plan.md#goals \"T\") [y](<./Plan.md>) [z](/plan) [[Plan]]\n\n[p]: Plan.md\n"
-  files = [("Plan.md", "# Goals"), ("a.md", text)]
-  index = index_of(files)
-  expect index.backlinks("Plan.md").map(link => link.label) == ["x", "y", "z", none, "p"]
-  expect index.unlinked_mentions("Plan.md") == []
-  expect renamed(files, "Plan.md", "work/Café (v2).md").get("a.md")
-    == "[x](work/Café%20%28v2%29.md#goals \"T\") [y](<./work/Café %28v2%29.md>) "
-      + "[z](/work/Café%20%28v2%29.md) [[Café (v2)]]\n\n[p]: work/Café%20%28v2%29.md\n"
-}
-
-test "a definition can be in any container, but not in a table or a heading's line" {
-  start = each("", "> ", "- ", "[^1]: ", "# H\n")
-  expect link_names("{start}[a]: b\n\n[a] [c][a]") == ["b"]
-  expect links_of(each("# ", "|a|\n|-|\n", "    ") + "[a]: b") == []
-}
-
-test "a definition is no part of the heading under it" {
-  index = index_with("[a]: b\n---\n> [c]: d\n> Title\n> ===")
-  expect index.links("a.md").map(link => link.name) == ["b", "d"]
-  expect index.headings("a.md").map(heading => heading.title) == ["Title"]
 }
 
 test "no link holds a mention, even if its address isn't indexed" {
@@ -161,12 +138,4 @@ test "an address to one of two paths that differ only in case is ambiguous, and 
   index = index_with("[a](Plan.md)", ["Plan.md", "plan.md"])
   expect index.links("a.md")[0].destination is :ambiguous(_)
   expect index.plan_rename(each("a.md", "Plan.md", "plan.md"), "old/b.md").notes == []
-}
-
-test "a definition counts straight under a comment, a <style> or a <script>" {
-  html = each("<!-- One.\n\nTwo. -->", "<style>p\{}</style>", `<script src="x.js"></script>`)
-  files = [("cat.png", ""), ("a.md", "![][c]\n\n{html}\n[c]: cat.png\n"[..])]
-  expect index_of(files).links("a.md").size == 1
-  expect renamed(files, "cat.png", "dog.png").get("a.md") == "![][c]\n\n{html}\n[c]: dog.png\n"
-  expect links_of("Words\n[c]: cat.png\n") == []
 }

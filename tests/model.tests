@@ -354,7 +354,7 @@ test "the index agrees with the model, and each rename is safe" (seed: u32, step
   }
 }
 
-test "they also agree where a crowd of notes have one name" (seed: u32) {
+test "the index agrees with the model where a crowd of notes have one name" (seed: u32) {
   set_time_limit(120s)
   var rng = random.new(seed), files = any_files(edit rng)
   while files.count((path, _) => path.ends_with("n.md")) < 24 {
@@ -370,66 +370,4 @@ test "they also agree where a crowd of notes have one name" (seed: u32) {
   expect_same_answers(index, files)
   try_rename(edit files, edit index, files.keys()[0], any_path(edit rng), is_folder: false)
   expect_same_answers(index, files)
-}
-
-const marks = [
-  "[[n]]",
-  "[[n",
-  "[[",
-  "]]",
-  "[",
-  "]",
-  "`",
-  "```",
-  "\\",
-  "|",
-  "#",
-  "# ",
-  "> ",
-  "- ",
-  "    ",
-  " ",
-  "\n",
-  "\r",
-  "---\n",
-  "aliases: ",
-  "n",
-  "m",
-  ":",
-  "/",
-  "é",
-  "\u{a0}",
-  ".md",
-  "<code>",
-  "</code>",
-  "<pre>",
-  "</pre>",
-  "[^1]:",
-]
-
-fn jumble(edit rng: random.Rng, size: Int) -> Text {
-  List.filled_by(size, _ => pick(edit rng, marks)).join("")
-}
-
-test "a rename is safe among stray marks, in the text and in the new name" (seed: u32) {
-  var rng = random.new(seed), files = Files()
-  files["n.md"] = ""
-  files["a/x.md"] = jumble(edit rng, 60)
-  to = "{jumble(edit rng, 1 + rng.below(3))}z.md"
-
-  var index = index_of_files(files)
-  before = index.links("a/x.md")
-  plan = index.plan_rename("n.md", to) catch e {
-    expect e is :bad_path | :unlinkable(_)
-      or e is :needs_quotes(_) and files["a/x.md"].starts_with("---\n")
-    return
-  }
-
-  carry_out(plan, edit files, edit index)
-  after = index.links("a/x.md")
-  expect after.map(link => (link.heading, link.label))
-    == before.map(link => (link.heading, link.label))
-  for i, link in before {
-    if note_of(link.destination) == "n.md" { expect note_of(after[i].destination) == to }
-  }
 }

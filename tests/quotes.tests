@@ -12,7 +12,7 @@ test "a mention can wrap in a quote, but not over a blank line" {
     == []
 }
 
-test "so can an underlined heading" {
+test "an underlined heading can wrap in a quote" {
   expect index_with("> Big\n> plan\n> ===\n").resolve("b.md", "a#Big plan")
     is :heading(Place { line: 1, .. })
 }

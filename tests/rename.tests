@@ -73,7 +73,7 @@ test "a link with no quotes in front matter gets a name that YAML can hold" {
     == "---\nup: [[people/@smith]]\nto: \"[[@smith]]\"\n---\n[[@smith]]\n"
 }
 
-test "a rename is refused if such a link has no name that YAML can hold" {
+test "a rename is refused if a link with no quotes has no new name that YAML can hold" {
   files = [("a.md", "---\nsee: the [[Old]] page\n---\n"), ("Old.md", "")]
   expect index_of(files).plan_rename("Old.md", "Dune: Two.md") fails :needs_quotes(Place {
     path: "a.md",
@@ -94,7 +94,7 @@ test "a rename is refused if the old name opens a brace that its label closes" {
   })
 }
 
-test "so it is if the name is in a string that runs from one link to another" {
+test "a rename is refused if the old name is in a string that runs from one link to another" {
   (first, second) = each(("'a", "b'"), ("'a", "b', c"), (`"a`, `b" : c`))
   text = "---\nup: [[[{first}]], [[{second}]]]\n---\n"
   index = index_with(text, ["{second}.md"[..]])
