@@ -1,6 +1,7 @@
 """Has the small caller, whose path is the argument, give a note odd names, and has PyYAML read the
 front matter that links to it, or has it as a cover."""
 
+import contextlib
 import itertools
 import pathlib
 import random
@@ -45,19 +46,33 @@ UNPRINTABLE = list("\x01\x1b\x7f\x85\x9f\u2028\u2029\ufffe")
 LOADERS = [yaml.SafeLoader, getattr(yaml, "CSafeLoader", yaml.SafeLoader)]
 
 
+@contextlib.contextmanager
+def folder_with(lines, files):
+    """Makes a folder with these files, and an a.md that has these lines as its front matter."""
+    with tempfile.TemporaryDirectory() as folder:
+        for path, text in {"a.md": f"---\n{lines}---\n", **files}.items():
+            pathlib.Path(folder, path).write_bytes(text.encode())
+        yield folder
+
+
+def run_caller(folder, *words, check=False):
+    return subprocess.run([sys.argv[1], folder, *words], capture_output=True, check=check)
+
+
+def rename(lines, old_path, new_path, text="", leaves_none_broken=False):
+    """Renames a file that has this text. Returns the run, and what has become of the front matter."""
+    with folder_with(lines, {old_path: text}) as folder:
+        run = run_caller(folder, "rename", old_path, new_path, "--write")
+        if leaves_none_broken:
+            broken = run_caller(folder, "broken", check=True).stdout
+            assert not broken, broken
+        return run, pathlib.Path(folder, "a.md").read_bytes().decode()[4:-4]
+
+
 def try_rename(entry, link, name, around="a: b\nENTRY\nz: y\n"):
     """Returns the front matter after the rename, or none if that was refused for want of quotes."""
     before = around.replace("ENTRY", entry).replace("LINK", link)
-    with tempfile.TemporaryDirectory() as folder:
-        note = pathlib.Path(folder, "a.md")
-        note.write_bytes(f"---\n{before}---\n".encode())
-        pathlib.Path(folder, "Old.md").write_text("# a")
-        command = [sys.argv[1], folder, "rename", "Old.md", f"{name}.md", "--write"]
-        run = subprocess.run(command, capture_output=True)
-        after = note.read_bytes().decode()[4:-4]
-        broken = subprocess.run([sys.argv[1], folder, "broken"], capture_output=True, check=True)
-        assert not broken.stdout, broken.stdout
-
+    run, after = rename(before, "Old.md", f"{name}.md", text="# a", leaves_none_broken=True)
     if run.returncode:
         line = 2 + before[: before.index(link)].count("\n")
         assert f" a.md:{line}: ".encode() in run.stderr and after == before, (name, run.stderr)
@@ -108,13 +123,7 @@ def is_valid(lines):
 def try_old_name(entry, name, rest):
     """Takes an odd name out of a link, and returns true if that was refused for want of quotes."""
     before = f"a: b\n{entry}\nz: y\n".replace("LINK", f"[[{name}{rest}]]")
-    with tempfile.TemporaryDirectory() as folder:
-        note = pathlib.Path(folder, "a.md")
-        note.write_bytes(f"---\n{before}---\n".encode())
-        pathlib.Path(folder, f"{name}.md").touch()
-        run = subprocess.run([sys.argv[1], folder, "rename", f"{name}.md", "c.md", "--write"], capture_output=True)
-        after = note.read_bytes().decode()[4:-4]
-
+    run, after = rename(before, f"{name}.md", "c.md")
     if run.returncode:
         assert b"put this link in double quotes" in run.stderr and after == before, (before, run.stderr)
     else:
@@ -149,12 +158,7 @@ def try_cover(quote, path):
     """Expects the cover to be the picture's new path to PyYAML, unless its quotes can't hold that."""
     around = f"cover: {quote}PATH{quote} # it's\n"
     before = around.replace("PATH", "old.png")
-    with tempfile.TemporaryDirectory() as folder:
-        note = pathlib.Path(folder, "a.md")
-        note.write_bytes(f"---\n{before}---\n".encode())
-        pathlib.Path(folder, "old.png").touch()
-        run = subprocess.run([sys.argv[1], folder, "rename", "old.png", path, "--write"], capture_output=True)
-        after = note.read_bytes().decode()[4:-4]
+    run, after = rename(before, "old.png", path)
 
     def fits(spelling):
         written = spelling.replace("'", "''") if quote else spelling
@@ -192,9 +196,8 @@ lines = [(f"cover: {value}", not is_number(value)) for value in values]
 for value in ["9.99", "-.5", ".inf"]:
     lines += [(f"image: {form}".replace("@", value), True) for form in ["'@'", '"@"', "!!str @", "&a !!str @", "./@"]]
     lines += [(f"image: {form}".replace("@", value), False) for form in ["&a @", "!!float @", "@ # !!str"]]
-with tempfile.TemporaryDirectory() as folder:
-    pathlib.Path(folder, "a.md").write_text("\n".join(["---", *(line for line, _ in lines), "---"]))
-    listed = subprocess.run([sys.argv[1], folder, "links", "a.md"], capture_output=True, check=True).stdout
+with folder_with("".join(f"{line}\n" for line, _ in lines), {}) as folder:
+    listed = run_caller(folder, "links", "a.md", check=True).stdout
 numbers = {int(link.split(b":")[1]) for link in listed.splitlines()}
 for number, (line, is_cover) in enumerate(lines, 2):
     assert (number in numbers) == is_cover, line
