@@ -54,6 +54,16 @@ else
   echo "Read-only folders weren't tried, since root's right to ignore modes can't be given up."
 fi
 
+# An edited note keeps its mode, and no hidden file is left, whether or not the disk has hard links.
+for NO_LINKS in yes ''; do
+  start_with Old.md '' a.md '[[Old]]'
+  chmod 640 "$work/notes/a.md"
+  "$notes" "$work/notes" rename Old.md New.md --write >"$work/printed" 2>&1 || fail "the rename exited with $?"
+  printf '[[New]]' | cmp - "$work/notes/a.md"
+  [ -n "$(find "$work/notes/a.md" -perm 640)" ] || fail "a.md lost its mode"
+  [ "$(LC_ALL=C ls -A "$work/notes" | tr '\n' ' ')" = 'New.md a.md ' ] || fail "the rename left the wrong files"
+done
+
 stale="the text isn't the one that these edits were made for"
 
 # A large rename is refused if its first note or its last is saved just before it would replace any.
