@@ -2,6 +2,7 @@
 // covers and the text that may have links.
 
 import ./blocks { Margin }
+import ./byte_sets { blank, line_break }
 import ./covers
 import ./html
 import ./inlines { Link }
@@ -36,8 +37,6 @@ pub fn FrontMatter.quoting_of(self, link: Link, text: [u8]) -> Quoting {
 }
 
 const byte_order_mark = "\u{feff}"
-const blank = ascii_set(" \t")
-const line_break = ascii_set("\r\n")
 
 pub fn read(text: [u8]) -> FrontMatter {
   claim every passage in result.passages { passage.end <= text.size }

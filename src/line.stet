@@ -1,7 +1,7 @@
 // Reads the marks that give one line of Markdown its structure.
 
-const blank = ascii_set(" \t")
-const digit = ascii_set("0123456789")
+import ./byte_sets { blank, digit }
+
 const hash = ascii_set("#")
 const bracket = ascii_set("[]")
 const divider_mark = ascii_set("|-: \t")

@@ -3,10 +3,9 @@
 // title.
 
 import ./addresses { punctuation }
+import ./byte_sets { blank }
 import ./inlines { link_size }
 import ./span { Span }
-
-const blank = ascii_set(" \t")
 
 const max_id_chars = 999  // This is CommonMark's limit.
 

@@ -2,6 +2,7 @@
 
 import ./addresses
 import ./blocks { Block }
+import ./byte_sets { line_break }
 import ./inlines { Closers, Found, Link, link_size, literal_size }
 import ./link_parts { DeadEnds }
 import ./names
@@ -58,7 +59,6 @@ pub fn add_block(edit found: Found, note: [u8], block: Span, links: [Written]) {
 }
 
 const special = ascii_set("![]`<\\")
-const line_break = ascii_set("\r\n")
 
 // Returns false for most notes that have no Markdown links, which spares a search of each block.
 pub fn could_be_in(note: [u8]) -> Bool { note.contains("](") or note.contains("]:") }

@@ -1,6 +1,7 @@
 // Reads and writes the strings that a link's name can be in.
 
 import time { Date }
+import ./byte_sets { line_break, white_space }
 
 // How a string is written, which decides what it can hold and what its quotes and backslashes mean.
 pub type Quoting =
@@ -11,10 +12,8 @@ pub type Quoting =
   | single
   | double
 
-const white_space = ascii_set(" \t\r\n")
 const never_plain = ascii_set(":?\{}\t")
 const never_first = ascii_set("!\"%&'*-<=>@")
-const line_break = ascii_set("\r\n")
 const indicator = ascii_set(" !\"#%&'*,>@[]`\{|}")
 const sign = ascii_set("+-")
 const in_number = ascii_set("0123456789+-_.:eE")

@@ -1,3 +1,5 @@
+import ./byte_sets { line_break }
+
 // A range of a note's bytes, from `start` up to but not including `end`.
 pub data Span { start: Size, end: Size } where start <= end
 
@@ -62,8 +64,6 @@ pub fn Span.trim(self, text: [u8]) -> Span {
   kept = @of(text).trim_end()
   @part(kept.size - kept.trim_start().size, kept.size)
 }
-
-const line_break = ascii_set("\r\n")
 
 // Returns the line that begins at `start`, without its LF, CR or CR LF, and where the next begins.
 pub fn line_at(text: [u8], start: Size) -> (Span, Size) {

@@ -2,9 +2,9 @@
 // blanks, or any other character.
 
 import unicode
+import ./byte_sets { white_space }
 
 const ascii_word = ascii_set_where(c => c.is_letter() or c.is_digit())
-pub const blank = ascii_set(" \t\r\n")
 
 type Class = joins | mark | alone
 
@@ -27,7 +27,7 @@ pub fn token_at(text: [u8], start: Size) -> [u8] {
   require start < text.size
   claim 1 <= result.size <= text.size - start
 
-  if blank.has(text[start]) { return text[start..text.skip(start + 1, blank)] }
+  if white_space.has(text[start]) { return text[start..text.skip(start + 1, white_space)] }
   (first, first_size) = text.decode_char(start) else return text[start..start + 1]
   is_word = if first_size == 1 { ascii_word.has(text[start]) } else { class_of(first) is :joins }
 

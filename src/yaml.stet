@@ -1,5 +1,6 @@
 // Finds the strings in a piece of YAML. People type it by hand, so nothing is refused.
 
+import ./byte_sets { blank, digit, line_break, white_space }
 import ./inlines { Link, link_size }
 import ./line { Line }
 import ./quoting { Quoting }
@@ -13,12 +14,8 @@ pub data Scalar {
   lacks_key: Bool = false,  // It's where a top-level key should be, and has no colon after it.
 }
 
-const blank = ascii_set(" \t")
-const line_break = ascii_set("\r\n")
-const white_space = ascii_set(" \t\r\n")
 const tag_end = ascii_set(" \t\r\n[")  // No tag or anchor takes in a link, as in `![[a]]`.
 const block_option = ascii_set("+-123456789")
-const digit = ascii_set("0123456789")
 const in_digits = ascii_set("0123456789_")
 const opener = ascii_set("\{'\"")
 const list_mark = ascii_set("[]\{},:?\t")
