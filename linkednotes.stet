@@ -14,7 +14,7 @@ must not panic
 // So would a call that never came back.
 must terminate
 
-import ./src/catalog { Address, Catalog, Reach, keys_of }
+import ./src/catalog { Catalog, Location, Reach, keys_of }
 import ./src/edits
 import ./src/inlines
 import ./src/mentions { Titles }
@@ -100,9 +100,9 @@ export fn Index.put(edit self, path: [u8], text: [u8]) fails Problem {
 
   note = Note(checked_path(path), text)
   _ = @remove(path)
-  @catalog.add(note.address.path, note.aliases)
-  add_linker(edit @linkers, note.address.path, note.links)
-  @notes[note.address.path] = note
+  @catalog.add(note.location.path, note.aliases)
+  add_linker(edit @linkers, note.location.path, note.links)
+  @notes[note.location.path] = note
 }
 
 // Forgets a note, and returns false if it wasn't there.
@@ -112,8 +112,8 @@ export fn Index.remove(edit self, path: [u8]) -> Bool {
   }
 
   note = @notes.swap_remove(path.utf8() else return false) else return false
-  @catalog.remove(note.address.path, note.aliases)
-  remove_linker(edit @linkers, note.address.path, note.links)
+  @catalog.remove(note.location.path, note.aliases)
+  remove_linker(edit @linkers, note.location.path, note.links)
   true
 }
 
@@ -175,7 +175,7 @@ export fn Index.resolve(self, from: [u8], target: [u8]) -> Destination fails Pro
   spec name_part = target.cut('#').0
   claim if checked_path(from) returns path
       and notes.key_of(name_part.trim().utf8_lossy(), path) is some(key) {
-    succeeds and @is_right(result, Address(path), key, limit: none)
+    succeeds and @is_right(result, Location(path), key, limit: none)
   }
 
   path = checked_path(from)
@@ -183,13 +183,13 @@ export fn Index.resolve(self, from: [u8], target: [u8]) -> Destination fails Pro
   key = notes.key_of(name.trim().utf8_lossy(), path)
   if key is none and not @notes.has(path) { return :missing_note }
   title = heading.map(it => it.trim().utf8_lossy())
-  @destination(Address(path), key, title, :double_bracket, limit: none)
+  @destination(Location(path), key, title, :double_bracket, limit: none)
 }
 
 // Returns the shortest name by which a new link in `from` would reach the note at `to`.
 export fn Index.name_for(self, from: [u8], to: [u8]) -> Text fails Problem {
-  target = @note(to).address.path
-  spelling.name_for(@catalog, Address(checked_path(from)), target, "", :bare)
+  target = @note(to).location.path
+  spelling.name_for(@catalog, Location(checked_path(from)), target, "", :bare)
     else fail Problem.unlinkable(target)
 }
 
@@ -198,30 +198,30 @@ export fn Index.name_for(self, from: [u8], to: [u8]) -> Text fails Problem {
 export fn Index.backlinks(self, path: [u8]) -> List<Link> fails Problem {
   claim if @note(path) returns target {
     succeeds
-      and (every link in result { @is_backlink(link, target.address.path) })
+      and (every link in result { @is_backlink(link, target.location.path) })
       and every _, note in @notes {
-        @has_backlinks(result, note, note.links, target.address.path)
+        @has_backlinks(result, note, note.links, target.location.path)
       }
   }
 
   target = @note(path)
   proof notes.picks_by_notes(@catalog, @notes)
-  keys = keys_of(target.address.path, target.aliases)
+  keys = keys_of(target.location.path, target.aliases)
   paths = @linkers_of(target, keys)
   var found = List<Link>()
   for i, source in paths {
     note = @notes[source]
     for j, link in note.links {
-      invariant every each_link in found { @is_backlink(each_link, target.address.path) }
+      invariant every each_link in found { @is_backlink(each_link, target.location.path) }
       invariant every done in paths[..i] {
-        @has_backlinks(found, @notes[done], @notes[done].links, target.address.path)
+        @has_backlinks(found, @notes[done], @notes[done].links, target.location.path)
       }
 
-      invariant @has_backlinks(found, note, note.links[..j], target.address.path)
+      invariant @has_backlinks(found, note, note.links[..j], target.location.path)
 
       key = link.key else continue
       if keys.has(key.name)
-          and notes.reach(@catalog, note.address, link.key) == :one(target.address.path) {
+          and notes.reach(@catalog, note.location, link.key) == :one(target.location.path) {
         found.push(@describe(note, link, @follow(note, link)))
       }
     }
@@ -232,11 +232,11 @@ export fn Index.backlinks(self, path: [u8]) -> List<Link> fails Problem {
 
 // Returns the other notes that have a link with one of the target's keys, in order.
 fn Index.linkers_of(self, target: Note, keys: Set<Text>) -> List<Text> {
-  proved require identical(@notes.get(target.address.path), target)
+  proved require identical(@notes.get(target.location.path), target)
   proved require every key: Text { keys.has(key) == target.answers_to(key) }
-  claim every source in result { @notes.has(source) and source != target.address.path }
+  claim every source in result { @notes.has(source) and source != target.location.path }
   claim every source, note in @notes {
-    result.has(source) or @has_backlinks([], note, note.links, target.address.path)
+    result.has(source) or @has_backlinks([], note, note.links, target.location.path)
   }
 
   var sources = Set<Text>()
@@ -257,15 +257,15 @@ fn Index.linkers_of(self, target: Note, keys: Set<Text>) -> List<Text> {
     }
   }
 
-  prove every from: Address, link_key: LinkKey? {
-    if notes.leads_to(@notes, from, link_key, :one(target.address.path)) {
-      if link_key is some(key) { keys.has(key.name) } else { from.path == target.address.path }
+  prove every from: Location, link_key: LinkKey? {
+    if notes.leads_to(@notes, from, link_key, :one(target.location.path)) {
+      if link_key is some(key) { keys.has(key.name) } else { from.path == target.location.path }
     }
   }
 
-  sources.swap_remove(target.address.path)
+  sources.swap_remove(target.location.path)
   prove every source, note in @notes {
-    sources.has(source) or @has_backlinks([], note, note.links, target.address.path)
+    sources.has(source) or @has_backlinks([], note, note.links, target.location.path)
   }
 
   sources.into_list().sorted()
@@ -304,12 +304,12 @@ export fn Index.unlinked_mentions(self, path: [u8]) -> List<Place> fails Problem
   claim terminates
 
   target = @note(path)
-  name: Text = names.without_extension(names.file_name(target.address.path))
+  name: Text = names.without_extension(names.file_name(target.location.path))
   titles = Titles(target.aliases + [name])
 
   var found = List<Place>()
   for source, note in @notes {
-    if source == target.address.path { continue }
+    if source == target.location.path { continue }
     text = note.unquoted_text()
     for prose in note.prose {
       for mention in titles.find(text, prose) { found.push(note.place(mention)) }
@@ -331,7 +331,7 @@ export fn Index.plan_rename(self, from: [u8], to: [u8]) -> Plan fails Problem {
     }
   }
 
-  rename.plan(@notes, @catalog, [Move { from: @note(from).address.path, to: checked_path(to) }])
+  rename.plan(@notes, @catalog, [Move { from: @note(from).location.path, to: checked_path(to) }])
 }
 
 // Does the same for all the notes in a folder and its subfolders. Neither path ends in a slash.
@@ -387,7 +387,7 @@ fn Index.note(self, path: [u8]) -> read Note {
 
 fn Index.describe(self, note: Note, link: KeyedLink, take destination: Destination) -> Link {
   require link.parts.span.end <= note.text.size
-  proved require @is_right(destination, note.address, link.key, paths_per_link)
+  proved require @is_right(destination, note.location, link.key, paths_per_link)
   claim @describes(result, note, link) and result.destination == old destination
 
   Link {
@@ -402,17 +402,17 @@ fn Index.describe(self, note: Note, link: KeyedLink, take destination: Destinati
 
 fn Index.follow(self, note: Note, link: KeyedLink) -> Destination {
   require link.parts.span.end <= note.text.size
-  proved require @notes.has(note.address.path)
-  claim @is_right(result, note.address, link.key, paths_per_link)
-  claim reach_of(result) == notes.reach(@catalog, note.address, link.key)
+  proved require @notes.has(note.location.path)
+  claim @is_right(result, note.location, link.key, paths_per_link)
+  claim reach_of(result) == notes.reach(@catalog, note.location, link.key)
 
   heading = link.parts.heading.map(it => link.parts.read(it, note.text))
-  @destination(note.address, link.key, heading, link.parts.kind, paths_per_link)
+  @destination(note.location, link.key, heading, link.parts.kind, paths_per_link)
 }
 
 fn Index.destination(
   self,
-  from: Address,
+  from: Location,
   key: LinkKey?,
   heading: Text?,
   kind: LinkKind,

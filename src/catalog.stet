@@ -11,18 +11,18 @@ pub type Reach = nothing | one(Text) | tied
 // The nearest notes with a name: none, one, or at least these two.
 type Nearest = nothing | one(Text) | several(Text, Text)
 
-// A note's path, with its folder in the form that distances are measured in.
-pub type Address { depth: Int, folder_key: Text, pub readonly path: Text }
+// Where a note is: its path, and its folder in the form that distances are measured in.
+pub type Location { depth: Int, folder_key: Text, pub readonly path: Text }
   claim known_folder_key(@path) == @folder_key and @depth == names.depth(@folder_key)
 
 // `level_at` relies on the order of the fields.
-Address is Ordered
+Location is Ordered
 
-pub fn Address.new(path: Str) -> Address {
+pub fn Location.new(path: Str) -> Location {
   claim result.path == path
 
   folder_key = folder_key_of(path)
-  Address { depth: folder_key.bytes.count(byte => byte == '/'), folder_key, path }
+  Location { depth: folder_key.bytes.count(byte => byte == '/'), folder_key, path }
 }
 
 fn folder_key_of(path: Str) -> Text { unicode.name_key("/{names.folder_of(path)}") }
@@ -31,24 +31,24 @@ fn folder_key_of(path: Str) -> Text { unicode.name_key("/{names.folder_of(path)}
 fn known_folder_key(path: Str) -> Text? { folder_key_of(path) }
 fn known_path_key(path: Str) -> Text? { path_key(path) }
 
-pub spec fn Address.distance_to(self, other: Address) -> Int {
+pub spec fn Location.distance_to(self, other: Location) -> Int {
   opaque
   names.distance(@folder_key, other.folder_key)
 }
 
-fn Address.steps_to(self, other: Address) -> Size {
+fn Location.steps_to(self, other: Location) -> Size {
   claim result == @distance_to(other)
 
   names.steps(@folder_key, other.folder_key)
 }
 
-spec fn is_ascending(holders: [Address]) -> Bool {
+spec fn is_ascending(holders: [Location]) -> Bool {
   every j in 0..holders.size {
     every i in 0..j { holders[i] < holders[j] }
   }
 }
 
-pub spec fn is_nearest(holder: Address, holders: [Address], from: Address) -> Bool {
+pub spec fn is_nearest(holder: Location, holders: [Location], from: Location) -> Bool {
   every other in holders { from.distance_to(holder) <= from.distance_to(other) }
 }
 
@@ -67,7 +67,7 @@ fn has_last_part(full_key: Str, key: Str) -> Bool {
 }
 
 // A name means each of the nearest notes that doesn't give way to another.
-pub spec fn is_meant(holder: Address, holders: [Address], from: Address, key: LinkKey) -> Bool {
+pub spec fn is_meant(holder: Location, holders: [Location], from: Location, key: LinkKey) -> Bool {
   opaque
   is_nearest(holder, holders, from) and every other in holders {
     not (is_nearest(other, holders, from) and gives_way(holder.path, other.path, key))
@@ -75,7 +75,7 @@ pub spec fn is_meant(holder: Address, holders: [Address], from: Address, key: Li
 }
 
 // A note is only picked if no other is meant, and a tie is only reported if two notes are.
-pub spec fn is_right(reach: Reach, holders: [Address], from: Address, key: LinkKey) -> Bool {
+pub spec fn is_right(reach: Reach, holders: [Location], from: Location, key: LinkKey) -> Bool {
   match reach {
     :nothing => holders.is_empty()
     :one(path) => any holder in holders {
@@ -90,7 +90,7 @@ pub spec fn is_right(reach: Reach, holders: [Address], from: Address, key: LinkK
   }
 }
 
-spec fn is_by_distance(found: Nearest, holders: [Address], from: Address) -> Bool {
+spec fn is_by_distance(found: Nearest, holders: [Location], from: Location) -> Bool {
   match found {
     :nothing => holders.is_empty()
     :one(path) => any holder in holders {
@@ -103,24 +103,24 @@ spec fn is_by_distance(found: Nearest, holders: [Address], from: Address) -> Boo
   }
 }
 
-spec fn has_nearest(path: Text, holders: [Address], from: Address) -> Bool {
+spec fn has_nearest(path: Text, holders: [Location], from: Location) -> Bool {
   any holder in holders { holder.path == path and is_nearest(holder, holders, from) }
 }
 
 // A note is listed under each way to write its path, so that any name takes one lookup.
-pub type Catalog { holders: Map<Text, List<Address>> = Map() }
+pub type Catalog { holders: Map<Text, List<Location>> = Map() }
   claim every _, holders in @holders { is_ascending(holders) }
 
-pub spec fn Catalog.holders_of(self, key: Str) -> [Address] { @holders.get(key) else [] }
+pub spec fn Catalog.holders_of(self, key: Str) -> [Location] { @holders.get(key) else [] }
 
-pub spec fn Catalog.lists(self, key: Str, holder: Address) -> Bool {
+pub spec fn Catalog.lists(self, key: Str, holder: Location) -> Bool {
   claim result == @holders_of(key).has(holder)
 
   @holders.get(key) is some(all) and all.has(holder)
 }
 
 pub fn Catalog.new() -> Catalog {
-  claim every key: Text, holder: Address { not result.lists(key, holder) }
+  claim every key: Text, holder: Location { not result.lists(key, holder) }
 
   Catalog {}
 }
@@ -150,76 +150,76 @@ pub fn keys_of(path: Str, aliases: [Text]) -> Set<Text> {
 
 // Adds a note, under each of its keys that doesn't list it yet.
 pub fn Catalog.add(edit self, path: Str, aliases: [Text]) {
-  claim every key: Text, holder: Address {
+  claim every key: Text, holder: Location {
     @lists(key, holder)
       == ((old self).lists(key, holder) or holder.path == path and answers_to(path, aliases, key))
   }
 
-  address = Address(path)
+  location = Location(path)
   keys = keys_of(path, aliases)
   for key in keys {
     invariant every _, holders in @holders { is_ascending(holders) }
-    invariant every other: Text, holder: Address {
+    invariant every other: Text, holder: Location {
       @lists(other, holder)
         == ((old self).lists(other, holder)
-          or holder == address and keys.has(other) and not _rest.has(other))
+          or holder == location and keys.has(other) and not _rest.has(other))
     }
 
-    insert(edit @holders.get_or_insert(key, []), address)
+    insert(edit @holders.get_or_insert(key, []), location)
   }
 }
 
-fn insert(edit holders: List<Address>, address: Address) {
+fn insert(edit holders: List<Location>, location: Location) {
   proved require is_ascending(holders)
   claim is_ascending(holders)
-  claim every other: Address {
-    holders.has(other) == (other == address or (old holders).has(other))
+  claim every other: Location {
+    holders.has(other) == (other == location or (old holders).has(other))
   }
 
-  at = holders.partition_point(holder => holder < address)
-  if at == holders.size or holders[at] != address { holders.insert(at, address) }
+  at = holders.partition_point(holder => holder < location)
+  if at == holders.size or holders[at] != location { holders.insert(at, location) }
 }
 
 // Takes a note off the lists of its keys, given the aliases that it was added with.
 pub fn Catalog.remove(edit self, path: Str, aliases: [Text]) {
-  claim every key: Text, holder: Address {
+  claim every key: Text, holder: Location {
     @lists(key, holder)
       == ((old self).lists(key, holder)
         and not (holder.path == path and answers_to(path, aliases, key)))
   }
 
-  address = Address(path)
+  location = Location(path)
   keys = keys_of(path, aliases)
   for key in keys {
     invariant every _, holders in @holders { is_ascending(holders) }
-    invariant every other: Text, holder: Address {
+    invariant every other: Text, holder: Location {
       @lists(other, holder)
         == ((old self).lists(other, holder)
-          and not (holder == address and keys.has(other) and not _rest.has(other)))
+          and not (holder == location and keys.has(other) and not _rest.has(other)))
     }
 
     edit holders = @holders.get(key) else continue
-    delete(edit holders, address)
+    delete(edit holders, location)
     if holders.is_empty() { @holders.swap_remove(key) }
   }
 }
 
-fn delete(edit holders: List<Address>, address: Address) {
+fn delete(edit holders: List<Location>, location: Location) {
   proved require is_ascending(holders)
   claim is_ascending(holders)
-  claim every other: Address {
-    holders.has(other) == (other != address and (old holders).has(other))
+  claim every other: Location {
+    holders.has(other) == (other != location and (old holders).has(other))
   }
 
-  at = holders.partition_point(holder => holder < address)
-  if at < holders.size and holders[at] == address { _ = holders.remove(at) }
+  at = holders.partition_point(holder => holder < location)
+  if at < holders.size and holders[at] == location { _ = holders.remove(at) }
 }
 
 // Up to this many notes with one name are all measured.
 const few = 16
 
 // Returns where a name leads when it's written in the note at `from`, given the name's key.
-pub fn Catalog.reach(self, from: Address, key: LinkKey) -> Reach {
+pub fn Catalog.reach(self, from: Location, key: LinkKey) -> Reach {
   claim is_right(result, @holders_of(key.name), from, key)
 
   holders = @holders.get(key.name) else return :nothing
@@ -244,7 +244,7 @@ pub fn Catalog.reach(self, from: Address, key: LinkKey) -> Reach {
   }
 }
 
-fn nearest_of_many(holders: [Address], from: Address) -> Nearest {
+fn nearest_of_many(holders: [Location], from: Location) -> Nearest {
   proved require is_ascending(holders)
   claim is_by_distance(result, holders, from)
 
@@ -257,7 +257,7 @@ fn nearest_of_many(holders: [Address], from: Address) -> Nearest {
 }
 
 // Returns the paths of all the notes that a name means, in order.
-pub fn Catalog.meant_paths(self, from: Address, key: LinkKey) -> List<Text> {
+pub fn Catalog.meant_paths(self, from: Location, key: LinkKey) -> List<Text> {
   claim names.are_in_order(result) and are_meant(result, @holders_of(key.name), from, key)
 
   var paths = @nearest_paths(from, key.name)
@@ -267,7 +267,7 @@ pub fn Catalog.meant_paths(self, from: Address, key: LinkKey) -> List<Text> {
   paths
 }
 
-pub spec fn are_meant(paths: [Text], holders: [Address], from: Address, key: LinkKey) -> Bool {
+pub spec fn are_meant(paths: [Text], holders: [Location], from: Location, key: LinkKey) -> Bool {
   (every holder in holders {
     paths.has(holder.path) == is_meant(holder, holders, from, key)
   })
@@ -304,10 +304,10 @@ fn drop_those_giving_way(edit paths: List<Text>, key: LinkKey) {
 }
 
 // Returns the paths of all the nearest notes with a name, in order.
-pub fn Catalog.nearest_paths(self, from: Address, key: Str) -> List<Text> {
+pub fn Catalog.nearest_paths(self, from: Location, key: Str) -> List<Text> {
   claim names.are_in_order(result)
   claim if @lists(key, from) { result.has(from.path) } by {
-    prove every other: Address { from.distance_to(from) <= from.distance_to(other) } by {
+    prove every other: Location { from.distance_to(from) <= from.distance_to(other) } by {
       names.none_is_nearer_than_itself(from.folder_key, other.folder_key)
     }
   }
@@ -340,7 +340,7 @@ pub fn Catalog.nearest_paths(self, from: Address, key: Str) -> List<Text> {
   paths
 }
 
-fn least_steps(holders: [Address], from: Address) -> Size? {
+fn least_steps(holders: [Location], from: Location) -> Size? {
   proved require is_ascending(holders)
   claim if result is some(least) {
     (any holder in holders { from.distance_to(holder) == least })
@@ -355,18 +355,18 @@ fn least_steps(holders: [Address], from: Address) -> Size? {
   from.steps_to(closest)
 }
 
-pub spec fn are_nearest(paths: [Text], holders: [Address], from: Address) -> Bool {
+pub spec fn are_nearest(paths: [Text], holders: [Location], from: Location) -> Bool {
   (every holder in holders {
     if is_nearest(holder, holders, from) { paths.has(holder.path) }
   }) and every path in paths { has_nearest(path, holders, from) }
 }
 
 // Returns a few of the holders that have the same nearest note as all of them, or a tie too.
-fn shortlist(holders: [Address], from: Address) -> List<Address> {
+fn shortlist(holders: [Location], from: Location) -> List<Location> {
   proved require is_ascending(holders)
   claim is_ascending(result) and is_shortlist(result, holders, from)
 
-  var found = List<Address>(), start = 0
+  var found = List<Location>(), start = 0
   while start < holders.size {
     invariant is_ascending(found) and every holder in found { holders[..start].has(holder) }
 
@@ -391,7 +391,7 @@ fn shortlist(holders: [Address], from: Address) -> List<Address> {
 // Returns where the folder of `from` would be among the holders that are as deep as the one at
 // `start`, and where those end. At one depth, a folder is nearer the more it shares with that one,
 // so the nearest are beside the cut.
-fn level_at(holders: [Address], start: Size, from: Address) -> (Size, Size) {
+fn level_at(holders: [Location], start: Size, from: Location) -> (Size, Size) {
   require start < holders.size
   proved require is_ascending(holders)
   claim start <= result.0 <= result.1 <= holders.size and start < result.1
@@ -422,7 +422,7 @@ fn level_at(holders: [Address], start: Size, from: Address) -> (Size, Size) {
   (cut, end)
 }
 
-fn nearest(holders: [Address], from: Address) -> Nearest {
+fn nearest(holders: [Location], from: Location) -> Nearest {
   claim if is_ascending(holders) { is_by_distance(result, holders, from) }
 
   if holders.is_empty() { return :nothing }

@@ -13,11 +13,11 @@ fn key_at(from: Str, name: Str) -> LinkKey {
   }
 }
 
-fn Catalog.find(self, from: Str, name: Str) -> Reach { @reach(Address(from), key_at(from, name)) }
+fn Catalog.find(self, from: Str, name: Str) -> Reach { @reach(Location(from), key_at(from, name)) }
 
 fn Catalog.tie(self, from: Str, name: Str) -> List<Text> {
   expect @find(from, name) == :tied
-  @meant_paths(Address(from), key_at(from, name))
+  @meant_paths(Location(from), key_at(from, name))
 }
 
 test "a short name goes to the nearest note" {
@@ -104,9 +104,9 @@ test "among many notes with one name, the shortlist gives the same answer as all
     }
   }
 
-  all = paths.map(path => Address(path))
+  all = paths.map(path => Location(path))
   for _ in 0..30 {
-    from = Address(any_path(edit rng))
+    from = Location(any_path(edit rng))
     best = all.filter(one => all.all(other => from.steps_to(one) <= from.steps_to(other)))
     expect catalog.nearest_paths(from, "n") == best.map(one => one.path).sorted()
     expect catalog.find(from.path, "n") == if best is [only] { :one(only.path) } else { :tied }

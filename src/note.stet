@@ -4,7 +4,7 @@ part proofs/note
 
 import ./blocks
 import ./catalog {
-  Address, Catalog, Reach, answers_to, are_meant, gives_way, is_meant, is_nearest, is_right,
+  Catalog, Location, Reach, answers_to, are_meant, gives_way, is_meant, is_nearest, is_right,
 }
 import ./front_matter
 import ./inlines
@@ -23,7 +23,7 @@ pub data Heading { level: u8, title: Text, place: Place }
 pub data KeyedLink { parts: inlines.Link, key: LinkKey?, spelled: Text? = none }
 
 pub type Note {
-  pub readonly address: Address,
+  pub readonly location: Location,
   pub readonly text: List<u8>,
   pub readonly aliases: List<Text>,
   pub readonly links: List<KeyedLink>,
@@ -45,7 +45,7 @@ pub type Note {
     and outline.aliases == @aliases
     and outline.found.links.size == @links.size
     and every i, link in @links { link.parts == outline.found.links[i] }
-  claim every link in @links { known_link(link.parts, @text, @address.path) == link }
+  claim every link in @links { known_link(link.parts, @text, @location.path) == link }
 
 // Up to this many headings are searched for a web form, so that saving a note needn't work them
 // out.
@@ -100,7 +100,7 @@ fn Outline.new(text: [u8]) -> Outline {
 
 // Any bytes are a note, since one that was left out would keep its old links through a rename.
 pub fn Note.new(path: Str, take text: List<u8>) -> Note {
-  claim result.address.path == path and result.text == old text
+  claim result.location.path == path and result.text == old text
 
   Outline { aliases, found, titles, quote_marks } = Outline(text)
   var first_titles = Map<Text, Span>(), web_titles = Map<Text, Span>()
@@ -111,7 +111,7 @@ pub fn Note.new(path: Str, take text: List<u8>) -> Note {
   }
 
   Note {
-    address: Address(path),
+    location: Location(path),
     aliases,
     links: found.links.map(parts => KeyedLink(parts, text, path)),
     prose: found.prose,
@@ -168,26 +168,26 @@ pub fn address_key(name: Str, path: Str) -> LinkKey? {
   if name.starts_with("/") { key_of(name, path) } else { key_of("./{name}", path) }
 }
 
-pub spec fn Note.answers_to(self, key: Str) -> Bool { answers_to(@address.path, @aliases, key) }
+pub spec fn Note.answers_to(self, key: Str) -> Bool { answers_to(@location.path, @aliases, key) }
 
 // The catalog lists each of the notes under the keys of its names, and lists nothing else.
 pub spec fn is_catalog_of(listing: Catalog, notes: Map<Text, Note>) -> Bool {
-  (every path, note in notes { note.address.path == path }) and every key: Text, holder: Address {
+  (every path, note in notes { note.location.path == path }) and every key: Text, holder: Location {
     listing.lists(key, holder) == (notes.get(holder.path) is some(note) and note.answers_to(key))
   }
 }
 
 // The note at `path` has the name, and no note that has it is nearer.
-pub spec fn is_nearest_note(notes: Map<Text, Note>, from: Address, key: Str, path: Str) -> Bool {
+pub spec fn is_nearest_note(notes: Map<Text, Note>, from: Location, key: Str, path: Str) -> Bool {
   notes.get(path) is some(note) and note.answers_to(key) and every _, other in notes {
     if other.answers_to(key) {
-      from.distance_to(note.address) <= from.distance_to(other.address)
+      from.distance_to(note.location) <= from.distance_to(other.location)
     }
   }
 }
 
 // The note at `path` is among the nearest that have the name, and gives way to none of them.
-pub spec fn is_meant_note(notes: Map<Text, Note>, from: Address, key: LinkKey, path: Str) -> Bool {
+pub spec fn is_meant_note(notes: Map<Text, Note>, from: Location, key: LinkKey, path: Str) -> Bool {
   opaque
   is_nearest_note(notes, from, key.name, path) and every other, _ in notes {
     not (is_nearest_note(notes, from, key.name, other) and gives_way(path, other, key))
@@ -198,7 +198,7 @@ pub spec fn is_meant_note(notes: Map<Text, Note>, from: Address, key: LinkKey, p
 // goes to its own note.
 pub spec fn leads_to(
   notes: Map<Text, Note>,
-  from: Address,
+  from: Location,
   link_key: LinkKey?,
   reach: Reach,
 ) -> Bool {
@@ -218,7 +218,7 @@ pub spec fn leads_to(
 }
 
 // The same as `leads_to` one note, but by what the catalog lists.
-pub spec fn picks(listing: Catalog, from: Address, link_key: LinkKey?, target: Str) -> Bool {
+pub spec fn picks(listing: Catalog, from: Location, link_key: LinkKey?, target: Str) -> Bool {
   opaque
   if link_key is some(key) {
     is_right(:one(target), listing.holders_of(key.name), from, key)
@@ -228,7 +228,7 @@ pub spec fn picks(listing: Catalog, from: Address, link_key: LinkKey?, target: S
 }
 
 // Returns where a link leads from the note at `from`.
-pub fn reach(catalog: Catalog, from: Address, link_key: LinkKey?) -> Reach {
+pub fn reach(catalog: Catalog, from: Location, link_key: LinkKey?) -> Reach {
   claim every notes: Map<Text, Note> {
     if is_catalog_of(catalog, notes) { leads_to(notes, from, link_key, result) }
   } by {
@@ -254,7 +254,7 @@ fn line_starts(text: [u8]) -> List<Size> {
 
 pub fn Note.place(self, span: Span) -> Place {
   line = @line_starts.partition_point(start => start <= span.start)
-  Place { path: @address.path, line, span }
+  Place { path: @location.path, line, span }
 }
 
 // Returns the text with spaces for the marks of its quotes, where a paragraph wraps in one.
@@ -275,7 +275,7 @@ pub fn Note.headings(self) -> List<Heading> {
 }
 
 pub fn Note.find_heading(self, title: Str, kind: inlines.LinkKind) -> Place? {
-  claim if result is some(place) { place.path == @address.path }
+  claim if result is some(place) { place.path == @location.path }
 
   key = names.heading_key(title)
   if @first_titles.get(key) is some(span) { return @place(span) }

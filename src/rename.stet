@@ -3,7 +3,7 @@
 part safe_plan, proofs/rename
 
 import ./addresses
-import ./catalog { Address, Catalog, answers_to, path_key }
+import ./catalog { Catalog, Location, answers_to, path_key }
 import ./covers
 import ./edits { Edit }
 import ./inlines
@@ -71,7 +71,7 @@ pub fn plan(notes: Map<Text, Note>, before: Catalog, take moves: List<Move>) -> 
     edited.push(NoteEdits { path, checksum, edits: note_edits })
   }
 
-  prove change.covers(notes, edited)
+  prove change.is_enough_for_all(notes, edited)
   finished = Plan { moves, notes: edited, newly_working }
   prove every later: Map<Text, Note> {
     if is_carried_out(finished, notes, later) { keeps_links(finished.moves, notes, later) }
@@ -94,7 +94,7 @@ fn Change.new(notes: Map<Text, Note>, before: Catalog, moves: [Move]) -> Change 
 
     note = notes.get(move.from) else fail :no_such_note
     if occupant(before, move) is some(path) { fail :taken(path) }
-    prove not before.lists(path_key(move.to), Address(move.to))
+    prove not before.lists(path_key(move.to), Location(move.to))
     prove not notes.has(move.to)
     after.remove(move.from, note.aliases)
     after.add(move.to, note.aliases)
@@ -105,11 +105,11 @@ fn Change.new(notes: Map<Text, Note>, before: Catalog, moves: [Move]) -> Change 
 
 // Returns another note that a move would land on. Case is ignored, as many disks ignore it.
 fn occupant(before: Catalog, move: Move) -> Text? {
-  claim if move.from != move.to and before.lists(path_key(move.to), Address(move.to)) {
+  claim if move.from != move.to and before.lists(path_key(move.to), Location(move.to)) {
     result is not none
   }
 
-  paths = before.nearest_paths(Address(move.to), path_key(move.to))
+  paths = before.nearest_paths(Location(move.to), path_key(move.to))
   copy paths.first_where(
     path => path != move.from and names.has_extension(path) == names.has_extension(move.to)
   )
@@ -120,48 +120,51 @@ fn Change.new_path(self, path: Str) -> Str { @new_paths.get(path) else path }
 fn Change.edits_for(self, note: Note, edit newly_working: List<Place>) -> List<Edit> fails Problem {
   claim if succeeds { are_in_links(result, note) and @is_enough(note, result) }
 
-  is_moved = @new_paths.has(note.address.path)
-  address = if is_moved { Address(@new_path(note.address.path)) } else { note.address }
+  is_moved = @new_paths.has(note.location.path)
+  location = if is_moved { Location(@new_path(note.location.path)) } else { note.location }
   var found = List<Edit>()
   for i, link in note.links {
     invariant every change in found { is_in_link(change, note) }
     invariant if found.is_empty() {
-      every done in note.links[..i] { @needs_no_edit(note, done, address) }
+      every done in note.links[..i] { @needs_no_edit(note, done, location) }
     }
 
     // A name such as `../a` gets another key when its own note moves.
     span = link.parts.name
-    unedited = if is_moved { KeyedLink(link.parts, note.text, address.path) } else { link }
-    prove known_link(link.parts, note.text, address.path) == unedited
-    if reach(@before, note.address, link.key) is :one(target) {
+    unedited = if is_moved { KeyedLink(link.parts, note.text, location.path) } else { link }
+    prove known_link(link.parts, note.text, location.path) == unedited
+    if reach(@before, note.location, link.key) is :one(target) {
       new_target = @new_path(target)
       repaired = match link.parts.kind {
-        :double_bracket => repair(@after, address, unedited.key, new_target, link.parts, note)
+        :double_bracket => repair(@after, location, unedited.key, new_target, link.parts, note)
         :markdown | :cover =>
-          repair_path(@after, address, unedited, new_target, link.spelled == target, note)
+          repair_path(@after, location, unedited, new_target, link.spelled == target, note)
       }
 
       new_text = repaired else continue
       found.push(Edit { span, old_text: span.of(note.text), new_text })
-    } else if reach(@after, address, unedited.key) is :one(_) {
+    } else if reach(@after, location, unedited.key) is :one(_) {
       newly_working.push(note.place(link.parts.span))
     }
   }
 
   if found.is_empty() {
-    proof no_edits_are_enough(self, note, address)
+    proof no_edits_are_enough(self, note, location)
   }
 
   // A link's path comes after those of the links in its label.
   found.sort_by(change => change.span.start)
-  if not found.is_empty() and not @reads_back(note, found) { fail :failed_check(note.address.path) }
+  if not found.is_empty() and not @reads_back(note, found) {
+    fail :failed_check(note.location.path)
+  }
+
   found
 }
 
 // Returns the name that a link needs to reach `target` after the moves, or none if it still does.
 fn repair(
   after: Catalog,
-  from: Address,
+  from: Location,
   key: LinkKey?,
   target: Str,
   link: inlines.Link,
@@ -187,7 +190,7 @@ fn repair(
 // exact, so one that was has to stay so.
 fn repair_path(
   after: Catalog,
-  from: Address,
+  from: Location,
   link: KeyedLink,
   target: Str,
   was_exact: Bool,
@@ -221,17 +224,17 @@ fn Change.reads_back(self, note: Note, changes: [Edit]) -> Bool fails Problem {
   claim if succeeds { edits.fit(changes, note.text) }
   claim if succeeds and result { @is_enough(note, changes) }
 
-  edited = Note(@new_path(note.address.path), edits.apply(note.text, changes))
+  edited = Note(@new_path(note.location.path), edits.apply(note.text, changes))
   if edited.aliases != note.aliases or edited.links.size != note.links.size { return false }
 
   for i, link in note.links {
     invariant every j in 0..i {
-      @keeps_link(note, note.links[j], edited.address, edited.text, edited.links[j])
+      @keeps_link(note, note.links[j], edited.location, edited.text, edited.links[j])
     }
 
-    :one(target) = reach(@before, note.address, link.key) else continue
+    :one(target) = reach(@before, note.location, link.key) else continue
     (new_link, new_target) = (edited.links[i], @new_path(target))
-    if reach(@after, edited.address, new_link.key) != :one(new_target) { return false }
+    if reach(@after, edited.location, new_link.key) != :one(new_target) { return false }
     if new_link.spelled == new_target { continue }
 
     is_new_path = link.parts.kind is not :double_bracket

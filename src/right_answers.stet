@@ -20,7 +20,7 @@ spec fn reach_of(destination: Destination) -> Reach {
 }
 
 // These are all the notes that the name means, in order.
-spec fn Index.are_tied(self, paths: [Text], from: Address, key: LinkKey) -> Bool {
+spec fn Index.are_tied(self, paths: [Text], from: Location, key: LinkKey) -> Bool {
   opaque
   names.are_in_order(paths) and every path: Text {
     paths.has(path) == notes.is_meant_note(@notes, from, key, path)
@@ -32,7 +32,7 @@ spec fn Index.are_tied(self, paths: [Text], from: Address, key: LinkKey) -> Bool
 spec fn Index.is_right(
   self,
   destination: Destination,
-  from: Address,
+  from: Location,
   link_key: LinkKey?,
   limit: Size?,
 ) -> Bool {
@@ -56,9 +56,9 @@ spec fn is_brief(link: Link) -> Bool {
 
 spec fn Index.describes(self, link: Link, note: Note, found: KeyedLink) -> Bool {
   is_brief(link)
-    and link.place.path == note.address.path
+    and link.place.path == note.location.path
     and link.place.span == found.parts.span
-    and @is_right(link.destination, note.address, found.key, paths_per_link)
+    and @is_right(link.destination, note.location, found.key, paths_per_link)
 }
 
 spec fn Index.is_found(self, link: Link) -> Bool {
@@ -80,8 +80,8 @@ spec fn Index.has_backlinks(
   target: Text,
 ) -> Bool {
   every found in links {
-    if note.address.path != target
-        and notes.leads_to(@notes, note.address, found.key, :one(target)) {
+    if note.location.path != target
+        and notes.leads_to(@notes, note.location, found.key, :one(target)) {
       any link in listed { @describes(link, note, found) }
     }
   }
@@ -102,5 +102,7 @@ spec fn Index.has_strays(self, listed: [Link], note: Note, links: [KeyedLink]) -
 
 spec fn Index.reaches_a_note(self, note: Note, link: KeyedLink) -> Bool {
   opaque
-  any target: Text { notes.leads_to(@notes, note.address, link.key, :one(target)) }
+  any target: Text {
+    notes.leads_to(@notes, note.location, link.key, :one(target))
+  }
 }

@@ -87,7 +87,7 @@ spec fn is_carried_out(plan: Plan, notes: Map<Text, Note>, later: Map<Text, Note
       and new_note.text == edits.edited_text(note.text, edits_at(plan.notes, path))
   })
     and every new_path, new_note in later {
-      new_note.address.path == new_path
+      new_note.location.path == new_path
         and any path, _ in notes { moved(plan.moves, path) == new_path }
     }
 }
@@ -114,8 +114,8 @@ spec fn keeps_links(moves: [Move], notes: Map<Text, Note>, later: Map<Text, Note
       and new_note.links.size == note.links.size
       and every i, link in note.links {
         every target: Text {
-          if leads_to(notes, note.address, link.key, :one(target)) {
-            leads_to(later, new_note.address, new_note.links[i].key, :one(moved(moves, target)))
+          if leads_to(notes, note.location, link.key, :one(target)) {
+            leads_to(later, new_note.location, new_note.links[i].key, :one(moved(moves, target)))
               and if has_to_spell(link, note.text, new_note.links[i], new_note.text, target) {
                 new_note.links[i].spelled == moved(moves, target)
               }

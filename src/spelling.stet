@@ -1,6 +1,6 @@
 // Chooses the name that a link should have, to reach a given note.
 
-import ./catalog { Address, Catalog }
+import ./catalog { Catalog, Location }
 import ./inlines
 import ./names
 import ./note { key_of, reach }
@@ -11,7 +11,7 @@ import ./quoting { Quoting }
 // say the target's path, or another path differs only in case.
 pub fn name_for(
   catalog: Catalog,
-  from: Address,
+  from: Location,
   target: Str,
   written: Str,
   quoting: Quoting,

@@ -5,7 +5,7 @@ fn respelled(from: Str, target: Str, written: Str) -> Text {
   var catalog = Catalog()
   for path in paths { catalog.add(path, []) }
   if not paths.has(target) { catalog.add(target, []) }
-  name_for(catalog, Address(from), target, written, :bare) else "-"
+  name_for(catalog, Location(from), target, written, :bare) else "-"
 }
 
 test respelled {

@@ -4,7 +4,7 @@
 part of catalog
 
 // The holders get no farther from `start` to `cut`, and no nearer from there to `end`.
-spec fn is_valley(holders: [Address], start: Int, cut: Int, end: Int, from: Address) -> Bool {
+spec fn is_valley(holders: [Location], start: Int, cut: Int, end: Int, from: Location) -> Bool {
   0 <= start <= cut <= end <= holders.size
     and (every j in start..cut {
       every i in start..j { from.distance_to(holders[j]) <= from.distance_to(holders[i]) }
@@ -15,7 +15,7 @@ spec fn is_valley(holders: [Address], start: Int, cut: Int, end: Int, from: Addr
 }
 
 // A note can be left out of a search if two others are at least as near.
-spec fn stands_in(found: [Address], holder: Address, from: Address) -> Bool {
+spec fn stands_in(found: [Location], holder: Location, from: Location) -> Bool {
   opaque
   found.has(holder) or any a in found {
     any b in found {
@@ -24,26 +24,31 @@ spec fn stands_in(found: [Address], holder: Address, from: Address) -> Bool {
   }
 }
 
-spec fn is_shortlist(found: [Address], holders: [Address], from: Address) -> Bool {
+spec fn is_shortlist(found: [Location], holders: [Location], from: Location) -> Bool {
   (every holder in found { holders.has(holder) })
     and every holder in holders { stands_in(found, holder, from) }
 }
 
-proof fn nearest_in_shortlist(found: [Address], holders: [Address], from: Address) {
+proof fn nearest_in_shortlist(found: [Location], holders: [Location], from: Location) {
   require is_shortlist(found, holders, from)
   claim every one in found {
     if is_nearest(one, found, from) { is_nearest(one, holders, from) }
   }
 }
 
-proof fn shortlist_decides(answer: Nearest, found: [Address], holders: [Address], from: Address) {
+proof fn shortlist_decides(
+  answer: Nearest,
+  found: [Location],
+  holders: [Location],
+  from: Location,
+) {
   require is_shortlist(found, holders, from), is_by_distance(answer, found, from)
   claim is_by_distance(answer, holders, from)
 
   nearest_in_shortlist(found, holders, from)
 }
 
-spec fn are_at(paths: [Text], holders: [Address], from: Address, steps: Int) -> Bool {
+spec fn are_at(paths: [Text], holders: [Location], from: Location, steps: Int) -> Bool {
   (every holder in holders {
     if from.distance_to(holder) == steps { paths.has(holder.path) }
   })
@@ -54,13 +59,13 @@ spec fn are_at(paths: [Text], holders: [Address], from: Address, steps: Int) -> 
 
 // The two holders on each side of the cut stand in for the rest of that side.
 proof fn cut_stands_in(
-  found: [Address],
-  holders: [Address],
+  found: [Location],
+  holders: [Location],
   start: Int,
   cut: Int,
   end: Int,
   at: Int,
-  from: Address,
+  from: Location,
 ) {
   require is_ascending(holders), is_valley(holders, start, cut, end, from), start <= at < end
   require every i in max(start, cut - 2)..min(cut + 2, end) { found.has(holders[i]) }
@@ -73,7 +78,13 @@ proof fn cut_stands_in(
   }
 }
 
-proof fn two_stand_in(found: [Address], a: Address, b: Address, holder: Address, from: Address) {
+proof fn two_stand_in(
+  found: [Location],
+  a: Location,
+  b: Location,
+  holder: Location,
+  from: Location,
+) {
   require found.has(a), found.has(b), a < b
   require max(from.distance_to(a), from.distance_to(b)) <= from.distance_to(holder)
   claim stands_in(found, holder, from)
@@ -81,12 +92,12 @@ proof fn two_stand_in(found: [Address], a: Address, b: Address, holder: Address,
 
 proof fn level_is_at(
   paths: [Text],
-  holders: [Address],
+  holders: [Location],
   start: Int,
   first: Int,
   last: Int,
   end: Int,
-  from: Address,
+  from: Location,
   least: Int,
 ) {
   require 0 <= start <= first <= last <= end <= holders.size,
@@ -100,11 +111,11 @@ proof fn level_is_at(
 
 proof fn level_is_new(
   paths: [Text],
-  holders: [Address],
+  holders: [Location],
   start: Int,
   first: Int,
   last: Int,
-  from: Address,
+  from: Location,
   least: Int,
 ) {
   require 0 <= start <= first <= last <= holders.size, is_ascending(holders)
@@ -112,25 +123,25 @@ proof fn level_is_new(
   claim (paths + holders[first..last].map(holder => holder.path)).all_distinct(path => path)
 }
 
-proof fn only_nearest_is_meant(path: Text, holders: [Address], from: Address, key: LinkKey) {
+proof fn only_nearest_is_meant(path: Text, holders: [Location], from: Location, key: LinkKey) {
   require is_by_distance(:one(path), holders, from)
   claim is_right(:one(path), holders, from, key)
 }
 
 // The note at `path` is this one, or gives way to it.
-spec fn stands_for(holder: Address, path: Text, key: LinkKey) -> Bool {
+spec fn stands_for(holder: Location, path: Text, key: LinkKey) -> Bool {
   holder.path == path or gives_way(path, holder.path, key)
 }
 
 // A note that another gives way to never gives way itself.
-proof fn one_stands_for_each(path: Text, holders: [Address], from: Address, key: LinkKey) {
+proof fn one_stands_for_each(path: Text, holders: [Location], from: Location, key: LinkKey) {
   require has_nearest(path, holders, from)
   claim any holder in holders {
     is_meant(holder, holders, from, key) and stands_for(holder, path, key)
   }
 }
 
-proof fn strangers_tie(a: Text, b: Text, holders: [Address], from: Address, key: LinkKey) {
+proof fn strangers_tie(a: Text, b: Text, holders: [Location], from: Location, key: LinkKey) {
   require has_nearest(a, holders, from), has_nearest(b, holders, from)
   require known_path_key(a) != known_path_key(b)
   claim is_right(:tied, holders, from, key)
@@ -142,8 +153,8 @@ proof fn strangers_tie(a: Text, b: Text, holders: [Address], from: Address, key:
 proof fn kept_are_meant(
   kept: [Text],
   all: [Text],
-  holders: [Address],
-  from: Address,
+  holders: [Location],
+  from: Location,
   key: LinkKey,
 ) {
   require are_nearest(all, holders, from)
@@ -154,7 +165,7 @@ proof fn kept_are_meant(
   claim are_meant(kept, holders, from, key)
 }
 
-proof fn meant_decide(paths: [Text], holders: [Address], from: Address, key: LinkKey) {
+proof fn meant_decide(paths: [Text], holders: [Location], from: Location, key: LinkKey) {
   require names.are_in_order(paths), are_meant(paths, holders, from, key)
   require any holder in holders { is_meant(holder, holders, from, key) }
   claim is_right(if paths.size == 1 { :one(paths[0]) } else { :tied }, holders, from, key)

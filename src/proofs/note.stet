@@ -2,13 +2,13 @@
 
 part of note
 
-// The holders are the addresses of the notes that answer to the key.
-spec fn are_holders(holders: [Address], notes: Map<Text, Note>, key: Str) -> Bool {
+// The holders are the locations of the notes that answer to the key.
+spec fn are_holders(holders: [Location], notes: Map<Text, Note>, key: Str) -> Bool {
   (every path, note in notes {
-    note.address.path == path and holders.has(note.address) == note.answers_to(key)
+    note.location.path == path and holders.has(note.location) == note.answers_to(key)
   })
     and every holder in holders {
-      notes.get(holder.path) is some(note) and note.address == holder
+      notes.get(holder.path) is some(note) and note.location == holder
     }
 }
 
@@ -17,14 +17,14 @@ proof fn holders_are_listed(listing: Catalog, notes: Map<Text, Note>, key: Text)
   claim are_holders(listing.holders_of(key), notes, key)
 }
 
-proof fn nearest_holders(holders: [Address], notes: Map<Text, Note>, from: Address, key: Text) {
+proof fn nearest_holders(holders: [Location], notes: Map<Text, Note>, from: Location, key: Text) {
   require are_holders(holders, notes, key)
   claim every holder in holders {
     is_nearest(holder, holders, from) == is_nearest_note(notes, from, key, holder.path)
   }
 }
 
-proof fn meant_holders(holders: [Address], notes: Map<Text, Note>, from: Address, key: LinkKey) {
+proof fn meant_holders(holders: [Location], notes: Map<Text, Note>, from: Location, key: LinkKey) {
   require are_holders(holders, notes, key.name)
   claim every holder in holders {
     is_meant(holder, holders, from, key) == is_meant_note(notes, from, key, holder.path)
@@ -42,7 +42,7 @@ proof fn meant_holders(holders: [Address], notes: Map<Text, Note>, from: Address
 proof fn holders_decide(
   listing: Catalog,
   notes: Map<Text, Note>,
-  from: Address,
+  from: Location,
   key: LinkKey,
   reach: Reach,
 ) {
@@ -60,7 +60,7 @@ proof fn holders_decide(
 pub proof fn tied_notes(
   listing: Catalog,
   notes: Map<Text, Note>,
-  from: Address,
+  from: Location,
   key: LinkKey,
   paths: [Text],
 ) {
@@ -74,13 +74,15 @@ pub proof fn tied_notes(
 pub proof fn read_alike(a: Note, b: Note) {
   require a.text == b.text
   claim a.aliases == b.aliases and a.links.size == b.links.size
-  claim every i, link in a.links { known_link(link.parts, a.text, b.address.path) == b.links[i] }
+  claim every i, link in a.links {
+    known_link(link.parts, a.text, b.location.path) == b.links[i]
+  }
 }
 
 proof fn notes_decide(
-  holders: [Address],
+  holders: [Location],
   notes: Map<Text, Note>,
-  from: Address,
+  from: Location,
   key: LinkKey,
   target: Text,
 ) {
@@ -92,7 +94,7 @@ proof fn notes_decide(
 
 pub proof fn picks_by_notes(listing: Catalog, notes: Map<Text, Note>) {
   require is_catalog_of(listing, notes)
-  claim every from: Address, link_key: LinkKey?, target: Text {
+  claim every from: Location, link_key: LinkKey?, target: Text {
     picks(listing, from, link_key, target) == leads_to(notes, from, link_key, :one(target))
   } by {
     if link_key is some(key) {

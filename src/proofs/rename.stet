@@ -4,7 +4,7 @@ part of rename
 
 // `after` lists the notes as they will be, with the same aliases, once the moves are made.
 spec fn is_catalog_after(after: Catalog, notes: Map<Text, Note>, moves: [Move]) -> Bool {
-  every key: Text, holder: Address {
+  every key: Text, holder: Location {
     after.lists(key, holder)
       == if notes.get(holder.path) is some(note) {
         note.answers_to(key) and every move in moves { move.from != holder.path }
@@ -32,12 +32,12 @@ spec fn Change.keeps_link(
   self,
   note: Note,
   link: KeyedLink,
-  edited: Address,
+  edited: Location,
   new_text: [u8],
   new_link: KeyedLink,
 ) -> Bool {
   every target: Text {
-    if picks(@before, note.address, link.key, target) {
+    if picks(@before, note.location, link.key, target) {
       picks(@after, edited, new_link.key, @new_path(target))
         and if has_to_spell(link, note.text, new_link, new_text, target) {
           new_link.spelled == @new_path(target)
@@ -50,7 +50,7 @@ spec fn Change.keeps(self, note: Note, edited: Note) -> Bool {
   edited.aliases == note.aliases
     and edited.links.size == note.links.size
     and every i, link in note.links {
-      @keeps_link(note, link, edited.address, edited.text, edited.links[i])
+      @keeps_link(note, link, edited.location, edited.text, edited.links[i])
     }
 }
 
@@ -58,21 +58,21 @@ spec fn Change.keeps(self, note: Note, edited: Note) -> Bool {
 spec fn Change.is_enough(self, note: Note, changes: [Edit]) -> Bool {
   opaque
   every edited: Note {
-    if edited.address.path == @new_path(note.address.path)
+    if edited.location.path == @new_path(note.location.path)
         and edited.text == edits.edited_text(note.text, changes) {
       @keeps(note, edited)
     }
   }
 }
 
-spec fn Change.needs_no_edit(self, note: Note, link: KeyedLink, address: Address) -> Bool {
-  known_link(link.parts, note.text, address.path) is some(new_link)
-    and @keeps_link(note, link, address, note.text, new_link)
+spec fn Change.needs_no_edit(self, note: Note, link: KeyedLink, location: Location) -> Bool {
+  known_link(link.parts, note.text, location.path) is some(new_link)
+    and @keeps_link(note, link, location, note.text, new_link)
 }
 
-proof fn no_edits_are_enough(change: Change, note: Note, address: Address) {
-  require address.path == change.new_path(note.address.path)
-  require every link in note.links { change.needs_no_edit(note, link, address) }
+proof fn no_edits_are_enough(change: Change, note: Note, location: Location) {
+  require location.path == change.new_path(note.location.path)
+  require every link in note.links { change.needs_no_edit(note, link, location) }
   claim change.is_enough(note, [])
 
   // With no edits the text is the same, so it's read the same at the new path.
@@ -80,14 +80,16 @@ proof fn no_edits_are_enough(change: Change, note: Note, address: Address) {
 
   // So any note with that path and text keeps this one's links.
   prove every other: Note {
-    if other.address.path == address.path and other.text == note.text { change.keeps(note, other) }
+    if other.location.path == location.path and other.text == note.text {
+      change.keeps(note, other)
+    }
   } by {
     read_alike(note, other)
-    prove other.address == address
+    prove other.location == location
   }
 }
 
-spec fn Change.covers(self, notes: Map<Text, Note>, edited: [NoteEdits]) -> Bool {
+spec fn Change.is_enough_for_all(self, notes: Map<Text, Note>, edited: [NoteEdits]) -> Bool {
   every path, note in notes { @is_enough(note, edits_at(edited, path)) }
 }
 
@@ -112,7 +114,7 @@ proof fn after_lists_later(
   require change.keeps_all(notes, plan.moves, later)
   claim is_catalog_of(change.after, later)
 
-  prove every key: Text, holder: Address {
+  prove every key: Text, holder: Location {
     if change.after.lists(key, holder) {
       later.get(holder.path) is some(note) and note.answers_to(key)
     }
@@ -121,7 +123,7 @@ proof fn after_lists_later(
     prove every move in plan.moves { moved(plan.moves, move.from) == move.to }
   }
 
-  prove every key: Text, holder: Address {
+  prove every key: Text, holder: Location {
     if later.get(holder.path) is some(note) and note.answers_to(key) {
       change.after.lists(key, holder)
     }
@@ -135,7 +137,7 @@ proof fn links_are_kept(
   later: Map<Text, Note>,
 ) {
   require change.is_for(notes, plan.moves),
-    change.covers(notes, plan.notes),
+    change.is_enough_for_all(notes, plan.notes),
     is_carried_out(plan, notes, later)
   claim keeps_links(plan.moves, notes, later)
 
