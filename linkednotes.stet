@@ -16,7 +16,7 @@ must terminate
 
 import ./src/catalog { Catalog, Location, Reach, keys_of }
 import ./src/edits
-import ./src/inlines
+import ./src/link
 import ./src/mentions { Titles }
 import ./src/names { LinkKey }
 import ./src/note as notes { KeyedLink, Note, is_catalog_of }
@@ -28,7 +28,7 @@ import ./src/spelling
 pub type Span = span.Span
 pub type Place = notes.Place
 pub type Heading = notes.Heading
-pub type LinkKind = inlines.LinkKind
+pub type LinkKind = link.LinkKind
 pub type Edit = edits.Edit
 pub type Move = rename.Move
 pub type NoteEdits = rename.NoteEdits

@@ -1,8 +1,9 @@
 // Reads and writes the picture that a note names in its front matter, as in `cover: img/cat.png`.
 
 import ./addresses
-import ./inlines { Found, Link }
+import ./inlines { Found }
 import ./line { Line }
+import ./link { Link }
 import ./names
 import ./quoting { Quoting, is_one_line }
 import ./span { Span }

@@ -5,8 +5,8 @@ import ./blocks { Margin }
 import ./byte_sets { blank, line_break }
 import ./covers
 import ./html
-import ./inlines { Link }
 import ./line { Line }
+import ./link { Link }
 import ./quoting { Quoting }
 import ./span { Span, line_at }
 import ./yaml { Scalar }

@@ -3,7 +3,8 @@
 import ./addresses
 import ./blocks { Block }
 import ./byte_sets { line_break }
-import ./inlines { Closers, Found, Link, link_size, literal_size }
+import ./inlines { Closers, Found, link_size, literal_size }
+import ./link { Link }
 import ./link_parts { DeadEnds }
 import ./names
 import ./span { Span, line_at }

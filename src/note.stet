@@ -8,6 +8,7 @@ import ./catalog {
 }
 import ./front_matter
 import ./inlines
+import ./link { Link, LinkKind }
 import ./markdown_links
 import ./names { LinkKey }
 import ./span { Span, line_at }
@@ -20,7 +21,7 @@ pub data Heading { level: u8, title: Text, place: Place }
 
 // The key is that of the link's name. A link such as `[[#heading]]` has none. A Markdown link or a
 // cover also spells a path, which is the one that other programs open.
-pub data KeyedLink { parts: inlines.Link, key: LinkKey?, spelled: Text? = none }
+pub data KeyedLink { parts: Link, key: LinkKey?, spelled: Text? = none }
 
 pub type Note {
   pub readonly location: Location,
@@ -84,8 +85,7 @@ fn Outline.new(text: [u8]) -> Outline {
     }
   }
 
-  found.links =
-    found.links.map(link => inlines.Link { ..link, quoting: front.quoting_of(link, text) })
+  found.links = found.links.map(link => Link { ..link, quoting: front.quoting_of(link, text) })
   if has_markdown {
     found.links.retain(link => link.kind is :double_bracket or link.quoting is :bare)
   }
@@ -134,7 +134,7 @@ fn web_keys(title: Span, quote_marks: [Span], text: [u8]) -> List<Text> {
   [names.web_key(unquoted), names.web_key(title.text_in(text))]
 }
 
-pub fn KeyedLink.new(parts: inlines.Link, text: [u8], path: Str) -> KeyedLink {
+pub fn KeyedLink.new(parts: Link, text: [u8], path: Str) -> KeyedLink {
   require parts.span.end <= text.size
   claim result.parts == parts
 
@@ -150,7 +150,7 @@ pub fn KeyedLink.new(parts: inlines.Link, text: [u8], path: Str) -> KeyedLink {
 // To a proof these are none if memory runs out, so a claim that calls them always has a value.
 fn known_outline(text: [u8]) -> Outline? { Outline(text) }
 
-pub fn known_link(parts: inlines.Link, text: [u8], path: Str) -> KeyedLink? {
+pub fn known_link(parts: Link, text: [u8], path: Str) -> KeyedLink? {
   if parts.span.end <= text.size { KeyedLink(parts, text, path) } else { none }
 }
 
@@ -274,7 +274,7 @@ pub fn Note.headings(self) -> List<Heading> {
   })
 }
 
-pub fn Note.find_heading(self, title: Str, kind: inlines.LinkKind) -> Place? {
+pub fn Note.find_heading(self, title: Str, kind: LinkKind) -> Place? {
   claim if result is some(place) { place.path == @location.path }
 
   key = names.heading_key(title)

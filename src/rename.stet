@@ -7,6 +7,7 @@ import ./catalog { Catalog, Location, answers_to, path_key }
 import ./covers
 import ./edits { Edit }
 import ./inlines
+import ./link { Link, LinkKind }
 import ./names { LinkKey }
 import ./note {
   KeyedLink, Note, Place, address_key, is_catalog_of, key_of, known_link, leads_to, picks,
@@ -167,7 +168,7 @@ fn repair(
   from: Location,
   key: LinkKey?,
   target: Str,
-  link: inlines.Link,
+  link: Link,
   note: Note,
 ) -> Text? fails Problem {
   require link.name.end <= note.text.size

@@ -14,7 +14,7 @@ spec fn is_in_link(change: Edit, note: Note) -> Bool {
   }
 }
 
-spec fn is_plain(written: [u8], kind: inlines.LinkKind) -> Bool {
+spec fn is_plain(written: [u8], kind: LinkKind) -> Bool {
   match kind {
     :double_bracket => inlines.is_plain_name(written)
     :markdown => addresses.is_plain_path(written)

@@ -1,8 +1,9 @@
 // Finds the strings in a piece of YAML. People type it by hand, so nothing is refused.
 
 import ./byte_sets { blank, digit, line_break, white_space }
-import ./inlines { Link, link_size }
+import ./inlines { link_size }
 import ./line { Line }
+import ./link { Link }
 import ./quoting { Quoting }
 import ./span { Span }
 
