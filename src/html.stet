@@ -1,5 +1,8 @@
 // Finds the two kinds of HTML element that quote code, and the HTML that a definition can follow.
 // All other HTML is plain text.
+//
+// A `<code>` or a `<pre>` is read loosely, so that sloppy attributes don't turn code into links.
+// That's why this doesn't use tags.stet, which keeps to CommonMark's grammar.
 
 pub type Kind = code | pre
 
@@ -23,7 +26,7 @@ pub fn Elements.new(kind: Kind, text: [u8], start: Size) -> Elements {
 pub fn Elements.inside(self, text: [u8], at: Size) -> Size? {
   require at <= text.size
 
-  inside = at + try tag_size(text[at..], "<", @kind)
+  inside = at + try code_tag_size(text[at..], "<", @kind)
   if inside <= @last_end_tag { inside } else { none }
 }
 
@@ -35,7 +38,9 @@ pub fn Elements.end(self, text: [u8], at: Size) -> Size? {
   (try end_tag_after(@kind, text, try @inside(text, at))).1
 }
 
-pub fn starts_with_tag(text: [u8], kind: Kind) -> Bool { tag_size(text, "<", kind) is not none }
+pub fn starts_with_tag(text: [u8], kind: Kind) -> Bool {
+  code_tag_size(text, "<", kind) is not none
+}
 
 // Returns true if this text, put among others, could close an element that was left open.
 pub fn could_close(text: [u8]) -> Bool {
@@ -67,7 +72,7 @@ fn end_tag_after(kind: Kind, text: [u8], start: Size) -> (Size, Size)? {
   var at = start
   while at < text.size {
     at += text[at..].find_or_end('<')
-    if tag_size(text[at..], "</", kind) is some(size) { return (at, at + size) }
+    if code_tag_size(text[at..], "</", kind) is some(size) { return (at, at + size) }
     at += 1
   }
 
@@ -75,7 +80,7 @@ fn end_tag_after(kind: Kind, text: [u8], start: Size) -> (Size, Size)? {
 }
 
 // Returns the size of the tag that `text` starts with, in any case and with any attributes.
-fn tag_size(text: [u8], opening: Str, kind: Kind) -> Size? {
+fn code_tag_size(text: [u8], opening: Str, kind: Kind) -> Size? {
   claim if result is some(size) { 1 <= size <= text.size }
 
   if not (try text.strip_prefix(opening)).starts_with_no_case_ascii(kind.name) { return none }

@@ -5,11 +5,11 @@ import ./blocks { Block }
 import ./byte_sets { line_break }
 import ./inlines { Closers, Found, link_size, literal_size }
 import ./link { Link }
+import ./link_lookalikes
 import ./link_parts { DeadEnds }
 import ./names
-import ./span { Span, line_at }
+import ./span { Span, cut_back, line_at }
 import ./tags
-import ./web_links
 
 // A link as it's written, whether or not its address is among the notes. Its depth is how many
 // pictures are open around it.
@@ -45,7 +45,7 @@ pub fn add_block(edit found: Found, note: [u8], block: Span, links: [Written]) {
     // What follows a label is read by itself, so that no code runs out of an address or a title.
     prose.append(found.scan(note, Span { start: at, end: link.label.end }))
     _ = found.scan(note, Span { start: link.label.end, end: link.span.end })
-    web_links.cut_back(edit prose, link.span.start)
+    cut_back(edit prose, link.span.start)
     at = link.span.end
 
     (name, heading) = addresses.split(note, link.address) else continue
@@ -55,7 +55,7 @@ pub fn add_block(edit found: Found, note: [u8], block: Span, links: [Written]) {
 
   rest = found.scan(note, Span { start: at, end: block.end })
   found.prose.append(
-    web_links.without_labeled_links(note, if prose.is_empty() { rest } else { prose + rest })
+    link_lookalikes.without_labeled_links(note, if prose.is_empty() { rest } else { prose + rest })
   )
 }
 

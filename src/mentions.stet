@@ -1,8 +1,8 @@
 // Finds where a note's titles appear in prose without being linked.
 
 import unicode
+import ./link_lookalikes
 import ./span { Span }
-import ./web_links
 import ./words
 
 // Each title is the keys of its tokens. They're sorted, so those that start alike are together.
@@ -43,7 +43,7 @@ pub fn Titles.find(self, note: [u8], prose: Span) -> List<Span> {
 
     rest = text[at..]
     token = words.token_at(rest, 0)
-    if web_links.address_size(rest, token) is some(size) {
+    if link_lookalikes.web_address_size(rest, token) is some(size) {
       at += size
     } else if @match_size(rest, token) is some(size) {
       found.push(prose.part(at, at + size))

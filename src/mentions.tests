@@ -2,7 +2,7 @@
 fn marked(titles: Str, text: Str) -> Text {
   var shown = copy text
   wanted = Titles(titles.split(';').map(title => copy title))
-  prose = web_links.without_labeled_links(text, [Span { start: 0, end: text.size }])
+  prose = link_lookalikes.without_labeled_links(text, [Span { start: 0, end: text.size }])
   for span in reverse prose.flat_map(piece => wanted.find(text, piece)) {
     shown.insert(span.end, ">")
     shown.insert(span.start, "<")

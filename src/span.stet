@@ -90,3 +90,13 @@ pub fn Span.lines(self, text: [u8]) -> List<Span> {
 
   lines
 }
+
+// Drops all of the spans from `end` on.
+pub fn cut_back(edit spans: List<Span>, end: Size) {
+  claim every span in spans {
+    any before in old spans { span.end <= before.end }
+  }
+
+  spans.truncate(spans.partition_point(span => span.start < end))
+  if spans.pop() is some(last) { spans.push(last.part(0, min(last.size(), end - last.start))) }
+}

@@ -1,4 +1,7 @@
 // Finds the HTML tags and `<scheme:address>` links whose brackets CommonMark doesn't read.
+//
+// This takes a start tag of any name, but only if it keeps to CommonMark's grammar, since other
+// programs do find a link in `<a [b](c)>`. html.stet reads the tags that quote code, more loosely.
 
 import ./addresses
 import ./link_parts { skip_space }

@@ -1,7 +1,8 @@
-// Finds Markdown's own links and bare web addresses. A title in one isn't a mention, since it's
-// already part of a link, and turning it into another would spoil that.
+// Finds the text that looks like a link, though it may not be indexed as one. A title in it isn't a
+// mention, since making a link of that would spoil what its writer meant. So this is looser than
+// markdown_links.stet, and takes in `[a](my plan.md)` and bare web addresses.
 
-import ./span { Span }
+import ./span { Span, cut_back }
 
 const mark = ascii_set("[]()\\")
 
@@ -48,19 +49,9 @@ pub fn without_labeled_links(note: [u8], prose: [Span]) -> List<Span> {
   kept.filter(piece => piece.size() > 0)
 }
 
-// Drops all of the spans from `end` on.
-pub fn cut_back(edit spans: List<Span>, end: Size) {
-  claim every span in spans {
-    any before in old spans { span.end <= before.end }
-  }
-
-  spans.truncate(spans.partition_point(span => span.start < end))
-  if spans.pop() is some(last) { spans.push(last.part(0, min(last.size(), end - last.start))) }
-}
-
 // Returns the size of the `scheme://address` or `www.address` that `text` starts with, given its
 // first word.
-pub fn address_size(text: [u8], word: [u8]) -> Size? {
+pub fn web_address_size(text: [u8], word: [u8]) -> Size? {
   require 1 <= word.size <= text.size
   claim if result is some(size) { 1 <= size <= text.size }
 
