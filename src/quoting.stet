@@ -1,7 +1,7 @@
 // Reads and writes the strings that a link's name can be in.
 
-import time { Date }
 import ./byte_sets { line_break, white_space }
+import ./yaml_numbers { could_be_number_or_time, is_false_date }
 
 // How a string is written, which decides what it can hold and what its quotes and backslashes mean.
 pub type Quoting =
@@ -15,9 +15,6 @@ pub type Quoting =
 const never_plain = ascii_set(":?\{}\t")
 const never_first = ascii_set("!\"%&'*-<=>@")
 const indicator = ascii_set(" !\"#%&'*,>@[]`\{|}")
-const sign = ascii_set("+-")
-const in_number = ascii_set("0123456789+-_.:eE")
-const in_time = ascii_set("0123456789+-.: TtZ")
 
 // Returns what to write for a string that's on one line, or none if YAML can't hold it this way.
 pub fn Quoting.write(self, string: Str) -> Text? {
@@ -82,21 +79,6 @@ fn can_be_plain_value(path: Str) -> Bool {
     and path.bytes.last() is not some(' ' | ':')
     and not (path.contains(": ") or path.contains(" #") or path.has('\t'))
     and not could_be_number_or_time(path)
-}
-
-fn could_be_number_or_time(value: Str) -> Bool {
-  unsigned = value.trim_start_chars(sign)
-  if unsigned.lower_ascii() is ".inf" | ".nan" { return true }
-  unsigned.trim_prefix(".").get(0) is some(first)
-    and first.is_digit()
-    and (value.skip(0, in_number) == value.size
-      or value.has(':') and value.skip(0, in_time) == value.size)
-}
-
-// Some readers give up on the whole text at a date such as 2027-31-01.
-fn is_false_date(value: Str) -> Bool {
-  value.bytes.map(byte => if byte.is_digit() { u8('0') } else { byte }) == "0000-00-00".bytes
-    and Date.parse(value) is none
 }
 
 // Returns what's meant by the bytes between the quotes. Lines are joined with a space.

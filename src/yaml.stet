@@ -1,11 +1,12 @@
 // Finds the strings in a piece of YAML. People type it by hand, so nothing is refused.
 
-import ./byte_sets { blank, digit, line_break, white_space }
+import ./byte_sets { blank, line_break, white_space }
 import ./inlines { link_size }
 import ./line { Line }
 import ./link { Link }
 import ./quoting { Quoting }
 import ./span { Span }
+import ./yaml_numbers
 
 // The span leaves out a string's quotes, and a block's `|` or `>`.
 pub data Scalar {
@@ -17,7 +18,6 @@ pub data Scalar {
 
 const tag_end = ascii_set(" \t\r\n[")  // No tag or anchor takes in a link, as in `![[a]]`.
 const block_option = ascii_set("+-123456789")
-const in_digits = ascii_set("0123456789_")
 const opener = ascii_set("\{'\"")
 const list_mark = ascii_set("[]\{},:?\t")
 pub const around_key = ascii_set(" \t'\"")
@@ -198,46 +198,11 @@ pub fn lone_scalar(note: [u8], value: Span) -> Scalar? {
 
   span = rest.part(inside.start, inside.end)
   match quoting {
-    :plain if can_be_number and is_float(span.of(note).trim()) => none
+    :plain if can_be_number and yaml_numbers.is_float(span.of(note).trim()) => none
     :plain if text[0] != '*' => Scalar { quoting, span: span.trim(note) }
     :single | :double if inside.end < size => Scalar { quoting, span }
     else => none
   }
-}
-
-// Returns true for a number with a point in it, in YAML 1.1 or 1.2.
-fn is_float(value: [u8]) -> Bool {
-  unsigned = without_sign(value)
-  if unsigned.utf8() is some(".inf" | ".Inf" | ".INF") { return true }
-  if value.utf8() is some(".nan" | ".NaN" | ".NAN") { return true }
-
-  (whole, after) = unsigned.cut('.')
-  rest = after else return false
-  size = rest.skip(0, in_digits)
-  (fraction, exponent) = (rest[..size], rest[size..])
-  starts_well = (if whole.is_empty() { fraction } else { whole }).first() is some('0'..='9')
-  if not starts_well or not (exponent.is_empty() or is_exponent(exponent)) { return false }
-  if whole.skip(0, digit) == whole.size and not fraction.has('_') { return true }
-
-  // Only 1.1 has `1_000.5` and `1:30.5`, and it's stricter about signs.
-  (first, sixties) = whole.cut(':')
-  first.skip(0, in_digits) == first.size
-    and if sixties is some(parts) {
-      exponent.is_empty()
-        and parts.split(':').all(part => part is ['0'..='9'] | ['0'..='5', '0'..='9'])
-    } else {
-      exponent.get(1) is none | some('+' | '-') and not (whole.is_empty() and unsigned != value)
-    }
-}
-
-fn is_exponent(text: [u8]) -> Bool {
-  ['e' | 'E', ..] = text else return false
-  digits = without_sign(text[1..])
-  not digits.is_empty() and digits.skip(0, digit) == digits.size
-}
-
-fn without_sign(number: [u8]) -> [u8] {
-  if number is ['+' | '-', ..] { number[1..] } else { number }
 }
 
 // Returns the size of the blank, comment, tag or mark that `rest` starts with, if there's one.
