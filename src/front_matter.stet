@@ -20,6 +20,12 @@ pub data FrontMatter {
   margin: Margin = Margin {},  // That of any lines that are read as Markdown too.
 }
 
+pub spec fn FrontMatter.is_in(self, text: [u8]) -> Bool {
+  (every passage in @passages { passage.end <= text.size })
+    and (every scalar in @scalars { scalar.span.end <= text.size })
+    and every cover in @covers { cover.is_in(text) }
+}
+
 // Returns how the text around a link is written. YAML that's in no scalar is in a comment.
 pub fn FrontMatter.quoting_of(self, link: Link, text: [u8]) -> Quoting {
   proved require link.is_in(text) and every scalar in @scalars { scalar.span.end <= text.size }
@@ -38,30 +44,38 @@ pub fn FrontMatter.quoting_of(self, link: Link, text: [u8]) -> Quoting {
 
 const byte_order_mark = "\u{feff}"
 
+// Returns the front matter, which is empty if the note has none.
 pub fn read(text: [u8]) -> FrontMatter {
-  claim every passage in result.passages { passage.end <= text.size }
-  claim every scalar in result.scalars { scalar.span.end <= text.size }
-  claim every cover in result.covers { cover.is_in(text) }
+  claim result.is_in(text)
 
   start = if text.starts_with(byte_order_mark) { byte_order_mark.size } else { 0 }
-  (lines, body_start) = fenced_lines(text, start) else return FrontMatter { body_start: start }
+  read_from(text, start) else FrontMatter { body_start: start }
+}
+
+fn read_from(text: [u8], start: Size) -> FrontMatter? {
+  claim if result is some(front) { front.is_in(text) }
+
+  (lines, body_start) = try fenced_lines(text, start)
   margin = yaml.margin_of(text, lines)
-  if lines.any(line => is_only_markdown(line.of(text), margin)) {
-    return FrontMatter { body_start: start }
-  }
+  if lines.any(line => is_only_markdown(line.of(text), margin)) { return none }
 
-  first = lines.first_where(line => yaml.is_filled(line.of(text)))
-    else return FrontMatter { body_start: start }
-  if not has_simple_key(first.of(text)) {
-    scalars = mapping_in(text, lines) else return FrontMatter { body_start: start }
-    return FrontMatter {
-      scalars,
-      body_start: start,
-      margin: Margin { width: margin, end: body_start },
-    }
+  first = try lines.first_where(line => yaml.is_filled(line.of(text)))
+  if has_simple_key(first.of(text)) { return read_entries(text, lines, margin, body_start) }
+  FrontMatter {
+    scalars: try mapping_in(text, lines),
+    body_start: start,
+    margin: Margin { width: margin, end: body_start },
   }
+}
 
-  var front = FrontMatter { covers: covers.find(text, lines), body_start }, open_brackets: Size = 0
+fn read_entries(text: [u8], lines: [Span], margin: Int, body_start: Size) -> FrontMatter {
+  proved require are_in_order(lines, text.size)
+  claim result.is_in(text)
+
+  var front = FrontMatter { covers: covers.find(text, lines), body_start }
+
+  // A bracket can stay open from one entry to the next, since a list's items may be at the margin.
+  var open_brackets: Size = 0
   all = entries(text, lines, margin)
   for i, whole in all {
     invariant open_brackets <= if i == 0 { 0 } else { all[i - 1].end }
@@ -71,14 +85,14 @@ pub fn read(text: [u8]) -> FrontMatter {
     colon = yaml.key_end(entry.of(text))
     key = entry.of(text)[..colon else entry.size()]
     if key.trim_chars(yaml.around_key).utf8() is some("aliases" | "alias") {
-      value = entry.part((colon else continue) + 1, entry.size())
-      open_brackets = 0
-      scalars = yaml.scalars(text, value, :strings, indent, edit open_brackets)
-      front.aliases.append(strings_of(text, scalars))
+      piece = yaml.read(text, entry.part((colon else continue) + 1, entry.size()), :strings, indent)
+      front.aliases.append(strings_of(text, piece.scalars))
+      open_brackets = piece.open_brackets
     } else {
-      scalars = yaml.scalars(text, entry, :anything, indent, edit open_brackets)
-      front.passages.append(passages_in(text, entry, scalars))
-      front.scalars.append(scalars)
+      piece = yaml.read(text, entry, :anything, indent, open_brackets)
+      front.passages.append(passages_in(text, entry, piece.scalars))
+      front.scalars.extend(piece.scalars)
+      open_brackets = piece.open_brackets
     }
   }
 
@@ -106,9 +120,7 @@ fn mapping_in(text: [u8], lines: [Span]) -> List<Scalar>? {
   proved require every line in lines { line.end <= text.size }
 
   end = (try lines.last()).end
-  var open_brackets: Size = 0
-  all = Span { start: min(lines[0].start, end), end }
-  scalars = yaml.scalars(text, all, :anything, 0, edit open_brackets)
+  scalars = yaml.read(text, Span { start: min(lines[0].start, end), end }).scalars
   if scalars.first() is some(key) and key.is_key(text) { scalars } else { none }
 }
 

@@ -67,10 +67,9 @@ fn leaves_open(note: [u8], part: Span) -> Bool {
   require 2 <= part.start and part.end <= note.size
 
   if part.of(note).find_in(opener) is none { return false }
-  var open_brackets: Size = 2
-  found = scalars(note, part, :anything, 0, edit open_brackets)
-  open_brackets > 2
-    or found.last() is some(last)
+  piece = read(note, part, open_brackets: 2)
+  piece.open_brackets > 2
+    or piece.scalars.last() is some(last)
       and last.quoting is :single | :double
       and last.span.end == part.end
 }
@@ -97,18 +96,20 @@ pub spec fn are_in_order(all: [Scalar], start: Int, end: Int) -> Bool {
     and every i in 1..all.size { all[i - 1].span.end <= all[i].span.start }
 }
 
-// Returns the strings in `value`, including any keys. It starts at a key or after its colon, and
-// that key has `margin` bytes of indent. A bracket can stay open from one value to the next, since
-// a list's items may be at the margin too.
-pub fn scalars(
+// The strings in a piece of YAML, including any keys, and how many brackets it leaves open.
+pub data Piece { scalars: List<Scalar>, open_brackets: Size }
+
+// Reads a piece that starts at a key or after its colon. That key has `margin` bytes of indent, and
+// may be inside brackets that were opened earlier.
+pub fn read(
   note: [u8],
   value: Span,
-  shape: Shape,
-  margin: Size,
-  edit open_brackets: Size,
-) -> List<Scalar> {
+  shape: Shape = :anything,
+  margin: Size = 0,
+  open_brackets: Size = 0,
+) -> Piece {
   require margin <= value.start and open_brackets <= value.start and value.end <= note.size
-  claim are_in_order(result, value.start, value.end) and open_brackets <= value.end
+  claim are_in_order(result.scalars, value.start, value.end) and result.open_brackets <= value.end
 
   var reader = Reader { shape, open_brackets, line_start: value.start - margin, parent: margin }
   var at = value.start
@@ -133,8 +134,7 @@ pub fn scalars(
     }
   }
 
-  open_brackets = reader.open_brackets
-  reader.found
+  Piece { scalars: reader.found, open_brackets: reader.open_brackets }
 }
 
 // Returns where the colon is, if the first line of `text` has a key. That colon has a blank or the
