@@ -2,54 +2,36 @@
 
 import ./addresses
 import ./inlines { Found }
-import ./line { Line }
+import ./keys { Entry, Mapping }
 import ./link { Link }
 import ./names
 import ./quoting { Quoting, is_one_line }
 import ./span { Span }
 import ./yaml
 
-const keys: List<Text> = ["cover", "image"]
-
-// Returns the covers in these lines of front matter, in order.
-pub fn find(note: [u8], lines: [Span]) -> List<Link> {
-  require every span in lines { span.end <= note.size }
+// Returns the covers in front matter, in order.
+pub fn find(note: [u8], mapping: Mapping) -> List<Link> {
+  proved require mapping.is_in(note)
   claim every cover in result { cover.is_in(note) }
 
-  // Most notes have neither key, and needn't have their lines measured.
-  front = note[..lines.last()?.end else 0]
-  if not keys.any(key => front.contains(key)) { return [] }
-
-  filled = lines.filter(span => yaml.is_filled(span.of(note)))
-  margin = yaml.margin_of(note, filled)
-
-  // Between brackets, the margin doesn't say which keys are top-level.
-  if (filled.first() else return []).of(note).trim_start().first() is some('{' | '[') { return [] }
-
   var covers = List<Link>()
-  for i, span in filled {
-    cover = cover_on(note, span) else continue
-    goes_on = filled.get(i + 1) is some(next) and is_more(Line(next.of(note)), margin)
-    if Line(span.of(note)).indent() == margin and not goes_on { covers.push(cover) }
+  for entry in mapping.entries {
+    if cover_of(note, mapping, entry) is some(cover) { covers.push(cover) }
   }
 
-  covers
+  if covers.is_empty() or mapping.is_bracketed(note) { [] } else { covers }
 }
 
-// Returns true if the line is more of a value that started above it.
-fn is_more(line: Line, margin: Int) -> Bool {
-  line.indent() > margin or line.rest().starts_with("}")
-}
-
-fn cover_on(note: [u8], line: Span) -> Link? {
-  require line.end <= note.size
+fn cover_of(note: [u8], mapping: Mapping, entry: Entry) -> Link? {
+  proved require mapping.is_in(note) and entry.span.end <= note.size
   claim if result is some(cover) { cover.is_in(note) }
 
-  (before, after) = line.cut(note, ':')
-  key = without_quotes(note, before.trim(note))
-  if not keys.any(it => it.bytes == key.of(note)) { return none }
+  key = try entry.exact_key(note)
+  if key.of(note) != "cover".bytes and key.of(note) != "image".bytes { return none }
+  if not mapping.is_one_line(entry, note) { return none }
 
-  value = try yaml.lone_scalar(note, try after)
+  line = entry.first_line
+  value = try yaml.lone_scalar(note, Span { start: (try entry.value()).start, end: line.end })
   path = try value.string(note)
   if not names_a_file(path) or is_link_or_code(note, line, value.span) { return none }
   Link {
@@ -60,13 +42,6 @@ fn cover_on(note: [u8], line: Span) -> Link? {
     label: key,
     quoting: value.quoting,
   }
-}
-
-fn without_quotes(note: [u8], key: Span) -> Span {
-  require key.end <= note.size
-
-  is_quoted = key.of(note) is ['"', .., '"'] | ['\'', .., '\'']
-  if is_quoted { key.part(1, key.size() - 1) } else { key }
 }
 
 fn names_a_file(path: Str) -> Bool {

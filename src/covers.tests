@@ -1,6 +1,9 @@
+import ./keys { top_level_margin }
+
 fn paths(text: Str) -> Text {
   lines = Span { start: 0, end: text.size }.lines(text)
-  find(text, lines).map(cover => cover.read(cover.name, text)).join(";")
+  mapping = Mapping(text, lines, top_level_margin(text, lines))
+  find(text, mapping).map(cover => cover.read(cover.name, text)).join(";")
 }
 
 test paths {

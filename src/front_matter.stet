@@ -5,6 +5,7 @@ import ./blocks { Margin }
 import ./byte_sets { blank, line_break }
 import ./covers
 import ./html
+import ./keys { Mapping }
 import ./line { Line }
 import ./link { Link }
 import ./quoting { Quoting }
@@ -56,41 +57,39 @@ fn read_from(text: [u8], start: Size) -> FrontMatter? {
   claim if result is some(front) { front.is_in(text) }
 
   (lines, body_start) = try fenced_lines(text, start)
-  margin = yaml.margin_of(text, lines)
+  margin = keys.top_level_margin(text, lines)
   if lines.any(line => is_only_markdown(line.of(text), margin)) { return none }
 
-  first = try lines.first_where(line => yaml.is_filled(line.of(text)))
-  if has_simple_key(first.of(text)) { return read_entries(text, lines, margin, body_start) }
+  first = try lines.first_where(line => keys.is_filled(line.of(text)))
+  if has_simple_key(first.of(text)) {
+    return read_entries(text, Mapping(text, lines, margin), body_start)
+  }
+
   FrontMatter {
-    scalars: try mapping_in(text, lines),
+    scalars: try scalars_of_markdown(text, lines),
     body_start: start,
     margin: Margin { width: margin, end: body_start },
   }
 }
 
-fn read_entries(text: [u8], lines: [Span], margin: Int, body_start: Size) -> FrontMatter {
-  proved require are_in_order(lines, text.size)
+fn read_entries(text: [u8], mapping: Mapping, body_start: Size) -> FrontMatter {
+  proved require mapping.is_in(text)
   claim result.is_in(text)
 
-  var front = FrontMatter { covers: covers.find(text, lines), body_start }
+  var front = FrontMatter { covers: covers.find(text, mapping), body_start }
 
   // A bracket can stay open from one entry to the next, since a list's items may be at the margin.
   var open_brackets: Size = 0
-  all = entries(text, lines, margin)
-  for i, whole in all {
-    invariant open_brackets <= if i == 0 { 0 } else { all[i - 1].end }
+  for i, entry in mapping.entries {
+    invariant open_brackets <= if i == 0 { 0 } else { mapping.entries[i - 1].span.end }
 
-    indent = Line(whole.of(text)[..min(margin, whole.size())]).at
-    entry = whole.part(indent, whole.size())
-    colon = yaml.key_end(entry.of(text))
-    key = entry.of(text)[..colon else entry.size()]
-    if key.trim_chars(yaml.around_key).utf8() is some("aliases" | "alias") {
-      piece = yaml.read(text, entry.part((colon else continue) + 1, entry.size()), :strings, indent)
+    if is_aliases(entry.loose_key(text) else "") and entry.value() is some(value) {
+      piece = yaml.read(text, value, :strings, entry.indent())
       front.aliases.append(strings_of(text, piece.scalars))
       open_brackets = piece.open_brackets
     } else {
-      piece = yaml.read(text, entry, :anything, indent, open_brackets)
-      front.passages.append(passages_in(text, entry, piece.scalars))
+      piece = yaml.read(text, entry.span, :anything, entry.indent(), open_brackets)
+      front.passages.append(passages_in(text, entry.span, piece.scalars))
       front.scalars.extend(piece.scalars)
       open_brackets = piece.open_brackets
     }
@@ -98,6 +97,8 @@ fn read_entries(text: [u8], lines: [Span], margin: Int, body_start: Size) -> Fro
 
   front
 }
+
+fn is_aliases(key: [u8]) -> Bool { key == "aliases".bytes or key == "alias".bytes }
 
 // A note can also open with a horizontal rule. Then a line has marks that only Markdown could have
 // at the margin, or no key comes first.
@@ -110,42 +111,18 @@ fn is_only_markdown(text: [u8], margin: Int) -> Bool {
 }
 
 fn has_simple_key(line: [u8]) -> Bool {
-  yaml.key_end(line) is some(colon) and not line[..colon].contains("[[")
+  keys.key_end(line) is some(colon) and not line[..colon].contains("[[")
 }
 
 // Lines that start with a `{`, or with a key that has a link in it, are read here as Markdown. But
 // other programs find properties there, so this returns the scalars that a rename has to keep
 // valid.
-fn mapping_in(text: [u8], lines: [Span]) -> List<Scalar>? {
+fn scalars_of_markdown(text: [u8], lines: [Span]) -> List<Scalar>? {
   proved require every line in lines { line.end <= text.size }
 
   end = (try lines.last()).end
   scalars = yaml.read(text, Span { start: min(lines[0].start, end), end }).scalars
-  if scalars.first() is some(key) and key.is_key(text) { scalars } else { none }
-}
-
-spec fn are_in_order(spans: [Span], end: Int) -> Bool {
-  (every span in spans { span.end <= end })
-    and every i in 1..spans.size { spans[i - 1].end <= spans[i].start }
-}
-
-// An entry is a line that starts with a key, and those under it.
-fn entries(text: [u8], lines: [Span], margin: Int) -> List<Span> {
-  proved require are_in_order(lines, text.size)
-  claim are_in_order(result, text.size)
-
-  var all = List<Span>()
-  for i, span in lines {
-    invariant are_in_order(all, if i == 0 { 0 } else { lines[i - 1].end })
-
-    line = Line(span.of(text))
-    starts_entry =
-      line.indent() <= margin and line.rest().first() is not none | some('-' | '#' | ']')
-    above = if starts_entry { none } else { all.pop() }
-    all.push(Span { start: above?.start else span.start, end: span.end })
-  }
-
-  all
+  if scalars.first() is some(key) and keys.is_key(key, text) { scalars } else { none }
 }
 
 fn strings_of(text: [u8], scalars: [Scalar]) -> List<Text> {
@@ -168,7 +145,7 @@ fn passages_in(text: [u8], entry: Span, scalars: [Scalar]) -> List<Span> {
 
     passages.append(Span { start: at, end: span.start }.lines(text))
     if scalar.quoting is :block {
-      margin = Margin { width: margin_of(span.of(text)), end: span.end }
+      margin = Margin { width: least_indent(span.of(text)), end: span.end }
       markdown = blocks.read(text[..span.end], span.start, margin).blocks
       passages.append(markdown.map(block => block.span))
     } else {
@@ -181,18 +158,18 @@ fn passages_in(text: [u8], entry: Span, scalars: [Scalar]) -> List<Span> {
   passages + Span { start: at, end: entry.end }.lines(text)
 }
 
-fn margin_of(block: [u8]) -> Int {
+fn least_indent(block: [u8]) -> Int {
   lines = block.split_in(line_break).map(line => Line(line))
   lines.filter(line => not line.is_blank()).map(line => line.indent()).min() else 0
 }
 
 // Returns the lines between the fences, and where the text after them starts.
 fn fenced_lines(text: [u8], start: Size) -> (List<Span>, Size)? {
-  claim if result is some((lines, _)) { are_in_order(lines, text.size) }
+  claim if result is some((lines, _)) { keys.are_in_order(lines, text.size) }
 
   var lines = List<Span>(), at = start
   while at < text.size {
-    invariant are_in_order(lines, at)
+    invariant keys.are_in_order(lines, at)
 
     (span, next) = line_at(text, at)
     line = span.of(text).trim_end()

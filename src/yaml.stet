@@ -2,7 +2,7 @@
 
 import ./byte_sets { blank, line_break, white_space }
 import ./inlines { link_size }
-import ./line { Line }
+import ./keys { key_end }
 import ./link { Link }
 import ./quoting { Quoting }
 import ./span { Span }
@@ -20,7 +20,6 @@ const tag_end = ascii_set(" \t\r\n[")  // No tag or anchor takes in a link, as i
 const block_option = ascii_set("+-123456789")
 const opener = ascii_set("\{'\"")
 const list_mark = ascii_set("[]\{},:?\t")
-pub const around_key = ascii_set(" \t'\"")
 
 // Returns the scalar's string, or none if it's null.
 pub fn Scalar.string(self, note: [u8]) -> Text? {
@@ -32,15 +31,6 @@ pub fn Scalar.string(self, note: [u8]) -> Text? {
     :plain if written.trim().utf8() is some("null" | "Null" | "NULL" | "~") => none
     else => @quoting.read(written.trim())
   }
-}
-
-// Outside brackets, a key is on one line, and its colon has a blank after it.
-pub fn Scalar.is_key(self, note: [u8]) -> Bool {
-  require @span.end <= note.size
-
-  after = note[@span.end..].trim_start_chars(around_key)
-  after.starts_with(":")
-    and (@is_bracketed or is_space_at(after, 1) and @span.of(note).find_in(line_break) is none)
 }
 
 // Given a link in a plain scalar, returns true if the YAML around it needs the marks in its name.
@@ -135,40 +125,6 @@ pub fn read(
   }
 
   Piece { scalars: reader.found, open_brackets: reader.open_brackets }
-}
-
-// Returns where the colon is, if the first line of `text` has a key. That colon has a blank or the
-// line's end after it, so there's no key in `10:30`. JSON needs no blank, as in `{"a":1}`.
-pub fn key_end(text: [u8]) -> Size? {
-  claim if result is some(colon) { colon < text.size }
-
-  is_braced = text.trim_start().starts_with("\{")
-  for at, byte in text {
-    if line_break.has(byte) { break }
-    if byte != ':' { continue }
-    if is_space_at(text, at + 1) or is_braced and text.get(at - 1) == '"' { return at }
-  }
-
-  none
-}
-
-// Returns false for a blank line or a comment.
-pub fn is_filled(line: [u8]) -> Bool { Line(line).rest().first() is not none | some('#') }
-
-// Returns how far the top-level keys are indented. Another line may be left of them, as the bracket
-// that closes a list often is.
-pub fn margin_of(note: [u8], lines: [Span]) -> Int {
-  require every span in lines { span.end <= note.size }
-
-  first = lines.first_where(span => is_filled(span.of(note))) else return 0
-  var margin = Line(first.of(note)).indent()
-  for span in lines {
-    if margin == 0 { break }
-    line = span.of(note)
-    if is_filled(line) and key_end(line) is not none { margin = min(margin, Line(line).indent()) }
-  }
-
-  margin
 }
 
 // Given the rest of a line after its key's colon, returns the one string that's there. A tag or an
@@ -351,4 +307,4 @@ fn end_of_line(text: [u8], from: Size) -> Size {
   from + text[from..].find_in_or_end(line_break)
 }
 
-fn is_space_at(text: [u8], at: Int) -> Bool { white_space.has(text.get(at) else return true) }
+pub fn is_space_at(text: [u8], at: Int) -> Bool { white_space.has(text.get(at) else return true) }
