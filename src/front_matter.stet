@@ -8,8 +8,8 @@ import ./html
 import ./keys { Mapping }
 import ./line { Line }
 import ./link { Link }
-import ./quoting { Quoting }
 import ./span { Span, line_at }
+import ./tangles
 import ./yaml { Scalar }
 
 pub data FrontMatter {
@@ -27,20 +27,23 @@ pub spec fn FrontMatter.is_in(self, text: [u8]) -> Bool {
     and every cover in @covers { cover.is_in(text) }
 }
 
-// Returns how the text around a link is written. YAML that's in no scalar is in a comment.
-pub fn FrontMatter.quoting_of(self, link: Link, text: [u8]) -> Quoting {
-  proved require link.is_in(text) and every scalar in @scalars { scalar.span.end <= text.size }
+// Gives each link that's in YAML the quoting of the text around it, and says if it's tangled there.
+pub fn FrontMatter.mark_links(self, edit links: List<Link>, text: [u8]) {
+  proved require @is_in(text) and every link in links { link.is_in(text) }
+  claim every link in links { link.is_in(text) }
 
-  span = link.span
-  at = @scalars.partition_point(scalar => scalar.span.end <= span.start)
-  if @scalars.get(at) is some(around) and around.span.start < span.end {
-    is_inside = around.span.start <= span.start and span.end <= around.span.end
-    if not is_inside { return :plain }
-    is_tangled = around.quoting is :plain and around.is_tangled_with(link, text)
-    return if is_tangled { :tangled } else { around.quoting }
+  var finder = tangles.Finder()
+  for edit link in links {
+    span = link.span
+    at = @scalars.partition_point(scalar => scalar.span.end <= span.start)
+    if @scalars.get(at) is some(around) and around.span.start < span.end {
+      is_inside = around.span.start <= span.start and span.end <= around.span.end
+      link.quoting = if is_inside { around.quoting } else { :plain }
+      link.is_tangled = is_inside and finder.is_tangled(link, around, text)
+    } else if span.start < @body_start {
+      link.quoting = :block  // YAML that's in no scalar is in a comment.
+    }
   }
-
-  if span.start < @body_start { :block } else { :bare }
 }
 
 const byte_order_mark = "\u{feff}"

@@ -18,6 +18,7 @@ pub data Link {
   heading: Span?,
   label: Span?,
   quoting: Quoting = :bare,
+  is_tangled: Bool = false,  // The YAML around it needs its name, as tangles.stet explains.
 }
   where span.start + (if kind is :cover { 0 } else { 2 }) <= name.start
     and name.end <= span.end

@@ -85,7 +85,7 @@ fn Outline.new(text: [u8]) -> Outline {
     }
   }
 
-  found.links = found.links.map(link => Link { ..link, quoting: front.quoting_of(link, text) })
+  front.mark_links(edit found.links, text)
   if has_markdown {
     found.links.retain(link => link.kind is :double_bracket or link.quoting is :bare)
   }

@@ -5,10 +5,9 @@ import ./yaml_numbers { could_be_number_or_time, is_false_date }
 
 // How a string is written, which decides what it can hold and what its quotes and backslashes mean.
 pub type Quoting =
-  | bare     // Outside YAML.
-  | plain    // In YAML, with no quotes.
-  | tangled  // The same, but YAML reads marks in it that the text around it needs.
-  | block    // In YAML, under a `|` or a `>`, or in a comment.
+  | bare   // Outside YAML.
+  | plain  // In YAML, with no quotes.
+  | block  // In YAML, under a `|` or a `>`, or in a comment.
   | single
   | double
 
@@ -25,7 +24,6 @@ pub fn Quoting.write(self, string: Str) -> Text? {
     :single => string.replace("'", "''")
     :block => string
     :plain => if can_be_plain(string) { string } else { none }
-    :tangled => none
   }
 }
 

@@ -3,8 +3,7 @@ test "what's written is read back" (string: Text, quoting: Quoting) {
   if quoting.write(line) is some(written) {
     expect quoting.read(written) == line
   } else {
-    expect quoting is :plain | :tangled
-      or quoting is :block | :single and line.chars.any(c => needs_escape(c))
+    expect quoting is :plain or quoting is :block | :single and line.chars.any(c => needs_escape(c))
   }
 }
 

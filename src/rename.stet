@@ -182,7 +182,11 @@ fn repair(
 
   if reach(after, from, key) == :one(target) { return none }
   written = link.read(link.name, note.text)
-  if spelling.name_for(after, from, target, written, link.quoting) is some(name) { return name }
+  if not link.is_tangled
+      and spelling.name_for(after, from, target, written, link.quoting) is some(name) {
+    return name
+  }
+
   if spelling.name_for(after, from, target, written, :double) is none { fail :unlinkable(target) }
   fail :needs_quotes(note.place(link.span))
 }

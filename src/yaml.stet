@@ -2,8 +2,6 @@
 
 import ./byte_sets { blank, line_break, white_space }
 import ./inlines { link_size }
-import ./keys { key_end }
-import ./link { Link }
 import ./quoting { Quoting }
 import ./span { Span }
 import ./yaml_numbers
@@ -13,13 +11,12 @@ pub data Scalar {
   quoting: Quoting,
   span: Span,
   is_bracketed: Bool = false,
-  lacks_key: Bool = false,  // It's where a top-level key should be, and has no colon after it.
+  is_at_margin: Bool = false,  // It starts where a top-level key would.
+  joins_links: Bool = false,   // It's several links that YAML takes for one string.
 }
 
 const tag_end = ascii_set(" \t\r\n[")  // No tag or anchor takes in a link, as in `![[a]]`.
 const block_option = ascii_set("+-123456789")
-const opener = ascii_set("\{'\"")
-const list_mark = ascii_set("[]\{},:?\t")
 
 // Returns the scalar's string, or none if it's null.
 pub fn Scalar.string(self, note: [u8]) -> Text? {
@@ -31,37 +28,6 @@ pub fn Scalar.string(self, note: [u8]) -> Text? {
     :plain if written.trim().utf8() is some("null" | "Null" | "NULL" | "~") => none
     else => @quoting.read(written.trim())
   }
-}
-
-// Given a link in a plain scalar, returns true if the YAML around it needs the marks in its name.
-pub fn Scalar.is_tangled_with(self, link: Link, note: [u8]) -> Bool {
-  proved require @span.end <= note.size and link.is_in(note)
-
-  if link.kind is not :double_bracket { return false }
-
-  // Outside a list, a name's only mark is a colon. That can be all that makes a key of its line.
-  if not @is_bracketed and not @span.of(note).starts_with("[[") {
-    return @lacks_key and key_end(note[link.name.start..link.name.end + 1]) is not none
-  }
-
-  // In `[[{a|b}]]`, the label closes what the name opens, and can't do without that.
-  inside = Span { start: link.name.start, end: link.span.end - 2 }
-  rest = note[link.name.end..inside.end]
-  (rest.find_in(list_mark) is not none or rest.contains(" #"))
-    and leaves_open(note, link.name)
-    and not leaves_open(note, inside)
-}
-
-// Returns true if this text, after a `[[`, opens a brace or a string and doesn't close it.
-fn leaves_open(note: [u8], part: Span) -> Bool {
-  require 2 <= part.start and part.end <= note.size
-
-  if part.of(note).find_in(opener) is none { return false }
-  piece = read(note, part, open_brackets: 2)
-  piece.open_brackets > 2
-    or piece.scalars.last() is some(last)
-      and last.quoting is :single | :double
-      and last.span.end == part.end
 }
 
 // Where only a list of strings can be, a colon or a brace is just part of one.
@@ -112,14 +78,10 @@ pub fn read(
     if reader.take_mark(note, rest) is some(size) {
       at += size
     } else {
-      (quoting, inside, size) = reader.scalar_at(rest.of(note))
-      span = rest.part(inside.start, inside.end)
+      (scalar, size) = reader.scalar_at(note, rest)
       reader.scalar_column = at - reader.line_start
-
-      // A ` #` in a link makes a comment of the colon after it.
-      lacks_key = reader.scalar_column == margin
-        and (note.get(at + size) != ':' or span.of(note).contains(" #"))
-      reader.found.push(Scalar { quoting, span, is_bracketed: reader.is_bracketed(), lacks_key })
+      is_at_margin = reader.scalar_column == margin
+      reader.found.push(Scalar { ..scalar, is_bracketed: reader.is_bracketed(), is_at_margin })
       at += size
     }
   }
@@ -149,14 +111,14 @@ pub fn lone_scalar(note: [u8], value: Span) -> Scalar? {
   }
 
   text = rest.of(note)
-  (quoting, inside, size) = reader.scalar_at(text)
+  (scalar, size) = reader.scalar_at(note, rest)
   if text[size..].trim().first() is not none | some('#') { return none }
 
-  span = rest.part(inside.start, inside.end)
-  match quoting {
-    :plain if can_be_number and yaml_numbers.is_float(span.of(note).trim()) => none
-    :plain if text[0] != '*' => Scalar { quoting, span: span.trim(note) }
-    :single | :double if inside.end < size => Scalar { quoting, span }
+  match scalar.quoting {
+    :plain if scalar.joins_links or text[0] == '*' => none
+    :plain if can_be_number and yaml_numbers.is_float(scalar.span.of(note).trim()) => none
+    :plain => Scalar { ..scalar, span: scalar.span.trim(note) }
+    :single | :double if scalar.span.end < rest.start + size => scalar
     else => none
   }
 }
@@ -189,29 +151,30 @@ fn Reader.take_mark(edit self, note: [u8], rest: Span) -> Size? {
   1
 }
 
-// Returns the quoting of the scalar that `text` starts with, where its string is, and its whole
-// size.
-fn Reader.scalar_at(self, text: [u8]) -> (Quoting, Span, Size) {
-  require not text.is_empty()
-  claim result.1.end <= result.2 and 1 <= result.2 <= text.size
+// Returns the scalar that `rest` starts with, and its size with any quotes.
+fn Reader.scalar_at(self, note: [u8], rest: Span) -> (Scalar, Size) {
+  require rest.start < rest.end <= note.size
+  claim 1 <= result.1 <= rest.size()
+  claim rest.start <= result.0.span.start and result.0.span.end <= rest.start + result.1
 
+  text = rest.of(note)
   if text[0] is '"' | '\'' {
     end = closing_quote(text)
     quoting: Quoting = if text[0] == '"' { :double } else { :single }
-    return (quoting, Span { start: 1, end }, min(end + 1, text.size))
+    return (Scalar { quoting, span: rest.part(1, end) }, min(end + 1, text.size))
   }
 
   if block_start(text) is some(start) {
     end = @block_end(text, start)
-    return (:block, Span { start, end }, end)
+    return (Scalar { quoting: :block, span: rest.part(start, end) }, end)
   }
 
   if @can_nest() and joined_links_end(text) is some(end) {
-    return (:tangled, Span { start: 0, end }, end)
+    return (Scalar { quoting: :plain, span: rest.part(0, end), joins_links: true }, end)
   }
 
   end = @plain_end(text)
-  (:plain, Span { start: 0, end }, end)
+  (Scalar { quoting: :plain, span: rest.part(0, end) }, end)
 }
 
 // Returns the end of some links that YAML takes for one string, as it does `[['a]], [[b']]`.
