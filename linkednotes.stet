@@ -19,15 +19,16 @@ import ./src/edits
 import ./src/link
 import ./src/mentions { Titles }
 import ./src/names { LinkKey }
-import ./src/note as notes { KeyedLink, Note, is_catalog_of }
+import ./src/note { KeyedLink, Note }
 import ./src/problem
+import ./src/reach { is_catalog_of, is_meant_note, leads_to, picks_by_notes, reach, tied_notes }
 import ./src/rename
 import ./src/span
 import ./src/spelling
 
 pub type Span = span.Span
-pub type Place = notes.Place
-pub type Heading = notes.Heading
+pub type Place = note.Place
+pub type Heading = note.Heading
 pub type LinkKind = link.LinkKind
 pub type Edit = edits.Edit
 pub type Move = rename.Move
@@ -174,13 +175,13 @@ export fn Index.aliases(self, path: [u8]) -> List<Text> fails Problem { @note(pa
 export fn Index.resolve(self, from: [u8], target: [u8]) -> Destination fails Problem {
   spec name_part = target.cut('#').0
   claim if checked_path(from) returns path
-      and notes.key_of(name_part.trim().utf8_lossy(), path) is some(key) {
+      and names.key_of(name_part.trim().utf8_lossy(), path) is some(key) {
     succeeds and @is_right(result, Location(path), key, limit: none)
   }
 
   path = checked_path(from)
   (name, heading) = target.cut('#')
-  key = notes.key_of(name.trim().utf8_lossy(), path)
+  key = names.key_of(name.trim().utf8_lossy(), path)
   if key is none and not @notes.has(path) { return :missing_note }
   title = heading.map(it => it.trim().utf8_lossy())
   @destination(Location(path), key, title, :double_bracket, limit: none)
@@ -205,7 +206,7 @@ export fn Index.backlinks(self, path: [u8]) -> List<Link> fails Problem {
   }
 
   target = @note(path)
-  proof notes.picks_by_notes(@catalog, @notes)
+  proof picks_by_notes(@catalog, @notes)
   keys = keys_of(target.location.path, target.aliases)
   paths = @linkers_of(target, keys)
   var found = List<Link>()
@@ -221,7 +222,7 @@ export fn Index.backlinks(self, path: [u8]) -> List<Link> fails Problem {
 
       key = link.key else continue
       if keys.has(key.name)
-          and notes.reach(@catalog, note.location, link.key) == :one(target.location.path) {
+          and reach(@catalog, note.location, link.key) == :one(target.location.path) {
         found.push(@describe(note, link, @follow(note, link)))
       }
     }
@@ -258,7 +259,7 @@ fn Index.linkers_of(self, target: Note, keys: Set<Text>) -> List<Text> {
   }
 
   prove every from: Location, link_key: LinkKey? {
-    if notes.leads_to(@notes, from, link_key, :one(target.location.path)) {
+    if leads_to(@notes, from, link_key, :one(target.location.path)) {
       if link_key is some(key) { keys.has(key.name) } else { from.path == target.location.path }
     }
   }
@@ -404,7 +405,7 @@ fn Index.follow(self, note: Note, link: KeyedLink) -> Destination {
   require link.parts.span.end <= note.text.size
   proved require @notes.has(note.location.path)
   claim @is_right(result, note.location, link.key, paths_per_link)
-  claim reach_of(result) == notes.reach(@catalog, note.location, link.key)
+  claim reach_of(result) == reach(@catalog, note.location, link.key)
 
   heading = link.parts.heading.map(it => link.parts.read(it, note.text))
   @destination(note.location, link.key, heading, link.parts.kind, paths_per_link)
@@ -419,15 +420,15 @@ fn Index.destination(
   limit: Size?,
 ) -> Destination {
   proved require key is not none or @notes.has(from.path)
-  claim reach_of(result) == notes.reach(@catalog, from, key)
+  claim reach_of(result) == reach(@catalog, from, key)
   claim @is_right(result, from, key, limit)
 
-  path = match notes.reach(@catalog, from, key) {
+  path = match reach(@catalog, from, key) {
     :nothing => return :missing_note
     :tied => {
       wanted = key else never
       paths = @catalog.meant_paths(from, wanted)
-      proof notes.tied_notes(@catalog, @notes, from, wanted, paths)
+      proof tied_notes(@catalog, @notes, from, wanted, paths)
 
       // A copy, unlike a list that's cut short, keeps no room for the rest.
       return :ambiguous(Tie {

@@ -75,6 +75,17 @@ pub fn key_in(folder: Str, name: Str) -> Text {
   key("/" + (spelled_path(folder, unicode.trim(name)) else return "../"))
 }
 
+// Returns the key of a name that's written in the note at `path`.
+pub fn key_of(name: Str, path: Str) -> LinkKey? {
+  if name.is_empty() { return none }
+  LinkKey { name: key_in(folder_of(path), name), has_extension: has_extension(name) }
+}
+
+// The path in an address is matched as `[[./path]]` or `[[/path]]` is.
+pub fn address_key(name: Str, path: Str) -> LinkKey? {
+  if name.starts_with("/") { key_of(name, path) } else { key_of("./{name}", path) }
+}
+
 // Returns the path, to the letter, that an address leads to from a note in `folder`. Returns none
 // if it leads out of the top folder.
 pub fn spelled_path(folder: Str, address: Str) -> Text? {

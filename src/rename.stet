@@ -8,13 +8,11 @@ import ./covers
 import ./edits { Edit }
 import ./inlines
 import ./link { Link, LinkKind }
-import ./names { LinkKey }
-import ./note {
-  KeyedLink, Note, Place, address_key, is_catalog_of, key_of, known_link, leads_to, picks,
-  picks_by_notes, reach, read_alike,
-}
+import ./names { LinkKey, address_key, key_of }
+import ./note { KeyedLink, Note, Place, known_link, read_alike }
 import ./problem { Problem }
 import ./quoting { is_one_line }
+import ./reach { is_catalog_of, leads_to, picks, picks_by_notes, reach }
 import ./spelling
 
 pub data Move { from: Text, to: Text }

@@ -22,9 +22,8 @@ spec fn reach_of(destination: Destination) -> Reach {
 // These are all the notes that the name means, in order.
 spec fn Index.are_tied(self, paths: [Text], from: Location, key: LinkKey) -> Bool {
   opaque
-  names.are_in_order(paths) and every path: Text {
-    paths.has(path) == notes.is_meant_note(@notes, from, key, path)
-  }
+  names.are_in_order(paths)
+    and every path: Text { paths.has(path) == is_meant_note(@notes, from, key, path) }
 }
 
 // The destination is in the note that the name means, or else counts all that tie, and lists them
@@ -37,7 +36,7 @@ spec fn Index.is_right(
   limit: Size?,
 ) -> Bool {
   opaque
-  notes.leads_to(@notes, from, link_key, reach_of(destination))
+  leads_to(@notes, from, link_key, reach_of(destination))
     and if destination is :ambiguous(tie) {
       link_key is some(key) and any all: List<Text> {
         @are_tied(all, from, key)
@@ -80,8 +79,7 @@ spec fn Index.has_backlinks(
   target: Text,
 ) -> Bool {
   every found in links {
-    if note.location.path != target
-        and notes.leads_to(@notes, note.location, found.key, :one(target)) {
+    if note.location.path != target and leads_to(@notes, note.location, found.key, :one(target)) {
       any link in listed { @describes(link, note, found) }
     }
   }
@@ -102,7 +100,5 @@ spec fn Index.has_strays(self, listed: [Link], note: Note, links: [KeyedLink]) -
 
 spec fn Index.reaches_a_note(self, note: Note, link: KeyedLink) -> Bool {
   opaque
-  any target: Text {
-    notes.leads_to(@notes, note.location, link.key, :one(target))
-  }
+  any target: Text { leads_to(@notes, note.location, link.key, :one(target)) }
 }

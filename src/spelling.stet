@@ -2,9 +2,9 @@
 
 import ./catalog { Catalog, Location }
 import ./inlines
-import ./names
-import ./note { key_of, reach }
+import ./names { key_of }
 import ./quoting { Quoting }
+import ./reach { reach }
 
 // Returns the shortest name that leads from one note to another, and is in the style of `written`
 // if it can be. It's escaped for the link's quotes. Returns none if no link that's quoted so can

@@ -1,6 +1,6 @@
 // What the catalog says of its lists is also true of the notes that it lists.
 
-part of note
+part of reach
 
 // The holders are the locations of the notes that answer to the key.
 spec fn are_holders(holders: [Location], notes: Map<Text, Note>, key: Str) -> Bool {
@@ -69,14 +69,6 @@ pub proof fn tied_notes(
 
   holders_are_listed(listing, notes, key.name)
   meant_holders(listing.holders_of(key.name), notes, from, key)
-}
-
-pub proof fn read_alike(a: Note, b: Note) {
-  require a.text == b.text
-  claim a.aliases == b.aliases and a.links.size == b.links.size
-  claim every i, link in a.links {
-    known_link(link.parts, a.text, b.location.path) == b.links[i]
-  }
 }
 
 proof fn notes_decide(
