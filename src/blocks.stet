@@ -4,6 +4,7 @@
 import ./html
 import ./inlines { Cursor }
 import ./line { Fence, Line, code_indent }
+import ./quote_marks { QuoteMarks }
 import ./span { Span, line_at }
 
 pub type Kind = paragraph | heading(u8)
@@ -11,9 +12,8 @@ pub type Kind = paragraph | heading(u8)
 // A definition can't be in a table's row, or in a heading that's marked by hashes.
 pub data Block { kind: Kind, span: Span, can_define: Bool = false }
 
-// A paragraph that wraps in a quote has the marks of that quote in its span. They're listed here,
-// in order, each with all that's before the text on its line.
-pub data Body { blocks: List<Block>, quote_marks: List<Span> }
+// A paragraph that wraps in a quote has the marks of that quote in its span.
+pub data Body { blocks: List<Block>, quote_marks: QuoteMarks }
 
 // The lines before `end` are indented by `width`, which is no part of their Markdown.
 pub data Margin { width: Int = 0, end: Size = 0 }
@@ -55,7 +55,7 @@ spec fn Reader.is_before(self, end: Int) -> Bool {
 // Returns the blocks of `text[start..]`, in order.
 pub fn read(text: [u8], start: Size, margin: Margin = Margin {}) -> Body {
   claim every block in result.blocks { block.span.end <= text.size }
-  claim every mark in result.quote_marks { mark.end <= text.size }
+  claim result.quote_marks.are_in(text)
 
   pres = html.Elements(:pre, text, start)
   var reader = Reader {}, at = start, cursor = Cursor(text, Span { start: 0, end: 0 })
@@ -86,7 +86,7 @@ pub fn read(text: [u8], start: Size, margin: Margin = Margin {}) -> Body {
   }
 
   reader.end_paragraph()
-  Body { blocks: reader.blocks, quote_marks: reader.quote_marks }
+  Body { blocks: reader.blocks, quote_marks: QuoteMarks { spans: reader.quote_marks } }
 }
 
 fn line_within(text: [u8], span: Span, margin: Margin) -> Line {

@@ -2,7 +2,7 @@
 // ones, markdown_links.stet finds Markdown's own, and covers.stet finds the covers.
 
 import ./addresses
-import ./link_parts
+import ./quote_marks
 import ./quoting { Quoting }
 import ./span { Span }
 
@@ -37,7 +37,7 @@ pub fn Link.read_label(self, note: [u8]) -> Text? {
   require @span.end <= note.size
 
   label = try @label
-  if @kind is :markdown { link_parts.without_margins(label.of(note)) } else { @read(label, note) }
+  if @kind is :markdown { quote_marks.without_margins(label.of(note)) } else { @read(label, note) }
 }
 
 // None of these bytes could open or close a link or code, start a heading or a label, or end a

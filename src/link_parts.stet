@@ -5,12 +5,10 @@
 import ./addresses { punctuation }
 import ./byte_sets { blank }
 import ./inlines { link_size }
+import ./quote_marks { margin }
 import ./span { Span }
 
 const max_id_chars = 999  // This is CommonMark's limit.
-
-// Paragraphs keep the marks of the quotes that they're in.
-pub const margin = ascii_set(" \t>")
 
 // The places in one text from which an address is known to have a parenthesis that's never closed.
 // With those, a text that's full of them doesn't take quadratic time.
@@ -74,17 +72,6 @@ pub fn skip_space(text: [u8], start: Size) -> Size {
     ['\r' | '\n', ..] => text.skip(at + 1, margin)
     else => at
   }
-}
-
-// Returns a label's text, less what's at the start of its later lines.
-pub fn without_margins(label: [u8]) -> Text {
-  var text = List<u8>(), at = 0
-  while at < label.size {
-    text.push(label[at])
-    at = if label[at] is '\r' | '\n' { label.skip(at + 1, margin) } else { at + 1 }
-  }
-
-  text.into_text_lossy()
 }
 
 // Returns the address at `start`, without any angle brackets, and where it ends with them.

@@ -8,6 +8,7 @@ import ./link { Link }
 import ./link_lookalikes
 import ./link_parts { DeadEnds }
 import ./names
+import ./quote_marks
 import ./span { Span, cut_back, line_at }
 import ./tags
 
@@ -76,7 +77,7 @@ pub fn ids_in(note: [u8], block: Block) -> List<Text> {
 fn id_key(text: [u8], id: Span) -> Text {
   require id.end <= text.size
 
-  names.heading_key(link_parts.without_margins(id.of(text)))
+  names.heading_key(quote_marks.without_margins(id.of(text)))
 }
 
 // Returns a block's links in the order in which they end, so a picture comes before the link that
@@ -124,7 +125,7 @@ fn definitions(note: [u8], block: Block) -> List<Written> {
     definition = definition_at(text, at) else break
     found.push(definition)
     if definition.span.end == text.size { break }
-    at = text.skip(line_at(text, definition.span.end).1, link_parts.margin)
+    at = text.skip(line_at(text, definition.span.end).1, quote_marks.margin)
   }
 
   found
@@ -150,7 +151,7 @@ pub fn title_of(note: [u8], heading: Block) -> Span? {
   last = found.last() else return heading.span
   rest = Span { start: last.span.end, end: heading.span.end }.trim(note)
   if rest.size() == 0 { return none }
-  Span { start: note[..rest.end].skip(rest.start, link_parts.margin), end: rest.end }
+  Span { start: note[..rest.end].skip(rest.start, quote_marks.margin), end: rest.end }
 }
 
 fn inline_links(note: [u8], block: Span, ids: Ids) -> List<Written> {

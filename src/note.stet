@@ -7,6 +7,7 @@ import ./inlines
 import ./link { Link, LinkKind }
 import ./markdown_links
 import ./names { LinkKey }
+import ./quote_marks { QuoteMarks }
 import ./span { Span, line_at }
 
 // A piece of a note. Its first line is counted from 1.
@@ -25,7 +26,7 @@ pub type Note {
   pub readonly aliases: List<Text>,
   pub readonly links: List<KeyedLink>,
   pub readonly prose: List<Span>,
-  quote_marks: List<Span>,
+  pub readonly quote_marks: QuoteMarks,
   titles: List<(u8, Span)>,
   first_titles: Map<Text, Span>,  // By heading key.
   web_titles: Map<Text, Span>,    // By web key, if there are more than a few.
@@ -34,7 +35,7 @@ pub type Note {
   // All that was found is inside the text.
   claim every link in @links { link.parts.is_in(@text) }
   claim every span in @prose { span.end <= @text.size }
-  claim every mark in @quote_marks { mark.end <= @text.size }
+  claim @quote_marks.are_in(@text)
   claim every title in @titles { title.1.end <= @text.size }
 
   // The aliases and links are those that the text and the path give.
@@ -53,12 +54,12 @@ type Outline {
   aliases: List<Text>,
   found: inlines.Found,
   titles: List<(u8, Span)>,
-  quote_marks: List<Span>,
+  quote_marks: QuoteMarks,
 }
 
 fn Outline.new(text: [u8]) -> Outline {
   claim result.found.is_in(text) and every title in result.titles { title.1.end <= text.size }
-  claim every mark in result.quote_marks { mark.end <= text.size }
+  claim result.quote_marks.are_in(text)
 
   front = front_matter.read(text)
   var found = inlines.Found {}, titles = List<(u8, Span)>()
@@ -101,7 +102,7 @@ pub fn Note.new(path: Str, take text: List<u8>) -> Note {
   Outline { aliases, found, titles, quote_marks } = Outline(text)
   var first_titles = Map<Text, Span>(), web_titles = Map<Text, Span>()
   for (_, span) in titles {
-    _ = first_titles.get_or_insert(names.heading_key(span.text_without(quote_marks, text)), span)
+    _ = first_titles.get_or_insert(names.heading_key(quote_marks.left_out_of(span, text)), span)
     if titles.size <= few { continue }
     for key in web_keys(span, quote_marks, text) { _ = web_titles.get_or_insert(key, span) }
   }
@@ -122,10 +123,10 @@ pub fn Note.new(path: Str, take text: List<u8>) -> Note {
 
 // Programs differ on whether a line break becomes a `-`. In a quote, the space after each `>` gives
 // the title a second web form, in which it does.
-fn web_keys(title: Span, quote_marks: [Span], text: [u8]) -> List<Text> {
+fn web_keys(title: Span, quote_marks: QuoteMarks, text: [u8]) -> List<Text> {
   require title.end <= text.size
 
-  unquoted = title.text_without(quote_marks, text)
+  unquoted = quote_marks.left_out_of(title, text)
   if unquoted.size == title.size() { return [names.web_key(unquoted)] }
   [names.web_key(unquoted), names.web_key(title.text_in(text))]
 }
@@ -176,19 +177,10 @@ pub fn Note.place(self, span: Span) -> Place {
   Place { path: @location.path, line, span }
 }
 
-// Returns the text with spaces for the marks of its quotes, where a paragraph wraps in one.
-pub fn Note.unquoted_text(self) -> List<u8> {
-  claim result.size == @text.size
-
-  var text = copy @text
-  for mark in @quote_marks { text[mark.start..mark.end].fill(' ') }
-  text
-}
-
 pub fn Note.headings(self) -> List<Heading> {
   @titles.map(((level, span)) => Heading {
     level,
-    title: span.text_without(@quote_marks, @text),
+    title: @quote_marks.left_out_of(span, @text),
     place: @place(span),
   })
 }

@@ -32,21 +32,6 @@ pub fn Span.text_in(self, text: [u8]) -> Text {
   @of(text).utf8_lossy()
 }
 
-// Does the same, but leaves out the gaps that are inside the span. They have to be in order.
-pub fn Span.text_without(self, gaps: [Span], text: [u8]) -> Text {
-  require @end <= text.size
-
-  var kept = List<u8>(), at = @start
-  for gap in gaps[gaps.partition_point(gap => gap.start < @start)..] {
-    if gap.start < at or gap.end > @end { break }
-    kept.extend(text[at..gap.start])
-    at = gap.end
-  }
-
-  kept.extend(text[at..@end])
-  kept.into_text_lossy()
-}
-
 // Returns what's before the first `mark`, and what's after it if there is one.
 pub fn Span.cut(self, text: [u8], mark: u8) -> (Span, Span?) {
   require @end <= text.size
