@@ -14,14 +14,14 @@ import ./tags
 
 // A link as it's written, whether or not its address is among the notes. Its depth is how many
 // pictures are open around it.
-pub data Written { span: Span, label: Span, address: Span, depth: Size }
+data Written { span: Span, label: Span, address: Span, depth: Size }
   where span.start < label.start and label.end < address.start and address.end <= span.end
 
 // A `[` that hasn't been closed.
 type Opener { at: Size, is_picture: Bool, depth: Size }
 
 // The links are inside the block, and what follows each one's label comes after the link before it.
-pub spec fn are_in_order(links: [Written], block: Span) -> Bool {
+spec fn are_in_order(links: [Written], block: Span) -> Bool {
   (every link in links {
     block.start <= link.span.start and link.span.end <= block.end
   })
@@ -33,8 +33,26 @@ pub spec fn are_in_order(links: [Written], block: Span) -> Bool {
 // Each picture's label has all those inside it, so a deep nest's labels could fill the memory.
 const max_labeled_depth = 32
 
-// Adds a block's prose, and its links of both kinds, given its Markdown links as `find` lists them.
-pub fn add_block(edit found: Found, note: [u8], block: Span, links: [Written]) {
+// Adds the prose of a note's blocks, and their double-bracket and Markdown links.
+pub fn add_blocks(edit found: Found, note: [u8], all: [Block]) {
+  require every block in all { block.span.end <= note.size }
+  claim if (old found).is_in(note) { found.is_in(note) }
+
+  // Many notes have no Markdown links, and needn't have each block searched for them.
+  if not note.contains("](") and not note.contains("]:") {
+    for block in all { add_block(edit found, note, block.span, []) }
+    return
+  }
+
+  var ids = Ids()
+  for block in all { ids.extend(ids_in(note, block)) }
+  for block in all {
+    add_block(edit found, note, block.span, find(note, block, ids))
+  }
+}
+
+// Does that for one block, given its Markdown links as `find` lists them.
+fn add_block(edit found: Found, note: [u8], block: Span, links: [Written]) {
   require block.end <= note.size
   proved require are_in_order(links, block)
   claim if (old found).is_in(note) { found.is_in(note) }
@@ -62,13 +80,10 @@ pub fn add_block(edit found: Found, note: [u8], block: Span, links: [Written]) {
 
 const special = ascii_set("![]`<\\")
 
-// Returns false for most notes that have no Markdown links, which spares a search of each block.
-pub fn could_be_in(note: [u8]) -> Bool { note.contains("](") or note.contains("]:") }
-
 // The keys of the ids that a note defines. They're compared as headings are.
-pub type Ids = Set<Text>
+type Ids = Set<Text>
 
-pub fn ids_in(note: [u8], block: Block) -> List<Text> {
+fn ids_in(note: [u8], block: Block) -> List<Text> {
   require block.span.end <= note.size
 
   definitions(note, block).map(definition => id_key(note, definition.label))
@@ -82,7 +97,7 @@ fn id_key(text: [u8], id: Span) -> Text {
 
 // Returns a block's links in the order in which they end, so a picture comes before the link that
 // it's in.
-pub fn find(note: [u8], block: Block, ids: Ids) -> List<Written> {
+fn find(note: [u8], block: Block, ids: Ids) -> List<Written> {
   require block.span.end <= note.size
   claim are_in_order(result, block.span)
 

@@ -1,12 +1,9 @@
 // One note, and what was read from it.
 
-import ./blocks
 import ./catalog { Location, answers_to }
-import ./front_matter
-import ./inlines
 import ./link { Link, LinkKind }
-import ./markdown_links
 import ./names { LinkKey }
+import ./outline { Outline, Title }
 import ./quote_marks { QuoteMarks }
 import ./span { Span, line_at }
 
@@ -27,7 +24,7 @@ pub type Note {
   pub readonly links: List<KeyedLink>,
   pub readonly prose: List<Span>,
   pub readonly quote_marks: QuoteMarks,
-  titles: List<(u8, Span)>,
+  titles: List<Title>,
   first_titles: Map<Text, Span>,  // By heading key.
   web_titles: Map<Text, Span>,    // By web key, if there are more than a few.
   line_starts: List<Size>,
@@ -36,72 +33,27 @@ pub type Note {
   claim every link in @links { link.parts.is_in(@text) }
   claim every span in @prose { span.end <= @text.size }
   claim @quote_marks.are_in(@text)
-  claim every title in @titles { title.1.end <= @text.size }
+  claim every title in @titles { title.span.end <= @text.size }
 
   // The aliases and links are those that the text and the path give.
   claim known_outline(@text) is some(outline)
     and outline.aliases == @aliases
-    and outline.found.links.size == @links.size
-    and every i, link in @links { link.parts == outline.found.links[i] }
+    and outline.links.size == @links.size
+    and every i, link in @links { link.parts == outline.links[i] }
   claim every link in @links { known_link(link.parts, @text, @location.path) == link }
 
 // Up to this many headings are searched for a web form, so that saving a note needn't work them
 // out.
 const few = 16
 
-// What a note's text says, wherever the note is.
-type Outline {
-  aliases: List<Text>,
-  found: inlines.Found,
-  titles: List<(u8, Span)>,
-  quote_marks: QuoteMarks,
-}
-
-fn Outline.new(text: [u8]) -> Outline {
-  claim result.found.is_in(text) and every title in result.titles { title.1.end <= text.size }
-  claim result.quote_marks.are_in(text)
-
-  front = front_matter.read(text)
-  var found = inlines.Found {}, titles = List<(u8, Span)>()
-  for passage in front.passages { _ = found.scan(text, passage) }
-
-  body = blocks.read(text, front.body_start, front.margin)
-  has_markdown = markdown_links.could_be_in(text)
-  var ids = markdown_links.Ids()
-  if has_markdown {
-    for block in body.blocks { ids.extend(markdown_links.ids_in(text, block)) }
-  }
-
-  for block in body.blocks {
-    invariant found.is_in(text) and every title in titles { title.1.end <= text.size }
-
-    links = if has_markdown { markdown_links.find(text, block, ids) } else { [] }
-    markdown_links.add_block(edit found, text, block.span, links)
-    if block.kind is :heading(level) and markdown_links.title_of(text, block) is some(title) {
-      titles.push((level, title))
-    }
-  }
-
-  front.mark_links(edit found.links, text)
-  if has_markdown {
-    found.links.retain(link => link.kind is :double_bracket or link.quoting is :bare)
-  }
-
-  if has_markdown or not front.covers.is_empty() {
-    found.links.extend(front.covers)
-    found.links.sort_by(link => link.span.start)
-  }
-
-  Outline { aliases: front.aliases, found, titles, quote_marks: body.quote_marks }
-}
-
 // Any bytes are a note, since one that was left out would keep its old links through a rename.
 pub fn Note.new(path: Str, take text: List<u8>) -> Note {
   claim result.location.path == path and result.text == old text
 
-  Outline { aliases, found, titles, quote_marks } = Outline(text)
+  Outline { aliases, links, prose, titles, quote_marks } = Outline(text)
   var first_titles = Map<Text, Span>(), web_titles = Map<Text, Span>()
-  for (_, span) in titles {
+  for title in titles {
+    span = title.span
     _ = first_titles.get_or_insert(names.heading_key(quote_marks.left_out_of(span, text)), span)
     if titles.size <= few { continue }
     for key in web_keys(span, quote_marks, text) { _ = web_titles.get_or_insert(key, span) }
@@ -110,8 +62,8 @@ pub fn Note.new(path: Str, take text: List<u8>) -> Note {
   Note {
     location: Location(path),
     aliases,
-    links: found.links.map(parts => KeyedLink(parts, text, path)),
-    prose: found.prose,
+    links: links.map(parts => KeyedLink(parts, text, path)),
+    prose,
     quote_marks,
     titles,
     first_titles,
@@ -178,10 +130,10 @@ pub fn Note.place(self, span: Span) -> Place {
 }
 
 pub fn Note.headings(self) -> List<Heading> {
-  @titles.map(((level, span)) => Heading {
-    level,
-    title: @quote_marks.left_out_of(span, @text),
-    place: @place(span),
+  @titles.map(title => Heading {
+    level: title.level,
+    title: @quote_marks.left_out_of(title.span, @text),
+    place: @place(title.span),
   })
 }
 
@@ -192,5 +144,5 @@ pub fn Note.find_heading(self, title: Str, kind: LinkKind) -> Place? {
   if @first_titles.get(key) is some(span) { return @place(span) }
   if kind is :double_bracket { return none }
   if @titles.size > few { return @place(try @web_titles.get(key)) }
-  @place((try @titles.first_where(((_, span)) => web_keys(span, @quote_marks, @text).has(key))).1)
+  @place((try @titles.first_where(it => web_keys(it.span, @quote_marks, @text).has(key))).span)
 }
