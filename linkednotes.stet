@@ -167,7 +167,10 @@ export fn Index.links(self, path: [u8]) -> List<Link> fails Problem {
   note.links.map(link => @describe(note, link, @follow(note, link)))
 }
 
-export fn Index.headings(self, path: [u8]) -> List<Heading> fails Problem { @note(path).headings() }
+export fn Index.headings(self, path: [u8]) -> List<Heading> fails Problem {
+  @note(path).list_headings()
+}
+
 export fn Index.aliases(self, path: [u8]) -> List<Text> fails Problem { @note(path).aliases }
 
 // Returns where `name` or `name#heading` would lead from the note at `from`, which needn't be in

@@ -1,9 +1,10 @@
 // One note, and what was read from it.
 
 import ./catalog { Location, answers_to }
+import ./headings { Headings }
 import ./link { Link, LinkKind }
 import ./names { LinkKey }
-import ./outline { Outline, Title }
+import ./outline { Outline }
 import ./quote_marks { QuoteMarks }
 import ./span { Span, line_at }
 
@@ -24,16 +25,14 @@ pub type Note {
   pub readonly links: List<KeyedLink>,
   pub readonly prose: List<Span>,
   pub readonly quote_marks: QuoteMarks,
-  titles: List<Title>,
-  first_titles: Map<Text, Span>,  // By heading key.
-  web_titles: Map<Text, Span>,    // By web key, if there are more than a few.
+  headings: Headings,
   line_starts: List<Size>,
 }
   // All that was found is inside the text.
   claim every link in @links { link.parts.is_in(@text) }
   claim every span in @prose { span.end <= @text.size }
   claim @quote_marks.are_in(@text)
-  claim every title in @titles { title.span.end <= @text.size }
+  claim every title in @headings.titles { title.span.end <= @text.size }
 
   // The aliases and links are those that the text and the path give.
   claim known_outline(@text) is some(outline)
@@ -42,45 +41,21 @@ pub type Note {
     and every i, link in @links { link.parts == outline.links[i] }
   claim every link in @links { known_link(link.parts, @text, @location.path) == link }
 
-// Up to this many headings are searched for a web form, so that saving a note needn't work them
-// out.
-const few = 16
-
 // Any bytes are a note, since one that was left out would keep its old links through a rename.
 pub fn Note.new(path: Str, take text: List<u8>) -> Note {
   claim result.location.path == path and result.text == old text
 
   Outline { aliases, links, prose, titles, quote_marks } = Outline(text)
-  var first_titles = Map<Text, Span>(), web_titles = Map<Text, Span>()
-  for title in titles {
-    span = title.span
-    _ = first_titles.get_or_insert(names.heading_key(quote_marks.left_out_of(span, text)), span)
-    if titles.size <= few { continue }
-    for key in web_keys(span, quote_marks, text) { _ = web_titles.get_or_insert(key, span) }
-  }
-
   Note {
     location: Location(path),
     aliases,
     links: links.map(parts => KeyedLink(parts, text, path)),
     prose,
+    headings: Headings(titles, quote_marks, text),
     quote_marks,
-    titles,
-    first_titles,
-    web_titles,
     line_starts: line_starts(text),
     text,
   }
-}
-
-// Programs differ on whether a line break becomes a `-`. In a quote, the space after each `>` gives
-// the title a second web form, in which it does.
-fn web_keys(title: Span, quote_marks: QuoteMarks, text: [u8]) -> List<Text> {
-  require title.end <= text.size
-
-  unquoted = quote_marks.left_out_of(title, text)
-  if unquoted.size == title.size() { return [names.web_key(unquoted)] }
-  [names.web_key(unquoted), names.web_key(title.text_in(text))]
 }
 
 pub fn KeyedLink.new(parts: Link, text: [u8], path: Str) -> KeyedLink {
@@ -129,8 +104,8 @@ pub fn Note.place(self, span: Span) -> Place {
   Place { path: @location.path, line, span }
 }
 
-pub fn Note.headings(self) -> List<Heading> {
-  @titles.map(title => Heading {
+pub fn Note.list_headings(self) -> List<Heading> {
+  @headings.titles.map(title => Heading {
     level: title.level,
     title: @quote_marks.left_out_of(title.span, @text),
     place: @place(title.span),
@@ -140,9 +115,5 @@ pub fn Note.headings(self) -> List<Heading> {
 pub fn Note.find_heading(self, title: Str, kind: LinkKind) -> Place? {
   claim if result is some(place) { place.path == @location.path }
 
-  key = names.heading_key(title)
-  if @first_titles.get(key) is some(span) { return @place(span) }
-  if kind is :double_bracket { return none }
-  if @titles.size > few { return @place(try @web_titles.get(key)) }
-  @place((try @titles.first_where(it => web_keys(it.span, @quote_marks, @text).has(key))).span)
+  @place(try @headings.find(title, kind, @quote_marks, @text))
 }
