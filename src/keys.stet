@@ -61,7 +61,7 @@ pub data Entry {
 }
   where first_line.start <= span.start
     and first_line.end <= span.end
-    and (key is not some(name) or name.end < first_line.end)
+    and (key is not some(name) or name.start == span.start and name.end < first_line.end)
 
 pub fn Entry.indent(self) -> Size { @span.start - @first_line.start }
 
