@@ -313,7 +313,7 @@ export fn Index.unlinked_mentions(self, path: [u8]) -> List<Place> fails Problem
 
   var found = List<Place>()
   for source, note in @notes {
-    if source == target.location.path { continue }
+    if source == target.location.path or note.prose.is_empty() { continue }
     text = note.quote_marks.blanked_in(note.text)
     for prose in note.prose {
       for mention in titles.find(text, prose) { found.push(note.place(mention)) }

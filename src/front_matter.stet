@@ -107,10 +107,10 @@ fn is_aliases(key: [u8]) -> Bool { key == "aliases".bytes or key == "alias".byte
 // at the margin, or no key comes first.
 fn is_only_markdown(text: [u8], margin: Int) -> Bool {
   line = Line(text.trim_start_chars(blank))
-  Line(text).indent() <= margin
-    and (line.opening_fence() is not none
-      or line.rest().starts_with(">")
-      or html.starts_with_tag(line.rest(), :pre))
+  has_marks = line.opening_fence() is not none
+    or line.rest().starts_with(">")
+    or html.starts_with_tag(line.rest(), :pre)
+  has_marks and Line(text).indent() <= margin
 }
 
 fn has_simple_key(line: [u8]) -> Bool {
