@@ -8,23 +8,27 @@
 
 #include "or_exit.h"
 
-// An edited note has two hidden files: a draft to take its place, and its original to put back.
+// An edited note has two hidden files: a draft to take its place, and its original to put back. Their
+// names are null while there are no such files.
 typedef struct {
+  const linkednotes_NoteEdits *edits;
   char *path, *draft, *original;
   linkednotes_U8List edited;
+  bool is_made;
 } Replacement;
 
 typedef struct {
   char *from, *to;
+  bool is_made;
 } Move;
 
-// How far a plan has been carried out, so that it can be undone if the program stops.
-static struct {
+// The steps of a plan, each of which knows whether it's been made.
+typedef struct {
   Replacement *replacements;
   Move *moves;
   char **new_folders;
-  size_t drafted, replaced, moved, new_folder_count;
-} progress;
+  size_t replacement_count, move_count, new_folder_count;
+} Rename;
 
 static _Noreturn void die_moving(const Move *move) {
   fprintf(stderr, "notes: %s -> %s: %s\n", move->from, move->to, strerror(errno));
@@ -50,13 +54,13 @@ static bool is_free(const char *from, const char *to) {
 }
 
 // Makes the folders that a note is going to, and stops if something's in its way.
-static void make_room(const Move *move) {
+static void make_room(Rename *job, const Move *move) {
   char *from = move->from, *to = move->to;
   for (char *slash = strchr(to, '/'); slash; slash = strchr(slash + 1, '/')) {
     char *folder = need(strndup(to, slash - to));
-    progress.new_folders = need(realloc(progress.new_folders, (progress.new_folder_count + 1) * sizeof folder));
+    job->new_folders = need(realloc(job->new_folders, (job->new_folder_count + 1) * sizeof folder));
     if (!mkdir(folder, 0777)) {
-      progress.new_folders[progress.new_folder_count++] = folder;
+      job->new_folders[job->new_folder_count++] = folder;
     } else {
       if (errno != EEXIST) die(folder);
       free(folder);
@@ -88,14 +92,15 @@ static linkednotes_U8List edit_or_refuse(linkednotes_Bytes text, const linkednot
   return edited.ok;
 }
 
-static void check_unchanged(const char *file, const linkednotes_NoteEdits *note) {
+static void check_unchanged(const char *file, const Replacement *note) {
   linkednotes_Bytes text = read_file(file);
-  linkednotes_U8List edited = edit_or_refuse(text, note);
+  linkednotes_U8List edited = edit_or_refuse(text, note->edits);
   linkednotes_drop_U8List(&edited);
   free((void *)text.data);
 }
 
 static void write_draft(Replacement *replacement, const linkednotes_NoteEdits *note) {
+  replacement->edits = note;
   char *path = replacement->path = string_of(note->path);
   linkednotes_Bytes text = read_file(path);
   linkednotes_U8List edited = replacement->edited = edit_or_refuse(text, note);
@@ -114,6 +119,31 @@ static void write_draft(Replacement *replacement, const linkednotes_NoteEdits *n
     write_hidden(&replacement->original, path, info.st_mode, text);
   }
   free((void *)text.data);
+}
+
+// Does all that can be done and checked before any note is touched.
+static void prepare(Rename *job, const linkednotes_Plan *plan) {
+  for (size_t i = 0; i < job->replacement_count; i++) write_draft(&job->replacements[i], &plan->notes.data[i]);
+  for (size_t i = 0; i < job->move_count; i++) {
+    job->moves[i] = (Move){.from = string_of(plan->moves.data[i].from), .to = string_of(plan->moves.data[i].to)};
+    make_room(job, &job->moves[i]);
+  }
+  for (size_t i = 0; i < job->replacement_count; i++) check_unchanged(job->replacements[i].path, &job->replacements[i]);
+}
+
+// The user may save at any time, so each path is checked again just before a file takes its place.
+static void replace_note(Replacement *note) {
+  check_unchanged(note->path, note);
+  if (rename(note->draft, note->path)) die(note->path);
+  note->is_made = true;
+  free(note->draft);
+  note->draft = NULL;
+}
+
+static void make_move(Move *move) {
+  if (!is_free(move->from, move->to)) die(move->to);
+  if (rename(move->from, move->to)) die_moving(move);
+  move->is_made = true;
 }
 
 // Unlike read_file, this never exits, so it can be used at exit.
@@ -140,64 +170,65 @@ static void put_back(Replacement *note) {
   note->original = NULL;
 }
 
-// Undoes whatever part of a plan has been made, and removes the hidden files. This runs at exit.
-static void clean_up(void) {
-  while (progress.moved) {
-    const Move *move = &progress.moves[--progress.moved];
-    if (!is_free(move->to, move->from) || rename(move->to, move->from)) {
-      fprintf(stderr, "notes: %s: couldn't be put back from %s: %s\n", move->from, move->to, strerror(errno));
-    }
+static void move_back(const Move *move) {
+  if (!is_free(move->to, move->from) || rename(move->to, move->from)) {
+    fprintf(stderr, "notes: %s: couldn't be put back from %s: %s\n", move->from, move->to, strerror(errno));
   }
-  while (progress.replaced) put_back(&progress.replacements[--progress.replaced]);
-  while (progress.new_folder_count) rmdir(progress.new_folders[--progress.new_folder_count]);
-  while (progress.drafted) {
-    Replacement *note = &progress.replacements[--progress.drafted];
+}
+
+// Undoes the steps that have been made, from last to first.
+static void undo(Rename *job) {
+  for (size_t i = job->move_count; i--;) {
+    if (job->moves[i].is_made) move_back(&job->moves[i]);
+  }
+  for (size_t i = job->replacement_count; i--;) {
+    if (job->replacements[i].is_made) put_back(&job->replacements[i]);
+  }
+  for (size_t i = job->new_folder_count; i--;) rmdir(job->new_folders[i]);
+}
+
+static void remove_hidden_files(Rename *job) {
+  for (size_t i = job->replacement_count; i--;) {
+    Replacement *note = &job->replacements[i];
     if (note->edited.data) linkednotes_drop_U8List(&note->edited);
     if (note->draft) unlink(note->draft);
     if (note->original) unlink(note->original);
   }
 }
 
+// Whatever goes wrong ends the program, so that's when a rename that's under way is undone.
+static Rename *under_way;
+
+static void undo_at_exit(void) {
+  if (!under_way) return;
+  undo(under_way);
+  remove_hidden_files(under_way);
+}
+
 // Makes all of a plan or none. One that's half made can't be made again, since a link that has its new
-// name may reach another note until the move. So what can be checked is checked before any note is touched.
+// name may reach another note until the move.
 static void carry_out(const linkednotes_Plan *plan) {
-  progress.replacements = need(calloc(plan->notes.size + 1, sizeof *progress.replacements));
-  progress.moves = need(calloc(plan->moves.size + 1, sizeof *progress.moves));
-  atexit(clean_up);
+  static Rename job;
+  job = (Rename){
+      .replacements = need(calloc(plan->notes.size + 1, sizeof(Replacement))),
+      .replacement_count = plan->notes.size,
+      .moves = need(calloc(plan->moves.size + 1, sizeof(Move))),
+      .move_count = plan->moves.size,
+  };
+  under_way = &job;
+  atexit(undo_at_exit);
 
   // Saying what went wrong to a closed pipe mustn't stop it from being undone.
   void (*on_closed_pipe)(int) = signal(SIGPIPE, SIG_IGN);
 
-  for (size_t i = 0; i < plan->notes.size; i++) {
-    write_draft(&progress.replacements[progress.drafted++], &plan->notes.data[i]);
-  }
-  for (size_t i = 0; i < plan->moves.size; i++) {
-    progress.moves[i] = (Move){string_of(plan->moves.data[i].from), string_of(plan->moves.data[i].to)};
-    make_room(&progress.moves[i]);
-  }
-  for (size_t i = 0; i < plan->notes.size; i++) check_unchanged(progress.replacements[i].path, &plan->notes.data[i]);
-
-  // The user may save at any time, so each path is checked again just before a file takes its place.
-  for (; progress.replaced < plan->notes.size; progress.replaced++) {
-    Replacement *note = &progress.replacements[progress.replaced];
-    check_unchanged(note->path, &plan->notes.data[progress.replaced]);
-    if (rename(note->draft, note->path)) die(note->path);
-    free(note->draft);
-    note->draft = NULL;
-  }
-  for (; progress.moved < plan->moves.size; progress.moved++) {
-    const Move *move = &progress.moves[progress.moved];
-    if (!is_free(move->from, move->to)) die(move->to);
-    if (rename(move->from, move->to)) die_moving(move);
-  }
+  prepare(&job, plan);
+  for (size_t i = 0; i < job.replacement_count; i++) replace_note(&job.replacements[i]);
+  for (size_t i = 0; i < job.move_count; i++) make_move(&job.moves[i]);
 
   // An editor that had a note open when it was replaced writes to the original.
-  for (size_t i = 0; i < plan->notes.size; i++) {
-    check_unchanged(progress.replacements[i].original, &plan->notes.data[i]);
-  }
+  for (size_t i = 0; i < job.replacement_count; i++) check_unchanged(job.replacements[i].original, &job.replacements[i]);
 
-  // The rename is whole, so there's nothing to undo.
-  progress.replaced = progress.moved = progress.new_folder_count = 0;
-  clean_up();
+  under_way = NULL;
+  remove_hidden_files(&job);
   signal(SIGPIPE, on_closed_pipe);
 }
