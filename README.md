@@ -1,67 +1,146 @@
 # Linked Notes Index
 
-A library for a notes program in C. The program keeps its own files and editor, and passes in each note
-that changes. The library reads its `[[links]]`, `[Markdown](links.md)`, pictures, covers, headings and
-aliases, says which notes link here, which links are broken and where a title appears unlinked, and
-works out the edits for a safe rename. It reads and writes no files.
+This is a library for a notes program in C. It keeps track of the links among a folder's notes, so that a note
+can be renamed or moved without breaking them.
 
-## Try it
-This builds the library, and a small caller that works on a folder of notes.
+Your program keeps its own files and editor, and passes in each note that changes. The library reads its
+`[[links]]`, `[Markdown](links.md)`, pictures, headings and aliases. It also reads its cover, which is a picture
+that's named in the YAML front matter at its top. It can then work out the edits for a rename, and say which notes
+link here, which links are broken and where a title appears unlinked. It reads and writes no files.
 
-    stet release --lib c linkednotes.stet -o dist/c
-    cc -O2 -iquote dist/c hosts/c/notes.c dist/c/liblinkednotes.a -pthread -o dist/notes
+## Rename a note from C
+This is hosts/c/example.c. It renames Old.md to New.md, and mends the link to it in Log.md.
 
-    $ dist/notes hosts/c/sample broken
-    Inbox.md:1: [[Draft]] is ambiguous: home/Draft.md or work/Draft.md
-    Plan.md:7: [[Garden]] has no note
-
-    $ dist/notes hosts/c/sample rename work/Draft.md work/Plan.md
-    edit Plan.md at byte 57: work/Draft -> work/Plan
-    edit work/Log.md at byte 6: Plan -> /Plan
-    edit work/Log.md at byte 55: Draft -> Plan
-    move work/Draft.md -> work/Plan.md
-    Inbox.md:1: a link that was broken will reach a note
-
-The second edit keeps a link to the top folder's Plan from being captured by the new name. Add
-`--write` to carry the plan out. The other commands are `links`, `backlinks` and `mentions`, which
-each take a note's path.
-
-**`--write` makes the whole rename or changes nothing.** If an edit or a move can't be made, it undoes the
-others, names the path and exits with 1. It does the same if a file turns up where one is going, or if a note
-that it edits has changed since it was read, which is refused as `stale_edits`. These are its limits:
-- No check can cover the last instant before a note is replaced or a file is moved, so a save in that instant
-  can be lost. So can what an editor writes later to a note that it had opened by then.
-- If you save a note that it has already edited, and the rename is then undone, that note stays as you saved
-  it and is named. Its links may have the new name.
-- A link that you add during the run, to a note that it doesn't edit or has already edited, isn't renamed.
-- A kill or a power cut can leave a rename half made, with hidden `.notes-*` files in the top folder.
-- If the disk won't let a file be put back either, it names that file and says where the original is.
-
-## Call it
 ```c
 #include <stdio.h>
-#include "hosts/c/text.h"  // bytes() and SHOW()
+#include <string.h>
+
+#include "linkednotes.h"
+
+static linkednotes_Bytes bytes(const char *string) {
+  return (linkednotes_Bytes){(const uint8_t *)string, strlen(string)};
+}
 
 int main(void) {
+  // Put each note in the index. This only fails for a bad path.
   const char *log = "See [[Old#Goals|the goals]].";
   linkednotes_Index index;
   linkednotes_Index_new(&index);
   linkednotes_Index_put(&index, bytes("Old.md"), bytes("# Goals"));
   linkednotes_Index_put(&index, bytes("Log.md"), bytes(log));
 
+  // Ask for a plan, which lists the notes to edit and the files to move.
   linkednotes_PlanOrProblem plan = linkednotes_Index_plan_rename(&index, bytes("Old.md"), bytes("New.md"));
   if (plan.kind != linkednotes_PlanOrProblem_ok) return 1;
 
+  // Here it edits just Log.md. A notes program would save this text, and then make the move.
   linkednotes_U8ListOrProblem text = linkednotes_apply_edits(bytes(log), &plan.ok.notes.data[0]);
   if (text.kind != linkednotes_U8ListOrProblem_ok) return 1;
-  printf("%.*s\n", SHOW(text.ok));  // See [[New#Goals|the goals]].
+  printf("%.*s\n", (int)text.ok.size, text.ok.data);
+
+  const linkednotes_Move *move = &plan.ok.moves.data[0];
+  printf("Move %.*s to %.*s\n", (int)move->from.size, move->from.data, (int)move->to.size, move->to.data);
 
   linkednotes_drop_U8List(&text.ok);
   linkednotes_drop_Plan(&plan.ok);
   linkednotes_drop_Index(&index);
 }
 ```
-dist/c/linkednotes.h describes each call, and hosts/c/test.c makes them all.
+
+Build it and run it from this folder. The first command needs Stet, the language that the library is written in.
+It proves and tests the library, which can take a few minutes, and then writes it and its header to dist/c.
+
+```console
+$ stet release --lib c linkednotes.stet -o dist/c
+$ cc -O2 -iquote dist/c hosts/c/example.c dist/c/liblinkednotes.a -pthread -o dist/example
+$ dist/example
+See [[New#Goals|the goals]].
+Move Old.md to New.md
+```
+
+## Try it on a folder
+The small caller, hosts/c/notes.c, is a longer example that works on a folder of notes.
+
+```console
+$ cc -O2 -iquote dist/c hosts/c/notes.c dist/c/liblinkednotes.a -pthread -o dist/notes
+$ dist/notes hosts/c/sample broken
+Inbox.md:1: [[Draft]] is ambiguous: home/Draft.md or work/Draft.md
+Plan.md:7: [[Garden]] has no note
+$ dist/notes hosts/c/sample rename work/Draft.md work/Plan.md
+edit Plan.md at byte 57: work/Draft -> work/Plan
+edit work/Log.md at byte 6: Plan -> /Plan
+edit work/Log.md at byte 55: Draft -> Plan
+move work/Draft.md -> work/Plan.md
+Inbox.md:1: a link that was broken will reach a note
+```
+
+The second edit keeps a link to the top folder's Plan from being captured by the new name. The other commands are
+`links`, `backlinks` and `mentions`, which each take a note's path.
+
+Add `--write` to carry the plan out. Short of the [limits](#limits) below, that makes the whole rename or changes
+nothing. If an edit or a move can't be made, it undoes the others, names the path and exits with 1. It does the same
+if a file turns up where one is going, or if a note that it edits has changed since it was read, which is refused
+as `stale_edits`.
+
+## What's proved
+Stet's compiler proves these rules for every input. They're about the links that were found. **Reading a note is
+only tested,** so a link that's missed can be left behind, and code that's taken for a link can be edited.
+
+- **A rename keeps every working link on its note.** Once a plan is carried out, each note has as many
+  links as before, and each one that reached a note reaches the same note. A Markdown link or a cover
+  spells that note's path exactly, if it did before or if it was edited. For a note that's edited, all this
+  is **checked on every call**: the note is read again with its edits, and the rename is refused if a link
+  has strayed. What's proved there is that the check is enough.
+- **A plan has just the moves that were asked for.** None lands on a note's exact path, or on another
+  move's. That a path in another case is refused too is only tested.
+- **A rename only changes the names and paths in links.** Each edit replaces one link's name or path, and
+  `apply_edits` keeps every other byte. No edit writes a line break. A new name has no square bracket,
+  backtick, `#` or `|`, and a new address has no ASCII but letters, digits, spaces and `-._~/%`.
+- **A plan's edits are refused on a text with another checksum** than the one that they were made for,
+  and are always accepted on their own text. That a changed text has another checksum (XXH64) is only tested.
+- **A name goes to the nearest note,** however many have it. Of X and X.md in one folder, only the one
+  that it spells out counts. The name is ambiguous exactly when two or more notes are left, and then their
+  count is right. `resolve` lists them all, in order, and a list of links has at most the first ten.
+- **Backlinks** are all the links in other notes that reach the note, and no others.
+- **The broken links** include each one that's ambiguous or has no note.
+- **The order of saving** doesn't change which note a link reaches. A plan's edited notes are in order of path.
+- **No call panics, and every call ends,** whatever is in a note or a path. How soon is only measured.
+
+The proofs assume that memory doesn't run out, which would abort the program. They also assume that
+C keeps to the header: a `NoteEdits` or a `Problem` that it makes up aborts the call if a span is
+backward or a text isn't UTF-8. The exact terms are in linkednotes.stet, src/safe_plan.stet, src/right_answers.stet
+and src/reach.stet.
+
+## What's only tested
+All the rest is only tested. Each of these is tested by examples, and most in another way too.
+
+- **Finding links and headings, and skipping code,** is compared with rustdoc on 20,000 random notes, and finding
+  Markdown's links and definitions on 20,000 random paragraphs (test/commonmark.stet, which is skipped if there's no
+  rustdoc). The notes have no HTML, footnotes, front matter, labels or ragged tables. The paragraphs have no double
+  brackets, and no link inside a picture.
+- **`<code>`, `<pre>`, definitions under HTML, and mentions** are looked for in notes that are built around known
+  ones. Random notes have to read the same in a footnote as outside it, and so do their titles in a quote.
+- **Aliases, links and code in front matter** are read back from known strings in each of YAML's styles. Random front
+  matter has to read the same however far it's indented.
+- **What a name means** is compared with a slow model, over random puts, removals and renames (tests/model.tests).
+  That covers which names a note has, which names count as the same, which path an address or a cover spells, and
+  which heading is found, and so whether one is missing.
+- **That a rename isn't refused without cause,** edits no more than it has to, gives the right new path and lists the
+  links that start to work is compared with that model too.
+- **That a rename writes valid Markdown and YAML** is only tested. PyYAML reads the front matter after renames to and
+  from odd names, and says which covers are numbers (hosts/c/yaml_test.py, which is skipped if there's no PyYAML).
+- **That the order of saving changes no list, mention, plan or refusal** is tested on a fresh index and one with a past.
+- **Odd paths and bytes that aren't UTF-8** are sent through every call. Several threads ask questions at once, under
+  Helgrind if Valgrind is installed.
+- **The small caller** is given moves to each kind of path, a full disk, read-only folders, and a failure or a save
+  at each step. It hasn't been tried on a disk that ignores case, or with a move between two disks.
+- **The line, name and label that a link is listed with,** the order of a list of links and the style of a new name
+  are mostly left to examples.
+
+To check it all, run `stet prove --thorough` and then `stet test --thorough --scripts`.
+
+## The calls
+The header, dist/c/linkednotes.h, describes each call, and hosts/c/test.c makes them all.
 
 | To | Call `linkednotes_Index_` and then |
 |-|-|
@@ -79,7 +158,7 @@ dist/c/linkednotes.h describes each call, and hosts/c/test.c makes them all.
 - A plan doesn't change the index. Make its edits, which are listed under the old paths, and then its
   moves. Then `remove` each old path, and `put` each note that was edited or moved.
 - The library doesn't know your disk. So before the first edit, check that each move can be made, and
-  that you'll still read the file at its new path. Be ready to undo them all, as hosts/c/notes.c is.
+  that you'll still read the file at its new path. Be ready to undo them all, as hosts/c/carry_out.h is.
 - An edit's position is in the text that you last put, so put any unsaved text before you plan.
   `apply_edits` refuses any other text as `stale_edits`, by a 64-bit checksum. To make the edits in
   your own editor, first see that `apply_edits` accepts its text, and then go from last to first.
@@ -109,6 +188,7 @@ colon has a space, a tab or the line's end after it, so `Call at 10:30` and a we
 such as `Note: call Bob` is one. Then all up to the next `---` is front matter, where pictures and headings
 aren't read, and indented code can be edited.
 
+## What a rename writes
 **A rename keeps front matter valid,** and never adds quotes. YAML takes `up: [[a, b]]` for a list in a
 list, so a `[[link]]` there that isn't in quotes, a `|` or `>` block or a comment is only given a name that:
 - has no `:`, `?`, `{`, `}` or tab, and
@@ -128,6 +208,7 @@ open it too. It only edits one that would go astray, or that was exact and no lo
 If only double quotes could hold the path, as with `cat #2.png`, the rename is refused as `needs_quotes`.
 If the path would be no cover, since its last part has no `.` or it has a `[[link]]`, it's `unlinkable`.
 
+## Limits
 **A rename can leave links behind,** without a word, where they aren't read:
 - A path under any key but a top-level `cover` or `image`, such as `banner`, `Cover` or a nested `image`.
 - A cover that's in a list, is wrapped over two lines, or isn't on its key's line.
@@ -146,62 +227,14 @@ you haven't put, one with `&amp;` for `&`, one such as `/a/../b.md`, or one to e
 differ only in case. And if it edits a link in a heading, the links to that heading still reach the note,
 but not the heading.
 
-## What's proved
-The proofs are about the links that were found. **Reading a note is only tested,** so a link that's missed
-can be left behind, and code that's taken for a link can be edited. These are only tested too:
-- which names a note has, which names count as the same, and which path an address or a cover spells;
-- finding a link's heading, and so whether it's missing;
-- the line, name and label that a link is listed with, and the order of a list of links;
-- that a rename isn't refused without cause, and that what it writes is valid Markdown and YAML;
-- the small caller.
-
-src/safe_plan.stet and src/right_answers.stet have the exact terms of these rules.
-
-- **A rename keeps every working link on its note.** Once a plan is carried out, each note has as many
-  links as before, and each one that reached a note reaches the same note. A Markdown link or a cover
-  spells that note's path exactly, if it did before or if it was edited. For a note that's edited, all this
-  is **checked on every call**: the note is read again with its edits, and the rename is refused if a link
-  has strayed. What's proved there is that the check is enough.
-- **A plan has just the moves that were asked for.** None lands on a note's exact path, or on another
-  move's. That a path in another case is refused too is only tested.
-- **A rename only changes the names and paths in links.** Each edit replaces one link's name or path, and
-  `apply_edits` keeps every other byte. No edit writes a line break. A new name has no square bracket,
-  backtick, `#` or `|`, and a new address has no ASCII but letters, digits, spaces and `-._~/%`.
-- **A plan's edits are refused on a text with another checksum** than the one that they were made for,
-  and are always accepted on their own text. That a changed text has another checksum (XXH64) is only tested.
-- **A name goes to the nearest note,** however many have it. Of X and X.md in one folder, only the one
-  that it spells out counts. The name is ambiguous exactly when two or more notes are left, and then their
-  count is right. `resolve` lists them all, in order, and a list of links has at most the first ten.
-- **Backlinks** are all the links in other notes that reach the note, and no others.
-- **The broken links** include each one that's ambiguous or has no note.
-- **The order of saving** doesn't change which note a link reaches. A plan's edited notes are in order of path.
-- **No call panics, and every call ends,** whatever is in a note or a path. How soon is only measured.
-
-The proofs assume that memory doesn't run out, which would abort the program. They also assume that
-C keeps to the header: a `NoteEdits` or a `Problem` that it makes up aborts the call if a span is
-backward or a text isn't UTF-8.
-
-## What's only tested
-| What | How |
-|-|-|
-| Skipping code, and finding links and headings | Examples, and 20,000 random notes that rustdoc also reads (test/commonmark.stet, skipped if there's no rustdoc). Those have no HTML, footnotes, front matter, labels or ragged tables |
-| Finding Markdown's links and definitions | Examples, and 20,000 random paragraphs that rustdoc also reads (the same script). Those have no double brackets, and no link inside a picture |
-| Definitions under HTML | Notes built around known ones (tests/definitions.tests) |
-| Where an address leads, its heading's web form, and the path that a rename gives it | Examples (tests/markdown.tests), and the model below |
-| Which values are covers, where they lead, and the path that a rename gives them | Examples (tests/covers.tests and src/covers.tests), and the model below |
-| `<code>` and `<pre>` | Notes built around known code (tests/code.tests) |
-| Footnotes | Random Markdown, which has to read the same in a footnote as at the margin (tests/code.tests) |
-| Which names, folders and headings are the same, which files are an X and its X.md, which heading is found, and which note an alias or `../` names | Examples, and a slow model over random puts, removals and renames (tests/model.tests) |
-| That a rename isn't refused without cause, edits no more than it has to, and lists the links that start to work | That model |
-| That the order of saving changes no list, mention, plan or refusal | A fresh index against one with a past (tests/order.tests) |
-| Odd paths and bytes that aren't UTF-8, through every export | tests/any_bytes.tests |
-| Questions from several threads at once | hosts/c/threads.c, also under Helgrind if Valgrind is installed |
-| Aliases, links and code in front matter, and that a rename keeps its quotes whole | Known strings, written in each of YAML's styles. Random front matter, which has to read the same however far it's indented (tests/front_matter.tests) |
-| That front matter stays valid YAML, and a cover is a string and its file's path to other programs | PyYAML reads it after renames to and from odd names, and says which values are numbers (hosts/c/yaml_test.py, skipped if there's no PyYAML) |
-| Mentions | Examples, and notes built around known ones (tests/mentions.tests) |
-| Mentions and headings in a quote | Random notes, which have to read the same outside it (tests/quotes.tests) |
-| That the small caller keeps links and saves, or changes nothing | Moves to each kind of path, and a full disk (hosts/c/notes_test.sh). Read-only folders, and a failure or a save at each step (hosts/c/write_test.sh) |
-| The style of a new name, and a link's label | Examples |
+**The small caller's `--write` can't guard against everything:**
+- No check can cover the last instant before a note is replaced or a file is moved, so a save in that instant
+  can be lost. So can what an editor writes later to a note that it had opened by then.
+- If you save a note that it has already edited, and the rename is then undone, that note stays as you saved
+  it and is named. Its links may have the new name.
+- A link that you add during the run, to a note that it doesn't edit or has already edited, isn't renamed.
+- A kill or a power cut can leave a rename half made, with hidden `.notes-*` files in the top folder.
+- If the disk won't let a file be put back either, it names that file and says where the original is.
 
 ## Speed
 hosts/c/scale.c uses 55,000 notes, with 100 MB of text and 500,000 links. On one core, putting them

@@ -12,3 +12,5 @@ if python3 -c 'import yaml' 2>/dev/null; then python3 hosts/c/yaml_test.py dist/
 
 compile -o dist/faulty_notes hosts/c/notes.c hosts/c/faults.c
 sh hosts/c/write_test.sh dist/faulty_notes
+
+sh hosts/c/readme_test.sh dist/caller
