@@ -34,9 +34,8 @@ These are the ones that neither SPEC.md nor README.md gives.
   `unlinkable` if such a link would have to spell them. The same goes for `</code` and `</pre`.
 - `\[[` isn't a link. In a table, `[[name\|label]]` is one.
 - `[[name#^id]]` reaches the note, and the id isn't checked.
-- A line is read from left to right, and double brackets come first. So a backtick between them opens no code,
-  `[[1]](x)` is a double-bracket link and plain text, and `[a]([[b]])` has no address. One in the title of a
-  Markdown link counts too.
+- A line is read from left to right, and double brackets come first. So a backtick between them opens no code, and
+  `[a]([[b]])` has no address. A double-bracket link in the title of a Markdown link counts too.
 
 ### Markdown's own links
 - Outside code and front matter, `[label](address)` and `![label](address)` are read as CommonMark reads
@@ -100,9 +99,7 @@ These are the ones that neither SPEC.md nor README.md gives.
   a `{`, but their links are still read and renamed as front matter's are, since other programs take them for YAML.
 - Double-bracket links count, except among the aliases. Between YAML's quotes, a link or a cover is read and written
   with their escapes, as in `'[[Bob''s]]'`.
-- A string in quotes doesn't go on at the margin, since YAML wants its later lines indented. So a link on
-  such a line has no quotes, and a name with the string's own quote or a backslash isn't escaped there.
-- A list in brackets can go on at the margin, and its strings keep their quotes there. But they aren't aliases.
+- A list in brackets can go on at the margin, and its strings keep their quotes there.
 - Aliases are under `aliases:` or `alias:`, and are read as YAML's strings, so `null` is none, and a wrapped one is
   joined with spaces. One that has a `: ` or a `{` needs no quotes. One that starts with `/`, `./` or `../` names
   nothing.
@@ -111,7 +108,7 @@ These are the ones that neither SPEC.md nor README.md gives.
 - A cover's key can be in quotes, and can come twice. A comment, a tag or an anchor is no part of its path.
 - A number with no quotes is no cover, unless a tag such as `!!str` makes it a string. A number is what YAML 1.1 or
   1.2 takes for one, so `9.99`, `1.5e3` and `1:30.5` are no covers, and `1.2.3` is.
-- Nor is a value that has a scheme, starts with `//`, is all quoted as code, or is a YAML `*alias`.
+- Nor is a value that has a scheme, starts with `//` or is all quoted as code.
 
 ### Renames
 - A heading can't be renamed, since that would change text outside links.
@@ -139,7 +136,6 @@ These are the ones that neither SPEC.md nor README.md gives.
 ### The small caller
 - It skips hidden files and symbolic links, and only reads `.md` files. So it refuses a rename to a hidden path or
   through a symbolic link, and one that adds or drops `.md`. A folder's rename leaves the old folders in place,
-  with whatever was skipped.
+  with any symbolic links.
 - Its `--write` keeps a hidden draft and the original of each edited note in the top folder, so that folder
-  has to be writable. Running a rename again after a kill can pin an edited link to another note that has the
-  new name.
+  has to be writable.

@@ -189,8 +189,9 @@ such as `Note: call Bob` is one. Then all up to the next `---` is front matter, 
 aren't read, and indented code can be edited.
 
 ## What a rename writes
-**A rename keeps front matter valid,** and never adds quotes. YAML takes `up: [[a, b]]` for a list in a
-list, so a `[[link]]` there that isn't in quotes, a `|` or `>` block or a comment is only given a name that:
+**A rename keeps YAML front matter valid, with one exception:** a quoted string that goes on at the keys' margin,
+which is among the [limits](#limits). It never adds quotes. YAML takes `up: [[a, b]]` for a list in a list, so a
+`[[link]]` there that isn't in quotes, a `|` or `>` block or a comment is only given a name that:
 - has no `:`, `?`, `{`, `}` or tab, and
 - has no piece, between its commas and its ends, that's blank, starts with one of `!"%&'*-<=>@`, or
   is a date that doesn't exist, such as `2027-31-01`.
@@ -209,32 +210,69 @@ If only double quotes could hold the path, as with `cat #2.png`, the rename is r
 If the path would be no cover, since its last part has no `.` or it has a `[[link]]`, it's `unlinkable`.
 
 ## Limits
+These are the known bugs and gaps.
+
+**A rename can spoil text that isn't a link:**
+- If a quoted string in front matter goes on at the keys' margin, a link on that later line is taken to have no
+  quotes. So a new name's quote or backslash isn't escaped. Strict YAML wants such a line indented, but PyYAML reads it.
+- TOML front matter, between `+++` lines, is read as Markdown, so a new name's quote isn't escaped there either.
+- Code is edited if it's in a `<script>` or in a `<pre>` that doesn't start its line, or is indented straight under
+  an HTML comment.
+
 **A rename can leave links behind,** without a word, where they aren't read:
 - A path under any key but a top-level `cover` or `image`, such as `banner`, `Cover` or a nested `image`.
-- A cover that's in a list, is wrapped over two lines, or isn't on its key's line.
+- A cover that's in a list, is wrapped over two lines, isn't on its key's line, or is a YAML `*name`.
 - A cover in front matter that's all between braces, or whose first key has a link in it.
+- A link between two stray backticks, even if they're in two strings of a one-line YAML list or in two cells of a
+  table's row, or if the first is in an HTML comment on the line above.
+- A `[[link]]` that's wrapped over two lines, as a program that writes YAML may do, or is in a comment under
+  the aliases.
+- A Markdown link in front matter, even in text that only passes for that, as `[[Ann]]: hello` under a `---` does.
+- A Markdown link between double brackets, or the address in a citation such as `[[1]](p.pdf)`.
 - HTML's `src` and `href`, as in `<img src="cat.png">`.
-- A Markdown link in front matter, or between double brackets.
 - An address that names a folder, as `work/` does, or has a scheme, even `file:`.
-- An address with a space in it and no angle brackets, which CommonMark doesn't read either.
+- An address with a space in it and no angle brackets, as in `![](cat.png =100x)`, which CommonMark doesn't
+  read either.
 - A definition whose address is on the line after its `[id]:`.
 - A definition that's straight under any HTML but a comment, a `<style>`, a `<script>` or a `<pre>`.
-- A `[[link]]` that's wrapped over two lines, as a program that writes YAML may do.
+- A link in an indented admonition, under `!!! note` and a blank line, since that's taken for code.
 - The links after a lone fence in an HTML comment or a `<script>`, since that fence is taken to open code.
+- Any link in a note that's saved as UTF-16.
 
-It also leaves an address that's listed as broken here, though other programs may open it: one to a file that
-you haven't put, one with `&amp;` for `&`, one such as `/a/../b.md`, or one to either of two paths that
-differ only in case. And if it edits a link in a heading, the links to that heading still reach the note,
-but not the heading.
+**Some links don't lead where other programs take them:**
+- These addresses are listed as broken, so a rename leaves them: one to a file that you haven't put, one with `&amp;`
+  for `&`, one such as `/a/../b.md`, and one to either of two paths that differ only in case, as Maße and Masse do.
+- These have no heading: `![[p.pdf#page=3]]`, `#a-1` for a second heading A, `#docs` for `# [Docs](b.md)`, and a link
+  to `<a name="n">` or to `# A {#id}`.
+- An underlined heading takes in an HTML comment that's straight above it, so a link to its title is broken.
+- If a rename edits a link in a heading, the links to that heading still reach the note, but not the heading.
+- `[[C#]]` reaches C.md and not C#.md, and `[here](.)` in the folder w reaches w.md. A rename of that note edits them.
 
-**The small caller's `--write` can't guard against everything:**
+**Some aliases and mentions are wrong:**
+- An alias with a YAML tag or a `*name`, such as `!!str 1984`, is taken letter for letter.
+- A list in brackets whose items are at the keys' margin gives no aliases.
+- The label in `[the Plan][p]` is reported as a mention, though it's linked. So are `[Plan]` and `[Plan][]`.
+- Mentions miss `Bob’s plan` for `Bob's plan`, `big **plan**` for `Big plan`, and a Korean title with a particle after
+  it. They find `Can` in `can't`.
+
+**Two things are slow:**
+- Thousands of notes with one name can take quadratic time. Moving 50,000 folders that each have an index.md and a
+  cover.png takes about 15 s to plan, and listing 20,000 links to 20,000 notes that tie takes about 20 s.
+- A long paragraph with `---` straight under it is a heading, and slows each link to a later heading's web form. With
+  500 KB of Russian, listing 2,000 such links takes about 6 s.
+
+**The small caller** stops for the whole folder if one file's name isn't UTF-8. Its `--write` has these limits:
 - No check can cover the last instant before a note is replaced or a file is moved, so a save in that instant
   can be lost. So can what an editor writes later to a note that it had opened by then.
 - If you save a note that it has already edited, and the rename is then undone, that note stays as you saved
   it and is named. Its links may have the new name.
 - A link that you add during the run, to a note that it doesn't edit or has already edited, isn't renamed.
-- A kill or a power cut can leave a rename half made, with hidden `.notes-*` files in the top folder.
+- A kill, Ctrl-C or a power cut can leave a rename half made, with hidden `.notes-*` copies of notes in the top folder.
+  Running it again can then pin a link that it had edited to another note that has the new name.
 - If the disk won't let a file be put back either, it names that file and says where the original is.
+- It replaces a note even if that's read-only. The note keeps its mode but loses its extended attributes, and its hard
+  links keep the old text.
+- A folder's hidden files stay behind when it's renamed, so a link such as `![](.assets/p.png)` breaks.
 
 ## Speed
 hosts/c/scale.c uses 55,000 notes, with 100 MB of text and 500,000 links. On one core, putting them
