@@ -226,7 +226,9 @@ static void carry_out(const linkednotes_Plan *plan) {
   for (size_t i = 0; i < job.move_count; i++) make_move(&job.moves[i]);
 
   // An editor that had a note open when it was replaced writes to the original.
-  for (size_t i = 0; i < job.replacement_count; i++) check_unchanged(job.replacements[i].original, &job.replacements[i]);
+  for (size_t i = 0; i < job.replacement_count; i++) {
+    check_unchanged(job.replacements[i].original, &job.replacements[i]);
+  }
 
   under_way = NULL;
   remove_hidden_files(&job);
