@@ -11,6 +11,7 @@ import ./yaml
 
 // Returns the covers in front matter, in order.
 pub fn find(note: [u8], mapping: Mapping) -> List<Link> {
+  require every line in mapping.lines { line.end <= note.size }
   proved require mapping.is_in(note)
   claim every cover in result { cover.is_in(note) }
 

@@ -81,6 +81,7 @@ pub spec fn are_in_order(lines: [Span], end: Int) -> Bool {
 
 pub fn Mapping.new(note: [u8], lines: [Span], margin: Int) -> Mapping {
   from lines
+  require every line in lines { line.end <= note.size }
   proved require are_in_order(lines, note.size) and margin >= 0
   claim result.is_in(note)
 
