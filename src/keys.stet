@@ -86,9 +86,16 @@ pub fn Mapping.new(note: [u8], lines: [Span], margin: Int) -> Mapping {
   claim result.is_in(note)
 
   var entries = List<Entry>()
-  for line in lines {
-    if not starts_entry(Line(line.of(note)), margin) and entries.pop() is some(above) {
-      entries.push(Entry { ..above, span: above.span.through(line) })
+  for i, line in lines {
+    invariant every entry in entries {
+      entry.span.end <= if i == 0 { 0 } else { lines[i - 1].end }
+    }
+
+    invariant every j in 1..entries.size { entries[j - 1].span.end <= entries[j].span.start }
+
+    if not starts_entry(Line(line.of(note)), margin) and not entries.is_empty() {
+      edit above = entries[entries.size - 1]
+      above.span = above.span.through(line)
     } else {
       indent = Line(line.of(note)[..min(margin, line.size())]).at
       span = line.part(indent, line.size())
