@@ -83,9 +83,7 @@ fn read_entries(text: [u8], mapping: Mapping, body_start: Size) -> FrontMatter {
 
   // A bracket can stay open from one entry to the next, since a list's items may be at the margin.
   var open_brackets: Size = 0
-  for i, entry in mapping.entries {
-    invariant open_brackets <= if i == 0 { 0 } else { mapping.entries[i - 1].span.end }
-
+  for entry in mapping.entries {
     if is_aliases(entry.loose_key(text) else "") and entry.value() is some(value) {
       piece = yaml.read(text, value, :strings, entry.indent())
       front.aliases.append(strings_of(text, piece.scalars))

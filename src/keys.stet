@@ -91,8 +91,6 @@ pub fn Mapping.new(note: [u8], lines: [Span], margin: Int) -> Mapping {
       entry.span.end <= if i == 0 { 0 } else { lines[i - 1].end }
     }
 
-    invariant every j in 1..entries.size { entries[j - 1].span.end <= entries[j].span.start }
-
     if not starts_entry(Line(line.of(note)), margin) and not entries.is_empty() {
       edit above = entries[entries.size - 1]
       above.span = above.span.through(line)

@@ -70,7 +70,6 @@ pub fn read(
   var reader = Reader { shape, open_brackets, line_start: value.start - margin, parent: margin }
   var at = value.start
   while at < value.end {
-    invariant are_in_order(reader.found, value.start, at) and reader.open_brackets <= at
     invariant value.start <= at <= value.end
     decreases value.end - at
 

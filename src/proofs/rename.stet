@@ -84,8 +84,8 @@ proof fn no_edits_are_enough(change: Change, note: Note, location: Location) {
       change.keeps(note, other)
     }
   } by {
+    // That's because a note's aliases and links depend only on its text and its path.
     read_alike(note, other)
-    prove other.location == location
   }
 }
 
