@@ -10,6 +10,7 @@ import ./span { Span }
 import ./yaml
 
 // Returns the covers in front matter, in order.
+// allow(slow-guard): one pass over the lines is little beside reading them, and tests need the check.
 pub fn find(note: [u8], mapping: Mapping) -> List<Link> {
   require every line in mapping.lines { line.end <= note.size }
   proved require mapping.is_in(note)

@@ -35,7 +35,7 @@ const max_labeled_depth = 32
 
 // Adds the prose of a note's blocks, and their double-bracket and Markdown links.
 pub fn add_blocks(edit found: Found, note: [u8], all: [Block]) {
-  require every block in all { block.span.end <= note.size }
+  proved require every block in all { block.span.end <= note.size }
   claim if (old found).is_in(note) { found.is_in(note) }
 
   // Many notes have no Markdown links, and needn't have each block searched for them.
