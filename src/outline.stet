@@ -53,7 +53,7 @@ pub fn Outline.new(text: [u8]) -> Outline {
 }
 
 fn titles_in(text: [u8], all: [Block]) -> List<Title> {
-  require every block in all { block.span.end <= text.size }
+  proved require every block in all { block.span.end <= text.size }
   claim every title in result { title.span.end <= text.size }
 
   all.filter_map(block => {
